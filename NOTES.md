@@ -1,0 +1,22 @@
+# Notes
+
+## Open questions about the spec
+- **Should a treehouse outlive the server?** The spec says nothing of saving, so the world is kept
+  in memory, and a restart begins with a bare tree.
+- **Who counts as a friend?** The spec has no sign-in, so anyone who can reach the port may play,
+  and may take down anyone's blocks.
+- **Does every material hold others up?** If so, whoever won a race for a cell would always hold up
+  the loser's later blocks, and nothing would ever unwind. So thatch and glass hold nothing up.
+- **How long may a placement wait for support?** Until the end of the tick that it arrives in. Any
+  other placement in that tick can save it, but not one that arrives in a later tick.
+- **Where is the supply before anyone carries it?** The spec allows only standing, fallen and
+  carried, so it starts as fallen, in one pile under the tree.
+
+## Rules that must always hold
+1. Nothing floats. After every tick, each standing block has a valid chain of support to the tree.
+2. Nothing falls that still has such a chain.
+3. No block is lost or copied. For each material, the blocks standing, fallen and carried add up to
+   the starting supply.
+4. Refusing one of my placements never cancels a later one that can stand without it.
+5. I'm told exactly which of my moves to take back, and a move that's taken back changed nothing.
+6. Once I've applied a tick's update, I see the same treehouse as the server and all my friends.

@@ -1,0 +1,28 @@
+// treehouse --listen HOST:PORT
+//
+// A server for a cooperative building game. PROTOCOL.md says how to talk to it.
+
+import cli
+import net
+import tasks
+import server/listener
+import ./talk
+
+// Serves one shared treehouse.
+data Options is cli.Cli {
+  listen: net.Address,  // where clients connect
+}
+
+// The exit code is 2 for a bad option, and 1 for any other failure.
+fn main() {
+  Options { listen: address } = cli.read<Options>("treehouse")
+  has_listened = listener.serve(
+    address.host,
+    address.port,
+    talk.options,
+    port => Console.line("listening on {address.line_with_port(port)}"),
+    connection => talk.handle_connection(edit connection),
+    talk.send_goodbye,
+  )
+  if not has_listened { tasks.quit(1) }
+}

@@ -3,6 +3,8 @@
 Both sides send frames over one TCP connection. A frame is a `u16` size and then that many bytes,
 of which the first is its kind. Numbers are unsigned and big-endian.
 
+The world is 64 cells along each axis, and y points up. A cell is x, y and z, each a `u8`.
+
 ## From the client
 | Kind | Name | Fields |
 |-|-|-|
@@ -13,7 +15,7 @@ The first frame has to be a hello.
 ## From the server
 | Kind | Name | Fields |
 |-|-|-|
-| `81` | welcome | count `u8`, and for each material: code `u8`, bears load `u8`, supply `u16`, reach in each wind `u8 × 3` |
+| `81` | welcome | count `u8`, and for each material: code `u8`, bears load `u8`, supply `u16`, reach in each wind `u8 × 3`; count `u8`, and for each limb of the tree: its lowest and highest cell |
 | `87` | goodbye | reason `u8`: 1 bad frame, 2 wrong version, 3 full, 4 shutting down |
 
 Materials are 1 plank, 2 rope, 3 thatch and 4 glass. Winds are 0 calm, 1 breeze and 2 gale.

@@ -12,11 +12,12 @@ fn with_server(scenario: fn()) {
 
 fn goodbye(reason: u8) -> List<u8> { [0, 2, 0x87, reason] }
 
-test "a hello is answered with the materials" {
+test "a hello is answered with the materials and the tree" {
   with_server(() => {
     welcome = write_bytes("ann", hello, 1s).bytes()
-    expect welcome[..4] == [0, 30, 0x81, 4]
+    expect welcome[..4] == [0, 85, 0x81, 4]
     expect welcome[4..11] == [1, 1, 0x07, 0xd0, 10, 9, 7]
+    expect welcome[32..39] == [9, 31, 0, 31, 33, 44, 33]
   })
 }
 

@@ -20,3 +20,9 @@ The first frame has to be a hello.
 
 Materials are 1 plank, 2 rope, 3 thatch and 4 glass. Winds are 0 calm, 1 breeze and 2 gale.
 The server closes the connection after a goodbye.
+
+## Support
+A *chain of support* is a line of blocks, each sharing a face with the next, whose first block
+shares a face with the tree. It's valid if every block but the last bears load, and the nth block's
+material has a reach of at least n in the present wind. A block stands for as long as a valid chain
+ends at it, and then it falls. The ground holds nothing up.

@@ -1,0 +1,30 @@
+// Helpers for tests, and a slow, plain model of support that's written from PROTOCOL.md.
+import ./materials { Material, Wind }
+import ./space { Cell }
+
+// The lowest branch ends at x = 46. This is the cell `out` steps past its tip and `up` steps above
+// it, so `past_tip(1)` touches the tree. Within these ranges, no other cell does.
+pub fn past_tip(out: Int, up: Int = 0) -> Cell {
+  require 1 <= out <= 17, 0 <= up <= 17
+
+  Cell { x: 46 + out, y: 12 + up, z: 32 }
+}
+
+// Returns the blocks past the tip that a valid chain ends at.
+pub fn standing(blocks: Map<Cell, Material>, wind: Wind) -> Map<Cell, Material> {
+  var held = Map<Cell, Material>()
+  for length in 1..=blocks.size {
+    shorter = copy held
+    for cell, material in blocks {
+      is_joined = cell == past_tip(1)
+        or shorter.any((other, bearer) => bearer.bears_load and share_a_face(cell, other))
+      if is_joined and length <= material.reach(wind) { held[cell] = material }
+    }
+  }
+
+  held
+}
+
+fn share_a_face(a: Cell, b: Cell) -> Bool {
+  (a.x - b.x).abs() + (a.y - b.y).abs() + (a.z - b.z).abs() == 1
+}

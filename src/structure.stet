@@ -6,10 +6,11 @@
 part proofs/structure
 
 import ./materials { Material, Reach, Wind, longest_reach }
+import ./moves { Player, Tick }
 import ./space { Cell, are_adjacent }
 import ./tree
 
-pub data Block { material: Material }
+pub data Block { material: Material, builder: Player, placed_at: Tick }
 pub data Fall { cell: Cell, material: Material }
 
 pub type Blocks = Map<Cell, Block>

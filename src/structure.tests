@@ -3,7 +3,7 @@ import ./plain { past_tip }
 
 fn Structure.try_add(edit self, cell: Cell, material: Material) -> Bool {
   if @blocks.has(cell) or not @supports(cell, material) { return false }
-  @add(cell, Block { material })
+  @add(cell, Block { material, builder: 0, placed_at: 0 })
   true
 }
 

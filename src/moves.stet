@@ -1,0 +1,27 @@
+// What a player can ask for, and why it may be refused.
+import ./materials { Material }
+import ./space { Cell }
+
+pub const max_players = 16
+
+// A seat at the game, which goes to someone else once its player has left.
+pub type Player = Int where 0 <= it < max_players
+
+pub type Tick = u64
+
+pub type Action =
+  | place(cell: Cell, material: Material)
+  // `max_falls` is how many other blocks the player is willing to bring down.
+  | remove(cell: Cell, material: Material, max_falls: u16)
+  | gather(material: Material, count: u16)
+  | drop(material: Material, count: u16)
+
+pub data Move {
+  player: Player,
+  number: u32,  // Each player numbers their own moves, counting up from 1.
+  seen: Tick,   // The last tick that the player had been told of when they made the move.
+  action: Action,
+}
+
+// A refusal's position in this list is part of the protocol, so add new ones at the end.
+pub type Refusal = occupied | not_carried | unsupported | gone | would_collapse | pile_too_small

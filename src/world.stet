@@ -1,0 +1,144 @@
+// Where every block is: standing, fallen or carried. Each move is made whole or not at all.
+import ./materials { Material, Wind }
+import ./moves { Move, Player, Refusal, Tick, max_players }
+import ./space { Cell }
+import ./structure { Block, Fall, Structure, count_falls, count_standing, has_chain }
+import ./tree
+
+// A number of blocks for each material, by its position in the table of materials.
+pub type Counts = [Size; 4]
+
+pub type World {
+  pub readonly structure: Structure,
+  pub readonly pile: Counts,         // the fallen blocks
+  pub readonly packs: List<Counts>,  // the carried blocks, by player
+}
+  claim @packs.size == max_players
+  // No block is lost or copied.
+  claim every material: Material {
+    count_standing(@structure.blocks, material)
+        + @pile[Int(material)]
+        + @packs.sum(pack => pack[Int(material)])
+      == material.supply
+  }
+  claim every cell, _ in @structure.blocks { not tree.fills(cell) }
+
+pub fn World.new() -> World {
+  var pile: Counts = [0; 4]
+  for material in Material.all { pile[Int(material)] = material.supply }
+  World { structure: Structure(), pile, packs: List.filled(max_players, [0; 4]) }
+}
+
+pub fn World.carried(self, player: Player, material: Material) -> Size {
+  @packs[player][Int(material)]
+}
+
+// Whether a player could put a block here, in the words of the game's rules.
+pub spec fn World.has_room_for(self, player: Player, cell: Cell, material: Material) -> Bool {
+  not tree.fills(cell)
+    and not @structure.blocks.has(cell)
+    and @carried(player, material) > 0
+    and has_chain(@structure.blocks, @structure.wind, cell, material)
+}
+
+// Makes a move during tick `now`, and returns the blocks that it brings down.
+pub fn World.apply(edit self, move: Move, now: Tick) -> List<Fall> fails Refusal {
+  // A refused move changes nothing.
+  claim if fails { identical(self, old self) }
+
+  // Nobody's move reaches into another player's pack.
+  claim every other in 0..max_players {
+    other == move.player or @packs[other] == (old @packs)[other]
+  }
+
+  claim if move.action is :place(cell, material) {
+    succeeds == (old self).has_room_for(move.player, cell, material)
+  }
+
+  match move.action {
+    :place(cell, material) => @place(cell, Block { material, builder: move.player, placed_at: now })
+    :remove(cell, material, max_falls) => {
+      block = @structure.blocks.get(cell) else fail Refusal.gone
+      if block.material != material or not was_known(block, move) { fail Refusal.gone }
+      return @remove(move.player, cell, max_falls)
+    }
+    :gather(material, count) => @gather(move.player, material, count)
+    :drop(material, count) => @drop(move.player, material, count)
+  }
+
+  []
+}
+
+// A player who removes a block that they had only predicted mustn't get the one that a friend put
+// there instead.
+fn was_known(block: Block, move: Move) -> Bool {
+  block.builder == move.player or block.placed_at <= move.seen
+}
+
+fn World.place(edit self, cell: Cell, block: Block) fails Refusal {
+  // A placement spends one block, puts it where it was asked for, and disturbs no other.
+  claim if succeeds {
+    @carried(block.builder, block.material) == (old self).carried(block.builder, block.material) - 1
+      and every at: Cell {
+        @structure.blocks.get(at)
+          == if at == cell { block } else { (old @structure.blocks).get(at) }
+      }
+  }
+
+  if tree.fills(cell) or @structure.blocks.has(cell) { fail Refusal.occupied }
+  if @carried(block.builder, block.material) == 0 { fail Refusal.not_carried }
+  if not @structure.supports(cell, block.material) { fail Refusal.unsupported }
+  @packs[block.builder][Int(block.material)] -= 1
+  @structure.add(cell, block)
+}
+
+fn World.remove(edit self, player: Player, cell: Cell, max_falls: u16) -> List<Fall> fails Refusal {
+  claim if succeeds { result.size <= max_falls }
+
+  material = @structure.material_at(cell) else fail Refusal.gone
+  var trial = copy @structure
+  falls = trial.remove(cell)
+  if falls.size > max_falls { fail Refusal.would_collapse }
+  @structure = trial
+  @packs[player][Int(material)] += 1
+  add_to_pile(edit @pile, falls)
+  falls
+}
+
+fn World.gather(edit self, player: Player, material: Material, count: u16) fails Refusal {
+  if @pile[Int(material)] < count { fail Refusal.pile_too_small }
+  @pile[Int(material)] -= count
+  @packs[player][Int(material)] += count
+}
+
+fn World.drop(edit self, player: Player, material: Material, count: u16) fails Refusal {
+  if @carried(player, material) < count { fail Refusal.not_carried }
+  @packs[player][Int(material)] -= count
+  @pile[Int(material)] += count
+}
+
+// Puts all that a player carries back on the pile.
+pub fn World.empty_pack(edit self, player: Player) {
+  claim @packs[player] == [0; 4]
+
+  pack = replace(edit @packs[player], [0; 4])
+  for at, count in pack { @pile[at] += count }
+}
+
+// Returns the blocks that fall in the new wind.
+pub fn World.set_wind(edit self, wind: Wind) -> List<Fall> {
+  claim @structure.wind == wind
+
+  if wind == @structure.wind { return [] }
+  falls = @structure.set_wind(wind)
+  add_to_pile(edit @pile, falls)
+  falls
+}
+
+fn add_to_pile(edit pile: Counts, falls: [Fall]) {
+  claim every material: Material {
+    pile[Int(material)] == (old pile)[Int(material)] + count_falls(falls, material)
+  }
+
+  for fall in falls { pile[Int(fall.material)] += 1 }
+}

@@ -16,9 +16,15 @@ The first frame has to be a hello.
 | Kind | Name | Fields |
 |-|-|-|
 | `81` | welcome | count `u8`, and for each material: code `u8`, bears load `u8`, supply `u16`, reach in each wind `u8 × 3`; count `u8`, and for each limb of the tree: its lowest and highest cell |
+| `82` | region | its lowest cell; then a material `u8`, or 0, for each of its 4 × 4 × 4 cells. x changes fastest, then z, then y |
+| `83` | fell | to the end of the frame: a cell and a material `u8` for each block that fell |
+| `84` | supplies | the pile's counts; then to the end of the frame: a seat `u8` and its pack's counts, for each player |
+| `85` | verdict | through `u32`; then to the end of the frame: number `u32` and refusal `u8` for each move to take back |
+| `86` | tick | tick `u64` |
 | `87` | goodbye | reason `u8`: 1 bad frame, 2 wrong version, 3 full, 4 shutting down |
 
 Materials are 1 plank, 2 rope, 3 thatch and 4 glass. Winds are 0 calm, 1 breeze and 2 gale.
+Counts are a `u16` for each material, in that order.
 The server closes the connection after a goodbye.
 
 ## Support

@@ -1,7 +1,11 @@
 // Writes the frames that the server sends. PROTOCOL.md describes them.
 import ./materials { Material, Wind }
+import ./moves { Player, Tick }
 import ./space { Cell }
+import ./structure { Fall }
 import ./tree
+import ./verdicts { Verdict }
+import ./world { Counts, World }
 
 pub type Goodbye = bad_frame | wrong_version | full | shutting_down
 
@@ -34,6 +38,51 @@ pub fn welcome() -> List<u8> {
 
   frame(0x81, body)
 }
+
+pub fn region(lowest: Cell, contents: [Material?]) -> List<u8> {
+  var body = List<u8>()
+  body.extend(cell_bytes(lowest))
+  for material in contents { body.push(material.map(material_code) else 0) }
+  frame(0x82, body)
+}
+
+pub fn fell(falls: [Fall]) -> List<u8> {
+  var body = List<u8>()
+  for fall in falls {
+    body.extend(cell_bytes(fall.cell))
+    body.push(material_code(fall.material))
+  }
+
+  frame(0x83, body)
+}
+
+pub fn supplies(world: World, players: [Player]) -> List<u8> {
+  var body = List<u8>()
+  put_counts(edit body, world.pile)
+  for player in players {
+    body.push(u8(player))
+    put_counts(edit body, world.packs[player])
+  }
+
+  frame(0x84, body)
+}
+
+fn put_counts(edit body: List<u8>, counts: Counts) {
+  for count in counts { body.put_be16(u16(count)) }
+}
+
+pub fn verdict(settled: Verdict) -> List<u8> {
+  var body = List<u8>()
+  body.put_be32(settled.through)
+  for take_back in settled.take_backs {
+    body.put_be32(take_back.number)
+    body.push(u8(Int(take_back.refusal) + 1))
+  }
+
+  frame(0x85, body)
+}
+
+pub fn tick(number: Tick) -> List<u8> { frame(0x86, number.be_bytes()) }
 
 pub fn goodbye(reason: Goodbye) -> List<u8> { frame(0x87, [u8(Int(reason) + 1)]) }
 

@@ -9,8 +9,21 @@ The world is 64 cells along each axis, and y points up. A cell is x, y and z, ea
 | Kind | Name | Fields |
 |-|-|-|
 | `01` | hello | the four bytes `TREE`, version `u8` |
+| `02` | place | number `u32`, seen `u64`, cell, material `u8` |
+| `03` | remove | number `u32`, seen `u64`, cell, material `u8`, max falls `u16` |
+| `04` | gather | number `u32`, seen `u64`, material `u8`, count `u16` |
+| `05` | drop | number `u32`, seen `u64`, material `u8`, count `u16` |
 
-The first frame has to be a hello.
+The first frame has to be a hello, and the rest are *moves*. A move's *number* has to be greater
+than the one before, and the first has to be at least 1. *Seen* is the last tick that the client had
+received when the player made the move.
+
+- **Place** puts a block from your pack in an empty cell.
+- **Remove** takes a standing block into your pack. It has to be of the material that you name, and
+  either yours or placed by tick *seen*. *Max falls* is how many other blocks you're willing to
+  bring down with it. Send the number that you predict, so that a race can't make it worse.
+- **Gather** takes blocks from the pile under the tree, which is where fallen blocks go, and
+  **drop** gives them back. Both move all of *count* or nothing.
 
 ## From the server
 | Kind | Name | Fields |

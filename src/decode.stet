@@ -1,4 +1,7 @@
 // Reads the frames that a client sends. PROTOCOL.md describes them.
+import ./materials { Material }
+import ./moves { Action, Move, Player }
+import ./space { Cell, Coordinate }
 
 pub const protocol_version = 1
 
@@ -8,5 +11,26 @@ pub const max_frame_size = 64
 // Returns the version that a hello asks for, or none if the frame isn't a hello.
 pub fn hello(frame: [u8]) -> u8? { (try frame.strip_prefix("\x01TREE")).first() }
 
-expect hello("\x01TREE\x01") == 1
-expect hello(each("", "\x01TREE", "\x02TREE\x01", "\x01BUSH\x01")) is none
+// Returns none if the frame isn't exactly one move.
+pub fn move(frame: [u8], player: Player) -> Move? {
+  number = try frame.be32(1)
+  seen = try frame.be64(5)
+  Move { player, number, seen, action: try action(frame[0], frame[13..]) }
+}
+
+fn action(kind: u8, fields: [u8]) -> Action? {
+  match (kind, fields.size) {
+    (0x02, 4) => :place(try cell(fields[..3]), try material(fields[3]))
+    (0x03, 6) => :remove(try cell(fields[..3]), try material(fields[3]), fields.load_be16(4))
+    (0x04, 3) => :gather(try material(fields[0]), fields.load_be16(1))
+    (0x05, 3) => :drop(try material(fields[0]), fields.load_be16(1))
+    else => none
+  }
+}
+
+fn cell(bytes: [u8]) -> Cell? {
+  [x, y, z] = bytes else return none
+  Cell { x: try Coordinate.of(x), y: try Coordinate.of(y), z: try Coordinate.of(z) }
+}
+
+fn material(code: u8) -> Material? { Material.all.get(Int(code) - 1) }

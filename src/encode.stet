@@ -7,7 +7,7 @@ import ./tree
 import ./verdicts { Verdict }
 import ./world { Counts, World }
 
-pub type Goodbye = bad_frame | wrong_version | full | shutting_down
+pub type Goodbye = bad_frame | wrong_version | full | shutting_down | too_slow
 
 fn frame(kind: u8, body: [u8]) -> List<u8> {
   var bytes = List<u8>()

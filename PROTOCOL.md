@@ -28,7 +28,7 @@ received when the player made the move.
 ## From the server
 | Kind | Name | Fields |
 |-|-|-|
-| `81` | welcome | count `u8`, and for each material: code `u8`, bears load `u8`, supply `u16`, reach in each wind `u8 × 3`; count `u8`, and for each limb of the tree: its lowest and highest cell |
+| `81` | welcome | your seat `u8`; count `u8`, and for each material: code `u8`, bears load `u8`, supply `u16`, reach in each wind `u8 × 3`; count `u8`, and for each limb of the tree: its lowest and highest cell |
 | `82` | region | its lowest cell; then a material `u8`, or 0, for each of its 4 × 4 × 4 cells. x changes fastest, then z, then y |
 | `83` | fell | to the end of the frame: a cell and a material `u8` for each block that fell |
 | `84` | supplies | the pile's counts; then to the end of the frame: a seat `u8` and its pack's counts, for each player |
@@ -39,6 +39,14 @@ received when the player made the move.
 Materials are 1 plank, 2 rope, 3 thatch and 4 glass. Winds are 0 calm, 1 breeze and 2 gale.
 Counts are a `u16` for each material, in that order.
 The server closes the connection after a goodbye.
+
+The server runs 20 ticks a second, and sends an *update* for each tick that has news for you, or at
+least once a second. An update is any regions, fell, supplies and verdict, in that order, and ends
+with a tick frame. Apply it all at once.
+
+- A **region** replaces all that you had there. The first update has every region with a block in it.
+- **Fell** is for animation, since the regions already leave those blocks out.
+- **Supplies** lists everyone who's playing, and is sent whenever any of it changes.
 
 ## Support
 A *chain of support* is a line of blocks, each sharing a face with the next, whose first block

@@ -1,5 +1,6 @@
 // A client's side of the protocol, for tests. It's written from PROTOCOL.md, and doesn't use the
 // server's encoder or decoder.
+import cursor
 import ./materials { Material }
 import ./moves { Action }
 import ./space { Cell }
@@ -30,3 +31,72 @@ pub fn move_frame(number: u32, seen: u64, action: Action) -> List<u8> {
 
   concat([[0, u8(13 + fields.size), kind], number.be_bytes(), seen.be_bytes(), fields])
 }
+
+// All that a client knows.
+pub data View {
+  seat: u8? = none,
+  blocks: Map<Cell, Material> = Map(),
+  fell: List<(Cell, Material)> = [],
+  pile: List<u16> = [],
+  packs: Map<u8, List<u16>> = Map(),
+  through: u32 = 0,
+  take_backs: List<(u32, u8)> = [],
+  tick: u64 = 0,
+  goodbye: u8? = none,
+}
+
+// Applies whole frames. At the end of each update, it expects the supplies to add up.
+pub fn View.receive(edit self, bytes: [u8]) {
+  var stream = cursor.new(bytes)
+  while not stream.is_at_end() {
+    size = stream.be16()
+    var frame = cursor.new(stream.bytes(size))
+    match frame.u8() {
+      0x81 => @seat = frame.u8()
+      0x82 => @read_region(edit frame)
+      0x83 => while not frame.is_at_end() {
+        @fell.push((read_cell(edit frame), Material.all[frame.u8() - 1]))
+      }
+      0x84 => {
+        @pile = read_counts(edit frame)
+        @packs.clear()
+        while not frame.is_at_end() {
+          seat = frame.u8()
+          @packs[seat] = read_counts(edit frame)
+        }
+      }
+      0x85 => {
+        @through = frame.be32()
+        while not frame.is_at_end() { @take_backs.push((frame.be32(), frame.u8())) }
+      }
+      0x86 => {
+        @tick = frame.be64()
+        expect @totals() == [2000, 600, 1000, 400]
+      }
+      0x87 => @goodbye = frame.u8()
+      else => panic("unknown kind of frame")
+    }
+  }
+}
+
+fn View.totals(self) -> List<Int> {
+  List.filled_by(4, at => {
+    @blocks.count((_, material) => code(material) == at + 1)
+      + @pile[at]
+      + @packs.values().sum(pack => Int(pack[at]))
+  })
+}
+
+fn View.read_region(edit self, edit frame: cursor.Cursor) {
+  lowest = read_cell(edit frame)
+  for at, byte in frame.bytes(64) {
+    cell = Cell { x: lowest.x + at % 4, y: lowest.y + at / 16, z: lowest.z + at / 4 % 4 }
+    if byte == 0 { @blocks.swap_remove(cell) } else { @blocks[cell] = Material.all[byte - 1] }
+  }
+}
+
+fn read_cell(edit frame: cursor.Cursor) -> Cell {
+  Cell { x: frame.u8(), y: frame.u8(), z: frame.u8() }
+}
+
+fn read_counts(edit frame: cursor.Cursor) -> List<u16> { List.filled_by(4, _ => frame.be16()) }

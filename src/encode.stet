@@ -22,8 +22,8 @@ fn material_code(material: Material) -> u8 { u8(Int(material) + 1) }
 
 fn cell_bytes(cell: Cell) -> [u8; 3] { [u8(cell.x), u8(cell.y), u8(cell.z)] }
 
-pub fn welcome() -> List<u8> {
-  var body: List<u8> = [u8(Material.all.size)]
+pub fn welcome(player: Player) -> List<u8> {
+  var body: List<u8> = [u8(player), u8(Material.all.size)]
   for material in Material.all {
     body.extend([material_code(material), u8(Int(material.bears_load))])
     body.put_be16(material.supply)

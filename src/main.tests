@@ -1,23 +1,48 @@
-// These tests run the real main on a simulated network and clock. They spell out the bytes from
-// PROTOCOL.md, and don't use the server's own encoder.
-import server/scenarios { write_bytes }
+// These tests run the real main on a simulated network and clock.
+import tasks
+import server/scenarios { checkpoint, close, send_sigterm, wait, write_bytes }
+import ./client { View, hello }
+import ./materials { Material }
+import ./moves { Action }
+import ./plain { past_tip }
 
 with scenarios
-
-const hello = "\0\x06\x01TREE\x01"
 
 fn with_server(scenario: fn()) {
   scenarios.run(main, settings: ["--listen", "127.0.0.1:8090"], scenario)
 }
+
+data Friend { name: Text, view: View = View {}, last_number: u32 = 0 }
+
+fn join(name: Str) -> Friend {
+  var friend = Friend { name }
+  friend.send(hello)
+  friend
+}
+
+// Sends bytes, and applies what arrives in the next moment.
+fn Friend.send(edit self, bytes: [u8]) { @view.receive(write_bytes(@name, bytes, 400ms).bytes()) }
+
+fn Friend.catch_up(edit self) { @send([]) }
+
+// Returns the frames for some moves, made on what this friend has seen so far.
+fn Friend.predict(edit self, actions: [Action]) -> List<u8> {
+  actions.flat_map(action => {
+    @last_number += 1
+    client.move_frame(@last_number, @view.tick, action)
+  })
+}
+
+fn Friend.play(edit self, actions: [Action]) { @send(@predict(actions)) }
 
 fn goodbye(reason: u8) -> List<u8> { [0, 2, 0x87, reason] }
 
 test "a hello is answered with the materials and the tree" {
   with_server(() => {
     welcome = write_bytes("ann", hello, 1s).bytes()
-    expect welcome[..4] == [0, 85, 0x81, 4]
-    expect welcome[4..11] == [1, 1, 0x07, 0xd0, 10, 9, 7]
-    expect welcome[32..39] == [9, 31, 0, 31, 33, 44, 33]
+    expect welcome[..5] == [0, 86, 0x81, 0, 4]
+    expect welcome[5..12] == [1, 1, 0x07, 0xd0, 10, 9, 7]
+    expect welcome[33..40] == [9, 31, 0, 31, 33, 44, 33]
   })
 }
 
@@ -28,5 +53,107 @@ test "a client that doesn't begin with this version's hello is sent away" {
     reply = write_bytes("ann", bytes, 1s)
     expect reply.bytes() == goodbye(reason)
     expect reply.is_closed()
+  })
+}
+
+test "a block is seen by its builder, a friend and someone who comes later" {
+  with_server(() => {
+    var ann = join("ann"), bob = join("bob")
+    ann.play([:gather(:rope, 3), :place(past_tip(1), :rope)])
+    expect ann.view.through == 2 and ann.view.take_backs.is_empty()
+
+    bob.catch_up()
+    for view in [ann.view, bob.view, join("cat").view] {
+      expect view.blocks == Map.of_pairs([(past_tip(1), :rope)])
+      expect view.packs.get(0) == [0, 2, 0, 0]
+    }
+  })
+}
+
+test "of friends who race for one cell, exactly one wins, and all see that block" {
+  with_server(() => {
+    var friends = [join("ann"), join("bob"), join("cat")]
+    simulate(only: [], () => tasks.each(edit friends, (at, friend) => {
+      material = Material.all[at]
+      friend.play([:gather(material, 1), :place(past_tip(1), material)])
+    }))
+
+    expect friends.count(friend => friend.view.take_backs == [(2, 1)]) == 2
+    winner =
+      friends.find_where(friend => friend.view.take_backs.is_empty()) else panic("nobody won")
+    for edit friend in friends {
+      friend.catch_up()
+      expect friend.view.blocks == Map.of_pairs([(past_tip(1), Material.all[winner])])
+    }
+  })
+}
+
+test "a move that arrives in pieces is made once it's whole, and updates go on meanwhile" {
+  with_server(() => {
+    var ann = join("ann")
+    frame = ann.predict([:gather(:glass, 1)])
+    cut = each(1, 9)
+    ann.send(frame[..cut])
+    _ = join("bob")
+    ann.catch_up()
+    expect ann.view.packs.size == 2 and ann.view.through == 0
+    ann.send(frame[cut..])
+    expect ann.view.through == 1
+  })
+}
+
+test "moves beyond a tick's allowance wait their turn, and none is lost" {
+  with_server(() => {
+    var ann = join("ann")
+    ann.play(List.filled(200, Action.gather(:plank, 1)))
+    expect ann.view.through == 200
+    expect ann.view.packs.get(0) == [200, 0, 0, 0]
+  })
+}
+
+test "a bad frame ends the connection, and the player's pack goes back on the pile" {
+  with_server(() => {
+    var ann = join("ann"), bob = join("bob")
+    ann.play([:gather(:plank, 9), :place(past_tip(1), :plank)])
+    repeated_number = client.move_frame(2, 0, :drop(:plank, 1))
+    ann.send(each(repeated_number, copy hello.bytes, [0, 0], [0, 65]))
+    expect ann.view.goodbye == 1
+
+    bob.catch_up()
+    expect bob.view.packs.keys() == [1] and bob.view.pile[0] == 1999
+  })
+}
+
+test "a seventeenth player has to wait for a seat, and gets it with an empty pack" {
+  with_server(() => {
+    var friends = List.filled_by(16, at => join("friend-{at}"))
+    friends[5].play([:gather(:rope, 600)])
+    expect join("late").view.goodbye == 3
+
+    close("friend-5")
+    wait(100ms)
+    view = join("later").view
+    expect view.seat == 5 and view.packs.get(5) == [0, 0, 0, 0]
+  })
+}
+
+test "a player who only watches keeps their seat" {
+  with_server(() => {
+    var ann = join("ann")
+    wait(70s)
+    ann.play([:gather(:rope, 1)])
+    expect ann.view.through == 1
+  })
+}
+
+test "a shutdown says goodbye, and doesn't wait" {
+  with_server(() => {
+    var ann = join("ann")
+    since = checkpoint()
+    send_sigterm()
+    expect since.exit_codes() == [0]
+    expect checkpoint().at - since.at < 500
+    ann.catch_up()
+    expect ann.view.goodbye == 4
   })
 }

@@ -1,22 +1,83 @@
-// Handles one client's connection.
+// Handles one client's connection: it passes moves to the lobby, and sends what the game has to
+// say.
 import net
+import shared_state
 import tasks
 import server/listener
 import ./decode
 import ./encode
+import ./lobby { Shared }
+import ./moves { Player }
 
 pub const options: listener.Options = listener.Options {
   shutdown_timeout: 4s,
+  write_timeout: 10s,  // A client that has stopped reading shouldn't keep a seat for long.
   files_per_connection: 0,
-  limits: tasks.Limits { cpu: :per_slice(10s), memory: 1 << 20 },
+  limits: tasks.Limits { cpu: :per_slice(10s), memory: 8 * lobby.max_outbox_size },
 }
+
+// However the connection ends, its Guest is dropped, and that gives up the seat.
+unique type Guest { player: Player, last_number: u32 = 0 } cleanup leave(player)
+
+fn leave(player: Player) {
+  shared_state.change(Shared, (state, _) => state.leave(player))
+}
+
+data BadFrame {}
 
 pub fn handle_connection(edit connection: listener.Connection) {
   connection.mark_idle()
   version = decode.hello(read_frame(edit connection))
     else return connection.send(encode.goodbye(:bad_frame))
   if version != decode.protocol_version { return connection.send(encode.goodbye(:wrong_version)) }
-  connection.send(encode.welcome())
+
+  player = shared_state.change(Shared, (state, _) => state.join())
+    else return connection.send(encode.goodbye(:full))
+  var guest = Guest { player }
+  connection.send(encode.welcome(player))
+  play(edit connection, edit guest) catch BadFrame(_) {
+    connection.send(encode.goodbye(:bad_frame))
+  }
+}
+
+fn play(edit connection: listener.Connection, edit guest: Guest) {
+  player = guest.player
+  loop {
+    outbox = shared_state.change(Shared, (state, _) => state.take_outbox(player))
+    connection.send(outbox.frames)
+    connection.flush()
+    if outbox.is_last { return }
+
+    connection.mark_idle()
+    if listener.is_draining() { fail listener.EndReason.draining }
+    doorbell = lobby.doorbell(player)
+    if not may_move(player) {
+      // The tick that renews the allowance also brings a verdict.
+      _ = connection.wait_for(doorbell, forever, () => has_output(player))
+    } else if connection.wait_for_more_input_or(doorbell, forever, () => has_output(player))
+        is :input {
+      submit_moves(edit connection, edit guest)
+    }
+  }
+}
+
+fn may_move(player: Player) -> Bool { shared_state.read(Shared, state => state.may_move(player)) }
+
+fn has_output(player: Player) -> Bool {
+  shared_state.read(Shared, state => state.has_output(player))
+}
+
+// Submits the moves that have fully arrived, up to the allowance, and leaves the rest buffered.
+fn submit_moves(edit connection: listener.Connection, edit guest: Guest) {
+  while may_move(guest.player) and connection.buffered().be16(0) is some(size) {
+    if size > decode.max_frame_size { fail BadFrame {} }
+    frame = connection.buffered().slice(2, 2 + size) else return
+    move = decode.move(frame, guest.player) else fail BadFrame {}
+    if move.number <= guest.last_number { fail BadFrame {} }
+    guest.last_number = move.number
+    connection.skip(2 + size)
+    shared_state.change(Shared, (state, _) => state.submit(move))
+  }
 }
 
 fn read_frame(edit connection: listener.Connection) -> List<u8> {

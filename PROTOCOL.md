@@ -32,7 +32,7 @@ received when the player made the move.
 | `82` | region | its lowest cell; then a material `u8`, or 0, for each of its 4 × 4 × 4 cells. x changes fastest, then z, then y |
 | `83` | fell | to the end of the frame: a cell and a material `u8` for each block that fell |
 | `84` | supplies | the pile's counts; then to the end of the frame: a seat `u8` and its pack's counts, for each player |
-| `85` | verdict | through `u32`; then to the end of the frame: number `u32` and refusal `u8` for each move to take back |
+| `85` | verdict | through `u32`; then to the end of the frame: number `u32`, refusal `u8` and cause `u32` for each move to take back |
 | `86` | tick | tick `u64` |
 | `87` | goodbye | reason `u8`: 1 bad frame, 2 wrong version, 3 full, 4 shutting down, 5 too slow to read |
 
@@ -47,6 +47,30 @@ with a tick frame. Apply it all at once.
 - A **region** replaces all that you had there. The first update has every region with a block in it.
 - **Fell** is for animation, since the regions already leave those blocks out.
 - **Supplies** lists everyone who's playing, and is sent whenever any of it changes.
+
+## Predicting
+Show the last update with your unsettled moves applied on top. A **verdict** settles all of your
+moves up to number *through*: those that it lists changed nothing, so take them back, and all the
+others were made. Leave later predictions alone. Each gets its own verdict, since it may stand
+without the moves that were refused.
+
+A tick changes the wind, and then tries moves in the order they arrived. Then it tries the refused
+placements again, until no more can be made. It takes at most 64 moves from each player, and the
+rest wait for the next tick.
+
+| Refusal | Name | Meaning |
+|-|-|-|
+| 1 | occupied | The cell has a block, or is part of the tree |
+| 2 | not carried | Your pack has too few of that material |
+| 3 | unsupported | No valid chain would end at the block |
+| 4 | gone | The block that you meant to remove isn't there |
+| 5 | would collapse | More than *max falls* blocks would fall |
+| 6 | pile too small | The pile has too few of that material |
+
+*Cause* lets a client show a whole unwinding as one event. It's the number of the refused move that
+began it, or 0 if this move wasn't built on one. A move is built on an earlier one whose refusal you
+hadn't *seen*, if that would have given it a chain, an empty cell, the block to remove or blocks of
+its material. *Would collapse* never has a cause.
 
 ## Support
 A *chain of support* is a line of blocks, each sharing a face with the next, whose first block

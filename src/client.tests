@@ -40,7 +40,7 @@ pub data View {
   pile: List<u16> = [],
   packs: Map<u8, List<u16>> = Map(),
   through: u32 = 0,
-  take_backs: List<(u32, u8)> = [],
+  take_backs: List<(u32, u8, u32)> = [],  // number, refusal and cause
   tick: u64 = 0,
   goodbye: u8? = none,
 }
@@ -67,7 +67,7 @@ pub fn View.receive(edit self, bytes: [u8]) {
       }
       0x85 => {
         @through = frame.be32()
-        while not frame.is_at_end() { @take_backs.push((frame.be32(), frame.u8())) }
+        while not frame.is_at_end() { @take_backs.push((frame.be32(), frame.u8(), frame.be32())) }
       }
       0x86 => {
         @tick = frame.be64()

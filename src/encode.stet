@@ -77,6 +77,7 @@ pub fn verdict(settled: Verdict) -> List<u8> {
   for take_back in settled.take_backs {
     body.put_be32(take_back.number)
     body.push(u8(Int(take_back.refusal) + 1))
+    body.put_be32(take_back.cause else 0)
   }
 
   frame(0x85, body)

@@ -1,6 +1,7 @@
 // Runs one tick of the game, from what the players sent to what each of them is told.
 import ./encode
-import ./moves { Move, Player, Tick }
+import ./losses { Losses }
+import ./moves { Move, Player, Tick, max_players }
 import ./referee
 import ./regions
 import ./structure { Blocks }
@@ -18,7 +19,12 @@ pub data Arrivals { joined: List<Player> = [], moves: List<Move> = [], left: Lis
 // The frames that tell one player about one tick.
 pub data Update { player: Player, frames: List<u8> }
 
-pub type Game { world: World, tick: Tick = 0, players: List<Player> = [] }
+pub type Game {
+  world: World,
+  tick: Tick = 0,
+  players: List<Player> = [],
+  losses: List<Losses> = List.filled(max_players, Losses()),  // by player
+}
 
 pub fn Game.new() -> Game { Game { world: World() } }
 
@@ -28,6 +34,7 @@ pub fn Game.advance(edit self, arrivals: Arrivals) -> List<Update> {
   supplies_before = encode.supplies(@world, @players)
 
   @players.extend(arrivals.joined)
+  for player in arrivals.joined { @losses[player] = Losses() }
   ruling = referee.judge(edit @world, arrivals.moves, @tick)
   for player in arrivals.left { @world.empty_pack(player) }
   @players.retain(player => not arrivals.left.has(player))
@@ -45,9 +52,15 @@ pub fn Game.advance(edit self, arrivals: Arrivals) -> List<Update> {
       copy news
     }
 
-    if verdicts.for_player(player, arrivals.moves, ruling.refusals) is some(verdict) {
-      frames.append(encode.verdict(verdict))
-    }
+    verdict = verdicts.for_player(
+      player,
+      arrivals.moves,
+      ruling.refusals,
+      edit @losses[player],
+      @world.structure,
+      @tick,
+    )
+    if verdict is some(settled) { frames.append(encode.verdict(settled)) }
 
     if not frames.is_empty() or @tick % heartbeat_ticks == 0 {
       updates.push(Update { player, frames: frames + encode.tick(@tick) })

@@ -78,13 +78,31 @@ test "of friends who race for one cell, exactly one wins, and all see that block
       friend.play([:gather(material, 1), :place(past_tip(1), material)])
     }))
 
-    expect friends.count(friend => friend.view.take_backs == [(2, 1)]) == 2
+    expect friends.count(friend => friend.view.take_backs == [(2, 1, 0)]) == 2
     winner =
       friends.find_where(friend => friend.view.take_backs.is_empty()) else panic("nobody won")
     for edit friend in friends {
       friend.catch_up()
       expect friend.view.blocks == Map.of_pairs([(past_tip(1), Material.all[winner])])
     }
+  })
+}
+
+test "a lost race takes back just what depended on it, however many ticks that arrives over" {
+  with_server(() => {
+    var ann = join("ann"), bob = join("bob")
+    ann.play([:gather(:plank, 9), :place(past_tip(1), :plank)])
+
+    // Ann makes all of these before she hears of Bob's glass.
+    lost = ann.predict([:place(past_tip(2), :plank), :place(past_tip(3), :plank)])
+    delayed = ann.predict([:place(past_tip(1, 1), :plank), :place(past_tip(4), :plank)])
+    bob.play([:gather(:glass, 1), :place(past_tip(2), :glass)])
+    ann.send(lost)
+    ann.send(delayed)
+
+    expect ann.view.through == 6
+    expect ann.view.take_backs == [(3, 1, 0), (4, 3, 3), (6, 3, 3)]
+    expect ann.view.blocks.size == 3 and ann.view.packs.get(0) == [7, 0, 0, 0]
   })
 }
 

@@ -16,6 +16,13 @@ pub type Action =
   | gather(material: Material, count: u16)
   | drop(material: Material, count: u16)
 
+pub fn Action.material(self) -> Material {
+  match self {
+    :place(_, material) | :remove(_, material, _) | :gather(material, _) | :drop(material, _) =>
+      material
+  }
+}
+
 pub data Move {
   player: Player,
   number: u32,  // Each player numbers their own moves, counting up from 1.

@@ -1,13 +1,23 @@
 // Tells each player which of their predictions to take back.
-import ./moves { Move, Player, Refusal }
+import ./losses { Losses }
+import ./moves { Move, Player, Refusal, Tick }
+import ./structure { Structure }
 
-pub data TakeBack { number: u32, refusal: Refusal }
+// `cause` is the number of the earlier refused move that this one was built on.
+pub data TakeBack { number: u32, refusal: Refusal, cause: u32? }
 
 // Settles a player's moves up to number `through`. Those that aren't taken back were made.
 pub data Verdict { through: u32, take_backs: List<TakeBack> }
 
 // Returns none if the player made no move in this tick.
-pub fn for_player(player: Player, moves: [Move], refusals: [Refusal?]) -> Verdict? {
+pub fn for_player(
+  player: Player,
+  moves: [Move],
+  refusals: [Refusal?],
+  edit losses: Losses,
+  standing: Structure,
+  now: Tick,
+) -> Verdict? {
   require refusals.size == moves.size
   claim (result is none) == moves.all(move => move.player != player)
 
@@ -24,7 +34,8 @@ pub fn for_player(player: Player, moves: [Move], refusals: [Refusal?]) -> Verdic
       == refused_numbers(player, moves, refusals, at)
 
     if move.player == player and refusals[at] is some(refusal) {
-      take_backs.push(TakeBack { number: move.number, refusal })
+      cause = losses.record(move, refusal, standing, now)
+      take_backs.push(TakeBack { number: move.number, refusal, cause })
     }
   }
 

@@ -1,0 +1,109 @@
+// Traces a refused move back to the earlier refusal that it was built on.
+//
+// A client goes on predicting until a refusal reaches it, so the moves that depend on one may
+// arrive over several ticks. This only explains refusals, and has no say in which moves are made.
+import ./materials { Material }
+import ./moves { Move, Refusal, Tick }
+import ./space { Cell }
+import ./structure { Structure }
+import ./tree
+
+// Older ones are forgotten, which bounds the work for a client that never catches up.
+const max_remembered = 256
+
+// `root` is the number of the move that began the unwinding, which may be this one.
+data Loss { move: Move, refused_at: Tick, root: u32 }
+
+// One player's refused moves that they may not have heard about yet, oldest first.
+pub type Losses { unheard: List<Loss> = [] }
+
+pub fn Losses.new() -> Losses { Losses {} }
+
+// Remembers a refusal, and returns the number of the move that it unwinds from, if there is one.
+pub fn Losses.record(
+  edit self,
+  move: Move,
+  refusal: Refusal,
+  standing: Structure,
+  now: Tick,
+) -> u32? {
+  @unheard.retain(loss => loss.refused_at > move.seen)
+  cause = @cause_of(move, refusal, standing)
+  if @unheard.size == max_remembered { _ = @unheard.remove(0) }
+  @unheard.push(Loss { move, refused_at: now, root: cause else move.number })
+  cause
+}
+
+fn Losses.cause_of(self, move: Move, refusal: Refusal, standing: Structure) -> u32? {
+  if refusal is :unsupported and move.action is :place(cell, material) {
+    return missing_support(standing, @ghosts(), cell, material)
+  }
+
+  @unheard.last_where(loss => would_have_prevented(loss.move, move, refusal))?.root
+}
+
+// Whether the lost move would have supplied what the later one was refused for lack of.
+fn would_have_prevented(lost: Move, later: Move, refusal: Refusal) -> Bool {
+  match (refusal, lost.action, later.action) {
+    (:occupied, :remove(emptied, _, _), :place(cell, _)) => emptied == cell
+    (:gone, :place(filled, placed), :remove(cell, material, _)) =>
+      filled == cell and placed == material
+    (:not_carried, :gather(material, _) | :remove(_, material, _), _) =>
+      material == later.action.material()
+    (:pile_too_small, :drop(material, _), _) => material == later.action.material()
+    else => false
+  }
+}
+
+// A block that the player still sees, though it was refused.
+data Ghost { material: Material, root: u32 }
+
+fn Losses.ghosts(self) -> Map<Cell, Ghost> {
+  var ghosts = Map<Cell, Ghost>()
+  for loss in @unheard {
+    match loss.move.action {
+      :place(cell, material) => ghosts[cell] = Ghost { material, root: loss.root }
+      :remove(cell, _, _) => ghosts.swap_remove(cell)
+      :gather(_, _) | :drop(_, _) => {}
+    }
+  }
+
+  ghosts
+}
+
+// A block on the way back to the tree. It can be no further along a chain than `limit`, and `root`
+// is that of the last ghost on the way to it.
+data Link { cell: Cell, limit: Int, root: u32? }
+
+// Searches back from a cell for a chain of standing blocks and ghosts that would have held it up.
+fn missing_support(
+  standing: Structure,
+  ghosts: Map<Cell, Ghost>,
+  cell: Cell,
+  material: Material,
+) -> u32? {
+  if ghosts.is_empty() { return none }
+
+  var links = Deque<Link>(), best_limits = Map<Cell, Int>()
+  links.push_back(Link { cell, limit: material.reach(standing.wind), root: none })
+  while links.pop_front() is some(link) {
+    if tree.touches(link.cell) { return link.root }
+    for neighbor in link.cell.neighbors() {
+      (bearer, root) = if standing.material_at(neighbor) is some(real) and real.bears_load {
+        (real, link.root)
+      } else if ghosts.get(neighbor) is some(ghost) and ghost.material.bears_load {
+        (ghost.material, ghost.root)
+      } else {
+        continue
+      }
+
+      limit = min(link.limit - 1, bearer.reach(standing.wind))
+      if limit > (best_limits.get(neighbor) else 0) {
+        best_limits[neighbor] = limit
+        links.push_back(Link { cell: neighbor, limit, root })
+      }
+    }
+  }
+
+  none
+}

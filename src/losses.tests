@@ -1,0 +1,100 @@
+import ./moves { Action }
+import ./plain { past_tip }
+import ./world { World }
+
+// Ann makes one move in each tick, and has seen none of them unless a test says so.
+data Scene { world: World, losses: Losses = Losses(), now: Tick = 0, seen: Tick = 0 }
+
+fn Scene.new() -> Scene {
+  var scene = Scene { world: World() }
+  for material in Material.all {
+    scene.bob(:gather(material, 20))
+    scene.ann_makes(:gather(material, 20))
+  }
+
+  scene.now = 0
+  scene
+}
+
+fn Scene.bob(edit self, action: Action) {
+  _ = @world.apply(Move { player: 1, number: 1, seen: @now, action }, @now + 1)
+}
+
+fn Scene.next_move(edit self, action: Action) -> Move {
+  @now += 1
+  Move { player: 0, number: u32(@now), seen: @seen, action }
+}
+
+fn Scene.ann_makes(edit self, action: Action) { _ = @world.apply(@next_move(action), @now) }
+
+// Returns the cause of the refusal.
+fn Scene.ann_loses(edit self, action: Action) -> u32? {
+  move = @next_move(action)
+  _ = @world.apply(move, @now) catch refusal {
+    return @losses.record(move, refusal, @world.structure, @now)
+  }
+
+  panic("the move was made")
+}
+
+// Ann's move 1, a plank at the tip, has lost to Bob's glass.
+fn lost_race() -> Scene {
+  var scene = Scene()
+  scene.bob(:place(past_tip(1), :glass))
+  expect scene.ann_loses(:place(past_tip(1), :plank)) is none
+  scene
+}
+
+test "all that was built on a lost placement is traced to it, but not what was out of reach anyway" {
+  var scene = lost_race()
+  for out in 2..=10 { expect scene.ann_loses(:place(past_tip(out), :plank)) == 1 }
+  expect scene.ann_loses(:place(past_tip(11), :plank)) is none
+  expect scene.ann_loses(:place(past_tip(11), :rope)) == 1
+  expect scene.ann_loses(:place(past_tip(5, 2), :rope)) is none
+}
+
+test "a refusal that the player had already seen is no excuse" {
+  var scene = lost_race()
+  scene.seen = 1
+  expect scene.ann_loses(:place(past_tip(2), :plank)) is none
+}
+
+test "a lost shortcut is found behind blocks that stand by a longer way" {
+  var scene = Scene()
+  for (out, up) in [(1, 0), (1, 1), (2, 1), (3, 1)] { scene.bob(:place(past_tip(out, up), :plank)) }
+  scene.bob(:place(past_tip(2), :thatch))
+  expect scene.ann_loses(:place(past_tip(2), :plank)) is none
+  for out in 3..=8 { scene.ann_makes(:place(past_tip(out), :plank)) }
+  expect scene.ann_loses(:place(past_tip(9), :plank)) == 1
+}
+
+test "a lost block that the player went on to remove held nothing up" {
+  var scene = lost_race()
+  expect scene.ann_loses(:remove(past_tip(1), :plank, 0)) == 1
+  expect scene.ann_loses(:place(past_tip(2), :plank)) is none
+}
+
+test "losing the race for the pile unwinds what was to be built with those blocks" {
+  var scene = Scene()
+  scene.ann_makes(:drop(:rope, 20))
+  scene.bob(:gather(:rope, 580))
+  expect scene.ann_loses(:gather(:rope, 2)) is none
+  expect scene.ann_loses(:place(past_tip(1), :rope)) == 2
+  expect scene.ann_loses(:place(past_tip(2), :plank)) == 2
+  expect scene.ann_loses(:drop(:rope, 1)) == 2
+  expect scene.ann_loses(:gather(:rope, 1)) == 2
+  expect scene.ann_loses(:drop(:glass, 21)) is none
+}
+
+test "a refused removal unwinds the block that was to replace it" {
+  var scene = Scene()
+  scene.bob(:place(past_tip(1), :glass))
+  expect scene.ann_loses(:remove(past_tip(1), :glass, 0)) is none
+  expect scene.ann_loses(:place(past_tip(1), :plank)) == 1
+}
+
+test "only so many refusals are remembered" {
+  var scene = lost_race()
+  for _ in 0..300 { _ = scene.ann_loses(:drop(:rope, 999)) }
+  expect scene.losses.unheard.size == 256
+}

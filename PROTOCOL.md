@@ -33,7 +33,7 @@ received when the player made the move.
 | `83` | fell | to the end of the frame: a cell and a material `u8` for each block that fell |
 | `84` | supplies | the pile's counts; then to the end of the frame: a seat `u8` and its pack's counts, for each player |
 | `85` | verdict | through `u32`; then to the end of the frame: number `u32`, refusal `u8` and cause `u32` for each move to take back |
-| `86` | tick | tick `u64` |
+| `86` | tick | tick `u64`, wind `u8`, next wind `u8`, ticks until it comes `u32` |
 | `87` | goodbye | reason `u8`: 1 bad frame, 2 wrong version, 3 full, 4 shutting down, 5 too slow to read |
 
 Materials are 1 plank, 2 rope, 3 thatch and 4 glass. Winds are 0 calm, 1 breeze and 2 gale.

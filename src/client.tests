@@ -42,6 +42,9 @@ pub data View {
   through: u32 = 0,
   take_backs: List<(u32, u8, u32)> = [],  // number, refusal and cause
   tick: u64 = 0,
+  wind: u8 = 0,
+  next_wind: u8 = 0,
+  ticks_to_change: u32 = 0,
   goodbye: u8? = none,
 }
 
@@ -71,6 +74,9 @@ pub fn View.receive(edit self, bytes: [u8]) {
       }
       0x86 => {
         @tick = frame.be64()
+        @wind = frame.u8()
+        @next_wind = frame.u8()
+        @ticks_to_change = frame.be32()
         expect @totals() == [2000, 600, 1000, 400]
       }
       0x87 => @goodbye = frame.u8()

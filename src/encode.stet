@@ -5,6 +5,7 @@ import ./space { Cell }
 import ./structure { Fall }
 import ./tree
 import ./verdicts { Verdict }
+import ./weather { Forecast }
 import ./world { Counts, World }
 
 pub type Goodbye = bad_frame | wrong_version | full | shutting_down | too_slow
@@ -83,7 +84,13 @@ pub fn verdict(settled: Verdict) -> List<u8> {
   frame(0x85, body)
 }
 
-pub fn tick(number: Tick) -> List<u8> { frame(0x86, number.be_bytes()) }
+pub fn tick(number: Tick, forecast: Forecast) -> List<u8> {
+  var body = List<u8>()
+  body.put_be64(number)
+  body.extend([u8(Int(forecast.wind)), u8(Int(forecast.next))])
+  body.put_be32(forecast.ticks_left)
+  frame(0x86, body)
+}
 
 pub fn goodbye(reason: Goodbye) -> List<u8> { frame(0x87, [u8(Int(reason) + 1)]) }
 

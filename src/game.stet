@@ -1,17 +1,13 @@
 // Runs one tick of the game, from what the players sent to what each of them is told.
 import ./encode
 import ./losses { Losses }
-import ./moves { Move, Player, Tick, max_players }
+import ./moves { Move, Player, Tick, max_players, ticks_per_second }
 import ./referee
 import ./regions
 import ./structure { Blocks }
 import ./verdicts
+import ./weather { Weather }
 import ./world { World }
-
-pub const tick_length = 50ms
-
-// When nothing happens, players still hear of one tick in this many.
-const heartbeat_ticks = 20
 
 // What has come in since the last tick. A player may join, move and leave within one tick.
 pub data Arrivals { joined: List<Player> = [], moves: List<Move> = [], left: List<Player> = [] }
@@ -21,12 +17,13 @@ pub data Update { player: Player, frames: List<u8> }
 
 pub type Game {
   world: World,
+  weather: Weather,
   tick: Tick = 0,
   players: List<Player> = [],
   losses: List<Losses> = List.filled(max_players, Losses()),  // by player
 }
 
-pub fn Game.new() -> Game { Game { world: World() } }
+pub fn Game.new(weather: Weather) -> Game { Game { world: World(), weather } }
 
 pub fn Game.advance(edit self, arrivals: Arrivals) -> List<Update> {
   @tick += 1
@@ -35,15 +32,19 @@ pub fn Game.advance(edit self, arrivals: Arrivals) -> List<Update> {
 
   @players.extend(arrivals.joined)
   for player in arrivals.joined { @losses[player] = Losses() }
+  has_wind_changed = @weather.advance()
+  blown_down = @world.set_wind(@weather.forecast.wind)
   ruling = referee.judge(edit @world, arrivals.moves, @tick)
   for player in arrivals.left { @world.empty_pack(player) }
   @players.retain(player => not arrivals.left.has(player))
 
   supplies = encode.supplies(@world, @players)
   var news = @regions_since(blocks_before)
-  if not ruling.falls.is_empty() { news.append(encode.fell(ruling.falls)) }
+  falls = blown_down + ruling.falls
+  if not falls.is_empty() { news.append(encode.fell(falls)) }
   if supplies != supplies_before { news.extend(supplies) }
 
+  is_sent_anyway = has_wind_changed or @tick % ticks_per_second == 0
   var updates = List<Update>()
   for player in @players {
     var frames = if arrivals.joined.has(player) {
@@ -62,8 +63,8 @@ pub fn Game.advance(edit self, arrivals: Arrivals) -> List<Update> {
     )
     if verdict is some(settled) { frames.append(encode.verdict(settled)) }
 
-    if not frames.is_empty() or @tick % heartbeat_ticks == 0 {
-      updates.push(Update { player, frames: frames + encode.tick(@tick) })
+    if is_sent_anyway or not frames.is_empty() {
+      updates.push(Update { player, frames: frames + encode.tick(@tick, @weather.forecast) })
     }
   }
 

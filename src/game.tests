@@ -24,7 +24,7 @@ fn moves_by(player: Player, actions: [Action]) -> List<Move> {
 
 // Players 0 and 1 have joined, and player 0 has built two planks, in two regions.
 fn started_game() -> Game {
-  var game = Game()
+  var game = Game(Weather(30, 0))
   moves =
     moves_by(0, [:gather(:plank, 5), :place(past_tip(1), :plank), :place(past_tip(2), :plank)])
   _ = game.advance(Arrivals { joined: [0, 1], moves })
@@ -64,4 +64,11 @@ test "a quiet game sends one tick a second" {
   var game = started_game(), sent = List<u8>()
   for _ in 0..40 { sent.extend(kinds(game.advance(Arrivals {}), 0)) }
   expect sent == [0x86, 0x86]
+}
+
+test "a change of wind is announced in its own tick, even if nothing falls" {
+  var game = started_game()
+  while game.weather.forecast.ticks_left > 1 { _ = game.advance(Arrivals {}) }
+  expect kinds(game.advance(Arrivals {}), 0) == [0x86]
+  expect game.tick % 20 != 0 and game.world.structure.wind is not :calm
 }

@@ -1,4 +1,4 @@
-// treehouse --listen HOST:PORT
+// treehouse --listen HOST:PORT [--calm SECONDS]
 //
 // A server for a cooperative building game. PROTOCOL.md says how to talk to it.
 
@@ -7,18 +7,24 @@ import net
 import shared_state
 import tasks
 import server/listener
-import ./game { Game, tick_length }
+import ./game { Game }
 import ./lobby { Shared }
+import ./moves { ticks_per_second }
 import ./talk
+import ./weather { CalmSeconds, Weather }
+
+const tick_length = 1s / ticks_per_second
 
 // Serves one shared treehouse.
 data Options is cli.Cli {
-  listen: net.Address,  // where clients connect
+  listen: net.Address,     // where clients connect
+  calm: CalmSeconds = 30,  // the average number of seconds between gusts
 }
 
 // The exit code is 2 for a bad option, and 1 for any other failure.
 fn main() {
-  Options { listen: address } = cli.read<Options>("treehouse")
+  Options { listen: address, calm } = cli.read<Options>("treehouse")
+  weather = Weather(calm, Random.bytes(8).load_le64(0))
   with Shared = lobby.new() {
     has_listened = listener.serve(
       address.host,
@@ -27,7 +33,7 @@ fn main() {
       port => Console.line("listening on {address.line_with_port(port)}"),
       connection => talk.handle_connection(edit connection),
       talk.send_goodbye,
-      background: () => run_ticks(Game()),
+      background: () => run_ticks(Game(weather)),
     )
     if not has_listened { tasks.quit(1) }
   }

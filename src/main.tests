@@ -106,6 +106,28 @@ test "a lost race takes back just what depended on it, however many ticks that a
   })
 }
 
+test "a gust comes as forecast, brings down the end of a rope, and passes" {
+  with_server(() => {
+    var ann = join("ann")
+    rope = List.filled_by(16, at => Action.place(past_tip(at + 1), :rope))
+    ann.play([:gather(:rope, 16)])
+    ann.play(rope)
+    told = copy ann.view
+    expect told.blocks.size == 16 and told.wind == 0
+
+    while ann.view.wind == 0 { ann.catch_up() }
+    expect ann.view.tick == told.tick + told.ticks_to_change and ann.view.wind == told.next_wind
+    reach = if ann.view.wind == 1 { 11 } else { 6 }
+    expect ann.view.blocks.size == reach and ann.view.fell.size == 16 - reach
+
+    ann.play([:gather(:rope, 1), :place(past_tip(reach + 1), :rope)])
+    expect ann.view.take_backs == [(19, 3, 0)]
+    while ann.view.wind != 0 { ann.catch_up() }
+    ann.play([:place(past_tip(reach + 1), :rope)])
+    expect ann.view.blocks.size == reach + 1
+  })
+}
+
 test "a move that arrives in pieces is made once it's whole, and updates go on meanwhile" {
   with_server(() => {
     var ann = join("ann")

@@ -9,6 +9,8 @@ pub type Player = Int where 0 <= it < max_players
 
 pub type Tick = u64
 
+pub const ticks_per_second = 20
+
 pub type Action =
   | place(cell: Cell, material: Material)
   // `max_falls` is how many other blocks the player is willing to bring down.

@@ -4,10 +4,16 @@ import shared_state { Queue, SharedState, Table, Tx, Visitor }
 import tasks
 import ./encode
 import ./game { Arrivals, Update }
-import ./moves { Move, Player, max_players }
+import ./moves { Action, Move, Player, max_players }
 
-// A player's further moves stay unread until the next tick, so nobody can crowd out the others.
-pub const max_moves_per_tick = 64
+// Once a player has spent this much, their further moves stay unread until the next tick. So nobody
+// can crowd out the others.
+const allowance_per_tick = 64
+
+// Even a refused removal may have had to work out the collapse of a whole treehouse.
+fn cost(action: Action) -> Size {
+  if action is :remove(_, _, _) { 16 } else { 1 }
+}
 
 // A client that falls further behind than this is disconnected. It's several times the size of the
 // largest update.
@@ -25,7 +31,7 @@ pub data Outbox { frames: List<u8> = [], is_last: Bool = false }
 data Seat {
   is_new: Bool = true,
   has_left: Bool = false,
-  moves_this_tick: Size = 0,
+  spent_this_tick: Size = 0,
   outbox: Outbox = Outbox {},
 }
 
@@ -56,13 +62,13 @@ pub fn Lobby.join(edit self) -> Player? {
 pub fn Lobby.leave(edit self, player: Player) { @seats.at_to_edit(player).has_left = true }
 
 pub fn Lobby.may_move(self, player: Player) -> Bool {
-  @seats.at(player).moves_this_tick < max_moves_per_tick
+  @seats.at(player).spent_this_tick < allowance_per_tick
 }
 
 pub fn Lobby.submit(edit self, move: Move) {
   require @may_move(move.player)
 
-  @seats.at_to_edit(move.player).moves_this_tick += 1
+  @seats.at_to_edit(move.player).spent_this_tick += cost(move.action)
   @moves.push_back(move)
 }
 
@@ -71,7 +77,7 @@ pub fn Lobby.take_arrivals(edit self) -> Arrivals {
   while @moves.pop_front() is some(move) { arrivals.moves.push(move) }
   for player in @seats.keys().sorted() {
     edit seat = @seats.at_to_edit(player)
-    seat.moves_this_tick = 0
+    seat.spent_this_tick = 0
     if replace(edit seat.is_new, false) { arrivals.joined.push(player) }
     if seat.has_left { arrivals.left.push(player) }
   }

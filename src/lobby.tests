@@ -1,3 +1,5 @@
+import ./plain { past_tip }
+
 test "a seat is free again only once the game has heard that its player left" {
   var lobby = Lobby {}
   for player in 0..max_players { expect lobby.join() == player }
@@ -20,6 +22,21 @@ test "each player has their own allowance of moves for a tick" {
   expect not lobby.may_move(0) and lobby.may_move(1)
   expect lobby.take_arrivals().moves.map(move => Int(move.number)).is_sorted()
   expect lobby.may_move(0)
+}
+
+test "four removals use up the allowance" {
+  var lobby = Lobby {}
+  expect lobby.join() == 0
+  for number in 1..=4 {
+    lobby.submit(Move {
+      player: 0,
+      number: u32(number),
+      seen: 0,
+      action: :remove(past_tip(1), :rope, 0),
+    })
+  }
+
+  expect not lobby.may_move(0)
 }
 
 test "a client that falls too far behind gets a goodbye, and never an update after a gap" {

@@ -1,10 +1,11 @@
 // These tests run the real main on a simulated network and clock.
 import tasks
-import server/scenarios { checkpoint, close, send_sigterm, wait, write_bytes }
+import server/scenarios { checkpoint, close, send_sigterm, wait, write_bytes, write_bytes_until }
 import ./client { View, hello }
 import ./materials { Material }
 import ./moves { Action }
 import ./plain { past_tip }
+import ./space { Cell }
 
 with scenarios
 
@@ -174,6 +175,28 @@ test "a seventeenth player has to wait for a seat, and gets it with an empty pac
     wait(100ms)
     view = join("later").view
     expect view.seat == 5 and view.packs.get(5) == [0, 0, 0, 0]
+  })
+}
+
+test "a client that stops reading holds nobody up, and loses its seat" {
+  with_server(() => {
+    var stalled = join("stalled"), bob = join("bob")
+    stalled.play([:gather(:glass, 400)])
+
+    // For nearly twenty seconds, Bob changes about four regions in every tick.
+    var actions: List<Action> = [:gather(:plank, 9), :gather(:rope, 9)]
+    cells = List.filled_by(5, at => Cell { x: 30, y: 4 * at, z: 31 })
+    for cell in cells { actions.push(:place(cell, :plank)) }
+    for round in 0..300 {
+      (before, after) = (Material.all[round % 2], Material.all[(round + 1) % 2])
+      for cell in cells {
+        actions.extend([:remove(cell, before, 0), :place(cell, after)])
+      }
+    }
+
+    bob.view.receive(write_bytes_until("bob", bob.predict(actions), 60s, _ => false).bytes())
+    expect bob.view.through == actions.size and bob.view.take_backs.is_empty()
+    expect bob.view.packs.keys() == [1] and bob.view.pile[3] == 400
   })
 }
 

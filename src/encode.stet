@@ -11,8 +11,10 @@ import ./world { Counts, World }
 pub type Goodbye = bad_frame | wrong_version | full | shutting_down | too_slow
 
 fn frame(kind: u8, body: [u8]) -> List<u8> {
+  // The largest is a `fell` of the whole supply and a tick's placements, which is about 20 KB.
+  size = u16.of(body.size + 1) else panic("every frame's size fits in two bytes")
   var bytes = List<u8>()
-  bytes.put_be16(u16(body.size + 1))
+  bytes.put_be16(size)
   bytes.push(kind)
   bytes.extend(body)
   bytes
@@ -69,7 +71,9 @@ pub fn supplies(world: World, players: [Player]) -> List<u8> {
 }
 
 fn put_counts(edit body: List<u8>, counts: Counts) {
-  for count in counts { body.put_be16(u16(count)) }
+  for count in counts {
+    body.put_be16(u16.of(count) else panic("no count is more than the supply"))
+  }
 }
 
 pub fn verdict(settled: Verdict) -> List<u8> {

@@ -22,6 +22,7 @@ pub type Game {
   players: List<Player> = [],
   losses: List<Losses> = List.filled(max_players, Losses()),  // by player
 }
+  claim @losses.size == max_players
 
 pub fn Game.new(weather: Weather) -> Game { Game { world: World(), weather } }
 
@@ -73,7 +74,6 @@ pub fn Game.advance(edit self, arrivals: Arrivals) -> List<Update> {
 
 fn Game.regions_since(self, before: Blocks) -> List<u8> {
   blocks = @world.structure.blocks
-  regions.changed(before, blocks)
-    .keys()
-    .flat_map(region => { encode.region(region, regions.contents(blocks, region)) })
+  changed = regions.changed(before, blocks).keys()
+  changed.flat_map(region => encode.region(region, regions.contents(blocks, region)))
 }

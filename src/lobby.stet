@@ -66,7 +66,9 @@ pub fn Lobby.may_move(self, player: Player) -> Bool {
 }
 
 pub fn Lobby.submit(edit self, move: Move) {
-  require @may_move(move.player)
+  if not @may_move(move.player) {
+    panic("only a player's own connection spends their allowance")
+  }
 
   @seats.at_to_edit(move.player).spent_this_tick += cost(move.action)
   @moves.push_back(move)

@@ -2,7 +2,7 @@
 //
 // A client goes on predicting until a refusal reaches it, so the moves that depend on one may
 // arrive over several ticks. This only explains refusals, and has no say in which moves are made.
-import ./materials { Material }
+import ./materials { Material, Reach }
 import ./moves { Move, Refusal, Tick }
 import ./space { Cell }
 import ./structure { Structure }
@@ -73,7 +73,7 @@ fn Losses.ghosts(self) -> Map<Cell, Ghost> {
 
 // A block on the way back to the tree. It can be no further along a chain than `limit`, and `root`
 // is that of the last ghost on the way to it.
-data Link { cell: Cell, limit: Int, root: u32? }
+data Link { cell: Cell, limit: Reach, root: u32? }
 
 // Searches back from a cell for a chain of standing blocks and ghosts that would have held it up.
 fn missing_support(
@@ -84,7 +84,7 @@ fn missing_support(
 ) -> u32? {
   if ghosts.is_empty() { return none }
 
-  var links = Deque<Link>(), best_limits = Map<Cell, Int>()
+  var links = Deque<Link>(), best_limits = Map<Cell, Reach>()
   links.push_back(Link { cell, limit: material.reach(standing.wind), root: none })
   while links.pop_front() is some(link) {
     if tree.touches(link.cell) { return link.root }

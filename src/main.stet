@@ -2,6 +2,9 @@
 //
 // A server for a cooperative building game. PROTOCOL.md says how to talk to it.
 
+// A panic during a tick would end the server, and the treehouse with it.
+must only panic explicitly
+
 import cli
 import net
 import shared_state

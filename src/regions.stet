@@ -47,10 +47,9 @@ pub fn changed(before: Blocks, after: Blocks) -> Set<Cell> {
   regions
 }
 
-// What's in each cell of a region. x changes fastest, then z, then y.
-pub fn contents(blocks: Blocks, region: Cell) -> List<Material?> {
-  require region == region_of(region)
-
+// What's in each cell of the region around `inside`. x changes fastest, then z, then y.
+pub fn contents(blocks: Blocks, inside: Cell) -> List<Material?> {
+  region = region_of(inside)
   var materials = List<Material?>()
   for y in region.y..region.y + region_size {
     for z in region.z..region.z + region_size {

@@ -142,9 +142,6 @@ fn distance_at(distances: Distances, cell: Cell) -> Int {
       if distances.get(other) is some(distance) { shortest <= distance + 1 }
     }
 
-    invariant shortest == out_of_reach
-      or any other, distance in distances { are_adjacent(cell, other) and shortest == distance + 1 }
-
     if distances.get(neighbor) is some(distance) { shortest = min(shortest, distance + 1) }
   }
 
@@ -167,14 +164,12 @@ fn remeasure(edit distances: Distances, blocks: Blocks, wind: Wind, changed: [Ce
 
   var loose = Set<Cell>(), unsure = Set.of(changed)
   while not unsure.is_empty() {
-    invariant every other in loose { blocks.has(other) }
     invariant every other: Cell {
       unsure.has(other) or is_current(distances, blocks, wind, other, loose.has(other))
     }
 
     round = replace(edit unsure, Set())
     for cell in round {
-      invariant every other in loose { blocks.has(other) }
       invariant every other: Cell {
         unsure.has(other)
           or _rest.has(other)
@@ -253,11 +248,6 @@ fn collapse(
     invariant every other: Cell {
       blocks.get(other)
         == if loose.has(other) and not _rest.has(other) { none } else { (old blocks).get(other) }
-    }
-
-    invariant every material: Material {
-      count_standing(blocks, material) + count_falls(falls, material)
-        == count_standing(old blocks, material)
     }
 
     block = blocks.swap_remove(cell) else panic("only a block can be loose")

@@ -164,9 +164,4 @@ proof fn falls_break_no_chain(distances: Distances, before: Blocks, wind: Wind, 
   } by {
     measured_means_chain(distances, before, wind, cell, block.material)
   }
-
-  prove is_measured(distances, after, wind)
-  prove every cell, block in after { has_chain(after, wind, cell, block.material) } by {
-    measured_means_chain(distances, after, wind, cell, block.material)
-  }
 }

@@ -20,3 +20,17 @@
 4. Refusing one of my placements never cancels a later one that can stand without it.
 5. I'm told exactly which of my moves to take back, and a move that's taken back changed nothing.
 6. Once I've applied a tick's update, I see the same treehouse as the server and all my friends.
+
+## Other rules that a player would notice
+- The trunk supports blocks just as a branch does.
+- The tree's sway is the wind that clients are told of. No cell ever moves.
+- A calm lasts from half to one and a half times `--calm`. A gust lasts 2 to 5 seconds, and one in
+  three is a gale.
+- The pile can be reached from anywhere, and a pack has no limit.
+- When a player leaves, their blocks stay up and their pack goes back on the pile. Moves that had no
+  verdict yet may or may not be made. Whoever reconnects is a new player.
+- A player who only watches keeps their seat. One who reads nothing for 10 seconds while the server
+  is waiting to send, or falls 1 MB behind, loses it.
+- A frame that isn't a valid move ends the connection. That includes a cell outside the world, an
+  unknown material and a number that doesn't count up.
+- A cause is looked for among a player's last 256 refusals only.

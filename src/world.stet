@@ -2,7 +2,9 @@
 import ./materials { Material, Wind }
 import ./moves { Move, Player, Refusal, Tick, max_players }
 import ./space { Cell }
-import ./structure { Block, Fall, Structure, count_falls, count_standing, has_chain }
+import ./structure {
+  Block, Fall, Structure, count_falls, count_standing, has_chain, keeps_the_supported, without,
+}
 import ./tree
 
 // A number of blocks for each material, by its position in the table of materials.
@@ -53,6 +55,10 @@ pub fn World.apply(edit self, move: Move, now: Tick) -> List<Fall> fails Refusal
 
   claim if move.action is :place(cell, material) {
     succeeds == (old self).has_room_for(move.player, cell, material)
+  }
+
+  claim if succeeds and move.action is :remove(cell, _, _) {
+    keeps_the_supported(without(old @structure.blocks, cell), @structure.wind, @structure.blocks)
   }
 
   match move.action {
@@ -128,6 +134,7 @@ pub fn World.empty_pack(edit self, player: Player) {
 // Returns the blocks that fall in the new wind.
 pub fn World.set_wind(edit self, wind: Wind) -> List<Fall> {
   claim @structure.wind == wind
+  claim keeps_the_supported(old @structure.blocks, wind, @structure.blocks)
 
   if wind == @structure.wind { return [] }
   falls = @structure.set_wind(wind)

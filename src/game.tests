@@ -1,3 +1,5 @@
+import ./client { View }
+import ./materials { Material }
 import ./moves { Action }
 import ./plain { past_tip }
 
@@ -71,4 +73,67 @@ test "a change of wind is announced in its own tick, even if nothing falls" {
   while game.weather.forecast.ticks_left > 1 { _ = game.advance(Arrivals {}) }
   expect kinds(game.advance(Arrivals {}), 0) == [0x86]
   expect game.tick % 20 != 0 and game.world.structure.wind is not :calm
+}
+
+// A game, and what each of its players has made of the bytes that they were sent.
+data Party { game: Game = Game(Weather(1, 0)), views: Map<Player, View> = Map() }
+
+fn Party.tick(edit self, arrivals: Arrivals) {
+  for player in arrivals.joined { @views[player] = View {} }
+  for player in arrivals.left { @views.swap_remove(player) }
+  for update in @game.advance(arrivals) { @views[update.player].receive(update.frames) }
+}
+
+test "a placement that arrives with a gust is judged in that gust" {
+  var party = Party {}, pier: List<Action> = [:gather(:rope, 12)]
+  for out in 1..=11 { pier.push(:place(past_tip(out), :rope)) }
+  party.tick(Arrivals { joined: [0], moves: moves_by(0, pier) })
+  while party.game.weather.forecast.ticks_left > 1 { party.tick(Arrivals {}) }
+
+  too_far = Move { player: 0, number: 13, seen: 1, action: :place(past_tip(12), :rope) }
+  party.tick(Arrivals { moves: [too_far] })
+  view = party.views[0]
+  expect view.wind != 0 and view.take_backs == [(13, 3, 0)]
+  expect not view.fell.has((past_tip(12), :rope))
+}
+
+test "a friend's block can be removed only by someone who has seen the tick that placed it" {
+  var party = Party {}
+  party.tick(Arrivals { joined: [0, 1] })
+  party.tick(Arrivals { moves: moves_by(0, [:gather(:plank, 1), :place(past_tip(1), :plank)]) })
+
+  removal = Move { player: 1, number: 1, seen: 1, action: :remove(past_tip(1), :plank, 0) }
+  party.tick(Arrivals { moves: [removal] })
+  expect party.views[1].blocks.size == 1
+  party.tick(Arrivals { moves: [Move { ..removal, number: 2, seen: 2 }] })
+  expect party.views[1].blocks.is_empty() and party.views[1].take_backs == [(1, 4, 0)]
+}
+
+test "a newcomer is never given a move of their seat's last player as a cause" {
+  var party = Party {}
+  party.tick(Arrivals {
+    joined: [0],
+    moves: moves_by(0, [:gather(:rope, 1), :gather(:glass, 401)]),
+  })
+
+  expect party.views[0].take_backs == [(2, 6, 0)]
+
+  party.tick(Arrivals { left: [0] })
+  party.tick(Arrivals { joined: [0], moves: moves_by(0, [:place(past_tip(1), :glass)]) })
+  expect party.views[0].take_backs == [(1, 2, 0)]
+}
+
+test "a block that falls is reported with its own cell and material" {
+  material = each(Material.all)
+  var party = Party {}
+  actions: List<Action> = [
+    :gather(:plank, 1),
+    :gather(material, 1),
+    :place(past_tip(1), :plank),
+    :place(past_tip(1, 1), material),
+    :remove(past_tip(1), :plank, 1),
+  ]
+  party.tick(Arrivals { joined: [0, 1] })
+  party.tick(Arrivals { moves: moves_by(0, actions) })
+  expect party.views[1].fell == [(past_tip(1, 1), material)]
 }

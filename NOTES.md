@@ -28,7 +28,8 @@
   three is a gale.
 - The pile can be reached from anywhere, and a pack has no limit.
 - When a player leaves, their blocks stay up and their pack goes back on the pile. Moves that had no
-  verdict yet may or may not be made. Whoever reconnects is a new player.
+  verdict yet may or may not be made. Whoever reconnects is a new player, and the blocks
+  that were built from their seat before they took it aren't theirs.
 - A player who only watches keeps their seat. One who reads nothing for 10 seconds while the server
   is waiting to send, or falls 1 MB behind, loses it.
 - A frame that isn't a valid move ends the connection. That includes a cell outside the world, an

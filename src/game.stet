@@ -32,7 +32,11 @@ pub fn Game.advance(edit self, arrivals: Arrivals) -> List<Update> {
   supplies_before = encode.supplies(@world, @players)
 
   @players.extend(arrivals.joined)
-  for player in arrivals.joined { @losses[player] = Losses() }
+  for player in arrivals.joined {
+    @world.seat(player, @tick)
+    @losses[player] = Losses()
+  }
+
   has_wind_changed = @weather.advance()
   blown_down = @world.set_wind(@weather.forecast.wind)
   ruling = referee.judge(edit @world, arrivals.moves, @tick)

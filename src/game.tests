@@ -137,3 +137,29 @@ test "a block that falls is reported with its own cell and material" {
   party.tick(Arrivals { moves: moves_by(0, actions) })
   expect party.views[1].fell == [(past_tip(1, 1), material)]
 }
+
+test "a newcomer can't remove a block of their seat's last player without having seen it" {
+  var party = Party {}
+  build: List<Action> = [:gather(:plank, 1), :place(past_tip(1), :plank)]
+  party.tick(Arrivals { joined: [0], moves: moves_by(0, build), left: [0] })
+
+  // The newcomer means to remove the plank that they predicted, and hasn't had an update yet.
+  party.tick(Arrivals {
+    joined: [0],
+    moves: moves_by(0, build + [:remove(past_tip(1), :plank, 0)]),
+  })
+
+  expect party.views[0].take_backs == [(2, 1, 0), (3, 4, 2)]
+  expect party.views[0].blocks.size == 1
+}
+
+test "a newcomer can remove their own block in the tick that they join" {
+  var party = Party {}
+  actions: List<Action> = [
+    :gather(:plank, 1),
+    :place(past_tip(1), :plank),
+    :remove(past_tip(1), :plank, 0),
+  ]
+  party.tick(Arrivals { joined: [0], moves: moves_by(0, actions) })
+  expect party.views[0].through == 3 and party.views[0].take_backs.is_empty()
+}

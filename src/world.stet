@@ -12,10 +12,11 @@ pub type Counts = [Size; 4]
 
 pub type World {
   pub readonly structure: Structure,
-  pub readonly pile: Counts,         // the fallen blocks
-  pub readonly packs: List<Counts>,  // the carried blocks, by player
+  pub readonly pile: Counts,           // the fallen blocks
+  pub readonly packs: List<Counts>,    // the carried blocks, by player
+  pub readonly seated_at: List<Tick>,  // when each seat's present player took it
 }
-  claim @packs.size == max_players
+  claim @packs.size == max_players and @seated_at.size == max_players
   // No block is lost or copied.
   claim every material: Material {
     count_standing(@structure.blocks, material)
@@ -28,7 +29,12 @@ pub type World {
 pub fn World.new() -> World {
   var pile: Counts = [0; 4]
   for material in Material.all { pile[Int(material)] = material.supply }
-  World { structure: Structure(), pile, packs: List.filled(max_players, [0; 4]) }
+  World {
+    structure: Structure(),
+    pile,
+    packs: List.filled(max_players, [0; 4]),
+    seated_at: List.filled(max_players, Tick(0)),
+  }
 }
 
 pub fn World.carried(self, player: Player, material: Material) -> Size {
@@ -65,7 +71,7 @@ pub fn World.apply(edit self, move: Move, now: Tick) -> List<Fall> fails Refusal
     :place(cell, material) => @place(cell, Block { material, builder: move.player, placed_at: now })
     :remove(cell, material, max_falls) => {
       block = @structure.blocks.get(cell) else fail Refusal.gone
-      if block.material != material or not was_known(block, move) { fail Refusal.gone }
+      if block.material != material or not @was_known(block, move) { fail Refusal.gone }
       return @remove(move.player, cell, max_falls)
     }
     :gather(material, count) => @gather(move.player, material, count)
@@ -76,9 +82,10 @@ pub fn World.apply(edit self, move: Move, now: Tick) -> List<Fall> fails Refusal
 }
 
 // A player who removes a block that they had only predicted mustn't get the one that a friend put
-// there instead.
-fn was_known(block: Block, move: Move) -> Bool {
-  block.builder == move.player or block.placed_at <= move.seen
+// there instead. Whoever had their seat before them counts as a friend.
+fn World.was_known(self, block: Block, move: Move) -> Bool {
+  is_their_own = block.builder == move.player and block.placed_at >= @seated_at[move.player]
+  is_their_own or block.placed_at <= move.seen
 }
 
 fn World.place(edit self, cell: Cell, block: Block) fails Refusal {
@@ -122,6 +129,9 @@ fn World.drop(edit self, player: Player, material: Material, count: u16) fails R
   @packs[player][Int(material)] -= count
   @pile[Int(material)] += count
 }
+
+// Gives a seat to a new player, during tick `now`.
+pub fn World.seat(edit self, player: Player, now: Tick) { @seated_at[player] = now }
 
 // Puts all that a player carries back on the pile.
 pub fn World.empty_pack(edit self, player: Player) {

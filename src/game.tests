@@ -1,7 +1,10 @@
+import random
 import ./client { View }
 import ./materials { Material }
+import ./model { Model }
 import ./moves { Action }
 import ./plain { past_tip }
+import ./space { Cell }
 
 // Returns the kind of each frame that a player is sent.
 fn kinds(updates: [Update], player: Player) -> List<u8> {
@@ -162,4 +165,96 @@ test "a newcomer can remove their own block in the tick that they join" {
   ]
   party.tick(Arrivals { joined: [0], moves: moves_by(0, actions) })
   expect party.views[0].through == 3 and party.views[0].take_backs.is_empty()
+}
+
+// Most cells are next to a block, so that the treehouse grows, and the rest are a step further out.
+fn draw_action(edit rng: random.Rng, blocks: Map<Cell, Material>) -> Action {
+  material = Material.all[rng.below(if rng.chance(0.7) { 2 } else { 4 })]
+  furthest = blocks.keys().map(cell => cell.x - past_tip(1).x + 1).max() else 0
+  out = if rng.chance(0.5) { furthest + 1 + rng.below(2) } else { 1 + rng.below(furthest + 1) }
+  cell = past_tip(min(out, 14), rng.below(2))
+  count = u16(if rng.chance(0.1) { 300 } else { rng.below(6) })
+  match rng.below(12) {
+    0..=1 => :gather(material, count)
+    2 => :drop(material, count)
+    3..=4 => :remove(cell, blocks.get(cell) else material, u16(rng.below(4)))
+    else => :place(cell, material)
+  }
+}
+
+// Three seats change hands now and then. Most moves are made a tick or two behind the server.
+fn Party.draw_arrivals(self, edit rng: random.Rng, blocks: Map<Cell, Material>) -> Arrivals {
+  var arrivals = Arrivals {}, numbers = Map<Player, u32>()
+  for player in 0..3 {
+    if @views.get(player) is some(view) {
+      numbers[player] = view.through
+    } else if rng.chance(0.5) {
+      arrivals.joined.push(player)
+      numbers[player] = 0
+    }
+
+    if numbers.has(player) and rng.chance(0.04) { arrivals.left.push(player) }
+  }
+
+  for _ in 0..rng.below(3) * rng.below(8) {
+    player = rng.choice(numbers.keys()) else break
+    numbers[player] += u32(1 + rng.below(2))
+    seen = max(Int(@views.get(player)?.tick else 0) - rng.below(3), 0)
+    action = draw_action(edit rng, blocks)
+    arrivals.moves.push(Move { player, number: numbers[player], seen: u64(seen), action })
+  }
+
+  arrivals
+}
+
+fn expect_same_treehouse(view: View, model: Model, fell: [(Cell, Material)]) {
+  expect view.blocks == model.blocks()
+  expect view.pile == model.pile and view.packs == model.packs
+  expect view.wind == Int(model.wind)
+  expect view.fell.size == fell.size
+  expect fell.all(fall => view.fell.count(it => it == fall) == fell.count(it => it == fall))
+}
+
+// `before` is what the player knew before the tick, and `moves` has the number and the model's
+// refusal for each of their moves in it.
+fn expect_verdict(before: View, view: View, moves: [(u32, u8)]) {
+  expect view.through == (moves.last()?.0 else before.through)
+  taken_back = view.take_backs[before.take_backs.size..]
+  expect taken_back.map(((number, refusal, _)) => (number, refusal))
+    == moves.filter(((_, refusal)) => refusal != 0)
+
+  // A cause is an earlier refusal of this same player's, which had no cause of its own.
+  for (number, refusal, cause) in taken_back {
+    if cause != 0 {
+      expect cause < number and refusal != 5
+      expect view.take_backs.any(((lost, _, its_cause)) => lost == cause and its_cause == 0)
+    }
+  }
+}
+
+test "after every tick, each player has been told just what the plain model says" (seed: u32) {
+  var rng = random.new(seed), weather = Weather(1, seed), model = Model()
+  var party = Party { game: Game(weather) }
+  for _ in 0..120 {
+    arrivals = party.draw_arrivals(edit rng, model.blocks())
+    for player in party.views.keys() { party.views[player].fell.clear() }
+    before = copy party.views
+    party.tick(arrivals)
+    _ = weather.advance()
+    refusals =
+      model.play_tick(weather.forecast.wind, arrivals.joined, arrivals.moves, arrivals.left)
+
+    for player, view in party.views {
+      expect_same_treehouse(view, model, if before.has(player) { model.fell } else { [] })
+      expect view.tick + view.ticks_to_change == model.tick + weather.forecast.ticks_left
+      expect view.next_wind == Int(weather.forecast.next)
+
+      var own = List<(u32, u8)>()
+      for at, move in arrivals.moves {
+        if move.player == player { own.push((move.number, refusals[at])) }
+      }
+
+      expect_verdict(before.get(player) else View {}, view, own)
+    }
+  }
 }

@@ -1,0 +1,122 @@
+// A slow, plain model of a whole tick, written from PROTOCOL.md and NOTES.md. It only knows the
+// cells past the lowest branch's tip.
+import ./materials { Material, Wind }
+import ./moves { Move, Player }
+import ./plain
+import ./space { Cell }
+
+// `owner` is none once the player who placed the block has left.
+data Placed { material: Material, owner: Player?, tick: u64 }
+
+// Counts are by material, and refusals are given by their codes, with 0 for a move that was made.
+pub type Model {
+  pub readonly tick: u64 = 0,
+  pub readonly wind: Wind = :calm,
+  pub readonly pile: List<u16> = [2000, 600, 1000, 400],
+  pub readonly packs: Map<u8, List<u16>> = Map(),
+  pub readonly fell: List<(Cell, Material)> = [],  // in the latest tick
+  placed: Map<Cell, Placed> = Map(),
+}
+
+const made: u8 = 0
+const occupied: u8 = 1
+const not_carried: u8 = 2
+const unsupported: u8 = 3
+const gone: u8 = 4
+const would_collapse: u8 = 5
+const pile_too_small: u8 = 6
+
+pub fn Model.new() -> Model { Model {} }
+
+pub fn Model.blocks(self) -> Map<Cell, Material> {
+  Map.of_pairs(@placed.map((cell, block) => (cell, block.material)))
+}
+
+// Returns each move's refusal.
+pub fn Model.play_tick(
+  edit self,
+  wind: Wind,
+  joined: [Player],
+  moves: [Move],
+  left: [Player],
+) -> List<u8> {
+  @tick += 1
+  @fell.clear()
+  for player in joined { @packs[u8(player)] = [0, 0, 0, 0] }
+  @wind = wind
+  @keep_only(plain.standing(@blocks(), wind))
+
+  var refusals = List<u8>()
+  for move in moves { refusals.push(@attempt(move)) }
+  while @retry(moves, edit refusals) {}
+
+  for player in left { @leave(player) }
+  refusals
+}
+
+// Returns whether any move was made.
+fn Model.retry(edit self, moves: [Move], edit refusals: List<u8>) -> Bool {
+  made_before = refusals.count(refusal => refusal == made)
+  for at, move in moves {
+    if refusals[at] != made and move.action is :place(_, _) { refusals[at] = @attempt(move) }
+  }
+
+  refusals.count(refusal => refusal == made) > made_before
+}
+
+fn Model.attempt(edit self, move: Move) -> u8 {
+  seat = u8(move.player)
+  var blocks = @blocks()
+  match move.action {
+    :place(cell, material) => {
+      if blocks.has(cell) { return occupied }
+      if @packs[seat][Int(material)] == 0 { return not_carried }
+      blocks[cell] = material
+      if not plain.standing(blocks, @wind).has(cell) { return unsupported }
+      @packs[seat][Int(material)] -= 1
+      @placed[cell] = Placed { material, owner: move.player, tick: @tick }
+    }
+    :remove(cell, material, max_falls) => {
+      block = @placed.get(cell) else return gone
+      if block.material != material { return gone }
+      if block.owner != move.player and block.tick > move.seen { return gone }
+      blocks.swap_remove(cell)
+      standing = plain.standing(blocks, @wind)
+      if blocks.size - standing.size > max_falls { return would_collapse }
+      @placed.swap_remove(cell)
+      @packs[seat][Int(material)] += 1
+      @keep_only(standing)
+    }
+    :gather(material, count) => {
+      if @pile[Int(material)] < count { return pile_too_small }
+      @pile[Int(material)] -= count
+      @packs[seat][Int(material)] += count
+    }
+    :drop(material, count) => {
+      if @packs[seat][Int(material)] < count { return not_carried }
+      @packs[seat][Int(material)] -= count
+      @pile[Int(material)] += count
+    }
+  }
+
+  made
+}
+
+// The other blocks fall.
+fn Model.keep_only(edit self, standing: Map<Cell, Material>) {
+  for cell, material in @blocks() {
+    if not standing.has(cell) {
+      @placed.swap_remove(cell)
+      @pile[Int(material)] += 1
+      @fell.push((cell, material))
+    }
+  }
+}
+
+fn Model.leave(edit self, player: Player) {
+  pack = @packs.swap_remove(u8(player)) else panic("only a player can leave")
+  for at, count in pack { @pile[at] += count }
+  for cell in @placed.keys() {
+    if @placed[cell].owner == player { @placed[cell].owner = none }
+  }
+}

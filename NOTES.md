@@ -9,6 +9,9 @@
   the loser's later blocks, and nothing would ever unwind. So thatch and glass hold nothing up.
 - **How long may a placement wait for support?** Until the end of the tick that it arrives in. Any
   other placement in that tick can save it, but not one that arrives in a later tick.
+- **Should a removal wait for support too?** One that would bring down more than its player allowed
+  is refused for good, even if a later placement in the tick would have made it safe, and so a block
+  that was to replace the removed one is refused too. Trying it again would cost another collapse.
 - **Where is the supply before anyone carries it?** The spec allows only standing, fallen and
   carried, so it starts as fallen, in one pile under the tree.
 

@@ -56,12 +56,23 @@ pub fn Model.play_tick(
 
 // Returns whether any move was made.
 fn Model.retry(edit self, moves: [Move], edit refusals: List<u8>) -> Bool {
-  made_before = refusals.count(refusal => refusal == made)
+  var saved = List<Move>()
   for at, move in moves {
-    if refusals[at] != made and move.action is :place(_, _) { refusals[at] = @attempt(move) }
+    is_tried = match move.action {
+      :place(_, _) => refusals[at] != made
+      :remove(cell, _, _) => refusals[at] == gone and saved.any(earlier => {
+        earlier.player == move.player and earlier.action is :place(placed, _) and placed == cell
+      })
+      else => false
+    }
+
+    if is_tried {
+      refusals[at] = @attempt(move)
+      if refusals[at] == made { saved.push(move) }
+    }
   }
 
-  refusals.count(refusal => refusal == made) > made_before
+  not saved.is_empty()
 }
 
 fn Model.attempt(edit self, move: Move) -> u8 {

@@ -1,6 +1,7 @@
 // Decides which of a tick's moves are made.
 import ./materials { Material }
 import ./moves { Move, Player, Refusal, Tick, max_players }
+import ./space { Cell }
 import ./structure { Fall }
 import ./world { World }
 
@@ -57,14 +58,28 @@ pub spec fn only_confirmed_blocks(
 fn retry_placements(edit world: World, edit ruling: Ruling, moves: [Move], now: Tick) -> Bool {
   require ruling.refusals.size == moves.size
 
-  var has_placed = false
+  var saved = Set<(Player, Cell)>()
   for at, move in moves {
-    if ruling.refusals[at] is none or move.action is not :place(_, _) { continue }
+    refusal = ruling.refusals[at] else continue
+    if not is_worth_retrying(move, refusal, saved) { continue }
     ruling.refusals[at] = attempt(edit world, edit ruling.falls, move, now)
-    if ruling.refusals[at] is none { has_placed = true }
+    if ruling.refusals[at] is none and move.action is :place(cell, _) {
+      saved.add((move.player, cell))
+    }
   }
 
-  has_placed
+  not saved.is_empty()
+}
+
+// A player may have gone on to remove a block that has only now been saved. If it stayed, it would
+// tie up the cell and the material that their later placements count on. No other removal is tried
+// again, since it could take a block that its player placed after it, or cost a second collapse.
+fn is_worth_retrying(move: Move, refusal: Refusal, saved: Set<(Player, Cell)>) -> Bool {
+  match move.action {
+    :place(_, _) => true
+    :remove(cell, _, _) => refusal is :gone and saved.has((move.player, cell))
+    :gather(_, _) | :drop(_, _) => false
+  }
 }
 
 fn attempt(edit world: World, edit falls: List<Fall>, move: Move, now: Tick) -> Refusal? {

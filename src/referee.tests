@@ -1,4 +1,5 @@
 import random
+import ./model { Model }
 import ./moves { Action }
 import ./plain { past_tip }
 import ./space { Cell }
@@ -118,5 +119,164 @@ test "the other moves fare the same as if a refused one had never been sent" (se
     if with_it[at] is not none {
       expect refusals(moves[..at] + moves[at + 1..], count: 3) == with_it[..at] + with_it[at + 1..]
     }
+  }
+}
+
+test "a block that's saved late is still removed and replaced, as its player asked" {
+  moves = [
+    place(ann, :plank, 1),
+    place(bob, :glass, 2),
+    place(ann, :plank, 2),
+    place(ann, :plank, 2, 1),
+    move(ann, :remove(past_tip(2, 1), :plank, 0)),
+    place(ann, :rope, 2, 1),
+    place(ann, :plank, 1, 1),
+  ]
+  expect refusals(moves) == [none, none, :occupied, none, none, none, none]
+}
+
+test "a block that's saved late doesn't keep the plank that its player took back to use again" {
+  moves = [
+    place(ann, :rope, 1),
+    place(bob, :glass, 2),
+    place(ann, :plank, 2, 1),
+    move(ann, :remove(past_tip(2, 1), :plank, 0)),
+    place(ann, :plank, 1, 2),
+    place(bob, :plank, 1, 1),
+  ]
+  expect refusals(moves, count: 1) == [none, none, none, none, none, none]
+}
+
+test "a removal that lost its race doesn't take the block that was to replace the old one" {
+  var world = stocked_world()
+  _ = judge(edit world, [place(ann, :plank, 1)], 0)
+  moves = [
+    move(bob, :remove(past_tip(1), :plank, 0)),
+    move(ann, :remove(past_tip(1), :plank, 0)),
+    place(ann, :plank, 2),
+    place(ann, :plank, 1),
+  ]
+  expect judge(edit world, moves, 1).refusals == [none, :gone, none, none]
+}
+
+// Tick 1 leaves each player three of every material, and the pile only two more of glass.
+fn opening_moves() -> List<Move> {
+  var moves: List<Move> = [move(2, :gather(:glass, 392))]
+  for player in [ann, bob] {
+    for material in Material.all { moves.push(move(player, :gather(material, 3))) }
+  }
+
+  moves + [place(ann, :plank, 1)]
+}
+
+fn opened_model() -> Model {
+  var model = Model()
+  _ = model.play_tick(:calm, [ann, bob, 2], opening_moves(), [])
+  model
+}
+
+// Moves that would all be made if the player were alone, as a client that predicts would send.
+fn predicted_moves(edit rng: random.Rng, player: Player, count: Int) -> List<Move> {
+  var picture = opened_model(), moves = List<Move>()
+  while moves.size < count {
+    cell = past_tip(1 + rng.below(3), rng.below(3))
+    material = Material.all[if player == ann { rng.below(2) } else { rng.below(4) }]
+    action: Action = match rng.below(20) {
+      0 => :gather(Material.all[rng.below(4)], u16(1 + rng.below(2)))
+      1 => :drop(material, 1)
+      2..=7 => :remove(cell, picture.blocks().get(cell) else material, u16(rng.below(2)))
+      else => :place(cell, material)
+    }
+
+    next = Move { ..move(player, action), seen: 1 }
+    if picture.play_tick(:calm, [], [next], []) == [0] { moves.push(next) }
+  }
+
+  moves
+}
+
+// Bob's moves come in among Ann's, and neither has seen the other's.
+fn racing_moves(edit rng: random.Rng) -> List<Move> {
+  var moves = predicted_moves(edit rng, ann, 16), at = 0
+  for bobs_move in predicted_moves(edit rng, bob, 5) {
+    at = min(at + rng.below(3), moves.size)
+    moves.insert(at, bobs_move)
+    at += 1
+  }
+
+  moves
+}
+
+fn judge_after_opening(moves: [Move]) -> (World, List<Refusal?>) {
+  var world = World()
+  _ = judge(edit world, opening_moves(), 1)
+  ruling = judge(edit world, moves, 2)
+  (world, ruling.refusals)
+}
+
+// Whether a block stands from a placement of this tick, although its player was told that it was
+// gone when they came to remove it.
+fn is_left_over(world: World, moves: [Move], refused: [Refusal?], cell: Cell) -> Bool {
+  block = world.structure.blocks.get(cell) else return false
+  var is_unwanted = false
+  for at, each_move in moves {
+    if each_move.player != block.builder { continue }
+    match (each_move.action, refused[at]) {
+      (:place(placed, _), none) if placed == cell => is_unwanted = false
+      (:remove(removed, material, _), some(:gone))
+        if removed == cell and material == block.material => is_unwanted = true
+      else => {}
+    }
+  }
+
+  is_unwanted and block.placed_at == 2
+}
+
+test "among predicted moves of every kind, a placement is refused only if it can't stand" (
+  seed: u32,
+) {
+  var rng = random.new(seed)
+  for _ in 0..10 {
+    moves = racing_moves(edit rng)
+    (world, refused) = judge_after_opening(moves)
+
+    // No cell or block is tied up by something that its player went on to remove.
+    standing = materials_of(world)
+    expect not standing.any((cell, _) => is_left_over(world, moves, refused, cell))
+
+    for at, each_move in moves {
+      if refused[at] is not none and each_move.action is :place(cell, material) {
+        var with_it = copy standing
+        with_it[cell] = material
+        expect standing.has(cell)
+          or world.carried(each_move.player, material) == 0
+          or not plain.standing(with_it, :calm).has(cell)
+      }
+    }
+  }
+}
+
+test "among predicted moves of every kind, a refused one has no effect on the others" (seed: u32) {
+  var rng = random.new(seed)
+  moves = racing_moves(edit rng)
+  (world, with_it) = judge_after_opening(moves)
+  for at in 0..moves.size {
+    if with_it[at] is not none {
+      (other_world, without_it) = judge_after_opening(moves[..at] + moves[at + 1..])
+      expect without_it == with_it[..at] + with_it[at + 1..]
+      expect materials_of(other_world) == materials_of(world) and other_world.packs == world.packs
+    }
+  }
+}
+
+test "predicted moves of every kind fare as the plain model says" (seed: u32) {
+  var rng = random.new(seed)
+  for _ in 0..10 {
+    moves = racing_moves(edit rng)
+    (world, refused) = judge_after_opening(moves)
+    var model = opened_model()
+    expect refused.map(refusal => refusal.map(it => u8(Int(it) + 1)) else 0)
+      == model.play_tick(:calm, [], moves, [])
+    expect materials_of(world) == model.blocks()
   }
 }

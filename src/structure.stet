@@ -49,6 +49,18 @@ pub spec fn is_loose(blocks: Blocks, wind: Wind, cell: Cell) -> Bool {
   blocks.get(cell) is some(block) and not has_chain(blocks, wind, cell, block.material)
 }
 
+pub spec fn count_loose(blocks: Blocks, wind: Wind) -> Int {
+  blocks.keys().count(cell => is_loose(blocks, wind, cell))
+}
+
+// Whether `falls` names each block that has no chain, once, and nothing else.
+pub spec fn lists_the_loose(blocks: Blocks, wind: Wind, falls: [Fall]) -> Bool {
+  falls.size == count_loose(blocks, wind) and every fall: Fall {
+    falls.has(fall)
+      == (is_loose(blocks, wind, fall.cell) and blocks.get(fall.cell)?.material == fall.material)
+  }
+}
+
 pub spec fn without(blocks: Blocks, cell: Cell) -> Blocks {
   var rest = blocks
   rest.swap_remove(cell)
@@ -106,6 +118,7 @@ pub fn Structure.add(edit self, cell: Cell, block: Block) {
 pub fn Structure.remove(edit self, cell: Cell) -> List<Fall> {
   claim @wind == old @wind
   claim keeps_the_supported(without(old @blocks, cell), @wind, @blocks)
+  claim lists_the_loose(without(old @blocks, cell), @wind, result)
   claim every material: Material {
     count_standing(@blocks, material) + count_falls(result, material)
       == count_standing(old @blocks, material) - Int((old self).material_at(cell) == material)
@@ -120,6 +133,7 @@ pub fn Structure.remove(edit self, cell: Cell) -> List<Fall> {
 pub fn Structure.set_wind(edit self, wind: Wind) -> List<Fall> {
   claim @wind == wind
   claim keeps_the_supported(old @blocks, wind, @blocks)
+  claim lists_the_loose(old @blocks, wind, result)
   claim every material: Material {
     count_standing(@blocks, material) + count_falls(result, material)
       == count_standing(old @blocks, material)
@@ -237,14 +251,24 @@ fn collapse(
   claim is_measured(distances, blocks, wind)
   claim every cell, block in blocks { has_chain(blocks, wind, cell, block.material) }
   claim keeps_the_supported(old blocks, wind, blocks)
+  claim lists_the_loose(old blocks, wind, result)
   claim every material: Material {
     count_standing(blocks, material) + count_falls(result, material)
       == count_standing(old blocks, material)
   }
 
   loose = remeasure(edit distances, blocks, wind, changed)
+  proof loose_cells_are_counted(blocks, wind, loose)
   var falls = List<Fall>()
   for cell in loose {
+    invariant falls.size + _rest.size() == loose.size
+    invariant every fall: Fall {
+      falls.has(fall)
+        == (loose.has(fall.cell)
+          and not _rest.has(fall.cell)
+          and (old blocks).get(fall.cell)?.material == fall.material)
+    }
+
     invariant every other: Cell {
       blocks.get(other)
         == if loose.has(other) and not _rest.has(other) { none } else { (old blocks).get(other) }

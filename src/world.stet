@@ -3,7 +3,8 @@ import ./materials { Material, Wind }
 import ./moves { Move, Player, Refusal, Tick, max_players }
 import ./space { Cell }
 import ./structure {
-  Block, Fall, Structure, count_falls, count_standing, has_chain, keeps_the_supported, without,
+  Block, Fall, Structure, count_falls, count_loose, count_standing, has_chain, keeps_the_supported,
+  lists_the_loose, without,
 }
 import ./tree
 
@@ -49,10 +50,81 @@ pub spec fn World.has_room_for(self, player: Player, cell: Cell, material: Mater
     and has_chain(@structure.blocks, @structure.wind, cell, material)
 }
 
+// Why the rules refuse a move, or none if they allow it.
+pub spec fn World.objection_to(self, move: Move) -> Refusal? {
+  blocks = @structure.blocks
+  match move.action {
+    :place(cell, material) => {
+      if tree.fills(cell) or blocks.has(cell) { return :occupied }
+      if @carried(move.player, material) == 0 { return :not_carried }
+      if not has_chain(blocks, @structure.wind, cell, material) { return :unsupported }
+    }
+    :remove(cell, material, max_falls) => {
+      block = blocks.get(cell) else return :gone
+      if block.material != material { return :gone }
+
+      // A block that the player hasn't seen has to be one that they placed themselves.
+      if block.placed_at > move.seen
+          and (block.builder != move.player or block.placed_at < @seated_at[move.player]) {
+        return :gone
+      }
+
+      if count_loose(without(blocks, cell), @structure.wind) > max_falls { return :would_collapse }
+    }
+    :gather(material, count) => if @pile[Int(material)] < count { return :pile_too_small }
+    :drop(material, count) => if @carried(move.player, material) < count { return :not_carried }
+  }
+
+  none
+}
+
+// How many blocks of a material a move adds to a player's pack, if it's made.
+pub spec fn gain(move: Move, player: Player, material: Material) -> Int {
+  if move.player != player or move.action.material() != material { return 0 }
+  match move.action {
+    :place(_, _) => -1
+    :remove(_, _, _) => 1
+    :gather(_, count) => Int(count)
+    :drop(_, count) => -Int(count)
+  }
+}
+
+// Whether `after` and `falls` are just what comes of making a move in tick `now`. The pile has
+// whatever isn't standing or carried.
+pub spec fn is_made(move: Move, now: Tick, before: World, after: World, falls: [Fall]) -> Bool {
+  (blocks, wind) = (before.structure.blocks, before.structure.wind)
+  after.structure.wind == wind
+    and after.seated_at == before.seated_at
+    and (every player: Player, material: Material {
+      after.carried(player, material)
+        == before.carried(player, material) + gain(move, player, material)
+    })
+    and match move.action {
+      :place(cell, material) => falls.is_empty() and every at: Cell {
+        after.structure.blocks.get(at)
+          == if at == cell {
+            Block { material, builder: move.player, placed_at: now }
+          } else {
+            blocks.get(at)
+          }
+      }
+      :remove(cell, _, _) => keeps_the_supported(
+        without(blocks, cell),
+        wind,
+        after.structure.blocks,
+      ) and lists_the_loose(without(blocks, cell), wind, falls)
+      :gather(_, _) | :drop(_, _) => falls.is_empty() and identical(after.structure.blocks, blocks)
+    }
+}
+
 // Makes a move during tick `now`, and returns the blocks that it brings down.
 pub fn World.apply(edit self, move: Move, now: Tick) -> List<Fall> fails Refusal {
   // A refused move changes nothing.
   claim if fails { identical(self, old self) }
+
+  // A move is refused exactly when the rules object to it, and for their reason.
+  claim if (old self).objection_to(move) is some(reason) { fails reason } else { succeeds }
+  claim if succeeds { is_made(move, now, old self, self, result) }
 
   // Nobody's move reaches into another player's pack.
   claim every other in 0..max_players {
@@ -145,6 +217,7 @@ pub fn World.empty_pack(edit self, player: Player) {
 pub fn World.set_wind(edit self, wind: Wind) -> List<Fall> {
   claim @structure.wind == wind
   claim keeps_the_supported(old @structure.blocks, wind, @structure.blocks)
+  claim lists_the_loose(old @structure.blocks, wind, result)
 
   if wind == @structure.wind { return [] }
   falls = @structure.set_wind(wind)

@@ -165,3 +165,14 @@ proof fn falls_break_no_chain(distances: Distances, before: Blocks, wind: Wind, 
     measured_means_chain(distances, before, wind, cell, block.material)
   }
 }
+
+// Each of the two lists has all of the other's cells, and neither has one twice.
+proof fn loose_cells_are_counted(blocks: Blocks, wind: Wind, loose: Set<Cell>) {
+  require every cell: Cell { loose.has(cell) == is_loose(blocks, wind, cell) }
+  claim loose.size == count_loose(blocks, wind)
+
+  counted = blocks.keys().filter(cell => is_loose(blocks, wind, cell))
+  filter_is(blocks.keys(), cell => is_loose(blocks, wind, cell))
+  pigeonhole(loose.keys(), cell => cell, counted)
+  pigeonhole(counted, cell => cell, loose.keys())
+}

@@ -1,4 +1,7 @@
 // Decides which of a tick's moves are made.
+part proofs/referee
+
+import ./history { Attempt, all_falls, bears_out, is_fair, leads_to, world_after }
 import ./materials { Material }
 import ./moves { Move, Player, Refusal, Tick, max_players }
 import ./space { Cell }
@@ -8,6 +11,14 @@ import ./world { World }
 pub data Ruling {
   refusals: List<Refusal?> = [],  // For each move, why it was refused, or none if it was made.
   falls: List<Fall> = [],
+  attempts: ProofOnly<List<Attempt>> = proof_only([]),
+}
+
+// Whether the ruling is a true account of how the world went from `start` to `end`.
+pub spec fn Ruling.explains(self, start: World, moves: [Move], now: Tick, end: World) -> Bool {
+  leads_to(start, moves, now, @attempts, end)
+    and bears_out(@attempts, @refusals)
+    and @falls == all_falls(@attempts)
 }
 
 // Tries the moves in order, so that the first to arrive wins a race. A placement that fails gets
@@ -15,30 +26,42 @@ pub data Ruling {
 pub fn judge(edit world: World, moves: [Move], now: Tick) -> Ruling {
   claim result.refusals.size == moves.size
 
+  // Each move that isn't refused was made, once, and nothing else happened.
+  claim result.explains(old world, moves, now, world)
+
   // A placement is only refused if it couldn't stand even with all of the tick's other moves made.
-  claim every at, move in moves {
-    if result.refusals[at] is not none and move.action is :place(cell, material) {
-      not world.has_room_for(move.player, cell, material)
-    }
-  }
+  claim every at, move in moves { result.refusals[at] is none or not could_place(world, move) }
 
   // Only a placement that's confirmed leaves a block behind.
   claim only_confirmed_blocks(old world, world, moves, result.refusals)
 
   var ruling = Ruling {}
-  for at, move in moves {
-    invariant ruling.refusals.size == at
-    invariant only_confirmed_blocks(old world, world, moves, ruling.refusals)
+  for at in 0..moves.size {
+    invariant ruling.refusals.size == at and ruling.attempts.size == at
+    invariant ruling.explains(old world, moves, now, world)
 
-    ruling.refusals.push(attempt(edit world, edit ruling.falls, move, now))
+    attempt(edit world, edit ruling, moves, at, now, proof_only(old world))
   }
 
   loop {
-    invariant ruling.refusals.size == moves.size
-    invariant only_confirmed_blocks(old world, world, moves, ruling.refusals)
+    invariant ruling.refusals.size == moves.size and ruling.explains(old world, moves, now, world)
 
-    if not retry_placements(edit world, edit ruling, moves, now) { return ruling }
+    if not retry_placements(edit world, edit ruling, moves, now, proof_only(old world)) { break }
   }
+
+  proof blocks_come_from_placements(
+    old world,
+    moves,
+    now,
+    ruling.attempts,
+    world,
+    ruling.attempts.size,
+  )
+  ruling
+}
+
+pub spec fn could_place(world: World, move: Move) -> Bool {
+  move.action is :place(cell, material) and world.has_room_for(move.player, cell, material)
 }
 
 pub spec fn only_confirmed_blocks(
@@ -55,14 +78,29 @@ pub spec fn only_confirmed_blocks(
 }
 
 // Tries each refused placement once more, and returns whether any was made.
-fn retry_placements(edit world: World, edit ruling: Ruling, moves: [Move], now: Tick) -> Bool {
+fn retry_placements(
+  edit world: World,
+  edit ruling: Ruling,
+  moves: [Move],
+  now: Tick,
+  start: ProofOnly<World>,
+) -> Bool {
   require ruling.refusals.size == moves.size
+  proved require ruling.explains(start, moves, now, world)
+  claim ruling.refusals.size == moves.size and ruling.explains(start, moves, now, world)
+  claim result
+    or every at, move in moves { ruling.refusals[at] is none or not could_place(world, move) }
 
   var saved = Set<(Player, Cell)>()
   for at, move in moves {
+    invariant ruling.refusals.size == moves.size and ruling.explains(start, moves, now, world)
+    invariant not saved.is_empty() or every earlier in 0..at {
+      ruling.refusals[earlier] is none or not could_place(world, moves[earlier])
+    }
+
     refusal = ruling.refusals[at] else continue
     if not is_worth_retrying(move, refusal, saved) { continue }
-    ruling.refusals[at] = attempt(edit world, edit ruling.falls, move, now)
+    attempt(edit world, edit ruling, moves, at, now, start)
     if ruling.refusals[at] is none and move.action is :place(cell, _) {
       saved.add((move.player, cell))
     }
@@ -82,7 +120,36 @@ fn is_worth_retrying(move: Move, refusal: Refusal, saved: Set<(Player, Cell)>) -
   }
 }
 
-fn attempt(edit world: World, edit falls: List<Fall>, move: Move, now: Tick) -> Refusal? {
-  falls.append(world.apply(move, now) catch refusal { return refusal })
-  none
+// Tries a move that's either the next in line or was refused before, and records the outcome.
+fn attempt(
+  edit world: World,
+  edit ruling: Ruling,
+  moves: [Move],
+  at: Size,
+  now: Tick,
+  start: ProofOnly<World>,
+) {
+  require at < moves.size, at <= ruling.refusals.size
+  proved require if at < ruling.refusals.size {
+    ruling.refusals[at] is not none
+  } else {
+    ruling.attempts.size == at
+  }
+
+  proved require ruling.explains(start, moves, now, world)
+  claim ruling.explains(start, moves, now, world)
+
+  (refusal, falls) = outcome_of(edit world, moves[at], now)
+  ruling.attempts = proof_only(ruling.attempts + [Attempt { at, refusal, falls, after: world }])
+  ruling.falls.append(falls)
+  if at < ruling.refusals.size {
+    ruling.refusals[at] = refusal
+  } else {
+    ruling.refusals.push(refusal)
+  }
+}
+
+fn outcome_of(edit world: World, move: Move, now: Tick) -> (Refusal?, List<Fall>) {
+  falls = world.apply(move, now) catch refusal { return (refusal, []) }
+  (none, falls)
 }

@@ -1,9 +1,11 @@
 // What it means for a tick's refusals to be true. Only claims use this, and none of it runs.
 //
 // A history lists each time that a move was tried, and the world that it left.
-import ./moves { Move, Refusal, Tick }
+import ./materials { Material }
+import ./moves { Move, Player, Refusal, Tick }
+import ./space { Cell }
 import ./structure { Fall }
-import ./world { World, is_made }
+import ./world { World, gain, is_made }
 
 // `at` is the move's position among the tick's moves.
 pub spec data Attempt { at: Int, refusal: Refusal?, falls: List<Fall>, after: World }
@@ -56,3 +58,79 @@ pub spec fn times_made(attempts: [Attempt], at: Int) -> Int {
 }
 
 pub spec fn all_falls(attempts: [Attempt]) -> [Fall] { attempts.flat_map(attempt => attempt.falls) }
+
+// Whether each block that stood before, and each confirmed placement, is accounted for.
+pub spec fn loses_no_block(
+  before: World,
+  after: World,
+  moves: [Move],
+  refusals: [Refusal?],
+  falls: [Fall],
+) -> Bool {
+  (every cell, block in before.structure.blocks {
+    is_accounted_for(cell, block.material, after, moves, refusals, falls)
+  })
+    and every at in 0..min(moves.size, refusals.size) {
+      if refusals[at] is none and moves[at].action is :place(cell, material) {
+        is_accounted_for(cell, material, after, moves, refusals, falls)
+      }
+    }
+}
+
+// Whether such a block still stands, is listed as fallen, or was taken by a confirmed removal.
+pub spec fn is_accounted_for(
+  cell: Cell,
+  material: Material,
+  world: World,
+  moves: [Move],
+  refusals: [Refusal?],
+  falls: [Fall],
+) -> Bool {
+  world.structure.blocks.get(cell)?.material == material
+    or falls.has(Fall { cell, material })
+    or any at in 0..min(moves.size, refusals.size) {
+      refusals[at] is none and removes(moves[at], cell, material)
+    }
+}
+
+pub spec fn removes(move: Move, cell: Cell, material: Material) -> Bool {
+  move.action is :remove(its_cell, its_material, _)
+    and its_cell == cell
+    and its_material == material
+}
+
+// What the moves that aren't refused add to a player's pack.
+pub spec fn total_gain(
+  moves: [Move],
+  refusals: [Refusal?],
+  player: Player,
+  material: Material,
+) -> Int {
+  range_list(0, min(moves.size, refusals.size))
+    .sum(at => if refusals[at] is none { gain(moves[at], player, material) } else { 0 })
+}
+
+pub spec fn overlooks_no_removal(moves: [Move], refusals: [Refusal?], attempts: [Attempt]) -> Bool {
+  every turn in 0..attempts.size, at in 0..moves.size {
+    not is_overlooked(moves, refusals, attempts, turn, at)
+  }
+}
+
+// Whether attempt number `turn` placed a block, and move `at` is its player's later removal of it,
+// which is refused as gone without having been tried since.
+pub spec fn is_overlooked(
+  moves: [Move],
+  refusals: [Refusal?],
+  attempts: [Attempt],
+  turn: Int,
+  at: Int,
+) -> Bool {
+  placed = attempts.get(turn) else return false
+  0 <= placed.at < at < min(moves.size, refusals.size)
+    and placed.refusal is none
+    and moves[placed.at].action is :place(cell, material)
+    and moves[at].player == moves[placed.at].player
+    and removes(moves[at], cell, material)
+    and refusals[at] is some(:gone)
+    and every later in turn + 1..attempts.size { attempts[later].at != at }
+}

@@ -1,12 +1,15 @@
 // Decides which of a tick's moves are made.
 part proofs/referee
 
-import ./history { Attempt, all_falls, bears_out, is_fair, leads_to, world_after }
+import ./history {
+  Attempt, all_falls, bears_out, is_accounted_for, is_fair, is_overlooked, leads_to, loses_no_block,
+  overlooks_no_removal, removes, times_made, total_gain, world_after,
+}
 import ./materials { Material }
 import ./moves { Move, Player, Refusal, Tick, max_players }
 import ./space { Cell }
 import ./structure { Fall }
-import ./world { World }
+import ./world { World, gain }
 
 pub data Ruling {
   refusals: List<Refusal?> = [],  // For each move, why it was refused, or none if it was made.
@@ -35,6 +38,20 @@ pub fn judge(edit world: World, moves: [Move], now: Tick) -> Ruling {
   // Only a placement that's confirmed leaves a block behind.
   claim only_confirmed_blocks(old world, world, moves, result.refusals)
 
+  // No block vanishes unannounced, whether it stood before or was confirmed in this tick.
+  claim loses_no_block(old world, world, moves, result.refusals, result.falls)
+
+  // Nobody is charged for a refused move, or charged twice for one that was tried again.
+  claim every player: Player, material: Material {
+    world.carried(player, material)
+      == (old world).carried(player, material)
+        + total_gain(moves, result.refusals, player, material)
+  }
+
+  // A player who removes a block that they placed in this tick is never told that it's gone just
+  // because it was placed late.
+  claim overlooks_no_removal(moves, result.refusals, result.attempts)
+
   var ruling = Ruling {}
   for at in 0..moves.size {
     invariant ruling.refusals.size == at and ruling.attempts.size == at
@@ -45,18 +62,12 @@ pub fn judge(edit world: World, moves: [Move], now: Tick) -> Ruling {
 
   loop {
     invariant ruling.refusals.size == moves.size and ruling.explains(old world, moves, now, world)
+    invariant overlooks_no_removal(moves, ruling.refusals, ruling.attempts)
 
     if not retry_placements(edit world, edit ruling, moves, now, proof_only(old world)) { break }
   }
 
-  proof blocks_come_from_placements(
-    old world,
-    moves,
-    now,
-    ruling.attempts,
-    world,
-    ruling.attempts.size,
-  )
+  proof history_adds_up(old world, moves, now, ruling, world)
   ruling
 }
 
@@ -87,13 +98,23 @@ fn retry_placements(
 ) -> Bool {
   require ruling.refusals.size == moves.size
   proved require ruling.explains(start, moves, now, world)
+    and overlooks_no_removal(moves, ruling.refusals, ruling.attempts)
   claim ruling.refusals.size == moves.size and ruling.explains(start, moves, now, world)
+  claim overlooks_no_removal(moves, ruling.refusals, ruling.attempts)
   claim result
     or every at, move in moves { ruling.refusals[at] is none or not could_place(world, move) }
 
   var saved = Set<(Player, Cell)>()
   for at, move in moves {
     invariant ruling.refusals.size == moves.size and ruling.explains(start, moves, now, world)
+    invariant every turn in 0..ruling.attempts.size, other in 0..moves.size {
+      if is_overlooked(moves, ruling.refusals, ruling.attempts, turn, other) {
+        other >= at
+          and moves[other].action is :remove(cell, _, _)
+          and saved.has((moves[other].player, cell))
+      }
+    }
+
     invariant not saved.is_empty() or every earlier in 0..at {
       ruling.refusals[earlier] is none or not could_place(world, moves[earlier])
     }

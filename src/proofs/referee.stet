@@ -1,6 +1,124 @@
 // What follows from a tick's history, by induction on the attempts.
 part of referee
 
+proof fn history_adds_up(start: World, moves: [Move], now: Tick, ruling: Ruling, end: World) {
+  require ruling.refusals.size == moves.size, ruling.explains(start, moves, now, end)
+  claim only_confirmed_blocks(start, end, moves, ruling.refusals)
+  claim loses_no_block(start, end, moves, ruling.refusals, ruling.falls)
+  claim every player: Player, material: Material {
+    end.carried(player, material)
+      == start.carried(player, material) + total_gain(moves, ruling.refusals, player, material)
+  }
+
+  attempts = ruling.attempts
+  prove every attempt in attempts {
+    attempt.refusal is not none or ruling.refusals[attempt.at] is none
+  }
+
+  blocks_come_from_placements(start, moves, now, attempts, end, attempts.size)
+  prove every cell, block in start.structure.blocks {
+    is_accounted_for(cell, block.material, end, moves, ruling.refusals, ruling.falls)
+  } by {
+    block_is_accounted_for(start, moves, now, ruling, end, 0, cell, block.material)
+  }
+
+  prove every turn in 0..attempts.size, cell: Cell, material: Material {
+    if attempts[turn].refusal is none
+        and moves[attempts[turn].at].action == :place(cell, material) {
+      is_accounted_for(cell, material, end, moves, ruling.refusals, ruling.falls)
+    }
+  } by {
+    prove is_fair(moves[attempts[turn].at], now, world_after(start, attempts, turn), attempts[turn])
+    block_is_accounted_for(start, moves, now, ruling, end, turn + 1, cell, material)
+  }
+
+  prove every player: Player, material: Material {
+    end.carried(player, material)
+      == start.carried(player, material) + total_gain(moves, ruling.refusals, player, material)
+  } by {
+    pack_follows_attempts(start, moves, now, attempts, end, attempts.size, player, material)
+    prove attempts[..attempts.size] == attempts
+  }
+}
+
+// A block that stands after `count` attempts can only go by a later one.
+proof fn block_is_accounted_for(
+  start: World,
+  moves: [Move],
+  now: Tick,
+  ruling: Ruling,
+  end: World,
+  count: Int,
+  cell: Cell,
+  material: Material,
+) {
+  require ruling.refusals.size == moves.size, ruling.explains(start, moves, now, end)
+  require 0 <= count <= ruling.attempts.size
+  require world_after(start, ruling.attempts, count).structure.blocks.get(cell)?.material
+    == material
+  claim is_accounted_for(cell, material, end, moves, ruling.refusals, ruling.falls)
+  decreases ruling.attempts.size - count
+
+  if count < ruling.attempts.size {
+    next = ruling.attempts[count]
+    block_stays_or_is_told(
+      moves[next.at],
+      now,
+      world_after(start, ruling.attempts, count),
+      next,
+      cell,
+      material,
+    )
+    if next.after.structure.blocks.get(cell)?.material == material {
+      block_is_accounted_for(start, moves, now, ruling, end, count + 1, cell, material)
+    }
+  }
+}
+
+proof fn block_stays_or_is_told(
+  move: Move,
+  now: Tick,
+  before: World,
+  attempt: Attempt,
+  cell: Cell,
+  material: Material,
+) {
+  require is_fair(move, now, before, attempt),
+    before.structure.blocks.get(cell)?.material == material
+  claim attempt.after.structure.blocks.get(cell)?.material == material
+    or attempt.falls.has(Fall { cell, material })
+    or (attempt.refusal is none and removes(move, cell, material))
+}
+
+proof fn pack_follows_attempts(
+  start: World,
+  moves: [Move],
+  now: Tick,
+  attempts: [Attempt],
+  end: World,
+  count: Int,
+  player: Player,
+  material: Material,
+) {
+  require leads_to(start, moves, now, attempts, end), 0 <= count <= attempts.size
+  claim world_after(start, attempts, count).carried(player, material)
+    == start.carried(player, material) + range_list(0, moves.size)
+      .sum(at => times_made(attempts[..count], at) * gain(moves[at], player, material))
+  decreases count
+
+  if count > 0 {
+    pack_follows_attempts(start, moves, now, attempts, end, count - 1, player, material)
+    last = attempts[count - 1]
+    prove is_fair(moves[last.at], now, world_after(start, attempts, count - 1), last)
+    sum_differs_at(
+      range_list(0, moves.size),
+      last.at,
+      at => times_made(attempts[..count], at) * gain(moves[at], player, material),
+      at => times_made(attempts[..count - 1], at) * gain(moves[at], player, material),
+    )
+  }
+}
+
 proof fn blocks_come_from_placements(
   start: World,
   moves: [Move],

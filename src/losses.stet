@@ -15,9 +15,17 @@ const max_remembered = 256
 data Loss { move: Move, refused_at: Tick, root: u32 }
 
 // One player's refused moves that they may not have heard about yet, oldest first.
-pub type Losses { unheard: List<Loss> = [] }
+pub type Losses {
+  unheard: List<Loss> = [],
+  pub readonly numbers: ProofOnly<List<u32>> = proof_only([]),  // of all the moves ever recorded
+}
+  claim every loss in @unheard { @numbers.has(loss.root) }
 
-pub fn Losses.new() -> Losses { Losses {} }
+pub fn Losses.new() -> Losses {
+  claim result.numbers.is_empty()
+
+  Losses {}
+}
 
 // Remembers a refusal, and returns the number of the move that it unwinds from, if there is one.
 pub fn Losses.record(
@@ -27,10 +35,14 @@ pub fn Losses.record(
   standing: Structure,
   now: Tick,
 ) -> u32? {
+  claim @numbers == old @numbers + [move.number]
+  claim if result is some(cause) { (old @numbers).has(cause) }
+
   @unheard.retain(loss => loss.refused_at > move.seen)
   cause = @cause_of(move, refusal, standing)
   if @unheard.size == max_remembered { _ = @unheard.remove(0) }
   @unheard.push(Loss { move, refused_at: now, root: cause else move.number })
+  @numbers = proof_only(@numbers + [move.number])
   cause
 }
 
@@ -59,8 +71,12 @@ fn would_have_prevented(lost: Move, later: Move, refusal: Refusal) -> Bool {
 data Ghost { material: Material, root: u32 }
 
 fn Losses.ghosts(self) -> Map<Cell, Ghost> {
+  claim every _, ghost in result { @numbers.has(ghost.root) }
+
   var ghosts = Map<Cell, Ghost>()
   for loss in @unheard {
+    invariant every _, ghost in ghosts { @numbers.has(ghost.root) }
+
     match loss.move.action {
       :place(cell, material) => ghosts[cell] = Ghost { material, root: loss.root }
       :remove(cell, _, _) => ghosts.swap_remove(cell)
@@ -82,13 +98,19 @@ fn missing_support(
   cell: Cell,
   material: Material,
 ) -> u32? {
+  claim is_from_a_ghost(result, ghosts)
+
   if ghosts.is_empty() { return none }
 
   var links = Deque<Link>(), best_limits = Map<Cell, Reach>()
   links.push_back(Link { cell, limit: material.reach(standing.wind), root: none })
   while links.pop_front() is some(link) {
+    invariant every waiting in links.items() { is_from_a_ghost(waiting.root, ghosts) }
+
     if tree.touches(link.cell) { return link.root }
     for neighbor in link.cell.neighbors() {
+      invariant every waiting in links.items() { is_from_a_ghost(waiting.root, ghosts) }
+
       (bearer, root) = if standing.material_at(neighbor) is some(real) and real.bears_load {
         (real, link.root)
       } else if ghosts.get(neighbor) is some(ghost) and ghost.material.bears_load {
@@ -106,4 +128,8 @@ fn missing_support(
   }
 
   none
+}
+
+spec fn is_from_a_ghost(root: u32?, ghosts: Map<Cell, Ghost>) -> Bool {
+  root is none or any _, ghost in ghosts { ghost.root == root }
 }

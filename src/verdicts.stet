@@ -27,11 +27,20 @@ pub fn for_player(
       == refused_numbers(player, moves, refusals, moves.size)
   }
 
+  claim tells_the_truth(result, player, moves, refusals)
+
+  // A cause is always one of the refusals that this player has been sent.
+  claim losses.numbers == old losses.numbers + refused_numbers(player, moves, refusals, moves.size)
+  claim if result is some(verdict) { blames_only(verdict.take_backs, losses.numbers) }
+
   last = try moves.last_where(move => move.player == player)
   var take_backs = List<TakeBack>()
   for at, move in moves {
     invariant take_backs.map(take_back => take_back.number)
       == refused_numbers(player, moves, refusals, at)
+    invariant losses.numbers == old losses.numbers + refused_numbers(player, moves, refusals, at)
+    invariant blames_only(take_backs, losses.numbers)
+    invariant lists_the_refused(take_backs, player, moves, refusals, at)
 
     if move.player == player and refusals[at] is some(refusal) {
       cause = losses.record(move, refusal, standing, now)
@@ -40,6 +49,63 @@ pub fn for_player(
   }
 
   Verdict { through: last.number, take_backs }
+}
+
+// Whether a client that reads this verdict as PROTOCOL.md says learns what became of its moves.
+pub spec fn tells_the_truth(
+  verdict: Verdict?,
+  player: Player,
+  moves: [Move],
+  refusals: [Refusal?],
+) -> Bool {
+  told = verdict else return every move in moves { move.player != player }
+
+  // It settles no move that the server hasn't judged, and leaves none of this tick's unsettled.
+  (any move in moves { move.player == player and move.number == told.through })
+    and (if counts_up(player, moves) {
+      every move in moves { move.player != player or move.number <= told.through }
+    })
+    and lists_the_refused(told.take_backs, player, moves, refusals, moves.size)
+}
+
+// A connection ends if it sends a number that isn't greater than its last.
+pub spec fn counts_up(player: Player, moves: [Move]) -> Bool {
+  every later in 0..moves.size, earlier in 0..later {
+    if moves[earlier].player == player and moves[later].player == player {
+      moves[earlier].number < moves[later].number
+    }
+  }
+}
+
+// Whether just the player's refused moves among the first `count` are listed, each with its reason.
+pub spec fn lists_the_refused(
+  take_backs: [TakeBack],
+  player: Player,
+  moves: [Move],
+  refusals: [Refusal?],
+  count: Int,
+) -> Bool {
+  count <= min(moves.size, refusals.size)
+    and (every take_back in take_backs {
+      any at in 0..count {
+        moves[at].player == player
+          and moves[at].number == take_back.number
+          and refusals[at] == take_back.refusal
+      }
+    })
+    and every at in 0..count {
+      if moves[at].player == player and refusals[at] is some(refusal) {
+        any take_back in take_backs {
+          take_back.number == moves[at].number and take_back.refusal == refusal
+        }
+      }
+    }
+}
+
+pub spec fn blames_only(take_backs: [TakeBack], numbers: [u32]) -> Bool {
+  every take_back in take_backs {
+    if take_back.cause is some(cause) { numbers.has(cause) }
+  }
 }
 
 // The numbers of the player's refused moves, among the first `count` moves.

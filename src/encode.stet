@@ -1,6 +1,7 @@
 // Writes the frames that the server sends. PROTOCOL.md describes them.
 import ./materials { Material, Wind }
 import ./moves { Player, Tick }
+import ./regions { Region }
 import ./space { Cell }
 import ./structure { Fall }
 import ./tree
@@ -42,10 +43,10 @@ pub fn welcome(player: Player) -> List<u8> {
   frame(0x81, body)
 }
 
-pub fn region(lowest: Cell, contents: [Material?]) -> List<u8> {
+pub fn region(sent: Region) -> List<u8> {
   var body = List<u8>()
-  body.extend(cell_bytes(lowest))
-  for material in contents { body.push(material.map(material_code) else 0) }
+  body.extend(cell_bytes(sent.lowest))
+  for material in sent.contents { body.push(material.map(material_code) else 0) }
   frame(0x82, body)
 }
 

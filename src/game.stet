@@ -77,7 +77,5 @@ pub fn Game.advance(edit self, arrivals: Arrivals) -> List<Update> {
 }
 
 fn Game.regions_since(self, before: Blocks) -> List<u8> {
-  blocks = @world.structure.blocks
-  changed = regions.changed(before, blocks).keys()
-  changed.flat_map(region => encode.region(region, regions.contents(blocks, region)))
+  regions.between(before, @world.structure.blocks).flat_map(encode.region)
 }

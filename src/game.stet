@@ -1,11 +1,15 @@
 // Runs one tick of the game, from what the players sent to what each of them is told.
 import ./encode
+import ./history {
+  confirmed_blocks_stand, loses_no_block, overlooks_no_removal, times_made, total_gain,
+}
 import ./losses { Losses }
-import ./moves { Move, Player, Tick, max_players, ticks_per_second }
-import ./referee
-import ./regions
-import ./structure { Blocks }
-import ./verdicts
+import ./materials { Material, Wind }
+import ./moves { Move, Player, Refusal, Tick, max_players, ticks_per_second }
+import ./referee { Ruling, could_place }
+import ./regions { Region, brings_up_to_date }
+import ./structure { Fall, keeps_the_supported, lists_the_loose }
+import ./verdicts { Verdict, blames_own_moves, counts_up, tells_the_truth }
 import ./weather { Weather }
 import ./world { World }
 
@@ -27,46 +31,24 @@ pub type Game {
 pub fn Game.new(weather: Weather) -> Game { Game { world: World(), weather } }
 
 pub fn Game.advance(edit self, arrivals: Arrivals) -> List<Update> {
-  @tick += 1
-  blocks_before = copy @world.structure.blocks
   supplies_before = encode.supplies(@world, @players)
-
-  @players.extend(arrivals.joined)
-  for player in arrivals.joined {
-    @world.seat(player, @tick)
-    @losses[player] = Losses()
-  }
-
-  has_wind_changed = @weather.advance()
-  blown_down = @world.set_wind(@weather.forecast.wind)
-  ruling = referee.judge(edit @world, arrivals.moves, @tick)
-  for player in arrivals.left { @world.empty_pack(player) }
-  @players.retain(player => not arrivals.left.has(player))
+  outcome = @play(arrivals)
 
   supplies = encode.supplies(@world, @players)
-  var news = @regions_since(blocks_before)
-  falls = blown_down + ruling.falls
-  if not falls.is_empty() { news.append(encode.fell(falls)) }
+  var news = outcome.regions.flat_map(encode.region)
+  if not outcome.falls.is_empty() { news.append(encode.fell(outcome.falls)) }
   if supplies != supplies_before { news.extend(supplies) }
 
-  is_sent_anyway = has_wind_changed or @tick % ticks_per_second == 0
+  is_sent_anyway = outcome.has_wind_changed or @tick % ticks_per_second == 0
   var updates = List<Update>()
   for player in @players {
     var frames = if arrivals.joined.has(player) {
-      @regions_since(Map()) + supplies
+      regions.between(Map(), @world.structure.blocks).flat_map(encode.region) + supplies
     } else {
       copy news
     }
 
-    verdict = verdicts.for_player(
-      player,
-      arrivals.moves,
-      ruling.refusals,
-      edit @losses[player],
-      @world.structure,
-      @tick,
-    )
-    if verdict is some(settled) { frames.append(encode.verdict(settled)) }
+    if outcome.verdicts[player] is some(verdict) { frames.append(encode.verdict(verdict)) }
 
     if is_sent_anyway or not frames.is_empty() {
       updates.push(Update { player, frames: frames + encode.tick(@tick, @weather.forecast) })
@@ -76,6 +58,185 @@ pub fn Game.advance(edit self, arrivals: Arrivals) -> List<Update> {
   updates
 }
 
-fn Game.regions_since(self, before: Blocks) -> List<u8> {
-  regions.between(before, @world.structure.blocks).flat_map(encode.region)
+// All that there is to tell of a tick, before it's turned into bytes.
+data Outcome {
+  has_wind_changed: Bool,
+  regions: List<Region>,
+  falls: List<Fall>,
+  verdicts: List<Verdict?>,  // by player
+  story: ProofOnly<Story>,
+}
+
+// How the tick went, for its claims.
+spec data Story { blown_down: List<Fall>, before_moves: World, ruling: Ruling, after_moves: World }
+
+// Makes all of a tick's changes to the game.
+fn Game.play(edit self, arrivals: Arrivals) -> Outcome {
+  spec moves = arrivals.moves
+  spec story = result.story
+  spec refusals = result.story.ruling.refusals
+  claim @tick == old @tick + 1
+  claim result.verdicts.size == max_players and refusals.size == moves.size
+
+  // The wind is the one that was forecast, and it's the one that the blocks stand in.
+  claim @weather.forecast.follows((old self).weather.forecast)
+  claim @world.structure.wind == @weather.forecast.wind
+  claim result.has_wind_changed == (@weather.forecast.wind != (old self).weather.forecast.wind)
+
+  // That wind blows first, then the moves are judged in it, and then leavers' packs are emptied.
+  claim opens_tick(old @world, arrivals.joined, @tick, @weather.forecast.wind, story)
+  claim story.ruling.explains(story.before_moves, moves, @tick, story.after_moves)
+  claim closes_tick(story.after_moves, arrivals.left, @world)
+  claim result.falls == story.blown_down + story.ruling.falls
+
+  // Each verdict is about that ruling, and a move is taken back exactly when it wasn't made.
+  claim every player: Player {
+    tells_the_truth(result.verdicts[player], player, moves, refusals)
+  }
+
+  claim every at, move in moves {
+    result.verdicts[move.player] is some(verdict)
+      and if counts_up(move.player, moves) {
+        move.number <= verdict.through
+          and times_made(story.ruling.attempts, at) == Int(not verdict.takes_back(move.number))
+      }
+  }
+
+  // A cause is a move that was refused to this player, and not to one who had the seat before.
+  claim every player: Player {
+    blames_own_moves(
+      result.verdicts[player],
+      if arrivals.joined.has(player) { [] } else { (old @losses)[player].numbers },
+      @losses[player].numbers,
+    )
+  }
+
+  // No placement that's taken back could stand in the treehouse that its player is shown.
+  claim every at, move in moves { refusals[at] is none or not could_place(@world, move) }
+  claim overlooks_no_removal(moves, refusals, story.ruling.attempts)
+
+  // A placement is never confirmed only to be blown down in the same tick.
+  claim confirmed_blocks_stand(@world, moves, refusals)
+
+  // No block vanishes unannounced, and a player who stays pays for just the moves that were made.
+  claim loses_no_block(old @world, @world, moves, refusals, result.falls)
+  claim every player: Player, material: Material {
+    arrivals.left.has(player)
+      or @world.carried(player, material)
+        == (old @world).carried(player, material) + total_gain(moves, refusals, player, material)
+  }
+
+  // A client that had the last tick's blocks has this one's, once it has applied the regions.
+  claim brings_up_to_date(result.regions, old @world.structure.blocks, @world.structure.blocks)
+
+  @tick += 1
+  blocks_before = copy @world.structure.blocks
+  @seat(arrivals.joined)
+  has_wind_changed = @weather.advance()
+  blown_down = @world.set_wind(@weather.forecast.wind)
+  spec before_moves = @world
+  ruling = referee.judge(edit @world, arrivals.moves, @tick)
+  spec told = Story { blown_down, before_moves, ruling, after_moves: @world }
+  @unseat(arrivals.left)
+  prove every cell, block in (old @world).structure.blocks {
+    before_moves.structure.blocks.get(cell) == block
+      or blown_down.has(Fall { cell, material: block.material })
+  }
+
+  Outcome {
+    has_wind_changed,
+    regions: regions.between(blocks_before, @world.structure.blocks),
+    falls: blown_down + ruling.falls,
+    verdicts: @settle(arrivals.moves, ruling.refusals),
+    story: proof_only(told),
+  }
+}
+
+fn Game.seat(edit self, joined: [Player]) {
+  claim seats_newcomers(old self, joined, self)
+
+  @players.extend(joined)
+  for at, player in joined {
+    invariant @losses.size == max_players and seats_newcomers(old self, joined[..at], self)
+
+    @world.seat(player, @tick)
+    @losses[player] = Losses()
+  }
+}
+
+fn Game.unseat(edit self, left: [Player]) {
+  claim closes_tick(old @world, left, @world)
+
+  for at, player in left {
+    invariant closes_tick(old @world, left[..at], @world)
+
+    @world.empty_pack(player)
+  }
+
+  @players.retain(player => not left.has(player))
+}
+
+// Returns each seat's verdict.
+fn Game.settle(edit self, moves: [Move], refusals: [Refusal?]) -> List<Verdict?> {
+  require refusals.size == moves.size
+  claim result.size == max_players
+  claim every player: Player {
+    tells_the_truth(result[player], player, moves, refusals)
+      and blames_own_moves(result[player], (old @losses)[player].numbers, @losses[player].numbers)
+  }
+
+  var settled = List<Verdict?>()
+  for player in 0..max_players {
+    invariant settled.size == player and @losses.size == max_players
+    invariant every seat in player..max_players {
+      @losses[seat].numbers == (old @losses)[seat].numbers
+    }
+
+    invariant every seat in 0..player {
+      tells_the_truth(settled[seat], seat, moves, refusals)
+        and blames_own_moves(settled[seat], (old @losses)[seat].numbers, @losses[seat].numbers)
+    }
+
+    settled.push(
+      verdicts.for_player(player, moves, refusals, edit @losses[player], @world.structure, @tick)
+    )
+  }
+
+  settled
+}
+
+// Whether each newcomer starts afresh, and no block has moved.
+spec fn seats_newcomers(before: Game, joined: [Player], after: Game) -> Bool {
+  identical(after.world.structure, before.world.structure)
+    and after.world.packs == before.world.packs
+    and every player: Player {
+      if joined.has(player) {
+        after.world.seated_at[player] == before.tick and after.losses[player].numbers.is_empty()
+      } else {
+        after.world.seated_at[player] == before.world.seated_at[player]
+          and after.losses[player].numbers == before.losses[player].numbers
+      }
+    }
+}
+
+// Whether the moves begin from `before`, with the newcomers seated and only what this wind brings
+// down gone.
+spec fn opens_tick(before: World, joined: [Player], now: Tick, wind: Wind, story: Story) -> Bool {
+  after = story.before_moves
+  after.structure.wind == wind
+    and keeps_the_supported(before.structure.blocks, wind, after.structure.blocks)
+    and lists_the_loose(before.structure.blocks, wind, story.blown_down)
+    and after.packs == before.packs
+    and every player: Player {
+      after.seated_at[player] == if joined.has(player) { now } else { before.seated_at[player] }
+    }
+}
+
+// Whether the only change is that the packs of those who left have gone back on the pile.
+spec fn closes_tick(before: World, left: [Player], after: World) -> Bool {
+  identical(after.structure, before.structure)
+    and after.seated_at == before.seated_at
+    and every player: Player {
+      after.packs[player] == if left.has(player) { [0; 4] } else { before.packs[player] }
+    }
 }

@@ -99,6 +99,19 @@ pub spec fn removes(move: Move, cell: Cell, material: Material) -> Bool {
     and its_material == material
 }
 
+// Whether every confirmed placement's block stands, unless some removal was confirmed too.
+pub spec fn confirmed_blocks_stand(world: World, moves: [Move], refusals: [Refusal?]) -> Bool {
+  count = min(moves.size, refusals.size)
+  (any at in 0..count {
+    refusals[at] is none and moves[at].action is :remove(_, _, _)
+  })
+    or every at in 0..count {
+      if refusals[at] is none and moves[at].action is :place(cell, material) {
+        world.structure.blocks.get(cell)?.material == material
+      }
+    }
+}
+
 // What the moves that aren't refused add to a player's pack.
 pub spec fn total_gain(
   moves: [Move],

@@ -2,8 +2,8 @@
 part proofs/referee
 
 import ./history {
-  Attempt, all_falls, bears_out, is_accounted_for, is_fair, is_overlooked, leads_to, loses_no_block,
-  overlooks_no_removal, removes, times_made, total_gain, world_after,
+  Attempt, all_falls, bears_out, confirmed_blocks_stand, is_accounted_for, is_fair, is_overlooked,
+  leads_to, loses_no_block, overlooks_no_removal, removes, times_made, total_gain, world_after,
 }
 import ./materials { Material }
 import ./moves { Move, Player, Refusal, Tick, max_players }
@@ -28,6 +28,7 @@ pub spec fn Ruling.explains(self, start: World, moves: [Move], now: Tick, end: W
 // more tries after that, since one that came later may hold it up in place of a move that was lost.
 pub fn judge(edit world: World, moves: [Move], now: Tick) -> Ruling {
   claim result.refusals.size == moves.size
+  claim world.structure.wind == old world.structure.wind
 
   // Each move that isn't refused was made, once, and nothing else happened.
   claim result.explains(old world, moves, now, world)
@@ -40,6 +41,7 @@ pub fn judge(edit world: World, moves: [Move], now: Tick) -> Ruling {
 
   // No block vanishes unannounced, whether it stood before or was confirmed in this tick.
   claim loses_no_block(old world, world, moves, result.refusals, result.falls)
+  claim confirmed_blocks_stand(world, moves, result.refusals)
 
   // Nobody is charged for a refused move, or charged twice for one that was tried again.
   claim every player: Player, material: Material {

@@ -9,6 +9,10 @@ pub data TakeBack { number: u32, refusal: Refusal, cause: u32? }
 // Settles a player's moves up to number `through`. Those that aren't taken back were made.
 pub data Verdict { through: u32, take_backs: List<TakeBack> }
 
+pub spec fn Verdict.takes_back(self, number: u32) -> Bool {
+  any take_back in @take_backs { take_back.number == number }
+}
+
 // Returns none if the player made no move in this tick.
 pub fn for_player(
   player: Player,
@@ -30,8 +34,7 @@ pub fn for_player(
   claim tells_the_truth(result, player, moves, refusals)
 
   // A cause is always one of the refusals that this player has been sent.
-  claim losses.numbers == old losses.numbers + refused_numbers(player, moves, refusals, moves.size)
-  claim if result is some(verdict) { blames_only(verdict.take_backs, losses.numbers) }
+  claim blames_own_moves(result, old losses.numbers, losses.numbers)
 
   last = try moves.last_where(move => move.player == player)
   var take_backs = List<TakeBack>()
@@ -100,6 +103,13 @@ pub spec fn lists_the_refused(
         }
       }
     }
+}
+
+// Whether `after` is `before` and the numbers that this verdict takes back, and has every cause.
+pub spec fn blames_own_moves(verdict: Verdict?, before: [u32], after: [u32]) -> Bool {
+  told = verdict else return after == before
+  after == before + told.take_backs.map(take_back => take_back.number)
+    and blames_only(told.take_backs, after)
 }
 
 pub spec fn blames_only(take_backs: [TakeBack], numbers: [u32]) -> Bool {

@@ -9,6 +9,12 @@ pub type CalmSeconds = Int where 1 <= it <= 86_400
 // The wind changes to `next` in `ticks_left` ticks.
 pub data Forecast { wind: Wind, next: Wind, ticks_left: u32 } where ticks_left >= 1
 
+// Whether this forecast, a tick after `earlier`, bears it out.
+pub spec fn Forecast.follows(self, earlier: Forecast) -> Bool {
+  if earlier.ticks_left == 1 { return @wind == earlier.next }
+  @wind == earlier.wind and @next == earlier.next and @ticks_left == earlier.ticks_left - 1
+}
+
 pub type Weather { pub readonly forecast: Forecast, calm_seconds: CalmSeconds, rng: random.Rng }
   // A gust is always followed by a calm.
   claim (@forecast.wind == :calm) != (@forecast.next == :calm)
@@ -21,6 +27,9 @@ pub fn Weather.new(calm_seconds: CalmSeconds, seed: u64) -> Weather {
 
 // Moves on by a tick, and returns whether the wind has changed.
 pub fn Weather.advance(edit self) -> Bool {
+  claim @forecast.follows(old @forecast)
+  claim result == (@forecast.wind != old @forecast.wind)
+
   if @forecast.ticks_left > 1 {
     @forecast.ticks_left -= 1
     return false

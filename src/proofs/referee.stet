@@ -3,8 +3,10 @@ part of referee
 
 proof fn history_adds_up(start: World, moves: [Move], now: Tick, ruling: Ruling, end: World) {
   require ruling.refusals.size == moves.size, ruling.explains(start, moves, now, end)
+  claim end.structure.wind == start.structure.wind
   claim only_confirmed_blocks(start, end, moves, ruling.refusals)
   claim loses_no_block(start, end, moves, ruling.refusals, ruling.falls)
+  claim confirmed_blocks_stand(end, moves, ruling.refusals)
   claim every player: Player, material: Material {
     end.carried(player, material)
       == start.carried(player, material) + total_gain(moves, ruling.refusals, player, material)
@@ -15,6 +17,24 @@ proof fn history_adds_up(start: World, moves: [Move], now: Tick, ruling: Ruling,
     attempt.refusal is not none or ruling.refusals[attempt.at] is none
   }
 
+  prove every turn, attempt in attempts {
+    attempt.falls.is_empty()
+      or (attempt.refusal is none and moves[attempt.at].action is :remove(_, _, _))
+  } by {
+    prove is_fair(moves[attempt.at], now, world_after(start, attempts, turn), attempt)
+  }
+
+  prove every fall in ruling.falls {
+    any attempt in attempts { attempt.falls.has(fall) }
+  }
+
+  prove if ruling.falls.first() is some(fall) {
+    ruling.falls.has(fall) and any at in 0..moves.size {
+      ruling.refusals[at] is none and moves[at].action is :remove(_, _, _)
+    }
+  }
+
+  wind_stays(start, moves, now, attempts, end, attempts.size)
   blocks_come_from_placements(start, moves, now, attempts, end, attempts.size)
   prove every cell, block in start.structure.blocks {
     is_accounted_for(cell, block.material, end, moves, ruling.refusals, ruling.falls)
@@ -148,5 +168,24 @@ proof fn new_block_is_placed(move: Move, now: Tick, before: World, attempt: Atte
   claim every cell, block in attempt.after.structure.blocks {
     before.structure.blocks.get(cell) == block
       or (attempt.refusal is none and move.action == :place(cell, block.material))
+  }
+}
+
+proof fn wind_stays(
+  start: World,
+  moves: [Move],
+  now: Tick,
+  attempts: [Attempt],
+  end: World,
+  count: Int,
+) {
+  require leads_to(start, moves, now, attempts, end), 0 <= count <= attempts.size
+  claim world_after(start, attempts, count).structure.wind == start.structure.wind
+  decreases count
+
+  if count > 0 {
+    wind_stays(start, moves, now, attempts, end, count - 1)
+    last = attempts[count - 1]
+    prove is_fair(moves[last.at], now, world_after(start, attempts, count - 1), last)
   }
 }

@@ -24,10 +24,38 @@ test "each player has their own allowance of moves for a tick" {
   expect lobby.may_move(0)
 }
 
+test "moves reach the game in the order they arrived, whoever's seat is first" {
+  var lobby = Lobby {}
+  expect lobby.join() == 0 and lobby.join() == 1
+  senders: List<Player> = [1, 0, 1, 0]
+  moves = List.filled_by(4, at => Move {
+    player: senders[at],
+    number: u32(at + 1),
+    seen: 0,
+    action: :gather(:rope, 1),
+  })
+
+  for move in moves { lobby.submit(move) }
+  expect lobby.take_arrivals().moves == moves
+}
+
+test "a removal counts as sixteen other moves" {
+  var lobby = Lobby {}, count = 0
+  expect lobby.join() == 0
+  lobby.submit(Move { player: 0, number: 1, seen: 0, action: :remove(past_tip(1), :rope, 0) })
+  while lobby.may_move(0) {
+    count += 1
+    lobby.submit(Move { player: 0, number: u32(count + 1), seen: 0, action: :gather(:rope, 1) })
+  }
+
+  expect count == 48
+}
+
 test "four removals use up the allowance" {
   var lobby = Lobby {}
   expect lobby.join() == 0
   for number in 1..=4 {
+    expect lobby.may_move(0)
     lobby.submit(Move {
       player: 0,
       number: u32(number),
@@ -37,6 +65,16 @@ test "four removals use up the allowance" {
   }
 
   expect not lobby.may_move(0)
+}
+
+test "updates that a client hasn't been sent yet are all kept, in order, for that client" {
+  var lobby = Lobby {}, tx = Tx.for_test()
+  expect lobby.join() == 0 and lobby.join() == 1
+  lobby.deliver(edit tx, Update { player: 0, frames: [1, 2] })
+  lobby.deliver(edit tx, Update { player: 1, frames: [3] })
+  lobby.deliver(edit tx, Update { player: 0, frames: [4] })
+  expect lobby.take_outbox(0) == Outbox { frames: [1, 2, 4] }
+  expect lobby.take_outbox(1) == Outbox { frames: [3] }
 }
 
 test "a client that falls too far behind gets a goodbye, and never an update after a gap" {

@@ -6,6 +6,7 @@ import ./materials { Material }
 import ./moves { Action }
 import ./plain { past_tip }
 import ./space { Cell }
+import ./tree
 
 with scenarios
 
@@ -43,7 +44,17 @@ test "a hello is answered with the materials and the tree" {
     welcome = write_bytes("ann", hello, 1s).bytes()
     expect welcome[..5] == [0, 86, 0x81, 0, 4]
     expect welcome[5..12] == [1, 1, 0x07, 0xd0, 10, 9, 7]
+    expect welcome[12..19] == [2, 1, 0x02, 0x58, 16, 11, 6]
+    expect welcome[19..26] == [3, 0, 0x03, 0xe8, 12, 10, 8]
+    expect welcome[26..33] == [4, 0, 0x01, 0x90, 7, 7, 5]
     expect welcome[33..40] == [9, 31, 0, 31, 33, 44, 33]
+
+    // A client that was told of another tree would predict support where there's none.
+    for at, limb in tree.limbs {
+      (low, high) = (limb.low, limb.high)
+      expect welcome[34 + 6 * at..40 + 6 * at].map(byte => Int(byte))
+        == [low.x, low.y, low.z, high.x, high.y, high.z]
+    }
   })
 }
 
@@ -165,6 +176,29 @@ test "a bad frame ends the connection, and the player's pack goes back on the pi
   })
 }
 
+test "numbers may skip ahead, but can't go back or begin at 0" {
+  with_server(() => {
+    var ann = join("ann"), bob = join("bob")
+    ann.send(client.move_frame(7, 0, :gather(:rope, 1)))
+    expect ann.view.through == 7 and ann.view.goodbye is none
+    ann.send(client.move_frame(6, 0, :gather(:rope, 1)))
+    expect ann.view.through == 7 and ann.view.goodbye == 1
+
+    bob.send(client.move_frame(0, 0, :gather(:rope, 1)))
+    expect bob.view.goodbye == 1
+  })
+}
+
+test "there are twenty ticks a second, and --calm says how soon a gust comes" {
+  scenarios.run(main, settings: ["--listen", "127.0.0.1:8090", "--calm", "1000"], () => {
+    var ann = join("ann")
+    expect 10_000 <= ann.view.tick + ann.view.ticks_to_change <= 30_000
+    wait(10s)
+    ann.catch_up()
+    expect ann.view.tick == 200
+  })
+}
+
 test "a seventeenth player has to wait for a seat, and gets it with an empty pack" {
   with_server(() => {
     var friends = List.filled_by(16, at => join("friend-{at}"))
@@ -178,25 +212,46 @@ test "a seventeenth player has to wait for a seat, and gets it with an empty pac
   })
 }
 
+// Replaces five blocks, in five regions, again and again. A round takes a little over a tick.
+fn rebuilding(rounds: Int) -> List<Action> {
+  var actions: List<Action> = [:gather(:plank, 9), :gather(:rope, 9)]
+  cells = List.filled_by(5, at => Cell { x: 30, y: 4 * at, z: 31 })
+  for cell in cells { actions.push(:place(cell, :plank)) }
+  for round in 0..rounds {
+    (before, after) = (Material.all[round % 2], Material.all[(round + 1) % 2])
+    for cell in cells {
+      actions.extend([:remove(cell, before, 0), :place(cell, after)])
+    }
+  }
+
+  actions
+}
+
 test "a client that stops reading holds nobody up, and loses its seat" {
   with_server(() => {
     var stalled = join("stalled"), bob = join("bob")
     stalled.play([:gather(:glass, 400)])
 
     // For nearly twenty seconds, Bob changes about four regions in every tick.
-    var actions: List<Action> = [:gather(:plank, 9), :gather(:rope, 9)]
-    cells = List.filled_by(5, at => Cell { x: 30, y: 4 * at, z: 31 })
-    for cell in cells { actions.push(:place(cell, :plank)) }
-    for round in 0..300 {
-      (before, after) = (Material.all[round % 2], Material.all[(round + 1) % 2])
-      for cell in cells {
-        actions.extend([:remove(cell, before, 0), :place(cell, after)])
-      }
-    }
-
+    actions = rebuilding(300)
     bob.view.receive(write_bytes_until("bob", bob.predict(actions), 60s, _ => false).bytes())
     expect bob.view.through == actions.size and bob.view.take_backs.is_empty()
     expect bob.view.packs.keys() == [1] and bob.view.pile[3] == 400
+  })
+}
+
+test "a client that keeps the server waiting for a few seconds then gets all that it missed" {
+  with_server(() => {
+    var paused = join("paused"), bob = join("bob")
+
+    // The connection's buffers fill partway through these, so the rope's update has to wait.
+    actions = rebuilding(220) + [:place(past_tip(1), :rope)]
+    bob.view.receive(write_bytes_until("bob", bob.predict(actions), 15s, _ => false).bytes())
+    bob.play([:gather(:glass, 1)])
+
+    paused.view.receive(write_bytes_until("paused", [], 1s, _ => false).bytes())
+    expect paused.view.goodbye is none and paused.view.blocks.size == 6
+    expect paused.view.blocks == bob.view.blocks and paused.view.packs == bob.view.packs
   })
 }
 

@@ -1,0 +1,34 @@
+import server/scenarios { wait, write_bytes }
+import ./client { hello }
+import ./game { Update }
+
+with scenarios
+
+// A real game would take thousands of moves to get a client this far behind.
+fn serve_with_a_flood() -> u8 {
+  with Shared = lobby.new() {
+    _ = listener.serve(
+      "127.0.0.1",
+      8090,
+      options,
+      _ => {},
+      connection => handle_connection(edit connection),
+      send_goodbye,
+      background: () => if tasks.sleep(1s) is :woke {
+        flood = Update { player: 0, frames: List.filled(lobby.max_outbox_size + 1, u8(0)) }
+        shared_state.change(Shared, (state, tx) => state.deliver(edit tx, flood))
+      },
+    )
+  }
+
+  0
+}
+
+test "a client that falls too far behind is told so, and its connection ends" {
+  scenarios.run(serve_with_a_flood, () => {
+    _ = write_bytes("ann", hello, 100ms)
+    wait(2s)
+    reply = write_bytes("ann", [], 100ms)
+    expect reply.bytes() == [0, 2, 0x87, 5] and reply.is_closed()
+  })
+}

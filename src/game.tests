@@ -126,6 +126,15 @@ test "a newcomer is never given a move of their seat's last player as a cause" {
   expect party.views[0].take_backs == [(1, 2, 0)]
 }
 
+test "a refusal is a cause until its player has seen the tick that told them of it" {
+  (seen, cause) = each((Tick(1), u32(1)), (2, 0))
+  var party = Party {}
+  party.tick(Arrivals { joined: [0] })
+  party.tick(Arrivals { moves: moves_by(0, [:gather(:glass, 401)]) })
+  party.tick(Arrivals { moves: [Move { player: 0, number: 2, seen, action: :drop(:glass, 1) }] })
+  expect party.views[0].take_backs == [(1, 6, 0), (2, 2, cause)]
+}
+
 test "a block that falls is reported with its own cell and material" {
   material = each(Material.all)
   var party = Party {}

@@ -93,8 +93,42 @@ test "a refused removal unwinds the block that was to replace it" {
   expect scene.ann_loses(:place(past_tip(1), :plank)) == 1
 }
 
+test "a lost move is no excuse for one with another cell or material" {
+  var scene = lost_race()
+  expect scene.ann_loses(:remove(past_tip(1), :rope, 0)) is none
+  expect scene.ann_loses(:remove(past_tip(5), :plank, 0)) is none
+  expect scene.ann_loses(:drop(:rope, 21)) == 2
+  expect scene.ann_loses(:gather(:glass, 400)) is none
+
+  var other = Scene()
+  other.bob(:place(past_tip(1), :glass))
+  expect other.ann_loses(:remove(past_tip(2), :plank, 0)) is none
+  expect other.ann_loses(:place(past_tip(1), :plank)) is none
+}
+
+test "lost thatch would have held nothing up" {
+  var scene = Scene()
+  scene.bob(:place(past_tip(1), :glass))
+  expect scene.ann_loses(:place(past_tip(1), :thatch)) is none
+  expect scene.ann_loses(:place(past_tip(2), :plank)) is none
+}
+
+test "a lost block is no excuse for what the present wind puts out of reach" {
+  var scene = lost_race()
+  for out in 2..=7 { expect scene.ann_loses(:place(past_tip(out), :rope)) == 1 }
+  _ = scene.world.set_wind(:gale)
+
+  // In a gale, a rope can be no more than sixth in its chain, and thatch eighth.
+  expect scene.ann_loses(:place(past_tip(6, 1), :rope)) is none
+  expect scene.ann_loses(:place(past_tip(8), :thatch)) is none
+  expect scene.ann_loses(:place(past_tip(6, 1), :thatch)) == 1
+}
+
 test "only so many refusals are remembered" {
   var scene = lost_race()
   for _ in 0..300 { _ = scene.ann_loses(:drop(:rope, 999)) }
   expect scene.losses.unheard.size == 256
+
+  // The oldest are the ones that are forgotten.
+  expect scene.ann_loses(:place(past_tip(2), :plank)) is none
 }

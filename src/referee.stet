@@ -28,6 +28,7 @@ pub spec fn Ruling.explains(self, start: World, moves: [Move], now: Tick, end: W
 // more tries after that, since one that came later may hold it up in place of a move that was lost.
 pub fn judge(edit world: World, moves: [Move], now: Tick) -> Ruling {
   claim result.refusals.size == moves.size
+  claim terminates
   claim world.structure.wind == old world.structure.wind
 
   // Each move that isn't refused was made, once, and nothing else happened.
@@ -63,6 +64,7 @@ pub fn judge(edit world: World, moves: [Move], now: Tick) -> Ruling {
   }
 
   loop {
+    decreases count_refused(ruling.refusals)
     invariant ruling.refusals.size == moves.size and ruling.explains(old world, moves, now, world)
     invariant overlooks_no_removal(moves, ruling.refusals, ruling.attempts)
 
@@ -103,12 +105,15 @@ fn retry_placements(
     and overlooks_no_removal(moves, ruling.refusals, ruling.attempts)
   claim ruling.refusals.size == moves.size and ruling.explains(start, moves, now, world)
   claim overlooks_no_removal(moves, ruling.refusals, ruling.attempts)
+  claim not result or count_refused(ruling.refusals) < count_refused(old ruling.refusals)
   claim result
     or every at, move in moves { ruling.refusals[at] is none or not could_place(world, move) }
 
   var saved = Set<(Player, Cell)>()
   for at, move in moves {
     invariant ruling.refusals.size == moves.size and ruling.explains(start, moves, now, world)
+    invariant count_refused(ruling.refusals) + Int(not saved.is_empty())
+      <= count_refused(old ruling.refusals)
     invariant every turn in 0..ruling.attempts.size, other in 0..moves.size {
       if is_overlooked(moves, ruling.refusals, ruling.attempts, turn, other) {
         other >= at

@@ -175,25 +175,41 @@ fn remeasure(edit distances: Distances, blocks: Blocks, wind: Wind, changed: [Ce
 
   claim is_measured(distances, blocks, wind)
   claim every cell: Cell { result.has(cell) == is_loose(blocks, wind, cell) }
+  claim terminates
 
   var loose = Set<Cell>(), unsure = Set.of(changed)
+  spec var depth = 1
   while not unsure.is_empty() {
+    decreases out_of_reach + 1 - depth
+    invariant 1 <= depth and (depth <= out_of_reach or unsure.is_empty())
+    invariant every other: Cell { is_right_below(distances, blocks, wind, other, depth) }
     invariant every other: Cell {
       unsure.has(other) or is_current(distances, blocks, wind, other, loose.has(other))
     }
 
     round = replace(edit unsure, Set())
     for cell in round {
+      invariant depth < out_of_reach or unsure.is_empty()
+      invariant every other: Cell { is_right_below(distances, blocks, wind, other, depth) }
+      invariant every other: Cell {
+        _rest.has(other) or is_right_below(distances, blocks, wind, other, depth + 1)
+      }
+
       invariant every other: Cell {
         unsure.has(other)
           or _rest.has(other)
           or is_current(distances, blocks, wind, other, loose.has(other))
       }
 
+      spec before = distances
       if remeasure_cell(edit distances, edit loose, blocks, wind, cell) {
         unsure.extend(cell.neighbors().filter(neighbor => blocks.has(neighbor)))
       }
+
+      proof remeasuring_goes_deeper(before, blocks, wind, cell, distances, depth)
     }
+
+    spec depth += 1
   }
 
   prove every cell, block in blocks {
@@ -216,6 +232,8 @@ fn remeasure_cell(
   proved require every other in loose { blocks.has(other) }
   claim every other in loose { blocks.has(other) }
   claim is_current(distances, blocks, wind, cell, loose.has(cell))
+  claim updates_one_cell(old distances, blocks, wind, cell, distances)
+  claim result == (saved_distance(distances, cell) != saved_distance(old distances, cell))
   claim every other: Cell {
     if is_current(old distances, blocks, wind, other, (old loose).has(other)) {
       is_current(distances, blocks, wind, other, loose.has(other))

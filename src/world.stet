@@ -218,6 +218,7 @@ pub fn World.set_wind(edit self, wind: Wind) -> List<Fall> {
   claim @structure.wind == wind
   claim keeps_the_supported(old @structure.blocks, wind, @structure.blocks)
   claim lists_the_loose(old @structure.blocks, wind, result)
+  claim terminates
 
   if wind == @structure.wind { return [] }
   falls = @structure.set_wind(wind)

@@ -189,3 +189,7 @@ proof fn wind_stays(
     prove is_fair(moves[last.at], now, world_after(start, attempts, count - 1), last)
   }
 }
+
+spec fn count_refused(refusals: [Refusal?]) -> Int {
+  refusals.count(refusal => refusal is not none)
+}

@@ -176,3 +176,71 @@ proof fn loose_cells_are_counted(blocks: Blocks, wind: Wind, loose: Set<Cell>) {
   pigeonhole(loose.keys(), cell => cell, counted)
   pigeonhole(counted, cell => cell, loose.keys())
 }
+
+// Why remeasuring ends: each round makes the distances right for chains that are one block longer.
+
+spec fn saved_distance(distances: Distances, cell: Cell) -> Int {
+  distances.get(cell) else out_of_reach
+}
+
+// What a cell's saved distance should be, going by its neighbors'.
+spec fn due_distance(distances: Distances, blocks: Blocks, wind: Wind, cell: Cell) -> Int {
+  block = blocks.get(cell) else return out_of_reach
+  distance = distance_at(distances, cell)
+  if block.material.bears_load and distance <= block.material.reach(wind) {
+    distance
+  } else {
+    out_of_reach
+  }
+}
+
+// Whether the two agree, or else are both at least `depth`.
+spec fn is_right_below(
+  distances: Distances,
+  blocks: Blocks,
+  wind: Wind,
+  cell: Cell,
+  depth: Int,
+) -> Bool {
+  min(saved_distance(distances, cell), depth)
+    == min(due_distance(distances, blocks, wind, cell), depth)
+}
+
+spec fn updates_one_cell(
+  before: Distances,
+  blocks: Blocks,
+  wind: Wind,
+  cell: Cell,
+  after: Distances,
+) -> Bool {
+  saved_distance(after, cell) == due_distance(before, blocks, wind, cell)
+    and every other: Cell { other == cell or after.get(other) == before.get(other) }
+}
+
+proof fn remeasuring_goes_deeper(
+  before: Distances,
+  blocks: Blocks,
+  wind: Wind,
+  cell: Cell,
+  after: Distances,
+  depth: Int,
+) {
+  require updates_one_cell(before, blocks, wind, cell, after),
+    is_right_below(before, blocks, wind, cell, depth)
+  claim is_right_below(after, blocks, wind, cell, depth + 1)
+  claim every other: Cell {
+    if is_right_below(before, blocks, wind, other, depth) {
+      is_right_below(after, blocks, wind, other, depth)
+    }
+  }
+
+  claim every other: Cell {
+    if is_right_below(before, blocks, wind, other, depth + 1) {
+      is_right_below(after, blocks, wind, other, depth + 1)
+    }
+  }
+
+  prove every other: Cell {
+    min(distance_at(after, other), depth + 1) == min(distance_at(before, other), depth + 1)
+  }
+}

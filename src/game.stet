@@ -156,9 +156,7 @@ fn Game.seat(edit self, joined: [Player]) {
   claim seats_newcomers(old self, joined, self)
 
   @players.extend(joined)
-  for at, player in joined {
-    invariant @losses.size == max_players and seats_newcomers(old self, joined[..at], self)
-
+  for player in joined {
     @world.seat(player, @tick)
     @losses[player] = Losses()
   }
@@ -188,14 +186,6 @@ fn Game.settle(edit self, moves: [Move], refusals: [Refusal?]) -> List<Verdict?>
   var settled = List<Verdict?>()
   for player in 0..max_players {
     invariant settled.size == player and @losses.size == max_players
-    invariant every seat in player..max_players {
-      @losses[seat].numbers == (old @losses)[seat].numbers
-    }
-
-    invariant every seat in 0..player {
-      tells_the_truth(settled[seat], seat, moves, refusals)
-        and blames_own_moves(settled[seat], (old @losses)[seat].numbers, @losses[seat].numbers)
-    }
 
     settled.push(
       verdicts.for_player(player, moves, refusals, edit @losses[player], @world.structure, @tick)

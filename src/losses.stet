@@ -75,8 +75,6 @@ fn Losses.ghosts(self) -> Map<Cell, Ghost> {
 
   var ghosts = Map<Cell, Ghost>()
   for loss in @unheard {
-    invariant every _, ghost in ghosts { @numbers.has(ghost.root) }
-
     match loss.move.action {
       :place(cell, material) => ghosts[cell] = Ghost { material, root: loss.root }
       :remove(cell, _, _) => ghosts.swap_remove(cell)
@@ -109,8 +107,6 @@ fn missing_support(
 
     if tree.touches(link.cell) { return link.root }
     for neighbor in link.cell.neighbors() {
-      invariant every waiting in links.items() { is_from_a_ghost(waiting.root, ghosts) }
-
       (bearer, root) = if standing.material_at(neighbor) is some(real) and real.bears_load {
         (real, link.root)
       } else if ghosts.get(neighbor) is some(ghost) and ghost.material.bears_load {

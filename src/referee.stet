@@ -57,6 +57,7 @@ pub fn judge(edit world: World, moves: [Move], now: Tick) -> Ruling {
 
   var ruling = Ruling {}
   for at in 0..moves.size {
+    // The ruling is a true account at every point, and not just at the end.
     invariant ruling.refusals.size == at and ruling.attempts.size == at
     invariant ruling.explains(old world, moves, now, world)
 
@@ -65,6 +66,8 @@ pub fn judge(edit world: World, moves: [Move], now: Tick) -> Ruling {
 
   loop {
     decreases count_refused(ruling.refusals)
+
+    // Each pass keeps these. Without them, the proof takes a long search.
     invariant ruling.refusals.size == moves.size and ruling.explains(old world, moves, now, world)
     invariant overlooks_no_removal(moves, ruling.refusals, ruling.attempts)
 

@@ -182,6 +182,8 @@ fn remeasure(edit distances: Distances, blocks: Blocks, wind: Wind, changed: [Ce
   while not unsure.is_empty() {
     decreases out_of_reach + 1 - depth
     invariant 1 <= depth and (depth <= out_of_reach or unsure.is_empty())
+
+    // The distances shorter than `depth` are final.
     invariant every other: Cell { is_right_below(distances, blocks, wind, other, depth) }
     invariant every other: Cell {
       unsure.has(other) or is_current(distances, blocks, wind, other, loose.has(other))

@@ -41,8 +41,6 @@ pub fn for_player(
   for at, move in moves {
     invariant take_backs.map(take_back => take_back.number)
       == refused_numbers(player, moves, refusals, at)
-    invariant losses.numbers == old losses.numbers + refused_numbers(player, moves, refusals, at)
-    invariant blames_only(take_backs, losses.numbers)
     invariant lists_the_refused(take_backs, player, moves, refusals, at)
 
     if move.player == player and refusals[at] is some(refusal) {

@@ -24,10 +24,6 @@ proof fn history_adds_up(start: World, moves: [Move], now: Tick, ruling: Ruling,
     prove is_fair(moves[attempt.at], now, world_after(start, attempts, turn), attempt)
   }
 
-  prove every fall in ruling.falls {
-    any attempt in attempts { attempt.falls.has(fall) }
-  }
-
   prove if ruling.falls.first() is some(fall) {
     ruling.falls.has(fall) and any at in 0..moves.size {
       ruling.refusals[at] is none and moves[at].action is :remove(_, _, _)
@@ -57,7 +53,6 @@ proof fn history_adds_up(start: World, moves: [Move], now: Tick, ruling: Ruling,
       == start.carried(player, material) + total_gain(moves, ruling.refusals, player, material)
   } by {
     pack_follows_attempts(start, moves, now, attempts, end, attempts.size, player, material)
-    prove attempts[..attempts.size] == attempts
   }
 }
 

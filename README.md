@@ -26,25 +26,44 @@ terminal, watch two friends build a hut, race for a cell and sit out a gust, and
 sign-in or encryption, so listen only where your friends alone can connect. Nothing is saved.
 
 ## What's proved
-These are about the server's state, before it's turned into bytes.
-- Every standing block has a valid chain of support, after every move and every change of wind.
-- A removal or a gust brings down exactly the blocks that have no chain left, and a placement brings
-  down none.
-- For each material, the blocks standing, fallen and carried always add up to the starting supply.
-- A placement is made exactly when its cell is free, its player carries the block, and it would have
-  a chain. One that ends a tick refused couldn't be made even after all of that tick's other moves.
-- A refused move changes nothing, and every new block comes from a placement that wasn't refused.
-- A verdict lists exactly that player's refused moves.
-- The regions that are picked for an update cover every cell that changed.
+The proofs cover a whole tick, `Game.play`, for any moves that reach it. They stop at what there is
+to tell the players, before that's turned into bytes. The numbers are those of NOTES.md's rules.
+
+- **(1)** Every standing block has a valid chain of support, in the wind forecast for that tick.
+- **(2)** A removal or a gust brings down exactly the blocks that have no chain left, and those are
+  the ones listed as fallen. No other move brings any down. So a confirmed placement stands at the
+  end of its tick, unless a removal in that tick took it or brought it down.
+- **(3)** For each material, the blocks standing, fallen and carried always add up to the starting
+  supply. A pack changes by just its player's confirmed moves, until they leave and it's emptied.
+- **(4)** A placement that ends a tick refused couldn't be made even after all of that tick's other
+  moves. If a player places a block and then asks in the same tick to remove it, the removal is never
+  left refused as *gone* without being tried after the block was placed.
+- **(5)** A tick changes the wind, tries each move in the order it was given them, and does nothing
+  else to the blocks but try refused moves again. At each try, a move is made exactly when
+  PROTOCOL.md allows it, so nobody removes a friend's block that they haven't seen. Otherwise it's
+  refused for a true reason, and changes nothing.
+- **(5)** A verdict lists exactly that player's refused moves, with their reasons. If their numbers
+  count up, `through` is that of their last move in the tick, a move that's listed was never made,
+  and one that isn't was made exactly once. A cause is a move that was refused to that same player,
+  and never to whoever had the seat before.
+- **(6)** A client that has the last tick's blocks, or a newcomer with none, has this tick's once it
+  has applied the regions that were worked out for it.
+- Working out a collapse, and judging a tick's moves, come to an end.
 - The server's own code can't overflow or index out of range. Four assumptions are checked as it
   runs, each with a `panic`, and so is the assumption that a connected player has a seat.
 
 ## What's only tested
-- The tree's shape and the table of reaches, which the proofs take as given, and that working out a
-  collapse comes to an end. Collapses are also compared with a plain model.
-- That a move which isn't taken back was made, and what removing, gathering and dropping do to a pack.
-- The reason and the cause that come with a refusal.
-- The weather, the frames, the lobby, and that every client sees the same treehouse.
+- The tree's shape and the table of reaches, which the proofs take as given.
+- The frames, which of them each player is sent, and so that clients really see the same treehouse.
+- The lobby and the connections: that moves reach a tick in the order they arrived, that their
+  numbers count up, and that no update is lost on its way out.
+- Which other refused moves are tried again, which move is named as a cause, and that the search for
+  a cause comes to an end.
+- How long calms and gusts last.
+
+src/game.tests plays drawn ticks, and compares what each player reads in the bytes with a plain
+model of the game in src/model.tests. src/referee.tests races two players who predict every kind of
+move, and checks rule 4.
 
 test/load.py fills every seat, builds with the whole supply, and checks the rules through races and
 gusts. Ticks stay at 50 ms there. With all 16 players asking without pause to remove the one block
@@ -55,5 +74,6 @@ In src/, from the rules outward:
 - **materials, space, tree, weather** and **moves** define the game's terms.
 - **structure** has support and collapse, and **world** adds supplies and makes one move.
 - **referee** judges a tick's moves, **verdicts** reports on them, and **losses** finds their causes.
+  **history** has the terms that claims use for what happened in a tick.
 - **game** runs one tick, with **regions** and **encode** for its updates. None of these waits.
 - **talk** handles a connection, with **decode**. **lobby** sits between it and the ticks in **main**.

@@ -56,7 +56,7 @@ without the moves that were refused.
 
 A tick changes the wind, and then tries moves in the order they arrived. Then it tries the refused
 placements again, in that order, until no more can be made. If one is made that way, and a later
-removal of that cell by the same player was refused as *gone*, the removal is tried again in its turn.
+removal of that cell by the same player was refused as *gone*, the removal is tried again too.
 
 A tick takes a player's moves until it has 64, with each removal counting as 16, and the rest wait
 for the next tick.

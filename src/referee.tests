@@ -63,10 +63,16 @@ test "the block that a refused placement didn't spend is there for a later one" 
   expect refusals(moves, count: 1) == [none, :occupied, none, :not_carried]
 }
 
-test "a removal that counted on a lost placement doesn't bring the house down" {
+// Ann has built a loop of planks, all but the cell above `past_tip(2)`.
+fn open_loop() -> World {
   var world = stocked_world()
-  loop_of_planks = [(1, 0), (2, 0), (3, 0), (1, 1), (3, 1)]
-  _ = judge(edit world, loop_of_planks.map(((out, up)) => place(ann, :plank, out, up)), 0)
+  planks = [(1, 0), (2, 0), (3, 0), (1, 1), (3, 1)]
+  _ = judge(edit world, planks.map(((out, up)) => place(ann, :plank, out, up)), 0)
+  world
+}
+
+test "a removal that counted on a lost placement doesn't bring the house down" {
+  var world = open_loop()
   moves = [
     place(bob, :glass, 2, 1),
     place(ann, :plank, 2, 1),
@@ -279,4 +285,20 @@ test "predicted moves of every kind fare as the plain model says" (seed: u32) {
       == model.play_tick(:calm, [], moves, [])
     expect materials_of(world) == model.blocks()
   }
+}
+
+test "a block doesn't come back after its player's removal of it was confirmed" {
+  var world = open_loop()
+  moves = [
+    place(bob, :glass, 2, 1),
+    place(ann, :plank, 2, 1),
+    move(ann, :remove(past_tip(2), :plank, 0)),
+    place(ann, :plank, 2),
+    place(ann, :plank, 1, 2),
+    place(ann, :plank, 2, 2),
+    place(ann, :plank, 3, 2),
+    move(ann, :remove(past_tip(2), :plank, 0)),
+  ]
+  expect judge(edit world, moves, 1).refusals[7] is none
+  expect world.structure.material_at(past_tip(2)) is none
 }

@@ -302,3 +302,95 @@ test "a block doesn't come back after its player's removal of it was confirmed" 
   expect judge(edit world, moves, 1).refusals[7] is none
   expect world.structure.material_at(past_tip(2)) is none
 }
+
+// A cell in a small wall past the tip, where there's often more than one way to the tree.
+fn draw_cell(edit rng: random.Rng) -> Cell { past_tip(1 + rng.below(3), rng.below(3)) }
+
+// These leave a treehouse with a few gaps, Ann with a few planks and ropes, and the pile with none.
+fn draw_opening(edit rng: random.Rng) -> List<Move> {
+  var moves: List<Move> = [
+    move(ann, :gather(:plank, 3)),
+    move(ann, :gather(:rope, 2)),
+    move(bob, :gather(:plank, 1997)),
+    move(bob, :gather(:rope, 598)),
+    move(bob, :gather(:glass, 1)),
+    place(bob, :plank, 1),
+  ]
+  for _ in 0..8 { moves.push(move(bob, :place(draw_cell(edit rng), :plank))) }
+  moves
+}
+
+// Ann goes on altering the treehouse, often where she just was, with moves that she predicts will
+// all be made. One of her placements is then upset: either Bob gets there first, or it's a friend's
+// block that she was counting on, and it arrives last.
+fn draw_upset_alterations(edit rng: random.Rng, world: World) -> List<Move> {
+  var picture = copy world, moves = List<Move>(), cell = draw_cell(edit rng)
+  for _ in 0..20 {
+    if rng.chance(0.5) { cell = draw_cell(edit rng) }
+    material = Material.all[rng.below(2)]
+    action: Action = if rng.chance(0.2) {
+      :gather(material, 1)
+    } else if picture.structure.material_at(cell) is some(standing) {
+      :remove(cell, standing, u16(rng.below(2)))
+    } else {
+      :place(cell, material)
+    }
+
+    next = Move { ..move(ann, action), seen: 1 }
+    if outcome_of(edit picture, next, 2).0 is none { moves.push(next) }
+  }
+
+  at = moves.find_where(it => it.action is :place(_, _)) else return moves
+  :place(upset, material) = moves[at].action else panic("it's a placement")
+  if rng.chance(0.5) {
+    moves.insert(0, move(bob, :place(upset, :glass)))
+  } else {
+    _ = moves.remove(at)
+    moves.push(move(bob, :place(upset, material)))
+  }
+
+  moves
+}
+
+// A drawn tick, and what came of it.
+data Alteration { opening: List<Move>, moves: List<Move>, refused: List<Refusal?>, world: World }
+
+fn draw_alterations(seed: u32) -> List<Alteration> {
+  var rng = random.new(seed)
+  List.filled_by(100, _ => {
+    var world = World()
+    opening = draw_opening(edit rng)
+    _ = judge(edit world, opening, 1)
+    moves = draw_upset_alterations(edit rng, world)
+    refused = judge(edit world, moves, 2).refusals
+    Alteration { opening, moves, refused, world }
+  })
+}
+
+// What Ann is told that she last did to each cell: the material that she placed, or none if she
+// removed a block.
+fn Alteration.last_words(self) -> Map<Cell, Material?> {
+  var words = Map<Cell, Material?>()
+  for at, each_move in @moves {
+    if each_move.player != ann or @refused[at] is not none { continue }
+    match each_move.action {
+      :place(cell, material) => words[cell] = material
+      :remove(cell, _, _) => words[cell] = none
+      else => {}
+    }
+  }
+
+  words
+}
+
+test "a block that a player has just placed stands only where their verdict says that they left it" (
+  seed: u32,
+) {
+  for tick in draw_alterations(seed) {
+    for cell, word in tick.last_words() {
+      if tick.world.structure.blocks.get(cell) is some(block) and block.builder == ann {
+        expect word == block.material
+      }
+    }
+  }
+}

@@ -56,7 +56,8 @@ without the moves that were refused.
 
 A tick changes the wind, and then tries moves in the order they arrived. Then it tries the refused
 placements again, in that order, until no more can be made. If one is made that way, and a later
-removal of that cell by the same player was refused as *gone*, the removal is tried again too.
+removal of that cell by the same player was refused as *gone*, the removal is tried again too. A
+placement isn't tried again once a later move by the same player has been made in its cell.
 
 A tick takes a player's moves until it has 64, with each removal counting as 16, and the rest wait
 for the next tick.

@@ -35,8 +35,8 @@ to tell the players, before that's turned into bytes. The numbers are those of N
   end of its tick, unless a removal in that tick took it or brought it down.
 - **(3)** For each material, the blocks standing, fallen and carried always add up to the starting
   supply. A pack changes by just its player's confirmed moves, until they leave and it's emptied.
-- **(4)** A placement that ends a tick refused couldn't be made even after all of that tick's other
-  moves. If a player places a block and then asks in the same tick to remove it, the removal is
+- **(4)** A placement that ends a tick refused couldn't be made even after all of that tick's
+  confirmed moves, unless a later move by its player was made in that cell. If a player places a block and then asks in the same tick to remove it, the removal is
   never left refused as *gone* without being tried after the block was placed.
 - **(5)** A tick changes the wind, tries each move in the order it was given them, and does nothing
   else to the blocks but try refused moves again. At each try, a move is made exactly when

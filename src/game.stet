@@ -6,7 +6,7 @@ import ./history {
 import ./losses { Losses }
 import ./materials { Material, Wind }
 import ./moves { Move, Player, Refusal, Tick, max_players, ticks_per_second }
-import ./referee { Ruling, could_place }
+import ./referee { Ruling, is_wrongly_refused }
 import ./regions { Region, brings_up_to_date }
 import ./structure { Fall, keeps_the_supported, lists_the_loose }
 import ./verdicts { Verdict, blames_own_moves, counts_up, tells_the_truth }
@@ -111,8 +111,9 @@ fn Game.play(edit self, arrivals: Arrivals) -> Outcome {
     )
   }
 
-  // No placement that's taken back could stand in the treehouse that its player is shown.
-  claim every at, move in moves { refusals[at] is none or not could_place(@world, move) }
+  // No placement that's taken back could stand in the treehouse that its player is shown, unless
+  // a later move of theirs was made in its cell.
+  claim every at in 0..moves.size { not is_wrongly_refused(@world, moves, refusals, at) }
   claim overlooks_no_removal(moves, refusals, story.ruling.attempts)
 
   // A placement is never confirmed only to be blown down in the same tick.

@@ -59,7 +59,8 @@ fn Model.retry(edit self, moves: [Move], edit refusals: List<u8>) -> Bool {
   var saved = List<Move>()
   for at, move in moves {
     is_tried = match move.action {
-      :place(_, _) => refusals[at] != made
+      :place(cell, _) => refusals[at] != made and not made_after(moves, refusals, at)
+        .any(later => { later.player == move.player and later.action.cell() == cell })
       :remove(cell, _, _) => refusals[at] == gone and saved.any(earlier => {
         earlier.player == move.player and earlier.action is :place(placed, _) and placed == cell
       })
@@ -73,6 +74,15 @@ fn Model.retry(edit self, moves: [Move], edit refusals: List<u8>) -> Bool {
   }
 
   not saved.is_empty()
+}
+
+fn made_after(moves: [Move], refusals: [u8], at: Int) -> List<Move> {
+  var later = List<Move>()
+  for other, move in moves {
+    if other > at and refusals[other] == made { later.push(move) }
+  }
+
+  later
 }
 
 fn Model.attempt(edit self, move: Move) -> u8 {

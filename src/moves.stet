@@ -25,6 +25,13 @@ pub fn Action.material(self) -> Material {
   }
 }
 
+pub fn Action.cell(self) -> Cell? {
+  match self {
+    :place(cell, _) | :remove(cell, _, _) => cell
+    :gather(_, _) | :drop(_, _) => none
+  }
+}
+
 pub data Move {
   player: Player,
   number: u32,  // Each player numbers their own moves, counting up from 1.

@@ -34,8 +34,8 @@ pub fn judge(edit world: World, moves: [Move], now: Tick) -> Ruling {
   // Each move that isn't refused was made, once, and nothing else happened.
   claim result.explains(old world, moves, now, world)
 
-  // A placement is only refused if it couldn't stand even with all of the tick's other moves made.
-  claim every at, move in moves { result.refusals[at] is none or not could_place(world, move) }
+  // A placement that its player still wants is only refused if it couldn't stand even at the end.
+  claim every at in 0..moves.size { not is_wrongly_refused(world, moves, result.refusals, at) }
 
   // Only a placement that's confirmed leaves a block behind.
   claim only_confirmed_blocks(old world, world, moves, result.refusals)
@@ -78,8 +78,19 @@ pub fn judge(edit world: World, moves: [Move], now: Tick) -> Ruling {
   ruling
 }
 
-pub spec fn could_place(world: World, move: Move) -> Bool {
-  move.action is :place(cell, material) and world.has_room_for(move.player, cell, material)
+// Whether this is a refused placement that could be made now, in a cell where its player has had no
+// later move confirmed.
+pub spec fn is_wrongly_refused(world: World, moves: [Move], refusals: [Refusal?], at: Int) -> Bool {
+  0 <= at < moves.size == refusals.size
+    and refusals[at] is not none
+    and moves[at].action is :place(cell, material)
+    and world.has_room_for(moves[at].player, cell, material)
+    and not any later in at + 1..moves.size {
+      refusals[later] is none
+        and moves[later].player == moves[at].player
+        and moves[later].action is :place(its_cell, _) | :remove(its_cell, _, _)
+        and its_cell == cell
+    }
 }
 
 pub spec fn only_confirmed_blocks(
@@ -110,7 +121,7 @@ fn retry_placements(
   claim overlooks_no_removal(moves, ruling.refusals, ruling.attempts)
   claim not result or count_refused(ruling.refusals) < count_refused(old ruling.refusals)
   claim result
-    or every at, move in moves { ruling.refusals[at] is none or not could_place(world, move) }
+    or every at in 0..moves.size { not is_wrongly_refused(world, moves, ruling.refusals, at) }
 
   var saved = Set<(Player, Cell)>()
   for at, move in moves {
@@ -126,11 +137,10 @@ fn retry_placements(
     }
 
     invariant not saved.is_empty() or every earlier in 0..at {
-      ruling.refusals[earlier] is none or not could_place(world, moves[earlier])
+      not is_wrongly_refused(world, moves, ruling.refusals, earlier)
     }
 
-    refusal = ruling.refusals[at] else continue
-    if not is_worth_retrying(move, refusal, saved) { continue }
+    if not is_worth_retrying(moves, ruling.refusals, at, saved) { continue }
     attempt(edit world, edit ruling, moves, at, now, start)
     if ruling.refusals[at] is none and move.action is :place(cell, _) {
       saved.add((move.player, cell))
@@ -143,12 +153,33 @@ fn retry_placements(
 // A player may have gone on to remove a block that has only now been saved. If it stayed, it would
 // tie up the cell and the material that their later placements count on. No other removal is tried
 // again, since it could take a block that its player placed after it, or cost a second collapse.
-fn is_worth_retrying(move: Move, refusal: Refusal, saved: Set<(Player, Cell)>) -> Bool {
-  match move.action {
-    :place(_, _) => true
-    :remove(cell, _, _) => refusal is :gone and saved.has((move.player, cell))
+fn is_worth_retrying(
+  moves: [Move],
+  refusals: [Refusal?],
+  at: Size,
+  saved: Set<(Player, Cell)>,
+) -> Bool {
+  require at < moves.size, refusals.size == moves.size
+
+  refusal = refusals[at] else return false
+  match moves[at].action {
+    :place(_, _) => not is_superseded(moves, refusals, at)
+    :remove(cell, _, _) => refusal is :gone and saved.has((moves[at].player, cell))
     :gather(_, _) | :drop(_, _) => false
   }
+}
+
+// Whether a later move by the same player has been made in this move's cell. This one would then
+// undo what they asked for last.
+fn is_superseded(moves: [Move], refusals: [Refusal?], at: Size) -> Bool {
+  require at < moves.size, refusals.size == moves.size
+
+  for later in at + 1..moves.size {
+    if refusals[later] is not none or moves[later].player != moves[at].player { continue }
+    if moves[later].action.cell() == moves[at].action.cell() { return true }
+  }
+
+  false
 }
 
 // Tries a move that's either the next in line or was refused before, and records the outcome.

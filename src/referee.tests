@@ -238,6 +238,18 @@ fn is_left_over(world: World, moves: [Move], refused: [Refusal?], cell: Cell) ->
   is_unwanted and block.placed_at == 2
 }
 
+// Where a player's moves after move `at` were made.
+fn later_cells(moves: [Move], refused: [Refusal?], at: Int, player: Player) -> List<Cell> {
+  var cells = List<Cell>()
+  for later in at + 1..moves.size {
+    if refused[later] is none and moves[later].player == player {
+      if moves[later].action.cell() is some(cell) { cells.push(cell) }
+    }
+  }
+
+  cells
+}
+
 test "among predicted moves of every kind, a placement is refused only if it can't stand" (
   seed: u32,
 ) {
@@ -255,6 +267,7 @@ test "among predicted moves of every kind, a placement is refused only if it can
         var with_it = copy standing
         with_it[cell] = material
         expect standing.has(cell)
+          or later_cells(moves, refused, at, each_move.player).has(cell)
           or world.carried(each_move.player, material) == 0
           or not plain.standing(with_it, :calm).has(cell)
       }
@@ -301,6 +314,25 @@ test "a block doesn't come back after its player's removal of it was confirmed" 
   ]
   expect judge(edit world, moves, 1).refusals[7] is none
   expect world.structure.material_at(past_tip(2)) is none
+}
+
+test "a block doesn't come back after its player's next one in that cell has fallen" {
+  moves = [
+    place(bob, :plank, 1),
+    place(bob, :plank, 2),
+    place(bob, :glass, 3),
+    place(ann, :plank, 3),
+    move(ann, :remove(past_tip(2), :plank, 1)),
+    place(ann, :plank, 2),
+    place(ann, :rope, 3),
+    move(ann, :remove(past_tip(2), :plank, 1)),
+    place(ann, :rope, 2),
+  ]
+  var world = stocked_world()
+  _ = judge(edit world, moves[..2], 0)
+  expect judge(edit world, moves[2..], 1).refusals
+    == [none, :occupied, none, none, none, none, none]
+  expect world.structure.material_at(past_tip(3)) is none
 }
 
 // A cell in a small wall past the tip, where there's often more than one way to the tree.

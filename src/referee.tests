@@ -426,3 +426,35 @@ test "a block that a player has just placed stands only where their verdict says
     }
   }
 }
+
+test "a lost race doesn't cancel a replacement that a way around makes safe" {
+  var world = open_loop()
+  moves = [
+    place(bob, :glass, 2, 1),
+    place(ann, :plank, 2, 1),
+    move(ann, :remove(past_tip(2), :plank, 0)),
+    place(ann, :rope, 2),
+    place(ann, :plank, 1, 2),
+    place(ann, :plank, 2, 2),
+    place(ann, :plank, 3, 2),
+  ]
+  expect judge(edit world, moves, 1).refusals == [none, :occupied, none, none, none, none, none]
+}
+
+test "a lost race doesn't cancel a block that's gathered from a collapse that comes late" {
+  var world = stocked_world(1)
+  _ = judge(edit world, [move(bob, :gather(:rope, 598)), move(ann, :gather(:plank, 9))], 0)
+  moves = [
+    place(ann, :plank, 1),
+    place(bob, :glass, 2),
+    place(ann, :plank, 2),
+    place(ann, :plank, 2, 1),
+    place(ann, :rope, 3, 1),
+    move(ann, :remove(past_tip(2, 1), :plank, 1)),
+    move(ann, :gather(:rope, 1)),
+    place(ann, :rope, 1, 2),
+    place(ann, :plank, 1, 1),
+  ]
+  expect judge(edit world, moves, 1).refusals
+    == [none, none, :occupied, none, none, none, none, none, none]
+}

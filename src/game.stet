@@ -111,9 +111,12 @@ fn Game.play(edit self, arrivals: Arrivals) -> Outcome {
     )
   }
 
-  // No placement that's taken back could stand in the treehouse that its player is shown, unless
-  // a later move of theirs was made in its cell.
-  claim every at in 0..moves.size { not is_wrongly_refused(@world, moves, refusals, at) }
+  // No placement that's taken back could stand in the treehouse that its player is shown, and no
+  // refused move could make way for one, short of undoing a later move.
+  claim every at in 0..moves.size {
+    not is_wrongly_refused(story.after_moves, moves, refusals, at)
+  }
+
   claim overlooks_no_removal(moves, refusals, story.ruling.attempts)
 
   // A placement is never confirmed only to be blown down in the same tick.

@@ -8,7 +8,7 @@ import ./history {
 import ./materials { Material }
 import ./moves { Move, Player, Refusal, Tick, max_players }
 import ./space { Cell }
-import ./structure { Fall }
+import ./structure { Fall, is_loose, without }
 import ./world { World, gain }
 
 pub data Ruling {
@@ -34,7 +34,7 @@ pub fn judge(edit world: World, moves: [Move], now: Tick) -> Ruling {
   // Each move that isn't refused was made, once, and nothing else happened.
   claim result.explains(old world, moves, now, world)
 
-  // A placement that its player still wants is only refused if it couldn't stand even at the end.
+  // Neither a placement nor a move that could make way for one is refused for a reason that's past.
   claim every at in 0..moves.size { not is_wrongly_refused(world, moves, result.refusals, at) }
 
   // Only a placement that's confirmed leaves a block behind.
@@ -78,19 +78,27 @@ pub fn judge(edit world: World, moves: [Move], now: Tick) -> Ruling {
   ruling
 }
 
-// Whether this is a refused placement that could be made now, in a cell where its player has had no
-// later move confirmed.
+// Whether this is a refused move that could be made now without undoing a later one. A drop isn't
+// counted, since no placement needs one, and nor is a removal that found its block gone.
 pub spec fn is_wrongly_refused(world: World, moves: [Move], refusals: [Refusal?], at: Int) -> Bool {
-  0 <= at < moves.size == refusals.size
-    and refusals[at] is not none
-    and moves[at].action is :place(cell, material)
-    and world.has_room_for(moves[at].player, cell, material)
-    and not any later in at + 1..moves.size {
+  if not (0 <= at < moves.size == refusals.size) { return false }
+  refusal = refusals[at] else return false
+  world.objection_to(moves[at]) is none and match moves[at].action {
+    :place(cell, _) => not any later in at + 1..moves.size {
       refusals[later] is none
         and moves[later].player == moves[at].player
         and moves[later].action is :place(its_cell, _) | :remove(its_cell, _, _)
         and its_cell == cell
     }
+    :remove(cell, _, _) => refusal is :would_collapse and not any later in at + 1..moves.size {
+      refusals[later] is none
+        and moves[later].action is :place(its_cell, _)
+        and (its_cell == cell
+          or is_loose(without(world.structure.blocks, cell), world.structure.wind, its_cell))
+    }
+    :gather(_, _) => true
+    :drop(_, _) => false
+  }
 }
 
 pub spec fn only_confirmed_blocks(

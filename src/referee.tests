@@ -458,3 +458,29 @@ test "a lost race doesn't cancel a block that's gathered from a collapse that co
   expect judge(edit world, moves, 1).refusals
     == [none, none, :occupied, none, none, none, none, none, none]
 }
+
+// Whether each block that was placed in the drawn tick is still there.
+fn keeps_new_blocks(before: World, after: World) -> Bool {
+  before.structure.blocks.all(
+    (cell, block) => block.placed_at < 2 or after.structure.blocks.get(cell) == block
+  )
+}
+
+test "no placement is taken back that sending the refused moves again would make" (seed: u32) {
+  for tick in draw_alterations(seed) {
+    var world = copy tick.world
+    for at, again in tick.moves {
+      if tick.refused[at] is none { continue }
+
+      // The player wouldn't want to undo what was confirmed.
+      is_out_of_date = again.action.cell() is some(cell)
+        and later_cells(tick.moves, tick.refused, at, again.player).has(cell)
+      var trial = copy world
+      is_made = outcome_of(edit trial, again, 2).0 is none
+      if is_made and not is_out_of_date and keeps_new_blocks(tick.world, trial) {
+        expect again.action is not :place(_, _)
+        world = trial
+      }
+    }
+  }
+}

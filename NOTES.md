@@ -9,9 +9,10 @@
   the loser's later blocks, and nothing would ever unwind. So thatch and glass hold nothing up.
 - **How long may a placement wait for support?** Until the end of the tick that it arrives in. Any
   other placement in that tick can save it, but not one that arrives in a later tick.
-- **Should a removal wait for support too?** One that would bring down more than its player allowed
-  is refused for good, even if a later placement in the tick would have made it safe, and so a block
-  that was to replace the removed one is refused too. Trying it again would cost another collapse.
+- **Which wins, a replacement or what's built on it?** If a removal is refused, the player's next
+  blocks may be confirmed on the old block that they meant to replace. The removal is then never
+  made, even if the rest of the tick makes up for the lost race, and so the replacement is refused.
+  Saving it too would mean holding those blocks back, and judging the tick in another order.
 - **Where is the supply before anyone carries it?** The spec allows only standing, fallen and
   carried, so it starts as fallen, in one pile under the tree.
 

@@ -54,10 +54,13 @@ moves up to number *through*: those that it lists changed nothing, so take them 
 others were made. Leave later predictions alone. Each gets its own verdict, since it may stand
 without the moves that were refused.
 
-A tick changes the wind, and then tries moves in the order they arrived. Then it tries the refused
-placements again, in that order, until no more can be made. If one is made that way, and a later
-removal of that cell by the same player was refused as *gone*, the removal is tried again too. A
-placement isn't tried again once a later move by the same player has been made in its cell.
+A tick changes the wind, and then tries moves in the order they arrived. Then it tries these refused
+moves again, in that order, until no more can be made:
+- A placement, unless a later move by the same player has been made in its cell.
+- A gather.
+- A removal that was refused as *gone*, once its player's earlier placement in that cell is made.
+- A removal that was refused as *would collapse*, in a round that follows one in which nothing was
+  made. It isn't tried if it would take or bring down a block that a later move has placed.
 
 A tick takes a player's moves until it has 64, with each removal counting as 16, and the rest wait
 for the next tick.

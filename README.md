@@ -35,9 +35,11 @@ to tell the players, before that's turned into bytes. The numbers are those of N
   end of its tick, unless a removal in that tick took it or brought it down.
 - **(3)** For each material, the blocks standing, fallen and carried always add up to the starting
   supply. A pack changes by just its player's confirmed moves, until they leave and it's emptied.
-- **(4)** A placement that ends a tick refused couldn't be made even after all of that tick's
-  confirmed moves, unless a later move by its player was made in that cell. If a player places a block and then asks in the same tick to remove it, the removal is
-  never left refused as *gone* without being tried after the block was placed.
+- **(4)** A placement that ends a tick refused couldn't be made on the treehouse that the tick left,
+  unless a later move by its player was made in that cell. Nor could a refused gather, or a removal
+  refused as *would collapse*, short of undoing a later placement. If a player places a block and
+  then asks in the same tick to remove it, the removal is never left refused as *gone* without being
+  tried after the block was placed.
 - **(5)** A tick changes the wind, tries each move in the order it was given them, and does nothing
   else to the blocks but try refused moves again. At each try, a move is made exactly when
   PROTOCOL.md allows it, so nobody removes a friend's block that they haven't seen. Otherwise it's
@@ -57,8 +59,8 @@ to tell the players, before that's turned into bytes. The numbers are those of N
 - The frames, which of them each player is sent, and so that clients really see the same treehouse.
 - The lobby and the connections: that moves reach a tick in the order they arrived, that their
   numbers count up, and that no update is lost on its way out.
-- Which other refused moves are tried again, which move is named as a cause, and that the search for
-  a cause comes to an end.
+- That a move which is tried again doesn't undo a later one.
+- Which move is named as a cause, and that the search for a cause comes to an end.
 - How long calms and gusts last.
 
 src/game.tests plays drawn ticks, and compares what each player reads in the bytes with a plain

@@ -48,23 +48,26 @@ pub fn Model.play_tick(
 
   var refusals = List<u8>()
   for move in moves { refusals.push(@attempt(move)) }
-  while @retry(moves, edit refusals) {}
+  while @retry(moves, edit refusals, false) or @retry(moves, edit refusals, true) {}
 
   for player in left { @leave(player) }
   refusals
 }
 
 // Returns whether any move was made.
-fn Model.retry(edit self, moves: [Move], edit refusals: List<u8>) -> Bool {
+fn Model.retry(edit self, moves: [Move], edit refusals: List<u8>, is_last_resort: Bool) -> Bool {
   var saved = List<Move>()
   for at, move in moves {
+    if refusals[at] == made { continue }
+    later = made_after(moves, refusals, at)
     is_tried = match move.action {
-      :place(cell, _) => refusals[at] != made and not made_after(moves, refusals, at)
-        .any(later => { later.player == move.player and later.action.cell() == cell })
-      :remove(cell, _, _) => refusals[at] == gone and saved.any(earlier => {
+      :place(cell, _) => not later.any(it => it.player == move.player and it.action.cell() == cell)
+      :remove(cell, _, _) if refusals[at] == gone => saved.any(earlier => {
         earlier.player == move.player and earlier.action is :place(placed, _) and placed == cell
       })
-      else => false
+      :remove(cell, _, max_falls) => is_last_resort and @has_become_safe(cell, max_falls, later)
+      :gather(_, _) => true
+      :drop(_, _) => false
     }
 
     if is_tried {
@@ -74,6 +77,16 @@ fn Model.retry(edit self, moves: [Move], edit refusals: List<u8>) -> Bool {
   }
 
   not saved.is_empty()
+}
+
+fn Model.has_become_safe(self, cell: Cell, max_falls: u16, later: [Move]) -> Bool {
+  var rest = @blocks()
+  rest.swap_remove(cell)
+  standing = plain.standing(rest, @wind)
+  rest.size - standing.size <= max_falls and not later.any(move => {
+    move.action is :place(placed, _)
+      and (placed == cell or (rest.has(placed) and not standing.has(placed)))
+  })
 }
 
 fn made_after(moves: [Move], refusals: [u8], at: Int) -> List<Move> {

@@ -26,6 +26,7 @@ pub spec fn Ruling.explains(self, start: World, moves: [Move], now: Tick, end: W
 
 // Tries the moves in order, so that the first to arrive wins a race. A placement that fails gets
 // more tries after that, since one that came later may hold it up in place of a move that was lost.
+// So do the removals and gathers that could make way for it.
 pub fn judge(edit world: World, moves: [Move], now: Tick) -> Ruling {
   claim result.refusals.size == moves.size
   claim terminates
@@ -55,13 +56,14 @@ pub fn judge(edit world: World, moves: [Move], now: Tick) -> Ruling {
   // because it was placed late.
   claim overlooks_no_removal(moves, result.refusals, result.attempts)
 
+  start: ProofOnly<World> = proof_only(world)
   var ruling = Ruling {}
   for at in 0..moves.size {
     // The ruling is a true account at every point, and not just at the end.
     invariant ruling.refusals.size == at and ruling.attempts.size == at
     invariant ruling.explains(old world, moves, now, world)
 
-    attempt(edit world, edit ruling, moves, at, now, proof_only(old world))
+    attempt(edit world, edit ruling, moves, at, now, start)
   }
 
   loop {
@@ -71,7 +73,9 @@ pub fn judge(edit world: World, moves: [Move], now: Tick) -> Ruling {
     invariant ruling.refusals.size == moves.size and ruling.explains(old world, moves, now, world)
     invariant overlooks_no_removal(moves, ruling.refusals, ruling.attempts)
 
-    if not retry_placements(edit world, edit ruling, moves, now, proof_only(old world)) { break }
+    // A collapse is slow to work out, so those wait until nothing else can be made.
+    if retry(edit world, edit ruling, moves, now, start, checks_collapses: false) { continue }
+    if not retry(edit world, edit ruling, moves, now, start, checks_collapses: true) { break }
   }
 
   proof history_adds_up(old world, moves, now, ruling, world)
@@ -114,27 +118,30 @@ pub spec fn only_confirmed_blocks(
   }
 }
 
-// Tries each refused placement once more, and returns whether any was made.
-fn retry_placements(
+// Tries refused moves once more, and returns whether any was made. Those that were refused for
+// their collapse are left out unless `checks_collapses` is set.
+fn retry(
   edit world: World,
   edit ruling: Ruling,
   moves: [Move],
   now: Tick,
   start: ProofOnly<World>,
+  checks_collapses: Bool,
 ) -> Bool {
   require ruling.refusals.size == moves.size
   proved require ruling.explains(start, moves, now, world)
     and overlooks_no_removal(moves, ruling.refusals, ruling.attempts)
   claim ruling.refusals.size == moves.size and ruling.explains(start, moves, now, world)
   claim overlooks_no_removal(moves, ruling.refusals, ruling.attempts)
-  claim not result or count_refused(ruling.refusals) < count_refused(old ruling.refusals)
-  claim result
-    or every at in 0..moves.size { not is_wrongly_refused(world, moves, ruling.refusals, at) }
+  claim count_refused(ruling.refusals) + Int(result) <= count_refused(old ruling.refusals)
+  claim if checks_collapses and not result {
+    every at in 0..moves.size { not is_wrongly_refused(world, moves, ruling.refusals, at) }
+  }
 
-  var saved = Set<(Player, Cell)>()
+  var saved = Set<(Player, Cell)>(), is_any_made = false
   for at, move in moves {
     invariant ruling.refusals.size == moves.size and ruling.explains(start, moves, now, world)
-    invariant count_refused(ruling.refusals) + Int(not saved.is_empty())
+    invariant count_refused(ruling.refusals) + Int(is_any_made)
       <= count_refused(old ruling.refusals)
     invariant every turn in 0..ruling.attempts.size, other in 0..moves.size {
       if is_overlooked(moves, ruling.refusals, ruling.attempts, turn, other) {
@@ -144,37 +151,75 @@ fn retry_placements(
       }
     }
 
-    invariant not saved.is_empty() or every earlier in 0..at {
-      not is_wrongly_refused(world, moves, ruling.refusals, earlier)
+    invariant if checks_collapses and not is_any_made {
+      every earlier in 0..at {
+        not is_wrongly_refused(world, moves, ruling.refusals, earlier)
+      }
     }
 
-    if not is_worth_retrying(moves, ruling.refusals, at, saved) { continue }
-    attempt(edit world, edit ruling, moves, at, now, start)
-    if ruling.refusals[at] is none and move.action is :place(cell, _) {
-      saved.add((move.player, cell))
+    if not is_worth_retrying(world, moves, ruling.refusals, at, saved, checks_collapses) {
+      continue
     }
+
+    attempt(edit world, edit ruling, moves, at, now, start)
+    if ruling.refusals[at] is not none { continue }
+    is_any_made = true
+    if move.action is :place(cell, _) { saved.add((move.player, cell)) }
   }
 
-  not saved.is_empty()
+  is_any_made
 }
 
-// A player may have gone on to remove a block that has only now been saved. If it stayed, it would
-// tie up the cell and the material that their later placements count on. No other removal is tried
-// again, since it could take a block that its player placed after it, or cost a second collapse.
+// `saved` has the placements that this pass has made so far.
 fn is_worth_retrying(
+  world: World,
   moves: [Move],
   refusals: [Refusal?],
   at: Size,
   saved: Set<(Player, Cell)>,
+  checks_collapses: Bool,
 ) -> Bool {
   require at < moves.size, refusals.size == moves.size
+  claim if result { refusals[at] is not none }
+  claim if checks_collapses and is_wrongly_refused(world, moves, refusals, at) { result }
+  claim if refusals[at] is some(:gone) and moves[at].action is :remove(cell, _, _) {
+    result == saved.has((moves[at].player, cell))
+  }
 
   refusal = refusals[at] else return false
   match moves[at].action {
     :place(_, _) => not is_superseded(moves, refusals, at)
-    :remove(cell, _, _) => refusal is :gone and saved.has((moves[at].player, cell))
-    :gather(_, _) | :drop(_, _) => false
+
+    // A player may have gone on to remove a block that has only now been saved. If it stayed, it
+    // would tie up the cell and the material that their later placements count on.
+    :remove(cell, _, _) if refusal is :gone => saved.has((moves[at].player, cell))
+    :remove(cell, _, max_falls) => {
+      if not checks_collapses { return false }
+      falls = world.structure.falls_without(cell)
+      falls.size <= max_falls and not undoes_later_placement(moves, refusals, at, cell, falls)
+    }
+    :gather(_, _) => true
+    :drop(_, _) => false
   }
+}
+
+// Whether a move after this removal has put a block in its cell, or in one that would fall.
+fn undoes_later_placement(
+  moves: [Move],
+  refusals: [Refusal?],
+  at: Size,
+  cell: Cell,
+  falls: [Fall],
+) -> Bool {
+  require at < moves.size, refusals.size == moves.size
+
+  for later in at + 1..moves.size {
+    if refusals[later] is none and moves[later].action is :place(placed, _) {
+      if placed == cell or falls.any(fall => fall.cell == placed) { return true }
+    }
+  }
+
+  false
 }
 
 // Whether a later move by the same player has been made in this move's cell. This one would then

@@ -288,14 +288,17 @@ test "among predicted moves of every kind, a refused one has no effect on the ot
   }
 }
 
+fn codes(refused: [Refusal?]) -> List<u8> {
+  refused.map(refusal => refusal.map(it => u8(Int(it) + 1)) else 0)
+}
+
 test "predicted moves of every kind fare as the plain model says" (seed: u32) {
   var rng = random.new(seed)
   for _ in 0..10 {
     moves = racing_moves(edit rng)
     (world, refused) = judge_after_opening(moves)
     var model = opened_model()
-    expect refused.map(refusal => refusal.map(it => u8(Int(it) + 1)) else 0)
-      == model.play_tick(:calm, [], moves, [])
+    expect codes(refused) == model.play_tick(:calm, [], moves, [])
     expect materials_of(world) == model.blocks()
   }
 }
@@ -466,21 +469,37 @@ fn keeps_new_blocks(before: World, after: World) -> Bool {
   )
 }
 
-test "no placement is taken back that sending the refused moves again would make" (seed: u32) {
+test "a removal that's tried again doesn't undo a later placement" (seed: u32) {
   for tick in draw_alterations(seed) {
-    var world = copy tick.world
+    last_removal = tick.moves.find_last_where(it => it.action is :remove(_, _, _)) else continue
+    for at in last_removal..tick.moves.size {
+      if tick.refused[at] is none and tick.moves[at].action is :place(cell, material) {
+        expect tick.world.structure.material_at(cell) == material
+      }
+    }
+  }
+}
+
+test "drawn alterations fare as the plain model says" (seed: u32) {
+  for tick in draw_alterations(seed) {
+    var model = Model()
+    _ = model.play_tick(:calm, [ann, bob], tick.opening, [])
+    expect codes(tick.refused) == model.play_tick(:calm, [], tick.moves, [])
+    expect materials_of(tick.world) == model.blocks()
+  }
+}
+
+test "no move is taken back that could just be sent again" (seed: u32) {
+  for tick in draw_alterations(seed) {
     for at, again in tick.moves {
       if tick.refused[at] is none { continue }
 
       // The player wouldn't want to undo what was confirmed.
       is_out_of_date = again.action.cell() is some(cell)
         and later_cells(tick.moves, tick.refused, at, again.player).has(cell)
-      var trial = copy world
+      var trial = copy tick.world
       is_made = outcome_of(edit trial, again, 2).0 is none
-      if is_made and not is_out_of_date and keeps_new_blocks(tick.world, trial) {
-        expect again.action is not :place(_, _)
-        world = trial
-      }
+      expect not is_made or is_out_of_date or not keeps_new_blocks(tick.world, trial)
     }
   }
 }

@@ -129,6 +129,14 @@ pub fn Structure.remove(edit self, cell: Cell) -> List<Fall> {
   collapse(edit @blocks, edit @distances, @wind, [cell])
 }
 
+// The blocks that would fall if this one were taken out.
+pub fn Structure.falls_without(self, cell: Cell) -> List<Fall> {
+  claim lists_the_loose(without(@blocks, cell), @wind, result)
+
+  var trial = copy self
+  trial.remove(cell)
+}
+
 // Returns the blocks that fall in the new wind.
 pub fn Structure.set_wind(edit self, wind: Wind) -> List<Fall> {
   claim @wind == wind

@@ -132,3 +132,32 @@ test "only so many refusals are remembered" {
   // The oldest are the ones that are forgotten.
   expect scene.ann_loses(:place(past_tip(2), :plank)) is none
 }
+
+// Ann's move 4 was to bring down her pier of three planks, but Bob had put glass on its end.
+fn lost_demolition() -> Scene {
+  var scene = Scene()
+  for out in 1..=3 { scene.ann_makes(:place(past_tip(out), :plank)) }
+  scene.bob(:place(past_tip(3, 1), :glass))
+  expect scene.ann_loses(:remove(past_tip(1), :plank, 2)) is none
+  scene
+}
+
+test "a refused removal unwinds the blocks that were to replace those that it would have dropped" {
+  var scene = lost_demolition()
+  for out in 1..=3 { expect scene.ann_loses(:place(past_tip(out), :rope)) == 4 }
+}
+
+test "a refused removal unwinds the gathering of what it would have dropped, and of nothing else" {
+  var scene = lost_demolition()
+  scene.bob(:gather(:plank, 1960))
+  scene.bob(:gather(:rope, 560))
+  expect scene.ann_loses(:gather(:plank, 2)) == 4
+  expect scene.ann_loses(:gather(:rope, 2)) is none
+}
+
+test "a block that was built on a lost one is traced to it, even if its material has been reused" {
+  var scene = lost_race()
+  scene.ann_makes(:drop(:rope, 20))
+  expect scene.ann_loses(:place(past_tip(2), :rope)) == 1
+  expect scene.ann_loses(:place(past_tip(5), :rope)) is none
+}

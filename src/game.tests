@@ -267,3 +267,76 @@ test "after every tick, each player has been told just what the plain model says
     }
   }
 }
+
+fn draw_cell(edit rng: random.Rng) -> Cell { past_tip(1 + rng.below(4), rng.below(3)) }
+
+// Player 1 has built a treehouse with gaps. Player 0 has two planks and two ropes, and the pile
+// none.
+fn draw_party(edit rng: random.Rng) -> Party {
+  var party = Party { game: Game(Weather(30, 0)) }
+  var building: List<Action> = [:gather(:plank, 1998), :gather(:rope, 598), :gather(:glass, 1)]
+  building.push(:place(past_tip(1), :plank))
+  for _ in 0..8 {
+    building.push(:place(draw_cell(edit rng), Material.all[rng.below(2)]))
+  }
+
+  moves = moves_by(1, building) + moves_by(0, [:gather(:plank, 2), :gather(:rope, 2)])
+  party.tick(Arrivals { joined: [0, 1], moves })
+  party
+}
+
+// Player 0's moves since that first tick, and the world as they predict it.
+data Prediction { world: World, moves: List<Move> = [] }
+
+// Adds the move only if it looks possible.
+fn Prediction.add(edit self, action: Action) {
+  move = Move { player: 0, number: u32(3 + @moves.size), seen: 1, action }
+  _ = @world.apply(move, 2) catch _ { return }
+  @moves.push(move)
+}
+
+// The player gathers, builds, and thinks better of some blocks.
+fn Prediction.draw_more(edit self, edit rng: random.Rng) {
+  for _ in 0..20 {
+    material = Material.all[rng.below(2)]
+    @add(
+      if rng.chance(0.2) {
+        :gather(material, 1)
+      } else if rng.chance(0.2) and @moves.last()?.action is some(:place(cell, placed)) {
+        :remove(cell, placed, 0)
+      } else {
+        :place(draw_cell(edit rng), material)
+      }
+    )
+  }
+}
+
+// A demolition or a placement, and the cell where a friend's glass would upset it.
+fn draw_first_move(edit rng: random.Rng, world: World) -> (Action, Cell) {
+  cell = draw_cell(edit rng)
+  material = world.structure.material_at(cell) else return (:place(cell, :plank), cell)
+  max_falls = u16(world.structure.falls_without(cell).size)
+  (:remove(cell, material, max_falls), Cell { ..cell, z: cell.z + 1 })
+}
+
+test "a player who predicts well and loses one move is told of one unwinding" (seed: u32) {
+  var rng = random.new(seed)
+  for _ in 0..30 {
+    var party = draw_party(edit rng), prediction = Prediction { world: party.game.world }
+    (first, contested) = draw_first_move(edit rng, prediction.world)
+    prediction.add(first)
+    if prediction.moves.is_empty() { continue }
+
+    prediction.draw_more(edit rng)
+    upset = Move { player: 1, number: 13, seen: 1, action: :place(contested, :glass) }
+    party.tick(Arrivals { moves: [upset] + prediction.moves })
+    [(3, _, 0), ..] = party.views[0].take_backs else continue
+    for (number, refusal, cause) in party.views[0].take_backs[1..] {
+      // There's no cause for *would collapse*, or for a placement that a way around has reached.
+      is_reached = prediction.moves[number - 3].action is :place(cell, material)
+        and refusal != 1
+        and party.game.world.structure.supports(cell, material)
+      expect cause != 0 or refusal == 5 or is_reached
+    }
+  }
+}

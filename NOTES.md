@@ -38,4 +38,5 @@
   is waiting to send, or falls 1 MB behind, loses it.
 - A frame that isn't a valid move ends the connection. That includes a cell outside the world, an
   unknown material and a number that doesn't count up.
-- A cause is looked for among a player's last 256 refusals only.
+- A cause is looked for among a player's last 256 refusals only, and fewer if those would have
+  brought down more than 4,000 blocks in all.

@@ -77,7 +77,9 @@ for the next tick.
 *Cause* lets a client show a whole unwinding as one event. It's the number of the refused move that
 began it, or 0 if this move wasn't built on one. A move is built on an earlier one whose refusal you
 hadn't *seen*, if that would have given it a chain, an empty cell, the block to remove or blocks of
-its material. *Would collapse* never has a cause.
+its material. That includes the cells and blocks that a refused removal's collapse would have freed.
+*Would collapse* never has a cause. Use a cause only for show: it can be 0 if later moves in the
+tick have changed what held things up, or if a lost block was to have fallen onto the pile.
 
 ## Support
 A *chain of support* is a line of blocks, each sharing a face with the next, whose first block

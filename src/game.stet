@@ -5,7 +5,7 @@ import ./history {
 }
 import ./losses { Losses }
 import ./materials { Material, Wind }
-import ./moves { Move, Player, Refusal, Tick, max_players, ticks_per_second }
+import ./moves { Move, Player, Tick, max_players, ticks_per_second }
 import ./referee { Ruling, is_wrongly_refused }
 import ./regions { Region, brings_up_to_date }
 import ./structure { Fall, keeps_the_supported, lists_the_loose }
@@ -151,7 +151,7 @@ fn Game.play(edit self, arrivals: Arrivals) -> Outcome {
     has_wind_changed,
     regions: regions.between(blocks_before, @world.structure.blocks),
     falls: blown_down + ruling.falls,
-    verdicts: @settle(arrivals.moves, ruling.refusals),
+    verdicts: @settle(arrivals.moves, ruling),
     story: proof_only(told),
   }
 }
@@ -179,11 +179,11 @@ fn Game.unseat(edit self, left: [Player]) {
 }
 
 // Returns each seat's verdict.
-fn Game.settle(edit self, moves: [Move], refusals: [Refusal?]) -> List<Verdict?> {
-  require refusals.size == moves.size
+fn Game.settle(edit self, moves: [Move], ruling: Ruling) -> List<Verdict?> {
+  require ruling.refusals.size == moves.size, ruling.spared.size == moves.size
   claim result.size == max_players
   claim every player: Player {
-    tells_the_truth(result[player], player, moves, refusals)
+    tells_the_truth(result[player], player, moves, ruling.refusals)
       and blames_own_moves(result[player], (old @losses)[player].numbers, @losses[player].numbers)
   }
 
@@ -192,7 +192,15 @@ fn Game.settle(edit self, moves: [Move], refusals: [Refusal?]) -> List<Verdict?>
     invariant settled.size == player and @losses.size == max_players
 
     settled.push(
-      verdicts.for_player(player, moves, refusals, edit @losses[player], @world.structure, @tick)
+      verdicts.for_player(
+        player,
+        moves,
+        ruling.refusals,
+        ruling.spared,
+        edit @losses[player],
+        @world.structure,
+        @tick,
+      )
     )
   }
 

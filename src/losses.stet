@@ -5,14 +5,16 @@
 import ./materials { Material, Reach }
 import ./moves { Move, Refusal, Tick }
 import ./space { Cell }
-import ./structure { Structure }
+import ./structure { Fall, Structure }
 import ./tree
 
 // Older ones are forgotten, which bounds the work for a client that never catches up.
 const max_remembered = 256
+const max_remembered_falls = Material.all.sum(material => Int(material.supply))
 
-// `root` is the number of the move that began the unwinding, which may be this one.
-data Loss { move: Move, refused_at: Tick, root: u32 }
+// `root` is the number of the move that began the unwinding, which may be this one. `spared` has
+// the other blocks that it would have brought down.
+data Loss { move: Move, refused_at: Tick, root: u32, spared: List<Fall> }
 
 // One player's refused moves that they may not have heard about yet, oldest first.
 pub type Losses {
@@ -32,6 +34,7 @@ pub fn Losses.record(
   edit self,
   move: Move,
   refusal: Refusal,
+  spared: [Fall],
   standing: Structure,
   now: Tick,
 ) -> u32? {
@@ -40,29 +43,39 @@ pub fn Losses.record(
 
   @unheard.retain(loss => loss.refused_at > move.seen)
   cause = @cause_of(move, refusal, standing)
-  if @unheard.size == max_remembered { _ = @unheard.remove(0) }
-  @unheard.push(Loss { move, refused_at: now, root: cause else move.number })
   @numbers = proof_only(@numbers + [move.number])
+  @unheard.push(Loss { move, refused_at: now, root: cause else move.number, spared })
+  while @remembers_too_much() { _ = @unheard.remove(0) }
   cause
 }
 
+fn Losses.remembers_too_much(self) -> Bool {
+  @unheard.size > max_remembered or @unheard.sum(loss => loss.spared.size) > max_remembered_falls
+}
+
 fn Losses.cause_of(self, move: Move, refusal: Refusal, standing: Structure) -> u32? {
-  if refusal is :unsupported and move.action is :place(cell, material) {
-    return missing_support(standing, @ghosts(), cell, material)
+  if @unheard.last_where(loss => would_have_prevented(loss, move, refusal)) is some(loss) {
+    return loss.root
   }
 
-  @unheard.last_where(loss => would_have_prevented(loss.move, move, refusal))?.root
+  // A placement that lacks its material may lack a chain as well.
+  :place(cell, material) = move.action else return none
+  if refusal is :occupied or standing.supports(cell, material) { return none }
+  missing_support(standing, @ghosts(), cell, material)
 }
 
 // Whether the lost move would have supplied what the later one was refused for lack of.
-fn would_have_prevented(lost: Move, later: Move, refusal: Refusal) -> Bool {
-  match (refusal, lost.action, later.action) {
-    (:occupied, :remove(emptied, _, _), :place(cell, _)) => emptied == cell
+fn would_have_prevented(lost: Loss, later: Move, refusal: Refusal) -> Bool {
+  match (refusal, lost.move.action, later.action) {
+    (:occupied, :remove(emptied, _, _), :place(cell, _)) =>
+      emptied == cell or lost.spared.any(fall => fall.cell == cell)
     (:gone, :place(filled, placed), :remove(cell, material, _)) =>
       filled == cell and placed == material
     (:not_carried, :gather(material, _) | :remove(_, material, _), _) =>
       material == later.action.material()
     (:pile_too_small, :drop(material, _), _) => material == later.action.material()
+    (:pile_too_small, :remove(_, _, _), _) =>
+      lost.spared.any(fall => fall.material == later.action.material())
     else => false
   }
 }

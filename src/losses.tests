@@ -1,5 +1,6 @@
 import ./moves { Action }
 import ./plain { past_tip }
+import ./referee { spared_by }
 import ./world { World }
 
 // Ann makes one move in each tick, and has seen none of them unless a test says so.
@@ -31,7 +32,7 @@ fn Scene.ann_makes(edit self, action: Action) { _ = @world.apply(@next_move(acti
 fn Scene.ann_loses(edit self, action: Action) -> u32? {
   move = @next_move(action)
   _ = @world.apply(move, @now) catch refusal {
-    return @losses.record(move, refusal, @world.structure, @now)
+    return @losses.record(move, refusal, spared_by(move, @world), @world.structure, @now)
   }
 
   panic("the move was made")
@@ -160,4 +161,14 @@ test "a block that was built on a lost one is traced to it, even if its material
   scene.ann_makes(:drop(:rope, 20))
   expect scene.ann_loses(:place(past_tip(2), :rope)) == 1
   expect scene.ann_loses(:place(past_tip(5), :rope)) is none
+}
+
+test "only so many blocks that didn't fall are remembered" {
+  var scene = lost_race()
+  spared = List.filled(2000, Fall { cell: past_tip(9), material: :plank })
+  for remembered in [2, 3, 2] {
+    move = scene.next_move(:remove(past_tip(8), :plank, 1))
+    _ = scene.losses.record(move, :would_collapse, spared, scene.world.structure, scene.now)
+    expect scene.losses.unheard.size == remembered
+  }
 }

@@ -14,6 +14,7 @@ import ./world { World, gain }
 pub data Ruling {
   refusals: List<Refusal?> = [],  // For each move, why it was refused, or none if it was made.
   falls: List<Fall> = [],
+  spared: List<List<Fall>> = [],  // For each move, what didn't fall since its first try failed.
   attempts: ProofOnly<List<Attempt>> = proof_only([]),
 }
 
@@ -28,7 +29,7 @@ pub spec fn Ruling.explains(self, start: World, moves: [Move], now: Tick, end: W
 // more tries after that, since one that came later may hold it up in place of a move that was lost.
 // So do the removals and gathers that could make way for it.
 pub fn judge(edit world: World, moves: [Move], now: Tick) -> Ruling {
-  claim result.refusals.size == moves.size
+  claim result.refusals.size == moves.size and result.spared.size == moves.size
   claim terminates
   claim world.structure.wind == old world.structure.wind
 
@@ -60,10 +61,11 @@ pub fn judge(edit world: World, moves: [Move], now: Tick) -> Ruling {
   var ruling = Ruling {}
   for at in 0..moves.size {
     // The ruling is a true account at every point, and not just at the end.
-    invariant ruling.refusals.size == at and ruling.attempts.size == at
+    invariant ruling.refusals.size == at and ruling.attempts.size == at and ruling.spared.size == at
     invariant ruling.explains(old world, moves, now, world)
 
     attempt(edit world, edit ruling, moves, at, now, start)
+    ruling.spared.push(if ruling.refusals[at] is none { [] } else { spared_by(moves[at], world) })
   }
 
   loop {
@@ -80,6 +82,13 @@ pub fn judge(edit world: World, moves: [Move], now: Tick) -> Ruling {
 
   proof history_adds_up(old world, moves, now, ruling, world)
   ruling
+}
+
+// The other blocks that a refused move would have brought down. A player who allowed no falls can't
+// have been counting on any.
+pub fn spared_by(refused: Move, world: World) -> List<Fall> {
+  :remove(cell, _, max_falls) = refused.action else return []
+  if max_falls == 0 { [] } else { world.structure.falls_without(cell) }
 }
 
 // Whether this is a refused move that could be made now without undoing a later one. A drop isn't

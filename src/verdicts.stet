@@ -1,7 +1,7 @@
 // Tells each player which of their predictions to take back.
 import ./losses { Losses }
 import ./moves { Move, Player, Refusal, Tick }
-import ./structure { Structure }
+import ./structure { Fall, Structure }
 
 // `cause` is the number of the earlier refused move that this one was built on.
 pub data TakeBack { number: u32, refusal: Refusal, cause: u32? }
@@ -18,11 +18,12 @@ pub fn for_player(
   player: Player,
   moves: [Move],
   refusals: [Refusal?],
+  spared: [List<Fall>],
   edit losses: Losses,
   standing: Structure,
   now: Tick,
 ) -> Verdict? {
-  require refusals.size == moves.size
+  require refusals.size == moves.size, spared.size == moves.size
   claim (result is none) == moves.all(move => move.player != player)
 
   // It takes back each of the player's refused moves, and nothing else.
@@ -44,7 +45,7 @@ pub fn for_player(
     invariant lists_the_refused(take_backs, player, moves, refusals, at)
 
     if move.player == player and refusals[at] is some(refusal) {
-      cause = losses.record(move, refusal, standing, now)
+      cause = losses.record(move, refusal, spared[at], standing, now)
       take_backs.push(TakeBack { number: move.number, refusal, cause })
     }
   }

@@ -32,3 +32,25 @@ test "a client that falls too far behind is told so, and its connection ends" {
     expect reply.bytes() == [0, 2, 0x87, 5] and reply.is_closed()
   })
 }
+
+fn serve_one_connection() -> u8 {
+  with Shared = lobby.new() {
+    _ = listener.serve(
+      "127.0.0.1",
+      8090,
+      listener.Options { ..options, max_connections: 1 },
+      _ => {},
+      connection => handle_connection(edit connection),
+      send_goodbye,
+    )
+  }
+
+  0
+}
+
+test "a client is told that the server is full when there's no room for its connection" {
+  scenarios.run(serve_one_connection, () => {
+    _ = write_bytes("ann", hello, 100ms)
+    expect write_bytes("bob", hello, 1s).bytes() == [0, 2, 0x87, 3]
+  })
+}

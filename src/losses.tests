@@ -172,3 +172,27 @@ test "only so many blocks that didn't fall are remembered" {
     expect scene.losses.unheard.size == remembered
   }
 }
+
+test "a refused removal is no excuse for a cell that its player didn't expect it to empty" {
+  var scene = lost_demolition()
+  scene.bob(:place(Cell { x: 40, y: 13, z: 32 }, :glass))
+  expect scene.ann_loses(:place(Cell { x: 40, y: 13, z: 32 }, :rope)) is none
+
+  var other = Scene()
+  other.ann_makes(:place(past_tip(1), :plank))
+  other.bob(:place(past_tip(2), :glass))
+  expect other.ann_loses(:remove(past_tip(1), :plank, 0)) is none
+  expect other.ann_loses(:place(past_tip(2), :rope)) is none
+}
+
+test "a lost shortcut is no excuse for a taken cell, or for a block that could do without it" {
+  var scene = Scene()
+  for (out, up) in [(1, 0), (1, 1), (2, 1), (3, 1)] { scene.bob(:place(past_tip(out, up), :plank)) }
+  for out in 3..=6 { scene.bob(:place(past_tip(out), :plank)) }
+  scene.bob(:place(past_tip(2), :thatch))
+  expect scene.ann_loses(:place(past_tip(2), :plank)) is none
+  expect scene.ann_loses(:place(past_tip(6), :glass)) is none
+
+  scene.ann_makes(:drop(:rope, 20))
+  expect scene.ann_loses(:place(past_tip(7), :rope)) is none
+}

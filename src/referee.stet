@@ -160,6 +160,7 @@ fn retry(
       }
     }
 
+    // While nothing is made the world stays the same, so the earlier refusals still hold.
     invariant if checks_collapses and not is_any_made {
       every earlier in 0..at {
         not is_wrongly_refused(world, moves, ruling.refusals, earlier)

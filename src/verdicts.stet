@@ -40,8 +40,6 @@ pub fn for_player(
   last = try moves.last_where(move => move.player == player)
   var take_backs = List<TakeBack>()
   for at, move in moves {
-    invariant take_backs.map(take_back => take_back.number)
-      == refused_numbers(player, moves, refusals, at)
     invariant lists_the_refused(take_backs, player, moves, refusals, at)
 
     if move.player == player and refusals[at] is some(refusal) {

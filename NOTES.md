@@ -8,11 +8,16 @@
 - **Does every material hold others up?** If so, whoever won a race for a cell would always hold up
   the loser's later blocks, and nothing would ever unwind. So thatch and glass hold nothing up.
 - **How long may a placement wait for support?** Until the end of the tick that it arrives in. Any
-  other placement in that tick can save it, but not one that arrives in a later tick.
+  other placement in that tick can save it, but not one that arrives in a later tick. That goes for
+  one that was sent in the same burst too, if it's past the player's allowance for a tick.
 - **Which wins, a replacement or what's built on it?** If a removal is refused, the player's next
   blocks may be confirmed on the old block that they meant to replace. The removal is then never
   made, even if the rest of the tick makes up for the lost race, and so the replacement is refused.
   Saving it too would mean holding those blocks back, and judging the tick in another order.
+- **Should a removal name the blocks that may fall?** It gives only a count. So after a race it can
+  bring down a friend's new block, in place of the one that its player expected to fall.
+- **Should a silent client lose its seat?** There's no heartbeat, so one that has frozen keeps its
+  seat and its pack, which may be all of a material, for as long as its connection lasts.
 - **Where is the supply before anyone carries it?** The spec allows only standing, fallen and
   carried, so it starts as fallen, in one pile under the tree.
 
@@ -37,6 +42,7 @@
 - A player who only watches keeps their seat. One who reads nothing for 10 seconds while the server
   is waiting to send, or falls 1 MB behind, loses it.
 - A frame that isn't a valid move ends the connection. That includes a cell outside the world, an
-  unknown material and a number that doesn't count up.
+  unknown material and a number that doesn't count up. So does a wait of 60 seconds for the hello or
+  for the rest of a frame, and then there's no goodbye.
 - A cause is looked for among a player's last 256 refusals only, and fewer if those would have
   brought down more than 4,000 blocks in all.

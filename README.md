@@ -42,8 +42,8 @@ to tell the players, before that's turned into bytes. The numbers are those of N
   tried after the block was placed.
 - **(5)** A tick changes the wind, tries each move in the order it was given them, and does nothing
   else to the blocks but try refused moves again. At each try, a move is made exactly when
-  PROTOCOL.md allows it, so nobody removes a friend's block that they haven't seen. Otherwise it's
-  refused for a true reason, and changes nothing.
+  PROTOCOL.md allows it. Otherwise it changes nothing, and is refused for a reason that was true at
+  that try. So nobody removes a friend's block that their client doesn't say it has seen.
 - **(5)** A verdict lists exactly that player's refused moves, with their reasons. If their numbers
   count up, `through` is that of their last move in the tick, a move that's listed was never made,
   and one that isn't was made exactly once. A cause is a move that was refused to that same player,
@@ -51,25 +51,28 @@ to tell the players, before that's turned into bytes. The numbers are those of N
 - **(6)** A client that has the last tick's blocks, or a newcomer with none, has this tick's once it
   has applied the regions that were worked out for it.
 - Working out a collapse, and judging a tick's moves, come to an end.
-- The server's own code can't overflow or index out of range. Four assumptions are checked as it
-  runs, each with a `panic`, and so is the assumption that a connected player has a seat.
+- The server's own code can't index out of range, or overflow other than by counting up one at a
+  time. Four assumptions are checked as it runs, each with a `panic`, and so is the assumption that
+  a connected player has a seat.
 
 ## What's only tested
 - The tree's shape and the table of reaches, which the proofs take as given.
 - The frames, which of them each player is sent, and so that clients really see the same treehouse.
 - The lobby and the connections: that moves reach a tick in the order they arrived, that their
   numbers count up, and that no update is lost on its way out.
-- That a move which is tried again doesn't undo a later one.
+- That a move isn't tried again where PROTOCOL.md says that it would undo a later one.
 - Which move is named as a cause, and that the search for a cause comes to an end.
 - How long calms and gusts last.
 
 src/game.tests plays drawn ticks, and compares what each player reads in the bytes with a plain
 model of the game in src/model.tests. src/referee.tests races two players who predict every kind of
-move, and checks rule 4.
+move, upsets one who is altering a treehouse, and checks rule 4.
 
 test/load.py fills every seat, builds with the whole supply, and checks the rules through races and
-gusts. Ticks stay at 50 ms there. With all 16 players asking without pause to remove the one block
-under a 2,200-block house, they took about 80 ms, and the server used under 6 MB.
+gusts. Ticks stay at 50 ms there. Players who set out to slow it can. With all 16 asking without
+pause to remove the one block under a 1,700-block house, a tick took 190 to 330 ms, and the server
+used 11 MB. It took a second when 13 did so while ten other removals were made one by one on a later
+try. One player alone added about 20 ms of work to a tick.
 
 ## Where things are
 In src/, from the rules outward:

@@ -16,7 +16,11 @@ fn serve_with_a_flood() -> u8 {
       send_goodbye,
       background: () => if tasks.sleep(1s) is :woke {
         flood = Update { player: 0, frames: List.filled(lobby.max_outbox_size + 1, u8(0)) }
-        shared_state.change(Shared, (state, tx) => state.deliver(edit tx, flood))
+        shared_state.change(Shared, (state, tx) => {
+          // As in a real game, only a player who has a seat is sent anything.
+          arrivals = state.take_arrivals()
+          if arrivals.joined.has(0) and not arrivals.left.has(0) { state.deliver(edit tx, flood) }
+        })
       },
     )
   }

@@ -1,7 +1,8 @@
 // Runs one tick of the game, from what the players sent to what each of them is told.
 import ./encode
 import ./history {
-  confirmed_blocks_stand, loses_no_block, overlooks_no_removal, times_made, total_gain,
+  confirmed_blocks_stand, harms_no_unseen_block, loses_no_block, overlooks_no_removal, times_made,
+  total_gain,
 }
 import ./losses { Losses }
 import ./materials { Material, Wind }
@@ -121,6 +122,9 @@ fn Game.play(edit self, arrivals: Arrivals) -> Outcome {
 
   // A placement is never confirmed only to be blown down in the same tick.
   claim confirmed_blocks_stand(@world, moves, refusals)
+
+  // Nobody takes or brings down a friend's block that they haven't seen.
+  claim harms_no_unseen_block(story.before_moves, moves, story.ruling.attempts)
 
   // No block vanishes unannounced, and a player who stays pays for just the moves that were made.
   claim loses_no_block(old @world, @world, moves, refusals, result.falls)

@@ -5,7 +5,7 @@ import ./materials { Material }
 import ./moves { Move, Player, Refusal, Tick }
 import ./space { Cell }
 import ./structure { Fall }
-import ./world { World, gain, is_made }
+import ./world { World, gain, is_made, keeps_the_unseen }
 
 // `at` is the move's position among the tick's moves.
 pub spec data Attempt { at: Int, refusal: Refusal?, falls: List<Fall>, after: World }
@@ -58,6 +58,14 @@ pub spec fn times_made(attempts: [Attempt], at: Int) -> Int {
 }
 
 pub spec fn all_falls(attempts: [Attempt]) -> [Fall] { attempts.flat_map(attempt => attempt.falls) }
+
+// Whether no try at any move took or brought down a friend's block that its player hadn't seen.
+pub spec fn harms_no_unseen_block(start: World, moves: [Move], attempts: [Attempt]) -> Bool {
+  every turn, attempt in attempts {
+    0 <= attempt.at < moves.size
+      and keeps_the_unseen(moves[attempt.at], world_after(start, attempts, turn), attempt.after)
+  }
+}
 
 // Whether each block that stood before, and each confirmed placement, is accounted for.
 pub spec fn loses_no_block(

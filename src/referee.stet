@@ -2,8 +2,9 @@
 part proofs/referee
 
 import ./history {
-  Attempt, all_falls, bears_out, confirmed_blocks_stand, is_accounted_for, is_fair, is_overlooked,
-  leads_to, loses_no_block, overlooks_no_removal, removes, times_made, total_gain, world_after,
+  Attempt, all_falls, bears_out, confirmed_blocks_stand, harms_no_unseen_block, is_accounted_for,
+  is_fair, is_overlooked, leads_to, loses_no_block, overlooks_no_removal, removes, times_made,
+  total_gain, world_after,
 }
 import ./materials { Material }
 import ./moves { Move, Player, Refusal, Tick, max_players }
@@ -45,6 +46,9 @@ pub fn judge(edit world: World, moves: [Move], now: Tick) -> Ruling {
   // No block vanishes unannounced, whether it stood before or was confirmed in this tick.
   claim loses_no_block(old world, world, moves, result.refusals, result.falls)
   claim confirmed_blocks_stand(world, moves, result.refusals)
+
+  // A friend's block is safe from those who haven't seen it, even if their move is tried again.
+  claim harms_no_unseen_block(old world, moves, result.attempts)
 
   // Nobody is charged for a refused move, or charged twice for one that was tried again.
   claim every player: Player, material: Material {

@@ -503,3 +503,31 @@ test "no move is taken back that could just be sent again" (seed: u32) {
     }
   }
 }
+
+// Moves all over the wall, by a player who has seen only the opening and doesn't mind what falls.
+fn draw_careless_moves(edit rng: random.Rng, player: Player) -> List<Move> {
+  List.filled_by(8, _ => {
+    cell = draw_cell(edit rng)
+    action: Action = if rng.chance(0.5) {
+      :remove(cell, :plank, rng.choice([u16(0), 1, 2, 65535]) else panic("there are four"))
+    } else {
+      :place(cell, Material.all[rng.below(2)])
+    }
+
+    Move { ..move(player, action), seen: 1 }
+  })
+}
+
+test "whatever a player does, the blocks that a friend has placed since they last looked stay up" (
+  seed: u32,
+) {
+  var rng = random.new(seed)
+  for _ in 0..30 {
+    var world = World()
+    _ = judge(edit world, draw_opening(edit rng), 1)
+    _ = judge(edit world, draw_careless_moves(edit rng, bob), 2)
+    before = copy world
+    _ = judge(edit world, draw_careless_moves(edit rng, ann), 3)
+    expect keeps_new_blocks(before, world)
+  }
+}

@@ -50,6 +50,19 @@ pub spec fn World.has_room_for(self, player: Player, cell: Cell, material: Mater
     and has_chain(@structure.blocks, @structure.wind, cell, material)
 }
 
+// Whether this is a friend's block that the player hadn't seen when they made the move.
+pub spec fn World.is_unseen(self, block: Block, move: Move) -> Bool {
+  block.placed_at > move.seen
+    and (block.builder != move.player or block.placed_at < @seated_at[move.player])
+}
+
+// Whether each of those blocks is still where it was.
+pub spec fn keeps_the_unseen(move: Move, before: World, after: World) -> Bool {
+  every cell, block in before.structure.blocks {
+    if before.is_unseen(block, move) { after.structure.blocks.get(cell) == block }
+  }
+}
+
 // Why the rules refuse a move, or none if they allow it.
 pub spec fn World.objection_to(self, move: Move) -> Refusal? {
   blocks = @structure.blocks
@@ -61,14 +74,7 @@ pub spec fn World.objection_to(self, move: Move) -> Refusal? {
     }
     :remove(cell, material, max_falls) => {
       block = blocks.get(cell) else return :gone
-      if block.material != material { return :gone }
-
-      // A block that the player hasn't seen has to be one that they placed themselves.
-      if block.placed_at > move.seen
-          and (block.builder != move.player or block.placed_at < @seated_at[move.player]) {
-        return :gone
-      }
-
+      if block.material != material or @is_unseen(block, move) { return :gone }
       if count_loose(without(blocks, cell), @structure.wind) > max_falls { return :would_collapse }
     }
     :gather(material, count) => if @pile[Int(material)] < count { return :pile_too_small }
@@ -125,6 +131,9 @@ pub fn World.apply(edit self, move: Move, now: Tick) -> List<Fall> fails Refusal
   // A move is refused exactly when the rules object to it, and for their reason.
   claim if (old self).objection_to(move) is some(reason) { fails reason } else { succeeds }
   claim if succeeds { is_made(move, now, old self, self, result) }
+
+  // Nobody takes or brings down a friend's block that they haven't seen.
+  claim keeps_the_unseen(move, old self, self)
 
   // Nobody's move reaches into another player's pack.
   claim every other in 0..max_players {

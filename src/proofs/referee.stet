@@ -7,6 +7,7 @@ proof fn history_adds_up(start: World, moves: [Move], now: Tick, ruling: Ruling,
   claim only_confirmed_blocks(start, end, moves, ruling.refusals)
   claim loses_no_block(start, end, moves, ruling.refusals, ruling.falls)
   claim confirmed_blocks_stand(end, moves, ruling.refusals)
+  claim harms_no_unseen_block(start, moves, ruling.attempts)
   claim every player: Player, material: Material {
     end.carried(player, material)
       == start.carried(player, material) + total_gain(moves, ruling.refusals, player, material)

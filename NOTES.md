@@ -14,8 +14,6 @@
   blocks may be confirmed on the old block that they meant to replace. The removal is then never
   made, even if the rest of the tick makes up for the lost race, and so the replacement is refused.
   Saving it too would mean holding those blocks back, and judging the tick in another order.
-- **Should a removal name the blocks that may fall?** It gives only a count. So after a race it can
-  bring down a friend's new block, in place of the one that its player expected to fall.
 - **Should a silent client lose its seat?** There's no heartbeat, so one that has frozen keeps its
   seat and its pack, which may be all of a material, for as long as its connection lasts.
 - **Where is the supply before anyone carries it?** The spec allows only standing, fallen and
@@ -29,6 +27,7 @@
 4. Refusing one of my placements never cancels a later one that can stand without it.
 5. I'm told exactly which of my moves to take back, and a move that's taken back changed nothing.
 6. Once I've applied a tick's update, I see the same treehouse as the server and all my friends.
+7. My removal never takes or brings down a friend's block that I haven't seen.
 
 ## Other rules that a player would notice
 - The trunk supports blocks just as a branch does.

@@ -21,7 +21,8 @@ received when the player made the move.
 - **Place** puts a block from your pack in an empty cell.
 - **Remove** takes a standing block into your pack. It has to be of the material that you name, and
   either yours or placed by tick *seen*. *Max falls* is how many other blocks you're willing to
-  bring down with it. Send the number that you predict, so that a race can't make it worse.
+  bring down with it, and each of those has to be yours or placed by tick *seen* too. Send the number
+  that you predict, so that a race can't bring down more.
 - **Gather** takes blocks from the pile under the tree, which is where fallen blocks go, and
   **drop** gives them back. Both move all of *count* or nothing.
 
@@ -71,8 +72,10 @@ for the next tick.
 | 2 | not carried | Your pack has too few of that material |
 | 3 | unsupported | No valid chain would end at the block |
 | 4 | gone | The block that you meant to remove isn't there |
-| 5 | would collapse | More than *max falls* blocks would fall |
+| 5 | would collapse | More than *max falls* blocks would fall, or one that's neither yours nor placed by tick *seen* |
 | 6 | pile too small | The pile has too few of that material |
+
+If several apply, the first of them is given.
 
 *Cause* lets a client show a whole unwinding as one event. It's the number of the refused move that
 began it, or 0 if this move wasn't built on one. A move is built on an earlier one whose refusal you

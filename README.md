@@ -43,13 +43,16 @@ to tell the players, before that's turned into bytes. The numbers are those of N
 - **(5)** A tick changes the wind, tries each move in the order it was given them, and does nothing
   else to the blocks but try refused moves again. At each try, a move is made exactly when
   PROTOCOL.md allows it. Otherwise it changes nothing, and is refused for a reason that was true at
-  that try. So nobody removes a friend's block that their client doesn't say it has seen.
+  that try.
 - **(5)** A verdict lists exactly that player's refused moves, with their reasons. If their numbers
   count up, `through` is that of their last move in the tick, a move that's listed was never made,
   and one that isn't was made exactly once. A cause is a move that was refused to that same player,
   and never to whoever had the seat before.
 - **(6)** A client that has the last tick's blocks, or a newcomer with none, has this tick's once it
   has applied the regions that were worked out for it.
+- **(7)** No move takes or brings down a friend's block that was placed after the last tick that its
+  client says it has seen, even when it's tried again. Among the blocks that a player has seen or
+  placed, *max falls* is only a count, so a race can still change which of those fall.
 - Working out a collapse, and judging a tick's moves, come to an end.
 - The server's own code can't index out of range, or overflow other than by counting up one at a
   time. Four assumptions are checked as it runs, each with a `panic`, and so is the assumption that

@@ -165,6 +165,23 @@ test "a newcomer can't remove a block of their seat's last player without having
   expect party.views[0].blocks.size == 1
 }
 
+test "a newcomer can't bring down a block of their seat's last player without having seen it" {
+  var party = Party {}
+  party.tick(Arrivals {
+    joined: [0],
+    moves: moves_by(0, [:gather(:plank, 1), :place(past_tip(1), :plank)]),
+  })
+
+  party.tick(Arrivals {
+    moves: moves_by(0, [:gather(:glass, 1), :place(past_tip(2), :glass)]),
+    left: [0],
+  })
+
+  removal = Move { player: 0, number: 1, seen: 1, action: :remove(past_tip(1), :plank, 1) }
+  party.tick(Arrivals { joined: [0], moves: [removal] })
+  expect party.views[0].take_backs == [(1, 5, 0)] and party.views[0].blocks.size == 2
+}
+
 test "a newcomer can remove their own block in the tick that they join" {
   var party = Party {}
   actions: List<Action> = [

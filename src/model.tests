@@ -8,6 +8,8 @@ import ./space { Cell }
 // `owner` is none once the player who placed the block has left.
 data Placed { material: Material, owner: Player?, tick: u64 }
 
+fn Placed.is_new_to(self, move: Move) -> Bool { @owner != move.player and @tick > move.seen }
+
 // Counts are by material, and refusals are given by their codes, with 0 for a move that was made.
 pub type Model {
   pub readonly tick: u64 = 0,
@@ -113,10 +115,14 @@ fn Model.attempt(edit self, move: Move) -> u8 {
     :remove(cell, material, max_falls) => {
       block = @placed.get(cell) else return gone
       if block.material != material { return gone }
-      if block.owner != move.player and block.tick > move.seen { return gone }
+      if block.is_new_to(move) { return gone }
       blocks.swap_remove(cell)
       standing = plain.standing(blocks, @wind)
       if blocks.size - standing.size > max_falls { return would_collapse }
+      if blocks.any((other, _) => not standing.has(other) and @placed[other].is_new_to(move)) {
+        return would_collapse
+      }
+
       @placed.swap_remove(cell)
       @packs[seat][Int(material)] += 1
       @keep_only(standing)

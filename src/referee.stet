@@ -10,7 +10,7 @@ import ./materials { Material }
 import ./moves { Move, Player, Refusal, Tick, max_players }
 import ./space { Cell }
 import ./structure { Fall, is_loose, without }
-import ./world { World, gain }
+import ./world { World, gain, keeps_the_unseen }
 
 pub data Ruling {
   refusals: List<Refusal?> = [],  // For each move, why it was refused, or none if it was made.

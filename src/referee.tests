@@ -332,9 +332,8 @@ test "a block doesn't come back after its player's next one in that cell has fal
     place(ann, :rope, 2),
   ]
   var world = stocked_world()
-  _ = judge(edit world, moves[..2], 0)
-  expect judge(edit world, moves[2..], 1).refusals
-    == [none, :occupied, none, none, none, none, none]
+  _ = judge(edit world, moves[..3], 0)
+  expect judge(edit world, moves[3..], 1).refusals == [:occupied, none, none, none, none, none]
   expect world.structure.material_at(past_tip(3)) is none
 }
 

@@ -3,8 +3,8 @@ import ./materials { Material, Wind }
 import ./moves { Move, Player, Refusal, Tick, max_players }
 import ./space { Cell }
 import ./structure {
-  Block, Fall, Structure, count_falls, count_loose, count_standing, has_chain, keeps_the_supported,
-  lists_the_loose, without,
+  Block, Fall, Structure, count_falls, count_loose, count_standing, has_chain, is_loose,
+  keeps_the_supported, lists_the_loose, without,
 }
 import ./tree
 
@@ -63,6 +63,13 @@ pub spec fn keeps_the_unseen(move: Move, before: World, after: World) -> Bool {
   }
 }
 
+// Whether one of those blocks would have no chain without the block in this cell.
+pub spec fn World.holds_up_unseen(self, cell: Cell, move: Move) -> Bool {
+  any other, block in @structure.blocks {
+    @is_unseen(block, move) and is_loose(without(@structure.blocks, cell), @structure.wind, other)
+  }
+}
+
 // Why the rules refuse a move, or none if they allow it.
 pub spec fn World.objection_to(self, move: Move) -> Refusal? {
   blocks = @structure.blocks
@@ -76,6 +83,7 @@ pub spec fn World.objection_to(self, move: Move) -> Refusal? {
       block = blocks.get(cell) else return :gone
       if block.material != material or @is_unseen(block, move) { return :gone }
       if count_loose(without(blocks, cell), @structure.wind) > max_falls { return :would_collapse }
+      if @holds_up_unseen(cell, move) { return :would_collapse }
     }
     :gather(material, count) => if @pile[Int(material)] < count { return :pile_too_small }
     :drop(material, count) => if @carried(move.player, material) < count { return :not_carried }
@@ -153,7 +161,7 @@ pub fn World.apply(edit self, move: Move, now: Tick) -> List<Fall> fails Refusal
     :remove(cell, material, max_falls) => {
       block = @structure.blocks.get(cell) else fail Refusal.gone
       if block.material != material or not @was_known(block, move) { fail Refusal.gone }
-      return @remove(move.player, cell, max_falls)
+      return @remove(move, cell, max_falls)
     }
     :gather(material, count) => @gather(move.player, material, count)
     :drop(material, count) => @drop(move.player, material, count)
@@ -162,8 +170,8 @@ pub fn World.apply(edit self, move: Move, now: Tick) -> List<Fall> fails Refusal
   []
 }
 
-// A player who removes a block that they had only predicted mustn't get the one that a friend put
-// there instead. Whoever had their seat before them counts as a friend.
+// A player mustn't take or bring down a block that a friend put up while they weren't looking.
+// Whoever had their seat before them counts as a friend.
 fn World.was_known(self, block: Block, move: Move) -> Bool {
   is_their_own = block.builder == move.player and block.placed_at >= @seated_at[move.player]
   is_their_own or block.placed_at <= move.seen
@@ -186,15 +194,24 @@ fn World.place(edit self, cell: Cell, block: Block) fails Refusal {
   @structure.add(cell, block)
 }
 
-fn World.remove(edit self, player: Player, cell: Cell, max_falls: u16) -> List<Fall> fails Refusal {
+fn World.remove(edit self, move: Move, cell: Cell, max_falls: u16) -> List<Fall> fails Refusal {
   claim if succeeds { result.size <= max_falls }
 
   material = @structure.material_at(cell) else fail Refusal.gone
   var trial = copy @structure
   falls = trial.remove(cell)
   if falls.size > max_falls { fail Refusal.would_collapse }
+  prove every other, block in @structure.blocks {
+    falls.has(Fall { cell: other, material: block.material })
+      == is_loose(without(@structure.blocks, cell), @structure.wind, other)
+  }
+
+  if falls.any(fall => not @was_known(@structure.blocks[fall.cell], move)) {
+    fail Refusal.would_collapse
+  }
+
   @structure = trial
-  @packs[player][Int(material)] += 1
+  @packs[move.player][Int(material)] += 1
   add_to_pile(edit @pile, falls)
   falls
 }

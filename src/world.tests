@@ -52,6 +52,15 @@ test "a player can remove their own block at once, and a friend's once they've s
   expect world.act(bob, :remove(past_tip(2), :plank, 0), seen: 5).is_empty()
 }
 
+test "a removal that would drop an unseen block is refused, but as gone if its own block is" {
+  var world = short_pier()
+  _ = world.act(bob, :gather(:glass, 1))
+  _ = world.act(bob, :place(past_tip(4), :glass))
+  expect world.act(ann, :remove(past_tip(3), :plank, 9), seen: 4) fails :would_collapse
+  expect world.act(ann, :remove(past_tip(3), :rope, 9), seen: 4) fails :gone
+  expect world.act(bob, :remove(past_tip(1), :plank, 9), seen: 4) fails :gone
+}
+
 test "the last blocks can be gathered, and all of them given back" {
   var world = World()
   _ = world.act(ann, :gather(:glass, 400))

@@ -31,6 +31,12 @@ proof fn history_adds_up(start: World, moves: [Move], now: Tick, ruling: Ruling,
     }
   }
 
+  prove every turn, attempt in attempts {
+    keeps_the_unseen(moves[attempt.at], world_after(start, attempts, turn), attempt.after)
+  } by {
+    unseen_blocks_stay(moves[attempt.at], now, world_after(start, attempts, turn), attempt)
+  }
+
   wind_stays(start, moves, now, attempts, end, attempts.size)
   blocks_come_from_placements(start, moves, now, attempts, end, attempts.size)
   prove every cell, block in start.structure.blocks {
@@ -104,6 +110,11 @@ proof fn block_stays_or_is_told(
   claim attempt.after.structure.blocks.get(cell)?.material == material
     or attempt.falls.has(Fall { cell, material })
     or (attempt.refusal is none and removes(move, cell, material))
+}
+
+proof fn unseen_blocks_stay(move: Move, now: Tick, before: World, attempt: Attempt) {
+  require is_fair(move, now, before, attempt)
+  claim keeps_the_unseen(move, before, attempt.after)
 }
 
 proof fn pack_follows_attempts(

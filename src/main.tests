@@ -1,6 +1,8 @@
 // These tests run the real main on a simulated network and clock.
 import tasks
-import server/scenarios { checkpoint, close, send_sigterm, wait, write_bytes, write_bytes_until }
+import server/scenarios {
+  Checkpoint, checkpoint, close, send_sigterm, wait, write_bytes, write_bytes_until,
+}
 import ./client { View, hello }
 import ./materials { Material }
 import ./moves { Action }
@@ -36,6 +38,16 @@ fn Friend.predict(edit self, actions: [Action]) -> List<u8> {
 }
 
 fn Friend.play(edit self, actions: [Action]) { @send(@predict(actions)) }
+
+// Applies all that arrives in this time, unless the connection is closed sooner.
+fn Friend.watch(edit self, time: Duration) {
+  @view.receive(write_bytes_until(@name, [], time, _ => false).bytes())
+}
+
+// How long it is until this much time has passed since the checkpoint.
+fn time_until(since: Checkpoint, time: Duration) -> Duration {
+  time - Duration.from_ms(checkpoint().at - since.at)
+}
 
 fn goodbye(reason: u8) -> List<u8> { [0, 2, 0x87, reason] }
 
@@ -328,6 +340,46 @@ test "a player who only watches keeps their seat" {
     wait(70s)
     ann.play([:gather(:rope, 1)])
     expect ann.view.through == 1
+  })
+}
+
+test "a player who sends no whole move for 30 seconds is sent away, and their pack comes free" {
+  with_server(() => {
+    (reads_updates, sends_part) = (each(false, true), each(false, true))
+    var ann = join("ann")
+    since = checkpoint()
+    ann.play([:gather(:glass, 400), :place(past_tip(1), :glass)])
+    if reads_updates { ann.watch(time_until(since, 20s)) } else { wait(time_until(since, 20s)) }
+    if sends_part { ann.send(ann.predict([:gather(:plank, 0)])[..3]) }
+    if reads_updates { ann.watch(time_until(since, 29s)) } else { wait(time_until(since, 29s)) }
+
+    var bob = join("bob")
+    expect bob.view.packs.get(0) == [0, 0, 0, 399]
+    wait(time_until(since, 30.5s))
+    bob.play([:gather(:glass, 399)])
+    expect bob.view.through == 1 and bob.view.take_backs.is_empty() and bob.view.packs.keys() == [1]
+    expect bob.view.blocks == Map.of_pairs([(past_tip(1), :glass)])
+
+    reply = write_bytes("ann", [], 100ms)
+    expect reply.bytes().ends_with(goodbye(6)) and reply.is_closed()
+    expect time_until(since, 31s) >= 0s
+    expect join("cat").view.seat == 0
+  })
+}
+
+test "a watcher who gathers nothing keeps their seat, and one who only says hello doesn't" {
+  with_server(() => {
+    var ann = join("ann"), bob = join("bob")
+    for round in 1..=30 {
+      ann.play([:gather(:plank, 0)])
+      expect ann.view.through == round and ann.view.take_backs.is_empty()
+      expect ann.view.packs.has(1) == (round <= 3)
+      ann.watch(10s)
+    }
+
+    expect ann.view.goodbye is none and ann.view.packs.keys() == [0]
+    bob.catch_up()
+    expect bob.view.goodbye == 6
   })
 }
 

@@ -1,7 +1,8 @@
 // These tests run the real main on a simulated network and clock.
+import random
 import tasks
 import server/scenarios {
-  Checkpoint, checkpoint, close, send_sigterm, wait, write_bytes, write_bytes_until,
+  Checkpoint, checkpoint, close, main_host, send_sigterm, wait, write_bytes, write_bytes_until,
 }
 import ./client { View, hello }
 import ./materials { Material }
@@ -380,6 +381,96 @@ test "a watcher who gathers nothing keeps their seat, and one who only says hell
     expect ann.view.goodbye is none and ann.view.packs.keys() == [0]
     bob.catch_up()
     expect bob.view.goodbye == 6
+  })
+}
+
+// Sends a few moves, less than 30 seconds apart, and then no more. Some are refused, and part of
+// the next may come early. Expects a goodbye 30 seconds after the last whole one, and not before.
+fn play_and_freeze(name: Str, seed: u64) {
+  var rng = random.new(seed), since = checkpoint(), friend = join(name)
+  for moves_left in reverse 0..1 + rng.below(4) {
+    action: Action = match rng.below(4) {
+      0 => :gather(:glass, u16(rng.below(401)))
+      1 => :drop(:glass, 1)
+      2 => :place(past_tip(1 + rng.below(2)), :glass)
+      else => :remove(past_tip(1), :glass, 0)
+    }
+
+    frame = friend.predict([action])
+    cut = if rng.chance(0.5) { 0 } else { rng.below(frame.size) }
+    pause = if moves_left == 0 or rng.chance(0.5) { 29.5s } else { 1s * (2 + rng.below(27)) }
+    friend.watch(pause / 2)
+    friend.send(frame[..cut])
+    friend.watch(time_until(since, pause))
+    expect friend.view.goodbye is none
+    if moves_left == 0 { break }
+
+    since = checkpoint()
+    friend.send(frame[cut..])
+    expect friend.view.through == friend.last_number
+  }
+
+  friend.watch(time_until(since, 30.5s))
+  expect friend.view.goodbye == 6
+}
+
+test "each player is sent away 30 seconds after their own last whole move, and not before" (
+  seed: u32,
+) {
+  with_server(() => {
+    _ = tasks.map_index(3, at => play_and_freeze("friend-{at}", u64(seed) * 3 + u64(at)))
+
+    // Reading the update checks that the supplies still add up.
+    view = join("late").view
+    expect view.seat == 0 and view.packs == Map.of_pairs([(0, [0, 0, 0, 0])])
+  })
+}
+
+test "nobody is silent while their moves are waiting for a tick" {
+  with_server(() => {
+    var ann = join("ann")
+
+    // At four removals a tick, these take 35 seconds.
+    ann.play(List.filled(2800, Action.remove(past_tip(1), :plank, 0)))
+    ann.watch(40s)
+    expect ann.view.through == 2800 and ann.view.goodbye is none
+    ann.watch(30s)
+    expect ann.view.goodbye == 6
+  })
+}
+
+test "a silent player loses their seat on time, even while the server is waiting to send to them" {
+  with_server(() => {
+    var ann = join("ann")
+    since = checkpoint()
+    ann.play([:gather(:glass, 400)])
+    ann.send(ann.predict([:gather(:plank, 0)])[..each(0, 3)])
+
+    // These fill Ann's buffers at about 25 seconds, too late for her to be dropped for not reading.
+    wait(14s)
+    var bob = join("bob")
+    bob.play(rebuilding(200))
+    bob.watch(time_until(since, 29.5s))
+    expect bob.view.packs.has(0)
+    bob.watch(time_until(since, 30.5s))
+    expect bob.view.packs.keys() == [1] and bob.view.pile[3] == 400
+  })
+}
+
+test "a move counts even if the server is held up before it reads the move, or before its tick" {
+  with_server(() => {
+    var ann = join("ann")
+    is_read_first = each(false, true)
+    frame = ann.predict([:gather(:glass, 1)])
+    if is_read_first {
+      ann.view.receive(write_bytes_until("ann", frame, 1ms, _ => true).bytes())
+    }
+
+    main_host().pause(40s)
+    if not is_read_first { ann.send(frame) }
+    expect ann.view.through == 0
+    ann.watch(45s)
+    expect ann.view.through == 1 and ann.view.goodbye is none
   })
 }
 

@@ -14,8 +14,6 @@
   blocks may be confirmed on the old block that they meant to replace. The removal is then never
   made, even if the rest of the tick makes up for the lost race, and so the replacement is refused.
   Saving it too would mean holding those blocks back, and judging the tick in another order.
-- **Should a silent client lose its seat?** There's no heartbeat, so one that has frozen keeps its
-  seat and its pack, which may be all of a material, for as long as its connection lasts.
 - **Where is the supply before anyone carries it?** The spec allows only standing, fallen and
   carried, so it starts as fallen, in one pile under the tree.
 
@@ -28,6 +26,8 @@
 5. I'm told exactly which of my moves to take back, and a move that's taken back changed nothing.
 6. Once I've applied a tick's update, I see the same treehouse as the server and all my friends.
 7. My removal never takes or brings down a friend's block that I haven't seen.
+8. A silent player's seat and pack come free, with no block lost or copied, and a player who keeps
+   sending moves is never sent away as silent.
 
 ## Other rules that a player would notice
 - The trunk supports blocks just as a branch does.
@@ -38,10 +38,13 @@
 - When a player leaves, their blocks stay up and their pack goes back on the pile. Moves that had no
   verdict yet may or may not be made. Whoever reconnects is a new player, and the blocks
   that were built from their seat before they took it aren't theirs.
-- A player who only watches keeps their seat. One who reads nothing for 10 seconds while the server
-  is waiting to send, or falls 1 MB behind, loses it.
+- A player who reads nothing for 10 seconds while the server is waiting to send, or falls 1 MB
+  behind, loses their seat.
+- If a player's 30 seconds of silence run out while the server is waiting to send to them, their
+  connection is reset, since there's no room for a goodbye. But nothing is read during that wait, so
+  any bytes that arrive in it are taken for a move until it ends.
 - A frame that isn't a valid move ends the connection. That includes a cell outside the world, an
-  unknown material and a number that doesn't count up. So does a wait of 60 seconds for the hello or
-  for the rest of a frame, and then there's no goodbye.
+  unknown material and a number that doesn't count up. So does a wait of 60 seconds for the hello,
+  and then there's no goodbye.
 - A cause is looked for among a player's last 256 refusals only, and fewer if those would have
   brought down more than 4,000 blocks in all.

@@ -35,7 +35,7 @@ received when the player made the move.
 | `84` | supplies | the pile's counts; then to the end of the frame: a seat `u8` and its pack's counts, for each player |
 | `85` | verdict | through `u32`; then to the end of the frame: number `u32`, refusal `u8` and cause `u32` for each move to take back |
 | `86` | tick | tick `u64`, wind `u8`, next wind `u8`, ticks until it comes `u32` |
-| `87` | goodbye | reason `u8`: 1 bad frame, 2 wrong version, 3 full, 4 shutting down, 5 too slow to read |
+| `87` | goodbye | reason `u8`: 1 bad frame, 2 wrong version, 3 full, 4 shutting down, 5 too slow to read, 6 silent |
 
 Materials are 1 plank, 2 rope, 3 thatch and 4 glass. Winds are 0 calm, 1 breeze and 2 gale.
 Counts are a `u16` for each material, in that order.
@@ -48,6 +48,14 @@ with a tick frame. Apply it all at once.
 - A **region** replaces all that you had there. The first update has every region with a block in it.
 - **Fell** is for animation, since the regions already leave those blocks out.
 - **Supplies** lists everyone who's playing, and is sent whenever any of it changes.
+
+## Keeping your seat
+If you send no whole move for 30 seconds, counted from the hello at first, you get goodbye 6. You
+then leave as anyone does: your blocks stay, your pack goes back on the pile, and your seat is free.
+Any valid move counts, even a refused one, and part of a frame doesn't. You aren't silent while a
+move of yours is waiting for its tick, so the 30 seconds begin again at that tick.
+
+To keep your seat while you only watch, gather 0 of any material, say every 10 seconds.
 
 ## Predicting
 Show the last update with your unsettled moves applied on top. A **verdict** settles all of your

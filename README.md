@@ -63,6 +63,8 @@ to tell the players, before that's turned into bytes. The numbers are those of N
 - The frames, which of them each player is sent, and so that clients really see the same treehouse.
 - The lobby and the connections: that moves reach a tick in the order they arrived, that their
   numbers count up, and that no update is lost on its way out.
+- Who is sent away as silent, and when (8). What then becomes of their pack is proved, as for anyone
+  who leaves.
 - That a move isn't tried again where PROTOCOL.md says that it would undo a later one.
 - Which move is named as a cause, and that the search for a cause comes to an end.
 - How long calms and gusts last.

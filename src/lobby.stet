@@ -19,6 +19,10 @@ fn cost(action: Action) -> Size {
 // largest update.
 pub const max_outbox_size = 1 << 20
 
+// A player who makes no move for this long is sent away, so that a frozen client can't keep a seat
+// and a pack.
+const max_silence = 30s
+
 const output_added = tasks.Notify.new()
 
 pub shared port Shared = SharedState<Lobby>
@@ -29,6 +33,7 @@ pub data Outbox { frames: List<u8> = [], is_last: Bool = false }
 // A seat stays taken until the game has heard that its player left, so that the next player in it
 // can't inherit a pack or a verdict.
 data Seat {
+  heard_at: MonotonicTime,  // when the player joined, or a tick last took a move of theirs
   is_new: Bool = true,
   has_left: Bool = false,
   spent_this_tick: Size = 0,
@@ -51,7 +56,7 @@ pub fn doorbell(player: Player) -> tasks.Notify { output_added.derive(player) }
 pub fn Lobby.join(edit self) -> Player? {
   for player in 0..max_players {
     if not @seats.has(player) {
-      @seats.put(player, Seat {})
+      @seats.put(player, Seat { heard_at: Clock.monotonic() })
       return player
     }
   }
@@ -63,6 +68,14 @@ pub fn Lobby.leave(edit self, player: Player) { @seats.at_to_edit(player).has_le
 
 pub fn Lobby.may_move(self, player: Player) -> Bool {
   @seats.at(player).spent_this_tick < allowance_per_tick
+}
+
+// How much longer the player may go without a move. It doesn't run down while one of theirs is
+// waiting for its tick.
+pub fn Lobby.time_left(self, player: Player) -> Duration {
+  seat = @seats.at(player)
+  if seat.spent_this_tick > 0 { return max_silence }
+  seat.heard_at + max_silence - Clock.monotonic()
 }
 
 pub fn Lobby.submit(edit self, move: Move) {
@@ -79,6 +92,7 @@ pub fn Lobby.take_arrivals(edit self) -> Arrivals {
   while @moves.pop_front() is some(move) { arrivals.moves.push(move) }
   for player in @seats.keys().sorted() {
     edit seat = @seats.at_to_edit(player)
+    if seat.spent_this_tick > 0 { seat.heard_at = Clock.monotonic() }
     seat.spent_this_tick = 0
     if replace(edit seat.is_new, false) { arrivals.joined.push(player) }
     if seat.has_left { arrivals.left.push(player) }

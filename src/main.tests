@@ -207,13 +207,14 @@ test "a gust comes as forecast, brings down the end of a rope, and passes" {
     told = copy ann.view
     expect told.blocks.size == 16 and told.wind == 0
 
+    while ann.view.ticks_to_change > 40 { ann.play([:gather(:rope, 0)]) }
     while ann.view.wind == 0 { ann.catch_up() }
     expect ann.view.tick == told.tick + told.ticks_to_change and ann.view.wind == told.next_wind
     reach = if ann.view.wind == 1 { 11 } else { 6 }
     expect ann.view.blocks.size == reach and ann.view.fell.size == 16 - reach
 
     ann.play([:gather(:rope, 1), :place(past_tip(reach + 1), :rope)])
-    expect ann.view.take_backs == [(19, 3, 0)]
+    expect ann.view.take_backs == [(ann.last_number, 3, 0)]
     while ann.view.wind != 0 { ann.catch_up() }
     ann.play([:place(past_tip(reach + 1), :rope)])
     expect ann.view.blocks.size == reach + 1
@@ -312,9 +313,10 @@ test "a client that stops reading holds nobody up, and loses its seat" {
     var stalled = join("stalled"), bob = join("bob")
     stalled.play([:gather(:glass, 400)])
 
-    // For nearly twenty seconds, Bob changes about four regions in every tick.
+    // For nearly twenty seconds, Bob changes about four regions in every tick. The test ends
+    // before the stalled client could be sent away as silent.
     actions = rebuilding(300)
-    bob.view.receive(write_bytes_until("bob", bob.predict(actions), 60s, _ => false).bytes())
+    bob.view.receive(write_bytes_until("bob", bob.predict(actions), 25s, _ => false).bytes())
     expect bob.view.through == actions.size and bob.view.take_backs.is_empty()
     expect bob.view.packs.keys() == [1] and bob.view.pile[3] == 400
   })
@@ -332,15 +334,6 @@ test "a client that keeps the server waiting for a few seconds then gets all tha
     paused.view.receive(write_bytes_until("paused", [], 1s, _ => false).bytes())
     expect paused.view.goodbye is none and paused.view.blocks.size == 6
     expect paused.view.blocks == bob.view.blocks and paused.view.packs == bob.view.packs
-  })
-}
-
-test "a player who only watches keeps their seat" {
-  with_server(() => {
-    var ann = join("ann")
-    wait(70s)
-    ann.play([:gather(:rope, 1)])
-    expect ann.view.through == 1
   })
 }
 
@@ -420,7 +413,8 @@ test "each player is sent away 30 seconds after their own last whole move, and n
   with_server(() => {
     _ = tasks.map_index(3, at => play_and_freeze("friend-{at}", u64(seed) * 3 + u64(at)))
 
-    // Reading the update checks that the supplies still add up.
+    // The next tick frees the last seat. Reading an update checks that the supplies add up.
+    wait(100ms)
     view = join("late").view
     expect view.seat == 0 and view.packs == Map.of_pairs([(0, [0, 0, 0, 0])])
   })

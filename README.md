@@ -22,8 +22,10 @@ terminal, watch two friends build a hut, race for a cell and sit out a gust, and
 
     python3 demo/play.py 127.0.0.1:7000 tmp/treehouse.svg
 
-[PROTOCOL.md](PROTOCOL.md) says how to write a client, and demo/client.py is a small one. There's no
-sign-in or encryption, so listen only where your friends alone can connect. Nothing is saved.
+[PROTOCOL.md](PROTOCOL.md) says how to write a client, and demo/client.py is a small one. A player
+who sends no move for 30 seconds loses their seat, so that client gathers 0 planks while it watches.
+There's no sign-in or encryption, so listen only where your friends alone can connect. Nothing is
+saved.
 
 ## What's proved
 The proofs cover a whole tick, `Game.play`, for any moves that reach it. They stop at what there is
@@ -71,7 +73,8 @@ to tell the players, before that's turned into bytes. The numbers are those of N
 
 src/game.tests plays drawn ticks, and compares what each player reads in the bytes with a plain
 model of the game in src/model.tests. src/referee.tests races two players who predict every kind of
-move, upsets one who is altering a treehouse, and checks rule 4.
+move, upsets one who is altering a treehouse, and checks rule 4. src/main.tests draws when
+players move and freeze, and test/silence.py freezes one on the real clock.
 
 test/load.py fills every seat, builds with the whole supply, and checks the rules through races and
 gusts. Ticks stay at 50 ms there. Players who set out to slow it can. With all 16 asking without

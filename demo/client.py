@@ -1,10 +1,12 @@
 """A small client, written from PROTOCOL.md. It keeps the server's state, and predicts nothing."""
 import socket
 import struct
+import time
 
 PLANK, ROPE, THATCH, GLASS = 1, 2, 3, 4
 WINDS = ["calm", "breeze", "gale"]
 REFUSALS = [None, "occupied", "not carried", "unsupported", "gone", "would collapse", "pile too small"]
+KEEP_SEAT_SECONDS = 10  # The server sends a player away after 30 seconds without a move.
 
 
 def neighbors(cell):
@@ -25,7 +27,8 @@ class Client:
         self.flush()
         self.read_update()
 
-    # These return the move's number. Moves are held back until `flush` or `settle`.
+    # These return the move's number. Moves are held back until `flush` or `settle`, or until
+    # `read_update` has to send one to keep the seat.
     def place(self, cell, material):
         return self._move(2, bytes([*cell, material]))
 
@@ -44,8 +47,10 @@ class Client:
         return self.number
 
     def flush(self):
-        self.socket.sendall(self.output)
-        self.output.clear()
+        if self.output:
+            self.socket.sendall(self.output)
+            self.output.clear()
+            self.sent_at = time.monotonic()
 
     def settle(self):
         """Sends the moves, and waits until each has its verdict."""
@@ -58,6 +63,11 @@ class Client:
         self.socket.close()
 
     def read_update(self):
+        """Applies the next update. A client that keeps calling this keeps its seat."""
+        if time.monotonic() - self.sent_at >= KEEP_SEAT_SECONDS:
+            self.gather(PLANK, 0)
+            self.flush()
+
         kind = None
         while kind != 0x86:
             (size,) = struct.unpack(">H", self.input.read(2))

@@ -68,6 +68,7 @@ def main(address, picture):
     print(f"A {WINDS[ann.next_wind]} is due in {ann.ticks_to_change / 20:.0f} seconds.")
     while ann.wind == 0:
         ann.read_update()
+        bob.read_update()
     print(f"It brings down {len(ann.fell)} blocks, and {len(ann.blocks)} still stand.")
     draw(ann, picture)
 

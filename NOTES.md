@@ -28,6 +28,7 @@
 7. My removal never takes or brings down a friend's block that I haven't seen.
 8. A silent player's seat and pack come free, with no block lost or copied, and a player who keeps
    sending moves is never sent away as silent.
+9. The tree has just the limbs that PROTOCOL.md lists, since players plan around it.
 
 ## Other rules that a player would notice
 - The trunk supports blocks just as a branch does.

@@ -92,6 +92,22 @@ its material. That includes the cells and blocks that a refused removal's collap
 *Would collapse* never has a cause. Use a cause only for show: it can be 0 if later moves in the
 tick have changed what held things up, or if a lost block was to have fallen onto the pile.
 
+## The tree
+The tree is always these nine limbs, which the welcome lists in this order. Each is a box of cells
+that includes both corners. The first is the trunk, and every branch shares a face with it.
+
+| Lowest cell | Highest cell |
+|-|-|
+| (31, 0, 31) | (33, 44, 33) |
+| (34, 12, 32) | (46, 12, 32) |
+| (32, 16, 34) | (32, 16, 45) |
+| (20, 20, 32) | (30, 20, 32) |
+| (32, 24, 21) | (32, 24, 30) |
+| (34, 29, 32) | (42, 29, 32) |
+| (32, 33, 34) | (32, 33, 41) |
+| (24, 37, 32) | (30, 37, 32) |
+| (32, 41, 25) | (32, 41, 30) |
+
 ## Support
 A *chain of support* is a line of blocks, each sharing a face with the next, whose first block
 shares a face with the tree. It's valid if every block but the last bears load, and the nth block's

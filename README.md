@@ -61,7 +61,7 @@ to tell the players, before that's turned into bytes. The numbers are those of N
   a connected player has a seat.
 
 ## What's only tested
-- The tree's shape and the table of reaches, which the proofs take as given.
+- The tree's shape (9) and the table of reaches, which the proofs take as given.
 - The frames, which of them each player is sent, and so that clients really see the same treehouse.
 - The lobby and the connections: that moves reach a tick in the order they arrived, that their
   numbers count up, and that no update is lost on its way out.

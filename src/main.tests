@@ -7,9 +7,8 @@ import server/scenarios {
 import ./client { View, hello }
 import ./materials { Material }
 import ./moves { Action }
-import ./plain { past_tip }
+import ./plain { limb_corners, past_tip }
 import ./space { Cell }
-import ./tree
 
 with scenarios
 
@@ -60,14 +59,8 @@ test "a hello is answered with the materials and the tree" {
     expect welcome[12..19] == [2, 1, 0x02, 0x58, 16, 11, 6]
     expect welcome[19..26] == [3, 0, 0x03, 0xe8, 12, 10, 8]
     expect welcome[26..33] == [4, 0, 0x01, 0x90, 7, 7, 5]
-    expect welcome[33..40] == [9, 31, 0, 31, 33, 44, 33]
-
-    // A client that was told of another tree would predict support where there's none.
-    for at, limb in tree.limbs {
-      (low, high) = (limb.low, limb.high)
-      expect welcome[34 + 6 * at..40 + 6 * at].map(byte => Int(byte))
-        == [low.x, low.y, low.z, high.x, high.y, high.z]
-    }
+    expect welcome[33] == 9
+    for at, corners in limb_corners { expect welcome[34 + 6 * at..40 + 6 * at] == corners }
   })
 }
 

@@ -2,6 +2,20 @@
 import ./materials { Material, Wind }
 import ./space { Cell }
 
+// The tree as PROTOCOL.md gives it: the x, y and z of each limb's lowest cell, and then its
+// highest.
+pub const limb_corners: List<[u8; 6]> = [
+  [31, 0, 31, 33, 44, 33],
+  [34, 12, 32, 46, 12, 32],
+  [32, 16, 34, 32, 16, 45],
+  [20, 20, 32, 30, 20, 32],
+  [32, 24, 21, 32, 24, 30],
+  [34, 29, 32, 42, 29, 32],
+  [32, 33, 34, 32, 33, 41],
+  [24, 37, 32, 30, 37, 32],
+  [32, 41, 25, 32, 41, 30],
+]
+
 // The lowest branch ends at x = 46. This is the cell `out` steps past its tip and `up` steps above
 // it, so `past_tip(1)` touches the tree. Within these ranges, no other cell does.
 pub fn past_tip(out: Int, up: Int = 0) -> Cell {

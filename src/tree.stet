@@ -12,7 +12,8 @@ fn limb(
   Limb { low: Cell { x: x.0, y: y.0, z: z.0 }, high: Cell { x: x.1, y: y.1, z: z.1 } }
 }
 
-// The trunk, and then branches that spiral up it and get shorter toward the top.
+// The trunk, and then branches that spiral up it and get shorter toward the top. Players plan
+// around these, and PROTOCOL.md lists them.
 pub const limbs: List<Limb> = [
   limb((31, 33), (0, 44), (31, 33)),
   limb((34, 46), (12, 12), (32, 32)),

@@ -1,21 +1,7 @@
 # Notes
 
 ## Open questions about the spec
-- **Should a treehouse outlive the server?** The spec says nothing of saving, so the world is kept
-  in memory, and a restart begins with a bare tree.
-- **Who counts as a friend?** The spec has no sign-in, so anyone who can reach the port may play,
-  and may take down anyone's blocks.
-- **Does every material hold others up?** If so, whoever won a race for a cell would always hold up
-  the loser's later blocks, and nothing would ever unwind. So thatch and glass hold nothing up.
-- **How long may a placement wait for support?** Until the end of the tick that it arrives in. Any
-  other placement in that tick can save it, but not one that arrives in a later tick. That goes for
-  one that was sent in the same burst too, if it's past the player's allowance for a tick.
-- **Which wins, a replacement or what's built on it?** If a removal is refused, the player's next
-  blocks may be confirmed on the old block that they meant to replace. The removal is then never
-  made, even if the rest of the tick makes up for the lost race, and so the replacement is refused.
-  Saving it too would mean holding those blocks back, and judging the tick in another order.
-- **Where is the supply before anyone carries it?** The spec allows only standing, fallen and
-  carried, so it starts as fallen, in one pile under the tree.
+None.
 
 ## Rules that must always hold
 1. Nothing floats. After every tick, each standing block has a valid chain of support to the tree.
@@ -31,6 +17,14 @@
 9. The tree has just the limbs that PROTOCOL.md lists, since players plan around it.
 
 ## Other rules that a player would notice
+- Thatch and glass hold nothing up.
+- The supply starts as fallen, on the pile under the tree.
+- A placement waits for support only within its own tick. A way around that's past the player's
+  allowance for a tick saves nothing, even if it was sent in the same burst.
+- What's confirmed on an old block wins over that block's replacement, which stays refused.
+- A cause may be 0 where PROTOCOL.md says so.
+- There's no sign-in, so anyone who can reach the port may play, and *seen* is taken on trust.
+- For now nothing is saved, and a restart begins with a bare tree.
 - The trunk supports blocks just as a branch does.
 - The tree's sway is the wind that clients are told of. No cell ever moves.
 - A calm lasts from half to one and a half times `--calm`. A gust lasts 2 to 5 seconds, and one in

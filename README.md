@@ -27,9 +27,19 @@ who sends no move for 30 seconds loses their seat, so that client gathers 0 plan
 There's no sign-in or encryption, so listen only where your friends alone can connect. Nothing is
 saved.
 
+## Limits
+The numbers here and below are those of NOTES.md's rules.
+
+- **(4)** A placement waits for support only within its own tick. A way around that's past the
+  player's allowance for that tick saves nothing.
+- **(4)** If a removal is refused, the player's next blocks may be confirmed on the old block that
+  they meant to replace. Those win, and the replacement stays refused.
+- **(7)** Among the blocks that a player has seen or placed, *max falls* is only a count. So after a
+  race, others of those may fall than the ones that the player expected.
+
 ## What's proved
 The proofs cover a whole tick, `Game.play`, for any moves that reach it. They stop at what there is
-to tell the players, before that's turned into bytes. The numbers are those of NOTES.md's rules.
+to tell the players, before that's turned into bytes.
 
 - **(1)** Every standing block has a valid chain of support, in the wind forecast for that tick.
 - **(2)** A removal or a gust brings down exactly the blocks that have no chain left, and those are
@@ -53,8 +63,7 @@ to tell the players, before that's turned into bytes. The numbers are those of N
 - **(6)** A client that has the last tick's blocks, or a newcomer with none, has this tick's once it
   has applied the regions that were worked out for it.
 - **(7)** No move takes or brings down a friend's block that was placed after the last tick that its
-  client says it has seen, even when it's tried again. Among the blocks that a player has seen or
-  placed, *max falls* is only a count, so a race can still change which of those fall.
+  client says it has seen, even when it's tried again.
 - Working out a collapse, and judging a tick's moves, come to an end.
 - The server's own code can't index out of range, or overflow other than by counting up one at a
   time. Four assumptions are checked as it runs, each with a `panic`, and so is the assumption that
@@ -80,7 +89,9 @@ test/load.py fills every seat, builds with the whole supply, and checks the rule
 gusts. Ticks stay at 50 ms there. Players who set out to slow it can. With all 16 asking without
 pause to remove the one block under a 1,700-block house, a tick took 190 to 330 ms, and the server
 used 11 MB. It took a second when 13 did so while ten other removals were made one by one on a later
-try. One player alone added about 20 ms of work to a tick.
+try. One player alone added about 20 ms of work to a tick. Those removals were over their *max
+falls*. Ones that were refused for an unseen block made a tick about a quarter longer, and each later
+try costs them twice as much.
 
 ## Where things are
 In src/, from the rules outward:

@@ -153,7 +153,10 @@ fn retry(
 
   var saved = Set<(Player, Cell)>(), is_any_made = false
   for at, move in moves {
+    // The ruling stays a true account.
     invariant ruling.refusals.size == moves.size and ruling.explains(start, moves, now, world)
+
+    // A pass that makes a move leaves fewer refused, which is why the passes come to an end.
     invariant count_refused(ruling.refusals) + Int(is_any_made)
       <= count_refused(old ruling.refusals)
     invariant every turn in 0..ruling.attempts.size, other in 0..moves.size {

@@ -201,6 +201,8 @@ fn World.remove(edit self, move: Move, cell: Cell, max_falls: u16) -> List<Fall>
   var trial = copy @structure
   falls = trial.remove(cell)
   if falls.size > max_falls { fail Refusal.would_collapse }
+
+  // The falls are just the blocks that lose their chain, so it's enough to look through those.
   prove every other, block in @structure.blocks {
     falls.has(Fall { cell: other, material: block.material })
       == is_loose(without(@structure.blocks, cell), @structure.wind, other)

@@ -15,6 +15,11 @@ None.
 8. A silent player's seat and pack come free, with no block lost or copied, and a player who keeps
    sending moves is never sent away as silent.
 9. The tree has just the limbs that PROTOCOL.md lists, since players plan around it.
+10. With saving on, whenever the server dies, it restarts with all that any player was told, and with
+    no block floating, lost or copied.
+11. However often I come back, none of my moves is made twice, and with status 1 I know exactly which
+    were made.
+12. Only my key gets my seat and pack, and it's never shown to anyone else.
 
 ## Other rules that a player would notice
 - Thatch and glass hold nothing up.
@@ -24,17 +29,28 @@ None.
 - What's confirmed on an old block wins over that block's replacement, which stays refused.
 - A cause may be 0 where PROTOCOL.md says so.
 - There's no sign-in, so anyone who can reach the port may play, and *seen* is taken on trust.
-- For now nothing is saved, and a restart begins with a bare tree.
+- Without `--data` nothing is saved, and a restart begins with a bare tree and no keys.
+- With `--data`, a restart keeps each block, whose it is and when it was placed. It begins with a
+  fresh calm, and its tick numbers skip ahead. Version 1 players have left, and version 2 players are
+  away.
+- A folder that's unusable, damaged or in use, or a save that fails, ends the server with exit code 1.
+  A folder with no saved game in it counts as new, whatever else it holds.
+- A version 2 player whose connection ends for any reason but silence is away, even if they never
+  got their key. They keep their seat and pack until their 30 seconds of silence run out. Those begin
+  again when they come back or the server restarts.
+- Moves that are still waiting for their tick when their player comes back are never made, but they
+  count towards that tick's allowance.
+- A replaced connection gets none of the updates that were still waiting for it.
 - The trunk supports blocks just as a branch does.
 - The tree's sway is the wind that clients are told of. No cell ever moves.
 - A calm lasts from half to one and a half times `--calm`. A gust lasts 2 to 5 seconds, and one in
   three is a gale.
 - The pile can be reached from anywhere, and a pack has no limit.
 - When a player leaves, their blocks stay up and their pack goes back on the pile. Moves that had no
-  verdict yet may or may not be made. Whoever reconnects is a new player, and the blocks
-  that were built from their seat before they took it aren't theirs.
+  verdict yet may or may not be made. Whoever connects without a known key is a new player, and the
+  blocks that were built from their seat before they took it aren't theirs.
 - A player who reads nothing for 10 seconds while the server is waiting to send, or falls 1 MB
-  behind, loses their seat.
+  behind, loses their connection. In version 1 they lose their seat with it.
 - If a player's 30 seconds of silence run out while the server is waiting to send to them, their
   connection is reset, since there's no room for a goodbye. But nothing is read during that wait, so
   any bytes that arrive in it are taken for a move until it ends.

@@ -46,6 +46,8 @@ pub data View {
   next_wind: u8 = 0,
   ticks_to_change: u32 = 0,
   goodbye: u8? = none,
+  status: u8? = none,  // of a return
+  key: List<u8> = [],
 }
 
 // Applies whole frames. At the end of each update, it expects the supplies to add up.
@@ -68,10 +70,7 @@ pub fn View.receive(edit self, bytes: [u8]) {
           @packs[seat] = read_counts(edit frame)
         }
       }
-      0x85 => {
-        @through = frame.be32()
-        while not frame.is_at_end() { @take_backs.push((frame.be32(), frame.u8(), frame.be32())) }
-      }
+      0x85 => @read_verdict(edit frame)
       0x86 => {
         @tick = frame.be64()
         @wind = frame.u8()
@@ -80,6 +79,12 @@ pub fn View.receive(edit self, bytes: [u8]) {
         expect @totals() == [2000, 600, 1000, 400]
       }
       0x87 => @goodbye = frame.u8()
+      0x88 => {
+        expect @seat is not none and @status is none and @pile.is_empty()
+        @status = frame.u8()
+        @key = copy frame.bytes(16)
+        @read_verdict(edit frame)
+      }
       else => panic("unknown kind of frame")
     }
   }
@@ -91,6 +96,11 @@ fn View.totals(self) -> List<Int> {
       + @pile[at]
       + @packs.values().sum(pack => Int(pack[at]))
   })
+}
+
+fn View.read_verdict(edit self, edit frame: cursor.Cursor) {
+  @through = frame.be32()
+  while not frame.is_at_end() { @take_backs.push((frame.be32(), frame.u8(), frame.be32())) }
 }
 
 fn View.read_region(edit self, edit frame: cursor.Cursor) {

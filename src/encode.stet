@@ -1,5 +1,6 @@
 // Writes the frames that the server sends. PROTOCOL.md describes them.
 import ./materials { Material, Wind }
+import ./members { Return }
 import ./moves { Player, Tick }
 import ./regions { Region }
 import ./space { Cell }
@@ -77,7 +78,13 @@ fn put_counts(edit body: List<u8>, counts: Counts) {
   }
 }
 
-pub fn verdict(settled: Verdict) -> List<u8> {
+pub fn verdict(settled: Verdict) -> List<u8> { frame(0x85, verdict_fields(settled)) }
+
+pub fn returned(answer: Return) -> List<u8> {
+  frame(0x88, concat([[u8(Int(answer.status))], answer.key, verdict_fields(answer.missed)]))
+}
+
+fn verdict_fields(settled: Verdict) -> List<u8> {
   var body = List<u8>()
   body.put_be32(settled.through)
   for take_back in settled.take_backs {
@@ -86,7 +93,7 @@ pub fn verdict(settled: Verdict) -> List<u8> {
     body.put_be32(take_back.cause else 0)
   }
 
-  frame(0x85, body)
+  body
 }
 
 pub fn tick(number: Tick, forecast: Forecast) -> List<u8> {

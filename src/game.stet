@@ -6,6 +6,7 @@ import ./history {
 }
 import ./losses { Losses }
 import ./materials { Material, Wind }
+import ./members { Key, Member, Return }
 import ./moves { Move, Player, Tick, max_players, ticks_per_second }
 import ./referee { Ruling, is_wrongly_refused }
 import ./regions { Region, brings_up_to_date }
@@ -14,8 +15,17 @@ import ./verdicts { Verdict, blames_own_moves, counts_up, tells_the_truth }
 import ./weather { Weather }
 import ./world { World }
 
-// What has come in since the last tick. A player may join, move and leave within one tick.
-pub data Arrivals { joined: List<Player> = [], moves: List<Move> = [], left: List<Player> = [] }
+// A version 2 hello. `key` is the one that the lobby knew, or has made for a newcomer.
+pub data Greeting { key: Key, heard: u32 }
+
+// What has come in since the last tick. A player may join, move and leave within one tick. A player
+// who greets without joining has come back, and their moves here were all sent after that.
+pub data Arrivals {
+  joined: List<Player> = [],
+  greetings: Map<Player, Greeting> = Map(),
+  moves: List<Move> = [],
+  left: List<Player> = [],
+}
 
 // The frames that tell one player about one tick.
 pub data Update { player: Player, frames: List<u8> }
@@ -25,6 +35,7 @@ pub type Game {
   weather: Weather,
   tick: Tick = 0,
   players: List<Player> = [],
+  members: Map<Player, Member> = Map(),                       // those of them who have a key
   losses: List<Losses> = List.filled(max_players, Losses()),  // by player
 }
   claim @losses.size == max_players
@@ -33,7 +44,9 @@ pub fn Game.new(weather: Weather) -> Game { Game { world: World(), weather } }
 
 pub fn Game.advance(edit self, arrivals: Arrivals) -> List<Update> {
   supplies_before = encode.supplies(@world, @players)
+  answers = @greet(arrivals)
   outcome = @play(arrivals)
+  @remember(outcome.verdicts, arrivals.left)
 
   supplies = encode.supplies(@world, @players)
   var news = outcome.regions.flat_map(encode.region)
@@ -43,10 +56,16 @@ pub fn Game.advance(edit self, arrivals: Arrivals) -> List<Update> {
   is_sent_anyway = outcome.has_wind_changed or @tick % ticks_per_second == 0
   var updates = List<Update>()
   for player in @players {
-    var frames = if arrivals.joined.has(player) {
-      regions.between(Map(), @world.structure.blocks).flat_map(encode.region) + supplies
+    var frames = List<u8>()
+    if answers.get(player) is some(answer) {
+      frames = encode.welcome(player) + encode.returned(answer)
+    }
+
+    if arrivals.joined.has(player) or answers.has(player) {
+      frames += regions.between(Map(), @world.structure.blocks).flat_map(encode.region)
+      frames.extend(supplies)
     } else {
-      copy news
+      frames.extend(news)
     }
 
     if outcome.verdicts[player] is some(verdict) { frames.append(encode.verdict(verdict)) }
@@ -57,6 +76,33 @@ pub fn Game.advance(edit self, arrivals: Arrivals) -> List<Update> {
   }
 
   updates
+}
+
+// Answers the version 2 hellos, with what was judged before this tick.
+fn Game.greet(edit self, arrivals: Arrivals) -> Map<Player, Return> {
+  var answers = Map<Player, Return>()
+  for player, greeting in arrivals.greetings {
+    if arrivals.joined.has(player) {
+      @members[player] = Member(greeting.key)
+      answers[player] = members.welcome_new(greeting.key)
+    } else {
+      member = @members.get(player) else panic("only a player who has a key comes back")
+      answers[player] = member.welcome_back(greeting.heard)
+    }
+  }
+
+  answers
+}
+
+// Keeps the verdicts of those who have a key, until they leave.
+fn Game.remember(edit self, settled: [Verdict?], left: [Player]) {
+  require settled.size == max_players
+
+  @members.retain((player, _) => not left.has(player))
+  for player in 0..max_players {
+    edit member = @members.get(player) else continue
+    if settled[player] is some(verdict) { member.remember(verdict) }
+  }
 }
 
 // All that there is to tell of a tick, before it's turned into bytes.

@@ -82,7 +82,7 @@ test "a change of wind is announced in its own tick, even if nothing falls" {
 data Party { game: Game = Game(Weather(1, 0)), views: Map<Player, View> = Map() }
 
 fn Party.tick(edit self, arrivals: Arrivals) {
-  for player in arrivals.joined { @views[player] = View {} }
+  for player in arrivals.joined + arrivals.greetings.keys() { @views[player] = View {} }
   for player in arrivals.left { @views.swap_remove(player) }
   for update in @game.advance(arrivals) { @views[update.player].receive(update.frames) }
 }
@@ -191,6 +191,46 @@ test "a newcomer can remove their own block in the tick that they join" {
   ]
   party.tick(Arrivals { joined: [0], moves: moves_by(0, actions) })
   expect party.views[0].through == 3 and party.views[0].take_backs.is_empty()
+}
+
+fn greeting_by(player: Player, heard: u32) -> Map<Player, Greeting> {
+  Map.of_pairs([(player, Greeting { key: [7; 16], heard })])
+}
+
+test "a player who comes back gets a welcome, a return and a whole update, and nobody else hears" {
+  var game = started_game()
+  _ = game.advance(Arrivals { joined: [2], greetings: greeting_by(2, 0) })
+  updates = game.advance(Arrivals { greetings: greeting_by(2, 0) })
+  expect kinds(updates, 2) == [0x81, 0x88, 0x82, 0x82, 0x84, 0x86]
+  expect updates.size == 1
+}
+
+test "a return has the refusals above heard with their causes, and not those of its own tick" {
+  var party = Party {}
+  actions: List<Action> = [:drop(:rope, 1), :gather(:glass, 401), :drop(:glass, 1)]
+  party.tick(Arrivals { joined: [0], greetings: greeting_by(0, 9), moves: moves_by(0, actions) })
+  expect party.views[0].status == 0 and party.views[0].take_backs.size == 3
+
+  next = Move { player: 0, number: 4, seen: 0, action: :drop(:glass, 1) }
+  party.tick(Arrivals { greetings: greeting_by(0, 1), moves: [next] })
+  view = party.views[0]
+  expect view.status == 1 and view.key == List.filled(16, u8(7)) and view.through == 4
+  expect view.take_backs == [(2, 6, 0), (3, 2, 2), (4, 2, 2)]
+}
+
+test "a return has nothing of the seat's last player" {
+  var party = Party {}
+  party.tick(Arrivals {
+    joined: [0],
+    greetings: greeting_by(0, 0),
+    moves: moves_by(0, [:drop(:rope, 1)]),
+    left: [0],
+  })
+
+  expect party.game.members.is_empty()
+  party.tick(Arrivals { joined: [0], greetings: greeting_by(0, 0) })
+  party.tick(Arrivals { greetings: greeting_by(0, 0) })
+  expect party.views[0].through == 0 and party.views[0].take_backs.is_empty()
 }
 
 // Most cells are next to a block, so that the treehouse grows, and the rest are a step further out.

@@ -1,0 +1,47 @@
+// What the game remembers of a version 2 player, so that it can tell them what they missed.
+import ./verdicts { TakeBack, Verdict }
+
+pub const key_size = 16
+
+// Whoever has a player's key is that player.
+pub type Key = [u8; key_size]
+
+const max_refusals_kept = 1024
+
+pub type Member {
+  pub readonly key: Key,
+  pub readonly through: u32 = 0,              // their last move that was judged
+  pub readonly refused: List<TakeBack> = [],  // their latest refusals, oldest first
+  pub readonly last_forgotten: u32 = 0,       // the last refused move that's no longer among those
+}
+
+// A status's position in this list is part of the protocol.
+pub type Status = new | back | back_with_gaps
+
+// The answer to a version 2 hello.
+pub data Return { status: Status, key: Key, missed: Verdict }
+
+pub fn Member.new(key: Key) -> Member { Member { key } }
+
+pub fn Member.remember(edit self, verdict: Verdict) {
+  @through = verdict.through
+  @refused.extend(verdict.take_backs)
+  excess = max(@refused.size - max_refusals_kept, 0)
+  for take_back in @refused[..excess] { @last_forgotten = max(@last_forgotten, take_back.number) }
+  @refused.remove_range(0, excess)
+}
+
+// What to tell a player who comes back, having applied the verdicts up to move `heard`.
+pub fn Member.welcome_back(self, heard: u32) -> Return {
+  (status, take_backs): (Status, List<TakeBack>) = if heard < @last_forgotten {
+    (:back_with_gaps, [])
+  } else {
+    (:back, @refused.filter(take_back => take_back.number > heard))
+  }
+
+  Return { status, key: @key, missed: Verdict { through: @through, take_backs } }
+}
+
+pub fn welcome_new(key: Key) -> Return {
+  Return { status: :new, key, missed: Verdict { through: 0, take_backs: [] } }
+}

@@ -1,14 +1,15 @@
-# The protocol, version 1
+# The protocol, versions 1 and 2
 
 Both sides send frames over one TCP connection. A frame is a `u16` size and then that many bytes,
-of which the first is its kind. Numbers are unsigned and big-endian.
+of which the first is its kind. Numbers are unsigned and big-endian. Version 2 adds a way to come
+back after a lost connection, and both versions play together.
 
 The world is 64 cells along each axis, and y points up. A cell is x, y and z, each a `u8`.
 
 ## From the client
 | Kind | Name | Fields |
 |-|-|-|
-| `01` | hello | the four bytes `TREE`, version `u8` |
+| `01` | hello | the four bytes `TREE`, version `u8`; then in version 2, exactly: a key of 16 bytes, heard `u32` |
 | `02` | place | number `u32`, seen `u64`, cell, material `u8` |
 | `03` | remove | number `u32`, seen `u64`, cell, material `u8`, max falls `u16` |
 | `04` | gather | number `u32`, seen `u64`, material `u8`, count `u16` |
@@ -35,7 +36,8 @@ received when the player made the move.
 | `84` | supplies | the pile's counts; then to the end of the frame: a seat `u8` and its pack's counts, for each player |
 | `85` | verdict | through `u32`; then to the end of the frame: number `u32`, refusal `u8` and cause `u32` for each move to take back |
 | `86` | tick | tick `u64`, wind `u8`, next wind `u8`, ticks until it comes `u32` |
-| `87` | goodbye | reason `u8`: 1 bad frame, 2 wrong version, 3 full, 4 shutting down, 5 too slow to read, 6 silent |
+| `87` | goodbye | reason `u8`: 1 bad frame, 2 wrong version, 3 full, 4 shutting down, 5 too slow to read, 6 silent, 7 replaced |
+| `88` | return | in version 2 only: status `u8`, your key, and then the fields of a verdict |
 
 Materials are 1 plank, 2 rope, 3 thatch and 4 glass. Winds are 0 calm, 1 breeze and 2 gale.
 Counts are a `u16` for each material, in that order.
@@ -56,6 +58,28 @@ Any valid move counts, even a refused one, and part of a frame doesn't. You aren
 move of yours is waiting for its tick, so the 30 seconds begin again at that tick.
 
 To keep your seat while you only watch, gather 0 of any material, say every 10 seconds.
+
+## Coming back
+In a version 2 hello, send your *key*, or all zeros if you have none, and as *heard* the last
+*through* that you applied. A **return** comes between the welcome and the first update, which is
+whole, like a newcomer's, and shows every move up to the return's *through*.
+
+| Status | Name | Meaning |
+|-|-|-|
+| 0 | new | The key is unknown. You're seated as usual, with a fresh key. *Through* is 0 and the list is empty |
+| 1 | back | You have the same key, seat and pack, and your blocks are still yours. *Through* is your last move that was judged. The list has each refused move above *heard*, with the refusal and cause that it first had |
+| 2 | back with gaps | As 1, but the list is empty, because it would need more than your last 1,024 refusals |
+
+Moves that you sent with numbers above *through* were never made and never will be, so you may send
+them again. Numbers have to go on from above *through*.
+
+When a version 2 connection ends for any reason but silence, you're *away*. Supplies still lists you,
+and your seat counts towards a full server. Your 30 seconds of silence keep running, and begin again
+when you come back. When they run out, you leave as anyone does, and your key is forgotten for good.
+
+A known key gets in even when every seat is taken. If its old connection is still open, that one gets
+goodbye 7. Coming back gives no extra allowance in a tick. Whoever has your key can take your seat
+and pack, and the server shows it to nobody else.
 
 ## Predicting
 Show the last update with your unsettled moves applied on top. A **verdict** settles all of your

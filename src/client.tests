@@ -7,6 +7,10 @@ import ./space { Cell }
 
 pub const hello = "\0\x06\x01TREE\x01"
 
+pub fn hello_with(key: [u8], heard: u32) -> List<u8> {
+  concat(["\0\x1a\x01TREE\x02", key, heard.be_bytes()])
+}
+
 fn code(material: Material) -> u8 {
   match material {
     :plank => 1

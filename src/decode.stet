@@ -1,15 +1,29 @@
 // Reads the frames that a client sends. PROTOCOL.md describes them.
+import ./game { Greeting }
 import ./materials { Material }
+import ./members { key_size }
 import ./moves { Action, Move, Player }
 import ./space { Cell, Coordinate }
 
-pub const protocol_version = 1
+pub type Hello = version_1 | version_2(Greeting) | other_version
 
-// No frame of this version is as long, but another version's hello may be.
+// No frame of these versions is as long, but another version's hello may be.
 pub const max_frame_size = 64
 
-// Returns the version that a hello asks for, or none if the frame isn't a hello.
-pub fn hello(frame: [u8]) -> u8? { (try frame.strip_prefix("\x01TREE")).first() }
+// Returns none if the frame isn't a hello.
+pub fn hello(frame: [u8]) -> Hello? {
+  fields = try frame.strip_prefix("\x01TREE")
+  match try fields.first() {
+    1 => :version_1
+    2 => :version_2(try greeting(fields[1..]))
+    else => :other_version
+  }
+}
+
+fn greeting(fields: [u8]) -> Greeting? {
+  if fields.size != key_size + 4 { return none }
+  Greeting { key: members.key_of(fields[..key_size]), heard: fields.load_be32(key_size) }
+}
 
 // Returns none if the frame isn't exactly one move.
 pub fn move(frame: [u8], player: Player) -> Move? {

@@ -5,8 +5,16 @@ fn frame_of(sent: Move) -> List<u8> {
 }
 
 test "a hello gives its version" {
-  expect hello("\x01TREE\x01") == 1
+  expect hello(each("\x01TREE\x01", "\x01TREE\x01more")) == :version_1
+  expect hello(each("\x01TREE\0", "\x01TREE\x03", "\x01TREE\x03more")) == :other_version
   expect hello(each("", "\x01TREE", "\x02TREE\x01", "\x01BUSH\x01")) is none
+}
+
+test "a version 2 hello reads back, but not with a byte missing or to spare" (sent: Greeting) {
+  frame = copy client.hello_with(sent.key, sent.heard)[2..]
+  expect hello(frame) == :version_2(sent)
+  expect hello(frame + [0]) is none
+  for size in 0..frame.size { expect hello(frame[..size]) is none }
 }
 
 test "a move reads back, but not with a byte missing or to spare" (sent: Move) {

@@ -10,7 +10,7 @@ import ./verdicts { Verdict }
 import ./weather { Forecast }
 import ./world { Counts, World }
 
-pub type Goodbye = bad_frame | wrong_version | full | shutting_down | too_slow | silent
+pub type Goodbye = bad_frame | wrong_version | full | shutting_down | too_slow | silent | replaced
 
 fn frame(kind: u8, body: [u8]) -> List<u8> {
   // The largest is a `fell` of the whole supply and a tick's placements, which is about 20 KB.

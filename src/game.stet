@@ -15,7 +15,8 @@ import ./verdicts { Verdict, blames_own_moves, counts_up, tells_the_truth }
 import ./weather { Weather }
 import ./world { World }
 
-// A version 2 hello. `key` is the one that the lobby knew, or has made for a newcomer.
+// What a version 2 hello adds. By the time that it reaches the game, a newcomer's has their new
+// key.
 pub data Greeting { key: Key, heard: u32 }
 
 // What has come in since the last tick. A player may join, move and leave within one tick. A player

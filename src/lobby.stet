@@ -1,9 +1,11 @@
 // Passes moves from the connections to the game, and updates back. This is all the state that tasks
 // share, since the game itself belongs to the task that runs its ticks.
+import sha256
 import shared_state { Queue, SharedState, Table, Tx, Visitor }
 import tasks
 import ./encode
-import ./game { Arrivals, Update }
+import ./game { Arrivals, Greeting, Update }
+import ./members { Key }
 import ./moves { Action, Move, Player, max_players }
 
 // Once a player has spent this much, their further moves stay unread until the next tick. So nobody
@@ -30,17 +32,43 @@ pub shared port Shared = SharedState<Lobby>
 // What a client has yet to be sent. If `is_last` is set, its connection ends after that.
 pub data Outbox { frames: List<u8> = [], is_last: Bool = false }
 
+// One connection's hold on a seat, which it loses if its player comes back on another.
+pub data Visit {
+  player: Player,
+  id: Int,
+  through: u32,  // the player's last move from before this visit that a tick took
+}
+
 // A seat stays taken until the game has heard that its player left, so that the next player in it
 // can't inherit a pack or a verdict.
 data Seat {
-  heard_at: MonotonicTime,  // when the player joined, or a tick last took a move of theirs
+  heard_at: MonotonicTime,     // when the player joined or came back, or a tick last took a move
+  key: Key? = none,            // A version 1 player has none.
+  visit_id: Int? = none,       // This is none while the player is away.
+  greeting: Greeting? = none,  // a hello that the game has yet to answer
+  through: u32 = 0,
   is_new: Bool = true,
   has_left: Bool = false,
   spent_this_tick: Size = 0,
   outbox: Outbox = Outbox {},
 }
 
-pub type Lobby { seats: Table<Player, Seat> = Table(), moves: Queue<Move> = Queue() }
+// How much longer the player may go without a move. It doesn't run down while one of theirs is
+// waiting for its tick.
+fn Seat.time_left(self) -> Duration {
+  if @spent_this_tick > 0 { return max_silence }
+  @heard_at + max_silence - Clock.monotonic()
+}
+
+fn Seat.opens_to(self, key: Key) -> Bool {
+  not @has_left and @key is some(own) and sha256.constant_time_eq(own, key)
+}
+
+pub type Lobby {
+  seats: Table<Player, Seat> = Table(),
+  moves: Queue<Move> = Queue(),
+  visit_count: Int = 0,
+}
 
 fn Lobby.visit_tables(edit self, edit visitor: Visitor) {
   @seats.visit(edit visitor)
@@ -52,34 +80,73 @@ pub fn new() -> SharedState<Lobby> { shared_state.new(Lobby {}, Lobby.visit_tabl
 // This is woken when there's something in the player's outbox.
 pub fn doorbell(player: Player) -> tasks.Notify { output_added.derive(player) }
 
-// Returns none if every seat is taken.
-pub fn Lobby.join(edit self) -> Player? {
+// Seats whoever sent a hello, with no greeting for version 1. Returns none if they need a new seat
+// and every one is taken.
+pub fn Lobby.join(edit self, edit tx: Tx, greeting: Greeting? = none) -> Visit? {
+  if greeting is some(given) and @seat_for(given.key) is some(player) {
+    // The game's answer will say that these weren't judged, so they never may be.
+    @moves.retain(move => move.player != player)
+    tx.wake_all(doorbell(player))
+    return @begin_visit(player, given)
+  }
+
   for player in 0..max_players {
     if not @seats.has(player) {
-      @seats.put(player, Seat { heard_at: Clock.monotonic() })
-      return player
+      key = if greeting is none { none } else { some(members.fresh_key()) }
+      @seats.put(player, Seat { heard_at: Clock.monotonic(), key })
+      return @begin_visit(player, key.map(fresh => Greeting { key: fresh, heard: 0 }))
     }
   }
 
   none
 }
 
-pub fn Lobby.leave(edit self, player: Player) { @seats.at_to_edit(player).has_left = true }
+fn Lobby.seat_for(self, key: Key) -> Player? {
+  for player in 0..max_players {
+    if @seats.get(player) is some(seat) and seat.opens_to(key) { return player }
+  }
 
-pub fn Lobby.may_move(self, player: Player) -> Bool {
-  @seats.at(player).spent_this_tick < allowance_per_tick
+  none
 }
 
-// How much longer the player may go without a move. It doesn't run down while one of theirs is
-// waiting for its tick.
-pub fn Lobby.time_left(self, player: Player) -> Duration {
-  seat = @seats.at(player)
-  if seat.spent_this_tick > 0 { return max_silence }
-  seat.heard_at + max_silence - Clock.monotonic()
+// What the player has spent in this tick stays spent.
+fn Lobby.begin_visit(edit self, player: Player, greeting: Greeting?) -> Visit {
+  @visit_count += 1
+  edit seat = @seats.at_to_edit(player)
+  seat.heard_at = Clock.monotonic()
+  seat.visit_id = @visit_count
+  seat.greeting = greeting
+  seat.outbox = Outbox {}
+  Visit { player, id: @visit_count, through: seat.through }
 }
 
-pub fn Lobby.submit(edit self, move: Move) {
-  if not @may_move(move.player) {
+// Returns none if the visit has been replaced.
+fn Lobby.seat_of(self, visit: Visit) -> read Seat? {
+  seat = try @seats.get(visit.player)
+  if seat.visit_id == visit.id { seat } else { none }
+}
+
+// A player who has a key and some time left is then away, and any other has left.
+pub fn Lobby.end_visit(edit self, visit: Visit) {
+  if @seat_of(visit) is none { return }
+  edit seat = @seats.at_to_edit(visit.player)
+  seat.visit_id = none
+  seat.outbox = Outbox {}
+  seat.has_left = seat.key is none or seat.time_left() <= 0s
+}
+
+pub fn Lobby.may_move(self, visit: Visit) -> Bool {
+  @seat_of(visit) is some(seat) and seat.spent_this_tick < allowance_per_tick
+}
+
+// A visit that has been replaced can't end in silence.
+pub fn Lobby.time_left(self, visit: Visit) -> Duration {
+  seat = @seat_of(visit) else return max_silence
+  seat.time_left()
+}
+
+pub fn Lobby.submit(edit self, visit: Visit, move: Move) {
+  if move.player != visit.player or not @may_move(visit) {
     panic("only a player's own connection spends their allowance")
   }
 
@@ -92,10 +159,17 @@ pub fn Lobby.take_arrivals(edit self) -> Arrivals {
   while @moves.pop_front() is some(move) { arrivals.moves.push(move) }
   for player in @seats.keys().sorted() {
     edit seat = @seats.at_to_edit(player)
+    if arrivals.moves.last_where(move => move.player == player) is some(last) {
+      seat.through = last.number
+    }
+
     if seat.spent_this_tick > 0 { seat.heard_at = Clock.monotonic() }
     seat.spent_this_tick = 0
     if replace(edit seat.is_new, false) { arrivals.joined.push(player) }
-    if seat.has_left { arrivals.left.push(player) }
+    if seat.greeting.take() is some(greeting) { arrivals.greetings[player] = greeting }
+    if seat.has_left or (seat.visit_id is none and seat.time_left() <= 0s) {
+      arrivals.left.push(player)
+    }
   }
 
   for player in arrivals.left { @seats.remove(player) }
@@ -103,22 +177,27 @@ pub fn Lobby.take_arrivals(edit self) -> Arrivals {
 }
 
 pub fn Lobby.deliver(edit self, edit tx: Tx, update: Update) {
-  edit outbox = @seats.at_to_edit(update.player).outbox
-  if outbox.is_last { return }
-  if outbox.frames.size + update.frames.size > max_outbox_size {
-    outbox = Outbox { frames: encode.goodbye(:too_slow), is_last: true }
+  edit seat = @seats.at_to_edit(update.player)
+  if seat.visit_id is none or seat.outbox.is_last { return }
+  if seat.outbox.frames.size + update.frames.size > max_outbox_size {
+    seat.outbox = Outbox { frames: encode.goodbye(:too_slow), is_last: true }
   } else {
-    outbox.frames.extend(update.frames)
+    seat.outbox.frames.extend(update.frames)
   }
 
   tx.wake_all(doorbell(update.player))
 }
 
-pub fn Lobby.has_output(self, player: Player) -> Bool {
-  not @seats.at(player).outbox.frames.is_empty()
+pub fn Lobby.has_output(self, visit: Visit) -> Bool {
+  seat = @seat_of(visit) else return true
+  not seat.outbox.frames.is_empty()
 }
 
-pub fn Lobby.take_outbox(edit self, player: Player) -> Outbox {
-  edit outbox = @seats.at_to_edit(player).outbox
+pub fn Lobby.take_outbox(edit self, visit: Visit) -> Outbox {
+  if @seat_of(visit) is none {
+    return Outbox { frames: encode.goodbye(:replaced), is_last: true }
+  }
+
+  edit outbox = @seats.at_to_edit(visit.player).outbox
   Outbox { frames: replace(edit outbox.frames, []), is_last: outbox.is_last }
 }

@@ -64,10 +64,10 @@ test "a hello is answered with the materials and the tree" {
   })
 }
 
-test "a client that doesn't begin with this version's hello is sent away" {
+test "a client that doesn't begin with a known version's hello is sent away" {
   with_server(() => {
     (bytes, reason) =
-      each(("\0\x06\x01TREE\x02", u8(2)), ("\0\x01?", 1), ("\0\0", 1), ("\x01\0", 1))
+      each(("\0\x06\x01TREE\x03", u8(2)), ("\0\x01?", 1), ("\0\0", 1), ("\x01\0", 1))
     reply = write_bytes("ann", bytes, 1s)
     expect reply.bytes() == goodbye(reason)
     expect reply.is_closed()

@@ -6,6 +6,22 @@ pub const key_size = 16
 // Whoever has a player's key is that player.
 pub type Key = [u8; key_size]
 
+// A client that has no key sends all zeros, so that's nobody's.
+pub fn fresh_key() -> Key {
+  loop {
+    drawn = Random.bytes(key_size)
+    if drawn.any(byte => byte != 0) { return key_of(drawn) }
+  }
+}
+
+pub fn key_of(bytes: [u8]) -> Key {
+  require bytes.size == key_size
+
+  var key: Key = [0; key_size]
+  for at in 0..key_size { key[at] = bytes[at] }
+  key
+}
+
 const max_refusals_kept = 1024
 
 pub type Member {

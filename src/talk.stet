@@ -6,8 +6,8 @@ import tasks
 import server/listener
 import ./decode
 import ./encode
-import ./lobby { Shared }
-import ./moves { Player }
+import ./game { Greeting }
+import ./lobby { Shared, Visit }
 
 pub const options: listener.Options = listener.Options {
   shutdown_timeout: 4s,
@@ -16,50 +16,56 @@ pub const options: listener.Options = listener.Options {
   limits: tasks.Limits { cpu: :per_slice(10s), memory: 8 * lobby.max_outbox_size },
 }
 
-// However the connection ends, its Guest is dropped, and that gives up the seat.
-unique type Guest { player: Player, last_number: u32 = 0 } cleanup leave(player)
+// However the connection ends, its Guest is dropped, and that ends the visit.
+unique type Guest { visit: Visit, last_number: u32 } cleanup end_visit(visit)
 
-fn leave(player: Player) {
-  shared_state.change(Shared, (state, _) => state.leave(player))
+fn end_visit(visit: Visit) {
+  shared_state.change(Shared, (state, _) => state.end_visit(visit))
 }
 
 data SentAway { reason: encode.Goodbye }
 
 pub fn handle_connection(edit connection: listener.Connection) {
   connection.mark_idle()
-  version = decode.hello(read_frame(edit connection))
-    else return connection.send(encode.goodbye(:bad_frame))
-  if version != decode.protocol_version { return connection.send(encode.goodbye(:wrong_version)) }
+  greeting: Greeting? = match decode.hello(read_frame(edit connection)) {
+    some(:version_1) => none
+    some(:version_2(given)) => given
+    some(:other_version) => return connection.send(encode.goodbye(:wrong_version))
+    none => return connection.send(encode.goodbye(:bad_frame))
+  }
 
-  player = shared_state.change(Shared, (state, _) => state.join())
+  visit = shared_state.change(Shared, (state, tx) => state.join(edit tx, greeting))
     else return connection.send(encode.goodbye(:full))
-  guest = Guest { player }
-  connection.send(encode.welcome(player))
+  guest = Guest { visit, last_number: visit.through }
+
+  // A version 2 player's seat has to be saved first, so their welcome comes with their first
+  // update.
+  if greeting is none { connection.send(encode.welcome(visit.player)) }
   play(edit connection, guest) catch SentAway(away) { connection.send(encode.goodbye(away.reason)) }
 }
 
-// This takes the guest, so that their seat is given up even if the goodbye has to wait.
+// This takes the guest, so that their visit ends even if the goodbye has to wait.
 fn play(edit connection: listener.Connection, take guest: Guest) {
-  player = guest.player
+  visit = guest.visit
   loop {
-    outbox = shared_state.change(Shared, (state, _) => state.take_outbox(player))
-    send_unless_silent(edit connection, player, outbox.frames)
+    outbox = shared_state.change(Shared, (state, _) => state.take_outbox(visit))
+    send_unless_silent(edit connection, visit, outbox.frames)
     if outbox.is_last { return }
 
     connection.mark_idle()
     if listener.is_draining() { fail listener.EndReason.draining }
-    doorbell = lobby.doorbell(player)
-    if not may_move(player) {
+    doorbell = lobby.doorbell(visit.player)
+    if not may_move(visit) {
       // The tick that renews the allowance also brings a verdict.
-      _ = connection.wait_for(doorbell, forever, () => has_output(player))
-    } else if is_silent(player) {
+      _ = connection.wait_for(doorbell, forever, () => has_output(visit))
+    } else if is_silent(visit) {
       // A move may have arrived while the server was held up.
       if Net.peek(connection.socket) is :has_input { connection.fill_buffer() }
       submit_moves(edit connection, edit guest)
-      if is_silent(player) { fail SentAway { reason: :silent } }
+      if is_silent(visit) { fail SentAway { reason: :silent } }
     } else {
-      timeout = time_left(player)
-      event = connection.wait_for_more_input_or(doorbell, timeout, () => has_output(player))
+      timeout = time_left(visit)
+      event = connection.wait_for_more_input_or(doorbell, timeout, () => has_output(visit))
       if event is :input { submit_moves(edit connection, edit guest) }
     }
   }
@@ -67,7 +73,7 @@ fn play(edit connection: listener.Connection, take guest: Guest) {
 
 // A send waits for a client that isn't reading, and nothing is read meanwhile. If the player's time
 // runs out with no sign of a move, the send is cut short, which ends the connection.
-fn send_unless_silent(edit connection: listener.Connection, player: Player, frames: [u8]) {
+fn send_unless_silent(edit connection: listener.Connection, visit: Visit, frames: [u8]) {
   socket = connection.socket
   has_whole_frame =
     connection.buffered().be16(0) is some(size) and connection.buffered_size() >= 2 + Int(size)
@@ -77,33 +83,31 @@ fn send_unless_silent(edit connection: listener.Connection, player: Player, fram
       connection.flush()
     },
     () => while tasks.sleep(250ms) is :woke {
-      if is_silent(player) and not has_whole_frame and Net.peek(socket) is :quiet { break }
+      if is_silent(visit) and not has_whole_frame and Net.peek(socket) is :quiet { break }
     },
   )
 }
 
-fn time_left(player: Player) -> Duration {
-  shared_state.read(Shared, state => state.time_left(player))
+fn time_left(visit: Visit) -> Duration {
+  shared_state.read(Shared, state => state.time_left(visit))
 }
 
-fn is_silent(player: Player) -> Bool { time_left(player) <= 0s }
+fn is_silent(visit: Visit) -> Bool { time_left(visit) <= 0s }
 
-fn may_move(player: Player) -> Bool { shared_state.read(Shared, state => state.may_move(player)) }
+fn may_move(visit: Visit) -> Bool { shared_state.read(Shared, state => state.may_move(visit)) }
 
-fn has_output(player: Player) -> Bool {
-  shared_state.read(Shared, state => state.has_output(player))
-}
+fn has_output(visit: Visit) -> Bool { shared_state.read(Shared, state => state.has_output(visit)) }
 
 // Submits the moves that have fully arrived, up to the allowance, and leaves the rest buffered.
 fn submit_moves(edit connection: listener.Connection, edit guest: Guest) {
-  while may_move(guest.player) and connection.buffered().be16(0) is some(size) {
+  while may_move(guest.visit) and connection.buffered().be16(0) is some(size) {
     if size > decode.max_frame_size { fail SentAway { reason: :bad_frame } }
     frame = connection.buffered().slice(2, 2 + size) else return
-    move = decode.move(frame, guest.player) else fail SentAway { reason: :bad_frame }
+    move = decode.move(frame, guest.visit.player) else fail SentAway { reason: :bad_frame }
     if move.number <= guest.last_number { fail SentAway { reason: :bad_frame } }
     guest.last_number = move.number
     connection.skip(2 + size)
-    shared_state.change(Shared, (state, _) => state.submit(move))
+    shared_state.change(Shared, (state, _) => state.submit(guest.visit, move))
   }
 }
 

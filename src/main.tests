@@ -4,7 +4,7 @@ import tasks
 import server/scenarios {
   Checkpoint, checkpoint, close, main_host, send_sigterm, wait, write_bytes, write_bytes_until,
 }
-import ./client { View, hello }
+import ./client { View, hello, hello_with }
 import ./materials { Material }
 import ./moves { Action }
 import ./plain { limb_corners, past_tip }
@@ -470,5 +470,211 @@ test "a shutdown says goodbye, and doesn't wait" {
     expect checkpoint().at - since.at < 500
     ann.catch_up()
     expect ann.view.goodbye == 4
+  })
+}
+
+const no_key: List<u8> = List.filled(16, u8(0))
+
+fn join_with(name: Str, key: [u8] = no_key, heard: u32 = 0) -> Friend {
+  var friend = Friend { name }
+  friend.send(hello_with(key, heard))
+  friend.last_number = friend.view.through
+  friend
+}
+
+// Says hello on a new connection. The view then has only what came on that.
+fn Friend.come_back(edit self, heard: u32) {
+  again = join_with("{@name}+", @view.key, heard)
+  self = again
+}
+
+// Sends bytes, and reads nothing that a tick has to say about them.
+fn Friend.send_only(edit self, bytes: [u8]) {
+  @view.receive(write_bytes_until(@name, bytes, 1ms, _ => false).bytes())
+}
+
+fn Friend.planks(self) -> u16? { @view.packs.get(try @view.seat).map(pack => pack[0]) }
+
+test "a version 2 newcomer gets a key of their own, whatever they asked for" {
+  with_server(() => {
+    asked = List.filled(16, each(u8(0), 9))
+    (ann, bob) = (join_with("ann", asked, 5), join_with("bob", asked))
+    for view in [ann.view, bob.view] {
+      expect view.status == 0 and view.through == 0 and view.take_backs.is_empty()
+      expect view.key.size == 16 and view.key != asked
+    }
+
+    expect ann.view.key != bob.view.key and ann.view.seat == 0 and bob.view.seat == 1
+    expect join("cat").view.status is none
+  })
+}
+
+// `interrupt` runs once Ann's four moves are judged, and she hasn't read the verdict.
+fn expect_missed_verdict(interrupt: fn()) {
+  var ann = join_with("ann")
+  key = copy ann.view.key
+  plank = Action.place(past_tip(1), :plank)
+  ann.send_only(ann.predict([:gather(:plank, 5), plank, plank, :place(past_tip(14), :plank)]))
+  expect ann.view.through == 0
+  wait(200ms)
+  interrupt()
+
+  refused: List<(u32, u8, u32)> = [(3, 1, 0), (4, 3, 0)]
+  for (heard, known) in [(u32(0), 0), (3, 1), (4, 2), (99, 2), (0, 0)] {
+    ann.come_back(heard)
+    expect ann.view.status == 1 and ann.view.key == key and ann.view.seat == 0
+    expect ann.view.through == 4 and ann.view.take_backs == refused[known..]
+    expect ann.planks() == 4 and ann.view.blocks == Map.of_pairs([(past_tip(1), :plank)])
+  }
+
+  ann.send(client.move_frame(4, 0, :gather(:plank, 1)))
+  expect ann.view.goodbye == 1
+  expect join("bob").view.packs.get(0) == [4, 0, 0, 0]
+
+  ann.come_back(4)
+  ann.play([:gather(:plank, 1)])
+  expect ann.view.status == 1 and ann.view.through == 5 and ann.planks() == 5
+}
+
+test "a player who is cut off before a verdict is told of it when they come back" {
+  with_server(() => expect_missed_verdict(() => close("ann")))
+}
+
+// Ann sends 1,000 gathers, which take 16 ticks. `interrupt` runs after `pause`, and she then comes
+// back on a second connection.
+fn expect_burst_made_once(pause: Duration, interrupt: fn()) {
+  var ann = join_with("ann")
+  gathers = List.filled(1000, Action.gather(:plank, 1))
+  ann.send_only(ann.predict(gathers))
+  ann.watch(pause)
+  interrupt()
+
+  heard = ann.view.through
+  ann.come_back(heard)
+  through = ann.view.through
+  expect ann.view.status == 1 and through >= heard and ann.planks() == u16(through)
+  ann.play(gathers[through..])
+  ann.watch(1s)
+  expect ann.view.through == 1000 and ann.planks() == 1000 and ann.view.take_backs.is_empty()
+}
+
+type Pause = Int where 1 <= it <= 900
+
+test "a burst that's cut off or replaced at any moment is made exactly once" (
+  ms: Pause,
+  is_cut: Bool,
+) {
+  with_server(() => expect_burst_made_once(1ms * ms, () => if is_cut { close("ann") }))
+}
+
+test "a known key gets into a full server and replaces its connection, and no other key does" {
+  with_server(() => {
+    var ann = join_with("ann")
+    ann.play([:gather(:rope, 7)])
+    others = List.filled_by(15, at => write_bytes("friend-{at}", hello, 400ms).bytes())
+
+    again = join_with("ann-again", ann.view.key, 1)
+    expect again.view.status == 1 and again.view.seat == 0
+    expect again.view.packs.size == 16 and again.view.packs.get(0) == [0, 7, 0, 0]
+    reply = write_bytes("ann", [], 100ms)
+    expect reply.bytes().ends_with(goodbye(7)) and reply.is_closed()
+
+    // Her seat is just as taken while she's away.
+    if each(false, true) { close("ann-again") }
+    var near_key = copy ann.view.key
+    near_key[15] ^= 1
+    expect write_bytes("eve", hello_with(near_key, 0), 1s).bytes() == goodbye(3)
+    expect write_bytes("keyless", "\0\x06\x01TREE\x02", 1s).bytes() == goodbye(1)
+    expect write_bytes("future", "\0\x06\x01TREE\x03", 1s).bytes() == goodbye(2)
+    for at, first in others {
+      expect not (first + write_bytes("friend-{at}", [], 1ms).bytes()).contains(ann.view.key)
+    }
+  })
+}
+
+test "of connections that race with one key and the same move, one stays, and it's made once" {
+  with_server(() => {
+    key = copy join_with("ann").view.key
+    bytes = hello_with(key, 0) + client.move_frame(1, 0, :gather(:plank, 1))
+    var rivals = List.filled_by(3, at => Friend { name: "rival-{at}" })
+    simulate(only: [], () => tasks.each(edit rivals, (_, rival) => rival.send(bytes)))
+
+    for edit rival in rivals {
+      if rival.view.goodbye is none { rival.catch_up() }
+    }
+
+    expect rivals.count(rival => rival.view.goodbye == 7) == 2
+    expect join("bob").view.packs == Map.of_pairs([(0, [1, 0, 0, 0]), (1, [0, 0, 0, 0])])
+  })
+}
+
+// Ann leaves with all of the glass. Returns her key, once that has been forgotten.
+fn expect_away_for_30_seconds() -> List<u8> {
+  var ann = join_with("ann")
+  since = checkpoint()
+  ann.play([:gather(:glass, 400)])
+  close("ann")
+
+  wait(time_until(since, 29s))
+  var bob = join("bob")
+  bob.play([:gather(:glass, 1)])
+  expect bob.view.packs.get(0) == [0, 0, 0, 400] and bob.view.take_backs == [(1, 6, 0)]
+
+  wait(time_until(since, 30.5s))
+  bob.play([:gather(:glass, 400)])
+  expect bob.view.packs == Map.of_pairs([(1, [0, 0, 0, 400])])
+  copy ann.view.key
+}
+
+fn expect_forgotten(key: [u8]) {
+  view = join_with("stranger", key, 1).view
+  expect view.status == 0 and view.key != key and view.through == 0
+  expect view.seat is some(seat) and view.packs.get(seat) == [0, 0, 0, 0]
+}
+
+test "a player who is away keeps their pack for 30 seconds, and then their key is forgotten" {
+  with_server(() => expect_forgotten(expect_away_for_30_seconds()))
+}
+
+test "the 30 seconds begin again on coming back, and a silent player isn't left away" {
+  with_server(() => {
+    var ann = join_with("ann")
+    close("ann")
+    wait(25s)
+    since = checkpoint()
+    ann.come_back(0)
+    ann.watch(time_until(since, 29.5s))
+    expect ann.view.status == 1 and ann.view.goodbye is none
+    ann.watch(time_until(since, 30.5s))
+    expect ann.view.goodbye == 6
+    expect_forgotten(ann.view.key)
+  })
+}
+
+fn expect_last_1024_refusals(interrupt: fn()) {
+  var ann = join_with("ann")
+  ann.play(List.filled(1025, Action.drop(:plank, 1)))
+  ann.watch(1s)
+  told = copy ann.view.take_backs
+  expect told == List.filled_by(1025, at => (u32(at + 1), u8(2), u32(0)))
+  interrupt()
+
+  ann.come_back(1)
+  expect ann.view.status == 1 and ann.view.through == 1025 and ann.view.take_backs == told[1..]
+  ann.come_back(0)
+  expect ann.view.status == 2 and ann.view.through == 1025 and ann.view.take_backs.is_empty()
+}
+
+test "a player who has missed more than 1,024 refusals is back with gaps" {
+  with_server(() => expect_last_1024_refusals(() => {}))
+}
+
+test "a player who comes back still owns their blocks" {
+  with_server(() => {
+    var ann = join_with("ann")
+    ann.play([:gather(:plank, 1), :place(past_tip(1), :plank)])
+    ann.come_back(2)
+    ann.send(client.move_frame(3, 0, :remove(past_tip(1), :plank, 0)))
+    expect ann.view.through == 3 and ann.view.take_backs.is_empty() and ann.planks() == 1
   })
 }

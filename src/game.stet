@@ -10,10 +10,11 @@ import ./members { Key, Member, Return }
 import ./moves { Move, Player, Tick, max_players, ticks_per_second }
 import ./referee { Ruling, is_wrongly_refused }
 import ./regions { Region, brings_up_to_date }
+import ./saved { Saved, SavedPlayer }
 import ./structure { Fall, keeps_the_supported, lists_the_loose }
 import ./verdicts { Verdict, blames_own_moves, counts_up, tells_the_truth }
 import ./weather { Weather }
-import ./world { World }
+import ./world { Counts, World }
 
 // What a version 2 hello adds. By the time that it reaches the game, a newcomer's has their new
 // key.
@@ -42,6 +43,36 @@ pub type Game {
   claim @losses.size == max_players
 
 pub fn Game.new(weather: Weather) -> Game { Game { world: World(), weather } }
+
+// Returns none if no game could have been saved like this.
+pub fn Game.restore(saved: Saved, weather: Weather) -> Game? {
+  packs: List<Counts> =
+    List.filled_by(max_players, player => saved.players.get(player)?.pack else [0; 4])
+  seated_at = List.filled_by(max_players, player => saved.players.get(player)?.seated_at else 0)
+  var members = Map<Player, Member>()
+  for player, kept in saved.players { members[player] = kept.member }
+  Game {
+    world: try World.restore(saved.blocks, packs, seated_at),
+    weather,
+    tick: saved.last_tick,
+    players: saved.players.keys(),
+    members,
+  }
+}
+
+pub fn Game.to_saved(self) -> Saved {
+  var players = Map<Player, SavedPlayer>()
+  for player, member in @members {
+    players[player] = SavedPlayer {
+      seated_at: @world.seated_at[player],
+      pack: @world.packs[player],
+      member,
+    }
+  }
+
+  // The tick is rounded up, so that a quiet game only has to be saved about once a minute.
+  Saved { last_tick: @tick | 1023, blocks: @world.structure.blocks, players }
+}
 
 pub fn Game.advance(edit self, arrivals: Arrivals) -> List<Update> {
   supplies_before = encode.supplies(@world, @players)

@@ -397,3 +397,52 @@ test "a player who predicts well and loses one move is told of one unwinding" (s
     }
   }
 }
+
+test "a game that's saved and restored at any tick goes on as the plain model says" (seed: u32) {
+  var rng = random.new(seed), party = Party {}, model = Model()
+  var told = Map<Player, View>()  // what each player who has a key knew after the last tick
+  for _ in 0..120 {
+    is_restarted = rng.chance(0.1)
+    if is_restarted {
+      kept = saved.from_bytes(party.game.to_saved().to_bytes()) else panic("it reads back")
+      party.game = Game.restore(kept, Weather(1, seed)) else panic("it's a valid game")
+      expect party.game.tick >= model.tick
+      model.restart(told.keys(), party.game.tick)
+      party.views.retain((player, _) => told.has(player))
+    }
+
+    var arrivals = party.draw_arrivals(edit rng, model.blocks())
+    for player in arrivals.joined {
+      if rng.chance(0.7) { told[player] = View {} }
+    }
+
+    for player, _ in told {
+      if is_restarted or arrivals.joined.has(player) or rng.chance(0.1) {
+        arrivals.greetings[player] = Greeting { key: [u8(player + 1); 16], heard: 0 }
+      }
+    }
+
+    party.tick(arrivals)
+    wind = party.game.weather.forecast.wind
+    refusals = model.play_tick(wind, arrivals.joined, arrivals.moves, arrivals.left)
+    told.retain((player, _) => not arrivals.left.has(player))
+    for _, view in party.views {
+      expect view.blocks == model.blocks() and view.pile == model.pile and view.packs == model.packs
+    }
+
+    for player in told.keys() {
+      view = party.views[player]
+      var own = List<(u32, u8)>()
+      for at, move in arrivals.moves {
+        if move.player == player { own.push((move.number, refusals[at])) }
+      }
+
+      // A return repeats all that the player was told before.
+      before = told[player]
+      expect view.key == List.filled(16, u8(player + 1))
+      expect view.take_backs[..before.take_backs.size] == before.take_backs
+      expect_verdict(before, view, own)
+      told[player] = view
+    }
+  }
+}

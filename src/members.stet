@@ -1,4 +1,5 @@
 // What the game remembers of a version 2 player, so that it can tell them what they missed.
+import bytes { Bytes }
 import ./verdicts { TakeBack, Verdict }
 
 pub const key_size = 16
@@ -30,6 +31,9 @@ pub type Member {
   pub readonly refused: List<TakeBack> = [],  // their latest refusals, oldest first
   pub readonly last_forgotten: u32 = 0,       // the last refused move that's no longer among those
 }
+  claim @refused.size <= max_refusals_kept
+
+pub Member is Bytes
 
 // A status's position in this list is part of the protocol.
 pub type Status = new | back | back_with_gaps

@@ -153,6 +153,15 @@ fn Model.keep_only(edit self, standing: Map<Cell, Material>) {
   }
 }
 
+// Those who have no key have left. The ticks go on from this one.
+pub fn Model.restart(edit self, with_keys: [Player], tick: u64) {
+  for seat in @packs.keys() {
+    if not with_keys.has(Player(seat)) { @leave(Player(seat)) }
+  }
+
+  @tick = tick
+}
+
 fn Model.leave(edit self, player: Player) {
   pack = @packs.swap_remove(u8(player)) else panic("only a player can leave")
   for at, count in pack { @pile[at] += count }

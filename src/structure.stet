@@ -86,6 +86,13 @@ pub type Structure {
 
 pub fn Structure.new() -> Structure { Structure {} }
 
+// Stands saved blocks up again, in a calm. Returns none if any would float.
+pub fn Structure.restore(blocks: Blocks) -> Structure? {
+  var standing = copy blocks, distances: Distances = Map()
+  falls = collapse(edit standing, edit distances, :calm, blocks.keys())
+  if falls.is_empty() { Structure { blocks: standing, wind: :calm, distances } } else { none }
+}
+
 pub fn Structure.material_at(self, cell: Cell) -> Material? { @blocks.get(cell)?.material }
 
 // Whether a chain would end at a block of this material in this cell.

@@ -3,7 +3,7 @@ import ./materials { Material, Wind }
 import ./moves { Move, Player, Refusal, Tick, max_players }
 import ./space { Cell }
 import ./structure {
-  Block, Fall, Structure, count_falls, count_loose, count_standing, has_chain, is_loose,
+  Block, Blocks, Fall, Structure, count_falls, count_loose, count_standing, has_chain, is_loose,
   keeps_the_supported, lists_the_loose, without,
 }
 import ./tree
@@ -36,6 +36,28 @@ pub fn World.new() -> World {
     packs: List.filled(max_players, [0; 4]),
     seated_at: List.filled(max_players, Tick(0)),
   }
+}
+
+// The pile gets whatever isn't standing or carried. Returns none if that would take more than the
+// supply, or if a block would float or be inside the tree.
+pub fn World.restore(
+  blocks: Blocks,
+  take packs: List<Counts>,
+  take seated_at: List<Tick>,
+) -> World? {
+  require packs.size == max_players, seated_at.size == max_players
+
+  structure = try Structure.restore(blocks)
+  if structure.blocks.any((cell, _) => tree.fills(cell)) { return none }
+
+  var pile: Counts = [0; 4]
+  for material in Material.all {
+    standing = structure.blocks.values().count(block => block.material == material)
+    carried = packs.sum(pack => pack[Int(material)])
+    pile[Int(material)] = try Size.of(material.supply - standing - carried)
+  }
+
+  World { structure, pile, packs, seated_at }
 }
 
 pub fn World.carried(self, player: Player, material: Material) -> Size {

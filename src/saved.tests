@@ -1,0 +1,49 @@
+import ./game { Game }
+import ./plain { past_tip }
+import ./space { Cell }
+import ./structure { Block }
+import ./verdicts { TakeBack, Verdict }
+import ./weather { Weather }
+
+// Seat 3 carries all of the glass, and has built a plank and had a move refused.
+fn sample() -> Saved {
+  var member = Member([7; 16])
+  member.remember(Verdict {
+    through: 9,
+    take_backs: [TakeBack { number: 8, refusal: :gone, cause: 5 }],
+  })
+
+  Saved {
+    last_tick: 1023,
+    blocks: Map.of_pairs([(past_tip(1), Block { material: :plank, builder: 3, placed_at: 40 })]),
+    players: Map.of_pairs([(3, SavedPlayer { seated_at: 20, pack: [0, 0, 0, 400], member })]),
+  }
+}
+
+test "a save reads back, but not if it's cut short, added to or changed in any bit" {
+  contents = sample().to_bytes()
+  expect from_bytes(contents) == sample()
+  expect from_bytes(contents + [0]) is none
+  for at in 0..contents.size {
+    expect from_bytes(contents[..at]) is none
+    for bit in 0..8 {
+      var changed = copy contents
+      changed[at] ^= u8(1 << bit)
+      expect from_bytes(changed) is none
+    }
+  }
+}
+
+test "a save that breaks the game's rules isn't restored" {
+  var saved = sample()
+  expect Game.restore(saved, Weather(30, 0)) is some(game) and game.to_saved() == saved
+
+  // These float, are inside the tree, and are one more than the supply.
+  (cell, block) = each(
+    (past_tip(3), Block { material: :plank, builder: 0, placed_at: 1 }),
+    (Cell { x: 46, y: 12, z: 32 }, Block { material: :plank, builder: 0, placed_at: 1 }),
+    (past_tip(2), Block { material: :glass, builder: 0, placed_at: 1 }),
+  )
+  saved.blocks[cell] = block
+  expect Game.restore(saved, Weather(30, 0)) is none
+}

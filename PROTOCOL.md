@@ -75,11 +75,17 @@ them again. Numbers have to go on from above *through*.
 
 When a version 2 connection ends for any reason but silence, you're *away*. Supplies still lists you,
 and your seat counts towards a full server. Your 30 seconds of silence keep running, and begin again
-when you come back. When they run out, you leave as anyone does, and your key is forgotten for good.
+when you come back or the server restarts. When they run out, you leave as anyone does, and your key
+is forgotten for good.
 
 A known key gets in even when every seat is taken. If its old connection is still open, that one gets
 goodbye 7. Coming back gives no extra allowance in a tick. Whoever has your key can take your seat
 and pack, and the server shows it to nobody else.
+
+A server that saves its game tells you nothing until that's on its disk. After a restart, it has the
+same blocks, a fresh calm, and tick numbers above any that it sent before. Version 1 players have
+left, version 2 players are away, and a move that's built on an earlier refusal may have cause 0. A
+server that doesn't save begins again with a bare tree, and knows no keys.
 
 ## Predicting
 Show the last update with your unsettled moves applied on top. A **verdict** settles all of your

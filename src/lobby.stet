@@ -7,6 +7,7 @@ import ./encode
 import ./game { Arrivals, Greeting, Update }
 import ./members { Key }
 import ./moves { Action, Move, Player, max_players }
+import ./saved { SavedPlayer }
 
 // Once a player has spent this much, their further moves stay unread until the next tick. So nobody
 // can crowd out the others.
@@ -26,6 +27,7 @@ pub const max_outbox_size = 1 << 20
 const max_silence = 30s
 
 const output_added = tasks.Notify.new()
+pub const tick_published = tasks.Notify.new()
 
 pub shared port Shared = SharedState<Lobby>
 
@@ -46,6 +48,7 @@ data Seat {
   key: Key? = none,            // A version 1 player has none.
   visit_id: Int? = none,       // This is none while the player is away.
   greeting: Greeting? = none,  // a hello that the game has yet to answer
+  first_tick: Int = 0,         // The updates of earlier ticks were for an earlier visit.
   through: u32 = 0,
   is_new: Bool = true,
   has_left: Bool = false,
@@ -68,6 +71,9 @@ pub type Lobby {
   seats: Table<Player, Seat> = Table(),
   moves: Queue<Move> = Queue(),
   visit_count: Int = 0,
+  // These count this run's ticks. A tick's updates are published once it has been saved.
+  pub readonly ticks_begun: Int = 0,
+  pub readonly ticks_published: Int = 0,
 }
 
 fn Lobby.visit_tables(edit self, edit visitor: Visitor) {
@@ -75,7 +81,20 @@ fn Lobby.visit_tables(edit self, edit visitor: Visitor) {
   @moves.visit(edit visitor)
 }
 
-pub fn new() -> SharedState<Lobby> { shared_state.new(Lobby {}, Lobby.visit_tables) }
+// The saved players begin away, with all of their time left.
+pub fn new(players: Map<Player, SavedPlayer> = Map()) -> SharedState<Lobby> {
+  var lobby = Lobby {}
+  for player, kept in players {
+    lobby.seats.put(player, Seat {
+      heard_at: Clock.monotonic(),
+      key: kept.member.key,
+      through: kept.member.through,
+      is_new: false,
+    })
+  }
+
+  shared_state.new(lobby, Lobby.visit_tables)
+}
 
 // This is woken when there's something in the player's outbox.
 pub fn doorbell(player: Player) -> tasks.Notify { output_added.derive(player) }
@@ -116,6 +135,7 @@ fn Lobby.begin_visit(edit self, player: Player, greeting: Greeting?) -> Visit {
   seat.heard_at = Clock.monotonic()
   seat.visit_id = @visit_count
   seat.greeting = greeting
+  seat.first_tick = @ticks_begun + 1
   seat.outbox = Outbox {}
   Visit { player, id: @visit_count, through: seat.through }
 }
@@ -155,6 +175,7 @@ pub fn Lobby.submit(edit self, visit: Visit, move: Move) {
 }
 
 pub fn Lobby.take_arrivals(edit self) -> Arrivals {
+  @ticks_begun += 1
   var arrivals = Arrivals {}
   while @moves.pop_front() is some(move) { arrivals.moves.push(move) }
   for player in @seats.keys().sorted() {
@@ -174,6 +195,19 @@ pub fn Lobby.take_arrivals(edit self) -> Arrivals {
 
   for player in arrivals.left { @seats.remove(player) }
   arrivals
+}
+
+// Passes on the updates of the oldest tick that's still unpublished. Seats may have changed hands
+// while it was being saved.
+pub fn Lobby.publish(edit self, edit tx: Tx, updates: [Update]) {
+  @ticks_published += 1
+  for update in updates {
+    if @seats.get(update.player) is some(seat) and seat.first_tick <= @ticks_published {
+      @deliver(edit tx, update)
+    }
+  }
+
+  tx.wake_all(tick_published)
 }
 
 pub fn Lobby.deliver(edit self, edit tx: Tx, update: Update) {

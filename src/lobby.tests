@@ -159,3 +159,22 @@ test "a key is forgotten as soon as its player is sent away as silent" {
   arrivals = lobby.take_arrivals()
   expect arrivals.left == [0] and arrivals.greetings[1].key != greeting.key
 }
+
+test "a tick that was being saved when a seat changed hands tells its new visitor nothing" {
+  var lobby = Lobby {}, tx = Tx.for_test()
+  (first, greeting) = lobby.enter_with_key()
+  is_same_player = each(true, false)
+  if not is_same_player {
+    _ = tasks.sleep(30s)
+    lobby.end_visit(first)
+  }
+
+  _ = lobby.take_arrivals()
+  second = lobby.enter(greeting) else panic("there's a seat")
+  expect second.player == 0 and lobby.take_arrivals().joined.is_empty() == is_same_player
+  for tick in 1..=3 {
+    lobby.publish(edit tx, [Update { player: 0, frames: [u8(tick)] }])
+  }
+
+  expect lobby.take_outbox(second) == Outbox { frames: [3] }
+}

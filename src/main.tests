@@ -2,7 +2,8 @@
 import random
 import tasks
 import server/scenarios {
-  Checkpoint, checkpoint, close, main_host, send_sigterm, wait, write_bytes, write_bytes_until,
+  Checkpoint, checkpoint, close, kill, main_host, power_loss, send_sigterm, set_disk_fault, start,
+  wait, write_bytes, write_bytes_until,
 }
 import ./client { View, hello, hello_with }
 import ./materials { Material }
@@ -676,5 +677,162 @@ test "a player who comes back still owns their blocks" {
     ann.come_back(2)
     ann.send(client.move_frame(3, 0, :remove(past_tip(1), :plank, 0)))
     expect ann.view.through == 3 and ann.view.take_backs.is_empty() and ann.planks() == 1
+  })
+}
+
+fn with_saving(scenario: fn()) {
+  scenarios.run(main, settings: ["--listen", "127.0.0.1:8090", "--data", "games/ours"], scenario)
+}
+
+type Stop = kill | power_cut | orderly
+
+fn restart(stop: Stop) {
+  match stop {
+    :kill => kill()
+    :power_cut => power_loss()
+    :orderly => send_sigterm()
+  }
+
+  start([])
+}
+
+// Makes moves, and returns the moment that their verdict has come.
+fn Friend.play_until_verdict(edit self, actions: [Action]) {
+  @send_only(@predict(actions))
+  while @view.through < @last_number { @send_only([]) }
+}
+
+test "a restart has all that the players were told, and a version 1 player has left" {
+  with_saving(() => {
+    var ann = join_with("ann"), bob = join("bob")
+    bob.play_until_verdict([:gather(:rope, 10)])
+    ann.play_until_verdict([
+      :gather(:plank, 50),
+      :place(past_tip(1), :plank),
+      :place(past_tip(2), :plank),
+    ])
+
+    restart(each(Stop.all))
+    view = join("cat").view
+    expect view.seat == 1 and view.tick > max(ann.view.tick, bob.view.tick) and view.wind == 0
+    expect view.blocks == Map.of_pairs([(past_tip(1), :plank), (past_tip(2), :plank)])
+    expect view.packs == Map.of_pairs([(0, [48, 0, 0, 0]), (1, [0, 0, 0, 0])])
+    expect view.pile == [1950, 600, 1000, 400]
+
+    ann.come_back(3)
+    expect ann.view.seat == 0 and ann.view.status == 1 and ann.view.through == 3
+    expect ann.view.take_backs.is_empty()
+  })
+}
+
+test "a missed verdict outlasts a restart" {
+  with_saving(() => expect_missed_verdict(() => restart(each(Stop.all))))
+}
+
+test "the last 1,024 refusals outlast a restart, and so does the gap before them" {
+  with_saving(() => expect_last_1024_refusals(() => restart(:power_cut)))
+}
+
+test "a burst is made exactly once, whenever the server stops" (ms: Pause, stop: Stop) {
+  with_saving(() => expect_burst_made_once(1ms * ms, () => restart(stop)))
+}
+
+test "a forgotten key stays forgotten after a restart" {
+  with_saving(() => {
+    key = expect_away_for_30_seconds()
+    restart(:power_cut)
+    expect_forgotten(key)
+  })
+}
+
+test "a key that runs out with nobody watching stays forgotten too" {
+  with_saving(() => {
+    key = copy join_with("ann").view.key
+    close("ann")
+    wait(30.5s)
+    restart(:power_cut)
+    expect_forgotten(key)
+  })
+}
+
+test "a player isn't told that they were silent until a power cut can't bring them back" {
+  with_saving(() => {
+    var ann = join_with("ann")
+    ann.watch(29s)
+    set_disk_fault(:slow(200ms))
+    while ann.view.goodbye is none { ann.send_only([]) }
+    expect ann.view.goodbye == 6
+    restart(:power_cut)
+    set_disk_fault(:ok)
+    expect_forgotten(ann.view.key)
+  })
+}
+
+test "a player who is away has 30 seconds from a restart, however long the server was down" {
+  with_saving(() => {
+    var ann = join_with("ann")
+    ann.play([:gather(:glass, 400)])
+    close("ann")
+    wait(20s)
+    send_sigterm()
+    wait(1h)
+    start([])
+
+    is_in_time = each(true, false)
+    wait(if is_in_time { 29s } else { 30.5s })
+    ann.come_back(1)
+    expect ann.view.status == u8(Int(is_in_time))
+    expect ann.view.packs.get(0) == [0, 0, 0, if is_in_time { 400 } else { 0 }]
+  })
+}
+
+test "after a restart, a block is still its builder's, and still unseen by their friends" {
+  with_saving(() => {
+    var ann = join_with("ann"), bob = join("bob")
+    ann.play([:gather(:plank, 1), :place(past_tip(1), :plank)])
+    bob.play([:gather(:glass, 1), :place(past_tip(1, 1), :glass)])
+    restart(:kill)
+
+    ann.come_back(2)
+    first_tick = ann.view.tick
+    ann.send(client.move_frame(3, 0, :remove(past_tip(1), :plank, 1)))
+    expect ann.view.take_backs == [(3, 5, 0)]
+
+    // Cat gets Bob's seat, but not his glass.
+    var cat = join("cat")
+    cat.send(client.move_frame(1, 0, :remove(past_tip(1, 1), :glass, 0)))
+    expect cat.view.seat == 1 and cat.view.take_backs == [(1, 4, 0)]
+
+    ann.send(client.move_frame(4, first_tick, :remove(past_tip(1), :plank, 1)))
+    expect ann.view.through == 4 and ann.view.take_backs.size == 1
+    expect ann.view.blocks.is_empty() and ann.view.fell == [(past_tip(1, 1), :glass)]
+  })
+}
+
+test "tick numbers go up across restarts, even after a long quiet spell" {
+  with_saving(() => {
+    var last: u64 = 0
+    for round, seconds in [0, 60, 0] {
+      var ann = join("ann-{round}")
+      expect ann.view.tick > last
+      for _ in 0..seconds / 20 {
+        ann.play([:gather(:plank, 0)])
+        ann.watch(20s)
+      }
+
+      last = ann.view.tick
+      restart(:power_cut)
+    }
+  })
+}
+
+test "without --data nothing is written, and a restart begins with a bare tree and no keys" {
+  with_server(() => {
+    var ann = join_with("ann")
+    ann.play([:gather(:plank, 9), :place(past_tip(1), :plank)])
+    restart(:orderly)
+    ann.come_back(2)
+    expect ann.view.status == 0 and ann.view.blocks.is_empty() and ann.planks() == 0
+    expect main_host().edit_disk(disk => disk.files.is_empty())
   })
 }

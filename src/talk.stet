@@ -41,7 +41,20 @@ pub fn handle_connection(edit connection: listener.Connection) {
   // A version 2 player's seat has to be saved first, so their welcome comes with their first
   // update.
   if greeting is none { connection.send(encode.welcome(visit.player)) }
-  play(edit connection, guest) catch SentAway(away) { connection.send(encode.goodbye(away.reason)) }
+  play(edit connection, guest) catch SentAway(away) {
+    // This goodbye says that the key is forgotten, which a crash mustn't undo.
+    if away.reason is :silent and greeting is not none and not wait_for_next_save() { return }
+    connection.send(encode.goodbye(away.reason))
+  }
+}
+
+// Waits until all that has happened in the lobby is saved. Returns false if the server stops first.
+fn wait_for_next_save() -> Bool {
+  begun = shared_state.read(Shared, state => state.ticks_begun)
+  lobby.tick_published.wait_until(
+    forever,
+    () => shared_state.read(Shared, state => state.ticks_published > begun),
+  )
 }
 
 // This takes the guest, so that their visit ends even if the goodbye has to wait.

@@ -33,6 +33,7 @@ None.
 - With `--data`, a restart keeps each block, whose it is and when it was placed. It begins with a
   fresh calm, and its tick numbers skip ahead. Version 1 players have left, and version 2 players are
   away.
+- A slow disk delays updates, and not ticks. But if one save takes over a second, the game waits for it.
 - A folder that's unusable, damaged or in use, or a save that fails, ends the server with exit code 1.
   A folder with no saved game in it counts as new, whatever else it holds.
 - A version 2 player whose connection ends for any reason but silence is away, even if they never

@@ -96,7 +96,7 @@ pub fn new(players: Map<Player, SavedPlayer> = Map()) -> SharedState<Lobby> {
   shared_state.new(lobby, Lobby.visit_tables)
 }
 
-// This is woken when there's something in the player's outbox.
+// This is woken when there's something in the player's outbox, or their spent allowance is renewed.
 pub fn doorbell(player: Player) -> tasks.Notify { output_added.derive(player) }
 
 // Seats whoever sent a hello, with no greeting for version 1. Returns none if they need a new seat
@@ -174,7 +174,7 @@ pub fn Lobby.submit(edit self, visit: Visit, move: Move) {
   @moves.push_back(move)
 }
 
-pub fn Lobby.take_arrivals(edit self) -> Arrivals {
+pub fn Lobby.take_arrivals(edit self, edit tx: Tx) -> Arrivals {
   @ticks_begun += 1
   var arrivals = Arrivals {}
   while @moves.pop_front() is some(move) { arrivals.moves.push(move) }
@@ -185,6 +185,7 @@ pub fn Lobby.take_arrivals(edit self) -> Arrivals {
     }
 
     if seat.spent_this_tick > 0 { seat.heard_at = Clock.monotonic() }
+    if seat.spent_this_tick >= allowance_per_tick { tx.wake_all(doorbell(player)) }
     seat.spent_this_tick = 0
     if replace(edit seat.is_new, false) { arrivals.joined.push(player) }
     if seat.greeting.take() is some(greeting) { arrivals.greetings[player] = greeting }

@@ -5,6 +5,11 @@ fn Lobby.enter(edit self, greeting: Greeting? = none) -> Visit? {
   @join(edit tx, greeting)
 }
 
+fn Lobby.begin_tick(edit self) -> Arrivals {
+  var tx = Tx.for_test()
+  @take_arrivals(edit tx)
+}
+
 // Seats this many version 1 players, and expects them to get the seats in order.
 fn Lobby.fill(edit self, count: Size) -> List<Visit> {
   var visits = List<Visit>()
@@ -26,10 +31,10 @@ test "a seat is free again only once the game has heard that its player left" {
   lobby.end_visit(lobby.fill(max_players)[3])
   expect lobby.enter() is none
 
-  arrivals = lobby.take_arrivals()
+  arrivals = lobby.begin_tick()
   expect arrivals.joined.size == max_players and arrivals.left == [3]
   expect lobby.enter()?.player == 3
-  expect lobby.take_arrivals() == Arrivals { joined: [3] }
+  expect lobby.begin_tick() == Arrivals { joined: [3] }
 }
 
 test "each player has their own allowance of moves for a tick" {
@@ -38,7 +43,7 @@ test "each player has their own allowance of moves for a tick" {
   for number in 1..=64 { lobby.send(visits[0], number) }
 
   expect not lobby.may_move(visits[0]) and lobby.may_move(visits[1])
-  expect lobby.take_arrivals().moves.map(move => Int(move.number)).is_sorted()
+  expect lobby.begin_tick().moves.map(move => Int(move.number)).is_sorted()
   expect lobby.may_move(visits[0])
 }
 
@@ -54,7 +59,7 @@ test "moves reach the game in the order they arrived, whoever's seat is first" {
   })
 
   for move in moves { lobby.submit(visits[move.player], move) }
-  expect lobby.take_arrivals().moves == moves
+  expect lobby.begin_tick().moves == moves
 }
 
 test "a removal counts as sixteen other moves" {
@@ -103,7 +108,7 @@ test "a client that falls too far behind gets a goodbye, and never an update aft
 // Seats a version 2 player, and returns their visit and the greeting that brings them back.
 fn Lobby.enter_with_key(edit self) -> (Visit, Greeting) {
   visit = @enter(Greeting { key: [0; 16], heard: 0 }) else panic("there's a seat")
-  (visit, @take_arrivals().greetings[visit.player])
+  (visit, @begin_tick().greetings[visit.player])
 }
 
 test "coming back drops a player's waiting moves and no others, and gives no more allowance" {
@@ -111,7 +116,7 @@ test "coming back drops a player's waiting moves and no others, and gives no mor
   friend = lobby.fill(1)[0]
   (first, greeting) = lobby.enter_with_key()
   lobby.send(first, 7)
-  _ = lobby.take_arrivals()
+  _ = lobby.begin_tick()
   lobby.send(friend, 1)
   for number in 8..71 { lobby.send(first, number) }
   if each(false, true) { lobby.end_visit(first) }
@@ -121,7 +126,7 @@ test "coming back drops a player's waiting moves and no others, and gives no mor
   lobby.send(second, 8)
   expect not lobby.may_move(second)
 
-  arrivals = lobby.take_arrivals()
+  arrivals = lobby.begin_tick()
   expect arrivals.moves.map(move => (move.player, move.number)) == [(0, 1), (1, 8)]
   expect arrivals.joined.is_empty() and arrivals.greetings.keys() == [1]
 }
@@ -131,7 +136,7 @@ test "a replaced visit gets only its goodbye, and its end leaves the new one alo
   (first, greeting) = lobby.enter_with_key()
   lobby.deliver(edit tx, Update { player: 0, frames: [1] })
   second = lobby.enter(greeting) else panic("the key is known")
-  _ = lobby.take_arrivals()
+  _ = lobby.begin_tick()
   lobby.deliver(edit tx, Update { player: 0, frames: [2] })
 
   expect lobby.take_outbox(first) == Outbox { frames: [0, 2, 0x87, 7], is_last: true }
@@ -156,7 +161,7 @@ test "a key is forgotten as soon as its player is sent away as silent" {
   _ = tasks.sleep(30s)
   lobby.end_visit(visit)
   expect lobby.enter(greeting)?.player == 1
-  arrivals = lobby.take_arrivals()
+  arrivals = lobby.begin_tick()
   expect arrivals.left == [0] and arrivals.greetings[1].key != greeting.key
 }
 
@@ -169,9 +174,9 @@ test "a tick that was being saved when a seat changed hands tells its new visito
     lobby.end_visit(first)
   }
 
-  _ = lobby.take_arrivals()
+  _ = lobby.begin_tick()
   second = lobby.enter(greeting) else panic("there's a seat")
-  expect second.player == 0 and lobby.take_arrivals().joined.is_empty() == is_same_player
+  expect second.player == 0 and lobby.begin_tick().joined.is_empty() == is_same_player
   for tick in 1..=3 {
     lobby.publish(edit tx, [Update { player: 0, frames: [u8(tick)] }])
   }

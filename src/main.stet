@@ -10,14 +10,18 @@ import net
 import shared_state
 import tasks
 import server/listener
-import ./game { Game }
+import ./game { Game, Update }
 import ./lobby { Shared }
 import ./moves { ticks_per_second }
+import ./saved { Saved }
 import ./storage { Storage }
 import ./talk
 import ./weather { CalmSeconds, Weather }
 
 const tick_length = 1s / ticks_per_second
+
+// If a save takes longer than this, the game waits for it, so that updates can't pile up.
+const max_ticks_ahead = ticks_per_second
 
 // Serves one shared treehouse.
 data Options is cli.Cli {
@@ -50,28 +54,63 @@ fn main() {
   }
 }
 
-// Runs until the server stops. After a delay the game carries on, and doesn't hurry to catch up.
+// `unpublished` has the updates of each tick that has been played since the last save began.
+type Ticker { game: Game, due: MonotonicTime, unpublished: List<List<Update>> = [] }
+
+// Runs until the server stops. Ticks go on during a save, so a slow disk only delays their updates,
+// and the next save covers them all.
 fn run_ticks(take game: Game, storage: Storage?) {
-  var due = Clock.monotonic(), on_disk = game.to_saved()
-  loop {
-    now = Clock.monotonic()
-    due = max(due + tick_length, now)
-    if tasks.sleep(due - now) is not :woke { return }
-
-    updates = game.advance(shared_state.change(Shared, (state, _) => state.take_arrivals()))
-    if storage is some(opened) {
-      latest = game.to_saved()
-      if latest != on_disk {
-        opened.save(latest) catch e {
-          if tasks.is_canceled() { return }
-          Log.line("can't save the game: {e}")
-          tasks.quit(1)
-        }
-
-        on_disk = latest
-      }
+  var on_disk = game.to_saved()
+  var ticker = Ticker { game, due: Clock.monotonic() + tick_length }
+  while not tasks.is_canceled() {
+    if ticker.unpublished.is_empty() and not ticker.play_next() { return }
+    ticks = replace(edit ticker.unpublished, [])
+    opened = storage else {
+      publish(ticks)
+      continue
     }
 
-    shared_state.change(Shared, (state, tx) => state.publish(edit tx, updates))
+    latest = ticker.game.to_saved()
+    if latest == on_disk {
+      publish(ticks)
+    } else {
+      tasks.cancel_when(() => ticker.play_ahead(), () => save_and_publish(opened, latest, ticks))
+      on_disk = latest
+    }
   }
+}
+
+// Waits for the next tick and plays it, or returns false if it's canceled first. After a delay the
+// game carries on, and doesn't hurry to catch up.
+fn Ticker.play_next(edit self) -> Bool {
+  now = Clock.monotonic()
+  start = max(@due, now)
+  if tasks.sleep(start - now) is not :woke { return false }
+
+  @due = start + tick_length
+  arrivals = shared_state.change(Shared, (state, tx) => state.take_arrivals(edit tx))
+  @unpublished.push(@game.advance(arrivals))
+  true
+}
+
+// Runs until it's canceled.
+fn Ticker.play_ahead(edit self) {
+  while @unpublished.size < max_ticks_ahead and @play_next() {}
+  _ = tasks.sleep(forever)
+}
+
+fn save_and_publish(storage: Storage, game: Saved, ticks: [List<Update>]) {
+  storage.save(game) catch e {
+    if tasks.is_canceled() { return }  // The server is stopping, and nobody hears of these ticks.
+    Log.line("can't save the game: {e}")
+    tasks.quit(1)
+  }
+
+  publish(ticks)
+}
+
+fn publish(ticks: [List<Update>]) {
+  shared_state.change(Shared, (state, tx) => {
+    for updates in ticks { state.publish(edit tx, updates) }
+  })
 }

@@ -836,3 +836,48 @@ test "without --data nothing is written, and a restart begins with a bare tree a
     expect main_host().edit_disk(disk => disk.files.is_empty())
   })
 }
+
+test "a slow disk delays the verdicts, but not the ticks or the moves that each one takes" {
+  with_saving(() => {
+    var ann = join_with("ann")
+    set_disk_fault(:slow(each(30ms, 200ms)))
+    (since, first_tick) = (checkpoint(), ann.view.tick)
+
+    // At 64 a tick, these take four seconds.
+    ann.play_until_verdict(List.filled(80 * 64, Action.gather(:plank, 0)))
+    expect time_until(since, 5s) >= 0s and 80 <= ann.view.tick - first_tick <= 84
+  })
+}
+
+test "nobody is told of a move, or of a version 2 seat, until it has been saved" {
+  with_saving(() => {
+    var ann = join_with("ann"), bob = join("bob")
+    set_disk_fault(:slow(4s))
+    ann.send_only(ann.predict([:gather(:plank, 1), :place(past_tip(1), :plank)]))
+    var cat = Friend { name: "cat" }
+    cat.send_only(hello_with(no_key, 0))
+    wait(3s)
+    for friend in [ann, bob, cat] { expect write_bytes(friend.name, [], 1ms).bytes().is_empty() }
+
+    set_disk_fault(:ok)
+    cat.watch(10s)
+    ann.catch_up()
+    expect ann.view.through == 2 and cat.view.status == 0 and cat.view.blocks.size == 1
+  })
+}
+
+test "a stop in the middle of a save is still an orderly one" {
+  with_saving(() => {
+    var ann = join_with("ann")
+    set_disk_fault(:slow(300ms))
+    ann.send_only(ann.predict([:gather(:plank, 1)]))
+    since = checkpoint()
+    send_sigterm()
+    expect since.exit_codes() == [0]
+
+    set_disk_fault(:ok)
+    start([])
+    ann.come_back(0)
+    expect ann.view.status == 1 and ann.planks() == u16(ann.view.through)
+  })
+}

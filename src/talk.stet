@@ -69,8 +69,7 @@ fn play(edit connection: listener.Connection, take guest: Guest) {
     if listener.is_draining() { fail listener.EndReason.draining }
     doorbell = lobby.doorbell(visit.player)
     if not may_move(visit) {
-      // The tick that renews the allowance also brings a verdict.
-      _ = connection.wait_for(doorbell, forever, () => has_output(visit))
+      _ = connection.wait_for(doorbell, forever, () => has_output(visit) or may_move(visit))
     } else if is_silent(visit) {
       // A move may have arrived while the server was held up.
       if Net.peek(connection.socket) is :has_input { connection.fill_buffer() }

@@ -18,7 +18,7 @@ fn serve_one_update(size: Size, write_timeout: Duration) -> u8 {
         flood = Update { player: 0, frames: List.filled(size, u8(0)) }
         shared_state.change(Shared, (state, tx) => {
           // As in a real game, only a player who has a seat is sent anything.
-          arrivals = state.take_arrivals()
+          arrivals = state.take_arrivals(edit tx)
           if arrivals.joined.has(0) and not arrivals.left.has(0) { state.deliver(edit tx, flood) }
         })
       },

@@ -2,8 +2,9 @@
 import random
 import tasks
 import server/scenarios {
-  Checkpoint, checkpoint, close, kill, main_host, power_loss, send_sigterm, set_disk_fault, start,
-  wait, write_bytes, write_bytes_until,
+  Checkpoint, DiskFault, checkpoint, close, kill, main_host, power_loss, read_file, read_file_bytes,
+  run_command, send_sigterm, set_disk_fault, start, wait, write_bytes, write_bytes_until,
+  write_file,
 }
 import ./client { View, hello, hello_with }
 import ./materials { Material }
@@ -879,5 +880,107 @@ test "a stop in the middle of a save is still an orderly one" {
     start([])
     ann.come_back(0)
     expect ann.view.status == 1 and ann.planks() == u16(ann.view.through)
+  })
+}
+
+const saved_file = "games/ours/treehouse"
+
+// Starts another server, and expects it to say this and exit with 1.
+fn expect_no_start(folder: Str, reason: Str) {
+  result = run_command("--listen 127.0.0.1:8091 --data {folder}")
+  expect result.exit_code == 1 and result.stderr.contains(reason) and result.stdout.is_empty()
+}
+
+test "a second server on the same folder exits, and the first plays on" {
+  with_saving(() => {
+    var ann = join_with("ann")
+    expect_no_start("games/ours", "in use by another server")
+    ann.play([:gather(:plank, 1)])
+    expect ann.view.through == 1 and ann.planks() == 1
+  })
+}
+
+test "a server whose folder is an ordinary file exits, and leaves the file as it was" {
+  with_saving(() => {
+    write_file("letter", "Dear Ann")
+    expect_no_start(each("letter", "letter/below"), "letter")
+    expect read_file("letter") == "Dear Ann"
+  })
+}
+
+test "a server whose save is damaged exits, and leaves the save as it was" {
+  with_saving(() => {
+    var ann = join_with("ann")
+    ann.play([:gather(:plank, 1), :place(past_tip(1), :plank)])
+    send_sigterm()
+
+    whole = read_file_bytes(saved_file) else panic("the game was saved")
+    var flipped = copy whole
+    flipped[whole.size / 2] ^= 1
+    damaged = each(flipped, copy whole[..whole.size - 1], [], List.filled(whole.size, u8(0)))
+    write_file(saved_file, damaged)
+    expect_no_start("games/ours", "is damaged")
+    expect read_file_bytes(saved_file) == damaged
+  })
+}
+
+test "a move that can't be saved gets no verdict, and the server exits and keeps the rest" {
+  with_saving(() => {
+    var ann = join_with("ann")
+    ann.play([:gather(:plank, 5)])
+    since = checkpoint()
+    set_disk_fault(each(DiskFault.full, :error))
+    ann.play([:place(past_tip(1), :plank)])
+    expect ann.view.through == 1 and ann.view.blocks.is_empty()
+    expect since.exit_codes() == [1] and since.was_logged("can't save the game")
+    expect_no_start("games/ours", "games/ours")
+
+    set_disk_fault(:ok)
+    start([])
+    ann.come_back(1)
+    expect ann.view.status == 1 and ann.view.through == 1 and ann.planks() == 5
+  })
+}
+
+// Every third is refused, and the others build a pier, a plank at a time.
+fn pier_moves(length: Int, up: Int) -> List<Action> {
+  List.filled_by(length, at => at).flat_map(at => {
+    [Action.gather(:plank, 1), :drop(:glass, 1), :place(Cell { x: 30 - at, y: up, z: 32 }, :plank)]
+  })
+}
+
+test "whatever fails, each player gets back all that they were told, and each move is made once" {
+  with_saving(() => {
+    var friends = [join_with("ann"), join_with("bob")]
+    plans = [pier_moves(2, 2), pier_moves(2, 4)]
+    simulate(() => {
+      tasks.each(edit friends, (at, friend) => {
+        for part in plans[at].chunks(3) {
+          if friend.view.through == friend.last_number { friend.play(part) }
+        }
+      })
+
+      power_loss()
+    })
+
+    start([])
+    (seen_tick, seen_blocks) = (
+      friends.map(friend => friend.view.tick),
+      friends.flat_map(friend => friend.view.blocks.keys()),
+    )
+
+    for at, edit friend in friends {
+      before = copy friend.view
+      friend.come_back(before.through)
+      expect friend.view.status == 1 and friend.view.through >= before.through
+      expect seen_tick.all(tick => friend.view.tick > tick)
+      expect seen_blocks.all(cell => friend.view.blocks.has(cell))
+
+      friend.play(plans[at][friend.view.through..])
+      expect friend.view.through == 6 and friend.planks() == 0
+      expect before.take_backs + friend.view.take_backs == [(2, 2, 0), (5, 2, 0)]
+    }
+
+    expect friends[1].view.blocks.size == 4
   })
 }

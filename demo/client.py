@@ -1,4 +1,5 @@
-"""A small client, written from PROTOCOL.md. It keeps the server's state, and predicts nothing."""
+"""A small client, written from PROTOCOL.md. It keeps the server's state, and predicts nothing.
+If its connection is lost, it comes back by itself."""
 import socket
 import struct
 import time
@@ -7,6 +8,10 @@ PLANK, ROPE, THATCH, GLASS = 1, 2, 3, 4
 WINDS = ["calm", "breeze", "gale"]
 REFUSALS = [None, "occupied", "not carried", "unsupported", "gone", "would collapse", "pile too small"]
 KEEP_SEAT_SECONDS = 10  # The server sends a player away after 30 seconds without a move.
+LOST_SECONDS = 5  # It sends an update every second, so a connection that's this quiet is lost.
+RETRY_SECONDS = 60  # How long to keep trying to come back.
+NEW, BACK, BACK_WITH_GAPS = 0, 1, 2
+SHUTTING_DOWN, TOO_SLOW = 4, 5
 
 
 def neighbors(cell):
@@ -14,21 +19,46 @@ def neighbors(cell):
     return [(x - 1, y, z), (x + 1, y, z), (x, y - 1, z), (x, y + 1, z), (x, y, z - 1), (x, y, z + 1)]
 
 
+class Goodbye(ConnectionError):
+    """The server has sent us away, for a reason that coming back wouldn't mend."""
+
+
 class Client:
     def __init__(self, host, port):
-        self.socket = socket.create_connection((host, port), timeout=30)
-        self.socket.setsockopt(socket.IPPROTO_TCP, socket.TCP_NODELAY, 1)
-        self.input = self.socket.makefile("rb")
-        self.output = bytearray(b"\0\x06\x01TREE\x01")
+        self.address, self.key = (host, port), bytes(16)
         self.supply, self.bears_load, self.reach = {}, {}, {}  # by material
         self.tree, self.blocks, self.fell = set(), {}, []
+        self.output = bytearray()
+        self.unsettled = {}  # each move's frame by its number, until it has been judged
         self.take_backs = {}  # a refusal and a cause, by the move's number
+        self.unknown = set()  # the numbers of moves whose verdicts were lost for good
         self.number = self.through = self.tick = 0
-        self.flush()
-        self.read_update()
+        self._connect()
+
+    def _connect(self):
+        self.socket = socket.create_connection(self.address, timeout=LOST_SECONDS)
+        self.socket.setsockopt(socket.IPPROTO_TCP, socket.TCP_NODELAY, 1)
+        self.input = self.socket.makefile("rb")
+        self.socket.sendall(b"\0\x1a\x01TREE\x02" + self.key + struct.pack(">I", self.through))
+        self.sent_at = time.monotonic()
+        self._read_update()
+
+    def _come_back(self):
+        """Connects again, and sends the moves that weren't judged, just as they were."""
+        deadline = time.monotonic() + RETRY_SECONDS
+        while True:
+            self.close()
+            try:
+                self._connect()
+                self.output = bytearray().join(self.unsettled.values())
+                return self._send()
+            except OSError as error:
+                if isinstance(error, Goodbye) or time.monotonic() > deadline:
+                    raise
+                time.sleep(0.2)
 
     # These return the move's number. Moves are held back until `flush` or `settle`, or until
-    # `read_update` has to send one to keep the seat.
+    # `read_update` has to keep the seat or come back.
     def place(self, cell, material):
         return self._move(2, bytes([*cell, material]))
 
@@ -43,10 +73,18 @@ class Client:
 
     def _move(self, kind, fields):
         self.number += 1
-        self.output += struct.pack(">HBIQ", 13 + len(fields), kind, self.number, self.tick) + fields
+        frame = struct.pack(">HBIQ", 13 + len(fields), kind, self.number, self.tick) + fields
+        self.unsettled[self.number] = frame
+        self.output += frame
         return self.number
 
     def flush(self):
+        try:
+            self._send()
+        except OSError:
+            self._come_back()
+
+    def _send(self):
         if self.output:
             self.socket.sendall(self.output)
             self.output.clear()
@@ -68,12 +106,31 @@ class Client:
             self.gather(PLANK, 0)
             self.flush()
 
-        kind = None
-        while kind != 0x86:
-            (size,) = struct.unpack(">H", self.input.read(2))
-            frame = self.input.read(size)
-            kind = frame[0]
-            self._apply(kind, frame[1:])
+        try:
+            self._read_update()
+        except Goodbye:
+            raise
+        except OSError:
+            self._come_back()
+
+    def _read_update(self):
+        """Applies all of an update, or none if the connection ends partway through it."""
+        frames = []
+        while not frames or frames[-1][0] != 0x86:
+            (size,) = struct.unpack(">H", self._read(2))
+            frame = self._read(size)
+            if frame[0] == 0x87:
+                error = ConnectionError if frame[1] in (SHUTTING_DOWN, TOO_SLOW) else Goodbye
+                raise error(f"the server said goodbye, for reason {frame[1]}")
+            frames.append(frame)
+        for frame in frames:
+            self._apply(frame[0], frame[1:])
+
+    def _read(self, size):
+        data = self.input.read(size)
+        if len(data) < size:
+            raise ConnectionError("the connection has ended")
+        return data
 
     def _apply(self, kind, body):
         if kind == 0x81:
@@ -96,10 +153,25 @@ class Client:
             self.pile = struct.unpack(">4H", body[:8])
             self.packs = {seat: pack for seat, *pack in struct.iter_unpack(">B4H", body[8:])}
         elif kind == 0x85:
-            (self.through,) = struct.unpack(">I", body[:4])
-            for number, refusal, cause in struct.iter_unpack(">IBI", body[4:]):
-                self.take_backs[number] = (REFUSALS[refusal], cause)
+            self._settle_through(*struct.unpack(">I", body[:4]), body[4:])
         elif kind == 0x86:
             self.tick, self.wind, self.next_wind, self.ticks_to_change = struct.unpack(">QBBI", body)
-        elif kind == 0x87:
-            raise ConnectionError(f"the server said goodbye, for reason {body[0]}")
+        elif kind == 0x88:
+            self.status, self.key = body[0], body[1:17]
+            self.blocks.clear()
+            if self.status == NEW:
+                # Some of these may have been made before the seat was lost, so none is sent again.
+                self.unknown.update(self.unsettled)
+                self.unsettled.clear()
+                self.through = self.number
+            else:
+                through = max(self.through, *struct.unpack(">I", body[17:21]))
+                if self.status == BACK_WITH_GAPS:
+                    self.unknown.update(number for number in self.unsettled if number <= through)
+                self._settle_through(through, body[21:])
+
+    def _settle_through(self, through, refusals):
+        self.through = through
+        self.unsettled = {number: frame for number, frame in self.unsettled.items() if number > through}
+        for number, refusal, cause in struct.iter_unpack(">IBI", refusals):
+            self.take_backs[number] = (REFUSALS[refusal], cause)

@@ -1,6 +1,7 @@
 #!/usr/bin/env python3
 """Runs the built server at its largest: every seat taken, the whole supply standing, and then races,
-removals and gusts. It checks the rules from the outside, with what the clients are told."""
+removals and gusts, all saved as it goes. It checks the rules from the outside, with what the clients
+are told."""
 import os
 import random
 import subprocess
@@ -10,7 +11,7 @@ from collections import Counter
 
 sys.dont_write_bytecode = True
 sys.path.insert(0, os.path.join(os.path.dirname(os.path.abspath(__file__)), "..", "demo"))
-from client import PLANK, Client, neighbors
+from client import BACK, PLANK, Client, neighbors
 
 PORT = int(os.environ["PORT"])
 rng = random.Random(1)
@@ -69,12 +70,43 @@ def play_round(friend):
     return changes
 
 
+def restart_at_the_largest(friends):
+    """Gives everyone as many refusals as are kept, beside all of the blocks, and kills the server."""
+    for friend in friends:
+        for _ in range(1024):
+            friend.drop(PLANK, 9999)
+        friend.flush()
+    for friend in friends:
+        friend.settle()
+
+    builder = friends[0]
+    builder.gather(PLANK, 0)
+    builder.settle()
+    start, first_tick = time.monotonic(), builder.tick
+    for _ in range(20 * 64):
+        builder.drop(PLANK, 9999)
+    builder.settle()
+    tick_ms = 1000 * (time.monotonic() - start) / (builder.tick - first_tick)
+    print(f"{tick_ms:.0f} ms a tick, with a save of {os.path.getsize('game/treehouse')} bytes")
+
+    blocks = dict(builder.blocks)
+    server.kill()
+    server.wait()
+    start_server()
+    for friend in friends:
+        friend.take_backs.clear()
+        while friend.status != BACK:
+            friend.read_update()
+        assert friend.blocks == blocks and len(friend.packs) == 16, "the restart lost something"
+
+
 def play():
     friends = [Client("127.0.0.1", PORT) for _ in range(15)]
     builder, beside_tree = friends[0], beside(friends[0].tree)
     build_everything(builder)
     watcher = Client("127.0.0.1", PORT)
     assert len(watcher.blocks) == 4000, f"only {len(watcher.blocks)} blocks stand"
+    restart_at_the_largest(friends + [watcher])
 
     # Take down the top of the tree's planks, so that there's something to build with.
     for cell in sorted((cell for cell in beside_tree if builder.blocks.get(cell) == PLANK), key=lambda cell: -cell[1])[:250]:
@@ -111,11 +143,16 @@ def play():
     assert watcher.fell and unwound and refusals["occupied"], "the run was too quiet to show much"
 
 
-command = [os.environ["PROGRAM"], "--listen", f"127.0.0.1:{PORT}", "--calm", "2"]
-with subprocess.Popen(command, stdout=subprocess.PIPE) as server:
-    try:
-        assert server.stdout.readline(), "the server didn't start"
-        play()
-    finally:
-        server.terminate()
-    assert server.wait(10) == 0, "the server didn't stop cleanly"
+def start_server():
+    global server
+    command = [os.environ["PROGRAM"], "--listen", f"127.0.0.1:{PORT}", "--calm", "2", "--data", "game"]
+    server = subprocess.Popen(command, stdout=subprocess.PIPE)
+    assert server.stdout.readline(), "the server didn't start"
+
+
+try:
+    start_server()
+    play()
+finally:
+    server.terminate()
+assert server.wait(10) == 0, "the server didn't stop cleanly"

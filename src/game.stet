@@ -11,6 +11,7 @@ import ./moves { Move, Player, Tick, max_players, ticks_per_second }
 import ./referee { Ruling, is_wrongly_refused }
 import ./regions { Region, brings_up_to_date }
 import ./saved { Saved, SavedPlayer }
+import ./space { Cell }
 import ./structure { Fall, keeps_the_supported, lists_the_loose }
 import ./verdicts { Verdict, blames_own_moves, counts_up, tells_the_truth }
 import ./weather { Weather }
@@ -46,6 +47,15 @@ pub fn Game.new(weather: Weather) -> Game { Game { world: World(), weather } }
 
 // Returns none if no game could have been saved like this.
 pub fn Game.restore(saved: Saved, weather: Weather) -> Game? {
+  claim if result is some(game) { records(saved, game) and game.tick == saved.last_tick }
+
+  // Whatever else was carried is on the pile.
+  claim if result is some(game) {
+    every player: Player {
+      saved.players.has(player) or game.world.packs[player] == [0; 4]
+    }
+  }
+
   packs: List<Counts> =
     List.filled_by(max_players, player => saved.players.get(player)?.pack else [0; 4])
   seated_at = List.filled_by(max_players, player => saved.players.get(player)?.seated_at else 0)
@@ -61,6 +71,8 @@ pub fn Game.restore(saved: Saved, weather: Weather) -> Game? {
 }
 
 pub fn Game.to_saved(self) -> Saved {
+  claim records(result, self)
+
   var players = Map<Player, SavedPlayer>()
   for player, member in @members {
     players[player] = SavedPlayer {
@@ -72,6 +84,24 @@ pub fn Game.to_saved(self) -> Saved {
 
   // The tick is rounded up, so that a quiet game only has to be saved about once a minute.
   Saved { last_tick: @tick | 1023, blocks: @world.structure.blocks, players }
+}
+
+// Whether the save and the game have the same blocks, with their builders and ticks, and the same
+// version 2 players, with their packs and verdicts.
+spec fn records(saved: Saved, game: Game) -> Bool {
+  saved.last_tick >= game.tick
+    and (every cell: Cell {
+      saved.blocks.get(cell) == game.world.structure.blocks.get(cell)
+    })
+    and every player: Player {
+      if saved.players.get(player) is some(kept) {
+        game.members.get(player) == kept.member
+          and game.world.packs[player] == kept.pack
+          and game.world.seated_at[player] == kept.seated_at
+      } else {
+        not game.members.has(player)
+      }
+    }
 }
 
 pub fn Game.advance(edit self, arrivals: Arrivals) -> List<Update> {

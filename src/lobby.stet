@@ -48,7 +48,7 @@ data Seat {
   key: Key? = none,            // A version 1 player has none.
   visit_id: Int? = none,       // This is none while the player is away.
   greeting: Greeting? = none,  // a hello that the game has yet to answer
-  first_tick: Int = 0,         // The updates of earlier ticks were for an earlier visit.
+  ticks_before: Int = 0,       // The updates of this many ticks were for earlier visits.
   through: u32 = 0,
   is_new: Bool = true,
   has_left: Bool = false,
@@ -102,6 +102,20 @@ pub fn doorbell(player: Player) -> tasks.Notify { output_added.derive(player) }
 // Seats whoever sent a hello, with no greeting for version 1. Returns none if they need a new seat
 // and every one is taken.
 pub fn Lobby.join(edit self, edit tx: Tx, greeting: Greeting? = none) -> Visit? {
+  // Only its own key gets a seat that's taken.
+  claim if result is some(visit) and (old @seats).get(visit.player) is some(seat) {
+    greeting is some(given) and seat.key == given.key and not seat.has_left
+  }
+
+  // A known key always gets in, even when every seat is taken.
+  claim every player: Player {
+    if (old @seats).get(player) is some(seat) and greeting is some(given) {
+      if seat.key == given.key and not seat.has_left {
+        result is some(visit) and (old @seats).has(visit.player)
+      }
+    }
+  }
+
   if greeting is some(given) and @seat_for(given.key) is some(player) {
     // The game's answer will say that these weren't judged, so they never may be.
     @moves.retain(move => move.player != player)
@@ -135,7 +149,7 @@ fn Lobby.begin_visit(edit self, player: Player, greeting: Greeting?) -> Visit {
   seat.heard_at = Clock.monotonic()
   seat.visit_id = @visit_count
   seat.greeting = greeting
-  seat.first_tick = @ticks_begun + 1
+  seat.ticks_before = @ticks_begun
   seat.outbox = Outbox {}
   Visit { player, id: @visit_count, through: seat.through }
 }
@@ -203,7 +217,7 @@ pub fn Lobby.take_arrivals(edit self, edit tx: Tx) -> Arrivals {
 pub fn Lobby.publish(edit self, edit tx: Tx, updates: [Update]) {
   @ticks_published += 1
   for update in updates {
-    if @seats.get(update.player) is some(seat) and seat.first_tick <= @ticks_published {
+    if @seats.get(update.player) is some(seat) and seat.ticks_before < @ticks_published {
       @deliver(edit tx, update)
     }
   }

@@ -6,6 +6,7 @@
 must only panic explicitly
 
 import cli
+import io
 import net
 import shared_state
 import tasks
@@ -100,6 +101,8 @@ fn Ticker.play_ahead(edit self) {
 }
 
 fn save_and_publish(storage: Storage, game: Saved, ticks: [List<Update>]) {
+  claim before publish(_) { io.Folder.save returned _ }
+
   storage.save(game) catch e {
     if tasks.is_canceled() { return }  // The server is stopping, and nobody hears of these ticks.
     Log.line("can't save the game: {e}")

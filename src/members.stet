@@ -44,6 +44,21 @@ pub data Return { status: Status, key: Key, missed: Verdict }
 pub fn Member.new(key: Key) -> Member { Member { key } }
 
 pub fn Member.remember(edit self, verdict: Verdict) {
+  claim @key == old @key and @through == verdict.through
+
+  // The latest 1,024 refusals are kept just as they were, and the others leave a mark.
+  spec all = old @refused + verdict.take_backs
+  claim @refused == all[max(all.size - 1024, 0)..]
+  claim @last_forgotten >= old @last_forgotten
+  claim every at in 0..all.size - 1024 { all[at].number <= @last_forgotten }
+  claim @last_forgotten == old @last_forgotten
+    or any at in 0..all.size - 1024 { all[at].number == @last_forgotten }
+
+  // So no refusal above that mark is ever lost.
+  claim every take_back in all {
+    take_back.number <= @last_forgotten or @refused.has(take_back)
+  }
+
   @through = verdict.through
   @refused.extend(verdict.take_backs)
   excess = max(@refused.size - max_refusals_kept, 0)
@@ -53,6 +68,13 @@ pub fn Member.remember(edit self, verdict: Verdict) {
 
 // What to tell a player who comes back, having applied the verdicts up to move `heard`.
 pub fn Member.welcome_back(self, heard: u32) -> Return {
+  claim result.key == @key and result.missed.through == @through
+  claim result.status == if heard >= @last_forgotten { :back } else { :back_with_gaps }
+  claim every take_back: TakeBack {
+    result.missed.take_backs.has(take_back)
+      == (result.status == :back and take_back.number > heard and @refused.has(take_back))
+  }
+
   (status, take_backs): (Status, List<TakeBack>) = if heard < @last_forgotten {
     (:back_with_gaps, [])
   } else {

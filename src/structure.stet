@@ -88,6 +88,11 @@ pub fn Structure.new() -> Structure { Structure {} }
 
 // Stands saved blocks up again, in a calm. Returns none if any would float.
 pub fn Structure.restore(blocks: Blocks) -> Structure? {
+  claim (result is not none) == every cell: Cell { not is_loose(blocks, :calm, cell) }
+  claim if result is some(restored) {
+    restored.wind == :calm and every cell: Cell { restored.blocks.get(cell) == blocks.get(cell) }
+  }
+
   var standing = copy blocks, distances: Distances = Map()
   falls = collapse(edit standing, edit distances, :calm, blocks.keys())
   if falls.is_empty() { Structure { blocks: standing, wind: :calm, distances } } else { none }

@@ -46,6 +46,11 @@ pub fn World.restore(
   take seated_at: List<Tick>,
 ) -> World? {
   require packs.size == max_players, seated_at.size == max_players
+  claim if result is some(world) {
+    world.packs == packs
+      and world.seated_at == seated_at
+      and every cell: Cell { world.structure.blocks.get(cell) == blocks.get(cell) }
+  }
 
   structure = try Structure.restore(blocks)
   if structure.blocks.any((cell, _) => tree.fills(cell)) { return none }

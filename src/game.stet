@@ -15,7 +15,7 @@ import ./space { Cell }
 import ./structure { Fall, keeps_the_supported, lists_the_loose }
 import ./verdicts { Verdict, blames_own_moves, counts_up, tells_the_truth }
 import ./weather { Weather }
-import ./world { Counts, World }
+import ./world { World, is_possible }
 
 // What a version 2 hello adds. By the time that it reaches the game, a newcomer's has their new
 // key.
@@ -47,6 +47,7 @@ pub fn Game.new(weather: Weather) -> Game { Game { world: World(), weather } }
 
 // Returns none if no game could have been saved like this.
 pub fn Game.restore(saved: Saved, weather: Weather) -> Game? {
+  claim (result is not none) == is_possible(saved.blocks, saved.packs())
   claim if result is some(game) { records(saved, game) and game.tick == saved.last_tick }
 
   // Whatever else was carried is on the pile.
@@ -56,13 +57,11 @@ pub fn Game.restore(saved: Saved, weather: Weather) -> Game? {
     }
   }
 
-  packs: List<Counts> =
-    List.filled_by(max_players, player => saved.players.get(player)?.pack else [0; 4])
   seated_at = List.filled_by(max_players, player => saved.players.get(player)?.seated_at else 0)
   var members = Map<Player, Member>()
   for player, kept in saved.players { members[player] = kept.member }
   Game {
-    world: try World.restore(saved.blocks, packs, seated_at),
+    world: try World.restore(saved.blocks, saved.packs(), seated_at),
     weather,
     tick: saved.last_tick,
     players: saved.players.keys(),
@@ -72,6 +71,9 @@ pub fn Game.restore(saved: Saved, weather: Weather) -> Game? {
 
 pub fn Game.to_saved(self) -> Saved {
   claim records(result, self)
+
+  // No game, in any wind, makes a save that a restart would refuse.
+  claim is_possible(result.blocks, result.packs())
 
   var players = Map<Player, SavedPlayer>()
   for player, member in @members {
@@ -83,7 +85,9 @@ pub fn Game.to_saved(self) -> Saved {
   }
 
   // The tick is rounded up, so that a quiet game only has to be saved about once a minute.
-  Saved { last_tick: @tick | 1023, blocks: @world.structure.blocks, players }
+  kept = Saved { last_tick: @tick | 1023, blocks: @world.structure.blocks, players }
+  proof structure.stands_in_a_calm(@world.structure)
+  kept
 }
 
 // Whether the save and the game have the same blocks, with their builders and ticks, and the same

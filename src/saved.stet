@@ -2,7 +2,7 @@
 import bytes { Bytes }
 import crc
 import ./members { Member }
-import ./moves { Player, Tick }
+import ./moves { Player, Tick, max_players }
 import ./structure { Blocks }
 import ./world { Counts }
 
@@ -17,8 +17,15 @@ pub data Saved {
 
 Saved is Bytes { is_saved = true }
 
+// By seat.
+pub fn Saved.packs(self) -> List<Counts> {
+  List.filled_by(max_players, player => @players.get(player)?.pack else [0; 4])
+}
+
 // A checksum, and then the game.
 pub fn Saved.to_bytes(self) -> List<u8> {
+  claim from_bytes(result) == self
+
   body = bytes.encode(self)
   concat([crc.crc32c(0, body).be_bytes(), body])
 }

@@ -93,6 +93,12 @@ pub fn Structure.restore(blocks: Blocks) -> Structure? {
     restored.wind == :calm and every cell: Cell { restored.blocks.get(cell) == blocks.get(cell) }
   }
 
+  claim if result is some(restored) {
+    every material: Material {
+      count_standing(restored.blocks, material) == count_standing(blocks, material)
+    }
+  }
+
   var standing = copy blocks, distances: Distances = Map()
   falls = collapse(edit standing, edit distances, :calm, blocks.keys())
   if falls.is_empty() { Structure { blocks: standing, wind: :calm, distances } } else { none }

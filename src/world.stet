@@ -46,6 +46,7 @@ pub fn World.restore(
   take seated_at: List<Tick>,
 ) -> World? {
   require packs.size == max_players, seated_at.size == max_players
+  claim (result is not none) == is_possible(blocks, packs)
   claim if result is some(world) {
     world.packs == packs
       and world.seated_at == seated_at
@@ -63,6 +64,15 @@ pub fn World.restore(
   }
 
   World { structure, pile, packs, seated_at }
+}
+
+// Whether these blocks could stand in a calm, while these packs are carried.
+pub spec fn is_possible(blocks: Blocks, packs: [Counts]) -> Bool {
+  (every cell: Cell { not is_loose(blocks, :calm, cell) })
+    and (every cell, _ in blocks { not tree.fills(cell) })
+    and every material: Material {
+      count_standing(blocks, material) + packs.sum(pack => pack[Int(material)]) <= material.supply
+    }
 }
 
 pub fn World.carried(self, player: Player, material: Material) -> Size {

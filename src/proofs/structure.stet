@@ -244,3 +244,32 @@ proof fn remeasuring_goes_deeper(
     min(distance_at(after, other), depth + 1) == min(distance_at(before, other), depth + 1)
   }
 }
+
+// A restart begins with a calm, in which every chain that was valid still is.
+pub proof fn stands_in_a_calm(structure: Structure) {
+  claim every cell: Cell { not is_loose(structure.blocks, :calm, cell) }
+
+  prove every cell: Cell, position: Int {
+    if is_on_chain(structure.blocks, structure.wind, cell, position) {
+      is_on_chain(structure.blocks, :calm, cell, position)
+    }
+  } by {
+    calm_keeps_position(structure.blocks, structure.wind, cell, position)
+  }
+}
+
+proof fn calm_keeps_position(blocks: Blocks, wind: Wind, cell: Cell, position: Int) {
+  require is_on_chain(blocks, wind, cell, position)
+  claim is_on_chain(blocks, :calm, cell, position)
+  decreases position
+
+  if position > 1 {
+    prove every other, _ in blocks {
+      if is_on_chain(blocks, wind, other, position - 1) {
+        is_on_chain(blocks, :calm, other, position - 1)
+      }
+    } by {
+      calm_keeps_position(blocks, wind, other, position - 1)
+    }
+  }
+}

@@ -15,17 +15,29 @@ server sends the regions that changed, and tells each player which predictions t
 ## Running it
 
     stet build
-    tmp/main --listen 127.0.0.1:7000 --calm 5
+    tmp/main --listen 127.0.0.1:7000 --calm 5 --data data
 
-`--calm` is the average number of seconds between gusts, which is 30 by default. In another
-terminal, watch two friends build a hut, race for a cell and sit out a gust, and get a picture of it:
+`--calm` is the average number of seconds between gusts, which is 30 by default. `--data` is the
+folder to keep the game in, and without it nothing is written. In another terminal, watch two
+friends build a hut on a bare tree, race for a cell and sit out a gust, and get a picture of it:
 
     python3 demo/play.py 127.0.0.1:7000 tmp/treehouse.svg
 
 [PROTOCOL.md](PROTOCOL.md) says how to write a client, and demo/client.py is a small one. A player
 who sends no move for 30 seconds loses their seat, so that client gathers 0 planks while it watches.
-There's no sign-in or encryption, so listen only where your friends alone can connect. Nothing is
-saved.
+If its connection is lost, it comes back by itself and resends the moves that weren't judged.
+There's no sign-in or encryption, so listen only where your friends alone can connect.
+
+## Saving
+With `--data`, nobody is told of a tick until it's on the disk, so a kill or a power cut undoes
+nothing that a player has heard of. A restart carries on from there, in a fresh calm.
+
+The folder has one file, `treehouse`, which is replaced whole after each tick that changes anything.
+It's about 210 KB with every block standing and every seat's refusals kept. A copy of it is a
+backup, even while the server runs. It has the players' keys, so only its owner may read it.
+
+If the folder is unusable, damaged or in use by another server, or if a save fails, the server says
+why and exits with 1. To give up on a damaged game, remove the file.
 
 ## Limits
 The numbers here and below are those of NOTES.md's rules.
@@ -36,10 +48,15 @@ The numbers here and below are those of NOTES.md's rules.
   they meant to replace. Those win, and the replacement stays refused.
 - **(7)** Among the blocks that a player has seen or placed, *max falls* is only a count. So after a
   race, others of those may fall than the ones that the player expected.
+- **(10)** The disk has to keep what it has synced, and rename a file in one step, which FAT doesn't.
+  A folder whose file has been removed looks like a new one.
+- **(11)** The server keeps a player's last 1,024 refusals. One who has missed more comes back with
+  status 2, and isn't told which of those moves were made. Nor is one whose 30 seconds have run out.
+- **(12)** Keys aren't encrypted, so whoever can watch the network can take one.
 
 ## What's proved
-The proofs cover a whole tick, `Game.play`, for any moves that reach it. They stop at what there is
-to tell the players, before that's turned into bytes.
+The proofs of rules 1 to 7 cover a whole tick, `Game.play`, for any moves that reach it. They stop at
+what there is to tell the players, before that's turned into bytes.
 
 - **(1)** Every standing block has a valid chain of support, in the wind forecast for that tick.
 - **(2)** A removal or a gust brings down exactly the blocks that have no chain left, and those are
@@ -64,9 +81,18 @@ to tell the players, before that's turned into bytes.
   has applied the regions that were worked out for it.
 - **(7)** No move takes or brings down a friend's block that was placed after the last tick that its
   client says it has seen, even when it's tried again.
+- **(10)** A save has every block, with its builder and its tick, and each version 2 player's key,
+  pack and kept verdicts. Its bytes read back as the same save, and restoring that always succeeds,
+  with those same things and a tick number that's no lower. Nothing floats in a restored game, and
+  its supplies add up.
+- **(11)** A player's record keeps the last 1,024 refusals that it's given, unchanged. A return with
+  status 1 lists just those above *heard*, and has that status exactly when none above *heard* has
+  been forgotten.
+- **(12)** A hello gets a seat that's taken only if it has that seat's key, and a key whose player
+  hasn't left always gets in.
 - Working out a collapse, and judging a tick's moves, come to an end.
 - The server's own code can't index out of range, or overflow other than by counting up one at a
-  time. Four assumptions are checked as it runs, each with a `panic`, and so is the assumption that
+  time. Five assumptions are checked as it runs, each with a `panic`, and so is the assumption that
   a connected player has a seat.
 
 ## What's only tested
@@ -74,24 +100,31 @@ to tell the players, before that's turned into bytes.
 - The frames, which of them each player is sent, and so that clients really see the same treehouse.
 - The lobby and the connections: that moves reach a tick in the order they arrived, that their
   numbers count up, and that no update is lost on its way out.
-- Who is sent away as silent, and when (8). What then becomes of their pack is proved, as for anyone
-  who leaves.
+- That each tick is saved before anyone hears of it, that a save outlasts a crash, and that damage is
+  noticed (10).
+- That each verdict reaches its player's record, that no move is made twice or after a return has
+  disowned it, and that a replaced connection can do no more (11).
+- That keys are fresh, go to nobody else, and open the same seats after a restart (12).
+- Who is sent away as silent or runs out of time while away, and when (8). What then becomes of
+  their pack is proved, as for anyone who leaves.
 - That a move isn't tried again where PROTOCOL.md says that it would undo a later one.
 - Which move is named as a cause, and that the search for a cause comes to an end.
 - How long calms and gusts last.
 
 src/game.tests plays drawn ticks, and compares what each player reads in the bytes with a plain
 model of the game in src/model.tests. src/referee.tests races two players who predict every kind of
-move, upsets one who is altering a treehouse, and checks rule 4. src/main.tests draws when
-players move and freeze, and test/silence.py freezes one on the real clock.
+move, upsets one who is altering a treehouse, and checks rule 4. src/main.tests draws when players
+move and freeze, and test/silence.py freezes one on the real clock. src/main.tests also cuts a burst
+of moves at drawn moments, and kills the server, cuts the power or fails the disk at each of its
+writes. test/restarts.py kills the built server under the demo's client.
 
 test/load.py fills every seat, builds with the whole supply, and checks the rules through races and
-gusts. Ticks stay at 50 ms there. Players who set out to slow it can. With all 16 asking without
-pause to remove the one block under a 1,700-block house, a tick took 190 to 330 ms, and the server
-used 11 MB. It took a second when 13 did so while ten other removals were made one by one on a later
-try. One player alone added about 20 ms of work to a tick. Those removals were over their *max
-falls*. Ones that were refused for an unseen block made a tick about a quarter longer, and each later
-try costs them twice as much.
+gusts, with saving on. Ticks stay at 50 ms there, and on a simulated disk whose syncs take 200 ms.
+Players who set out to slow it can. With all 16 asking without pause to remove the one block under a
+1,700-block house, a tick took 190 to 330 ms, and the server used 11 MB. It took a second when 13
+did so while ten other removals were made one by one on a later try. One player alone added about 20
+ms of work to a tick. Those removals were over their *max falls*. Ones that were refused for an
+unseen block made a tick about a quarter longer, and each later try costs them twice as much.
 
 ## Where things are
 In src/, from the rules outward:
@@ -99,5 +132,9 @@ In src/, from the rules outward:
 - **structure** has support and collapse, and **world** adds supplies and makes one move.
 - **referee** judges a tick's moves, **verdicts** reports on them, and **losses** finds their causes.
   **history** has the terms that claims use for what happened in a tick.
-- **game** runs one tick, with **regions** and **encode** for its updates. None of these waits.
+- **game** runs one tick, with **regions** and **encode** for its updates. **members** has what it
+  remembers for those who come back, and **saved** what it keeps for a restart. None of these waits.
+- **storage** keeps the saved game in its folder.
 - **talk** handles a connection, with **decode**. **lobby** sits between it and the ticks in **main**.
+
+saved/ records the types in a save, so that a later build can't stop reading old ones unnoticed.

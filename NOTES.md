@@ -20,6 +20,8 @@ None.
 11. However often I come back, none of my moves is made twice, and with status 1 I know exactly which
     were made.
 12. Only my key gets my seat and pack, and it's never shown to anyone else.
+13. With `--pack N`, a newcomer who does nothing but gather never carries more than N blocks, however
+    often they come back.
 
 ## Other rules that a player would notice
 - Thatch and glass hold nothing up.
@@ -46,7 +48,15 @@ None.
 - The tree's sway is the wind that clients are told of. No cell ever moves.
 - A calm lasts from half to one and a half times `--calm`. A gust lasts 2 to 5 seconds, and one in
   three is a gale.
-- The pile can be reached from anywhere, and a pack has no limit.
+- The pile can be reached from anywhere.
+- `--pack N` gives every pack room for N blocks, of all materials together, and each welcome is then
+  followed by that size. N is from 1 to 4,000, and isn't saved. Without it, a pack has no limit.
+- A gather that doesn't fit is refused as *pack full*, with cause 0, unless the pile is too small as
+  well. It's tried again within its tick. A gather of 0 is always made.
+- Only gathers are limited, so a removal or a restart can leave a pack with more than N. It then has
+  no room until it's below N again.
+- A refused placement frees no room. So a gather that needed that room is refused too, and so is a
+  placement that needed that gather's blocks. That one can't stand without the first, as rule 4 means it.
 - When a player leaves, their blocks stay up and their pack goes back on the pile. Moves that had no
   verdict yet may or may not be made. Whoever connects without a known key is a new player, and the
   blocks that were built from their seat before they took it aren't theirs.

@@ -39,9 +39,12 @@ class Client:
         self.socket = socket.create_connection(self.address, timeout=LOST_SECONDS)
         self.socket.setsockopt(socket.IPPROTO_TCP, socket.TCP_NODELAY, 1)
         self.input = self.socket.makefile("rb")
-        self.socket.sendall(b"\0\x1a\x01TREE\x02" + self.key + struct.pack(">I", self.through))
+        self.socket.sendall(self._hello())
         self.sent_at = time.monotonic()
         self._read_update()
+
+    def _hello(self):
+        return b"\0\x1a\x01TREE\x02" + self.key + struct.pack(">I", self.through)
 
     def _come_back(self):
         """Connects again, and sends the moves that weren't judged, just as they were."""

@@ -1,3 +1,4 @@
+import codec
 import ./game { Game }
 import ./plain { past_tip }
 import ./space { Cell }
@@ -46,4 +47,22 @@ test "a save that breaks the game's rules isn't restored" {
   )
   saved.blocks[cell] = block
   expect Game.restore(saved, Weather(30, 0)) is none
+}
+
+// The last build without `--pack` wrote this. Seat 0 has had each refusal that there was then.
+const old_save_hex: List<Text> = [
+  "533f8292830707df8fceb7620083b35e356126cbe90401000000000090010184f53579a04fb1d6bb",
+  "0a509da9700a700d8b3f045fd77cba9a077fa6038e1a1d56766be0c085fd05e0c0fed606e0c0d57c",
+  "0707c0ccb508e0c0e91909e0c046ce0a0019ff036483a1ac8badf8b21820182f0c838402a98275e1",
+  "c0b0cd020083a1ac8badf8b2182018300c838402a98275e1c0b0cd0200",
+]
+
+test "a game that was saved before packs had a size still opens" {
+  contents = codec.from_hex(old_save_hex.join("")) else panic("it's hex")
+  saved = from_bytes(contents) else panic("it reads back")
+  expect saved.blocks.keys() == [past_tip(1), past_tip(2)]
+  expect saved.players[0].pack == [1, 0, 0, 400]
+  expect saved.players[0].member.refused.map(take_back => take_back.refusal)
+    == [:occupied, :not_carried, :unsupported, :gone, :would_collapse, :pile_too_small]
+  expect Game.restore(saved, Weather(30, 0)) is some(game) and game.to_saved() == saved
 }

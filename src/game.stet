@@ -15,7 +15,7 @@ import ./space { Cell }
 import ./structure { Fall, keeps_the_supported, lists_the_loose }
 import ./verdicts { Verdict, blames_own_moves, counts_up, tells_the_truth }
 import ./weather { Weather }
-import ./world { World, is_possible }
+import ./world { PackSize, World, is_possible }
 
 // What a version 2 hello adds. By the time that it reaches the game, a newcomer's has their new
 // key.
@@ -43,10 +43,12 @@ pub type Game {
 }
   claim @losses.size == max_players
 
-pub fn Game.new(weather: Weather) -> Game { Game { world: World(), weather } }
+pub fn Game.new(weather: Weather, pack_size: PackSize? = none) -> Game {
+  Game { world: World(pack_size), weather }
+}
 
 // Returns none if no game could have been saved like this.
-pub fn Game.restore(saved: Saved, weather: Weather) -> Game? {
+pub fn Game.restore(saved: Saved, weather: Weather, pack_size: PackSize? = none) -> Game? {
   claim (result is not none) == is_possible(saved.blocks, saved.packs())
   claim if result is some(game) { records(saved, game) and game.tick == saved.last_tick }
 
@@ -61,7 +63,7 @@ pub fn Game.restore(saved: Saved, weather: Weather) -> Game? {
   var members = Map<Player, Member>()
   for player, kept in saved.players { members[player] = kept.member }
   Game {
-    world: try World.restore(saved.blocks, saved.packs(), seated_at),
+    world: try World.restore(saved.blocks, saved.packs(), seated_at, pack_size),
     weather,
     tick: saved.last_tick,
     players: saved.players.keys(),

@@ -135,6 +135,21 @@ test "a refusal is a cause until its player has seen the tick that told them of 
   expect party.views[0].take_backs == [(1, 6, 0), (2, 2, cause)]
 }
 
+test "a gather that needed a lost placement's room has no cause, and is the cause of what needed it" {
+  var party = Party { game: Game(Weather(30, 0), 2) }
+  bobs = moves_by(1, [:gather(:rope, 1), :place(past_tip(1), :rope)])
+  anns = moves_by(0, [
+    :gather(:plank, 2),
+    :place(past_tip(1), :plank),
+    :place(past_tip(2), :plank),
+    :gather(:glass, 2),
+    :place(past_tip(3), :glass),
+  ])
+
+  party.tick(Arrivals { joined: [0, 1], moves: bobs + anns })
+  expect party.views[0].take_backs == [(2, 1, 0), (4, 7, 0), (5, 2, 4)]
+}
+
 test "a block that falls is reported with its own cell and material" {
   material = each(Material.all)
   var party = Party {}
@@ -299,8 +314,22 @@ fn expect_verdict(before: View, view: View, moves: [(u32, u8)]) {
 }
 
 test "after every tick, each player has been told just what the plain model says" (seed: u32) {
-  var rng = random.new(seed), weather = Weather(1, seed), model = Model()
-  var party = Party { game: Game(weather) }
+  expect_play_as_modeled(seed, none)
+}
+
+// Drawn gathers fill a pack of this size often.
+type SmallSize = Int where 1 <= it <= 20
+
+test "with a pack size, each player has been told just what the plain model says" (
+  seed: u32,
+  size: SmallSize,
+) {
+  expect_play_as_modeled(seed, size)
+}
+
+fn expect_play_as_modeled(seed: u32, pack_size: PackSize?) {
+  var rng = random.new(seed), weather = Weather(1, seed), model = Model(pack_size)
+  var party = Party { game: Game(weather, pack_size) }
   for _ in 0..120 {
     arrivals = party.draw_arrivals(edit rng, model.blocks())
     for player in party.views.keys() { party.views[player].fell.clear() }

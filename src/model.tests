@@ -18,6 +18,7 @@ pub type Model {
   pub readonly packs: Map<u8, List<u16>> = Map(),
   pub readonly fell: List<(Cell, Material)> = [],  // in the latest tick
   placed: Map<Cell, Placed> = Map(),
+  pack_size: Int?,
 }
 
 const made: u8 = 0
@@ -27,8 +28,9 @@ const unsupported: u8 = 3
 const gone: u8 = 4
 const would_collapse: u8 = 5
 const pile_too_small: u8 = 6
+const pack_full: u8 = 7
 
-pub fn Model.new() -> Model { Model {} }
+pub fn Model.new(pack_size: Int? = none) -> Model { Model { pack_size } }
 
 pub fn Model.blocks(self) -> Map<Cell, Material> {
   Map.of_pairs(@placed.map((cell, block) => (cell, block.material)))
@@ -129,6 +131,7 @@ fn Model.attempt(edit self, move: Move) -> u8 {
     }
     :gather(material, count) => {
       if @pile[Int(material)] < count { return pile_too_small }
+      if not @has_room(seat, count) { return pack_full }
       @pile[Int(material)] -= count
       @packs[seat][Int(material)] += count
     }
@@ -140,6 +143,17 @@ fn Model.attempt(edit self, move: Move) -> u8 {
   }
 
   made
+}
+
+// The blocks go in one by one, and each needs the pack to be below its size.
+fn Model.has_room(self, seat: u8, count: u16) -> Bool {
+  size = @pack_size else return true
+  carried = @packs[seat].sum(it => Int(it))
+  for added in 0..Int(count) {
+    if carried + added >= size { return false }
+  }
+
+  true
 }
 
 // The other blocks fall.

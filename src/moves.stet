@@ -40,4 +40,11 @@ pub data Move {
 }
 
 // A refusal's position in this list is part of the protocol, so add new ones at the end.
-pub type Refusal = occupied | not_carried | unsupported | gone | would_collapse | pile_too_small
+pub type Refusal =
+  | occupied
+  | not_carried
+  | unsupported
+  | gone
+  | would_collapse
+  | pile_too_small
+  | pack_full

@@ -11,11 +11,15 @@ import ./tree
 // A number of blocks for each material, by its position in the table of materials.
 pub type Counts = [Size; 4]
 
+// How many blocks a pack has room for, of all materials together.
+pub type PackSize = Int where 1 <= it <= 4000
+
 pub type World {
   pub readonly structure: Structure,
   pub readonly pile: Counts,           // the fallen blocks
   pub readonly packs: List<Counts>,    // the carried blocks, by player
   pub readonly seated_at: List<Tick>,  // when each seat's present player took it
+  pub readonly pack_size: PackSize?,   // This is none if packs have no limit.
 }
   claim @packs.size == max_players and @seated_at.size == max_players
   // No block is lost or copied.
@@ -27,7 +31,7 @@ pub type World {
   }
   claim every cell, _ in @structure.blocks { not tree.fills(cell) }
 
-pub fn World.new() -> World {
+pub fn World.new(pack_size: PackSize? = none) -> World {
   var pile: Counts = [0; 4]
   for material in Material.all { pile[Int(material)] = material.supply }
   World {
@@ -35,21 +39,25 @@ pub fn World.new() -> World {
     pile,
     packs: List.filled(max_players, [0; 4]),
     seated_at: List.filled(max_players, Tick(0)),
+    pack_size,
   }
 }
 
 // The pile gets whatever isn't standing or carried. Returns none if that would take more than the
-// supply, or if a block would float or be inside the tree.
+// supply, or if a block would float or be inside the tree. A pack is kept whole, even if it has
+// more than `pack_size`.
 pub fn World.restore(
   blocks: Blocks,
   take packs: List<Counts>,
   take seated_at: List<Tick>,
+  pack_size: PackSize?,
 ) -> World? {
   require packs.size == max_players, seated_at.size == max_players
   claim (result is not none) == is_possible(blocks, packs)
   claim if result is some(world) {
     world.packs == packs
       and world.seated_at == seated_at
+      and world.pack_size == pack_size
       and every cell: Cell { world.structure.blocks.get(cell) == blocks.get(cell) }
   }
 
@@ -63,7 +71,7 @@ pub fn World.restore(
     pile[Int(material)] = try Size.of(material.supply - standing - carried)
   }
 
-  World { structure, pile, packs, seated_at }
+  World { structure, pile, packs, seated_at, pack_size }
 }
 
 // Whether these blocks could stand in a calm, while these packs are carried.
@@ -77,6 +85,10 @@ pub spec fn is_possible(blocks: Blocks, packs: [Counts]) -> Bool {
 
 pub fn World.carried(self, player: Player, material: Material) -> Size {
   @packs[player][Int(material)]
+}
+
+pub spec fn World.carried_in_all(self, player: Player) -> Int {
+  Material.all.sum(material => @carried(player, material))
 }
 
 // Whether a player could put a block here, in the words of the game's rules.
@@ -122,7 +134,12 @@ pub spec fn World.objection_to(self, move: Move) -> Refusal? {
       if count_loose(without(blocks, cell), @structure.wind) > max_falls { return :would_collapse }
       if @holds_up_unseen(cell, move) { return :would_collapse }
     }
-    :gather(material, count) => if @pile[Int(material)] < count { return :pile_too_small }
+    :gather(material, count) => {
+      if @pile[Int(material)] < count { return :pile_too_small }
+      if @pack_size is some(size) and count > 0 and @carried_in_all(move.player) + count > size {
+        return :pack_full
+      }
+    }
     :drop(material, count) => if @carried(move.player, material) < count { return :not_carried }
   }
 
@@ -146,6 +163,7 @@ pub spec fn is_made(move: Move, now: Tick, before: World, after: World, falls: [
   (blocks, wind) = (before.structure.blocks, before.structure.wind)
   after.structure.wind == wind
     and after.seated_at == before.seated_at
+    and after.pack_size == before.pack_size
     and (every player: Player, material: Material {
       after.carried(player, material)
         == before.carried(player, material) + gain(move, player, material)
@@ -257,8 +275,15 @@ fn World.remove(edit self, move: Move, cell: Cell, max_falls: u16) -> List<Fall>
 
 fn World.gather(edit self, player: Player, material: Material, count: u16) fails Refusal {
   if @pile[Int(material)] < count { fail Refusal.pile_too_small }
+  if @room_in_pack(player) is some(room) and count > room { fail Refusal.pack_full }
   @pile[Int(material)] -= count
   @packs[player][Int(material)] += count
+}
+
+// Returns none if packs have no limit. A removal or a restart may have left one over its size.
+fn World.room_in_pack(self, player: Player) -> Size? {
+  size = try @pack_size
+  max(size - @packs[player].sum(), 0)
 }
 
 fn World.drop(edit self, player: Player, material: Material, count: u16) fails Refusal {

@@ -80,3 +80,24 @@ test "what a gust brings down goes to the pile" {
   expect world.act(ann, :gather(:rope, 1)).is_empty()
   expect world.act(ann, :place(past_tip(7), :rope)) fails :unsupported
 }
+
+test "a gather has to fit beside all that its own player carries, unless the pile is too small" {
+  var world = World(10)
+  for material in Material.all { _ = world.act(ann, :gather(material, 2)) }
+  expect world.act(ann, :gather(:glass, 3)) fails :pack_full
+  expect world.act(ann, :gather(:glass, 399)) fails :pile_too_small
+  _ = world.act(ann, :gather(:glass, 2))
+  _ = world.act(bob, :gather(:rope, 10))
+  expect world.packs[ann] == [2, 2, 2, 4] and world.packs[bob] == [0, 10, 0, 0]
+}
+
+test "a removal overfills a pack, which then has room for a gather of 0 only" {
+  var world = World(1)
+  _ = world.act(ann, :gather(:plank, 1))
+  _ = world.act(ann, :place(past_tip(1), :plank))
+  _ = world.act(ann, :gather(:rope, 1))
+  _ = world.act(ann, :remove(past_tip(1), :plank, 0))
+  _ = world.act(ann, :gather(:rope, 0))
+  expect world.act(ann, :gather(:rope, 1)) fails :pack_full
+  expect world.packs[ann] == [1, 1, 0, 0]
+}

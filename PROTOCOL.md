@@ -27,6 +27,10 @@ received when the player made the move.
 - **Gather** takes blocks from the pile under the tree, which is where fallen blocks go, and
   **drop** gives them back. Both move all of *count* or nothing.
 
+A server may give packs a *size*, which counts all materials together. A pack's *room* is that size
+less what it has, or 0 if it has more. Only gathers are limited by it, and a gather of 0 is always
+made. A removal takes its block even into a full pack, and a restart keeps a saved pack whole.
+
 ## From the server
 | Kind | Name | Fields |
 |-|-|-|
@@ -112,6 +116,7 @@ for the next tick.
 | 4 | gone | The block that you meant to remove isn't there |
 | 5 | would collapse | More than *max falls* blocks would fall, or one that's neither yours nor placed by tick *seen* |
 | 6 | pile too small | The pile has too few of that material |
+| 7 | pack full | The gather is of more blocks than your pack has room for |
 
 If several apply, the first of them is given.
 
@@ -119,8 +124,9 @@ If several apply, the first of them is given.
 began it, or 0 if this move wasn't built on one. A move is built on an earlier one whose refusal you
 hadn't *seen*, if that would have given it a chain, an empty cell, the block to remove or blocks of
 its material. That includes the cells and blocks that a refused removal's collapse would have freed.
-*Would collapse* never has a cause. Use a cause only for show: it can be 0 if later moves in the
-tick have changed what held things up, or if a lost block was to have fallen onto the pile.
+*Would collapse* and *pack full* never have a cause. Use a cause only for show: it can be 0 if later
+moves in the tick have changed what held things up, or if a lost block was to have fallen onto the
+pile.
 
 ## The tree
 The tree is always these nine limbs, which the welcome lists in this order. Each is a box of cells

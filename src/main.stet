@@ -1,4 +1,4 @@
-// treehouse --listen HOST:PORT [--calm SECONDS] [--data DIR]
+// treehouse --listen HOST:PORT [--calm SECONDS] [--data DIR] [--pack N]
 //
 // A server for a cooperative building game. PROTOCOL.md says how to talk to it.
 
@@ -18,6 +18,7 @@ import ./saved { Saved }
 import ./storage { Storage }
 import ./talk
 import ./weather { CalmSeconds, Weather }
+import ./world { PackSize }
 
 const tick_length = 1s / ticks_per_second
 
@@ -29,14 +30,19 @@ data Options is cli.Cli {
   listen: net.Address,     // where clients connect
   calm: CalmSeconds = 30,  // the average number of seconds between gusts
   data: cli.File?,         // the folder to keep the game in
+  pack: PackSize?,         // how many blocks a pack has room for
 }
 
 // The exit code is 2 for a bad option, and 1 for any other failure.
 fn main() {
-  Options { listen: address, calm, data: folder } = cli.read<Options>("treehouse")
+  Options { listen: address, calm, data: folder, pack: pack_size } = cli.read<Options>("treehouse")
   weather = Weather(calm, Random.bytes(8).load_le64(0))
   storage: Storage? = if folder is some(given) { Storage.open(given.path()) } else { none }
-  game = if storage is some(opened) { opened.load(weather) } else { Game(weather) }
+  game = if storage is some(opened) {
+    opened.load(weather, pack_size)
+  } else {
+    Game(weather, pack_size)
+  }
 
   // If the folder can't be written, say so before anyone plays.
   if storage is some(opened) { opened.save(game.to_saved()) }

@@ -984,3 +984,140 @@ test "whatever fails, each player gets back all that they were told, and each mo
     expect friends[1].view.blocks.size == 4
   })
 }
+
+fn with_pack(size: Int?, scenario: fn()) {
+  scenarios.run(main, settings: options_for_pack(size), scenario)
+}
+
+fn options_for_pack(size: Int?) -> List<Text> {
+  var options: List<Text> = ["--listen", "127.0.0.1:8090", "--calm", "1000"]
+  if size is some(given) { options.extend(["--pack", "{given}"]) }
+  options
+}
+
+fn saving_with_pack(size: Int?) -> List<Text> { options_for_pack(size) + ["--data", "games/ours"] }
+
+// Makes one move, and returns its refusal, or 0 if it was made. It mustn't have a cause.
+fn Friend.refusal_of(edit self, action: Action) -> u8 {
+  @play([action])
+  expect @view.through == @last_number
+  (_, refusal, cause) = @view.take_backs.last_where(it => it.0 == @last_number) else return 0
+  expect cause == 0
+  refusal
+}
+
+test "a gather that doesn't fit is refused as pack full, even after its player comes back" {
+  with_pack(100, () => {
+    var ann = join_with("ann"), bob = join("bob")
+    expect ann.refusal_of(:gather(:plank, 101)) == 7
+    expect ann.refusal_of(:gather(:glass, 400)) == 7
+    expect ann.refusal_of(:gather(:glass, 401)) == 6
+    expect ann.refusal_of(:gather(:plank, 60)) == 0
+    expect ann.refusal_of(:gather(:rope, 40)) == 0
+    expect ann.refusal_of(:gather(:glass, 1)) == 7
+
+    close("ann")
+    ann.come_back(6)
+    expect ann.refusal_of(:gather(:glass, 1)) == 7
+    expect ann.refusal_of(:gather(:glass, 0)) == 0
+    expect bob.refusal_of(:gather(:plank, 100)) == 0
+    expect bob.refusal_of(:gather(:thatch, 1)) == 7
+    expect bob.view.pile == [1840, 560, 1000, 400]
+  })
+}
+
+test "a gather is made once a later placement in its tick makes room" {
+  with_pack(100, () => {
+    var ann = join_with("ann")
+    ann.play([:gather(:plank, 100)])
+    ann.play([:gather(:glass, 1), :place(past_tip(1), :plank), :place(past_tip(2), :glass)])
+    expect ann.view.through == 4 and ann.view.take_backs.is_empty()
+    expect ann.view.packs.get(0) == [99, 0, 0, 0]
+  })
+}
+
+test "a removal goes into a full pack, which has no room until it's below its size" {
+  with_pack(100, () => {
+    var ann = join_with("ann")
+    expect ann.refusal_of(:gather(:plank, 100)) == 0
+    expect ann.refusal_of(:place(past_tip(1), :plank)) == 0
+    expect ann.refusal_of(:gather(:plank, 1)) == 0
+    expect ann.refusal_of(:remove(past_tip(1), :plank, 0)) == 0
+    expect ann.planks() == 101
+    expect ann.refusal_of(:gather(:plank, 0)) == 0
+    expect ann.refusal_of(:drop(:plank, 1)) == 0
+    expect ann.refusal_of(:gather(:rope, 1)) == 7
+    expect ann.refusal_of(:drop(:plank, 1)) == 0
+    expect ann.refusal_of(:gather(:rope, 2)) == 7
+    expect ann.refusal_of(:gather(:rope, 1)) == 0
+  })
+}
+
+test "each start sets the size afresh, and keeps the saved packs and refusals whole" {
+  scenarios.run(main, settings: saving_with_pack(none), () => {
+    var ann = join_with("ann")
+    ann.play([:gather(:glass, 400)])
+
+    start(saving_with_pack(100))
+    ann.come_back(1)
+    expect ann.view.status == 1 and ann.view.packs.get(0) == [0, 0, 0, 400]
+    expect ann.refusal_of(:gather(:plank, 1)) == 7
+
+    start(saving_with_pack(none))
+    ann.come_back(1)
+    expect ann.view.status == 1 and ann.view.take_backs == [(2, 7, 0)]
+    expect ann.refusal_of(:gather(:plank, 2000)) == 0
+  })
+}
+
+test "a pack size that isn't from 1 to 4,000 is a bad option" {
+  with_server(() => {
+    size = each("0", "4001", "many", "-1", "1.5", "65636", "''", "")
+    result = run_command("--listen 127.0.0.1:8091 --pack {size}")
+    expect result.exit_code == 2 and result.stderr.contains("--pack") and result.stdout.is_empty()
+  })
+}
+
+test "the smallest pack holds one block" {
+  with_pack(1, () => {
+    var ann = join_with("ann")
+    expect ann.refusal_of(:gather(:plank, 2)) == 7
+    expect ann.refusal_of(:gather(:plank, 1)) == 0
+  })
+}
+
+test "the largest pack holds the whole supply, and so does one with no size" {
+  with_pack(each(some(4000), none), () => {
+    var ann = join_with("ann")
+    for material in Material.all {
+      expect ann.refusal_of(:gather(material, material.supply)) == 0
+    }
+
+    expect ann.view.packs.get(0) == [2000, 600, 1000, 400]
+  })
+}
+
+test "newcomers who only gather never carry more than the size, however they come back" (
+  seed: u32,
+) {
+  scenarios.run(main, settings: saving_with_pack(100), () => {
+    var friends = [join_with("ann"), join_with("bob")]
+    for round, stop in Stop.all {
+      tasks.each(edit friends, (at, friend) => {
+        var rng = random.new(u64(seed) * 6 + u64(2 * round + at))
+        friend.come_back(friend.view.through)
+        gathers =
+          List.filled_by(6, _ => Action.gather(Material.all[rng.below(4)], u16(rng.below(30))))
+        friend.send_only(friend.predict(gathers))
+        friend.watch(1ms * (1 + rng.below(100)))
+        if rng.chance(0.5) { close(friend.name) }
+        friend.come_back(friend.view.through)
+        friend.play(gathers)
+        expect friend.view.status == 1 and friend.view.through == friend.last_number
+        expect friend.view.packs.all((_, pack) => pack.sum() <= 100)
+      })
+
+      restart(stop)
+    }
+  })
+}

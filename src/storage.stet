@@ -4,6 +4,7 @@ import io
 import ./game { Game }
 import ./saved { Saved }
 import ./weather { Weather }
+import ./world { PackSize }
 
 const file_name = "treehouse"
 
@@ -35,14 +36,14 @@ pub fn Storage.open(path: Path) -> Storage {
 }
 
 // Returns the saved game, or a bare tree if nothing was ever saved here.
-pub fn Storage.load(self, weather: Weather) -> Game {
+pub fn Storage.load(self, weather: Weather, pack_size: PackSize?) -> Game {
   contents = @folder.read(file_name) catch io.Error { reason: :missing, .. } {
-    return Game(weather)
+    return Game(weather, pack_size)
   }
 
   damage = StorageError.damaged(@folder.name_of(file_name))
   found = saved.from_bytes(contents) else fail damage
-  Game.restore(found, weather) else fail damage
+  Game.restore(found, weather, pack_size) else fail damage
 }
 
 // Once this has returned, the game survives a power cut.

@@ -42,10 +42,14 @@ made. A removal takes its block even into a full pack, and a restart keeps a sav
 | `86` | tick | tick `u64`, wind `u8`, next wind `u8`, ticks until it comes `u32` |
 | `87` | goodbye | reason `u8`: 1 bad frame, 2 wrong version, 3 full, 4 shutting down, 5 too slow to read, 6 silent, 7 replaced |
 | `88` | return | in version 2 only: status `u8`, your key, and then the fields of a verdict |
+| `89` | pack size | the size of every pack `u16`, from 1 to 4,000 |
 
 Materials are 1 plank, 2 rope, 3 thatch and 4 glass. Winds are 0 calm, 1 breeze and 2 gale.
 Counts are a `u16` for each material, in that order.
 The server closes the connection after a goodbye.
+
+If packs have a size, every welcome, in either version, is followed at once by a **pack size**. A
+welcome without one means that packs have no limit. A restart may change the size or take it away.
 
 The server runs 20 ticks a second, and sends an *update* for each tick that has news for you, or at
 least once a second. An update is any regions, fell, supplies and verdict, in that order, and ends
@@ -65,8 +69,8 @@ To keep your seat while you only watch, gather 0 of any material, say every 10 s
 
 ## Coming back
 In a version 2 hello, send your *key*, or all zeros if you have none, and as *heard* the last
-*through* that you applied. A **return** comes between the welcome and the first update, which is
-whole, like a newcomer's, and shows every move up to the return's *through*.
+*through* that you applied. A **return** comes after the welcome and any pack size. Then comes the
+first update, which is whole, like a newcomer's, and shows every move up to the return's *through*.
 
 | Status | Name | Meaning |
 |-|-|-|

@@ -36,9 +36,20 @@ pub fn move_frame(number: u32, seen: u64, action: Action) -> List<u8> {
   concat([[0, u8(13 + fields.size), kind], number.be_bytes(), seen.be_bytes(), fields])
 }
 
+pub fn frame_kinds(frames: [u8]) -> List<u8> {
+  var found = List<u8>(), at = 0
+  while frames.be16(at) is some(size) {
+    found.push(frames[at + 2])
+    at += 2 + size
+  }
+
+  found
+}
+
 // All that a client knows.
 pub data View {
   seat: u8? = none,
+  pack_size: u16? = none,
   blocks: Map<Cell, Material> = Map(),
   fell: List<(Cell, Material)> = [],
   pile: List<u16> = [],
@@ -88,6 +99,10 @@ pub fn View.receive(edit self, bytes: [u8]) {
         @status = frame.u8()
         @key = copy frame.bytes(16)
         @read_verdict(edit frame)
+      }
+      0x89 => {
+        expect @seat is not none and @pack_size is none and @status is none and @pile.is_empty()
+        @pack_size = frame.be16()
       }
       else => panic("unknown kind of frame")
     }

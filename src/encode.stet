@@ -8,7 +8,7 @@ import ./structure { Fall }
 import ./tree
 import ./verdicts { Verdict }
 import ./weather { Forecast }
-import ./world { Counts, World }
+import ./world { Counts, PackSize, World }
 
 pub type Goodbye = bad_frame | wrong_version | full | shutting_down | too_slow | silent | replaced
 
@@ -27,7 +27,8 @@ fn material_code(material: Material) -> u8 { u8(Int(material) + 1) }
 
 fn cell_bytes(cell: Cell) -> [u8; 3] { [u8(cell.x), u8(cell.y), u8(cell.z)] }
 
-pub fn welcome(player: Player) -> List<u8> {
+// If packs have a size, its frame follows the welcome's.
+pub fn welcome(player: Player, pack_size: PackSize?) -> List<u8> {
   var body: List<u8> = [u8(player), u8(Material.all.size)]
   for material in Material.all {
     body.extend([material_code(material), u8(Int(material.bears_load))])
@@ -41,7 +42,9 @@ pub fn welcome(player: Player) -> List<u8> {
     body.extend(cell_bytes(limb.high))
   }
 
-  frame(0x81, body)
+  var frames = frame(0x81, body)
+  if pack_size is some(size) { frames.append(frame(0x89, u16(size).be_bytes())) }
+  frames
 }
 
 pub fn region(sent: Region) -> List<u8> {

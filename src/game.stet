@@ -126,7 +126,7 @@ pub fn Game.advance(edit self, arrivals: Arrivals) -> List<Update> {
   for player in @players {
     var frames = List<u8>()
     if answers.get(player) is some(answer) {
-      frames = encode.welcome(player) + encode.returned(answer)
+      frames = encode.welcome(player, @world.pack_size) + encode.returned(answer)
     }
 
     if arrivals.joined.has(player) or answers.has(player) {

@@ -9,13 +9,7 @@ import ./space { Cell }
 // Returns the kind of each frame that a player is sent.
 fn kinds(updates: [Update], player: Player) -> List<u8> {
   update = updates.first_where(each_update => each_update.player == player) else return []
-  var found = List<u8>(), at = 0
-  while update.frames.be16(at) is some(size) {
-    found.push(update.frames[at + 2])
-    at += 2 + size
-  }
-
-  found
+  client.frame_kinds(update.frames)
 }
 
 fn moves_by(player: Player, actions: [Action]) -> List<Move> {

@@ -53,7 +53,7 @@ fn main() {
       address.port,
       talk.options,
       port => Console.line("listening on {address.line_with_port(port)}"),
-      connection => talk.handle_connection(edit connection),
+      connection => talk.handle_connection(edit connection, pack_size),
       talk.send_goodbye,
       background: () => run_ticks(game, storage),
     )

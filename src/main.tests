@@ -1006,6 +1006,33 @@ fn Friend.refusal_of(edit self, action: Action) -> u8 {
   refusal
 }
 
+test "every welcome is followed at once by the pack size, if there is one" {
+  choices: List<(Int?, List<u8>)> = [
+    (100, [0, 3, 0x89, 0, 0x64]),
+    (4000, [0, 3, 0x89, 0x0f, 0xa0]),
+    (none, []),
+  ]
+  (size, frame) = each(choices)
+  with_pack(size, () => {
+    var ann = View {}
+    bobs = write_bytes("bob", hello, 400ms).bytes()
+    anns = write_bytes("ann", hello_with(no_key, 0), 400ms).bytes()
+    ann.receive(anns)
+    close("ann")
+    anns_again = write_bytes("ann-again", hello_with(ann.key, 0), 400ms).bytes()
+
+    expect_after_welcome(bobs, frame, [0x84, 0x86])
+    expect_after_welcome(anns, frame, [0x88, 0x84, 0x86])
+    expect_after_welcome(anns_again, frame, [0x88, 0x84, 0x86])
+  })
+}
+
+// Expects a welcome, then just these bytes, and then frames of these kinds.
+fn expect_after_welcome(reply: [u8], bytes: [u8], kinds: [u8]) {
+  expect reply[..3] == [0, 86, 0x81] and reply[88..].starts_with(bytes)
+  expect client.frame_kinds(reply[88 + bytes.size..]) == kinds
+}
+
 test "a gather that doesn't fit is refused as pack full, even after its player comes back" {
   with_pack(100, () => {
     var ann = join_with("ann"), bob = join("bob")
@@ -1061,11 +1088,13 @@ test "each start sets the size afresh, and keeps the saved packs and refusals wh
     start(saving_with_pack(100))
     ann.come_back(1)
     expect ann.view.status == 1 and ann.view.packs.get(0) == [0, 0, 0, 400]
+    expect ann.view.pack_size == 100
     expect ann.refusal_of(:gather(:plank, 1)) == 7
 
     start(saving_with_pack(none))
     ann.come_back(1)
     expect ann.view.status == 1 and ann.view.take_backs == [(2, 7, 0)]
+    expect ann.view.pack_size is none
     expect ann.refusal_of(:gather(:plank, 2000)) == 0
   })
 }

@@ -8,6 +8,7 @@ import ./decode
 import ./encode
 import ./game { Greeting }
 import ./lobby { Shared, Visit }
+import ./world { PackSize }
 
 pub const options: listener.Options = listener.Options {
   shutdown_timeout: 4s,
@@ -25,7 +26,7 @@ fn end_visit(visit: Visit) {
 
 data SentAway { reason: encode.Goodbye }
 
-pub fn handle_connection(edit connection: listener.Connection) {
+pub fn handle_connection(edit connection: listener.Connection, pack_size: PackSize?) {
   connection.mark_idle()
   greeting: Greeting? = match decode.hello(read_frame(edit connection)) {
     some(:version_1) => none
@@ -40,7 +41,7 @@ pub fn handle_connection(edit connection: listener.Connection) {
 
   // A version 2 player's seat has to be saved first, so their welcome comes with their first
   // update.
-  if greeting is none { connection.send(encode.welcome(visit.player)) }
+  if greeting is none { connection.send(encode.welcome(visit.player, pack_size)) }
   play(edit connection, guest) catch SentAway(away) {
     // This goodbye says that the key is forgotten, which a crash mustn't undo.
     if away.reason is :silent and greeting is not none and not wait_for_next_save() { return }

@@ -12,7 +12,7 @@ fn serve_one_update(size: Size, write_timeout: Duration) -> u8 {
       8090,
       listener.Options { ..options, write_timeout },
       _ => {},
-      connection => handle_connection(edit connection),
+      connection => handle_connection(edit connection, none),
       send_goodbye,
       background: () => if tasks.sleep(1s) is :woke {
         flood = Update { player: 0, frames: List.filled(size, u8(0)) }
@@ -78,7 +78,7 @@ fn serve_one_connection() -> u8 {
       8090,
       listener.Options { ..options, max_connections: 1 },
       _ => {},
-      connection => handle_connection(edit connection),
+      connection => handle_connection(edit connection, none),
       send_goodbye,
     )
   }

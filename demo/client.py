@@ -6,7 +6,7 @@ import time
 
 PLANK, ROPE, THATCH, GLASS = 1, 2, 3, 4
 WINDS = ["calm", "breeze", "gale"]
-REFUSALS = [None, "occupied", "not carried", "unsupported", "gone", "would collapse", "pile too small"]
+REFUSALS = [None, "occupied", "not carried", "unsupported", "gone", "would collapse", "pile too small", "pack full"]
 KEEP_SEAT_SECONDS = 10  # The server sends a player away after 30 seconds without a move.
 LOST_SECONDS = 5  # It sends an update every second, so a connection that's this quiet is lost.
 RETRY_SECONDS = 60  # How long to keep trying to come back.
@@ -138,6 +138,7 @@ class Client:
     def _apply(self, kind, body):
         if kind == 0x81:
             self.seat, end = body[0], 2 + 7 * body[1]
+            self.pack_size = None  # Packs have no limit, unless the next frame gives one.
             for code, bears_load, supply, *reach in struct.iter_unpack(">BBH3B", body[2:end]):
                 self.supply[code], self.bears_load[code], self.reach[code] = supply, bears_load, reach
             for x0, y0, z0, x1, y1, z1 in struct.iter_unpack("6B", body[end + 1 :]):
@@ -172,6 +173,8 @@ class Client:
                 if self.status == BACK_WITH_GAPS:
                     self.unknown.update(number for number in self.unsettled if number <= through)
                 self._settle_through(through, body[21:])
+        elif kind == 0x89:
+            (self.pack_size,) = struct.unpack(">H", body)
 
     def _settle_through(self, through, refusals):
         self.through = through

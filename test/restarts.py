@@ -24,10 +24,14 @@ def start(*options):
     assert server.stdout.readline(), "the server didn't start"
 
 
-def kill():
+def kill_and_start(*options):
     server.kill()
     server.wait()
-    start("--data", "game")
+    start(*options)
+
+
+def kill():
+    kill_and_start("--data", "game")
 
 
 def stop():
@@ -71,9 +75,7 @@ def play():
     assert os.stat("game/treehouse").st_mode & 0o077 == 0, "others can read the keys"
 
     # A server that doesn't know the key makes Ann a new player, who resends nothing.
-    server.kill()
-    server.wait()
-    start()
+    kill_and_start()
     lost = ann.gather(PLANK, 1)
     ann.settle()
     assert ann.status == NEW and ann.key != key and lost in ann.unknown and not ann.blocks
@@ -83,9 +85,28 @@ def play():
     assert os.listdir("game") == ["treehouse"]
 
 
+def change_pack_size():
+    kill_and_start("--data", "sized")
+    ann = Client("127.0.0.1", PORT)
+    ann.gather(GLASS, 400)
+    ann.settle()
+    assert ann.pack_size is None
+
+    kill_and_start("--data", "sized", "--pack", "100")
+    refused = ann.gather(PLANK, 1)
+    ann.settle()
+    assert ann.pack_size == 100 and ann.take_backs == {refused: ("pack full", 0)}
+
+    kill_and_start("--data", "sized")
+    ann.gather(PLANK, 2000)
+    ann.settle()
+    assert ann.pack_size is None and ann.packs == {0: [2000, 0, 0, 400]}
+
+
 try:
     start("--data", "game")
     play()
+    change_pack_size()
 finally:
     server.kill()
     server.wait()

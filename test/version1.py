@@ -39,9 +39,10 @@ def watch_until(friend, is_done):
         friend.read_update()
 
 
-def play(server):
+def play(server, pack_size):
     bob, ann = Version1Client("127.0.0.1", PORT), Client("127.0.0.1", PORT)
-    assert bob.kinds == [0x81, 0x84, 0x86] and bob.seat == 0 and bob.tree == ann.tree
+    assert bob.kinds == ([0x81, 0x89, 0x84, 0x86] if pack_size else [0x81, 0x84, 0x86])
+    assert bob.seat == 0 and bob.tree == ann.tree and bob.pack_size == pack_size
 
     bob.gather(PLANK, 10)
     for out in (1, 2):
@@ -77,11 +78,11 @@ def play(server):
     assert server.wait(10) == 0, "the server didn't stop cleanly"
 
 
-for options in ([], ["--data", "game"]):
+for options, pack_size in [([], None), (["--data", "game"], None), (["--pack", "10"], 10)]:
     command = [os.environ["PROGRAM"], "--listen", f"127.0.0.1:{PORT}", "--calm", "1000", *options]
     with subprocess.Popen(command, stdout=subprocess.PIPE) as server:
         try:
             assert server.stdout.readline(), "the server didn't start"
-            play(server)
+            play(server, pack_size)
         finally:
             server.kill()

@@ -1,8 +1,8 @@
 // Runs one tick of the game, from what the players sent to what each of them is told.
 import ./encode
 import ./history {
-  confirmed_blocks_stand, harms_no_unseen_block, loses_no_block, overlooks_no_removal, times_made,
-  total_gain,
+  confirmed_blocks_stand, harms_no_unseen_block, loses_no_block, overfills_no_pack,
+  overlooks_no_removal, times_made, total_gain,
 }
 import ./losses { Losses }
 import ./materials { Material, Wind }
@@ -51,6 +51,7 @@ pub fn Game.new(weather: Weather, pack_size: PackSize? = none) -> Game {
 pub fn Game.restore(saved: Saved, weather: Weather, pack_size: PackSize? = none) -> Game? {
   claim (result is not none) == is_possible(saved.blocks, saved.packs())
   claim if result is some(game) { records(saved, game) and game.tick == saved.last_tick }
+  claim if result is some(game) { game.world.pack_size == pack_size }
 
   // Whatever else was carried is on the pile.
   claim if result is some(game) {
@@ -248,6 +249,10 @@ fn Game.play(edit self, arrivals: Arrivals) -> Outcome {
         == (old @world).carried(player, material) + total_gain(moves, refusals, player, material)
   }
 
+  // Nobody can hoard more than a pack's size by gathering.
+  claim @world.pack_size == old @world.pack_size
+  claim overfills_no_pack(old @world, @world, moves, refusals)
+
   // A client that had the last tick's blocks has this one's, once it has applied the regions.
   claim brings_up_to_date(result.regions, old @world.structure.blocks, @world.structure.blocks)
 
@@ -329,6 +334,7 @@ fn Game.settle(edit self, moves: [Move], ruling: Ruling) -> List<Verdict?> {
 spec fn seats_newcomers(before: Game, joined: [Player], after: Game) -> Bool {
   identical(after.world.structure, before.world.structure)
     and after.world.packs == before.world.packs
+    and after.world.pack_size == before.world.pack_size
     and every player: Player {
       if joined.has(player) {
         after.world.seated_at[player] == before.tick and after.losses[player].numbers.is_empty()
@@ -347,6 +353,7 @@ spec fn opens_tick(before: World, joined: [Player], now: Tick, wind: Wind, story
     and keeps_the_supported(before.structure.blocks, wind, after.structure.blocks)
     and lists_the_loose(before.structure.blocks, wind, story.blown_down)
     and after.packs == before.packs
+    and after.pack_size == before.pack_size
     and every player: Player {
       after.seated_at[player] == if joined.has(player) { now } else { before.seated_at[player] }
     }
@@ -356,6 +363,7 @@ spec fn opens_tick(before: World, joined: [Player], now: Tick, wind: Wind, story
 spec fn closes_tick(before: World, left: [Player], after: World) -> Bool {
   identical(after.structure, before.structure)
     and after.seated_at == before.seated_at
+    and after.pack_size == before.pack_size
     and every player: Player {
       after.packs[player] == if left.has(player) { [0; 4] } else { before.packs[player] }
     }

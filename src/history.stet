@@ -131,6 +131,27 @@ pub spec fn total_gain(
     .sum(at => if refusals[at] is none { gain(moves[at], player, material) } else { 0 })
 }
 
+// Whether no pack has gone over the size, or further over it, unless a removal by its player was
+// confirmed.
+pub spec fn overfills_no_pack(
+  before: World,
+  after: World,
+  moves: [Move],
+  refusals: [Refusal?],
+) -> Bool {
+  size = before.pack_size else return true
+  every player: Player {
+    after.carried_in_all(player) <= max(before.carried_in_all(player), size)
+      or has_removed(player, moves, refusals)
+  }
+}
+
+pub spec fn has_removed(player: Player, moves: [Move], refusals: [Refusal?]) -> Bool {
+  any at in 0..min(moves.size, refusals.size) {
+    refusals[at] is none and moves[at].player == player and moves[at].action is :remove(_, _, _)
+  }
+}
+
 pub spec fn overlooks_no_removal(moves: [Move], refusals: [Refusal?], attempts: [Attempt]) -> Bool {
   every turn in 0..attempts.size, at in 0..moves.size {
     not is_overlooked(moves, refusals, attempts, turn, at)

@@ -2,9 +2,9 @@
 part proofs/referee
 
 import ./history {
-  Attempt, all_falls, bears_out, confirmed_blocks_stand, harms_no_unseen_block, is_accounted_for,
-  is_fair, is_overlooked, leads_to, loses_no_block, overlooks_no_removal, removes, times_made,
-  total_gain, world_after,
+  Attempt, all_falls, bears_out, confirmed_blocks_stand, harms_no_unseen_block, has_removed,
+  is_accounted_for, is_fair, is_overlooked, leads_to, loses_no_block, overfills_no_pack,
+  overlooks_no_removal, removes, times_made, total_gain, world_after,
 }
 import ./materials { Material }
 import ./moves { Move, Player, Refusal, Tick, max_players }
@@ -57,6 +57,10 @@ pub fn judge(edit world: World, moves: [Move], now: Tick) -> Ruling {
         + total_gain(moves, result.refusals, player, material)
   }
 
+  // Gathers can't overfill a pack between them, even when some are tried again.
+  claim world.pack_size == old world.pack_size
+  claim overfills_no_pack(old world, world, moves, result.refusals)
+
   // A player who removes a block that they placed in this tick is never told that it's gone just
   // because it was placed late.
   claim overlooks_no_removal(moves, result.refusals, result.attempts)
@@ -85,6 +89,7 @@ pub fn judge(edit world: World, moves: [Move], now: Tick) -> Ruling {
   }
 
   proof history_adds_up(old world, moves, now, ruling, world)
+  proof packs_keep_to_their_size(old world, moves, now, ruling, world, ruling.attempts.size)
   ruling
 }
 

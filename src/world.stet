@@ -198,6 +198,9 @@ pub fn World.apply(edit self, move: Move, now: Tick) -> List<Fall> fails Refusal
   // Nobody takes or brings down a friend's block that they haven't seen.
   claim keeps_the_unseen(move, old self, self)
 
+  // A watcher's gather of 0 is made, however full their pack is.
+  claim if move.action is :gather(_, 0) { succeeds }
+
   // Nobody's move reaches into another player's pack.
   claim every other in 0..max_players {
     other == move.player or @packs[other] == (old @packs)[other]

@@ -146,6 +146,44 @@ proof fn pack_follows_attempts(
   }
 }
 
+proof fn packs_keep_to_their_size(
+  start: World,
+  moves: [Move],
+  now: Tick,
+  ruling: Ruling,
+  end: World,
+  count: Int,
+) {
+  require ruling.refusals.size == moves.size, ruling.explains(start, moves, now, end)
+  require 0 <= count <= ruling.attempts.size
+  claim world_after(start, ruling.attempts, count).pack_size == start.pack_size
+  claim overfills_no_pack(start, world_after(start, ruling.attempts, count), moves, ruling.refusals)
+  decreases count
+
+  if count > 0 {
+    packs_keep_to_their_size(start, moves, now, ruling, end, count - 1)
+    last = ruling.attempts[count - 1]
+    only_a_removal_overfills(
+      moves[last.at],
+      now,
+      world_after(start, ruling.attempts, count - 1),
+      last,
+    )
+    prove last.refusal is not none or ruling.refusals[last.at] is none
+  }
+}
+
+proof fn only_a_removal_overfills(move: Move, now: Tick, before: World, attempt: Attempt) {
+  require is_fair(move, now, before, attempt)
+  claim attempt.after.pack_size == before.pack_size
+  claim if before.pack_size is some(size) {
+    every player: Player {
+      attempt.after.carried_in_all(player) <= max(before.carried_in_all(player), size)
+        or (attempt.refusal is none and move.player == player and move.action is :remove(_, _, _))
+    }
+  }
+}
+
 proof fn blocks_come_from_placements(
   start: World,
   moves: [Move],

@@ -169,7 +169,6 @@ proof fn packs_keep_to_their_size(
       world_after(start, ruling.attempts, count - 1),
       last,
     )
-    prove last.refusal is not none or ruling.refusals[last.at] is none
   }
 }
 

@@ -3,6 +3,7 @@ import ./model { Model }
 import ./moves { Action }
 import ./plain { past_tip }
 import ./space { Cell }
+import ./world { PackSize }
 
 const ann = 0
 const bob = 1
@@ -14,8 +15,8 @@ fn place(player: Player, material: Material, out: Int, up: Int = 0) -> Move {
 }
 
 // Ann and Bob each carry this many of every material.
-fn stocked_world(count: u16 = 50) -> World {
-  var world = World()
+fn stocked_world(count: u16 = 50, pack_size: PackSize? = none) -> World {
+  var world = World(pack_size)
   for player in [ann, bob] {
     for material in Material.all { _ = world.apply(move(player, :gather(material, count)), 0) }
   }
@@ -23,8 +24,8 @@ fn stocked_world(count: u16 = 50) -> World {
   world
 }
 
-fn refusals(moves: [Move], count: u16 = 50) -> List<Refusal?> {
-  var world = stocked_world(count)
+fn refusals(moves: [Move], count: u16 = 50, pack_size: PackSize? = none) -> List<Refusal?> {
+  var world = stocked_world(count, pack_size)
   judge(edit world, moves, 1).refusals
 }
 
@@ -124,6 +125,20 @@ test "the other moves fare the same as if a refused one had never been sent" (se
   for at in 0..moves.size {
     if with_it[at] is not none {
       expect refusals(moves[..at] + moves[at + 1..], count: 3) == with_it[..at] + with_it[at + 1..]
+    }
+  }
+}
+
+test "with full packs too, a refused move cancels none that would be made without it" (seed: u32) {
+  moves = random_placements(seed).flat_map(placement => {
+    [move(placement.player, :gather(placement.action.material(), 1)), placement]
+  })
+
+  with_it = refusals(moves, count: 1, pack_size: 4)
+  for at in 0..moves.size {
+    if with_it[at] is not none {
+      expect refusals(moves[..at] + moves[at + 1..], count: 1, pack_size: 4)
+        == with_it[..at] + with_it[at + 1..]
     }
   }
 }

@@ -1,7 +1,10 @@
 # Notes
 
 ## Open questions about the spec
-None.
+- Does rule 4 reach through a full pack? A refused placement frees no room, so a gather that needed
+  that room is refused, and so is a placement that needed that gather's blocks, even if it has
+  support. That's taken to be within the rule, since it would fare the same had the first never been
+  sent. Saving it would mean letting a gather overfill a pack.
 
 ## Rules that must always hold
 1. Nothing floats. After every tick, each standing block has a valid chain of support to the tree.
@@ -55,8 +58,6 @@ None.
   well. It's tried again within its tick. A gather of 0 is always made.
 - Only gathers are limited, so a removal or a restart can leave a pack with more than N. It then has
   no room until it's below N again.
-- A refused placement frees no room. So a gather that needed that room is refused too, and so is a
-  placement that needed that gather's blocks. That one can't stand without the first, as rule 4 means it.
 - When a player leaves, their blocks stay up and their pack goes back on the pile. Moves that had no
   verdict yet may or may not be made. Whoever connects without a known key is a new player, and the
   blocks that were built from their seat before they took it aren't theirs.

@@ -15,11 +15,14 @@ server sends the regions that changed, and tells each player which predictions t
 ## Running it
 
     stet build
-    tmp/main --listen 127.0.0.1:7000 --calm 5 --data data
+    tmp/main --listen 127.0.0.1:7000 --calm 5 --data data --pack 200
 
 `--calm` is the average number of seconds between gusts, which is 30 by default. `--data` is the
-folder to keep the game in, and without it nothing is written. In another terminal, watch two
-friends build a hut on a bare tree, race for a cell and sit out a gust, and get a picture of it:
+folder to keep the game in, and without it nothing is written. `--pack` is how many blocks each pack
+has room for, from 1 to 4,000. It isn't saved, and without it packs have no limit.
+
+In another terminal, watch two friends build a hut on a bare tree, race for a cell and sit out a
+gust, and get a picture of it. The hut's builder needs room for 134 blocks.
 
     python3 demo/play.py 127.0.0.1:7000 tmp/treehouse.svg
 
@@ -39,6 +42,9 @@ backup, even while the server runs. It has the players' keys, so only its owner 
 If the folder is unusable, damaged or in use by another server, or if a save fails, the server says
 why and exits with 1. To give up on a damaged game, remove the file.
 
+Games that were saved before there was a `--pack` still open. But a build from back then takes a save
+for damaged if it has a *pack full* refusal in it.
+
 ## Limits
 The numbers here and below are those of NOTES.md's rules.
 
@@ -46,6 +52,8 @@ The numbers here and below are those of NOTES.md's rules.
   player's allowance for that tick saves nothing.
 - **(4)** If a removal is refused, the player's next blocks may be confirmed on the old block that
   they meant to replace. Those win, and the replacement stays refused.
+- **(4)** A refused placement frees no room in a pack. A gather that needed that room is refused too,
+  and so is a placement that needed that gather's blocks, even if it has support.
 - **(7)** Among the blocks that a player has seen or placed, *max falls* is only a count. So after a
   race, others of those may fall than the ones that the player expected.
 - **(10)** The disk has to keep what it has synced, and rename a file in one step, which FAT doesn't.
@@ -53,10 +61,12 @@ The numbers here and below are those of NOTES.md's rules.
 - **(11)** The server keeps a player's last 1,024 refusals. One who has missed more comes back with
   status 2, and isn't told which of those moves were made. Nor is one whose 30 seconds have run out.
 - **(12)** Keys aren't encrypted, so whoever can watch the network can take one.
+- **(13)** Only gathers are limited. A player who places blocks, gathers more and then removes the
+  first ones can still end up with any number.
 
 ## What's proved
-The proofs of rules 1 to 7 cover a whole tick, `Game.play`, for any moves that reach it. They stop at
-what there is to tell the players, before that's turned into bytes.
+The proofs of rules 1 to 7 and 13 cover a whole tick, `Game.play`, for any moves that reach it. They
+stop at what there is to tell the players, before that's turned into bytes.
 
 - **(1)** Every standing block has a valid chain of support, in the wind forecast for that tick.
 - **(2)** A removal or a gust brings down exactly the blocks that have no chain left, and those are
@@ -90,6 +100,9 @@ what there is to tell the players, before that's turned into bytes.
   been forgotten.
 - **(12)** A hello gets a seat that's taken only if it has that seat's key, and a key whose player
   hasn't left always gets in.
+- **(13)** No tick takes a pack over its size, or further over it, unless a removal by its player is
+  made in that tick. No tick changes the size, and a restored game has the size that it's given, with
+  its packs whole. A gather of 0 is always made.
 - Working out a collapse, and judging a tick's moves, come to an end.
 - The server's own code can't index out of range, or overflow other than by counting up one at a
   time. Five assumptions are checked as it runs, each with a `panic`, and so is the assumption that
@@ -105,6 +118,8 @@ what there is to tell the players, before that's turned into bytes.
 - That each verdict reaches its player's record, that no move is made twice or after a return has
   disowned it, and that a replaced connection can do no more (11).
 - That keys are fresh, go to nobody else, and open the same seats after a restart (12).
+- That `--pack` sets the size, that a newcomer's pack is empty, and that coming back adds nothing to
+  it (13).
 - Who is sent away as silent or runs out of time while away, and when (8). What then becomes of
   their pack is proved, as for anyone who leaves.
 - That a move isn't tried again where PROTOCOL.md says that it would undo a later one.
@@ -116,7 +131,8 @@ model of the game in src/model.tests. src/referee.tests races two players who pr
 move, upsets one who is altering a treehouse, and checks rule 4. src/main.tests draws when players
 move and freeze, and test/silence.py freezes one on the real clock. src/main.tests also cuts a burst
 of moves at drawn moments, and kills the server, cuts the power or fails the disk at each of its
-writes. test/restarts.py kills the built server under the demo's client.
+writes. test/restarts.py kills the built server under the demo's client, and test/version1.py plays
+version 1 against it.
 
 test/load.py fills every seat, builds with the whole supply, and checks the rules through races and
 gusts, with saving on. Ticks stay at 50 ms there, and on a simulated disk whose syncs take 200 ms.

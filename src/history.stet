@@ -146,7 +146,7 @@ pub spec fn overfills_no_pack(
   }
 }
 
-pub spec fn has_removed(player: Player, moves: [Move], refusals: [Refusal?]) -> Bool {
+spec fn has_removed(player: Player, moves: [Move], refusals: [Refusal?]) -> Bool {
   any at in 0..min(moves.size, refusals.size) {
     refusals[at] is none and moves[at].player == player and moves[at].action is :remove(_, _, _)
   }

@@ -2,9 +2,9 @@
 part proofs/referee
 
 import ./history {
-  Attempt, all_falls, bears_out, confirmed_blocks_stand, harms_no_unseen_block, has_removed,
-  is_accounted_for, is_fair, is_overlooked, leads_to, loses_no_block, overfills_no_pack,
-  overlooks_no_removal, removes, times_made, total_gain, world_after,
+  Attempt, all_falls, bears_out, confirmed_blocks_stand, harms_no_unseen_block, is_accounted_for,
+  is_fair, is_overlooked, leads_to, loses_no_block, overfills_no_pack, overlooks_no_removal,
+  removes, times_made, total_gain, world_after,
 }
 import ./materials { Material }
 import ./moves { Move, Player, Refusal, Tick, max_players }

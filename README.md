@@ -74,19 +74,20 @@ stop at what there is to tell the players, before that's turned into bytes.
   end of its tick, unless a removal in that tick took it or brought it down.
 - **(3)** For each material, the blocks standing, fallen and carried always add up to the starting
   supply. A pack changes by just its player's confirmed moves, until they leave and it's emptied.
-- **(4)** A placement that ends a tick refused couldn't be made on the treehouse that the tick left,
-  unless a later move by its player was made in that cell. Nor could a refused gather, or a removal
-  refused as *would collapse*, short of undoing a later placement. If a player places a block and
-  then asks in the same tick to remove it, the removal is never left refused as *gone* without being
-  tried after the block was placed.
+- **(4)** Part of this rule is proved. A refused placement still couldn't be made after the tick's
+  other moves, unless a later move by its player was made in that cell. Nor could a refused gather.
+  Nor could a removal refused as *would collapse*, without undoing a later placement. That's judged
+  before the packs of those who leave in that tick go back on the pile.
+- **(4)** If a player places a block and removes it in the same tick, the removal is never refused as
+  *gone* just because it was tried before the block was placed.
 - **(5)** A tick changes the wind, tries each move in the order it was given them, and does nothing
   else to the blocks but try refused moves again. At each try, a move is made exactly when
   PROTOCOL.md allows it. Otherwise it changes nothing, and is refused for a reason that was true at
   that try.
 - **(5)** A verdict lists exactly that player's refused moves, with their reasons. If their numbers
-  count up, `through` is that of their last move in the tick, a move that's listed was never made,
-  and one that isn't was made exactly once. A cause is a move that was refused to that same player,
-  and never to whoever had the seat before.
+  count up, *through* is their last move in the tick, a listed move was never made, and any other was
+  made exactly once.
+- **(5)** A cause is one of that player's own refused moves, never one of whoever had the seat before.
 - **(6)** A client that has the last tick's blocks, or a newcomer with none, has this tick's once it
   has applied the regions that were worked out for it.
 - **(7)** No move takes or brings down a friend's block that was placed after the last tick that its
@@ -95,18 +96,22 @@ stop at what there is to tell the players, before that's turned into bytes.
   pack and kept verdicts. Its bytes read back as the same save, and restoring that always succeeds,
   with those same things and a tick number that's no lower. Nothing floats in a restored game, and
   its supplies add up.
-- **(11)** A player's record keeps the last 1,024 refusals that it's given, unchanged. A return with
-  status 1 lists just those above *heard*, and has that status exactly when none above *heard* has
-  been forgotten.
+- **(11)** A player's record keeps the last 1,024 refusals that it's given, unchanged. They come back
+  with status 1 exactly when it has forgotten none above their *heard*, and the return then lists just
+  the refusals above that.
 - **(12)** A hello gets a seat that's taken only if it has that seat's key, and a key whose player
   hasn't left always gets in.
 - **(13)** No tick takes a pack over its size, or further over it, unless a removal by its player is
   made in that tick. No tick changes the size, and a restored game has the size that it's given, with
   its packs whole. A gather of 0 is always made.
 - Working out a collapse, and judging a tick's moves, come to an end.
-- The server's own code can't index out of range, or overflow other than by counting up one at a
-  time. Five assumptions are checked as it runs, each with a `panic`, and so is the assumption that
-  a connected player has a seat.
+- The server's own code can't index out of range. Nor can it overflow, except in a counter that goes
+  up one at a time, like the tick number. Six assumptions, such as that a connected player has a seat,
+  aren't proved, but are checked as it runs.
+
+It isn't proved that a placement is refused only if it depended on a lost one, which is the rest of
+rule 4. With `--pack` that can fail: after a lost race, a gather that would have fitted may be refused,
+and so may the placements that needed its blocks. See bug 1 in [REVIEWS.md](REVIEWS.md).
 
 ## What's only tested
 - The tree's shape (9) and the table of reaches, which the proofs take as given.

@@ -70,3 +70,78 @@ I saw each of these. All but the last two are gaps that README.md or NOTES.md na
    glass, and later in that tick Ann gathered 1 and placed it. Both were refused, and the pile had 400.
 9. **A backup that's put back with mode 644 keeps it,** as new players' keys are saved there. README.md
    says that only the file's owner may read it.
+
+## 2027-01-07, at 644515c
+This review looked where the one above didn't, and its numbers go on from that one's. I searched
+millions of drawn races without `--pack` in a model of a tick, and played the cases below against the
+built server. These showed nothing wrong:
+- A save from the build before `--pack`, with 16 players who had 1,000 to 1,060 refusals each, opened
+  with `--pack 10`. A save that failed on a limit to the file's size. SIGHUP and SIGINT.
+- A 70-second stall with version 1 players who kept sending, a 70-second flood of removals, a burst
+  and then a half-close, and being replaced in the middle of a burst.
+- The demo with `--calm 1`, twice on one saved game.
+
+Bugs 3 and 4 need no `--pack`, though README.md names only that as a way for rule 4 to fail. Each is in
+a calm, and every cell has z = 32. Like bug 1, they follow PROTOCOL.md's steps for a tick.
+
+### Bug 3: after a lost race, a block that its player knocked down takes its replacement's cell
+Ann has 20 each of planks, thatch and glass. Bob puts glass at (40,13). Before she has seen it, she
+sends these in one tick:
+
+| Move | Asks to | Right answer | The program's |
+|-|-|-|-|
+| 1 | place a plank at (40,13) | occupied | occupied |
+| 2 | place a plank at (40,14) | either | made |
+| 3 | place thatch at (41,14) | refused, or made and fallen | made, and **left standing** |
+| 4 | remove the plank at (40,14), with *max falls* 1, to bring the thatch down | either | made, and nothing falls |
+| 5 | place a plank at (40,14) again | made | made |
+| 6 | place glass at (41,14) | made | **occupied**, cause 0 |
+| 7 to 9 | place planks at (41,13), (39,13) and (39,14) | made | made |
+
+SPEC.md says that refusing one placement never cancels a later one that can stand without it. The glass
+can stand on move 7's plank, and its cell was empty when it was first tried. She's left with the thatch
+that she had got rid of. Without Bob's glass, every move is made and the thatch falls. Without moves 2
+to 4, only move 1 is refused. It isn't the limit in README.md about a refused removal, since hers is
+confirmed.
+
+### Bug 4: after a lost race, a placement is refused as *not carried* though its player had the block
+Ann gathers 10 planks, 2 rope and 1 thatch, and places a rope at (40,13) and the thatch at (40,14). Bob
+puts glass at (41,13). Before she has seen it, she sends these in one tick:
+
+| Move | Asks to | Right answer | The program's |
+|-|-|-|-|
+| 1 | place a plank at (41,13) | occupied | occupied |
+| 2 | place her last rope at (41,14), beside the thatch | made | **not carried**, cause 0 |
+| 3 | remove the rope at (40,13), with *max falls* 0 | made | **would collapse** |
+| 4 | place that rope at (45,13), on the branch | made | made |
+| 5, 6 | place planks at (42,13) and (42,14), a way around for 2 | made | made |
+
+The same sentence of SPEC.md rules this out. Move 2 stands by the way around, and needs no block from
+move 1. Without Bob's glass, every move is made. With 5 and 6 sent before 2, only move 1 is refused.
+
+### Bug 5: a player who has used their key in two places is told that moves were made that never were
+Ann plays with demo/client.py, and her move 1 gathers 10 planks. She then connects from a second client
+with her key, and makes moves 2 and 3 there, both gathers. Three seconds later, the first client, which
+hasn't read since, calls `place((40,13,32), PLANK)` and `flush()`. After 0.2 seconds it calls
+`place((41,13,32), PLANK)` and `settle()`.
+
+It should end with goodbye 7, or say that those two moves weren't made or are unknown. Rule 11 in
+NOTES.md says that with status 1 she knows exactly which moves were made. In all 6 runs, it came back by
+itself with status 1, and `settle` returned with nothing in `take_backs` or `unknown`. That means that
+both were made, but the tree was bare and she still had 10 planks. The second client, which she had
+moved to, was the one that ended with goodbye 7.
+
+### For the owner to decide
+I saw each of these. The last two are gaps that README.md or NOTES.md names.
+
+10. **With `--data` and few file descriptors, a stranger can end the server.** Under `ulimit -n 200`,
+    250 connections that sent nothing made the next save fail with "too many files are open", and the
+    server exited with 1. So it did at 64, 128 and 160. At 230, 256, 512 and 1,024 it played on, but at
+    256 with only 18 to spare. README.md names no least number.
+11. **Putting a backup back looks like an ordinary return.** Ann came back with status 1, and nothing
+    told her client that a plank that had been confirmed was undone.
+12. **Going back a build can cost the game.** After one *pack full* refusal, the build before `--pack`
+    says that the save "is damaged". README.md's only advice for a damaged game is to remove the file.
+13. **Rule 7 rests on an honest *seen*.** With the highest *seen*, Ann's removal brought down glass of
+    Bob's that her client had never read of. A *seen* that's later than the server's own tick isn't
+    refused.

@@ -1150,3 +1150,127 @@ test "newcomers who only gather never carry more than the size, however they com
     }
   })
 }
+
+// A cell in the plane of the lowest branch.
+fn at_xy(x: Int, y: Int) -> Cell { Cell { x, y, z: 32 } }
+
+// Bob puts glass in this cell. Nobody else has heard of it until they next read.
+fn bob_takes(cell: Cell) {
+  var bob = join("bob")
+  bob.play([:gather(:glass, 1), :place(cell, :glass)])
+  expect bob.view.through == 2 and bob.view.take_backs.is_empty()
+}
+
+fn Friend.pack(self) -> List<u16>? { @view.packs.get(try @view.seat) }
+
+// Her pack is full of planks, and Bob has just taken the cell at the tip.
+fn ann_with_full_pack() -> Friend {
+  var ann = join_with("ann")
+  ann.play([:gather(:plank, 100)])
+  bob_takes(at_xy(47, 12))
+  ann
+}
+
+type Pace = one_tick | own_ticks | cut_off
+
+test "a lost cell doesn't cancel the gather that needed its room, or what's built with that" {
+  with_pack(100, () => {
+    var ann = ann_with_full_pack()
+    actions: List<Action> = [
+      :place(at_xy(47, 12), :plank),
+      :gather(:rope, 1),
+      :place(at_xy(41, 13), :rope),
+    ]
+    frames = actions.map(action => ann.predict([action]))
+    match each(Pace.all) {
+      :one_tick => ann.send(frames.join([]))
+      :own_ticks => for frame in frames { ann.send(frame) }
+      :cut_off => {
+        ann.send(frames[0])
+        close("ann")
+        ann.come_back(1)
+        ann.send(frames[1] + frames[2])
+      }
+    }
+
+    expect ann.view.through == 4 and ann.view.take_backs == [(2, 1, 0)]
+    expect ann.view.blocks.get(at_xy(41, 13)) == :rope and ann.pack() == [100, 0, 0, 0]
+  })
+}
+
+test "a refused placement makes room for one block, and only until its player has seen that" {
+  with_pack(100, () => {
+    var ann = ann_with_full_pack()
+    lost = Action.place(at_xy(47, 12), :plank)
+    if each(false, true) {
+      ann.play([lost, :gather(:rope, 2)])
+    } else {
+      ann.play_until_verdict([lost])
+      ann.play([:gather(:rope, 1)])
+    }
+
+    expect ann.view.take_backs == [(2, 1, 0), (3, 7, 0)]
+  })
+}
+
+test "placements that wait for a way around don't crowd out the gathers after them" {
+  with_pack(100, () => {
+    var ann = join_with("ann")
+    ann.play([
+      :gather(:plank, 100),
+      :place(at_xy(46, 13), :plank),
+      :place(at_xy(47, 13), :plank),
+      :gather(:plank, 2),
+    ])
+
+    bob_takes(at_xy(47, 12))
+    ann.play([
+      :place(at_xy(47, 12), :plank),
+      :place(at_xy(48, 12), :plank),
+      :place(at_xy(49, 12), :plank),
+      :gather(:rope, 2),
+      :drop(:rope, 2),
+      :gather(:glass, 2),
+      :place(at_xy(40, 13), :glass),
+      :place(at_xy(48, 13), :plank),
+    ])
+
+    expect ann.view.through == 12 and ann.view.take_backs == [(5, 1, 0)]
+    expect ann.pack() == [97, 0, 0, 1]
+  })
+}
+
+// Makes moves with a *seen* of 0, and returns the refusal of each that's taken back.
+fn Friend.play_blind(edit self, actions: [Action]) -> List<u8> {
+  known = @view.take_backs.size
+  @view.tick = 0
+  @play_until_verdict(actions)
+  @view.take_backs[known..].map(((_, refusal, _)) => refusal)
+}
+
+test "refused placements never make a pack more than twice its size, or help the next player" {
+  with_pack(300, () => {
+    var bob = join("bob")
+    expect bob.play_blind([:gather(:plank, 300)]).is_empty()
+    expect bob.play_blind(List.filled(400, Action.place(at_xy(32, 5), :plank)))
+      == List.filled(400, u8(1))
+    expect bob.play_blind([:gather(:rope, 301)]) == [7]
+    expect bob.play_blind([:gather(:rope, 300)]).is_empty()
+    expect bob.play_blind([:gather(:rope, 1)]) == [7]
+
+    close("bob")
+    wait(100ms)
+    var cat = join("cat")
+    expect cat.view.seat == bob.view.seat and cat.play_blind([:gather(:plank, 301)]) == [7]
+  })
+}
+
+test "a placement that was refused before a restart makes no room after it" {
+  scenarios.run(main, settings: saving_with_pack(100), () => {
+    var ann = ann_with_full_pack()
+    expect ann.play_blind([:place(at_xy(47, 12), :plank)]) == [1]
+    start(saving_with_pack(100))
+    ann.come_back(2)
+    expect ann.view.status == 1 and ann.play_blind([:gather(:rope, 1)]) == [7]
+  })
+}

@@ -469,3 +469,50 @@ test "a game that's saved and restored at any tick goes on as the plain model sa
     }
   }
 }
+
+// Player 0 has a full pack, and a friend's glass is on the plank at the tip. She hasn't seen it.
+// Returns the world as she has seen it too.
+fn party_with_full_pack(pack_size: PackSize?) -> (Party, World) {
+  var party = Party { game: Game(Weather(30, 0), pack_size) }
+  filling: List<Action> = [:gather(:plank, 16), :place(past_tip(1), :plank), :gather(:rope, 5)]
+  party.tick(Arrivals { joined: [0, 1], moves: moves_by(0, filling) })
+  seen = copy party.game.world
+  party.tick(Arrivals { moves: moves_by(1, [:gather(:glass, 1), :place(past_tip(2), :glass)]) })
+  (party, seen)
+}
+
+// She builds, beginning in the glass's cell, and fills her pack again as she goes. She drops blocks
+// or removes them, but not both, since a drop may count on a removal that's refused.
+fn draw_refills(edit rng: random.Rng, world: World) -> List<Move> {
+  var prediction = Prediction { world }
+  prediction.add(:place(past_tip(2), :plank))
+  is_dropping = rng.chance(0.5)
+  while prediction.moves.size < 20 {
+    (cell, material) = (draw_cell(edit rng), Material.all[rng.below(4)])
+    standing = prediction.world.structure.material_at(cell)
+    prediction.add(match rng.below(6) {
+      0 | 1 => :gather(material, u16(1 + rng.below(3)))
+      2 if is_dropping => :drop(material, u16(1 + rng.below(2)))
+      2 => :remove(cell, standing else material, u16(rng.below(2)))
+      else => :place(cell, material)
+    })
+  }
+
+  prediction.moves.map(move => Move { ..move, number: move.number + 1 })
+}
+
+test "a player who predicts well loses no more to a race with a full pack than with no limit" (
+  seed: u32,
+) {
+  var rng = random.new(seed)
+  for _ in 0..10 {
+    var (limited, seen) = party_with_full_pack(20), (unlimited, _) = party_with_full_pack(none)
+    for moves in draw_refills(edit rng, seen).chunks(1 + rng.below(20)) {
+      limited.tick(Arrivals { moves })
+      unlimited.tick(Arrivals { moves })
+    }
+
+    expect limited.views[0].take_backs == unlimited.views[0].take_backs
+    expect limited.views[0].blocks == unlimited.views[0].blocks
+  }
+}

@@ -1,18 +1,16 @@
 # Notes
 
 ## Open questions about the spec
-- Does rule 4 reach through a full pack? A refused placement frees no room, so a gather that needed
-  that room is refused, and so is a placement that needed that gather's blocks, even if it has
-  support. That's taken to be within the rule, since it would fare the same had the first never been
-  sent. Saving it would mean letting a gather overfill a pack.
+None.
 
 ## Rules that must always hold
 1. Nothing floats. After every tick, each standing block has a valid chain of support to the tree.
 2. Nothing falls that still has such a chain.
 3. No block is lost or copied. For each material, the blocks standing, fallen and carried add up to
    the starting supply.
-4. Refusing one of my placements never cancels a later one that can stand without it.
-5. I'm told exactly which of my moves to take back, and a move that's taken back changed nothing.
+4. Within README.md's limits, refusing one of my placements never cancels a later one that can stand
+   without it, even when my pack is full.
+5. I'm told exactly which of my moves to take back, and a move that's taken back moved no block.
 6. Once I've applied a tick's update, I see the same treehouse as the server and all my friends.
 7. My removal never takes or brings down a friend's block that I haven't seen.
 8. A silent player's seat and pack come free, with no block lost or copied, and a player who keeps
@@ -25,6 +23,7 @@
 12. Only my key gets my seat and pack, and it's never shown to anyone else.
 13. With `--pack N`, a newcomer who does nothing but gather never carries more than N blocks, however
     often they come back.
+14. With `--pack N`, no gather takes my pack past 2N, whatever *seen* says.
 
 ## Other rules that a player would notice
 - Thatch and glass hold nothing up.
@@ -56,8 +55,11 @@
   followed by that size. N is from 1 to 4,000, and isn't saved. Without it, a pack has no limit.
 - A gather that doesn't fit is refused as *pack full*, with cause 0, unless the pile is too small as
   well. It's tried again within its tick. A gather of 0 is always made.
-- Only gathers are limited, so a removal or a restart can leave a pack with more than N. It then has
-  no room until it's below N again.
+- When a gather is tried, its pack's size counts as one more for each of that player's placements
+  that's refused so far in this tick, or was refused in a tick after the gather's *seen*, up to 2N.
+  That goes for any reason, and for a placement that was sent after the gather.
+- That, a removal or a restart can leave a pack with more than N. It then has no room until it's
+  below what its size counts as.
 - When a player leaves, their blocks stay up and their pack goes back on the pile. Moves that had no
   verdict yet may or may not be made. Whoever connects without a known key is a new player, and the
   blocks that were built from their seat before they took it aren't theirs.

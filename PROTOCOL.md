@@ -31,6 +31,12 @@ A server may give packs a *size*, which counts all materials together. A pack's 
 less what it has, or 0 if it has more. Only gathers are limited by it, and a gather of 0 is always
 made. A removal takes its block even into a full pack, and a restart keeps a saved pack whole.
 
+A refused placement leaves its block in your pack, where you had predicted room. So when a gather is
+tried, the size counts as one more for each of your placements that's refused so far in this tick, or
+was refused in a tick after the gather's *seen*. It never counts as more than twice the size. Those
+refusals still count after you come back, but not after a restart, and never for your seat's next
+player.
+
 ## From the server
 | Kind | Name | Fields |
 |-|-|-|
@@ -97,7 +103,7 @@ server that doesn't save begins again with a bare tree, and knows no keys.
 
 ## Predicting
 Show the last update with your unsettled moves applied on top. A **verdict** settles all of your
-moves up to number *through*: those that it lists changed nothing, so take them back, and all the
+moves up to number *through*: those that it lists moved no block, so take them back, and all the
 others were made. Leave later predictions alone. Each gets its own verdict, since it may stand
 without the moves that were refused.
 

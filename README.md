@@ -52,8 +52,10 @@ The numbers here and below are those of NOTES.md's rules.
   player's allowance for that tick saves nothing.
 - **(4)** If a removal is refused, the player's next blocks may be confirmed on the old block that
   they meant to replace. Those win, and the replacement stays refused.
-- **(4)** A refused placement frees no room in a pack. A gather that needed that room is refused too,
-  and so is a placement that needed that gather's blocks, even if it has support.
+- **(4, 14)** With `--pack N`, each refused placement that a player hasn't heard of makes room for one
+  more block, but only up to 2N in all. Those refusals still count after coming back, but not after a
+  restart, and never for the seat's next player. Past that, a gather that needed the room is refused,
+  and so is a placement that needed its blocks.
 - **(7)** Among the blocks that a player has seen or placed, *max falls* is only a count. So after a
   race, others of those may fall than the ones that the player expected.
 - **(10)** The disk has to keep what it has synced, and rename a file in one step, which FAT doesn't.
@@ -62,7 +64,8 @@ The numbers here and below are those of NOTES.md's rules.
   status 2, and isn't told which of those moves were made. Nor is one whose 30 seconds have run out.
 - **(12)** Keys aren't encrypted, so whoever can watch the network can take one.
 - **(13)** Only gathers are limited. A player who places blocks, gathers more and then removes the
-  first ones can still end up with any number.
+  first ones can still end up with any number. One who has placements refused on purpose can gather
+  up to 2N.
 
 ## What's proved
 The proofs of rules 1 to 7 and 13 cover a whole tick, `Game.play`, for any moves that reach it. They
@@ -110,8 +113,7 @@ stop at what there is to tell the players, before that's turned into bytes.
   aren't proved, but are checked as it runs.
 
 It isn't proved that a placement is refused only if it depended on a lost one, which is the rest of
-rule 4. With `--pack` that can fail: after a lost race, a gather that would have fitted may be refused,
-and so may the placements that needed its blocks. See bug 1 in [REVIEWS.md](REVIEWS.md).
+rule 4.
 
 ## What's only tested
 - The tree's shape (9) and the table of reaches, which the proofs take as given.

@@ -249,9 +249,9 @@ fn Game.play(edit self, arrivals: Arrivals) -> Outcome {
         == (old @world).carried(player, material) + total_gain(moves, refusals, player, material)
   }
 
-  // Nobody can hoard more than a pack's size by gathering.
+  // Nobody can hoard more by gathering than their refused placements stretch their pack to.
   claim @world.pack_size == old @world.pack_size
-  claim overfills_no_pack(old @world, @world, moves, refusals)
+  claim overfills_no_pack(story.before_moves, @world, moves, refusals)
 
   // A client that had the last tick's blocks has this one's, once it has applied the regions.
   claim brings_up_to_date(result.regions, old @world.structure.blocks, @world.structure.blocks)
@@ -265,6 +265,7 @@ fn Game.play(edit self, arrivals: Arrivals) -> Outcome {
   ruling = referee.judge(edit @world, arrivals.moves, @tick)
   spec told = Story { blown_down, before_moves, ruling, after_moves: @world }
   @unseat(arrivals.left)
+  for player, count in ruling.refused_placements { @world.note_setbacks(player, count, @tick) }
   prove every cell, block in (old @world).structure.blocks {
     before_moves.structure.blocks.get(cell) == block
       or blown_down.has(Fall { cell, material: block.material })

@@ -129,19 +129,28 @@ test "a refusal is a cause until its player has seen the tick that told them of 
   expect party.views[0].take_backs == [(1, 6, 0), (2, 2, cause)]
 }
 
-test "a gather that needed a lost placement's room has no cause, and is the cause of what needed it" {
+test "a gather that doesn't fit after a lost race has no cause, and is the cause of what needed it" {
   var party = Party { game: Game(Weather(30, 0), 2) }
   bobs = moves_by(1, [:gather(:rope, 1), :place(past_tip(1), :rope)])
   anns = moves_by(0, [
     :gather(:plank, 2),
     :place(past_tip(1), :plank),
     :place(past_tip(2), :plank),
-    :gather(:glass, 2),
+    :gather(:glass, 4),
     :place(past_tip(3), :glass),
   ])
 
   party.tick(Arrivals { joined: [0, 1], moves: bobs + anns })
   expect party.views[0].take_backs == [(2, 1, 0), (4, 7, 0), (5, 2, 4)]
+}
+
+test "a refused placement makes room until its player has seen the tick that refused it" {
+  (seen, refused) = each((Tick(1), 1), (2, 2))
+  var party = Party { game: Game(Weather(30, 0), 2) }
+  party.tick(Arrivals { joined: [0] })
+  party.tick(Arrivals { moves: moves_by(0, [:gather(:plank, 2), :place(past_tip(2), :plank)]) })
+  party.tick(Arrivals { moves: [Move { player: 0, number: 3, seen, action: :gather(:rope, 1) }] })
+  expect party.views[0].take_backs.size == refused
 }
 
 test "a block that falls is reported with its own cell and material" {

@@ -7,8 +7,13 @@ import ./space { Cell }
 import ./structure { Fall }
 import ./world { World, gain, is_made, keeps_the_unseen }
 
-// `at` is the move's position among the tick's moves.
-pub spec data Attempt { at: Int, refusal: Refusal?, falls: List<Fall>, after: World }
+pub spec data Attempt {
+  at: Int,                  // the move's position among the tick's moves
+  refused_placements: Int,  // how many of its player's were refused so far in the tick
+  refusal: Refusal?,
+  falls: List<Fall>,
+  after: World,
+}
 
 // The world after the first `count` attempts.
 pub spec fn world_after(start: World, attempts: [Attempt], count: Int) -> World {
@@ -19,7 +24,7 @@ pub spec fn world_after(start: World, attempts: [Attempt], count: Int) -> World 
 pub spec fn is_fair(move: Move, now: Tick, before: World, attempt: Attempt) -> Bool {
   opaque
 
-  attempt.refusal == before.objection_to(move)
+  attempt.refusal == before.objection_to(move, attempt.refused_placements)
     and if attempt.refusal is none {
       is_made(move, now, before, attempt.after, attempt.falls)
     } else {
@@ -131,8 +136,8 @@ pub spec fn total_gain(
     .sum(at => if refusals[at] is none { gain(moves[at], player, material) } else { 0 })
 }
 
-// Whether no pack has gone over the size, or further over it, unless a removal by its player was
-// confirmed.
+// Whether each pack has grown no further than one of its player's moves could stretch it, going by
+// the placements that stay refused, unless a removal by that player was confirmed.
 pub spec fn overfills_no_pack(
   before: World,
   after: World,
@@ -141,9 +146,20 @@ pub spec fn overfills_no_pack(
 ) -> Bool {
   size = before.pack_size else return true
   every player: Player {
-    after.carried_in_all(player) <= max(before.carried_in_all(player), size)
+    refused = count_refused_placements(player, moves, refusals)
+    after.carried_in_all(player) <= before.carried_in_all(player)
       or has_removed(player, moves, refusals)
+      or any move in moves {
+        move.player == player
+          and after.carried_in_all(player) <= before.stretched(size, move, refused)
+      }
   }
+}
+
+pub spec fn count_refused_placements(player: Player, moves: [Move], refusals: [Refusal?]) -> Int {
+  range_list(0, min(moves.size, refusals.size)).count(at => {
+    moves[at].player == player and moves[at].action is :place(_, _) and refusals[at] is not none
+  })
 }
 
 spec fn has_removed(player: Player, moves: [Move], refusals: [Refusal?]) -> Bool {

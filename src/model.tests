@@ -19,6 +19,7 @@ pub type Model {
   pub readonly fell: List<(Cell, Material)> = [],  // in the latest tick
   placed: Map<Cell, Placed> = Map(),
   pack_size: Int?,
+  refused_placements: List<(Player, u64)> = [],  // each with its tick, in all the earlier ticks
 }
 
 const made: u8 = 0
@@ -51,8 +52,14 @@ pub fn Model.play_tick(
   @keep_only(plain.standing(@blocks(), wind))
 
   var refusals = List<u8>()
-  for move in moves { refusals.push(@attempt(move)) }
+  for move in moves { refusals.push(@attempt(move, moves, refusals)) }
   while @retry(moves, edit refusals, false) or @retry(moves, edit refusals, true) {}
+
+  for at, move in moves {
+    if move.action is :place(_, _) and refusals[at] != made {
+      @refused_placements.push((move.player, @tick))
+    }
+  }
 
   for player in left { @leave(player) }
   refusals
@@ -75,7 +82,7 @@ fn Model.retry(edit self, moves: [Move], edit refusals: List<u8>, is_last_resort
     }
 
     if is_tried {
-      refusals[at] = @attempt(move)
+      refusals[at] = @attempt(move, moves, refusals)
       if refusals[at] == made { saved.push(move) }
     }
   }
@@ -102,7 +109,8 @@ fn made_after(moves: [Move], refusals: [u8], at: Int) -> List<Move> {
   later
 }
 
-fn Model.attempt(edit self, move: Move) -> u8 {
+// `refusals` has those of the tick's `moves` that have been tried so far.
+fn Model.attempt(edit self, move: Move, moves: [Move], refusals: [u8]) -> u8 {
   seat = u8(move.player)
   var blocks = @blocks()
   match move.action {
@@ -131,7 +139,7 @@ fn Model.attempt(edit self, move: Move) -> u8 {
     }
     :gather(material, count) => {
       if @pile[Int(material)] < count { return pile_too_small }
-      if not @has_room(seat, count) { return pack_full }
+      if not @has_room(seat, count, @size_for(move, moves, refusals)) { return pack_full }
       @pile[Int(material)] -= count
       @packs[seat][Int(material)] += count
     }
@@ -145,9 +153,25 @@ fn Model.attempt(edit self, move: Move) -> u8 {
   made
 }
 
+fn Model.size_for(self, gather: Move, moves: [Move], refusals: [u8]) -> Int? {
+  given = try @pack_size
+  var size = given
+  for at, refusal in refusals {
+    if refusal != made and moves[at].player == gather.player and moves[at].action is :place(_, _) {
+      size += 1
+    }
+  }
+
+  for (player, tick) in @refused_placements {
+    if player == gather.player and tick > gather.seen { size += 1 }
+  }
+
+  min(size, 2 * given)
+}
+
 // The blocks go in one by one, and each needs the pack to be below its size.
-fn Model.has_room(self, seat: u8, count: u16) -> Bool {
-  size = @pack_size else return true
+fn Model.has_room(self, seat: u8, count: u16, pack_size: Int?) -> Bool {
+  size = pack_size else return true
   carried = @packs[seat].sum(it => Int(it))
   for added in 0..Int(count) {
     if carried + added >= size { return false }
@@ -174,11 +198,13 @@ pub fn Model.restart(edit self, with_keys: [Player], tick: u64) {
   }
 
   @tick = tick
+  @refused_placements.clear()
 }
 
 fn Model.leave(edit self, player: Player) {
   pack = @packs.swap_remove(u8(player)) else panic("only a player can leave")
   for at, count in pack { @pile[at] += count }
+  @refused_placements.retain(((owner, _)) => owner != player)
   for cell in @placed.keys() {
     if @placed[cell].owner == player { @placed[cell].owner = none }
   }

@@ -2,9 +2,9 @@
 part proofs/referee
 
 import ./history {
-  Attempt, all_falls, bears_out, confirmed_blocks_stand, harms_no_unseen_block, is_accounted_for,
-  is_fair, is_overlooked, leads_to, loses_no_block, overfills_no_pack, overlooks_no_removal,
-  removes, times_made, total_gain, world_after,
+  Attempt, all_falls, bears_out, confirmed_blocks_stand, count_refused_placements,
+  harms_no_unseen_block, is_accounted_for, is_fair, is_overlooked, leads_to, loses_no_block,
+  overfills_no_pack, overlooks_no_removal, removes, times_made, total_gain, world_after,
 }
 import ./materials { Material }
 import ./moves { Move, Player, Refusal, Tick, max_players }
@@ -14,6 +14,7 @@ import ./world { World, gain, keeps_the_unseen }
 
 pub data Ruling {
   refusals: List<Refusal?> = [],  // For each move, why it was refused, or none if it was made.
+  refused_placements: [Size; max_players] = [0; max_players],  // How many each player has.
   falls: List<Fall> = [],
   spared: List<List<Fall>> = [],  // For each move, what didn't fall since its first try failed.
   attempts: ProofOnly<List<Attempt>> = proof_only([]),
@@ -105,7 +106,8 @@ pub fn spared_by(refused: Move, world: World) -> List<Fall> {
 pub spec fn is_wrongly_refused(world: World, moves: [Move], refusals: [Refusal?], at: Int) -> Bool {
   if not (0 <= at < moves.size == refusals.size) { return false }
   refusal = refusals[at] else return false
-  world.objection_to(moves[at]) is none and match moves[at].action {
+  refused = count_refused_placements(moves[at].player, moves, refusals)
+  world.objection_to(moves[at], refused) is none and match moves[at].action {
     :place(cell, _) => not any later in at + 1..moves.size {
       refusals[later] is none
         and moves[later].player == moves[at].player
@@ -276,8 +278,15 @@ fn attempt(
   proved require ruling.explains(start, moves, now, world)
   claim ruling.explains(start, moves, now, world)
 
-  (refusal, falls) = outcome_of(edit world, moves[at], now)
-  ruling.attempts = proof_only(ruling.attempts + [Attempt { at, refusal, falls, after: world }])
+  refused_placements = ruling.refused_placements[moves[at].player]
+  (refusal, falls) = outcome_of(edit world, moves[at], now, refused_placements)
+  spec tried = Attempt { at, refused_placements, refusal, falls, after: world }
+  ruling.attempts = proof_only(ruling.attempts + [tried])
+  if moves[at].action is :place(_, _) {
+    was_refused = at < ruling.refusals.size
+    ruling.refused_placements[moves[at].player] += Int(refusal is not none) - Int(was_refused)
+  }
+
   ruling.falls.append(falls)
   if at < ruling.refusals.size {
     ruling.refusals[at] = refusal
@@ -286,7 +295,12 @@ fn attempt(
   }
 }
 
-fn outcome_of(edit world: World, move: Move, now: Tick) -> (Refusal?, List<Fall>) {
-  falls = world.apply(move, now) catch refusal { return (refusal, []) }
+fn outcome_of(
+  edit world: World,
+  move: Move,
+  now: Tick,
+  refused_placements: Size = 0,
+) -> (Refusal?, List<Fall>) {
+  falls = world.apply(move, now, refused_placements) catch refusal { return (refusal, []) }
   (none, falls)
 }

@@ -129,17 +129,24 @@ test "the other moves fare the same as if a refused one had never been sent" (se
   }
 }
 
-test "with full packs too, a refused move cancels none that would be made without it" (seed: u32) {
+test "with full packs, a refused move does nothing to the others but stretch its pack" (seed: u32) {
   moves = random_placements(seed).flat_map(placement => {
     [move(placement.player, :gather(placement.action.material(), 1)), placement]
   })
 
   with_it = refusals(moves, count: 1, pack_size: 4)
   for at in 0..moves.size {
-    if with_it[at] is not none {
-      expect refusals(moves[..at] + moves[at + 1..], count: 1, pack_size: 4)
-        == with_it[..at] + with_it[at + 1..]
+    if with_it[at] is none { continue }
+
+    // In its place goes a placement that can never be made, or else a move that does nothing.
+    var others = copy moves
+    others[at].action = match moves[at].action {
+      :place(_, material) => :place(Cell { x: 32, y: 5, z: 32 }, material)
+      else => :gather(:plank, 0)
     }
+
+    without_it = refusals(others, count: 1, pack_size: 4)
+    expect without_it[..at] + without_it[at + 1..] == with_it[..at] + with_it[at + 1..]
   }
 }
 

@@ -20,8 +20,11 @@ pub type World {
   pub readonly packs: List<Counts>,    // the carried blocks, by player
   pub readonly seated_at: List<Tick>,  // when each seat's present player took it
   pub readonly pack_size: PackSize?,   // This is none if packs have no limit.
+  // By player, the tick of each of their latest refused placements, from before the present one.
+  pub readonly setbacks: List<List<Tick>> = List.filled(max_players, []),
 }
   claim @packs.size == max_players and @seated_at.size == max_players
+  claim @setbacks.size == max_players
   // No block is lost or copied.
   claim every material: Material {
     count_standing(@structure.blocks, material)
@@ -58,6 +61,7 @@ pub fn World.restore(
     world.packs == packs
       and world.seated_at == seated_at
       and world.pack_size == pack_size
+      and (every ticks in world.setbacks { ticks.is_empty() })
       and every cell: Cell { world.structure.blocks.get(cell) == blocks.get(cell) }
   }
 
@@ -119,8 +123,14 @@ pub spec fn World.holds_up_unseen(self, cell: Cell, move: Move) -> Bool {
   }
 }
 
+// What a pack's `size` counts as for this move. Its player was expecting room from each refused
+// placement that they hadn't heard of, and this tick has `refused_placements` of those so far.
+pub spec fn World.stretched(self, size: Int, move: Move, refused_placements: Int) -> Int {
+  min(size + refused_placements + @setbacks[move.player].count(tick => tick > move.seen), 2 * size)
+}
+
 // Why the rules refuse a move, or none if they allow it.
-pub spec fn World.objection_to(self, move: Move) -> Refusal? {
+pub spec fn World.objection_to(self, move: Move, refused_placements: Int) -> Refusal? {
   blocks = @structure.blocks
   match move.action {
     :place(cell, material) => {
@@ -136,9 +146,9 @@ pub spec fn World.objection_to(self, move: Move) -> Refusal? {
     }
     :gather(material, count) => {
       if @pile[Int(material)] < count { return :pile_too_small }
-      if @pack_size is some(size) and count > 0 and @carried_in_all(move.player) + count > size {
-        return :pack_full
-      }
+      size = @pack_size else return none
+      room = @stretched(size, move, refused_placements) - @carried_in_all(move.player)
+      if count > 0 and count > room { return :pack_full }
     }
     :drop(material, count) => if @carried(move.player, material) < count { return :not_carried }
   }
@@ -164,6 +174,7 @@ pub spec fn is_made(move: Move, now: Tick, before: World, after: World, falls: [
   after.structure.wind == wind
     and after.seated_at == before.seated_at
     and after.pack_size == before.pack_size
+    and after.setbacks == before.setbacks
     and (every player: Player, material: Material {
       after.carried(player, material)
         == before.carried(player, material) + gain(move, player, material)
@@ -186,13 +197,20 @@ pub spec fn is_made(move: Move, now: Tick, before: World, after: World, falls: [
     }
 }
 
-// Makes a move during tick `now`, and returns the blocks that it brings down.
-pub fn World.apply(edit self, move: Move, now: Tick) -> List<Fall> fails Refusal {
+// Makes a move during tick `now`, and returns the blocks that it brings down. `refused_placements`
+// is how many of its player's are refused so far in that tick.
+pub fn World.apply(edit self, move: Move, now: Tick, refused_placements: Size = 0) -> List<Fall>
+    fails Refusal {
   // A refused move changes nothing.
   claim if fails { identical(self, old self) }
 
   // A move is refused exactly when the rules object to it, and for their reason.
-  claim if (old self).objection_to(move) is some(reason) { fails reason } else { succeeds }
+  claim if (old self).objection_to(move, refused_placements) is some(reason) {
+    fails reason
+  } else {
+    succeeds
+  }
+
   claim if succeeds { is_made(move, now, old self, self, result) }
 
   // Nobody takes or brings down a friend's block that they haven't seen.
@@ -200,6 +218,11 @@ pub fn World.apply(edit self, move: Move, now: Tick) -> List<Fall> fails Refusal
 
   // A watcher's gather of 0 is made, however full their pack is.
   claim if move.action is :gather(_, 0) { succeeds }
+
+  // No gather takes a pack past twice its size, whatever its player says that they've seen.
+  claim if succeeds and move.action is :gather(_, count) and @pack_size is some(size) {
+    count == 0 or @carried_in_all(move.player) <= 2 * size
+  }
 
   // Nobody's move reaches into another player's pack.
   claim every other in 0..max_players {
@@ -221,7 +244,7 @@ pub fn World.apply(edit self, move: Move, now: Tick) -> List<Fall> fails Refusal
       if block.material != material or not @was_known(block, move) { fail Refusal.gone }
       return @remove(move, cell, max_falls)
     }
-    :gather(material, count) => @gather(move.player, material, count)
+    :gather(material, count) => @gather(move, material, count, refused_placements)
     :drop(material, count) => @drop(move.player, material, count)
   }
 
@@ -276,17 +299,22 @@ fn World.remove(edit self, move: Move, cell: Cell, max_falls: u16) -> List<Fall>
   falls
 }
 
-fn World.gather(edit self, player: Player, material: Material, count: u16) fails Refusal {
+fn World.gather(edit self, move: Move, material: Material, count: u16, refused_placements: Size)
+    fails Refusal {
   if @pile[Int(material)] < count { fail Refusal.pile_too_small }
-  if @room_in_pack(player) is some(room) and count > room { fail Refusal.pack_full }
+  if @room_in_pack(move, refused_placements) is some(room) and count > room {
+    fail Refusal.pack_full
+  }
+
   @pile[Int(material)] -= count
-  @packs[player][Int(material)] += count
+  @packs[move.player][Int(material)] += count
 }
 
-// Returns none if packs have no limit. A removal or a restart may have left one over its size.
-fn World.room_in_pack(self, player: Player) -> Size? {
+// Returns none if packs have no limit. One may already be over its size.
+fn World.room_in_pack(self, move: Move, refused_placements: Size) -> Size? {
   size = try @pack_size
-  max(size - @packs[player].sum(), 0)
+  unheard = refused_placements + @setbacks[move.player].count(tick => tick > move.seen)
+  max(size + min(unheard, size) - @packs[move.player].sum(), 0)
 }
 
 fn World.drop(edit self, player: Player, material: Material, count: u16) fails Refusal {
@@ -296,7 +324,19 @@ fn World.drop(edit self, player: Player, material: Material, count: u16) fails R
 }
 
 // Gives a seat to a new player, during tick `now`.
-pub fn World.seat(edit self, player: Player, now: Tick) { @seated_at[player] = now }
+pub fn World.seat(edit self, player: Player, now: Tick) {
+  @seated_at[player] = now
+  @setbacks[player] = []
+}
+
+// Remembers that tick `now` ended with this many of a player's placements refused. A pack stretches
+// by its size at most, so no more than that are kept.
+pub fn World.note_setbacks(edit self, player: Player, count: Size, now: Tick) {
+  size = @pack_size else return
+  edit ticks = @setbacks[player]
+  ticks.grow_by(count, now)
+  ticks.remove_range(0, max(ticks.size - size, 0))
+}
 
 // Puts all that a player carries back on the pile.
 pub fn World.empty_pack(edit self, player: Player) {

@@ -177,8 +177,10 @@ proof fn only_a_removal_overfills(move: Move, now: Tick, before: World, attempt:
   claim attempt.after.pack_size == before.pack_size
   claim if before.pack_size is some(size) {
     every player: Player {
-      attempt.after.carried_in_all(player) <= max(before.carried_in_all(player), size)
-        or (attempt.refusal is none and move.player == player and move.action is :remove(_, _, _))
+      attempt.after.carried_in_all(player) <= max(
+        before.carried_in_all(player),
+        before.stretched(size, move, attempt.refused_placements),
+      ) or (attempt.refusal is none and move.player == player and move.action is :remove(_, _, _))
     }
   }
 }

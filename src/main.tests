@@ -1274,3 +1274,45 @@ test "a placement that was refused before a restart makes no room after it" {
     expect ann.view.status == 1 and ann.play_blind([:gather(:rope, 1)]) == [7]
   })
 }
+
+// Says hello with this key on a new connection, which it then closes without reading.
+fn try_and_give_up(name: Str, key: [u8]) {
+  _ = write_bytes_until(name, hello_with(key, 0), 1ms, _ => false)
+  close(name)
+}
+
+test "tries that were given up on while the server was held up replace nobody, and take no seat" {
+  with_server(() => {
+    var ann = join_with("ann")
+    main_host().pause(2s)
+    try_and_give_up("ann-again", ann.view.key)
+    for at in 0..20 { try_and_give_up("stranger-{at}", no_key) }
+    wait(2s)
+
+    ann.play([:gather(:plank, 1)])
+    expect ann.view.goodbye is none and ann.view.through == 1 and ann.planks() == 1
+    expect join("bob").view.packs.keys() == [0, 1]
+  })
+}
+
+test "sixteen players who each gave up on a try all get back in" {
+  with_server(() => {
+    var friends = List.filled_by(16, at => join_with("friend-{at}"))
+    for edit friend in friends { friend.play([:gather(:plank, 10)]) }
+    main_host().pause(2s)
+    var returned = List<Friend>()
+    for friend in friends {
+      close(friend.name)
+      try_and_give_up("{friend.name}-second", friend.view.key)
+      var third = Friend { name: "{friend.name}-third" }
+      third.send_only(hello_with(friend.view.key, 1))
+      returned.push(third)
+    }
+
+    wait(2s)
+    for edit friend in returned {
+      friend.catch_up()
+      expect friend.view.status == 1 and friend.planks() == 10 and friend.view.goodbye is none
+    }
+  })
+}

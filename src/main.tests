@@ -1316,3 +1316,47 @@ test "sixteen players who each gave up on a try all get back in" {
     }
   })
 }
+
+type Whose = playing | away | nobodys
+type Second = Int where 1 <= it <= 27
+
+test "whenever they come and whatever their keys, tries that were given up on change nothing" (
+  tries: [Whose; 4],
+  second: Second,
+) {
+  with_server(() => {
+    var ann = join_with("ann")
+    since = checkpoint()
+    bob = join_with("bob")
+    close("bob")
+    wait(1s * second)
+
+    main_host().pause(1s)
+    for at, whose in tries {
+      try_and_give_up("try-{at}", match whose {
+        :playing => ann.view.key
+        :away => bob.view.key
+        :nobodys => no_key
+      })
+    }
+
+    ann.watch(1.5s)
+    ann.play([:gather(:plank, 1)])
+    expect ann.view.goodbye is none and ann.view.through == 1 and ann.view.packs.keys() == [0, 1]
+    ann.watch(time_until(since, 30.5s))
+    expect ann.view.packs.keys() == [0]
+  })
+}
+
+test "a hello with a move after it counts, even if its connection has ended" {
+  with_server(() => {
+    var ann = join_with("ann")
+    main_host().pause(1s)
+    var again = Friend { name: "ann-again" }
+    again.send_only(hello_with(ann.view.key, 0) + client.move_frame(1, 0, :gather(:plank, 1)))
+    close("ann-again")
+    ann.watch(2s)
+    expect ann.view.goodbye == 7
+    expect join("bob").view.packs.get(0) == [1, 0, 0, 0]
+  })
+}

@@ -40,9 +40,11 @@ None.
 - A slow disk delays updates, and not ticks. But if one save takes over a second, the game waits for it.
 - A folder that's unusable, damaged or in use, or a save that fails, ends the server with exit code 1.
   A folder with no saved game in it counts as new, whatever else it holds.
-- A version 2 player whose connection ends for any reason but silence is away, even if they never
-  got their key. They keep their seat and pack until their 30 seconds of silence run out. Those begin
-  again when they come back or the server restarts.
+- A version 2 hello is ignored if its connection has already ended when the server reads it, with
+  nothing sent after it. It takes no seat, replaces nobody and restarts nobody's 30 seconds.
+- Once seated, a version 2 player whose connection ends for any reason but silence is away, even if
+  they never got their key. They keep their seat and pack until their 30 seconds of silence run out.
+  Those begin again when they come back or the server restarts.
 - Moves that are still waiting for their tick when their player comes back are never made, but they
   count towards that tick's allowance.
 - A replaced connection gets none of the updates that were still waiting for it.

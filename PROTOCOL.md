@@ -96,6 +96,10 @@ A known key gets in even when every seat is taken. If its old connection is stil
 goodbye 7. Coming back gives no extra allowance in a tick. Whoever has your key can take your seat
 and pack, and the server shows it to nobody else.
 
+You may close a try that gets no answer, and make another. If a version 2 hello's connection has
+already ended when the server reads it, with nothing sent after it, it takes no seat, replaces nobody
+and restarts nobody's 30 seconds. Closing just your sending side counts as ending it.
+
 A server that saves its game tells you nothing until that's on its disk. After a restart, it has the
 same blocks, a fresh calm, and tick numbers above any that it sent before. Version 1 players have
 left, version 2 players are away, and a move that's built on an earlier refusal may have cause 0. A

@@ -62,6 +62,9 @@ The numbers here and below are those of NOTES.md's rules.
   A folder whose file has been removed looks like a new one.
 - **(11)** The server keeps a player's last 1,024 refusals. One who has missed more comes back with
   status 2, and isn't told which of those moves were made. Nor is one whose 30 seconds have run out.
+- A try that a client has given up on is ignored only if its close has reached the server by the time
+  that its hello is read. A close that hasn't can't count, so that try can still take a seat for 30
+  seconds, or replace its player's newer connection.
 - **(12)** Keys aren't encrypted, so whoever can watch the network can take one.
 - **(13)** Only gathers are limited. A player who places blocks, gathers more and then removes the
   first ones can still end up with any number. One who has placements refused on purpose can gather
@@ -124,6 +127,7 @@ rule 4.
   noticed (10).
 - That each verdict reaches its player's record, that no move is made twice or after a return has
   disowned it, and that a replaced connection can do no more (11).
+- That a try which was given up on changes nothing.
 - That keys are fresh, go to nobody else, and open the same seats after a restart (12).
 - That `--pack` sets the size, that a newcomer's pack is empty, and that coming back adds nothing to
   it (13).
@@ -138,8 +142,8 @@ model of the game in src/model.tests. src/referee.tests races two players who pr
 move, upsets one who is altering a treehouse, and checks rule 4. src/main.tests draws when players
 move and freeze, and test/silence.py freezes one on the real clock. src/main.tests also cuts a burst
 of moves at drawn moments, and kills the server, cuts the power or fails the disk at each of its
-writes. test/restarts.py kills the built server under the demo's client, and test/version1.py plays
-version 1 against it.
+writes. test/restarts.py kills the built server under the demo's client, test/stall.py holds it up
+while clients give up on their tries, and test/version1.py plays version 1 against it.
 
 test/load.py fills every seat, builds with the whole supply, and checks the rules through races and
 gusts, with saving on. Ticks stay at 50 ms there, and on a simulated disk whose syncs take 200 ms.

@@ -35,6 +35,7 @@ pub fn handle_connection(edit connection: listener.Connection, pack_size: PackSi
     none => return connection.send(encode.goodbye(:bad_frame))
   }
 
+  if greeting is not none { fail_if_given_up(edit connection) }
   visit = shared_state.change(Shared, (state, tx) => state.join(edit tx, greeting))
     else return connection.send(encode.goodbye(:full))
   guest = Guest { visit, last_number: visit.through }
@@ -46,6 +47,14 @@ pub fn handle_connection(edit connection: listener.Connection, pack_size: PackSi
     // This goodbye says that the key is forgotten, which a crash mustn't undo.
     if away.reason is :silent and greeting is not none and not wait_for_next_save() { return }
     connection.send(encode.goodbye(away.reason))
+  }
+}
+
+// A version 2 client that gets no answer closes its try and makes another, so a server that was
+// held up finds many such hellos. This fails if the connection has ended with nothing left to read.
+fn fail_if_given_up(edit connection: listener.Connection) {
+  if connection.buffered_size() == 0 and Net.peek(connection.socket) is not :quiet {
+    connection.fill_buffer()
   }
 }
 

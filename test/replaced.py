@@ -1,0 +1,76 @@
+#!/usr/bin/env python3
+"""Takes a demo client's key to a second client. The first has to end with goodbye 7, and leave the
+second alone."""
+import os
+import subprocess
+import sys
+import time
+
+sys.dont_write_bytecode = True
+sys.path.insert(0, os.path.join(os.path.dirname(os.path.abspath(__file__)), "..", "demo"))
+from client import BACK, PLANK, ROPE, Client, Goodbye
+
+PORT = int(os.environ["PORT"])
+
+
+class SecondClient(Client):
+    def __init__(self, first):
+        self.first = first
+        super().__init__(*first.address)
+        self.number = self.through
+
+    def _hello(self):
+        self.key = self.first.key
+        return super()._hello()
+
+
+def replaced_client():
+    """Returns a client that hasn't read since a second took its key and made moves 2 and 3."""
+    first = Client("127.0.0.1", PORT)
+    first.gather(PLANK, 10)
+    first.settle()
+    second = SecondClient(first)
+    assert [second.gather(ROPE, 1), second.gather(ROPE, 1)] == [2, 3]
+    second.settle()
+    return first, second
+
+
+def ends_as_replaced(step):
+    try:
+        step()
+    except Goodbye as goodbye:
+        assert str(goodbye).endswith("reason 7"), goodbye
+        return True
+    return False
+
+
+def check_outcome(first, second):
+    assert first.through == 1, "the first client counts a move as made that never was"
+    second.gather(ROPE, 1)
+    second.settle()
+    assert second.status == BACK and second.packs[second.seat] == [10, 3, 0, 0] and not second.blocks
+
+
+def place_two_planks():
+    first, second = replaced_client()
+    time.sleep(3)
+
+    def play():
+        first.place((40, 13, 32), PLANK)
+        first.flush()
+        time.sleep(0.2)
+        first.place((41, 13, 32), PLANK)
+        first.settle()
+
+    assert ends_as_replaced(play), "the first client came back by itself"
+    check_outcome(first, second)
+
+
+command = [os.environ["PROGRAM"], "--listen", f"127.0.0.1:{PORT}", "--calm", "1000"]
+with subprocess.Popen(command, stdout=subprocess.PIPE) as server:
+    try:
+        assert server.stdout.readline(), "the server didn't start"
+        place_two_planks()
+    finally:
+        server.terminate()
+    assert server.wait(10) == 0, "the server didn't stop cleanly"

@@ -2,13 +2,15 @@
 """Takes a demo client's key to a second client. The first has to end with goodbye 7, and leave the
 second alone."""
 import os
+import random
 import subprocess
 import sys
 import time
+from concurrent.futures import ThreadPoolExecutor
 
 sys.dont_write_bytecode = True
 sys.path.insert(0, os.path.join(os.path.dirname(os.path.abspath(__file__)), "..", "demo"))
-from client import BACK, PLANK, ROPE, Client, Goodbye
+from client import BACK, KEEP_SEAT_SECONDS, PLANK, ROPE, Client, Goodbye
 
 PORT = int(os.environ["PORT"])
 
@@ -66,11 +68,31 @@ def place_two_planks():
     check_outcome(first, second)
 
 
+def do_anything(seed):
+    """Sends and reads in any order, before or after the server has closed, and goes on regardless."""
+    rng = random.Random(seed)
+    first, second = replaced_client()
+    time.sleep(rng.choice([0.1, 3]))
+    has_ended = False
+    for step in rng.choices([first.flush, first.flush, first.settle, first.read_update], k=6) + [first.settle]:
+        first.place((40, 13, 32), PLANK)
+        if rng.random() < 0.3:
+            first.sent_at -= KEEP_SEAT_SECONDS  # Its next read has to send first.
+        ends = ends_as_replaced(step)
+        assert ends or not has_ended, f"the first client went on after its goodbye, with seed {seed}"
+        has_ended = ends
+        time.sleep(0.05)
+    assert has_ended, f"the first client came back by itself, with seed {seed}"
+    check_outcome(first, second)
+
+
 command = [os.environ["PROGRAM"], "--listen", f"127.0.0.1:{PORT}", "--calm", "1000"]
 with subprocess.Popen(command, stdout=subprocess.PIPE) as server:
     try:
         assert server.stdout.readline(), "the server didn't start"
         place_two_planks()
+        with ThreadPoolExecutor(15) as pool:
+            list(pool.map(do_anything, range(15)))
     finally:
         server.terminate()
     assert server.wait(10) == 0, "the server didn't stop cleanly"

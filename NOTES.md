@@ -19,7 +19,7 @@ None.
 10. With saving on, whenever the server dies, it restarts with all that any player was told, and with
     no block floating, lost or copied.
 11. However often I come back, none of my moves is made twice, and with status 1 I know exactly which
-    were made.
+    were made, unless another client has used my key meanwhile.
 12. Only my key gets my seat and pack, and it's never shown to anyone else.
 13. With `--pack N`, a newcomer who does nothing but gather never carries more than N blocks, however
     often they come back.
@@ -47,7 +47,8 @@ None.
   Those begin again when they come back or the server restarts.
 - Moves that are still waiting for their tick when their player comes back are never made, but they
   count towards that tick's allowance.
-- A replaced connection gets none of the updates that were still waiting for it.
+- A replaced connection gets none of the updates that were still waiting for it. Once its goodbye has
+  reached the demo's client, that ends for good, and counts its unsettled moves as unknown.
 - The trunk supports blocks just as a branch does.
 - The tree's sway is the wind that clients are told of. No cell ever moves.
 - A calm lasts from half to one and a half times `--calm`. A gust lasts 2 to 5 seconds, and one in

@@ -96,6 +96,10 @@ A known key gets in even when every seat is taken. If its old connection is stil
 goodbye 7. Coming back gives no extra allowance in a tick. Whoever has your key can take your seat
 and pack, and the server shows it to nobody else.
 
+Don't come back after goodbye 7, and look for one in what has arrived before you take a failed send
+for a lost connection. Move numbers belong to the key. So if you're cut off while another client uses
+your key, you can't trust your return, whose *through* and list may be about that client's moves.
+
 You may close a try that gets no answer, and make another. If a version 2 hello's connection has
 already ended when the server reads it, with nothing sent after it, it takes no seat, replaces nobody
 and restarts nobody's 30 seconds. Closing just your sending side counts as ending it.

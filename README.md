@@ -29,6 +29,7 @@ gust, and get a picture of it. The hut's builder needs room for 134 blocks.
 [PROTOCOL.md](PROTOCOL.md) says how to write a client, and demo/client.py is a small one. A player
 who sends no move for 30 seconds loses their seat, so that client gathers 0 planks while it watches.
 If its connection is lost, it comes back by itself and resends the moves that weren't judged.
+But once goodbye 7, *replaced*, has reached it, every send or read ends with that.
 There's no sign-in or encryption, so listen only where your friends alone can connect.
 
 ## Saving
@@ -62,6 +63,9 @@ The numbers here and below are those of NOTES.md's rules.
   A folder whose file has been removed looks like a new one.
 - **(11)** The server keeps a player's last 1,024 refusals. One who has missed more comes back with
   status 2, and isn't told which of those moves were made. Nor is one whose 30 seconds have run out.
+- **(11)** Move numbers belong to the key, and not to a client. So a client that's cut off while
+  another uses its key, and never gets its goodbye 7, can't trust its return: *through* may count the
+  other's moves as its own.
 - A try that a client has given up on is ignored only if its close has reached the server by the time
   that its hello is read. A close that hasn't can't count, so that try can still take a seat for 30
   seconds, or replace its player's newer connection.
@@ -143,7 +147,8 @@ move, upsets one who is altering a treehouse, and checks rule 4. src/main.tests 
 move and freeze, and test/silence.py freezes one on the real clock. src/main.tests also cuts a burst
 of moves at drawn moments, and kills the server, cuts the power or fails the disk at each of its
 writes. test/restarts.py kills the built server under the demo's client, test/stall.py holds it up
-while clients give up on their tries, and test/version1.py plays version 1 against it.
+while clients give up on their tries, test/replaced.py takes a client's key to another, and
+test/version1.py plays version 1 against it.
 
 test/load.py fills every seat, builds with the whole supply, and checks the rules through races and
 gusts, with saving on. Ticks stay at 50 ms there, and on a simulated disk whose syncs take 200 ms.

@@ -1,8 +1,9 @@
 """A small client, written from PROTOCOL.md. It keeps the server's state, and predicts nothing.
-If its connection is lost, it comes back by itself."""
+If its connection is lost, it comes back by itself, unless it has been told that it was replaced."""
 import socket
 import struct
 import time
+from contextlib import suppress
 
 PLANK, ROPE, THATCH, GLASS = 1, 2, 3, 4
 WINDS = ["calm", "breeze", "gale"]
@@ -10,8 +11,9 @@ REFUSALS = [None, "occupied", "not carried", "unsupported", "gone", "would colla
 KEEP_SEAT_SECONDS = 10  # The server sends a player away after 30 seconds without a move.
 LOST_SECONDS = 5  # It sends an update every second, so a connection that's this quiet is lost.
 RETRY_SECONDS = 60  # How long to keep trying to come back.
+MAX_UNREAD = 1 << 24  # This is more than a system holds for one connection.
 NEW, BACK, BACK_WITH_GAPS = 0, 1, 2
-SHUTTING_DOWN, TOO_SLOW = 4, 5
+SHUTTING_DOWN, TOO_SLOW, REPLACED = 4, 5, 7
 
 
 def neighbors(cell):
@@ -33,6 +35,7 @@ class Client:
         self.take_backs = {}  # a refusal and a cause, by the move's number
         self.unknown = set()  # the numbers of moves whose verdicts were lost for good
         self.number = self.through = self.tick = 0
+        self.replaced = None  # the Goodbye that said so, which every later send or read raises
         self._connect()
 
     def _connect(self):
@@ -82,16 +85,44 @@ class Client:
         return self.number
 
     def flush(self):
+        self._stay_connected(self._send)
+
+    def _stay_connected(self, step):
+        if self.replaced:
+            raise self.replaced
         try:
-            self._send()
+            step()
+        except Goodbye:
+            raise
         except OSError:
             self._come_back()
 
     def _send(self):
         if self.output:
-            self.socket.sendall(self.output)
+            self._end_if_replaced()  # A send resets a closed connection, which may wipe its input.
+            try:
+                self.socket.sendall(self.output)
+            except OSError:
+                self._end_if_replaced()
+                raise
             self.output.clear()
             self.sent_at = time.monotonic()
+
+    def _end_if_replaced(self):
+        """If goodbye 7 has arrived, reads up to it. Otherwise this neither reads nor waits."""
+        unread = b""
+        self.socket.setblocking(False)
+        with suppress(OSError):
+            unread += self.input.peek()
+            unread += self.socket.recv(MAX_UNREAD, socket.MSG_PEEK)
+        self.socket.settimeout(LOST_SECONDS)
+
+        at = 0
+        while at < len(unread):
+            if unread.startswith(bytes([0, 2, 0x87, REPLACED]), at):
+                while True:
+                    self._read_update()
+            at += 2 + int.from_bytes(unread[at : at + 2], "big")
 
     def settle(self):
         """Sends the moves, and waits until each has its verdict."""
@@ -109,12 +140,7 @@ class Client:
             self.gather(PLANK, 0)
             self.flush()
 
-        try:
-            self._read_update()
-        except Goodbye:
-            raise
-        except OSError:
-            self._come_back()
+        self._stay_connected(self._read_update)
 
     def _read_update(self):
         """Applies all of an update, or none if the connection ends partway through it."""
@@ -123,8 +149,12 @@ class Client:
             (size,) = struct.unpack(">H", self._read(2))
             frame = self._read(size)
             if frame[0] == 0x87:
-                error = ConnectionError if frame[1] in (SHUTTING_DOWN, TOO_SLOW) else Goodbye
-                raise error(f"the server said goodbye, for reason {frame[1]}")
+                kind = ConnectionError if frame[1] in (SHUTTING_DOWN, TOO_SLOW) else Goodbye
+                error = kind(f"the server said goodbye, for reason {frame[1]}")
+                if frame[1] == REPLACED:
+                    self.replaced = error
+                    self.unknown.update(self.unsettled)
+                raise error
             frames.append(frame)
         for frame in frames:
             self._apply(frame[0], frame[1:])

@@ -1360,3 +1360,33 @@ test "a hello with a move after it counts, even if its connection has ended" {
     expect join("bob").view.packs.get(0) == [1, 0, 0, 0]
   })
 }
+
+test "after a lost race, a block that was knocked down doesn't take its replacement's cell" {
+  with_pack(none, () => {
+    var ann = join_with("ann")
+    ann.play([:gather(:plank, 20), :gather(:thatch, 20), :gather(:glass, 20)])
+    bob_takes(at_xy(40, 13))
+    ann.play([
+      :place(at_xy(40, 13), :plank),
+      :place(at_xy(40, 14), :plank),
+      :place(at_xy(41, 14), :thatch),
+      :remove(at_xy(40, 14), :plank, 1),
+      :place(at_xy(40, 14), :plank),
+      :place(at_xy(41, 14), :glass),
+      :place(at_xy(41, 13), :plank),
+      :place(at_xy(39, 13), :plank),
+      :place(at_xy(39, 14), :plank),
+    ])
+
+    expect ann.view.through == 12 and ann.view.take_backs == [(4, 1, 0), (6, 3, 0)]
+    expect ann.pack() == [16, 0, 20, 19]
+    expect ann.view.blocks == Map.of_pairs([
+      (at_xy(39, 13), :plank),
+      (at_xy(39, 14), :plank),
+      (at_xy(40, 13), :glass),
+      (at_xy(40, 14), :plank),
+      (at_xy(41, 13), :plank),
+      (at_xy(41, 14), :glass),
+    ])
+  })
+}

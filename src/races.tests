@@ -1,0 +1,150 @@
+// Races that are drawn all over the tree, in all materials. They're judged by what their player
+// predicted, and not by PROTOCOL.md's steps.
+import random
+import ./materials { Material }
+import ./moves { Action, Move, Player }
+import ./plain { limb_corners }
+import ./referee { judge }
+import ./space { Cell }
+import ./tree
+import ./world { World }
+
+const ann = 0
+const bob = 1
+
+fn move(player: Player, action: Action) -> Move { Move { player, number: 1, seen: 1, action } }
+
+fn draw<T: Copy>(edit rng: random.Rng, choices: [T]) -> T { choices[rng.below(choices.size)] }
+
+fn draw_bearer(edit rng: random.Rng) -> Material { draw(edit rng, [Material.plank, :rope]) }
+
+// Ann plays `setup` in tick 1. Bob then takes the cell that her `burst` begins in, before tick 2.
+data Race {
+  setup: List<Action> = [],
+  lost: Cell,
+  burst: List<Action> = [],
+  picture: World,  // as she predicts it, with plenty of everything
+}
+
+// The lost cell is somewhere beside the tree.
+fn Race.new(edit rng: random.Rng) -> Race {
+  var picture = World()
+  for material in Material.all { _ = picture.apply(move(ann, :gather(material, 50)), 1) }
+  loop {
+    corners = draw(edit rng, limb_corners)
+    [x, y, z] = List.filled_by(3, axis => {
+      Int(corners[axis]) + rng.below(Int(corners[axis + 3] - corners[axis]) + 1)
+    }) else panic("there are three axes")
+
+    lost = draw(edit rng, Cell { x, y, z }.neighbors())
+    if not tree.fills(lost) { return Race { lost, picture } }
+  }
+}
+
+// Adds a move to the burst, and returns true, if she predicts that it will be made.
+fn Race.add(edit self, action: Action) -> Bool {
+  _ = @picture.apply(move(ann, action), 2) catch _ { return false }
+  @burst.push(action)
+  true
+}
+
+// She lays a shortest line of new blocks from the tree or her other blocks to beside `goal`. It
+// keeps out of `kept_clear`, and doesn't rest on the lost cell.
+fn Race.add_way_to(edit self, edit rng: random.Rng, goal: Cell, kept_clear: [Cell]) {
+  sound = @without_lost()
+  var ways = Deque<List<Cell>>(), reached = Set.of(kept_clear + [goal, @lost])
+  ways.push_back([goal])
+  while ways.pop_front() is some(way) and way.size < 6 {
+    if sound.structure.supports(way[0], :glass) {
+      for cell in way[..way.size - 1] { _ = @add(:place(cell, draw_bearer(edit rng))) }
+      return
+    }
+
+    var next = way[0].neighbors()
+    rng.shuffle(edit next)
+    for cell in next {
+      is_free = not tree.fills(cell) and not @picture.structure.blocks.has(cell)
+      if is_free and reached.add(cell) { ways.push_back([cell] + way) }
+    }
+  }
+}
+
+// What's left of her picture without the lost block.
+fn Race.without_lost(self) -> World {
+  var rest = copy @picture
+  material = rest.structure.material_at(@lost) else panic("she placed it")
+  _ = rest.apply(move(ann, :remove(@lost, material, 65535)), 2)
+  rest
+}
+
+// All of tick 1. Ann gathers just as much of each material as she predicts that she'll need, and
+// `spare` more.
+fn Race.opening(self, spare: u16) -> List<Move> {
+  var moves: List<Move> = [move(bob, :gather(:glass, 1))]
+  for material in Material.all {
+    var spent = 0, needed = 0
+    for action in (@setup + @burst).filter(it => it.material() == material) {
+      spent += if action is :remove(_, _, _) { -1 } else { 1 }
+      needed = max(needed, spent)
+    }
+
+    moves.push(move(ann, :gather(material, u16(needed) + spare)))
+  }
+
+  moves + @setup.map(action => move(ann, action))
+}
+
+fn Race.moves(self) -> List<Move> {
+  [move(bob, :place(@lost, :glass))] + @burst.map(action => move(ann, action))
+}
+
+// Each block of her picture that has a chain without the lost one has to be confirmed, and stand.
+fn Race.expect_rule_4(self, spare: u16) {
+  var world = World()
+  expect judge(edit world, @opening(spare), 1).refusals.all(refusal => refusal is none)
+  moves = @moves()
+  refusals = judge(edit world, moves, 2).refusals
+  for cell, block in @without_lost().structure.blocks {
+    if moves.find_last_where(it => it.action.cell() == cell) is some(at) {
+      expect refusals[at] is none
+    }
+
+    expect world.structure.material_at(cell) == block.material
+  }
+}
+
+// She builds a line of blocks on the lost one, and knocks it down by removing its first. Then she
+// fills some of its cells again, and lays ways around, in any order.
+fn draw_knock_down(edit rng: random.Rng) -> Race? {
+  var race = Race(edit rng), line = List<Cell>()
+  _ = race.add(:place(race.lost, draw_bearer(edit rng)))
+  for left in reverse 0..2 + rng.below(3) {
+    cell = draw(edit rng, (line.last() else race.lost).neighbors())
+    material = if left == 0 { draw(edit rng, Material.all) } else { draw_bearer(edit rng) }
+    if not race.add(:place(cell, material)) { return none }
+    line.push(cell)
+  }
+
+  falls = race.picture.structure.falls_without(line[0])
+  if falls.size < line.size - 1 { return none }
+  _ = race.add(:remove(line[0], race.burst[1].material(), u16(falls.size)))
+  for _ in 0..8 {
+    cell = draw(edit rng, line)
+    if rng.chance(0.3) {
+      race.add_way_to(edit rng, cell, line)
+    } else {
+      _ = race.add(:place(cell, draw(edit rng, Material.all)))
+    }
+  }
+
+  race
+}
+
+test "whatever a player knocks down in a lost race, each replacement that has a way around stands" (
+  seed: u32,
+) {
+  var rng = random.new(seed)
+  for _ in 0..100 {
+    if draw_knock_down(edit rng) is some(race) { race.expect_rule_4(spare: u16(rng.below(2))) }
+  }
+}

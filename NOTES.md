@@ -1,7 +1,9 @@
 # Notes
 
 ## Open questions about the spec
-None.
+- May a refused move bear on the order of the others? It's taken that it may, so long as it moves no
+  block. A refused removal is often the only sign that a block was meant to fall, so it can get a tick
+  heard again. Otherwise rule 4 would fail whenever the removed block had no way around.
 
 ## Rules that must always hold
 1. Nothing floats. After every tick, each standing block has a valid chain of support to the tree.

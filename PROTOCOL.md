@@ -123,6 +123,16 @@ moves again, in that order, until no more can be made:
 - A removal that was refused as *would collapse*, in a round that follows one in which nothing was
   made. It isn't tried if it would take or bring down a block that a later move has placed.
 
+All of that is one *hearing*. If it ends in a jam, the tick's moves are heard again from the start,
+with some of them *put off*: those aren't tried again until nothing else can be made. Only the hearing
+that's kept counts, and nobody is told of any other.
+- **A knocked-down block in its replacement's cell.** A placement counts as knocked down if it was
+  refused at its first try, and its player later places another block in that cell, with a removal
+  between the two whose *max falls* isn't 0, and none in that cell. The first such block is its
+  *replacement*. If a knocked-down placement was made and its replacement is refused as *occupied*, all
+  of the knocked-down placements are put off. The new hearing is kept if it makes a replacement that
+  was refused.
+
 A tick takes a player's moves until it has 64, with each removal counting as 16, and the rest wait
 for the next tick.
 

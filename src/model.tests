@@ -1,5 +1,5 @@
-// A slow, plain model of a whole tick, written from PROTOCOL.md and NOTES.md. It only knows the
-// cells past the lowest branch's tip.
+// A slow, plain model of a whole tick, written from PROTOCOL.md and NOTES.md. It takes no move in
+// a cell of the tree.
 import ./materials { Material, Wind }
 import ./moves { Move, Player }
 import ./plain
@@ -51,10 +51,7 @@ pub fn Model.play_tick(
   @wind = wind
   @keep_only(plain.standing(@blocks(), wind))
 
-  var refusals = List<u8>()
-  for move in moves { refusals.push(@attempt(move, moves, refusals)) }
-  while @retry(moves, edit refusals, false) or @retry(moves, edit refusals, true) {}
-
+  refusals = @judge(moves)
   for at, move in moves {
     if move.action is :place(_, _) and refusals[at] != made {
       @refused_placements.push((move.player, @tick))
@@ -65,11 +62,71 @@ pub fn Model.play_tick(
   refusals
 }
 
+// What came of going through a tick's moves. `first` has the refusals of their first tries.
+data Hearing { after: Model, first: List<u8>, refusals: List<u8> }
+
+fn Model.judge(edit self, moves: [Move]) -> List<u8> {
+  var kept = @hear(moves, [])
+
+  var pairs = List<(Int, Int)>()
+  for at in 0..moves.size {
+    if kept.first[at] == made { continue }
+    for later in at + 1..moves.size {
+      if replaces(moves, at, later) {
+        pairs.push((at, later))
+        break
+      }
+    }
+  }
+
+  if pairs.any(((at, later)) => kept.refusals[at] == made and kept.refusals[later] == occupied) {
+    again = @hear(moves, pairs.map(pair => pair.0))
+    if pairs.any(((_, later)) => kept.refusals[later] != made and again.refusals[later] == made) {
+      kept = again
+    }
+  }
+
+  self = kept.after
+  kept.refusals
+}
+
+// Whether two placements are by one player in one cell, and between them that player has a removal
+// that allows falls, and none in that cell.
+fn replaces(moves: [Move], at: Int, later: Int) -> Bool {
+  (:place(cell, _), :place(same, _)) = (moves[at].action, moves[later].action) else return false
+  removals = moves[at..later].filter(it => {
+    it.player == moves[at].player and it.action is :remove(_, _, _)
+  })
+
+  cell == same
+    and moves[later].player == moves[at].player
+    and removals.any(it => it.action is not :remove(_, _, 0))
+    and removals.all(it => it.action.cell() != cell)
+}
+
+fn Model.hear(self, moves: [Move], put_off: [Int]) -> Hearing {
+  var after = copy self, refusals = List<u8>()
+  for move in moves { refusals.push(after.attempt(move, moves, refusals)) }
+  first = copy refusals
+  for left_out in [put_off, []] {
+    while after.retry(moves, edit refusals, left_out, false)
+      or after.retry(moves, edit refusals, left_out, true) {}
+  }
+
+  Hearing { after, first, refusals }
+}
+
 // Returns whether any move was made.
-fn Model.retry(edit self, moves: [Move], edit refusals: List<u8>, is_last_resort: Bool) -> Bool {
+fn Model.retry(
+  edit self,
+  moves: [Move],
+  edit refusals: List<u8>,
+  left_out: [Int],
+  is_last_resort: Bool,
+) -> Bool {
   var saved = List<Move>()
   for at, move in moves {
-    if refusals[at] == made { continue }
+    if refusals[at] == made or left_out.has(at) { continue }
     later = made_after(moves, refusals, at)
     is_tried = match move.action {
       :place(cell, _) => not later.any(it => it.player == move.player and it.action.cell() == cell)

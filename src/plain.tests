@@ -24,19 +24,32 @@ pub fn past_tip(out: Int, up: Int = 0) -> Cell {
   Cell { x: 46 + out, y: 12 + up, z: 32 }
 }
 
-// Returns the blocks past the tip that a valid chain ends at.
+// Returns the blocks that a valid chain ends at.
 pub fn standing(blocks: Map<Cell, Material>, wind: Wind) -> Map<Cell, Material> {
+  beside_tree = blocks.keys().filter(is_beside_tree)
   var held = Map<Cell, Material>()
   for length in 1..=blocks.size {
     shorter = copy held
     for cell, material in blocks {
-      is_joined = cell == past_tip(1)
+      is_joined = beside_tree.has(cell)
         or shorter.any((other, bearer) => bearer.bears_load and share_a_face(cell, other))
       if is_joined and length <= material.reach(wind) { held[cell] = material }
     }
   }
 
   held
+}
+
+fn is_beside_tree(cell: Cell) -> Bool {
+  limb_corners.any(corners => {
+    nearest = Cell {
+      x: cell.x.clamp(corners[0], corners[3]),
+      y: cell.y.clamp(corners[1], corners[4]),
+      z: cell.z.clamp(corners[2], corners[5]),
+    }
+
+    share_a_face(cell, nearest)
+  })
 }
 
 fn share_a_face(a: Cell, b: Cell) -> Bool {

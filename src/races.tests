@@ -1,7 +1,8 @@
 // Races that are drawn all over the tree, in all materials. They're judged by what their player
-// predicted, and not by PROTOCOL.md's steps.
+// predicted, as well as by the plain model of PROTOCOL.md's steps.
 import random
 import ./materials { Material }
+import ./model { Model }
 import ./moves { Action, Move, Player }
 import ./plain { limb_corners }
 import ./referee { judge }
@@ -98,6 +99,11 @@ fn Race.moves(self) -> List<Move> {
   [move(bob, :place(@lost, :glass))] + @burst.map(action => move(ann, action))
 }
 
+fn Race.expect_right(self, spare: u16) {
+  @expect_rule_4(spare)
+  @expect_as_modeled(spare)
+}
+
 // Each block of her picture that has a chain without the lost one has to be confirmed, and stand.
 fn Race.expect_rule_4(self, spare: u16) {
   var world = World()
@@ -111,6 +117,17 @@ fn Race.expect_rule_4(self, spare: u16) {
 
     expect world.structure.material_at(cell) == block.material
   }
+}
+
+fn Race.expect_as_modeled(self, spare: u16) {
+  var world = World(), model = Model()
+  _ = judge(edit world, @opening(spare), 1)
+  _ = model.play_tick(:calm, [ann, bob], @opening(spare), [])
+  refusals = judge(edit world, @moves(), 2).refusals
+  expect refusals.map(refusal => refusal.map(it => u8(Int(it) + 1)) else 0)
+    == model.play_tick(:calm, [], @moves(), [])
+  expect model.blocks()
+    == Map.of_pairs(world.structure.blocks.map((cell, it) => (cell, it.material)))
 }
 
 // She builds a line of blocks on the lost one, and knocks it down by removing its first. Then she
@@ -145,6 +162,6 @@ test "whatever a player knocks down in a lost race, each replacement that has a 
 ) {
   var rng = random.new(seed)
   for _ in 0..100 {
-    if draw_knock_down(edit rng) is some(race) { race.expect_rule_4(spare: u16(rng.below(2))) }
+    if draw_knock_down(edit rng) is some(race) { race.expect_right(spare: u16(rng.below(2))) }
   }
 }

@@ -6,6 +6,7 @@ import ./history {
   harms_no_unseen_block, is_accounted_for, is_fair, is_overlooked, leads_to, loses_no_block,
   overfills_no_pack, overlooks_no_removal, removes, times_made, total_gain, world_after,
 }
+import ./jams
 import ./materials { Material }
 import ./moves { Move, Player, Refusal, Tick, max_players }
 import ./space { Cell }
@@ -14,6 +15,7 @@ import ./world { World, gain, keeps_the_unseen }
 
 pub data Ruling {
   refusals: List<Refusal?> = [],  // For each move, why it was refused, or none if it was made.
+  first_refusals: List<Refusal?> = [],  // The same, after each move's first try.
   refused_placements: [Size; max_players] = [0; max_players],  // How many each player has.
   falls: List<Fall> = [],
   spared: List<List<Fall>> = [],  // For each move, what didn't fall since its first try failed.
@@ -27,9 +29,8 @@ pub spec fn Ruling.explains(self, start: World, moves: [Move], now: Tick, end: W
     and @falls == all_falls(@attempts)
 }
 
-// Tries the moves in order, so that the first to arrive wins a race. A placement that fails gets
-// more tries after that, since one that came later may hold it up in place of a move that was lost.
-// So do the removals and gathers that could make way for it.
+// Hears the moves. If that ends in a jam, it hears them again from the start, with the moves that
+// were in the way put off, and keeps the new ruling if it helps.
 pub fn judge(edit world: World, moves: [Move], now: Tick) -> Ruling {
   claim result.refusals.size == moves.size and result.spared.size == moves.size
   claim terminates
@@ -66,6 +67,36 @@ pub fn judge(edit world: World, moves: [Move], now: Tick) -> Ruling {
   // because it was placed late.
   claim overlooks_no_removal(moves, result.refusals, result.attempts)
 
+  start = copy world
+  var ruling = hear(edit world, moves, now, Set())
+
+  replacements = jams.replacements(moves, ruling.first_refusals)
+  if replacements.any(it => it.is_blocked(ruling.refusals)) {
+    var trial = copy start
+    again = hear(edit trial, moves, now, Set.of(replacements.map(it => it.knocked_down)))
+    if replacements.any(
+      it => ruling.refusals[it.next] is not none and again.refusals[it.next] is none
+    ) {
+      (world, ruling) = (trial, again)
+    }
+  }
+
+  proof history_adds_up(old world, moves, now, ruling, world)
+  proof packs_keep_to_their_size(old world, moves, now, ruling, world, ruling.attempts.size)
+  ruling
+}
+
+// Tries the moves in order, so that the first to arrive wins a race. A placement that fails gets
+// more tries after that, since one that came later may hold it up in place of a move that was lost.
+// So do the removals and gathers that could make way for it. Those that are `put_off` get theirs
+// only once nothing else can be made.
+fn hear(edit world: World, moves: [Move], now: Tick, put_off: Set<Size>) -> Ruling {
+  claim result.refusals.size == moves.size and result.spared.size == moves.size
+  claim result.first_refusals.size == moves.size
+  claim result.explains(old world, moves, now, world)
+  claim every at in 0..moves.size { not is_wrongly_refused(world, moves, result.refusals, at) }
+  claim overlooks_no_removal(moves, result.refusals, result.attempts)
+
   start: ProofOnly<World> = proof_only(world)
   var ruling = Ruling {}
   for at in 0..moves.size {
@@ -77,20 +108,28 @@ pub fn judge(edit world: World, moves: [Move], now: Tick) -> Ruling {
     ruling.spared.push(if ruling.refusals[at] is none { [] } else { spared_by(moves[at], world) })
   }
 
+  ruling.first_refusals = ruling.refusals
+  var waiting = copy put_off
   loop {
-    decreases count_refused(ruling.refusals)
+    decreases count_refused(ruling.refusals) + Int(not waiting.is_empty())
 
     // Each pass keeps these. Without them, the proof takes a long search.
     invariant ruling.refusals.size == moves.size and ruling.explains(old world, moves, now, world)
     invariant overlooks_no_removal(moves, ruling.refusals, ruling.attempts)
 
     // A collapse is slow to work out, so those wait until nothing else can be made.
-    if retry(edit world, edit ruling, moves, now, start, checks_collapses: false) { continue }
-    if not retry(edit world, edit ruling, moves, now, start, checks_collapses: true) { break }
+    if retry(edit world, edit ruling, moves, now, start, waiting, checks_collapses: false) {
+      continue
+    }
+
+    if retry(edit world, edit ruling, moves, now, start, waiting, checks_collapses: true) {
+      continue
+    }
+
+    if waiting.is_empty() { break }
+    waiting.clear()
   }
 
-  proof history_adds_up(old world, moves, now, ruling, world)
-  proof packs_keep_to_their_size(old world, moves, now, ruling, world, ruling.attempts.size)
   ruling
 }
 
@@ -138,14 +177,16 @@ pub spec fn only_confirmed_blocks(
   }
 }
 
-// Tries refused moves once more, and returns whether any was made. Those that were refused for
-// their collapse are left out unless `checks_collapses` is set.
+// Tries refused moves once more, and returns whether any was made. Placements that are `waiting`
+// are left out, and so are removals that were refused for their collapse, unless
+// `checks_collapses`.
 fn retry(
   edit world: World,
   edit ruling: Ruling,
   moves: [Move],
   now: Tick,
   start: ProofOnly<World>,
+  waiting: Set<Size>,
   checks_collapses: Bool,
 ) -> Bool {
   require ruling.refusals.size == moves.size
@@ -154,7 +195,7 @@ fn retry(
   claim ruling.refusals.size == moves.size and ruling.explains(start, moves, now, world)
   claim overlooks_no_removal(moves, ruling.refusals, ruling.attempts)
   claim count_refused(ruling.refusals) + Int(result) <= count_refused(old ruling.refusals)
-  claim if checks_collapses and not result {
+  claim if checks_collapses and waiting.is_empty() and not result {
     every at in 0..moves.size { not is_wrongly_refused(world, moves, ruling.refusals, at) }
   }
 
@@ -175,12 +216,13 @@ fn retry(
     }
 
     // While nothing is made the world stays the same, so the earlier refusals still hold.
-    invariant if checks_collapses and not is_any_made {
+    invariant if checks_collapses and waiting.is_empty() and not is_any_made {
       every earlier in 0..at {
         not is_wrongly_refused(world, moves, ruling.refusals, earlier)
       }
     }
 
+    if move.action is :place(_, _) and waiting.has(at) { continue }
     if not is_worth_retrying(world, moves, ruling.refusals, at, saved, checks_collapses) {
       continue
     }

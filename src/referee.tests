@@ -297,13 +297,22 @@ test "among predicted moves of every kind, a placement is refused only if it can
   }
 }
 
-test "among predicted moves of every kind, a refused one has no effect on the others" (seed: u32) {
+// The same, but with no second hearing.
+fn hear_after_opening(moves: [Move]) -> (World, List<Refusal?>) {
+  var world = World()
+  _ = judge(edit world, opening_moves(), 1)
+  ruling = hear(edit world, moves, 2, Set())
+  (world, ruling.refusals)
+}
+
+// A refused move may bear on whether there's a second hearing, and on what that puts off.
+test "among predicted moves of every kind, a refused one has no effect on a hearing" (seed: u32) {
   var rng = random.new(seed)
   moves = racing_moves(edit rng)
-  (world, with_it) = judge_after_opening(moves)
+  (world, with_it) = hear_after_opening(moves)
   for at in 0..moves.size {
     if with_it[at] is not none {
-      (other_world, without_it) = judge_after_opening(moves[..at] + moves[at + 1..])
+      (other_world, without_it) = hear_after_opening(moves[..at] + moves[at + 1..])
       expect without_it == with_it[..at] + with_it[at + 1..]
       expect materials_of(other_world) == materials_of(world) and other_world.packs == world.packs
     }
@@ -323,6 +332,34 @@ test "predicted moves of every kind fare as the plain model says" (seed: u32) {
     expect codes(refused) == model.play_tick(:calm, [], moves, [])
     expect materials_of(world) == model.blocks()
   }
+}
+
+test "a block gives way to its replacement only if its player may have knocked it down" {
+  choices: List<(u16, List<Refusal?>)> = [
+    (1, [:unsupported, :gone, none]),
+    (0, [none, :gone, :occupied]),
+  ]
+  (max_falls, expected) = each(choices)
+  moves = [
+    place(ann, :plank, 1),
+    place(ann, :thatch, 2, 1),
+    move(ann, :remove(past_tip(3, 1), :plank, max_falls)),
+    place(ann, :glass, 2, 1),
+    place(ann, :plank, 1, 1),
+  ]
+  expect refusals(moves)[1..4] == expected
+}
+
+test "a knocked-down block keeps its cell if its replacement couldn't have it anyway" {
+  moves = [
+    place(ann, :plank, 1),
+    move(ann, :drop(:glass, 50)),
+    place(ann, :thatch, 2, 1),
+    move(ann, :remove(past_tip(3, 1), :plank, 1)),
+    place(ann, :glass, 2, 1),
+    place(ann, :plank, 1, 1),
+  ]
+  expect refusals(moves) == [none, none, none, :gone, :occupied, none]
 }
 
 test "a block doesn't come back after its player's removal of it was confirmed" {

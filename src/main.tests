@@ -1390,3 +1390,30 @@ test "after a lost race, a block that was knocked down doesn't take its replacem
     ])
   })
 }
+
+test "after a lost race, a later move doesn't spend the rope that a waiting placement had" {
+  with_pack(none, () => {
+    var ann = join_with("ann")
+    ann.play([
+      :gather(:plank, 10),
+      :gather(:rope, 2),
+      :gather(:thatch, 1),
+      :place(at_xy(40, 13), :rope),
+      :place(at_xy(40, 14), :thatch),
+    ])
+
+    bob_takes(at_xy(41, 13))
+    ann.play([
+      :place(at_xy(41, 13), :plank),
+      :place(at_xy(41, 14), :rope),
+      :remove(at_xy(40, 13), :rope, 0),
+      :place(at_xy(45, 13), :rope),
+      :place(at_xy(42, 13), :plank),
+      :place(at_xy(42, 14), :plank),
+    ])
+
+    expect ann.view.through == 11 and ann.view.take_backs == [(6, 1, 0)]
+    expect ann.view.fell.is_empty() and not ann.view.blocks.has(at_xy(40, 13))
+    expect ann.view.blocks.size == 6 and ann.pack() == [8, 0, 0, 0]
+  })
+}

@@ -27,18 +27,21 @@ data Race {
   picture: World,  // as she predicts it, with plenty of everything
 }
 
-// The lost cell is somewhere beside the tree.
 fn Race.new(edit rng: random.Rng) -> Race {
   var picture = World()
   for material in Material.all { _ = picture.apply(move(ann, :gather(material, 50)), 1) }
+  Race { lost: draw_beside_tree(edit rng), picture }
+}
+
+fn draw_beside_tree(edit rng: random.Rng) -> Cell {
   loop {
     corners = draw(edit rng, limb_corners)
     [x, y, z] = List.filled_by(3, axis => {
       Int(corners[axis]) + rng.below(Int(corners[axis + 3] - corners[axis]) + 1)
     }) else panic("there are three axes")
 
-    lost = draw(edit rng, Cell { x, y, z }.neighbors())
-    if not tree.fills(lost) { return Race { lost, picture } }
+    cell = draw(edit rng, Cell { x, y, z }.neighbors())
+    if not tree.fills(cell) { return cell }
   }
 }
 
@@ -163,5 +166,48 @@ test "whatever a player knocks down in a lost race, each replacement that has a 
   var rng = random.new(seed)
   for _ in 0..100 {
     if draw_knock_down(edit rng) is some(race) { race.expect_right(spare: u16(rng.below(2))) }
+  }
+}
+
+// She props up an old block with a line that's built on the lost one, and removes its old support.
+// Then she uses that elsewhere or drops it, and lays a way around, in either order.
+fn draw_new_prop(edit rng: random.Rng) -> Race? {
+  var race = Race(edit rng), line = List<Cell>()
+  for _ in 0..1 + rng.below(3) {
+    line.push(draw(edit rng, (line.last() else race.lost).neighbors()))
+  }
+
+  propped = draw(edit rng, line[line.size - 1].neighbors())
+  old_prop = propped.neighbors().first_where(tree.touches) else return none
+  reused = draw_bearer(edit rng)
+  if not race.add(:place(old_prop, reused)) { return none }
+  if not race.add(:place(propped, draw(edit rng, Material.all))) { return none }
+  race.setup = replace(edit race.burst, [])
+
+  for cell in [race.lost] + line {
+    if not race.add(:place(cell, draw_bearer(edit rng))) { return none }
+  }
+
+  if not race.add(:remove(old_prop, reused, 0)) { return none }
+  is_used_first = rng.chance(0.5)
+  if not is_used_first { race.add_way_to(edit rng, draw(edit rng, line), [old_prop]) }
+  elsewhere = draw_beside_tree(edit rng)
+  if not race.add(if rng.chance(0.2) { :drop(reused, 1) } else { :place(elsewhere, reused) }) {
+    return none
+  }
+
+  if is_used_first { race.add_way_to(edit rng, draw(edit rng, line), [old_prop]) }
+
+  // A way around can't rest on the very block that it has to set free.
+  rest = race.without_lost().structure
+  if rest.blocks.has(propped) and rest.falls_without(elsewhere).is_empty() { race } else { none }
+}
+
+test "whatever a player reuses in a lost race, each placement that has a way around stands" (
+  seed: u32,
+) {
+  var rng = random.new(seed)
+  for _ in 0..100 {
+    if draw_new_prop(edit rng) is some(race) { race.expect_right(spare: 0) }
   }
 }

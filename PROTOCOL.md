@@ -132,6 +132,16 @@ that's kept counts, and nobody is told of any other.
   *replacement*. If a knocked-down placement was made and its replacement is refused as *occupied*, all
   of the knocked-down placements are put off. The new hearing is kept if it makes a replacement that
   was refused.
+- **A block that was spent out of turn.** This is looked for next, in the hearing that's kept so far.
+  If a player's removal is refused as *would collapse* and a placement of theirs of that material as
+  *not carried*, their drops and placements of it that were made after that removal are put off,
+  beside any that the kept hearing put off. These count as *not carried* at their first try, and even
+  a drop is tried again. The new hearing is kept if it makes every move that the other did, and more.
+
+  A way around isn't put off. To find those, take the blocks that stand, add in order each of that
+  player's placements that's *not carried* or *unsupported* and would now have a chain, and take out
+  the blocks of their *would collapse* removals. Then take out each of those later placements in turn,
+  unless an earlier placement of theirs would lose its chain. One that has to stay is a way around.
 
 A tick takes a player's moves until it has 64, with each removal counting as 16, and the rest wait
 for the next tick.

@@ -53,6 +53,17 @@ The numbers here and below are those of NOTES.md's rules.
   player's allowance for that tick saves nothing.
 - **(4)** If a removal is refused, the player's next blocks may be confirmed on the old block that
   they meant to replace. Those win, and the replacement stays refused.
+- **(4)** A removal that needed the lost block, and has no way around, stays refused. So do the
+  placements that needed its cell or its block. If there's then one block for two placements, the one
+  that had a chain first keeps it, even if it was sent later.
+- **(4)** A knocked-down block gives way to its replacement only if it was placed late in that same
+  tick, and the replacement can be made without it. One that was already standing stays, if a later
+  move holds it up before its removal is made.
+- **(4)** A move that spent a waiting placement's block is put off only if that costs nobody a move. So
+  it saves nothing if a friend's later move wants its cell, if the way around itself needs the removed
+  block, or if a move that's put off for another such jam in that tick, anyone's, would be lost.
+- **(4)** A drop that counted on a refused removal or gather isn't tried again. Its blocks stay in the
+  pack, and may crowd out a gather and the placements that needed it.
 - **(4, 14)** With `--pack N`, each refused placement that a player hasn't heard of makes room for one
   more block, but only up to 2N in all. Those refusals still count after coming back, but not after a
   restart, and never for the seat's next player. Past that, a gather that needed the room is refused,
@@ -163,7 +174,8 @@ In src/, from the rules outward:
 - **materials, space, tree, weather** and **moves** define the game's terms.
 - **structure** has support and collapse, and **world** adds supplies and makes one move.
 - **referee** judges a tick's moves, **verdicts** reports on them, and **losses** finds their causes.
-  **history** has the terms that claims use for what happened in a tick.
+  **jams** finds the moves to put off when a tick is heard again, and **history** has the terms that
+  claims use for what happened in a tick.
 - **game** runs one tick, with **regions** and **encode** for its updates. **members** has what it
   remembers for those who come back, and **saved** what it keeps for a restart. None of these waits.
 - **storage** keeps the saved game in its folder.

@@ -10,6 +10,7 @@ import ./world { World, gain, is_made, keeps_the_unseen }
 pub spec data Attempt {
   at: Int,                  // the move's position among the tick's moves
   refused_placements: Int,  // how many of its player's were refused so far in the tick
+  is_held: Bool,            // whether it was held back, to be made later in the tick
   refusal: Refusal?,
   falls: List<Fall>,
   after: World,
@@ -20,11 +21,13 @@ pub spec fn world_after(start: World, attempts: [Attempt], count: Int) -> World 
   if 1 <= count <= attempts.size { attempts[count - 1].after } else { start }
 }
 
-// Whether the move was made just as the rules say, or else refused for their reason with no change.
+// Whether the move was made just as the rules say, or else refused for their reason or held back,
+// with no change.
 pub spec fn is_fair(move: Move, now: Tick, before: World, attempt: Attempt) -> Bool {
   opaque
 
-  attempt.refusal == before.objection_to(move, attempt.refused_placements)
+  objection = before.objection_to(move, attempt.refused_placements)
+  attempt.refusal == (if attempt.is_held { some(Refusal.not_carried) } else { objection })
     and if attempt.refusal is none {
       is_made(move, now, before, attempt.after, attempt.falls)
     } else {

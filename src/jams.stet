@@ -1,6 +1,9 @@
 // Finds the moves that got in the way of their own player's, because a lost race had those made out
 // of order. The referee then hears the tick again, with these put off.
-import ./moves { Move, Refusal }
+import ./materials { Material }
+import ./moves { Move, Player, Refusal }
+import ./space { Cell }
+import ./structure { Block, Structure }
 
 // A placement whose block its player went on to knock down, and their next one in that cell.
 pub data Replacement { knocked_down: Size, next: Size }
@@ -46,4 +49,76 @@ pub fn Replacement.is_blocked(self, refusals: [Refusal?]) -> Bool {
   require @knocked_down < @next < refusals.size
 
   refusals[@knocked_down] is none and refusals[@next] is some(:occupied)
+}
+
+// The moves that were to spend the block of a removal that would collapse, and took another
+// instead. They count only if a placement went short, since that may be just what the removal
+// needs.
+pub fn spenders(moves: [Move], refusals: [Refusal?], standing: Structure) -> Set<Size> {
+  require refusals.size == moves.size
+  claim every at in result { at < moves.size and refusals[at] is none }
+
+  var lacking = Set<(Player, Material)>()
+  for at, move in moves {
+    if refusals[at] is some(:not_carried) and move.action is :place(_, material) {
+      lacking.add((move.player, material))
+    }
+  }
+
+  var owed = Set<(Player, Material)>(), hopes = Map<Player, Structure>(), found = Set<Size>()
+  for at, move in moves {
+    stock = (move.player, move.action.material())
+    if not lacking.has(stock) { continue }
+    if refusals[at] is some(:would_collapse) { owed.add(stock) }
+    if refusals[at] is not none or not owed.has(stock) { continue }
+
+    if move.action is :drop(_, _) { found.add(at) }
+    :place(cell, _) = move.action else continue
+
+    // A way around can't wait. Of two that would each do, the later one stays.
+    edit hoped =
+      hopes.get_or_insert_by(move.player, () => hoped_for(move.player, moves, refusals, standing))
+    var rest = copy hoped
+    _ = rest.remove(cell)
+    if not moves[..at].any(it => it.player == move.player and loses_its_chain(it, hoped, rest)) {
+      found.add(at)
+      hoped = rest
+    }
+  }
+
+  found
+}
+
+// What would stand if a player's refused placements and then their removals had one more try, with
+// no limit to their pack or to what may fall.
+fn hoped_for(
+  player: Player,
+  moves: [Move],
+  refusals: [Refusal?],
+  standing: Structure,
+) -> Structure {
+  require refusals.size == moves.size
+
+  var hoped = copy standing, removed = List<Cell>()
+  for at, move in moves {
+    if move.player != player { continue }
+    match (move.action, refusals[at]) {
+      (:place(cell, material), some(:not_carried | :unsupported)) => {
+        if not hoped.blocks.has(cell) and hoped.supports(cell, material) {
+          hoped.add(cell, Block { material, builder: player, placed_at: 0 })
+        }
+      }
+      (:remove(cell, _, _), some(:would_collapse)) => removed.push(cell)
+      else => {}
+    }
+  }
+
+  for cell in removed { _ = hoped.remove(cell) }
+  hoped
+}
+
+fn loses_its_chain(move: Move, before: Structure, after: Structure) -> Bool {
+  move.action is :place(cell, material)
+    and before.supports(cell, material)
+    and not after.supports(cell, material)
 }

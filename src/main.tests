@@ -9,7 +9,7 @@ import server/scenarios {
 import ./client { View, hello, hello_with }
 import ./materials { Material }
 import ./moves { Action }
-import ./plain { limb_corners, past_tip }
+import ./plain { at_xy, limb_corners, past_tip }
 import ./space { Cell }
 
 with scenarios
@@ -1150,9 +1150,6 @@ test "newcomers who only gather never carry more than the size, however they com
     }
   })
 }
-
-// A cell in the plane of the lowest branch.
-fn at_xy(x: Int, y: Int) -> Cell { Cell { x, y, z: 32 } }
 
 // Bob puts glass in this cell. Nobody else has heard of it until they next read.
 fn bob_takes(cell: Cell) {

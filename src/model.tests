@@ -66,7 +66,7 @@ pub fn Model.play_tick(
 data Hearing { after: Model, first: List<u8>, refusals: List<u8> }
 
 fn Model.judge(edit self, moves: [Move]) -> List<u8> {
-  var kept = @hear(moves, [])
+  var kept = @hear(moves, [], []), knocked_down = List<Int>()
 
   var pairs = List<(Int, Int)>()
   for at in 0..moves.size {
@@ -80,10 +80,20 @@ fn Model.judge(edit self, moves: [Move]) -> List<u8> {
   }
 
   if pairs.any(((at, later)) => kept.refusals[at] == made and kept.refusals[later] == occupied) {
-    again = @hear(moves, pairs.map(pair => pair.0))
+    again = @hear(moves, pairs.map(pair => pair.0), [])
     if pairs.any(((_, later)) => kept.refusals[later] != made and again.refusals[later] == made) {
       kept = again
+      knocked_down = pairs.map(pair => pair.0)
     }
+  }
+
+  positions = List.filled_by(moves.size, at => at)
+  spenders = @packs.keys().flat_map(seat => kept.spenders(moves, Player(seat)))
+  if not spenders.is_empty() {
+    again = @hear(moves, knocked_down, spenders)
+    made_before = positions.filter(at => kept.refusals[at] == made)
+    made_now = positions.filter(at => again.refusals[at] == made)
+    if made_now.size > made_before.size and made_before.all(at => made_now.has(at)) { kept = again }
   }
 
   self = kept.after
@@ -104,13 +114,67 @@ fn replaces(moves: [Move], at: Int, later: Int) -> Bool {
     and removals.all(it => it.action.cell() != cell)
 }
 
-fn Model.hear(self, moves: [Move], put_off: [Int]) -> Hearing {
+fn Hearing.spenders(self, moves: [Move], player: Player) -> List<Int> {
+  own = List.filled_by(moves.size, at => at).filter(at => moves[at].player == player)
+  var found = List<Int>()
+  for at in own {
+    alike = own.filter(it => moves[it].action.material() == moves[at].action.material())
+    is_suspect = @refusals[at] == made
+      and alike.any(it => it < at and @refusals[it] == would_collapse)
+      and alike.any(it => moves[it].action is :place(_, _) and @refusals[it] == not_carried)
+    if not is_suspect or moves[at].action is not (:place(_, _) | :drop(_, _)) { continue }
+
+    (with_it, without_it) = (@hoped_for(moves, own, found), @hoped_for(moves, own, found + [at]))
+    if own.all(
+      it => it >= at or @has_chain(moves[it], with_it) == @has_chain(moves[it], without_it)
+    ) {
+      found.push(at)
+    }
+  }
+
+  found
+}
+
+// The blocks that would stand if these moves had one more try, at no cost and whatever fell, less
+// those that are `left_out`.
+fn Hearing.hoped_for(
+  self,
+  moves: [Move],
+  positions: [Int],
+  left_out: [Int],
+) -> Map<Cell, Material> {
+  var blocks = @after.blocks()
+  for at in positions {
+    if @refusals[at] != not_carried and @refusals[at] != unsupported { continue }
+    :place(cell, material) = moves[at].action else continue
+    if not blocks.has(cell) and @has_chain(moves[at], blocks) { blocks[cell] = material }
+  }
+
+  for at in positions.filter(it => @refusals[it] == would_collapse) + left_out {
+    if moves[at].action.cell() is some(removed) { blocks.swap_remove(removed) }
+  }
+
+  plain.standing(blocks, @after.wind)
+}
+
+// Whether this is a placement that would have a chain among these blocks.
+fn Hearing.has_chain(self, move: Move, blocks: Map<Cell, Material>) -> Bool {
+  :place(cell, material) = move.action else return false
+  var with_it = copy blocks
+  with_it[cell] = material
+  plain.standing(with_it, @after.wind).has(cell)
+}
+
+fn Model.hear(self, moves: [Move], knocked_down: [Int], spenders: [Int]) -> Hearing {
   var after = copy self, refusals = List<u8>()
-  for move in moves { refusals.push(after.attempt(move, moves, refusals)) }
+  for at, move in moves {
+    refusals.push(if spenders.has(at) { not_carried } else { after.attempt(move, moves, refusals) })
+  }
+
   first = copy refusals
-  for left_out in [put_off, []] {
-    while after.retry(moves, edit refusals, left_out, false)
-      or after.retry(moves, edit refusals, left_out, true) {}
+  for left_out in [knocked_down + spenders, []] {
+    while after.retry(moves, edit refusals, spenders, left_out, false)
+      or after.retry(moves, edit refusals, spenders, left_out, true) {}
   }
 
   Hearing { after, first, refusals }
@@ -121,6 +185,7 @@ fn Model.retry(
   edit self,
   moves: [Move],
   edit refusals: List<u8>,
+  spenders: [Int],
   left_out: [Int],
   is_last_resort: Bool,
 ) -> Bool {
@@ -135,7 +200,7 @@ fn Model.retry(
       })
       :remove(cell, _, max_falls) => is_last_resort and @has_become_safe(cell, max_falls, later)
       :gather(_, _) => true
-      :drop(_, _) => false
+      :drop(_, _) => spenders.has(at)
     }
 
     if is_tried {

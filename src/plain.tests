@@ -24,6 +24,9 @@ pub fn past_tip(out: Int, up: Int = 0) -> Cell {
   Cell { x: 46 + out, y: 12 + up, z: 32 }
 }
 
+// A cell in the plane of the lowest branch.
+pub fn at_xy(x: Int, y: Int) -> Cell { Cell { x, y, z: 32 } }
+
 // Returns the blocks that a valid chain ends at.
 pub fn standing(blocks: Map<Cell, Material>, wind: Wind) -> Map<Cell, Material> {
   beside_tree = blocks.keys().filter(is_beside_tree)

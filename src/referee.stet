@@ -13,7 +13,12 @@ import ./space { Cell }
 import ./structure { Fall, is_loose, without }
 import ./world { World, gain, keeps_the_unseen }
 
+// The moves that a hearing doesn't try again until nothing else can be made. Spenders are held back
+// from their first try too.
+pub data PutOff { knocked_down: Set<Size> = Set(), spenders: Set<Size> = Set() }
+
 pub data Ruling {
+  put_off: PutOff,
   refusals: List<Refusal?> = [],  // For each move, why it was refused, or none if it was made.
   first_refusals: List<Refusal?> = [],  // The same, after each move's first try.
   refused_placements: [Size; max_players] = [0; max_players],  // How many each player has.
@@ -27,6 +32,21 @@ pub spec fn Ruling.explains(self, start: World, moves: [Move], now: Tick, end: W
   leads_to(start, moves, now, @attempts, end)
     and bears_out(@attempts, @refusals)
     and @falls == all_falls(@attempts)
+}
+
+// Whether this makes a move that the other ruling refuses.
+fn Ruling.saves(self, at: Size, other: Ruling) -> Bool {
+  require at < @refusals.size, other.refusals.size == @refusals.size
+
+  @refusals[at] is none and other.refusals[at] is not none
+}
+
+// Whether this makes all that the other ruling does, and more.
+fn Ruling.improves_on(self, other: Ruling) -> Bool {
+  require other.refusals.size == @refusals.size
+
+  (any at in 0..@refusals.size { @saves(at, other) })
+    and not any at in 0..@refusals.size { other.saves(at, self) }
 }
 
 // Hears the moves. If that ends in a jam, it hears them again from the start, with the moves that
@@ -68,17 +88,21 @@ pub fn judge(edit world: World, moves: [Move], now: Tick) -> Ruling {
   claim overlooks_no_removal(moves, result.refusals, result.attempts)
 
   start = copy world
-  var ruling = hear(edit world, moves, now, Set())
+  var ruling = hear(edit world, moves, now, PutOff {})
 
   replacements = jams.replacements(moves, ruling.first_refusals)
   if replacements.any(it => it.is_blocked(ruling.refusals)) {
+    knocked_down = Set.of(replacements.map(it => it.knocked_down))
     var trial = copy start
-    again = hear(edit trial, moves, now, Set.of(replacements.map(it => it.knocked_down)))
-    if replacements.any(
-      it => ruling.refusals[it.next] is not none and again.refusals[it.next] is none
-    ) {
-      (world, ruling) = (trial, again)
-    }
+    again = hear(edit trial, moves, now, PutOff { knocked_down })
+    if replacements.any(it => again.saves(it.next, ruling)) { (world, ruling) = (trial, again) }
+  }
+
+  spenders = jams.spenders(moves, ruling.refusals, world.structure)
+  if not spenders.is_empty() {
+    var trial = copy start
+    again = hear(edit trial, moves, now, PutOff { ..ruling.put_off, spenders })
+    if again.improves_on(ruling) { (world, ruling) = (trial, again) }
   }
 
   proof history_adds_up(old world, moves, now, ruling, world)
@@ -88,9 +112,8 @@ pub fn judge(edit world: World, moves: [Move], now: Tick) -> Ruling {
 
 // Tries the moves in order, so that the first to arrive wins a race. A placement that fails gets
 // more tries after that, since one that came later may hold it up in place of a move that was lost.
-// So do the removals and gathers that could make way for it. Those that are `put_off` get theirs
-// only once nothing else can be made.
-fn hear(edit world: World, moves: [Move], now: Tick, put_off: Set<Size>) -> Ruling {
+// So do the removals and gathers that could make way for it.
+fn hear(edit world: World, moves: [Move], now: Tick, put_off: PutOff) -> Ruling {
   claim result.refusals.size == moves.size and result.spared.size == moves.size
   claim result.first_refusals.size == moves.size
   claim result.explains(old world, moves, now, world)
@@ -98,18 +121,18 @@ fn hear(edit world: World, moves: [Move], now: Tick, put_off: Set<Size>) -> Ruli
   claim overlooks_no_removal(moves, result.refusals, result.attempts)
 
   start: ProofOnly<World> = proof_only(world)
-  var ruling = Ruling {}
+  var ruling = Ruling { put_off }
   for at in 0..moves.size {
     // The ruling is a true account at every point, and not just at the end.
     invariant ruling.refusals.size == at and ruling.attempts.size == at and ruling.spared.size == at
     invariant ruling.explains(old world, moves, now, world)
 
-    attempt(edit world, edit ruling, moves, at, now, start)
+    attempt(edit world, edit ruling, moves, at, now, start, is_held: put_off.spenders.has(at))
     ruling.spared.push(if ruling.refusals[at] is none { [] } else { spared_by(moves[at], world) })
   }
 
   ruling.first_refusals = ruling.refusals
-  var waiting = copy put_off
+  var waiting = put_off.knocked_down.union(put_off.spenders)
   loop {
     decreases count_refused(ruling.refusals) + Int(not waiting.is_empty())
 
@@ -177,7 +200,7 @@ pub spec fn only_confirmed_blocks(
   }
 }
 
-// Tries refused moves once more, and returns whether any was made. Placements that are `waiting`
+// Tries refused moves once more, and returns whether any was made. Moves that are `waiting`
 // are left out, and so are removals that were refused for their collapse, unless
 // `checks_collapses`.
 fn retry(
@@ -222,10 +245,13 @@ fn retry(
       }
     }
 
-    if move.action is :place(_, _) and waiting.has(at) { continue }
-    if not is_worth_retrying(world, moves, ruling.refusals, at, saved, checks_collapses) {
-      continue
+    is_tried = match move.action {
+      :place(_, _) | :drop(_, _) if waiting.has(at) => false
+      :drop(_, _) => ruling.put_off.spenders.has(at) and ruling.refusals[at] is not none
+      else => is_worth_retrying(world, moves, ruling.refusals, at, saved, checks_collapses)
     }
+
+    if not is_tried { continue }
 
     attempt(edit world, edit ruling, moves, at, now, start)
     if ruling.refusals[at] is not none { continue }
@@ -301,7 +327,8 @@ fn is_superseded(moves: [Move], refusals: [Refusal?], at: Size) -> Bool {
   false
 }
 
-// Tries a move that's either the next in line or was refused before, and records the outcome.
+// Tries a move that's either the next in line or was refused before, and records the outcome. One
+// that `is_held` back isn't given its blocks.
 fn attempt(
   edit world: World,
   edit ruling: Ruling,
@@ -309,6 +336,7 @@ fn attempt(
   at: Size,
   now: Tick,
   start: ProofOnly<World>,
+  is_held: Bool = false,
 ) {
   require at < moves.size, at <= ruling.refusals.size
   proved require if at < ruling.refusals.size {
@@ -321,8 +349,13 @@ fn attempt(
   claim ruling.explains(start, moves, now, world)
 
   refused_placements = ruling.refused_placements[moves[at].player]
-  (refusal, falls) = outcome_of(edit world, moves[at], now, refused_placements)
-  spec tried = Attempt { at, refused_placements, refusal, falls, after: world }
+  (refusal, falls): (Refusal?, List<Fall>) = if is_held {
+    (:not_carried, [])
+  } else {
+    outcome_of(edit world, moves[at], now, refused_placements)
+  }
+
+  spec tried = Attempt { at, is_held, refused_placements, refusal, falls, after: world }
   ruling.attempts = proof_only(ruling.attempts + [tried])
   if moves[at].action is :place(_, _) {
     was_refused = at < ruling.refusals.size

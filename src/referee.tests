@@ -1,7 +1,7 @@
 import random
 import ./model { Model }
 import ./moves { Action }
-import ./plain { past_tip }
+import ./plain { at_xy, past_tip }
 import ./space { Cell }
 import ./world { PackSize }
 
@@ -301,7 +301,7 @@ test "among predicted moves of every kind, a placement is refused only if it can
 fn hear_after_opening(moves: [Move]) -> (World, List<Refusal?>) {
   var world = World()
   _ = judge(edit world, opening_moves(), 1)
-  ruling = hear(edit world, moves, 2, Set())
+  ruling = hear(edit world, moves, 2, PutOff {})
   (world, ruling.refusals)
 }
 
@@ -588,4 +588,53 @@ test "whatever a player does, the blocks that a friend has placed since they las
     _ = judge(edit world, draw_careless_moves(edit rng, ann), 3)
     expect keeps_new_blocks(before, world)
   }
+}
+
+// Ann has one rope under a thatch, and carries `ropes` more. Bob has taken the cell beside it.
+// Returns the refusals of her moves and any that follow, and leaves out that of the lost one.
+fn refusals_after_new_prop(ropes: u16, actions: [Action], others: [Move] = []) -> List<u8> {
+  var world = World()
+  setup: List<Action> = [
+    :gather(:plank, 9),
+    :gather(:thatch, 1),
+    :gather(:rope, ropes + 1),
+    :place(at_xy(40, 13), :rope),
+    :place(at_xy(40, 14), :thatch),
+  ]
+  bobs: List<Action> = [:gather(:glass, 2), :place(at_xy(41, 13), :glass)]
+  _ = judge(edit world, setup.map(it => move(ann, it)) + bobs.map(it => move(bob, it)), 1)
+  lost = move(ann, :place(at_xy(41, 13), :plank))
+  codes(judge(edit world, [lost] + actions.map(it => move(ann, it)) + others, 2).refusals[1..])
+}
+
+const new_prop: List<Action> = [:place(at_xy(41, 14), :rope), :remove(at_xy(40, 13), :rope, 0)]
+const reuse = Action.place(at_xy(45, 13), :rope)
+
+fn way_around(material: Material) -> List<Action> {
+  [:place(at_xy(42, 13), material), :place(at_xy(42, 14), material)]
+}
+
+test "a removed block is reused last, even if the way around is of the same material" {
+  rest = each([reuse] + way_around(:rope), way_around(:rope) + [reuse])
+  expect refusals_after_new_prop(3, new_prop + rest) == [0, 0, 0, 0, 0]
+}
+
+test "of two ways around that would each do, just one waits for the removed block" {
+  behind = Cell { x: 41, y: 14, z: 33 }
+  second_way: List<Action> = [
+    :place(Cell { ..behind, y: 12 }, :plank),
+    :place(Cell { ..behind, y: 13 }, :plank),
+    :place(behind, :rope),
+  ]
+  expect refusals_after_new_prop(3, new_prop + way_around(:rope) + second_way) == [0; 7]
+}
+
+test "a placement that has no way around keeps no block from a later one" {
+  expect refusals_after_new_prop(1, new_prop + [reuse]) == [2, 5, 0]
+}
+
+test "a move isn't put off if that would lose it its cell to one that arrived later" {
+  rival = move(bob, :place(at_xy(45, 13), :glass))
+  expect refusals_after_new_prop(1, new_prop + [reuse] + way_around(:plank), [rival])
+    == [2, 5, 0, 0, 0, 1]
 }

@@ -1,8 +1,8 @@
 // Runs one tick of the game, from what the players sent to what each of them is told.
 import ./encode
 import ./history {
-  confirmed_blocks_stand, harms_no_unseen_block, loses_no_block, overfills_no_pack,
-  overlooks_no_removal, times_made, total_gain,
+  confirmed_blocks_stand, count_refused_placements, makes_all_that_waited, harms_no_unseen_block,
+  loses_no_block, overfills_no_pack, overlooks_no_removal, times_made, total_gain,
 }
 import ./losses { Losses }
 import ./materials { Material, Wind }
@@ -52,6 +52,11 @@ pub fn Game.restore(saved: Saved, weather: Weather, pack_size: PackSize? = none)
   claim (result is not none) == is_possible(saved.blocks, saved.packs())
   claim if result is some(game) { records(saved, game) and game.tick == saved.last_tick }
   claim if result is some(game) { game.world.pack_size == pack_size }
+
+  // No refusal from before the restart stretches a pack.
+  claim if result is some(game) {
+    every ticks in game.world.setbacks { ticks.is_empty() }
+  }
 
   // Whatever else was carried is on the pile.
   claim if result is some(game) {
@@ -202,6 +207,7 @@ fn Game.play(edit self, arrivals: Arrivals) -> Outcome {
   // That wind blows first, then the moves are judged in it, and then leavers' packs are emptied.
   claim opens_tick(old @world, arrivals.joined, @tick, @weather.forecast.wind, story)
   claim story.ruling.explains(story.before_moves, moves, @tick, story.after_moves)
+  claim makes_all_that_waited(story.ruling.attempts, refusals)
   claim closes_tick(story.after_moves, arrivals.left, @world)
   claim result.falls == story.blown_down + story.ruling.falls
 
@@ -253,6 +259,13 @@ fn Game.play(edit self, arrivals: Arrivals) -> Outcome {
   claim @world.pack_size == old @world.pack_size
   claim overfills_no_pack(story.before_moves, @world, moves, refusals)
 
+  // Only a placement that's refused to a player stretches their pack in later ticks.
+  claim every player: Player {
+    @world.setbacks[player].size
+      <= story.before_moves.setbacks[player].size
+        + count_refused_placements(player, moves, refusals)
+  }
+
   // A client that had the last tick's blocks has this one's, once it has applied the regions.
   claim brings_up_to_date(result.regions, old @world.structure.blocks, @world.structure.blocks)
 
@@ -265,7 +278,7 @@ fn Game.play(edit self, arrivals: Arrivals) -> Outcome {
   ruling = referee.judge(edit @world, arrivals.moves, @tick)
   spec told = Story { blown_down, before_moves, ruling, after_moves: @world }
   @unseat(arrivals.left)
-  for player, count in ruling.refused_placements { @world.note_setbacks(player, count, @tick) }
+  @world.note_setbacks(ruling.refused_placements, @tick)
   prove every cell, block in (old @world).structure.blocks {
     before_moves.structure.blocks.get(cell) == block
       or blown_down.has(Fall { cell, material: block.material })
@@ -291,7 +304,7 @@ fn Game.seat(edit self, joined: [Player]) {
 }
 
 fn Game.unseat(edit self, left: [Player]) {
-  claim closes_tick(old @world, left, @world)
+  claim closes_tick(old @world, left, @world) and @world.setbacks == old @world.setbacks
 
   for at, player in left {
     invariant closes_tick(old @world, left[..at], @world)
@@ -338,9 +351,12 @@ spec fn seats_newcomers(before: Game, joined: [Player], after: Game) -> Bool {
     and after.world.pack_size == before.world.pack_size
     and every player: Player {
       if joined.has(player) {
-        after.world.seated_at[player] == before.tick and after.losses[player].numbers.is_empty()
+        after.world.seated_at[player] == before.tick
+          and after.losses[player].numbers.is_empty()
+          and after.world.setbacks[player].is_empty()
       } else {
         after.world.seated_at[player] == before.world.seated_at[player]
+          and after.world.setbacks[player] == before.world.setbacks[player]
           and after.losses[player].numbers == before.losses[player].numbers
       }
     }
@@ -357,6 +373,7 @@ spec fn opens_tick(before: World, joined: [Player], now: Tick, wind: Wind, story
     and after.pack_size == before.pack_size
     and every player: Player {
       after.seated_at[player] == if joined.has(player) { now } else { before.seated_at[player] }
+        and after.setbacks[player] == if joined.has(player) { [] } else { before.setbacks[player] }
     }
 }
 

@@ -147,22 +147,63 @@ pub spec fn overfills_no_pack(
   moves: [Move],
   refusals: [Refusal?],
 ) -> Bool {
-  size = before.pack_size else return true
   every player: Player {
     refused = count_refused_placements(player, moves, refusals)
-    after.carried_in_all(player) <= before.carried_in_all(player)
-      or has_removed(player, moves, refusals)
-      or any move in moves {
-        move.player == player
-          and after.carried_in_all(player) <= before.stretched(size, move, refused)
-      }
+    keeps_to_its_size(player, before, after, moves, refusals, refused)
   }
 }
 
+pub spec fn keeps_to_its_size(
+  player: Player,
+  before: World,
+  after: World,
+  moves: [Move],
+  refusals: [Refusal?],
+  refused_placements: Int,
+) -> Bool {
+  size = before.pack_size else return true
+  carried = after.carried_in_all(player)
+  carried <= before.carried_in_all(player)
+    or has_removed(player, moves, refusals)
+    or any move in moves {
+      move.player == player and carried <= before.stretched(size, move, refused_placements)
+    }
+}
+
 pub spec fn count_refused_placements(player: Player, moves: [Move], refusals: [Refusal?]) -> Int {
-  range_list(0, min(moves.size, refusals.size)).count(at => {
-    moves[at].player == player and moves[at].action is :place(_, _) and refusals[at] is not none
-  })
+  range_list(0, moves.size)
+    .count(at => is_placement(player, moves, at) and is_refused(refusals, at))
+}
+
+// How many of a player's placements these attempts have tried and not made.
+pub spec fn count_unmade_placements(player: Player, moves: [Move], attempts: [Attempt]) -> Int {
+  range_list(0, moves.size).count(at => is_placement(player, moves, at) and is_unmade(attempts, at))
+}
+
+pub spec fn is_placement(player: Player, moves: [Move], at: Int) -> Bool {
+  0 <= at < moves.size and moves[at].player == player and moves[at].action is :place(_, _)
+}
+
+pub spec fn is_refused(refusals: [Refusal?], at: Int) -> Bool {
+  0 <= at < refusals.size and refusals[at] is not none
+}
+
+pub spec fn is_unmade(attempts: [Attempt], at: Int) -> Bool {
+  attempts.any(attempt => attempt.at == at) and times_made(attempts, at) == 0
+}
+
+// Whether each try was judged by just the placements of its player's that were refused until then.
+pub spec fn counts_refusals_so_far(moves: [Move], attempts: [Attempt]) -> Bool {
+  every turn, attempt in attempts {
+    0 <= attempt.at < moves.size
+      and attempt.refused_placements
+        == count_unmade_placements(moves[attempt.at].player, moves, attempts[..turn])
+  }
+}
+
+// Whether no move that was held back is refused in the end.
+pub spec fn makes_all_that_waited(attempts: [Attempt], refusals: [Refusal?]) -> Bool {
+  every attempt in attempts { not (attempt.is_held and is_refused(refusals, attempt.at)) }
 }
 
 spec fn has_removed(player: Player, moves: [Move], refusals: [Refusal?]) -> Bool {

@@ -3,8 +3,10 @@ part proofs/referee
 
 import ./history {
   Attempt, all_falls, bears_out, confirmed_blocks_stand, count_refused_placements,
-  harms_no_unseen_block, is_accounted_for, is_fair, is_overlooked, leads_to, loses_no_block,
-  overfills_no_pack, overlooks_no_removal, removes, times_made, total_gain, world_after,
+  count_unmade_placements, counts_refusals_so_far, is_placement, is_refused, is_unmade,
+  keeps_to_its_size, makes_all_that_waited, harms_no_unseen_block, is_accounted_for, is_fair,
+  is_overlooked, leads_to, loses_no_block, overfills_no_pack, overlooks_no_removal, removes,
+  times_made, total_gain, world_after,
 }
 import ./jams
 import ./materials { Material }
@@ -32,6 +34,11 @@ pub spec fn Ruling.explains(self, start: World, moves: [Move], now: Tick, end: W
   leads_to(start, moves, now, @attempts, end)
     and bears_out(@attempts, @refusals)
     and @falls == all_falls(@attempts)
+    and counts_refusals_so_far(moves, @attempts)
+    and (every player: Player {
+      @refused_placements[player] == count_refused_placements(player, moves, @refusals)
+    })
+    and every attempt in @attempts { not attempt.is_held or @put_off.spenders.has(attempt.at) }
 }
 
 // Whether this makes a move that the other ruling refuses.
@@ -44,6 +51,11 @@ fn Ruling.saves(self, at: Size, other: Ruling) -> Bool {
 // Whether this makes all that the other ruling does, and more.
 fn Ruling.improves_on(self, other: Ruling) -> Bool {
   require other.refusals.size == @refusals.size
+  claim if result {
+    every at in 0..@refusals.size {
+      is_refused(other.refusals, at) or not is_refused(@refusals, at)
+    }
+  }
 
   (any at in 0..@refusals.size { @saves(at, other) })
     and not any at in 0..@refusals.size { other.saves(at, self) }
@@ -58,6 +70,9 @@ pub fn judge(edit world: World, moves: [Move], now: Tick) -> Ruling {
 
   // Each move that isn't refused was made, once, and nothing else happened.
   claim result.explains(old world, moves, now, world)
+
+  // So a refused move was refused by the rules, and never because it was held back.
+  claim makes_all_that_waited(result.attempts, result.refusals)
 
   // Neither a placement nor a move that could make way for one is refused for a reason that's past.
   claim every at in 0..moves.size { not is_wrongly_refused(world, moves, result.refusals, at) }
@@ -80,7 +95,7 @@ pub fn judge(edit world: World, moves: [Move], now: Tick) -> Ruling {
   }
 
   // Gathers can't overfill a pack between them, even when some are tried again.
-  claim world.pack_size == old world.pack_size
+  claim world.pack_size == old world.pack_size and world.setbacks == old world.setbacks
   claim overfills_no_pack(old world, world, moves, result.refusals)
 
   // A player who removes a block that they placed in this tick is never told that it's gone just
@@ -102,11 +117,15 @@ pub fn judge(edit world: World, moves: [Move], now: Tick) -> Ruling {
   if not spenders.is_empty() {
     var trial = copy start
     again = hear(edit trial, moves, now, PutOff { ..ruling.put_off, spenders })
+    prove every attempt in again.attempts {
+      not attempt.is_held or (0 <= attempt.at < moves.size and ruling.refusals[attempt.at] is none)
+    }
+
     if again.improves_on(ruling) { (world, ruling) = (trial, again) }
   }
 
   proof history_adds_up(old world, moves, now, ruling, world)
-  proof packs_keep_to_their_size(old world, moves, now, ruling, world, ruling.attempts.size)
+  proof packs_keep_to_their_size(old world, moves, now, ruling, world)
   ruling
 }
 
@@ -115,7 +134,7 @@ pub fn judge(edit world: World, moves: [Move], now: Tick) -> Ruling {
 // So do the removals and gathers that could make way for it.
 fn hear(edit world: World, moves: [Move], now: Tick, put_off: PutOff) -> Ruling {
   claim result.refusals.size == moves.size and result.spared.size == moves.size
-  claim result.first_refusals.size == moves.size
+  claim result.first_refusals.size == moves.size and identical(result.put_off, put_off)
   claim result.explains(old world, moves, now, world)
   claim every at in 0..moves.size { not is_wrongly_refused(world, moves, result.refusals, at) }
   claim overlooks_no_removal(moves, result.refusals, result.attempts)
@@ -346,8 +365,10 @@ fn attempt(
   }
 
   proved require ruling.explains(start, moves, now, world)
+  proved require not is_held or ruling.put_off.spenders.has(at)
   claim ruling.explains(start, moves, now, world)
 
+  proof refused_means_unmade(moves[at].player, moves, ruling.attempts, ruling.refusals)
   refused_placements = ruling.refused_placements[moves[at].player]
   (refusal, falls): (Refusal?, List<Fall>) = if is_held {
     (:not_carried, [])
@@ -357,16 +378,12 @@ fn attempt(
 
   spec tried = Attempt { at, is_held, refused_placements, refusal, falls, after: world }
   ruling.attempts = proof_only(ruling.attempts + [tried])
-  if moves[at].action is :place(_, _) {
-    was_refused = at < ruling.refusals.size
-    ruling.refused_placements[moves[at].player] += Int(refusal is not none) - Int(was_refused)
-  }
-
   ruling.falls.append(falls)
-  if at < ruling.refusals.size {
-    ruling.refusals[at] = refusal
-  } else {
-    ruling.refusals.push(refusal)
+  was_refused = at < ruling.refusals.size
+  if was_refused { ruling.refusals[at] = refusal } else { ruling.refusals.push(refusal) }
+  proof one_refusal_changes(moves, old ruling.refusals, ruling.refusals, at)
+  if moves[at].action is :place(_, _) {
+    ruling.refused_placements[moves[at].player] += Int(refusal is not none) - Int(was_refused)
   }
 }
 

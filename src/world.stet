@@ -329,13 +329,19 @@ pub fn World.seat(edit self, player: Player, now: Tick) {
   @setbacks[player] = []
 }
 
-// Remembers that tick `now` ended with this many of a player's placements refused. A pack stretches
-// by its size at most, so no more than that are kept.
-pub fn World.note_setbacks(edit self, player: Player, count: Size, now: Tick) {
+// Remembers how many of each player's placements tick `now` refused. A pack stretches by its size
+// at most, so no more than that are kept.
+pub fn World.note_setbacks(edit self, counts: [Size; max_players], now: Tick) {
+  claim every player: Player {
+    @setbacks[player].size <= (old @setbacks)[player].size + counts[player]
+  }
+
   size = @pack_size else return
-  edit ticks = @setbacks[player]
-  ticks.grow_by(count, now)
-  ticks.remove_range(0, max(ticks.size - size, 0))
+  for player in 0..max_players {
+    edit ticks = @setbacks[player]
+    ticks.grow_by(counts[player], now)
+    ticks.remove_range(0, max(ticks.size - size, 0))
+  }
 }
 
 // Puts all that a player carries back on the pile.

@@ -146,23 +146,121 @@ proof fn pack_follows_attempts(
   }
 }
 
+proof fn refused_means_unmade(
+  player: Player,
+  moves: [Move],
+  attempts: [Attempt],
+  refusals: [Refusal?],
+) {
+  require bears_out(attempts, refusals)
+  claim count_refused_placements(player, moves, refusals)
+    == count_unmade_placements(player, moves, attempts)
+
+  count_same(
+    range_list(0, moves.size),
+    at => is_placement(player, moves, at) and is_refused(refusals, at),
+    at => is_placement(player, moves, at) and is_unmade(attempts, at),
+  )
+}
+
+proof fn one_refusal_changes(moves: [Move], before: [Refusal?], after: [Refusal?], changed: Int) {
+  require 0 <= changed < moves.size
+  require every at in 0..moves.size {
+    at == changed or is_refused(before, at) == is_refused(after, at)
+  }
+
+  claim every player: Player {
+    count_refused_placements(player, moves, after) - count_refused_placements(player, moves, before)
+      == if is_placement(player, moves, changed) {
+        Int(is_refused(after, changed)) - Int(is_refused(before, changed))
+      } else {
+        0
+      }
+  } by {
+    count_differs_at(
+      range_list(0, moves.size),
+      changed,
+      at => is_placement(player, moves, at) and is_refused(after, at),
+      at => is_placement(player, moves, at) and is_refused(before, at),
+    )
+  }
+
+  claim if is_refused(before, changed) and moves[changed].action is :place(_, _) {
+    count_refused_placements(moves[changed].player, moves, before) > 0
+  }
+}
+
+// A player's count goes down only by a placement that's made, and so frees the room that it stood
+// for.
+proof fn one_more_attempt(player: Player, moves: [Move], attempts: [Attempt], last: Attempt) {
+  require 0 <= last.at < moves.size
+  claim count_unmade_placements(player, moves, attempts + [last])
+    >= count_unmade_placements(player, moves, attempts)
+      - Int(last.refusal is none and is_placement(player, moves, last.at))
+
+  count_differs_at(
+    range_list(0, moves.size),
+    last.at,
+    at => is_placement(player, moves, at) and is_unmade(attempts + [last], at),
+    at => is_placement(player, moves, at) and is_unmade(attempts, at),
+  )
+}
+
 proof fn packs_keep_to_their_size(
   start: World,
   moves: [Move],
   now: Tick,
   ruling: Ruling,
   end: World,
+) {
+  require ruling.refusals.size == moves.size, ruling.explains(start, moves, now, end)
+  claim end.pack_size == start.pack_size and end.setbacks == start.setbacks
+  claim overfills_no_pack(start, end, moves, ruling.refusals)
+
+  pack_keeps_to_its_size(start, moves, now, ruling, end, ruling.attempts.size, 0)
+  prove every player: Player {
+    keeps_to_its_size(
+      player,
+      start,
+      end,
+      moves,
+      ruling.refusals,
+      count_refused_placements(player, moves, ruling.refusals),
+    )
+  } by {
+    pack_keeps_to_its_size(start, moves, now, ruling, end, ruling.attempts.size, player)
+    refused_means_unmade(player, moves, ruling.attempts, ruling.refusals)
+  }
+}
+
+proof fn pack_keeps_to_its_size(
+  start: World,
+  moves: [Move],
+  now: Tick,
+  ruling: Ruling,
+  end: World,
   count: Int,
+  player: Player,
 ) {
   require ruling.refusals.size == moves.size, ruling.explains(start, moves, now, end)
   require 0 <= count <= ruling.attempts.size
   claim world_after(start, ruling.attempts, count).pack_size == start.pack_size
-  claim overfills_no_pack(start, world_after(start, ruling.attempts, count), moves, ruling.refusals)
+  claim world_after(start, ruling.attempts, count).setbacks == start.setbacks
+  claim keeps_to_its_size(
+    player,
+    start,
+    world_after(start, ruling.attempts, count),
+    moves,
+    ruling.refusals,
+    count_unmade_placements(player, moves, ruling.attempts[..count]),
+  )
   decreases count
 
   if count > 0 {
-    packs_keep_to_their_size(start, moves, now, ruling, end, count - 1)
+    pack_keeps_to_its_size(start, moves, now, ruling, end, count - 1, player)
     last = ruling.attempts[count - 1]
+    one_more_attempt(player, moves, ruling.attempts[..count - 1], last)
+    prove ruling.attempts[..count] == ruling.attempts[..count - 1] + [last]
     only_a_removal_overfills(
       moves[last.at],
       now,
@@ -174,13 +272,22 @@ proof fn packs_keep_to_their_size(
 
 proof fn only_a_removal_overfills(move: Move, now: Tick, before: World, attempt: Attempt) {
   require is_fair(move, now, before, attempt)
-  claim attempt.after.pack_size == before.pack_size
-  claim if before.pack_size is some(size) {
-    every player: Player {
-      attempt.after.carried_in_all(player) <= max(
-        before.carried_in_all(player),
-        before.stretched(size, move, attempt.refused_placements),
-      ) or (attempt.refusal is none and move.player == player and move.action is :remove(_, _, _))
+  claim attempt.after.pack_size == before.pack_size and attempt.after.setbacks == before.setbacks
+  claim every player: Player {
+    carried = attempt.after.carried_in_all(player)
+    if attempt.refusal is not none or move.player != player {
+      carried == before.carried_in_all(player)
+    } else {
+      match move.action {
+        :place(_, _) => carried == before.carried_in_all(player) - 1
+        :remove(_, _, _) => true
+        :gather(_, _) | :drop(_, _) => if before.pack_size is some(size) {
+          carried <= max(
+            before.carried_in_all(player),
+            before.stretched(size, move, attempt.refused_placements),
+          )
+        }
+      }
     }
   }
 }

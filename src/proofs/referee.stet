@@ -261,12 +261,46 @@ proof fn pack_keeps_to_its_size(
     last = ruling.attempts[count - 1]
     one_more_attempt(player, moves, ruling.attempts[..count - 1], last)
     prove ruling.attempts[..count] == ruling.attempts[..count - 1] + [last]
-    only_a_removal_overfills(
-      moves[last.at],
+    attempt_keeps_to_the_size(
+      player,
+      start,
+      moves,
       now,
+      ruling.refusals,
       world_after(start, ruling.attempts, count - 1),
       last,
+      count_unmade_placements(player, moves, ruling.attempts[..count - 1]),
+      count_unmade_placements(player, moves, ruling.attempts[..count]),
     )
+  }
+}
+
+proof fn attempt_keeps_to_the_size(
+  player: Player,
+  start: World,
+  moves: [Move],
+  now: Tick,
+  refusals: [Refusal?],
+  before: World,
+  last: Attempt,
+  refused_before: Int,
+  refused_after: Int,
+) {
+  require 0 <= last.at < moves.size, refusals.size == moves.size
+  require is_fair(moves[last.at], now, before, last)
+  require last.refusal is not none or refusals[last.at] is none
+  require moves[last.at].player != player or last.refused_placements == refused_before
+  require refused_after
+    >= refused_before - Int(last.refusal is none and is_placement(player, moves, last.at))
+  require before.pack_size == start.pack_size and before.setbacks == start.setbacks
+  require keeps_to_its_size(player, start, before, moves, refusals, refused_before)
+  claim last.after.pack_size == start.pack_size and last.after.setbacks == start.setbacks
+  claim keeps_to_its_size(player, start, last.after, moves, refusals, refused_after)
+
+  only_a_removal_overfills(moves[last.at], now, before, last)
+  prove if start.pack_size is some(size) {
+    before.stretched(size, moves[last.at], refused_before)
+      == start.stretched(size, moves[last.at], refused_before)
   }
 }
 

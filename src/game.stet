@@ -279,6 +279,12 @@ fn Game.play(edit self, arrivals: Arrivals) -> Outcome {
   spec told = Story { blown_down, before_moves, ruling, after_moves: @world }
   @unseat(arrivals.left)
   @world.note_setbacks(ruling.refused_placements, @tick)
+
+  // Leaving only empties a pack.
+  prove every player: Player {
+    @world.carried_in_all(player) <= told.after_moves.carried_in_all(player)
+  }
+
   prove every cell, block in (old @world).structure.blocks {
     before_moves.structure.blocks.get(cell) == block
       or blown_down.has(Fall { cell, material: block.material })

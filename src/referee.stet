@@ -117,10 +117,6 @@ pub fn judge(edit world: World, moves: [Move], now: Tick) -> Ruling {
   if not spenders.is_empty() {
     var trial = copy start
     again = hear(edit trial, moves, now, PutOff { ..ruling.put_off, spenders })
-    prove every attempt in again.attempts {
-      not attempt.is_held or (0 <= attempt.at < moves.size and ruling.refusals[attempt.at] is none)
-    }
-
     if again.improves_on(ruling) { (world, ruling) = (trial, again) }
   }
 

@@ -155,12 +155,6 @@ proof fn refused_means_unmade(
   require bears_out(attempts, refusals)
   claim count_refused_placements(player, moves, refusals)
     == count_unmade_placements(player, moves, attempts)
-
-  count_same(
-    range_list(0, moves.size),
-    at => is_placement(player, moves, at) and is_refused(refusals, at),
-    at => is_placement(player, moves, at) and is_unmade(attempts, at),
-  )
 }
 
 proof fn one_refusal_changes(moves: [Move], before: [Refusal?], after: [Refusal?], changed: Int) {
@@ -217,7 +211,6 @@ proof fn packs_keep_to_their_size(
   claim end.pack_size == start.pack_size and end.setbacks == start.setbacks
   claim overfills_no_pack(start, end, moves, ruling.refusals)
 
-  pack_keeps_to_its_size(start, moves, now, ruling, end, ruling.attempts.size, 0)
   prove every player: Player {
     keeps_to_its_size(
       player,
@@ -260,7 +253,6 @@ proof fn pack_keeps_to_its_size(
     pack_keeps_to_its_size(start, moves, now, ruling, end, count - 1, player)
     last = ruling.attempts[count - 1]
     one_more_attempt(player, moves, ruling.attempts[..count - 1], last)
-    prove ruling.attempts[..count] == ruling.attempts[..count - 1] + [last]
     attempt_keeps_to_the_size(
       player,
       start,
@@ -298,10 +290,6 @@ proof fn attempt_keeps_to_the_size(
   claim keeps_to_its_size(player, start, last.after, moves, refusals, refused_after)
 
   only_a_removal_overfills(moves[last.at], now, before, last)
-  prove if start.pack_size is some(size) {
-    before.stretched(size, moves[last.at], refused_before)
-      == start.stretched(size, moves[last.at], refused_before)
-  }
 }
 
 proof fn only_a_removal_overfills(move: Move, now: Tick, before: World, attempt: Attempt) {
@@ -370,11 +358,7 @@ proof fn wind_stays(
   claim world_after(start, attempts, count).structure.wind == start.structure.wind
   decreases count
 
-  if count > 0 {
-    wind_stays(start, moves, now, attempts, end, count - 1)
-    last = attempts[count - 1]
-    prove is_fair(moves[last.at], now, world_after(start, attempts, count - 1), last)
-  }
+  if count > 0 { wind_stays(start, moves, now, attempts, end, count - 1) }
 }
 
 spec fn count_refused(refusals: [Refusal?]) -> Int {

@@ -32,6 +32,8 @@
 - The supply starts as fallen, on the pile under the tree.
 - A placement waits for support only within its own tick. A way around that's past the player's
   allowance for a tick saves nothing, even if it was sent in the same burst.
+- A block that was knocked down and replaced in the tick of a lost race may be refused, and not made
+  and fallen. Its refusal is then that of its first try, and it stays in its player's pack.
 - What's confirmed on an old block wins over that block's replacement, which stays refused.
 - A cause may be 0 where PROTOCOL.md says so.
 - There's no sign-in, so anyone who can reach the port may play, and *seen* is taken on trust.

@@ -154,7 +154,7 @@ for the next tick.
 | 4 | gone | The block that you meant to remove isn't there |
 | 5 | would collapse | More than *max falls* blocks would fall, or one that's neither yours nor placed by tick *seen* |
 | 6 | pile too small | The pile has too few of that material |
-| 7 | pack full | The gather is of more blocks than your pack has room for |
+| 7 | pack full | The gather is of more blocks than your pack has room for, by what its size counts as |
 
 If several apply, the first of them is given.
 

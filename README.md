@@ -57,8 +57,9 @@ The numbers here and below are those of NOTES.md's rules.
   placements that needed its cell or its block. If there's then one block for two placements, the one
   that had a chain first keeps it, even if it was sent later.
 - **(4)** A knocked-down block gives way to its replacement only if it was placed late in that same
-  tick, and the replacement can be made without it. One that was already standing stays, if a later
-  move holds it up before its removal is made.
+  tick, and the replacement can be made without it. What needed the knocked-down block is then
+  refused with it. One that was already standing stays, if a later move holds it up before its removal
+  is made.
 - **(4)** A move that spent a waiting placement's block is put off only if that costs nobody a move. So
   it saves nothing if a friend's later move wants its cell, if the way around itself needs the removed
   block, or if a move that's put off for another such jam in that tick, anyone's, would be lost.
@@ -86,7 +87,7 @@ The numbers here and below are those of NOTES.md's rules.
   up to 2N.
 
 ## What's proved
-The proofs of rules 1 to 7 and 13 cover a whole tick, `Game.play`, for any moves that reach it. They
+The proofs of rules 1 to 7, 13 and 14 cover a whole tick, `Game.play`, for any moves that reach it. They
 stop at what there is to tell the players, before that's turned into bytes.
 
 - **(1)** Every standing block has a valid chain of support, in the wind forecast for that tick.
@@ -104,7 +105,9 @@ stop at what there is to tell the players, before that's turned into bytes.
 - **(5)** A tick changes the wind, tries each move in the order it was given them, and does nothing
   else to the blocks but try refused moves again. At each try, a move is made exactly when
   PROTOCOL.md allows it. Otherwise it changes nothing, and is refused for a reason that was true at
-  that try.
+  that try. The one exception is a move that's held back, which changes nothing then, and is always
+  made later in that tick. If a tick is heard again, this is all true of the hearing that's kept, and
+  the others leave the blocks alone.
 - **(5)** A verdict lists exactly that player's refused moves, with their reasons. If their numbers
   count up, *through* is their last move in the tick, a listed move was never made, and any other was
   made exactly once.
@@ -122,16 +125,19 @@ stop at what there is to tell the players, before that's turned into bytes.
   the refusals above that.
 - **(12)** A hello gets a seat that's taken only if it has that seat's key, and a key whose player
   hasn't left always gets in.
-- **(13)** No tick takes a pack over its size, or further over it, unless a removal by its player is
-  made in that tick. No tick changes the size, and a restored game has the size that it's given, with
-  its packs whole. A gather of 0 is always made.
+- **(13)** Unless a removal by its player is made in it, a tick takes a pack no further than its size,
+  plus one for each of their placements that it ends up refusing, and each remembered one that they
+  hadn't seen. Only a player's own refused placements are remembered, and a newcomer or a restored game
+  has none. So a newcomer who only gathers never passes the size. No tick changes the size, and a
+  restored game has the size that it's given, with its packs whole. A gather of 0 is always made.
+- **(14)** No gather takes a pack past twice its size, whatever *seen* says.
 - Working out a collapse, and judging a tick's moves, come to an end.
 - The server's own code can't index out of range. Nor can it overflow, except in a counter that goes
   up one at a time, like the tick number. Six assumptions, such as that a connected player has a seat,
   aren't proved, but are checked as it runs.
 
 It isn't proved that a placement is refused only if it depended on a lost one, which is the rest of
-rule 4.
+rule 4. Limits, above, has the races that are known to break it.
 
 ## What's only tested
 - The tree's shape (9) and the table of reaches, which the proofs take as given.
@@ -148,18 +154,25 @@ rule 4.
   it (13).
 - Who is sent away as silent or runs out of time while away, and when (8). What then becomes of
   their pack is proved, as for anyone who leaves.
+- That refused placements from earlier ticks are remembered with the right ticks, so that a full pack
+  cancels nothing (4).
+- When a tick is heard again, which moves are put off, and that this saves a replacement or a waiting
+  placement (4).
+- That the demo's client ends once it has been replaced (11).
 - That a move isn't tried again where PROTOCOL.md says that it would undo a later one.
 - Which move is named as a cause, and that the search for a cause comes to an end.
 - How long calms and gusts last.
 
 src/game.tests plays drawn ticks, and compares what each player reads in the bytes with a plain
 model of the game in src/model.tests. src/referee.tests races two players who predict every kind of
-move, upsets one who is altering a treehouse, and checks rule 4. src/main.tests draws when players
-move and freeze, and test/silence.py freezes one on the real clock. src/main.tests also cuts a burst
-of moves at drawn moments, and kills the server, cuts the power or fails the disk at each of its
-writes. test/restarts.py kills the built server under the demo's client, test/stall.py holds it up
-while clients give up on their tries, test/replaced.py takes a client's key to another, and
-test/version1.py plays version 1 against it.
+move, upsets one who is altering a treehouse, and checks rule 4. src/races.tests draws knock-downs
+and reused blocks all over the tree, and checks it against what their player predicted.
+
+src/main.tests draws when players move and freeze, and test/silence.py freezes one on the real clock.
+src/main.tests also cuts a burst of moves at drawn moments, and kills the server, cuts the power or
+fails the disk at each of its writes. test/restarts.py kills the built server under the demo's client,
+test/stall.py holds it up while clients give up on their tries, test/replaced.py takes a client's key
+to another, and test/version1.py plays version 1 against it.
 
 test/load.py fills every seat, builds with the whole supply, and checks the rules through races and
 gusts, with saving on. Ticks stay at 50 ms there, and on a simulated disk whose syncs take 200 ms.
@@ -167,7 +180,9 @@ Players who set out to slow it can. With all 16 asking without pause to remove t
 1,700-block house, a tick took 190 to 330 ms, and the server used 11 MB. It took a second when 13
 did so while ten other removals were made one by one on a later try. One player alone added about 20
 ms of work to a tick. Those removals were over their *max falls*. Ones that were refused for an
-unseen block made a tick about a quarter longer, and each later try costs them twice as much.
+unseen block made a tick about a quarter longer, and each later try costs them twice as much. A
+tick is heard at most three times, and each hearing costs as much as the first. When those 16 also had
+every tick heard twice, it took 550 to 650 ms, and the server used 15 MB.
 
 ## Where things are
 In src/, from the rules outward:

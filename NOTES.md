@@ -1,10 +1,5 @@
 # Notes
 
-## Open questions about the spec
-- May a refused move bear on the order of the others? It's taken that it may, so long as it moves no
-  block. A refused removal is often the only sign that a block was meant to fall, so it can get a tick
-  heard again. Otherwise rule 4 would fail whenever the removed block had no way around.
-
 ## Rules that must always hold
 1. Nothing floats. After every tick, each standing block has a valid chain of support to the tree.
 2. Nothing falls that still has such a chain.
@@ -12,7 +7,8 @@
    the starting supply.
 4. Within README.md's limits, refusing one of my placements never cancels a later one that can stand
    without it, even when my pack is full.
-5. I'm told exactly which of my moves to take back, and a move that's taken back moved no block.
+5. I'm told exactly which of my moves to take back, and a move that's taken back moved no block. It may
+   still bear on the order in which the others are made.
 6. Once I've applied a tick's update, I see the same treehouse as the server and all my friends.
 7. My removal never takes or brings down a friend's block that I haven't seen.
 8. A silent player's seat and pack come free, with no block lost or copied, and a player who keeps

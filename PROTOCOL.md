@@ -15,7 +15,8 @@ The world is 64 cells along each axis, and y points up. A cell is x, y and z, ea
 | `04` | gather | number `u32`, seen `u64`, material `u8`, count `u16` |
 | `05` | drop | number `u32`, seen `u64`, material `u8`, count `u16` |
 
-The first frame has to be a hello, and the rest are *moves*. A move's *number* has to be greater
+The first frame has to be a hello, and the rest are *moves*. A version 1 hello may have more bytes
+after its version, up to a size of 64, and those are ignored. A move's *number* has to be greater
 than the one before, and the first has to be at least 1. *Seen* is the last tick that the client had
 received when the player made the move.
 
@@ -156,7 +157,9 @@ for the next tick.
 | 6 | pile too small | The pile has too few of that material |
 | 7 | pack full | The gather is of more blocks than your pack has room for, by what its size counts as |
 
-If several apply, the first of them is given.
+If several apply, the first of them is given. A move that's tried again gets the refusal of its last
+try. So a gather that didn't fit gets *pile too small*, and not *pack full*, if a later move in its
+tick has taken what it asked for.
 
 *Cause* lets a client show a whole unwinding as one event. It's the number of the refused move that
 began it, or 0 if this move wasn't built on one. A move is built on an earlier one whose refusal you

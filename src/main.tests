@@ -1414,3 +1414,115 @@ test "after a lost race, a later move doesn't spend the rope that a waiting plac
     expect ann.view.blocks.size == 6 and ann.pack() == [8, 0, 0, 0]
   })
 }
+
+test "both kinds of jam are undone in one tick" {
+  with_pack(none, () => {
+    var ann = join_with("ann"), bob = join("bob")
+    ann.play([
+      :gather(:plank, 20),
+      :gather(:rope, 2),
+      :gather(:thatch, 2),
+      :gather(:glass, 1),
+      :place(at_xy(35, 13), :rope),
+      :place(at_xy(35, 14), :thatch),
+    ])
+
+    bob.play([:gather(:glass, 2), :place(at_xy(36, 13), :glass), :place(at_xy(44, 13), :glass)])
+    knocking_down: List<Action> = [
+      :place(at_xy(44, 13), :plank),
+      :place(at_xy(44, 14), :plank),
+      :place(at_xy(45, 14), :thatch),
+      :remove(at_xy(44, 14), :plank, 1),
+      :place(at_xy(44, 14), :plank),
+      :place(at_xy(45, 14), :glass),
+      :place(at_xy(45, 13), :plank),
+      :place(at_xy(43, 13), :plank),
+      :place(at_xy(43, 14), :plank),
+    ]
+    reusing_rope: List<Action> = [
+      :place(at_xy(36, 13), :plank),
+      :place(at_xy(36, 14), :rope),
+      :remove(at_xy(35, 13), :rope, 0),
+      :place(at_xy(40, 13), :rope),
+      :place(at_xy(37, 13), :plank),
+      :place(at_xy(37, 14), :plank),
+    ]
+    ann.play(knocking_down + reusing_rope)
+
+    expect ann.view.through == 21 and ann.view.take_backs == [(7, 1, 0), (9, 3, 0), (16, 1, 0)]
+    expect ann.pack() == [14, 0, 1, 0]
+  })
+}
+
+test "a hearing that makes no replacement isn't kept" {
+  with_pack(none, () => {
+    var ann = join_with("ann")
+    ann.play([:gather(:plank, 2), :gather(:thatch, 1)])
+    ann.play([
+      :place(past_tip(1), :plank),
+      :place(past_tip(2, 1), :thatch),
+      :remove(past_tip(3, 1), :plank, 1),
+      :place(past_tip(2, 1), :glass),
+      :place(past_tip(1, 2), :thatch),
+      :place(past_tip(1, 1), :plank),
+    ])
+
+    expect ann.view.through == 8 and ann.view.take_backs == [(5, 4, 0), (6, 1, 0), (7, 2, 0)]
+    expect ann.view.blocks.get(past_tip(2, 1)) == :thatch
+  })
+}
+
+test "a move that's tried again gets the refusal of its last try" {
+  with_pack(300, () => {
+    var ann = join_with("ann")
+    expect ann.refusal_of(:gather(:rope, 301)) == 7
+    ann.play([:gather(:rope, 301), :gather(:rope, 300)])
+    expect ann.view.through == 3 and ann.view.take_backs == [(1, 7, 0), (2, 6, 0)]
+  })
+}
+
+test "a drop that's refused isn't tried again" {
+  with_pack(none, () => {
+    var ann = join_with("ann")
+    ann.play([:drop(:plank, 1), :place(at_xy(40, 13), :plank), :gather(:plank, 2)])
+    expect ann.view.through == 3 and ann.view.take_backs == [(1, 2, 0)]
+    expect ann.pack() == [1, 0, 0, 0]
+  })
+}
+
+test "a version 1 hello may have more bytes after its version" {
+  with_server(() => {
+    var bob = Friend { name: "bob" }
+    bob.send("\0\x0a\x01TREE\x01more")
+    expect bob.view.seat == 0 and bob.refusal_of(:gather(:plank, 1)) == 0
+    expect bob.pack() == [1, 0, 0, 0]
+  })
+}
+
+test "a calm that isn't from 1 to 86,400 seconds is a bad option" {
+  with_server(() => {
+    result = run_command("--listen 127.0.0.1:8091 --calm {each("0", "86401", "many")}")
+    expect result.exit_code == 2 and result.stderr.contains("--calm") and result.stdout.is_empty()
+  })
+}
+
+test "a second server on the same port exits, and the first plays on" {
+  with_server(() => {
+    var ann = join_with("ann")
+    expect run_command("--listen 127.0.0.1:8090").exit_code == 1
+    expect ann.refusal_of(:gather(:plank, 1)) == 0
+  })
+}
+
+test "a connection that sends nothing takes no seat, and is closed after 60 seconds" {
+  with_server(() => {
+    since = checkpoint()
+    expect write_bytes("mute", [], 100ms).bytes().is_empty()
+    expect join("bob").view.seat == 0
+
+    early = write_bytes("mute", [], time_until(since, 59.5s))
+    expect early.bytes().is_empty() and not early.is_closed()
+    late = write_bytes("mute", [], time_until(since, 60.5s))
+    expect late.bytes().is_empty() and late.is_closed()
+  })
+}

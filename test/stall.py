@@ -56,6 +56,19 @@ def closed_tries_change_nothing(server):
     assert list(Client("127.0.0.1", PORT).packs) == [0, 1]
 
 
+def half_closed_try_changes_nothing(server):
+    ann = Client("127.0.0.1", PORT)
+    with held_up(server):
+        connection = socket.create_connection(("127.0.0.1", PORT), timeout=10)
+        connection.sendall(b"\0\x1a\x01TREE\x02" + ann.key + bytes(4))
+        connection.shutdown(socket.SHUT_WR)
+    with connection:
+        assert connection.recv(1) == b"", "the try got an answer"
+    ann.gather(PLANK, 1)
+    ann.settle()
+    assert ann.status == NEW and ann.packs == {0: [1, 0, 0, 0]}
+
+
 def play_until(friend, deadline):
     while time.monotonic() < deadline:
         friend.read_update()
@@ -83,6 +96,8 @@ def demo_clients_get_back_in(server, count, seconds):
 
 with serving() as server:
     closed_tries_change_nothing(server)
+with serving() as server:
+    half_closed_try_changes_nothing(server)
 with serving() as server:
     demo_clients_get_back_in(server, count=16, seconds=12)
 with serving() as server:

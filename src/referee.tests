@@ -301,8 +301,8 @@ test "among predicted moves of every kind, a placement is refused only if it can
 fn hear_after_opening(moves: [Move]) -> (World, List<Refusal?>) {
   var world = World()
   _ = judge(edit world, opening_moves(), 1)
-  ruling = hear(edit world, moves, 2, PutOff {})
-  (world, ruling.refusals)
+  hearing = hear(world, moves, 2, PutOff {})
+  (hearing.world, hearing.ruling.refusals)
 }
 
 // A refused move may bear on whether there's a second hearing, and on what that puts off.

@@ -1,0 +1,234 @@
+// One way through a tick's moves, on a copy of the world. The referee keeps just one hearing.
+part of referee
+
+data Hearing {
+  put_off: PutOff,
+  world: World,                         // as the tries so far have left it
+  ruling: Ruling = Ruling {},           // what has come of those
+  first_refusals: List<Refusal?> = [],  // each move's refusal at its first try
+  start: ProofOnly<World>,
+}
+
+// Whether the ruling is a true account so far, and no move was held back but a spender.
+spec fn Hearing.is_faithful(self, moves: [Move], now: Tick) -> Bool {
+  @ruling.explains(@start, moves, now, @world) and every attempt in @ruling.attempts {
+    not attempt.is_held or @put_off.spenders.has(attempt.at)
+  }
+}
+
+// The same, once each move has had its first try and no removal is left waiting for another.
+spec fn Hearing.is_between_rounds(self, moves: [Move], now: Tick) -> Bool {
+  @ruling.refusals.size == moves.size
+    and @is_faithful(moves, now)
+    and overlooks_no_removal(moves, @ruling.refusals, @ruling.attempts)
+}
+
+spec fn Hearing.refuses_nothing_wrongly(self, moves: [Move]) -> Bool {
+  every at in 0..moves.size { not is_wrongly_refused(@world, moves, @ruling.refusals, at) }
+}
+
+// Tries the moves in order, so that the first to arrive wins a race. A placement that fails gets
+// more tries after that, since one that came later may hold it up in place of a move that was lost.
+// So do the removals and gathers that could make way for it.
+fn hear(start: World, moves: [Move], now: Tick, take put_off: PutOff) -> Hearing {
+  claim result.ruling.spared.size == moves.size and result.first_refusals.size == moves.size
+  claim identical(result.start, start) and identical(result.put_off, old put_off)
+  claim result.is_between_rounds(moves, now) and result.refuses_nothing_wrongly(moves)
+
+  var hearing = Hearing { put_off, world: start, start: proof_only(start) }
+  for at in 0..moves.size {
+    // The ruling is a true account at every point, and not just at the end.
+    invariant hearing.ruling.refusals.size == at and hearing.ruling.attempts.size == at
+    invariant hearing.ruling.spared.size == at and hearing.is_faithful(moves, now)
+
+    hearing.attempt(moves, at, now, is_held: hearing.put_off.spenders.has(at))
+    is_made = hearing.ruling.refusals[at] is none
+    hearing.ruling.spared.push(if is_made { [] } else { spared_by(moves[at], hearing.world) })
+  }
+
+  hearing.first_refusals = hearing.ruling.refusals
+  var waiting = hearing.put_off.knocked_down.union(hearing.put_off.spenders)
+  loop {
+    decreases count_refused(hearing.ruling.refusals) + Int(not waiting.is_empty())
+    invariant hearing.is_between_rounds(moves, now)
+
+    // A collapse is slow to work out, so those wait until nothing else can be made.
+    if hearing.retry(moves, now, waiting, checks_collapses: false) { continue }
+    if hearing.retry(moves, now, waiting, checks_collapses: true) { continue }
+    if waiting.is_empty() { break }
+    waiting.clear()
+  }
+
+  hearing
+}
+
+// The other blocks that a refused move would have brought down. A player who allowed no falls can't
+// have been counting on any.
+pub fn spared_by(refused: Move, world: World) -> List<Fall> {
+  :remove(cell, _, max_falls) = refused.action else return []
+  if max_falls == 0 { [] } else { world.structure.falls_without(cell) }
+}
+
+// Tries refused moves once more, and returns whether any was made. Moves that are `waiting`
+// are left out, and so are removals that were refused for their collapse, unless
+// `checks_collapses`.
+fn Hearing.retry(
+  edit self,
+  moves: [Move],
+  now: Tick,
+  waiting: Set<Size>,
+  checks_collapses: Bool,
+) -> Bool {
+  require @ruling.refusals.size == moves.size
+  proved require @is_between_rounds(moves, now)
+  claim @is_between_rounds(moves, now)
+  claim count_refused(@ruling.refusals) + Int(result) <= count_refused(old @ruling.refusals)
+  claim if checks_collapses and waiting.is_empty() and not result {
+    @refuses_nothing_wrongly(moves)
+  }
+
+  var saved = Set<(Player, Cell)>(), is_any_made = false
+  for at, move in moves {
+    invariant @ruling.refusals.size == moves.size and @is_faithful(moves, now)
+
+    // A round that makes a move leaves fewer refused, which is why the rounds come to an end.
+    invariant count_refused(@ruling.refusals) + Int(is_any_made)
+      <= count_refused(old @ruling.refusals)
+    invariant every turn in 0..@ruling.attempts.size, other in 0..moves.size {
+      if is_overlooked(moves, @ruling.refusals, @ruling.attempts, turn, other) {
+        other >= at
+          and moves[other].action is :remove(cell, _, _)
+          and saved.has((moves[other].player, cell))
+      }
+    }
+
+    // While nothing is made the world stays the same, so the earlier refusals still hold.
+    invariant if checks_collapses and waiting.is_empty() and not is_any_made {
+      every earlier in 0..at {
+        not is_wrongly_refused(@world, moves, @ruling.refusals, earlier)
+      }
+    }
+
+    is_tried = match move.action {
+      :place(_, _) | :drop(_, _) if waiting.has(at) => false
+      :drop(_, _) => @put_off.spenders.has(at) and @ruling.refusals[at] is not none
+      else => is_worth_retrying(@world, moves, @ruling.refusals, at, saved, checks_collapses)
+    }
+
+    if not is_tried { continue }
+
+    @attempt(moves, at, now)
+    if @ruling.refusals[at] is not none { continue }
+    is_any_made = true
+    if move.action is :place(cell, _) { saved.add((move.player, cell)) }
+  }
+
+  is_any_made
+}
+
+// `saved` has the placements that this pass has made so far.
+fn is_worth_retrying(
+  world: World,
+  moves: [Move],
+  refusals: [Refusal?],
+  at: Size,
+  saved: Set<(Player, Cell)>,
+  checks_collapses: Bool,
+) -> Bool {
+  require at < moves.size, refusals.size == moves.size
+  claim if result { refusals[at] is not none }
+  claim if checks_collapses and is_wrongly_refused(world, moves, refusals, at) { result }
+  claim if refusals[at] is some(:gone) and moves[at].action is :remove(cell, _, _) {
+    result == saved.has((moves[at].player, cell))
+  }
+
+  refusal = refusals[at] else return false
+  match moves[at].action {
+    :place(_, _) => not is_superseded(moves, refusals, at)
+
+    // A player may have gone on to remove a block that has only now been saved. If it stayed, it
+    // would tie up the cell and the material that their later placements count on.
+    :remove(cell, _, _) if refusal is :gone => saved.has((moves[at].player, cell))
+    :remove(cell, _, max_falls) => {
+      if not checks_collapses { return false }
+      falls = world.structure.falls_without(cell)
+      falls.size <= max_falls and not undoes_later_placement(moves, refusals, at, cell, falls)
+    }
+    :gather(_, _) => true
+    :drop(_, _) => false
+  }
+}
+
+// Whether a move after this removal has put a block in its cell, or in one that would fall.
+fn undoes_later_placement(
+  moves: [Move],
+  refusals: [Refusal?],
+  at: Size,
+  cell: Cell,
+  falls: [Fall],
+) -> Bool {
+  require at < moves.size, refusals.size == moves.size
+
+  for later in at + 1..moves.size {
+    if refusals[later] is none and moves[later].action is :place(placed, _) {
+      if placed == cell or falls.any(fall => fall.cell == placed) { return true }
+    }
+  }
+
+  false
+}
+
+// Whether a later move by the same player has been made in this move's cell. This one would then
+// undo what they asked for last.
+fn is_superseded(moves: [Move], refusals: [Refusal?], at: Size) -> Bool {
+  require at < moves.size, refusals.size == moves.size
+
+  for later in at + 1..moves.size {
+    if refusals[later] is not none or moves[later].player != moves[at].player { continue }
+    if moves[later].action.cell() == moves[at].action.cell() { return true }
+  }
+
+  false
+}
+
+// Tries a move that's either the next in line or was refused before, and records the outcome. One
+// that `is_held` back isn't given its blocks.
+fn Hearing.attempt(edit self, moves: [Move], at: Size, now: Tick, is_held: Bool = false) {
+  require at < moves.size, at <= @ruling.refusals.size
+  proved require if at < @ruling.refusals.size {
+    @ruling.refusals[at] is not none
+  } else {
+    @ruling.attempts.size == at
+  }
+
+  proved require @is_faithful(moves, now) and (not is_held or @put_off.spenders.has(at))
+  claim @is_faithful(moves, now)
+
+  proof refused_means_unmade(moves[at].player, moves, @ruling.attempts, @ruling.refusals)
+  refused_placements = @ruling.refused_placements[moves[at].player]
+  (refusal, falls): (Refusal?, List<Fall>) = if is_held {
+    (:not_carried, [])
+  } else {
+    outcome_of(edit @world, moves[at], now, refused_placements)
+  }
+
+  spec tried = Attempt { at, is_held, refused_placements, refusal, falls, after: @world }
+  @ruling.attempts = proof_only(@ruling.attempts + [tried])
+  @ruling.falls.append(falls)
+  was_refused = at < @ruling.refusals.size
+  if was_refused { @ruling.refusals[at] = refusal } else { @ruling.refusals.push(refusal) }
+  proof one_refusal_changes(moves, old @ruling.refusals, @ruling.refusals, at)
+  if moves[at].action is :place(_, _) {
+    @ruling.refused_placements[moves[at].player] += Int(refusal is not none) - Int(was_refused)
+  }
+}
+
+fn outcome_of(
+  edit world: World,
+  move: Move,
+  now: Tick,
+  refused_placements: Size = 0,
+) -> (Refusal?, List<Fall>) {
+  falls = world.apply(move, now, refused_placements) catch refusal { return (refusal, []) }
+  (none, falls)
+}

@@ -234,7 +234,7 @@ fn Game.play(edit self, arrivals: Arrivals) -> Outcome {
   }
 
   // No placement that's taken back could stand in the treehouse that its player is shown, and no
-  // refused move could make way for one, short of undoing a later move.
+  // refused gather or collapse could make way for one, short of undoing a later move.
   claim every at in 0..moves.size {
     not is_wrongly_refused(story.after_moves, moves, refusals, at)
   }

@@ -9,11 +9,13 @@ data Hearing {
   start: ProofOnly<World>,
 }
 
-// Whether the ruling is a true account so far, and no move was held back but a spender.
+// A move that spent a block would spend it again at its first try, so it's held back from that too.
+fn Hearing.holds_back(self, at: Int) -> Bool { @put_off.get(at) == :block_spent }
+
+// Whether the ruling is a true account so far, and no other move was held back.
 spec fn Hearing.is_faithful(self, moves: [Move], now: Tick) -> Bool {
-  @ruling.explains(@start, moves, now, @world) and every attempt in @ruling.attempts {
-    not attempt.is_held or @put_off.spenders.has(attempt.at)
-  }
+  @ruling.explains(@start, moves, now, @world)
+    and every attempt in @ruling.attempts { not attempt.is_held or @holds_back(attempt.at) }
 }
 
 // The same, once each move has had its first try and no removal is left waiting for another.
@@ -27,13 +29,19 @@ spec fn Hearing.refuses_nothing_wrongly(self, moves: [Move]) -> Bool {
   every at in 0..moves.size { not is_wrongly_refused(@world, moves, @ruling.refusals, at) }
 }
 
+spec fn Hearing.is_finished(self, start: World, moves: [Move], now: Tick) -> Bool {
+  identical(@start, start)
+    and @ruling.spared.size == moves.size
+    and @first_refusals.size == moves.size
+    and @is_between_rounds(moves, now)
+    and @refuses_nothing_wrongly(moves)
+}
+
 // Tries the moves in order, so that the first to arrive wins a race. A placement that fails gets
 // more tries after that, since one that came later may hold it up in place of a move that was lost.
 // So do the removals and gathers that could make way for it.
 fn hear(start: World, moves: [Move], now: Tick, take put_off: PutOff) -> Hearing {
-  claim result.ruling.spared.size == moves.size and result.first_refusals.size == moves.size
-  claim identical(result.start, start) and identical(result.put_off, old put_off)
-  claim result.is_between_rounds(moves, now) and result.refuses_nothing_wrongly(moves)
+  claim result.is_finished(start, moves, now) and identical(result.put_off, old put_off)
 
   var hearing = Hearing { put_off, world: start, start: proof_only(start) }
   for at in 0..moves.size {
@@ -41,24 +49,14 @@ fn hear(start: World, moves: [Move], now: Tick, take put_off: PutOff) -> Hearing
     invariant hearing.ruling.refusals.size == at and hearing.ruling.attempts.size == at
     invariant hearing.ruling.spared.size == at and hearing.is_faithful(moves, now)
 
-    hearing.attempt(moves, at, now, is_held: hearing.put_off.spenders.has(at))
+    hearing.attempt(moves, at, now)
     is_made = hearing.ruling.refusals[at] is none
     hearing.ruling.spared.push(if is_made { [] } else { spared_by(moves[at], hearing.world) })
   }
 
   hearing.first_refusals = hearing.ruling.refusals
-  var waiting = hearing.put_off.knocked_down.union(hearing.put_off.spenders)
-  loop {
-    decreases count_refused(hearing.ruling.refusals) + Int(not waiting.is_empty())
-    invariant hearing.is_between_rounds(moves, now)
-
-    // A collapse is slow to work out, so those wait until nothing else can be made.
-    if hearing.retry(moves, now, waiting, checks_collapses: false) { continue }
-    if hearing.retry(moves, now, waiting, checks_collapses: true) { continue }
-    if waiting.is_empty() { break }
-    waiting.clear()
-  }
-
+  if not hearing.put_off.is_empty() { hearing.retry_to_the_end(moves, now, has_put_off: false) }
+  hearing.retry_to_the_end(moves, now, has_put_off: true)
   hearing
 }
 
@@ -69,25 +67,41 @@ pub fn spared_by(refused: Move, world: World) -> List<Fall> {
   if max_falls == 0 { [] } else { world.structure.falls_without(cell) }
 }
 
-// Tries refused moves once more, and returns whether any was made. Moves that are `waiting`
-// are left out, and so are removals that were refused for their collapse, unless
-// `checks_collapses`.
-fn Hearing.retry(
-  edit self,
-  moves: [Move],
-  now: Tick,
-  waiting: Set<Size>,
-  checks_collapses: Bool,
-) -> Bool {
+// One pass over the refused moves.
+data Round {
+  has_put_off: Bool,                     // whether it tries the moves that are put off
+  has_collapses: Bool,                   // and the removals that were refused for their collapse
+  rescued: Set<(Player, Cell)> = Set(),  // the placements that it has made so far
+}
+
+spec fn Round.tries_everything(self) -> Bool { @has_put_off and @has_collapses }
+
+// Goes round the refused moves until no more can be made.
+fn Hearing.retry_to_the_end(edit self, moves: [Move], now: Tick, has_put_off: Bool) {
+  require @ruling.refusals.size == moves.size
+  proved require @is_between_rounds(moves, now)
+  claim @is_between_rounds(moves, now)
+  claim if has_put_off { @refuses_nothing_wrongly(moves) }
+
+  loop {
+    decreases count_refused(@ruling.refusals)
+    invariant @is_between_rounds(moves, now)
+
+    // A collapse is slow to work out, so those wait until nothing else can be made.
+    if @retry(moves, now, Round { has_put_off, has_collapses: false }) { continue }
+    if not @retry(moves, now, Round { has_put_off, has_collapses: true }) { return }
+  }
+}
+
+// Returns whether any move was made.
+fn Hearing.retry(edit self, moves: [Move], now: Tick, take round: Round) -> Bool {
   require @ruling.refusals.size == moves.size
   proved require @is_between_rounds(moves, now)
   claim @is_between_rounds(moves, now)
   claim count_refused(@ruling.refusals) + Int(result) <= count_refused(old @ruling.refusals)
-  claim if checks_collapses and waiting.is_empty() and not result {
-    @refuses_nothing_wrongly(moves)
-  }
+  claim if (old round).tries_everything() and not result { @refuses_nothing_wrongly(moves) }
 
-  var saved = Set<(Player, Cell)>(), is_any_made = false
+  var is_any_made = false
   for at, move in moves {
     invariant @ruling.refusals.size == moves.size and @is_faithful(moves, now)
 
@@ -98,64 +112,56 @@ fn Hearing.retry(
       if is_overlooked(moves, @ruling.refusals, @ruling.attempts, turn, other) {
         other >= at
           and moves[other].action is :remove(cell, _, _)
-          and saved.has((moves[other].player, cell))
+          and round.rescued.has((moves[other].player, cell))
       }
     }
 
     // While nothing is made the world stays the same, so the earlier refusals still hold.
-    invariant if checks_collapses and waiting.is_empty() and not is_any_made {
+    invariant if round.tries_everything() and not is_any_made {
       every earlier in 0..at {
         not is_wrongly_refused(@world, moves, @ruling.refusals, earlier)
       }
     }
 
-    is_tried = match move.action {
-      :place(_, _) | :drop(_, _) if waiting.has(at) => false
-      :drop(_, _) => @put_off.spenders.has(at) and @ruling.refusals[at] is not none
-      else => is_worth_retrying(@world, moves, @ruling.refusals, at, saved, checks_collapses)
-    }
-
-    if not is_tried { continue }
-
+    if not @is_worth_retrying(moves, at, round) { continue }
     @attempt(moves, at, now)
     if @ruling.refusals[at] is not none { continue }
     is_any_made = true
-    if move.action is :place(cell, _) { saved.add((move.player, cell)) }
+    if move.action is :place(cell, _) { round.rescued.add((move.player, cell)) }
   }
 
   is_any_made
 }
 
-// `saved` has the placements that this pass has made so far.
-fn is_worth_retrying(
-  world: World,
-  moves: [Move],
-  refusals: [Refusal?],
-  at: Size,
-  saved: Set<(Player, Cell)>,
-  checks_collapses: Bool,
-) -> Bool {
-  require at < moves.size, refusals.size == moves.size
-  claim if result { refusals[at] is not none }
-  claim if checks_collapses and is_wrongly_refused(world, moves, refusals, at) { result }
-  claim if refusals[at] is some(:gone) and moves[at].action is :remove(cell, _, _) {
-    result == saved.has((moves[at].player, cell))
+fn Hearing.is_worth_retrying(self, moves: [Move], at: Size, round: Round) -> Bool {
+  require at < moves.size, @ruling.refusals.size == moves.size
+  claim if result { @ruling.refusals[at] is not none }
+  claim if round.tries_everything() and is_wrongly_refused(@world, moves, @ruling.refusals, at) {
+    result
   }
 
+  claim if @ruling.refusals[at] is some(:gone) and moves[at].action is :remove(cell, _, _) {
+    result == round.rescued.has((moves[at].player, cell))
+  }
+
+  refusals = @ruling.refusals
   refusal = refusals[at] else return false
   match moves[at].action {
+    :place(_, _) | :drop(_, _) if not round.has_put_off and @put_off.has(at) => false
     :place(_, _) => not is_superseded(moves, refusals, at)
 
-    // A player may have gone on to remove a block that has only now been saved. If it stayed, it
+    // A player may have gone on to remove a block that has only now been placed. If it stayed, it
     // would tie up the cell and the material that their later placements count on.
-    :remove(cell, _, _) if refusal is :gone => saved.has((moves[at].player, cell))
+    :remove(cell, _, _) if refusal is :gone => round.rescued.has((moves[at].player, cell))
     :remove(cell, _, max_falls) => {
-      if not checks_collapses { return false }
-      falls = world.structure.falls_without(cell)
+      if not round.has_collapses { return false }
+      falls = @world.structure.falls_without(cell)
       falls.size <= max_falls and not undoes_later_placement(moves, refusals, at, cell, falls)
     }
     :gather(_, _) => true
-    :drop(_, _) => false
+
+    // A drop that the rules refused stays refused, but one that was held back is owed its try.
+    :drop(_, _) => @holds_back(at)
   }
 }
 
@@ -191,9 +197,8 @@ fn is_superseded(moves: [Move], refusals: [Refusal?], at: Size) -> Bool {
   false
 }
 
-// Tries a move that's either the next in line or was refused before, and records the outcome. One
-// that `is_held` back isn't given its blocks.
-fn Hearing.attempt(edit self, moves: [Move], at: Size, now: Tick, is_held: Bool = false) {
+// Tries a move that's either the next in line or was refused before, and records the outcome.
+fn Hearing.attempt(edit self, moves: [Move], at: Size, now: Tick) {
   require at < moves.size, at <= @ruling.refusals.size
   proved require if at < @ruling.refusals.size {
     @ruling.refusals[at] is not none
@@ -201,12 +206,16 @@ fn Hearing.attempt(edit self, moves: [Move], at: Size, now: Tick, is_held: Bool 
     @ruling.attempts.size == at
   }
 
-  proved require @is_faithful(moves, now) and (not is_held or @put_off.spenders.has(at))
+  proved require @is_faithful(moves, now)
   claim @is_faithful(moves, now)
 
   proof refused_means_unmade(moves[at].player, moves, @ruling.attempts, @ruling.refusals)
   refused_placements = @ruling.refused_placements[moves[at].player]
+  was_refused = at < @ruling.refusals.size
+  is_held = not was_refused and @holds_back(at)
   (refusal, falls): (Refusal?, List<Fall>) = if is_held {
+    // Its block is kept for an earlier placement, so it waits as if it weren't carried. No player
+    // is told this, since a hearing is kept only if it goes on to make the move.
     (:not_carried, [])
   } else {
     outcome_of(edit @world, moves[at], now, refused_placements)
@@ -215,7 +224,6 @@ fn Hearing.attempt(edit self, moves: [Move], at: Size, now: Tick, is_held: Bool 
   spec tried = Attempt { at, is_held, refused_placements, refusal, falls, after: @world }
   @ruling.attempts = proof_only(@ruling.attempts + [tried])
   @ruling.falls.append(falls)
-  was_refused = at < @ruling.refusals.size
   if was_refused { @ruling.refusals[at] = refusal } else { @ruling.refusals.push(refusal) }
   proof one_refusal_changes(moves, old @ruling.refusals, @ruling.refusals, at)
   if moves[at].action is :place(_, _) {

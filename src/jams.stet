@@ -1,15 +1,74 @@
 // Finds the moves that got in the way of their own player's, because a lost race had those made out
 // of order. The referee then hears the tick again, with these put off.
+import ./history { is_refused }
 import ./materials { Material }
 import ./moves { Move, Player, Refusal }
 import ./space { Cell }
 import ./structure { Block, Structure }
 
+// These are looked for in this order.
+pub type Jam =
+  | cell_taken   // A block that its player knocked down has its replacement's cell.
+  | block_spent  // A later move has spent the block that a waiting placement needs.
+
+// The positions of the moves that a hearing puts off, each with the jam that it was part of.
+pub type PutOff = Map<Size, Jam>
+
+// The moves to put off, which are none if a hearing with these refusals didn't end in this jam.
+pub fn Jam.moves_in_the_way(
+  self,
+  moves: [Move],
+  first_refusals: [Refusal?],
+  refusals: [Refusal?],
+  standing: Structure,
+) -> Set<Size> {
+  require first_refusals.size == moves.size, refusals.size == moves.size
+  claim if self is :block_spent {
+    every at in result { at < moves.size and refusals[at] is none }
+  }
+
+  match self {
+    :cell_taken => {
+      found = replacements(moves, first_refusals)
+      if not found.any(it => it.is_blocked(refusals)) { return Set() }
+      Set.of(found.map(it => it.knocked_down))
+    }
+    :block_spent => spenders(moves, refusals, standing)
+  }
+}
+
+// Whether the hearing that put those moves off is the one to keep, going by the refusals `before`
+// and `after`. It has to make a replacement, or else to make more moves and lose none.
+pub fn Jam.is_eased(
+  self,
+  moves: [Move],
+  first_refusals: [Refusal?],
+  before: [Refusal?],
+  after: [Refusal?],
+) -> Bool {
+  require first_refusals.size == moves.size, before.size == moves.size, after.size == moves.size
+  claim if result and self is :block_spent {
+    every at in 0..moves.size { is_refused(before, at) or not is_refused(after, at) }
+  }
+
+  match self {
+    :cell_taken => replacements(moves, first_refusals).any(it => is_rescued(it.next, before, after))
+    :block_spent => (any at in 0..moves.size { is_rescued(at, before, after) })
+      and every at in 0..moves.size { before[at] is not none or after[at] is none }
+  }
+}
+
+fn is_rescued(at: Size, before: [Refusal?], after: [Refusal?]) -> Bool {
+  require at < before.size, after.size == before.size
+
+  before[at] is not none and after[at] is none
+}
+
 // A placement whose block its player went on to knock down, and their next one in that cell.
-pub data Replacement { knocked_down: Size, next: Size }
+data Replacement { knocked_down: Size, next: Size }
 
 // The replacements of blocks that were refused at their first try, and so weren't there to fall.
-pub fn replacements(moves: [Move], first_refusals: [Refusal?]) -> List<Replacement> {
+fn replacements(moves: [Move], first_refusals: [Refusal?]) -> List<Replacement> {
   require first_refusals.size == moves.size
   claim every found in result { found.knocked_down < found.next < moves.size }
 
@@ -45,7 +104,7 @@ fn replacement_of(moves: [Move], at: Size) -> Size? {
 }
 
 // Whether the knocked-down block took its replacement's cell.
-pub fn Replacement.is_blocked(self, refusals: [Refusal?]) -> Bool {
+fn Replacement.is_blocked(self, refusals: [Refusal?]) -> Bool {
   require @knocked_down < @next < refusals.size
 
   refusals[@knocked_down] is none and refusals[@next] is some(:occupied)
@@ -54,7 +113,7 @@ pub fn Replacement.is_blocked(self, refusals: [Refusal?]) -> Bool {
 // The moves that were to spend the block of a removal that would collapse, and took another
 // instead. They count only if a placement went short, since that may be just what the removal
 // needs.
-pub fn spenders(moves: [Move], refusals: [Refusal?], standing: Structure) -> Set<Size> {
+fn spenders(moves: [Move], refusals: [Refusal?], standing: Structure) -> Set<Size> {
   require refusals.size == moves.size
   claim every at in result { at < moves.size and refusals[at] is none }
 

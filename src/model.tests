@@ -189,13 +189,13 @@ fn Model.retry(
   left_out: [Int],
   is_last_resort: Bool,
 ) -> Bool {
-  var saved = List<Move>()
+  var rescued = List<Move>()
   for at, move in moves {
     if refusals[at] == made or left_out.has(at) { continue }
     later = made_after(moves, refusals, at)
     is_tried = match move.action {
       :place(cell, _) => not later.any(it => it.player == move.player and it.action.cell() == cell)
-      :remove(cell, _, _) if refusals[at] == gone => saved.any(earlier => {
+      :remove(cell, _, _) if refusals[at] == gone => rescued.any(earlier => {
         earlier.player == move.player and earlier.action is :place(placed, _) and placed == cell
       })
       :remove(cell, _, max_falls) => is_last_resort and @has_become_safe(cell, max_falls, later)
@@ -205,11 +205,11 @@ fn Model.retry(
 
     if is_tried {
       refusals[at] = @attempt(move, moves, refusals)
-      if refusals[at] == made { saved.push(move) }
+      if refusals[at] == made { rescued.push(move) }
     }
   }
 
-  not saved.is_empty()
+  not rescued.is_empty()
 }
 
 fn Model.has_become_safe(self, cell: Cell, max_falls: u16, later: [Move]) -> Bool {

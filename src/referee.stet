@@ -8,16 +8,12 @@ import ./history {
   is_overlooked, leads_to, loses_no_block, overfills_no_pack, overlooks_no_removal, removes,
   times_made, total_gain, world_after,
 }
-import ./jams
+import ./jams { Jam, PutOff }
 import ./materials { Material }
 import ./moves { Move, Player, Refusal, Tick, max_players }
 import ./space { Cell }
 import ./structure { Fall, is_loose, without }
 import ./world { World, gain, keeps_the_unseen }
-
-// The moves that a hearing doesn't try again until nothing else can be made. Spenders are held back
-// from their first try too.
-data PutOff { knocked_down: Set<Size> = Set(), spenders: Set<Size> = Set() }
 
 // What came of a tick's moves.
 pub data Ruling {
@@ -34,33 +30,13 @@ pub spec fn Ruling.explains(self, start: World, moves: [Move], now: Tick, end: W
     and bears_out(@attempts, @refusals)
     and @falls == all_falls(@attempts)
     and counts_refusals_so_far(moves, @attempts)
-    and (every player: Player {
+    and every player: Player {
       @refused_placements[player] == count_refused_placements(player, moves, @refusals)
-    })
-}
-
-// Whether this makes a move that the other ruling refuses.
-fn Ruling.saves(self, at: Size, other: Ruling) -> Bool {
-  require at < @refusals.size, other.refusals.size == @refusals.size
-
-  @refusals[at] is none and other.refusals[at] is not none
-}
-
-// Whether this makes all that the other ruling does, and more.
-fn Ruling.improves_on(self, other: Ruling) -> Bool {
-  require other.refusals.size == @refusals.size
-  claim if result {
-    every at in 0..@refusals.size {
-      is_refused(other.refusals, at) or not is_refused(@refusals, at)
     }
-  }
-
-  (any at in 0..@refusals.size { @saves(at, other) })
-    and not any at in 0..@refusals.size { other.saves(at, self) }
 }
 
-// Hears the moves. If that ends in a jam, it hears them again from the start, with the moves that
-// were in the way put off, and keeps the new ruling if it helps.
+// Hears the moves. For each jam that this ends in, it hears them again from the start, with the
+// moves that were in the way put off, and keeps the new hearing if it helps.
 pub fn judge(edit world: World, moves: [Move], now: Tick) -> Ruling {
   claim result.refusals.size == moves.size and result.spared.size == moves.size
   claim terminates
@@ -72,7 +48,7 @@ pub fn judge(edit world: World, moves: [Move], now: Tick) -> Ruling {
   // So a refused move was refused by the rules, and never because it was held back.
   claim makes_all_that_waited(result.attempts, result.refusals)
 
-  // Neither a placement nor a move that could make way for one is refused for a reason that's past.
+  // No placement, gather or collapse is refused for a reason that's past.
   claim every at in 0..moves.size { not is_wrongly_refused(world, moves, result.refusals, at) }
 
   // Only a placement that's confirmed leaves a block behind.
@@ -100,19 +76,14 @@ pub fn judge(edit world: World, moves: [Move], now: Tick) -> Ruling {
   // because it was placed late.
   claim overlooks_no_removal(moves, result.refusals, result.attempts)
 
-  var kept = hear(world, moves, now, PutOff {})
+  var kept = hear(world, moves, now, Map())
+  for turn, jam in Jam.all {
+    invariant kept.is_fit_to_keep(world, moves, now)
 
-  replacements = jams.replacements(moves, kept.first_refusals)
-  if replacements.any(it => it.is_blocked(kept.ruling.refusals)) {
-    knocked_down = Set.of(replacements.map(it => it.knocked_down))
-    again = hear(world, moves, now, PutOff { knocked_down })
-    if replacements.any(it => again.ruling.saves(it.next, kept.ruling)) { kept = again }
-  }
+    // So no move is held back before the last hearing, which is kept only if it makes them all.
+    invariant every _, earlier in kept.put_off { Int(earlier) < turn }
 
-  spenders = jams.spenders(moves, kept.ruling.refusals, kept.world.structure)
-  if not spenders.is_empty() {
-    again = hear(world, moves, now, PutOff { ..kept.put_off, spenders })
-    if again.ruling.improves_on(kept.ruling) { kept = again }
+    if hear_again(world, moves, now, kept, jam) is some(better) { kept = better }
   }
 
   world = take kept.world
@@ -122,8 +93,44 @@ pub fn judge(edit world: World, moves: [Move], now: Tick) -> Ruling {
   ruling
 }
 
-// Whether this is a refused move that could be made now without undoing a later one. A drop isn't
-// counted, since no placement needs one, and nor is a removal that found its block gone.
+// If the hearing that's kept so far ended in this jam, returns a new one that eases it. That goes
+// on putting off what the kept one did.
+fn hear_again(start: World, moves: [Move], now: Tick, kept: Hearing, jam: Jam) -> Hearing? {
+  proved require kept.is_fit_to_keep(start, moves, now)
+  proved require every _, earlier in kept.put_off { Int(earlier) < Int(jam) }
+  claim if result is some(better) { better.is_fit_to_keep(start, moves, now) }
+  claim if result is some(better) {
+    every _, its_jam in better.put_off { Int(its_jam) <= Int(jam) }
+  }
+
+  refusals = kept.ruling.refusals
+  in_the_way = jam.moves_in_the_way(moves, kept.first_refusals, refusals, kept.world.structure)
+  if in_the_way.is_empty() { return none }
+
+  var put_off = copy kept.put_off
+  for at in in_the_way {
+    invariant every other, its_jam in put_off {
+      kept.put_off.get(other) == its_jam or (its_jam == jam and in_the_way.has(other))
+    }
+
+    put_off[at] = jam
+  }
+
+  again = hear(start, moves, now, put_off)
+  if jam.is_eased(moves, kept.first_refusals, refusals, again.ruling.refusals) {
+    again
+  } else {
+    none
+  }
+}
+
+spec fn Hearing.is_fit_to_keep(self, start: World, moves: [Move], now: Tick) -> Bool {
+  @is_finished(start, moves, now) and makes_all_that_waited(@ruling.attempts, @ruling.refusals)
+}
+
+// Whether this is a refused move that could be made now without undoing a later one. A removal that
+// found its block gone isn't counted, and nor is a drop. So a refused drop's blocks may fill a pack
+// and cost it a gather, which is one of README.md's limits.
 pub spec fn is_wrongly_refused(world: World, moves: [Move], refusals: [Refusal?], at: Int) -> Bool {
   if not (0 <= at < moves.size == refusals.size) { return false }
   refusal = refusals[at] else return false

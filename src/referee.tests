@@ -44,7 +44,7 @@ test "losing a cell to a block that bears load costs only that placement" {
   expect refusals(moves) == [none, :occupied, none]
 }
 
-test "a placement is saved by a way around that arrives after it" {
+test "a placement is rescued by a way around that arrives after it" {
   var moves: List<Move> = [place(ann, :plank, 1), place(bob, :thatch, 2)]
   for out in 2..=10 { moves.push(place(ann, :plank, out)) }
   for out in reverse 1..4 { moves.push(place(ann, :plank, out, 1)) }
@@ -150,7 +150,7 @@ test "with full packs, a refused move does nothing to the others but stretch its
   }
 }
 
-test "a block that's saved late is still removed and replaced, as its player asked" {
+test "a block that's rescued late is still removed and replaced, as its player asked" {
   moves = [
     place(ann, :plank, 1),
     place(bob, :glass, 2),
@@ -163,7 +163,7 @@ test "a block that's saved late is still removed and replaced, as its player ask
   expect refusals(moves) == [none, none, :occupied, none, none, none, none]
 }
 
-test "a block that's saved late doesn't keep the plank that its player took back to use again" {
+test "a block that's rescued late doesn't keep the plank that its player took back to use again" {
   moves = [
     place(ann, :rope, 1),
     place(bob, :glass, 2),
@@ -301,7 +301,7 @@ test "among predicted moves of every kind, a placement is refused only if it can
 fn hear_after_opening(moves: [Move]) -> (World, List<Refusal?>) {
   var world = World()
   _ = judge(edit world, opening_moves(), 1)
-  hearing = hear(world, moves, 2, PutOff {})
+  hearing = hear(world, moves, 2, Map())
   (hearing.world, hearing.ruling.refusals)
 }
 

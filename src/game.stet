@@ -1,7 +1,7 @@
 // Runs one tick of the game, from what the players sent to what each of them is told.
 import ./encode
 import ./history {
-  confirmed_blocks_stand, count_refused_placements, makes_all_that_waited, harms_no_unseen_block,
+  confirmed_blocks_stand, count_setbacks, makes_all_that_waited, harms_no_unseen_block,
   loses_no_block, overfills_no_pack, overlooks_no_removal, times_made, total_gain,
 }
 import ./losses { Losses }
@@ -55,7 +55,7 @@ pub fn Game.restore(saved: Saved, weather: Weather, pack_size: PackSize? = none)
 
   // No refusal from before the restart stretches a pack.
   claim if result is some(game) {
-    every ticks in game.world.setbacks { ticks.is_empty() }
+    every ticks in game.world.past_setbacks { ticks.is_empty() }
   }
 
   // Whatever else was carried is on the pile.
@@ -261,9 +261,8 @@ fn Game.play(edit self, arrivals: Arrivals) -> Outcome {
 
   // Only a placement that's refused to a player stretches their pack in later ticks.
   claim every player: Player {
-    @world.setbacks[player].size
-      <= story.before_moves.setbacks[player].size
-        + count_refused_placements(player, moves, refusals)
+    @world.past_setbacks[player].size
+      <= story.before_moves.past_setbacks[player].size + count_setbacks(player, moves, refusals)
   }
 
   // A client that had the last tick's blocks has this one's, once it has applied the regions.
@@ -278,7 +277,7 @@ fn Game.play(edit self, arrivals: Arrivals) -> Outcome {
   ruling = referee.judge(edit @world, arrivals.moves, @tick)
   spec told = Story { blown_down, before_moves, ruling, after_moves: @world }
   @unseat(arrivals.left)
-  @world.note_setbacks(ruling.refused_placements, @tick)
+  @world.note_setbacks(ruling.new_setbacks, @tick)
 
   // Leaving only empties a pack.
   prove every player: Player {
@@ -310,7 +309,7 @@ fn Game.seat(edit self, joined: [Player]) {
 }
 
 fn Game.unseat(edit self, left: [Player]) {
-  claim closes_tick(old @world, left, @world) and @world.setbacks == old @world.setbacks
+  claim closes_tick(old @world, left, @world) and @world.past_setbacks == old @world.past_setbacks
 
   for at, player in left {
     invariant closes_tick(old @world, left[..at], @world)
@@ -359,10 +358,10 @@ spec fn seats_newcomers(before: Game, joined: [Player], after: Game) -> Bool {
       if joined.has(player) {
         after.world.seated_at[player] == before.tick
           and after.losses[player].numbers.is_empty()
-          and after.world.setbacks[player].is_empty()
+          and after.world.past_setbacks[player].is_empty()
       } else {
         after.world.seated_at[player] == before.world.seated_at[player]
-          and after.world.setbacks[player] == before.world.setbacks[player]
+          and after.world.past_setbacks[player] == before.world.past_setbacks[player]
           and after.losses[player].numbers == before.losses[player].numbers
       }
     }
@@ -379,7 +378,8 @@ spec fn opens_tick(before: World, joined: [Player], now: Tick, wind: Wind, story
     and after.pack_size == before.pack_size
     and every player: Player {
       after.seated_at[player] == if joined.has(player) { now } else { before.seated_at[player] }
-        and after.setbacks[player] == if joined.has(player) { [] } else { before.setbacks[player] }
+        and after.past_setbacks[player]
+          == if joined.has(player) { [] } else { before.past_setbacks[player] }
     }
 }
 

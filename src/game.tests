@@ -380,7 +380,7 @@ data Prediction { world: World, moves: List<Move> = [] }
 // Adds the move only if it looks possible.
 fn Prediction.add(edit self, action: Action) {
   move = Move { player: 0, number: u32(3 + @moves.size), seen: 1, action }
-  _ = @world.apply(move, 2) catch _ { return }
+  _ = @world.apply(move, 2, new_setbacks: 0) catch _ { return }
   @moves.push(move)
 }
 

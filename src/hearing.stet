@@ -189,9 +189,10 @@ fn undoes_later_placement(
 fn is_superseded(moves: [Move], refusals: [Refusal?], at: Size) -> Bool {
   require at < moves.size, refusals.size == moves.size
 
+  (player, cell) = (moves[at].player, moves[at].action.cell())
   for later in at + 1..moves.size {
-    if refusals[later] is not none or moves[later].player != moves[at].player { continue }
-    if moves[later].action.cell() == moves[at].action.cell() { return true }
+    if refusals[later] is not none or moves[later].player != player { continue }
+    if moves[later].action.cell() == cell { return true }
   }
 
   false
@@ -210,7 +211,7 @@ fn Hearing.attempt(edit self, moves: [Move], at: Size, now: Tick) {
   claim @is_faithful(moves, now)
 
   proof refused_means_unmade(moves[at].player, moves, @ruling.attempts, @ruling.refusals)
-  refused_placements = @ruling.refused_placements[moves[at].player]
+  new_setbacks = @ruling.new_setbacks[moves[at].player]
   was_refused = at < @ruling.refusals.size
   is_held = not was_refused and @holds_back(at)
   (refusal, falls): (Refusal?, List<Fall>) = if is_held {
@@ -218,16 +219,16 @@ fn Hearing.attempt(edit self, moves: [Move], at: Size, now: Tick) {
     // is told this, since a hearing is kept only if it goes on to make the move.
     (:not_carried, [])
   } else {
-    outcome_of(edit @world, moves[at], now, refused_placements)
+    outcome_of(edit @world, moves[at], now, new_setbacks)
   }
 
-  spec tried = Attempt { at, is_held, refused_placements, refusal, falls, after: @world }
+  spec tried = Attempt { at, is_held, new_setbacks, refusal, falls, after: @world }
   @ruling.attempts = proof_only(@ruling.attempts + [tried])
   @ruling.falls.append(falls)
   if was_refused { @ruling.refusals[at] = refusal } else { @ruling.refusals.push(refusal) }
   proof one_refusal_changes(moves, old @ruling.refusals, @ruling.refusals, at)
   if moves[at].action is :place(_, _) {
-    @ruling.refused_placements[moves[at].player] += Int(refusal is not none) - Int(was_refused)
+    @ruling.new_setbacks[moves[at].player] += Int(refusal is not none) - Int(was_refused)
   }
 }
 
@@ -235,8 +236,8 @@ fn outcome_of(
   edit world: World,
   move: Move,
   now: Tick,
-  refused_placements: Size = 0,
+  new_setbacks: Size,
 ) -> (Refusal?, List<Fall>) {
-  falls = world.apply(move, now, refused_placements) catch refusal { return (refusal, []) }
+  falls = world.apply(move, now, new_setbacks) catch refusal { return (refusal, []) }
   (none, falls)
 }

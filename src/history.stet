@@ -8,9 +8,9 @@ import ./structure { Fall }
 import ./world { World, gain, is_made, keeps_the_unseen }
 
 pub spec data Attempt {
-  at: Int,                  // the move's position among the tick's moves
-  refused_placements: Int,  // how many of its player's were refused so far in the tick
-  is_held: Bool,            // whether it was held back, to be made later in the tick
+  at: Int,            // the move's position among the tick's moves
+  new_setbacks: Int,  // how many of its player's placements were refused so far in the tick
+  is_held: Bool,      // whether it was held back, to be made later in the tick
   refusal: Refusal?,
   falls: List<Fall>,
   after: World,
@@ -26,7 +26,7 @@ pub spec fn world_after(start: World, attempts: [Attempt], count: Int) -> World 
 pub spec fn is_fair(move: Move, now: Tick, before: World, attempt: Attempt) -> Bool {
   opaque
 
-  objection = before.objection_to(move, attempt.refused_placements)
+  objection = before.objection_to(move, attempt.new_setbacks)
   attempt.refusal == (if attempt.is_held { some(Refusal.not_carried) } else { objection })
     and if attempt.refusal is none {
       is_made(move, now, before, attempt.after, attempt.falls)
@@ -148,8 +148,8 @@ pub spec fn overfills_no_pack(
   refusals: [Refusal?],
 ) -> Bool {
   every player: Player {
-    refused = count_refused_placements(player, moves, refusals)
-    keeps_to_its_size(player, before, after, moves, refusals, refused)
+    new_setbacks = count_setbacks(player, moves, refusals)
+    keeps_to_its_size(player, before, after, moves, refusals, new_setbacks)
   }
 }
 
@@ -159,18 +159,18 @@ pub spec fn keeps_to_its_size(
   after: World,
   moves: [Move],
   refusals: [Refusal?],
-  refused_placements: Int,
+  new_setbacks: Int,
 ) -> Bool {
   size = before.pack_size else return true
   carried = after.carried_in_all(player)
   carried <= before.carried_in_all(player)
     or has_removed(player, moves, refusals)
     or any move in moves {
-      move.player == player and carried <= before.stretched(size, move, refused_placements)
+      move.player == player and carried <= before.stretched(size, move, new_setbacks)
     }
 }
 
-pub spec fn count_refused_placements(player: Player, moves: [Move], refusals: [Refusal?]) -> Int {
+pub spec fn count_setbacks(player: Player, moves: [Move], refusals: [Refusal?]) -> Int {
   range_list(0, moves.size)
     .count(at => is_placement(player, moves, at) and is_refused(refusals, at))
 }
@@ -193,10 +193,10 @@ pub spec fn is_unmade(attempts: [Attempt], at: Int) -> Bool {
 }
 
 // Whether each try was judged by just the placements of its player's that were refused until then.
-pub spec fn counts_refusals_so_far(moves: [Move], attempts: [Attempt]) -> Bool {
+pub spec fn counts_setbacks_so_far(moves: [Move], attempts: [Attempt]) -> Bool {
   every turn, attempt in attempts {
     0 <= attempt.at < moves.size
-      and attempt.refused_placements
+      and attempt.new_setbacks
         == count_unmade_placements(moves[attempt.at].player, moves, attempts[..turn])
   }
 }

@@ -18,7 +18,7 @@ fn Scene.new() -> Scene {
 }
 
 fn Scene.bob(edit self, action: Action) {
-  _ = @world.apply(Move { player: 1, number: 1, seen: @now, action }, @now + 1)
+  _ = @world.apply(Move { player: 1, number: 1, seen: @now, action }, @now + 1, new_setbacks: 0)
 }
 
 fn Scene.next_move(edit self, action: Action) -> Move {
@@ -26,12 +26,14 @@ fn Scene.next_move(edit self, action: Action) -> Move {
   Move { player: 0, number: u32(@now), seen: @seen, action }
 }
 
-fn Scene.ann_makes(edit self, action: Action) { _ = @world.apply(@next_move(action), @now) }
+fn Scene.ann_makes(edit self, action: Action) {
+  _ = @world.apply(@next_move(action), @now, new_setbacks: 0)
+}
 
 // Returns the cause of the refusal.
 fn Scene.ann_loses(edit self, action: Action) -> u32? {
   move = @next_move(action)
-  _ = @world.apply(move, @now) catch refusal {
+  _ = @world.apply(move, @now, new_setbacks: 0) catch refusal {
     return @losses.record(move, refusal, spared_by(move, @world), @world.structure, @now)
   }
 

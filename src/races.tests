@@ -29,7 +29,10 @@ data Race {
 
 fn Race.new(edit rng: random.Rng) -> Race {
   var picture = World()
-  for material in Material.all { _ = picture.apply(move(ann, :gather(material, 50)), 1) }
+  for material in Material.all {
+    _ = picture.apply(move(ann, :gather(material, 50)), 1, new_setbacks: 0)
+  }
+
   Race { lost: draw_beside_tree(edit rng), picture }
 }
 
@@ -47,7 +50,7 @@ fn draw_beside_tree(edit rng: random.Rng) -> Cell {
 
 // Adds a move to the burst, and returns true, if she predicts that it will be made.
 fn Race.add(edit self, action: Action) -> Bool {
-  _ = @picture.apply(move(ann, action), 2) catch _ { return false }
+  _ = @picture.apply(move(ann, action), 2, new_setbacks: 0) catch _ { return false }
   @burst.push(action)
   true
 }
@@ -77,7 +80,7 @@ fn Race.add_way_to(edit self, edit rng: random.Rng, goal: Cell, kept_clear: [Cel
 fn Race.without_lost(self) -> World {
   var rest = copy @picture
   material = rest.structure.material_at(@lost) else panic("she placed it")
-  _ = rest.apply(move(ann, :remove(@lost, material, 65535)), 2)
+  _ = rest.apply(move(ann, :remove(@lost, material, 65535)), 2, new_setbacks: 0)
   rest
 }
 

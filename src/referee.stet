@@ -2,11 +2,11 @@
 part hearing, proofs/referee
 
 import ./history {
-  Attempt, all_falls, bears_out, confirmed_blocks_stand, count_refused_placements,
-  count_unmade_placements, counts_refusals_so_far, is_placement, is_refused, is_unmade,
-  keeps_to_its_size, makes_all_that_waited, harms_no_unseen_block, is_accounted_for, is_fair,
-  is_overlooked, leads_to, loses_no_block, overfills_no_pack, overlooks_no_removal, removes,
-  times_made, total_gain, world_after,
+  Attempt, all_falls, bears_out, confirmed_blocks_stand, count_setbacks, count_unmade_placements,
+  counts_setbacks_so_far, is_placement, is_refused, is_unmade, keeps_to_its_size,
+  makes_all_that_waited, harms_no_unseen_block, is_accounted_for, is_fair, is_overlooked, leads_to,
+  loses_no_block, overfills_no_pack, overlooks_no_removal, removes, times_made, total_gain,
+  world_after,
 }
 import ./jams { Jam, PutOff }
 import ./materials { Material }
@@ -17,10 +17,13 @@ import ./world { World, gain, keeps_the_unseen }
 
 // What came of a tick's moves.
 pub data Ruling {
-  refusals: List<Refusal?> = [],  // For each move, why it was refused, or none if it was made.
-  refused_placements: [Size; max_players] = [0; max_players],  // How many each player has.
+  // For each move, why it was refused, or none if it was made.
+  refusals: List<Refusal?> = [],
+  // For each move, what didn't fall since its first try failed.
+  spared: List<List<Fall>> = [],
+  // For each player, how many of their placements are refused.
+  new_setbacks: [Size; max_players] = [0; max_players],
   falls: List<Fall> = [],
-  spared: List<List<Fall>> = [],  // For each move, what didn't fall since its first try failed.
   attempts: ProofOnly<List<Attempt>> = proof_only([]),
 }
 
@@ -29,9 +32,9 @@ pub spec fn Ruling.explains(self, start: World, moves: [Move], now: Tick, end: W
   leads_to(start, moves, now, @attempts, end)
     and bears_out(@attempts, @refusals)
     and @falls == all_falls(@attempts)
-    and counts_refusals_so_far(moves, @attempts)
+    and counts_setbacks_so_far(moves, @attempts)
     and every player: Player {
-      @refused_placements[player] == count_refused_placements(player, moves, @refusals)
+      @new_setbacks[player] == count_setbacks(player, moves, @refusals)
     }
 }
 
@@ -69,7 +72,7 @@ pub fn judge(edit world: World, moves: [Move], now: Tick) -> Ruling {
   }
 
   // Gathers can't overfill a pack between them, even when some are tried again.
-  claim world.pack_size == old world.pack_size and world.setbacks == old world.setbacks
+  claim world.pack_size == old world.pack_size and world.past_setbacks == old world.past_setbacks
   claim overfills_no_pack(old world, world, moves, result.refusals)
 
   // A player who removes a block that they placed in this tick is never told that it's gone just
@@ -134,8 +137,8 @@ spec fn Hearing.is_fit_to_keep(self, start: World, moves: [Move], now: Tick) -> 
 pub spec fn is_wrongly_refused(world: World, moves: [Move], refusals: [Refusal?], at: Int) -> Bool {
   if not (0 <= at < moves.size == refusals.size) { return false }
   refusal = refusals[at] else return false
-  refused = count_refused_placements(moves[at].player, moves, refusals)
-  world.objection_to(moves[at], refused) is none and match moves[at].action {
+  new_setbacks = count_setbacks(moves[at].player, moves, refusals)
+  world.objection_to(moves[at], new_setbacks) is none and match moves[at].action {
     :place(cell, _) => not any later in at + 1..moves.size {
       refusals[later] is none
         and moves[later].player == moves[at].player

@@ -18,7 +18,9 @@ fn place(player: Player, material: Material, out: Int, up: Int = 0) -> Move {
 fn stocked_world(count: u16 = 50, pack_size: PackSize? = none) -> World {
   var world = World(pack_size)
   for player in [ann, bob] {
-    for material in Material.all { _ = world.apply(move(player, :gather(material, count)), 0) }
+    for material in Material.all {
+      _ = world.apply(move(player, :gather(material, count)), 0, new_setbacks: 0)
+    }
   }
 
   world
@@ -430,7 +432,7 @@ fn draw_upset_alterations(edit rng: random.Rng, world: World) -> List<Move> {
     }
 
     next = Move { ..move(ann, action), seen: 1 }
-    if outcome_of(edit picture, next, 2).0 is none { moves.push(next) }
+    if outcome_of(edit picture, next, 2, new_setbacks: 0).0 is none { moves.push(next) }
   }
 
   at = moves.find_where(it => it.action is :place(_, _)) else return moves
@@ -556,7 +558,7 @@ test "no move is taken back that could just be sent again" (seed: u32) {
       is_out_of_date = again.action.cell() is some(cell)
         and later_cells(tick.moves, tick.refused, at, again.player).has(cell)
       var trial = copy tick.world
-      is_made = outcome_of(edit trial, again, 2).0 is none
+      is_made = outcome_of(edit trial, again, 2, new_setbacks: 0).0 is none
       expect not is_made or is_out_of_date or not keeps_new_blocks(tick.world, trial)
     }
   }

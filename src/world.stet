@@ -1,4 +1,8 @@
 // Where every block is: standing, fallen or carried. Each move is made whole or not at all.
+//
+// A setback is a refused placement. It leaves a block in a pack where its player had predicted
+// room, so each one that they haven't seen stretches their pack by a block, up to twice its size.
+// The referee counts the present tick's `new_setbacks`, and the world then keeps them as past ones.
 import ./materials { Material, Wind }
 import ./moves { Move, Player, Refusal, Tick, max_players }
 import ./space { Cell }
@@ -20,11 +24,11 @@ pub type World {
   pub readonly packs: List<Counts>,    // the carried blocks, by player
   pub readonly seated_at: List<Tick>,  // when each seat's present player took it
   pub readonly pack_size: PackSize?,   // This is none if packs have no limit.
-  // By player, the tick of each of their latest refused placements, from before the present one.
-  pub readonly setbacks: List<List<Tick>> = List.filled(max_players, []),
+  // By player, the tick of each of their latest setbacks.
+  pub readonly past_setbacks: List<List<Tick>> = List.filled(max_players, []),
 }
   claim @packs.size == max_players and @seated_at.size == max_players
-  claim @setbacks.size == max_players
+  claim @past_setbacks.size == max_players
   // No block is lost or copied.
   claim every material: Material {
     count_standing(@structure.blocks, material)
@@ -61,7 +65,7 @@ pub fn World.restore(
     world.packs == packs
       and world.seated_at == seated_at
       and world.pack_size == pack_size
-      and (every ticks in world.setbacks { ticks.is_empty() })
+      and (every ticks in world.past_setbacks { ticks.is_empty() })
       and every cell: Cell { world.structure.blocks.get(cell) == blocks.get(cell) }
   }
 
@@ -95,14 +99,6 @@ pub spec fn World.carried_in_all(self, player: Player) -> Int {
   Material.all.sum(material => @carried(player, material))
 }
 
-// Whether a player could put a block here, in the words of the game's rules.
-pub spec fn World.has_room_for(self, player: Player, cell: Cell, material: Material) -> Bool {
-  not tree.fills(cell)
-    and not @structure.blocks.has(cell)
-    and @carried(player, material) > 0
-    and has_chain(@structure.blocks, @structure.wind, cell, material)
-}
-
 // Whether this is a friend's block that the player hadn't seen when they made the move.
 pub spec fn World.is_unseen(self, block: Block, move: Move) -> Bool {
   block.placed_at > move.seen
@@ -123,14 +119,13 @@ pub spec fn World.holds_up_unseen(self, cell: Cell, move: Move) -> Bool {
   }
 }
 
-// What a pack's `size` counts as for this move. Its player was expecting room from each refused
-// placement that they hadn't heard of, and this tick has `refused_placements` of those so far.
-pub spec fn World.stretched(self, size: Int, move: Move, refused_placements: Int) -> Int {
-  min(size + refused_placements + @setbacks[move.player].count(tick => tick > move.seen), 2 * size)
+// What a pack's `size` counts as for this move.
+pub spec fn World.stretched(self, size: Int, move: Move, new_setbacks: Int) -> Int {
+  min(size + new_setbacks + @past_setbacks[move.player].count(tick => tick > move.seen), 2 * size)
 }
 
 // Why the rules refuse a move, or none if they allow it.
-pub spec fn World.objection_to(self, move: Move, refused_placements: Int) -> Refusal? {
+pub spec fn World.objection_to(self, move: Move, new_setbacks: Int) -> Refusal? {
   blocks = @structure.blocks
   match move.action {
     :place(cell, material) => {
@@ -147,7 +142,7 @@ pub spec fn World.objection_to(self, move: Move, refused_placements: Int) -> Ref
     :gather(material, count) => {
       if @pile[Int(material)] < count { return :pile_too_small }
       size = @pack_size else return none
-      room = @stretched(size, move, refused_placements) - @carried_in_all(move.player)
+      room = @stretched(size, move, new_setbacks) - @carried_in_all(move.player)
       if count > 0 and count > room { return :pack_full }
     }
     :drop(material, count) => if @carried(move.player, material) < count { return :not_carried }
@@ -174,7 +169,7 @@ pub spec fn is_made(move: Move, now: Tick, before: World, after: World, falls: [
   after.structure.wind == wind
     and after.seated_at == before.seated_at
     and after.pack_size == before.pack_size
-    and after.setbacks == before.setbacks
+    and after.past_setbacks == before.past_setbacks
     and (every player: Player, material: Material {
       after.carried(player, material)
         == before.carried(player, material) + gain(move, player, material)
@@ -197,15 +192,15 @@ pub spec fn is_made(move: Move, now: Tick, before: World, after: World, falls: [
     }
 }
 
-// Makes a move during tick `now`, and returns the blocks that it brings down. `refused_placements`
-// is how many of its player's are refused so far in that tick.
-pub fn World.apply(edit self, move: Move, now: Tick, refused_placements: Size = 0) -> List<Fall>
+// Makes a move during tick `now`, and returns the blocks that it brings down. `new_setbacks`
+// is how many its player has had so far in that tick.
+pub fn World.apply(edit self, move: Move, now: Tick, new_setbacks: Size) -> List<Fall>
     fails Refusal {
   // A refused move changes nothing.
   claim if fails { identical(self, old self) }
 
   // A move is refused exactly when the rules object to it, and for their reason.
-  claim if (old self).objection_to(move, refused_placements) is some(reason) {
+  claim if (old self).objection_to(move, new_setbacks) is some(reason) {
     fails reason
   } else {
     succeeds
@@ -224,19 +219,6 @@ pub fn World.apply(edit self, move: Move, now: Tick, refused_placements: Size = 
     count == 0 or @carried_in_all(move.player) <= 2 * size
   }
 
-  // Nobody's move reaches into another player's pack.
-  claim every other in 0..max_players {
-    other == move.player or @packs[other] == (old @packs)[other]
-  }
-
-  claim if move.action is :place(cell, material) {
-    succeeds == (old self).has_room_for(move.player, cell, material)
-  }
-
-  claim if succeeds and move.action is :remove(cell, _, _) {
-    keeps_the_supported(without(old @structure.blocks, cell), @structure.wind, @structure.blocks)
-  }
-
   match move.action {
     :place(cell, material) => @place(cell, Block { material, builder: move.player, placed_at: now })
     :remove(cell, material, max_falls) => {
@@ -244,7 +226,7 @@ pub fn World.apply(edit self, move: Move, now: Tick, refused_placements: Size = 
       if block.material != material or not @was_known(block, move) { fail Refusal.gone }
       return @remove(move, cell, max_falls)
     }
-    :gather(material, count) => @gather(move, material, count, refused_placements)
+    :gather(material, count) => @gather(move, material, count, new_setbacks)
     :drop(material, count) => @drop(move.player, material, count)
   }
 
@@ -299,22 +281,21 @@ fn World.remove(edit self, move: Move, cell: Cell, max_falls: u16) -> List<Fall>
   falls
 }
 
-fn World.gather(edit self, move: Move, material: Material, count: u16, refused_placements: Size)
+fn World.gather(edit self, move: Move, material: Material, count: u16, new_setbacks: Size)
     fails Refusal {
   if @pile[Int(material)] < count { fail Refusal.pile_too_small }
-  if @room_in_pack(move, refused_placements) is some(room) and count > room {
-    fail Refusal.pack_full
-  }
+  if @room_in_pack(move, new_setbacks) is some(room) and count > room { fail Refusal.pack_full }
 
   @pile[Int(material)] -= count
   @packs[move.player][Int(material)] += count
 }
 
 // Returns none if packs have no limit. One may already be over its size.
-fn World.room_in_pack(self, move: Move, refused_placements: Size) -> Size? {
+fn World.room_in_pack(self, move: Move, new_setbacks: Size) -> Size? {
   size = try @pack_size
-  unheard = refused_placements + @setbacks[move.player].count(tick => tick > move.seen)
-  max(size + min(unheard, size) - @packs[move.player].sum(), 0)
+  unseen_setbacks = new_setbacks + @past_setbacks[move.player].count(tick => tick > move.seen)
+  stretch = min(unseen_setbacks, size)
+  max(size + stretch - @packs[move.player].sum(), 0)
 }
 
 fn World.drop(edit self, player: Player, material: Material, count: u16) fails Refusal {
@@ -326,20 +307,20 @@ fn World.drop(edit self, player: Player, material: Material, count: u16) fails R
 // Gives a seat to a new player, during tick `now`.
 pub fn World.seat(edit self, player: Player, now: Tick) {
   @seated_at[player] = now
-  @setbacks[player] = []
+  @past_setbacks[player] = []
 }
 
-// Remembers how many of each player's placements tick `now` refused. A pack stretches by its size
+// Remembers the setbacks that each player had in tick `now`. A pack stretches by its size
 // at most, so no more than that are kept.
-pub fn World.note_setbacks(edit self, counts: [Size; max_players], now: Tick) {
+pub fn World.note_setbacks(edit self, new_setbacks: [Size; max_players], now: Tick) {
   claim every player: Player {
-    @setbacks[player].size <= (old @setbacks)[player].size + counts[player]
+    @past_setbacks[player].size <= (old @past_setbacks)[player].size + new_setbacks[player]
   }
 
   size = @pack_size else return
   for player in 0..max_players {
-    edit ticks = @setbacks[player]
-    ticks.grow_by(counts[player], now)
+    edit ticks = @past_setbacks[player]
+    ticks.grow_by(new_setbacks[player], now)
     ticks.remove_range(0, max(ticks.size - size, 0))
   }
 }

@@ -153,8 +153,7 @@ proof fn refused_means_unmade(
   refusals: [Refusal?],
 ) {
   require bears_out(attempts, refusals)
-  claim count_refused_placements(player, moves, refusals)
-    == count_unmade_placements(player, moves, attempts)
+  claim count_setbacks(player, moves, refusals) == count_unmade_placements(player, moves, attempts)
 }
 
 proof fn one_refusal_changes(moves: [Move], before: [Refusal?], after: [Refusal?], changed: Int) {
@@ -164,7 +163,7 @@ proof fn one_refusal_changes(moves: [Move], before: [Refusal?], after: [Refusal?
   }
 
   claim every player: Player {
-    count_refused_placements(player, moves, after) - count_refused_placements(player, moves, before)
+    count_setbacks(player, moves, after) - count_setbacks(player, moves, before)
       == if is_placement(player, moves, changed) {
         Int(is_refused(after, changed)) - Int(is_refused(before, changed))
       } else {
@@ -180,7 +179,7 @@ proof fn one_refusal_changes(moves: [Move], before: [Refusal?], after: [Refusal?
   }
 
   claim if is_refused(before, changed) and moves[changed].action is :place(_, _) {
-    count_refused_placements(moves[changed].player, moves, before) > 0
+    count_setbacks(moves[changed].player, moves, before) > 0
   }
 }
 
@@ -208,7 +207,7 @@ proof fn packs_keep_to_their_size(
   end: World,
 ) {
   require ruling.refusals.size == moves.size, ruling.explains(start, moves, now, end)
-  claim end.pack_size == start.pack_size and end.setbacks == start.setbacks
+  claim end.pack_size == start.pack_size and end.past_setbacks == start.past_setbacks
   claim overfills_no_pack(start, end, moves, ruling.refusals)
 
   prove every player: Player {
@@ -218,7 +217,7 @@ proof fn packs_keep_to_their_size(
       end,
       moves,
       ruling.refusals,
-      count_refused_placements(player, moves, ruling.refusals),
+      count_setbacks(player, moves, ruling.refusals),
     )
   } by {
     pack_keeps_to_its_size(start, moves, now, ruling, end, ruling.attempts.size, player)
@@ -238,7 +237,7 @@ proof fn pack_keeps_to_its_size(
   require ruling.refusals.size == moves.size, ruling.explains(start, moves, now, end)
   require 0 <= count <= ruling.attempts.size
   claim world_after(start, ruling.attempts, count).pack_size == start.pack_size
-  claim world_after(start, ruling.attempts, count).setbacks == start.setbacks
+  claim world_after(start, ruling.attempts, count).past_setbacks == start.past_setbacks
   claim keeps_to_its_size(
     player,
     start,
@@ -275,26 +274,27 @@ proof fn attempt_keeps_to_the_size(
   refusals: [Refusal?],
   before: World,
   last: Attempt,
-  refused_before: Int,
-  refused_after: Int,
+  setbacks_before: Int,
+  setbacks_after: Int,
 ) {
   require 0 <= last.at < moves.size, refusals.size == moves.size
   require is_fair(moves[last.at], now, before, last)
   require last.refusal is not none or refusals[last.at] is none
-  require moves[last.at].player != player or last.refused_placements == refused_before
-  require refused_after
-    >= refused_before - Int(last.refusal is none and is_placement(player, moves, last.at))
-  require before.pack_size == start.pack_size and before.setbacks == start.setbacks
-  require keeps_to_its_size(player, start, before, moves, refusals, refused_before)
-  claim last.after.pack_size == start.pack_size and last.after.setbacks == start.setbacks
-  claim keeps_to_its_size(player, start, last.after, moves, refusals, refused_after)
+  require moves[last.at].player != player or last.new_setbacks == setbacks_before
+  require setbacks_after
+    >= setbacks_before - Int(last.refusal is none and is_placement(player, moves, last.at))
+  require before.pack_size == start.pack_size and before.past_setbacks == start.past_setbacks
+  require keeps_to_its_size(player, start, before, moves, refusals, setbacks_before)
+  claim last.after.pack_size == start.pack_size and last.after.past_setbacks == start.past_setbacks
+  claim keeps_to_its_size(player, start, last.after, moves, refusals, setbacks_after)
 
   only_a_removal_overfills(moves[last.at], now, before, last)
 }
 
 proof fn only_a_removal_overfills(move: Move, now: Tick, before: World, attempt: Attempt) {
   require is_fair(move, now, before, attempt)
-  claim attempt.after.pack_size == before.pack_size and attempt.after.setbacks == before.setbacks
+  claim attempt.after.pack_size == before.pack_size
+    and attempt.after.past_setbacks == before.past_setbacks
   claim every player: Player {
     carried = attempt.after.carried_in_all(player)
     if attempt.refusal is not none or move.player != player {
@@ -306,7 +306,7 @@ proof fn only_a_removal_overfills(move: Move, now: Tick, before: World, attempt:
         :gather(_, _) | :drop(_, _) => if before.pack_size is some(size) {
           carried <= max(
             before.carried_in_all(player),
-            before.stretched(size, move, attempt.refused_placements),
+            before.stretched(size, move, attempt.new_setbacks),
           )
         }
       }

@@ -2,7 +2,7 @@
 // server's encoder or decoder.
 import cursor
 import ./materials { Material }
-import ./moves { Action }
+import ./moves { Action, Refusal }
 import ./space { Cell }
 
 pub const hello = "\0\x06\x01TREE\x01"
@@ -18,6 +18,36 @@ fn code(material: Material) -> u8 {
     :thatch => 3
     :glass => 4
   }
+}
+
+pub fn refusal_code(refusal: Refusal) -> u8 {
+  match refusal {
+    :occupied => 1
+    :not_carried => 2
+    :unsupported => 3
+    :gone => 4
+    :would_collapse => 5
+    :pile_too_small => 6
+    :pack_full => 7
+  }
+}
+
+pub table Goodbye | code: u8 {
+  bad_frame       | 1
+  wrong_version   | 2
+  full            | 3
+  shutting_down   | 4
+  too_slow        | 5
+  silent          | 6
+  replaced        | 7
+}
+
+pub fn goodbye_frame(reason: Goodbye) -> List<u8> { [0, 2, 0x87, reason.code] }
+
+pub table Status | code: u8 {
+  new            | 0
+  back           | 1
+  back_with_gaps | 2
 }
 
 fn block_bytes(cell: Cell, material: Material) -> List<u8> {
@@ -55,13 +85,13 @@ pub data View {
   pile: List<u16> = [],
   packs: Map<u8, List<u16>> = Map(),
   through: u32 = 0,
-  take_backs: List<(u32, u8, u32)> = [],  // number, refusal and cause
+  take_backs: List<(u32, Refusal, u32)> = [],  // number, refusal and cause
   tick: u64 = 0,
   wind: u8 = 0,
   next_wind: u8 = 0,
   ticks_to_change: u32 = 0,
-  goodbye: u8? = none,
-  status: u8? = none,  // of a return
+  goodbye: Goodbye? = none,
+  status: Status? = none,  // of a return
   key: List<u8> = [],
 }
 
@@ -93,10 +123,10 @@ pub fn View.receive(edit self, bytes: [u8]) {
         @ticks_to_change = frame.be32()
         expect @totals() == [2000, 600, 1000, 400]
       }
-      0x87 => @goodbye = frame.u8()
+      0x87 => @goodbye = read_case(edit frame, Goodbye.all, it => it.code)
       0x88 => {
         expect @seat is not none and @status is none and @pile.is_empty()
-        @status = frame.u8()
+        @status = read_case(edit frame, Status.all, it => it.code)
         @key = copy frame.bytes(16)
         @read_verdict(edit frame)
       }
@@ -119,7 +149,9 @@ fn View.totals(self) -> List<Int> {
 
 fn View.read_verdict(edit self, edit frame: cursor.Cursor) {
   @through = frame.be32()
-  while not frame.is_at_end() { @take_backs.push((frame.be32(), frame.u8(), frame.be32())) }
+  while not frame.is_at_end() {
+    @take_backs.push((frame.be32(), read_case(edit frame, Refusal.all, refusal_code), frame.be32()))
+  }
 }
 
 fn View.read_region(edit self, edit frame: cursor.Cursor) {
@@ -128,6 +160,11 @@ fn View.read_region(edit self, edit frame: cursor.Cursor) {
     cell = Cell { x: lowest.x + at % 4, y: lowest.y + at / 16, z: lowest.z + at / 4 % 4 }
     if byte == 0 { @blocks.swap_remove(cell) } else { @blocks[cell] = Material.all[byte - 1] }
   }
+}
+
+fn read_case<T: Copy>(edit frame: cursor.Cursor, cases: [T], code_of: fn(T) -> u8) -> T {
+  byte = frame.u8()
+  cases.first_where(it => code_of(it) == byte) else panic("unknown code")
 }
 
 fn read_cell(edit frame: cursor.Cursor) -> Cell {

@@ -1,5 +1,5 @@
 import random
-import ./client { View }
+import ./client { View, refusal_code }
 import ./materials { Material }
 import ./model { Model }
 import ./moves { Action }
@@ -90,7 +90,7 @@ test "a placement that arrives with a gust is judged in that gust" {
   too_far = Move { player: 0, number: 13, seen: 1, action: :place(past_tip(12), :rope) }
   party.tick(Arrivals { moves: [too_far] })
   view = party.views[0]
-  expect view.wind != 0 and view.take_backs == [(13, 3, 0)]
+  expect view.wind != 0 and view.take_backs == [(13, :unsupported, 0)]
   expect not view.fell.has((past_tip(12), :rope))
 }
 
@@ -103,7 +103,7 @@ test "a friend's block can be removed only by someone who has seen the tick that
   party.tick(Arrivals { moves: [removal] })
   expect party.views[1].blocks.size == 1
   party.tick(Arrivals { moves: [Move { ..removal, number: 2, seen: 2 }] })
-  expect party.views[1].blocks.is_empty() and party.views[1].take_backs == [(1, 4, 0)]
+  expect party.views[1].blocks.is_empty() and party.views[1].take_backs == [(1, :gone, 0)]
 }
 
 test "a newcomer is never given a move of their seat's last player as a cause" {
@@ -113,11 +113,11 @@ test "a newcomer is never given a move of their seat's last player as a cause" {
     moves: moves_by(0, [:gather(:rope, 1), :gather(:glass, 401)]),
   })
 
-  expect party.views[0].take_backs == [(2, 6, 0)]
+  expect party.views[0].take_backs == [(2, :pile_too_small, 0)]
 
   party.tick(Arrivals { left: [0] })
   party.tick(Arrivals { joined: [0], moves: moves_by(0, [:place(past_tip(1), :glass)]) })
-  expect party.views[0].take_backs == [(1, 2, 0)]
+  expect party.views[0].take_backs == [(1, :not_carried, 0)]
 }
 
 test "a refusal is a cause until its player has seen the tick that told them of it" {
@@ -126,7 +126,7 @@ test "a refusal is a cause until its player has seen the tick that told them of 
   party.tick(Arrivals { joined: [0] })
   party.tick(Arrivals { moves: moves_by(0, [:gather(:glass, 401)]) })
   party.tick(Arrivals { moves: [Move { player: 0, number: 2, seen, action: :drop(:glass, 1) }] })
-  expect party.views[0].take_backs == [(1, 6, 0), (2, 2, cause)]
+  expect party.views[0].take_backs == [(1, :pile_too_small, 0), (2, :not_carried, cause)]
 }
 
 test "a gather that doesn't fit after a lost race has no cause, and is the cause of what needed it" {
@@ -141,7 +141,7 @@ test "a gather that doesn't fit after a lost race has no cause, and is the cause
   ])
 
   party.tick(Arrivals { joined: [0, 1], moves: bobs + anns })
-  expect party.views[0].take_backs == [(2, 1, 0), (4, 7, 0), (5, 2, 4)]
+  expect party.views[0].take_backs == [(2, :occupied, 0), (4, :pack_full, 0), (5, :not_carried, 4)]
 }
 
 test "a refused placement makes room until its player has seen the tick that refused it" {
@@ -179,7 +179,7 @@ test "a newcomer can't remove a block of their seat's last player without having
     moves: moves_by(0, build + [:remove(past_tip(1), :plank, 0)]),
   })
 
-  expect party.views[0].take_backs == [(2, 1, 0), (3, 4, 2)]
+  expect party.views[0].take_backs == [(2, :occupied, 0), (3, :gone, 2)]
   expect party.views[0].blocks.size == 1
 }
 
@@ -197,7 +197,7 @@ test "a newcomer can't bring down a block of their seat's last player without ha
 
   removal = Move { player: 0, number: 1, seen: 1, action: :remove(past_tip(1), :plank, 1) }
   party.tick(Arrivals { joined: [0], moves: [removal] })
-  expect party.views[0].take_backs == [(1, 5, 0)] and party.views[0].blocks.size == 2
+  expect party.views[0].take_backs == [(1, :would_collapse, 0)] and party.views[0].blocks.size == 2
 }
 
 test "a newcomer can remove their own block in the tick that they join" {
@@ -227,13 +227,13 @@ test "a return has the refusals above heard with their causes, and not those of 
   var party = Party {}
   actions: List<Action> = [:drop(:rope, 1), :gather(:glass, 401), :drop(:glass, 1)]
   party.tick(Arrivals { joined: [0], greetings: greeting_by(0, 9), moves: moves_by(0, actions) })
-  expect party.views[0].status == 0 and party.views[0].take_backs.size == 3
+  expect party.views[0].status == :new and party.views[0].take_backs.size == 3
 
   next = Move { player: 0, number: 4, seen: 0, action: :drop(:glass, 1) }
   party.tick(Arrivals { greetings: greeting_by(0, 1), moves: [next] })
   view = party.views[0]
-  expect view.status == 1 and view.key == List.filled(16, u8(7)) and view.through == 4
-  expect view.take_backs == [(2, 6, 0), (3, 2, 2), (4, 2, 2)]
+  expect view.status == :back and view.key == List.filled(16, u8(7)) and view.through == 4
+  expect view.take_backs == [(2, :pile_too_small, 0), (3, :not_carried, 2), (4, :not_carried, 2)]
 }
 
 test "a return has nothing of the seat's last player" {
@@ -304,13 +304,13 @@ fn expect_same_treehouse(view: View, model: Model, fell: [(Cell, Material)]) {
 fn expect_verdict(before: View, view: View, moves: [(u32, u8)]) {
   expect view.through == (moves.last()?.0 else before.through)
   taken_back = view.take_backs[before.take_backs.size..]
-  expect taken_back.map(((number, refusal, _)) => (number, refusal))
+  expect taken_back.map(((number, refusal, _)) => (number, refusal_code(refusal)))
     == moves.filter(((_, refusal)) => refusal != 0)
 
   // A cause is an earlier refusal of this same player's, which had no cause of its own.
   for (number, refusal, cause) in taken_back {
     if cause != 0 {
-      expect cause < number and refusal != 5
+      expect cause < number and refusal != :would_collapse
       expect view.take_backs.any(((lost, _, its_cause)) => lost == cause and its_cause == 0)
     }
   }
@@ -423,9 +423,9 @@ test "a player who predicts well and loses one move is told of one unwinding" (s
     for (number, refusal, cause) in party.views[0].take_backs[1..] {
       // There's no cause for *would collapse*, or for a placement that a way around has reached.
       is_reached = prediction.moves[number - 3].action is :place(cell, material)
-        and refusal != 1
+        and refusal != :occupied
         and party.game.world.structure.supports(cell, material)
-      expect cause != 0 or refusal == 5 or is_reached
+      expect cause != 0 or refusal == :would_collapse or is_reached
     }
   }
 }

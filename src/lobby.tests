@@ -1,3 +1,4 @@
+import ./client { goodbye_frame }
 import ./plain { past_tip }
 
 fn Lobby.enter(edit self, greeting: Greeting? = none) -> Visit? {
@@ -100,7 +101,7 @@ test "a client that falls too far behind gets a goodbye, and never an update aft
   visit = lobby.fill(1)[0]
   lobby.deliver(edit tx, Update { player: 0, frames: List.filled(max_outbox_size, u8(0)) })
   lobby.deliver(edit tx, Update { player: 0, frames: [1] })
-  expect lobby.take_outbox(visit) == Outbox { frames: [0, 2, 0x87, 5], is_last: true }
+  expect lobby.take_outbox(visit) == Outbox { frames: goodbye_frame(:too_slow), is_last: true }
   lobby.deliver(edit tx, Update { player: 0, frames: [2] })
   expect not lobby.has_output(visit)
 }
@@ -139,7 +140,7 @@ test "a replaced visit gets only its goodbye, and its end leaves the new one alo
   _ = lobby.begin_tick()
   lobby.deliver(edit tx, Update { player: 0, frames: [2] })
 
-  expect lobby.take_outbox(first) == Outbox { frames: [0, 2, 0x87, 7], is_last: true }
+  expect lobby.take_outbox(first) == Outbox { frames: goodbye_frame(:replaced), is_last: true }
   lobby.end_visit(first)
   expect lobby.take_outbox(second) == Outbox { frames: [2] } and lobby.may_move(second)
 }

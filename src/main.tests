@@ -6,9 +6,9 @@ import server/scenarios {
   run_command, send_sigterm, set_disk_fault, start, wait, write_bytes, write_bytes_until,
   write_file,
 }
-import ./client { View, hello, hello_with }
+import ./client { Goodbye, View, goodbye_frame, hello, hello_with }
 import ./materials { Material }
-import ./moves { Action }
+import ./moves { Action, Refusal }
 import ./plain { at_xy, limb_corners, past_tip }
 import ./space { Cell }
 
@@ -51,8 +51,6 @@ fn time_until(since: Checkpoint, time: Duration) -> Duration {
   time - Duration.from_ms(checkpoint().at - since.at)
 }
 
-fn goodbye(reason: u8) -> List<u8> { [0, 2, 0x87, reason] }
-
 test "a hello is answered with the materials and the tree" {
   with_server(() => {
     welcome = write_bytes("ann", hello, 1s).bytes()
@@ -68,10 +66,14 @@ test "a hello is answered with the materials and the tree" {
 
 test "a client that doesn't begin with a known version's hello is sent away" {
   with_server(() => {
-    (bytes, reason) =
-      each(("\0\x06\x01TREE\x03", u8(2)), ("\0\x01?", 1), ("\0\0", 1), ("\x01\0", 1))
+    (bytes, reason) = each(
+      ("\0\x06\x01TREE\x03", Goodbye.wrong_version),
+      ("\0\x01?", :bad_frame),
+      ("\0\0", :bad_frame),
+      ("\x01\0", :bad_frame),
+    )
     reply = write_bytes("ann", bytes, 1s)
-    expect reply.bytes() == goodbye(reason)
+    expect reply.bytes() == goodbye_frame(reason)
     expect reply.is_closed()
   })
 }
@@ -98,7 +100,7 @@ test "of friends who race for one cell, exactly one wins, and all see that block
       friend.play([:gather(material, 1), :place(past_tip(1), material)])
     }))
 
-    expect friends.count(friend => friend.view.take_backs == [(2, 1, 0)]) == 2
+    expect friends.count(friend => friend.view.take_backs == [(2, :occupied, 0)]) == 2
     winner =
       friends.find_where(friend => friend.view.take_backs.is_empty()) else panic("nobody won")
     for edit friend in friends {
@@ -121,7 +123,7 @@ test "a lost race takes back just what depended on it, however many ticks that a
     ann.send(delayed)
 
     expect ann.view.through == 6
-    expect ann.view.take_backs == [(3, 1, 0), (4, 3, 3), (6, 3, 3)]
+    expect ann.view.take_backs == [(3, :occupied, 0), (4, :unsupported, 3), (6, :unsupported, 3)]
     expect ann.view.blocks.size == 3 and ann.view.packs.get(0) == [7, 0, 0, 0]
   })
 }
@@ -150,7 +152,7 @@ test "a removal can't bring down a friend's block until its player has seen that
   with_server(() => {
     var ann = ann_under_unseen_glass()
     ann.play([:remove(past_tip(1), :plank, each(u16(1), 65535))])
-    expect ann.view.take_backs == [(7, 5, 0)]
+    expect ann.view.take_backs == [(7, :would_collapse, 0)]
     expect ann.view.blocks == Map.of_pairs([(past_tip(1), :plank), (past_tip(1, 1), :glass)])
 
     ann.play([:remove(past_tip(1), :plank, 1)])
@@ -209,7 +211,7 @@ test "a gust comes as forecast, brings down the end of a rope, and passes" {
     expect ann.view.blocks.size == reach and ann.view.fell.size == 16 - reach
 
     ann.play([:gather(:rope, 1), :place(past_tip(reach + 1), :rope)])
-    expect ann.view.take_backs == [(ann.last_number, 3, 0)]
+    expect ann.view.take_backs == [(ann.last_number, :unsupported, 0)]
     while ann.view.wind != 0 { ann.catch_up() }
     ann.play([:place(past_tip(reach + 1), :rope)])
     expect ann.view.blocks.size == reach + 1
@@ -245,7 +247,7 @@ test "a bad frame ends the connection, and the player's pack goes back on the pi
     ann.play([:gather(:plank, 9), :place(past_tip(1), :plank)])
     repeated_number = client.move_frame(2, 0, :drop(:plank, 1))
     ann.send(each(repeated_number, copy hello.bytes, [0, 0], [0, 65]))
-    expect ann.view.goodbye == 1
+    expect ann.view.goodbye == :bad_frame
 
     bob.catch_up()
     expect bob.view.packs.keys() == [1] and bob.view.pile[0] == 1999
@@ -258,10 +260,10 @@ test "numbers may skip ahead, but can't go back or begin at 0" {
     ann.send(client.move_frame(7, 0, :gather(:rope, 1)))
     expect ann.view.through == 7 and ann.view.goodbye is none
     ann.send(client.move_frame(6, 0, :gather(:rope, 1)))
-    expect ann.view.through == 7 and ann.view.goodbye == 1
+    expect ann.view.through == 7 and ann.view.goodbye == :bad_frame
 
     bob.send(client.move_frame(0, 0, :gather(:rope, 1)))
-    expect bob.view.goodbye == 1
+    expect bob.view.goodbye == :bad_frame
   })
 }
 
@@ -279,7 +281,7 @@ test "a seventeenth player has to wait for a seat, and gets it with an empty pac
   with_server(() => {
     var friends = List.filled_by(16, at => join("friend-{at}"))
     friends[5].play([:gather(:rope, 600)])
-    expect join("late").view.goodbye == 3
+    expect join("late").view.goodbye == :full
 
     close("friend-5")
     wait(100ms)
@@ -350,7 +352,7 @@ test "a player who sends no whole move for 30 seconds is sent away, and their pa
     expect bob.view.blocks == Map.of_pairs([(past_tip(1), :glass)])
 
     reply = write_bytes("ann", [], 100ms)
-    expect reply.bytes().ends_with(goodbye(6)) and reply.is_closed()
+    expect reply.bytes().ends_with(goodbye_frame(:silent)) and reply.is_closed()
     expect time_until(since, 31s) >= 0s
     expect join("cat").view.seat == 0
   })
@@ -368,7 +370,7 @@ test "a watcher who gathers nothing keeps their seat, and one who only says hell
 
     expect ann.view.goodbye is none and ann.view.packs.keys() == [0]
     bob.catch_up()
-    expect bob.view.goodbye == 6
+    expect bob.view.goodbye == :silent
   })
 }
 
@@ -399,7 +401,7 @@ fn play_and_freeze(name: Str, seed: u64) {
   }
 
   friend.watch(time_until(since, 30.5s))
-  expect friend.view.goodbye == 6
+  expect friend.view.goodbye == :silent
 }
 
 test "each player is sent away 30 seconds after their own last whole move, and not before" (
@@ -424,7 +426,7 @@ test "nobody is silent while their moves are waiting for a tick" {
     ann.watch(40s)
     expect ann.view.through == 2800 and ann.view.goodbye is none
     ann.watch(30s)
-    expect ann.view.goodbye == 6
+    expect ann.view.goodbye == :silent
   })
 }
 
@@ -471,7 +473,7 @@ test "a shutdown says goodbye, and doesn't wait" {
     expect since.exit_codes() == [0]
     expect checkpoint().at - since.at < 500
     ann.catch_up()
-    expect ann.view.goodbye == 4
+    expect ann.view.goodbye == :shutting_down
   })
 }
 
@@ -502,7 +504,7 @@ test "a version 2 newcomer gets a key of their own, whatever they asked for" {
     asked = List.filled(16, each(u8(0), 9))
     (ann, bob) = (join_with("ann", asked, 5), join_with("bob", asked))
     for view in [ann.view, bob.view] {
-      expect view.status == 0 and view.through == 0 and view.take_backs.is_empty()
+      expect view.status == :new and view.through == 0 and view.take_backs.is_empty()
       expect view.key.size == 16 and view.key != asked
     }
 
@@ -521,21 +523,21 @@ fn expect_missed_verdict(interrupt: fn()) {
   wait(200ms)
   interrupt()
 
-  refused: List<(u32, u8, u32)> = [(3, 1, 0), (4, 3, 0)]
+  refused: List<(u32, Refusal, u32)> = [(3, :occupied, 0), (4, :unsupported, 0)]
   for (heard, known) in [(u32(0), 0), (3, 1), (4, 2), (99, 2), (0, 0)] {
     ann.come_back(heard)
-    expect ann.view.status == 1 and ann.view.key == key and ann.view.seat == 0
+    expect ann.view.status == :back and ann.view.key == key and ann.view.seat == 0
     expect ann.view.through == 4 and ann.view.take_backs == refused[known..]
     expect ann.planks() == 4 and ann.view.blocks == Map.of_pairs([(past_tip(1), :plank)])
   }
 
   ann.send(client.move_frame(4, 0, :gather(:plank, 1)))
-  expect ann.view.goodbye == 1
+  expect ann.view.goodbye == :bad_frame
   expect join("bob").view.packs.get(0) == [4, 0, 0, 0]
 
   ann.come_back(4)
   ann.play([:gather(:plank, 1)])
-  expect ann.view.status == 1 and ann.view.through == 5 and ann.planks() == 5
+  expect ann.view.status == :back and ann.view.through == 5 and ann.planks() == 5
 }
 
 test "a player who is cut off before a verdict is told of it when they come back" {
@@ -554,7 +556,7 @@ fn expect_burst_made_once(pause: Duration, interrupt: fn()) {
   heard = ann.view.through
   ann.come_back(heard)
   through = ann.view.through
-  expect ann.view.status == 1 and through >= heard and ann.planks() == u16(through)
+  expect ann.view.status == :back and through >= heard and ann.planks() == u16(through)
   ann.play(gathers[through..])
   ann.watch(1s)
   expect ann.view.through == 1000 and ann.planks() == 1000 and ann.view.take_backs.is_empty()
@@ -576,18 +578,18 @@ test "a known key gets into a full server and replaces its connection, and no ot
     others = List.filled_by(15, at => write_bytes("friend-{at}", hello, 400ms).bytes())
 
     again = join_with("ann-again", ann.view.key, 1)
-    expect again.view.status == 1 and again.view.seat == 0
+    expect again.view.status == :back and again.view.seat == 0
     expect again.view.packs.size == 16 and again.view.packs.get(0) == [0, 7, 0, 0]
     reply = write_bytes("ann", [], 100ms)
-    expect reply.bytes().ends_with(goodbye(7)) and reply.is_closed()
+    expect reply.bytes().ends_with(goodbye_frame(:replaced)) and reply.is_closed()
 
     // Her seat is just as taken while she's away.
     if each(false, true) { close("ann-again") }
     var near_key = copy ann.view.key
     near_key[15] ^= 1
-    expect write_bytes("eve", hello_with(near_key, 0), 1s).bytes() == goodbye(3)
-    expect write_bytes("keyless", "\0\x06\x01TREE\x02", 1s).bytes() == goodbye(1)
-    expect write_bytes("future", "\0\x06\x01TREE\x03", 1s).bytes() == goodbye(2)
+    expect write_bytes("eve", hello_with(near_key, 0), 1s).bytes() == goodbye_frame(:full)
+    expect write_bytes("keyless", "\0\x06\x01TREE\x02", 1s).bytes() == goodbye_frame(:bad_frame)
+    expect write_bytes("future", "\0\x06\x01TREE\x03", 1s).bytes() == goodbye_frame(:wrong_version)
     for at, first in others {
       expect not (first + write_bytes("friend-{at}", [], 1ms).bytes()).contains(ann.view.key)
     }
@@ -605,7 +607,7 @@ test "of connections that race with one key and the same move, one stays, and it
       if rival.view.goodbye is none { rival.catch_up() }
     }
 
-    expect rivals.count(rival => rival.view.goodbye == 7) == 2
+    expect rivals.count(rival => rival.view.goodbye == :replaced) == 2
     expect join("bob").view.packs == Map.of_pairs([(0, [1, 0, 0, 0]), (1, [0, 0, 0, 0])])
   })
 }
@@ -620,7 +622,8 @@ fn expect_away_for_30_seconds() -> List<u8> {
   wait(time_until(since, 29s))
   var bob = join("bob")
   bob.play([:gather(:glass, 1)])
-  expect bob.view.packs.get(0) == [0, 0, 0, 400] and bob.view.take_backs == [(1, 6, 0)]
+  expect bob.view.packs.get(0) == [0, 0, 0, 400]
+    and bob.view.take_backs == [(1, :pile_too_small, 0)]
 
   wait(time_until(since, 30.5s))
   bob.play([:gather(:glass, 400)])
@@ -630,7 +633,7 @@ fn expect_away_for_30_seconds() -> List<u8> {
 
 fn expect_forgotten(key: [u8]) {
   view = join_with("stranger", key, 1).view
-  expect view.status == 0 and view.key != key and view.through == 0
+  expect view.status == :new and view.key != key and view.through == 0
   expect view.seat is some(seat) and view.packs.get(seat) == [0, 0, 0, 0]
 }
 
@@ -646,9 +649,9 @@ test "the 30 seconds begin again on coming back, and a silent player isn't left 
     since = checkpoint()
     ann.come_back(0)
     ann.watch(time_until(since, 29.5s))
-    expect ann.view.status == 1 and ann.view.goodbye is none
+    expect ann.view.status == :back and ann.view.goodbye is none
     ann.watch(time_until(since, 30.5s))
-    expect ann.view.goodbye == 6
+    expect ann.view.goodbye == :silent
     expect_forgotten(ann.view.key)
   })
 }
@@ -658,13 +661,15 @@ fn expect_last_1024_refusals(interrupt: fn()) {
   ann.play(List.filled(1025, Action.drop(:plank, 1)))
   ann.watch(1s)
   told = copy ann.view.take_backs
-  expect told == List.filled_by(1025, at => (u32(at + 1), u8(2), u32(0)))
+  expect told == List.filled_by(1025, at => (u32(at + 1), Refusal.not_carried, u32(0)))
   interrupt()
 
   ann.come_back(1)
-  expect ann.view.status == 1 and ann.view.through == 1025 and ann.view.take_backs == told[1..]
+  expect ann.view.status == :back and ann.view.through == 1025 and ann.view.take_backs == told[1..]
   ann.come_back(0)
-  expect ann.view.status == 2 and ann.view.through == 1025 and ann.view.take_backs.is_empty()
+  expect ann.view.status == :back_with_gaps
+    and ann.view.through == 1025
+    and ann.view.take_backs.is_empty()
 }
 
 test "a player who has missed more than 1,024 refusals is back with gaps" {
@@ -721,7 +726,7 @@ test "a restart has all that the players were told, and a version 1 player has l
     expect view.pile == [1950, 600, 1000, 400]
 
     ann.come_back(3)
-    expect ann.view.seat == 0 and ann.view.status == 1 and ann.view.through == 3
+    expect ann.view.seat == 0 and ann.view.status == :back and ann.view.through == 3
     expect ann.view.take_backs.is_empty()
   })
 }
@@ -762,7 +767,7 @@ test "a player isn't told that they were silent until a power cut can't bring th
     ann.watch(29s)
     set_disk_fault(:slow(200ms))
     while ann.view.goodbye is none { ann.send_only([]) }
-    expect ann.view.goodbye == 6
+    expect ann.view.goodbye == :silent
     restart(:power_cut)
     set_disk_fault(:ok)
     expect_forgotten(ann.view.key)
@@ -782,7 +787,7 @@ test "a player who is away has 30 seconds from a restart, however long the serve
     is_in_time = each(true, false)
     wait(if is_in_time { 29s } else { 30.5s })
     ann.come_back(1)
-    expect ann.view.status == u8(Int(is_in_time))
+    expect ann.view.status == if is_in_time { :back } else { :new }
     expect ann.view.packs.get(0) == [0, 0, 0, if is_in_time { 400 } else { 0 }]
   })
 }
@@ -797,12 +802,12 @@ test "after a restart, a block is still its builder's, and still unseen by their
     ann.come_back(2)
     first_tick = ann.view.tick
     ann.send(client.move_frame(3, 0, :remove(past_tip(1), :plank, 1)))
-    expect ann.view.take_backs == [(3, 5, 0)]
+    expect ann.view.take_backs == [(3, :would_collapse, 0)]
 
     // Cat gets Bob's seat, but not his glass.
     var cat = join("cat")
     cat.send(client.move_frame(1, 0, :remove(past_tip(1, 1), :glass, 0)))
-    expect cat.view.seat == 1 and cat.view.take_backs == [(1, 4, 0)]
+    expect cat.view.seat == 1 and cat.view.take_backs == [(1, :gone, 0)]
 
     ann.send(client.move_frame(4, first_tick, :remove(past_tip(1), :plank, 1)))
     expect ann.view.through == 4 and ann.view.take_backs.size == 1
@@ -833,7 +838,7 @@ test "without --data nothing is written, and a restart begins with a bare tree a
     ann.play([:gather(:plank, 9), :place(past_tip(1), :plank)])
     restart(:orderly)
     ann.come_back(2)
-    expect ann.view.status == 0 and ann.view.blocks.is_empty() and ann.planks() == 0
+    expect ann.view.status == :new and ann.view.blocks.is_empty() and ann.planks() == 0
     expect main_host().edit_disk(disk => disk.files.is_empty())
   })
 }
@@ -863,7 +868,7 @@ test "nobody is told of a move, or of a version 2 seat, until it has been saved"
     set_disk_fault(:ok)
     cat.watch(10s)
     ann.catch_up()
-    expect ann.view.through == 2 and cat.view.status == 0 and cat.view.blocks.size == 1
+    expect ann.view.through == 2 and cat.view.status == :new and cat.view.blocks.size == 1
   })
 }
 
@@ -879,7 +884,7 @@ test "a stop in the middle of a save is still an orderly one" {
     set_disk_fault(:ok)
     start([])
     ann.come_back(0)
-    expect ann.view.status == 1 and ann.planks() == u16(ann.view.through)
+    expect ann.view.status == :back and ann.planks() == u16(ann.view.through)
   })
 }
 
@@ -938,7 +943,7 @@ test "a move that can't be saved gets no verdict, and the server exits and keeps
     set_disk_fault(:ok)
     start([])
     ann.come_back(1)
-    expect ann.view.status == 1 and ann.view.through == 1 and ann.planks() == 5
+    expect ann.view.status == :back and ann.view.through == 1 and ann.planks() == 5
   })
 }
 
@@ -972,13 +977,14 @@ test "whatever fails, each player gets back all that they were told, and each mo
     for at, edit friend in friends {
       before = copy friend.view
       friend.come_back(before.through)
-      expect friend.view.status == 1 and friend.view.through >= before.through
+      expect friend.view.status == :back and friend.view.through >= before.through
       expect seen_tick.all(tick => friend.view.tick > tick)
       expect seen_blocks.all(cell => friend.view.blocks.has(cell))
 
       friend.play(plans[at][friend.view.through..])
       expect friend.view.through == 6 and friend.planks() == 0
-      expect before.take_backs + friend.view.take_backs == [(2, 2, 0), (5, 2, 0)]
+      expect before.take_backs + friend.view.take_backs
+        == [(2, :not_carried, 0), (5, :not_carried, 0)]
     }
 
     expect friends[1].view.blocks.size == 4
@@ -997,11 +1003,11 @@ fn options_for_pack(size: Int?) -> List<Text> {
 
 fn saving_with_pack(size: Int?) -> List<Text> { options_for_pack(size) + ["--data", "games/ours"] }
 
-// Makes one move, and returns its refusal, or 0 if it was made. It mustn't have a cause.
-fn Friend.refusal_of(edit self, action: Action) -> u8 {
+// Makes one move, and returns its refusal, or none if it was made. It mustn't have a cause.
+fn Friend.refusal_of(edit self, action: Action) -> Refusal? {
   @play([action])
   expect @view.through == @last_number
-  (_, refusal, cause) = @view.take_backs.last_where(it => it.0 == @last_number) else return 0
+  (_, refusal, cause) = @view.take_backs.last_where(it => it.0 == @last_number) else return none
   expect cause == 0
   refusal
 }
@@ -1036,19 +1042,19 @@ fn expect_after_welcome(reply: [u8], bytes: [u8], kinds: [u8]) {
 test "a gather that doesn't fit is refused as pack full, even after its player comes back" {
   with_pack(100, () => {
     var ann = join_with("ann"), bob = join("bob")
-    expect ann.refusal_of(:gather(:plank, 101)) == 7
-    expect ann.refusal_of(:gather(:glass, 400)) == 7
-    expect ann.refusal_of(:gather(:glass, 401)) == 6
-    expect ann.refusal_of(:gather(:plank, 60)) == 0
-    expect ann.refusal_of(:gather(:rope, 40)) == 0
-    expect ann.refusal_of(:gather(:glass, 1)) == 7
+    expect ann.refusal_of(:gather(:plank, 101)) == :pack_full
+    expect ann.refusal_of(:gather(:glass, 400)) == :pack_full
+    expect ann.refusal_of(:gather(:glass, 401)) == :pile_too_small
+    expect ann.refusal_of(:gather(:plank, 60)) is none
+    expect ann.refusal_of(:gather(:rope, 40)) is none
+    expect ann.refusal_of(:gather(:glass, 1)) == :pack_full
 
     close("ann")
     ann.come_back(6)
-    expect ann.refusal_of(:gather(:glass, 1)) == 7
-    expect ann.refusal_of(:gather(:glass, 0)) == 0
-    expect bob.refusal_of(:gather(:plank, 100)) == 0
-    expect bob.refusal_of(:gather(:thatch, 1)) == 7
+    expect ann.refusal_of(:gather(:glass, 1)) == :pack_full
+    expect ann.refusal_of(:gather(:glass, 0)) is none
+    expect bob.refusal_of(:gather(:plank, 100)) is none
+    expect bob.refusal_of(:gather(:thatch, 1)) == :pack_full
     expect bob.view.pile == [1840, 560, 1000, 400]
   })
 }
@@ -1066,17 +1072,17 @@ test "a gather is made once a later placement in its tick makes room" {
 test "a removal goes into a full pack, which has no room until it's below its size" {
   with_pack(100, () => {
     var ann = join_with("ann")
-    expect ann.refusal_of(:gather(:plank, 100)) == 0
-    expect ann.refusal_of(:place(past_tip(1), :plank)) == 0
-    expect ann.refusal_of(:gather(:plank, 1)) == 0
-    expect ann.refusal_of(:remove(past_tip(1), :plank, 0)) == 0
+    expect ann.refusal_of(:gather(:plank, 100)) is none
+    expect ann.refusal_of(:place(past_tip(1), :plank)) is none
+    expect ann.refusal_of(:gather(:plank, 1)) is none
+    expect ann.refusal_of(:remove(past_tip(1), :plank, 0)) is none
     expect ann.planks() == 101
-    expect ann.refusal_of(:gather(:plank, 0)) == 0
-    expect ann.refusal_of(:drop(:plank, 1)) == 0
-    expect ann.refusal_of(:gather(:rope, 1)) == 7
-    expect ann.refusal_of(:drop(:plank, 1)) == 0
-    expect ann.refusal_of(:gather(:rope, 2)) == 7
-    expect ann.refusal_of(:gather(:rope, 1)) == 0
+    expect ann.refusal_of(:gather(:plank, 0)) is none
+    expect ann.refusal_of(:drop(:plank, 1)) is none
+    expect ann.refusal_of(:gather(:rope, 1)) == :pack_full
+    expect ann.refusal_of(:drop(:plank, 1)) is none
+    expect ann.refusal_of(:gather(:rope, 2)) == :pack_full
+    expect ann.refusal_of(:gather(:rope, 1)) is none
   })
 }
 
@@ -1087,15 +1093,15 @@ test "each start sets the size afresh, and keeps the saved packs and refusals wh
 
     start(saving_with_pack(100))
     ann.come_back(1)
-    expect ann.view.status == 1 and ann.view.packs.get(0) == [0, 0, 0, 400]
+    expect ann.view.status == :back and ann.view.packs.get(0) == [0, 0, 0, 400]
     expect ann.view.pack_size == 100
-    expect ann.refusal_of(:gather(:plank, 1)) == 7
+    expect ann.refusal_of(:gather(:plank, 1)) == :pack_full
 
     start(saving_with_pack(none))
     ann.come_back(1)
-    expect ann.view.status == 1 and ann.view.take_backs == [(2, 7, 0)]
+    expect ann.view.status == :back and ann.view.take_backs == [(2, :pack_full, 0)]
     expect ann.view.pack_size is none
-    expect ann.refusal_of(:gather(:plank, 2000)) == 0
+    expect ann.refusal_of(:gather(:plank, 2000)) is none
   })
 }
 
@@ -1110,8 +1116,8 @@ test "a pack size that isn't from 1 to 4,000 is a bad option" {
 test "the smallest pack holds one block" {
   with_pack(1, () => {
     var ann = join_with("ann")
-    expect ann.refusal_of(:gather(:plank, 2)) == 7
-    expect ann.refusal_of(:gather(:plank, 1)) == 0
+    expect ann.refusal_of(:gather(:plank, 2)) == :pack_full
+    expect ann.refusal_of(:gather(:plank, 1)) is none
   })
 }
 
@@ -1119,7 +1125,7 @@ test "the largest pack holds the whole supply, and so does one with no size" {
   with_pack(each(some(4000), none), () => {
     var ann = join_with("ann")
     for material in Material.all {
-      expect ann.refusal_of(:gather(material, material.supply)) == 0
+      expect ann.refusal_of(:gather(material, material.supply)) is none
     }
 
     expect ann.view.packs.get(0) == [2000, 600, 1000, 400]
@@ -1142,7 +1148,7 @@ test "newcomers who only gather never carry more than the size, however they com
         if rng.chance(0.5) { close(friend.name) }
         friend.come_back(friend.view.through)
         friend.play(gathers)
-        expect friend.view.status == 1 and friend.view.through == friend.last_number
+        expect friend.view.status == :back and friend.view.through == friend.last_number
         expect friend.view.packs.all((_, pack) => pack.sum() <= 100)
       })
 
@@ -1190,7 +1196,7 @@ test "a lost cell doesn't cancel the gather that needed its room, or what's buil
       }
     }
 
-    expect ann.view.through == 4 and ann.view.take_backs == [(2, 1, 0)]
+    expect ann.view.through == 4 and ann.view.take_backs == [(2, :occupied, 0)]
     expect ann.view.blocks.get(at_xy(41, 13)) == :rope and ann.pack() == [100, 0, 0, 0]
   })
 }
@@ -1206,7 +1212,7 @@ test "a refused placement makes room for one block, and only until its player ha
       ann.play([:gather(:rope, 1)])
     }
 
-    expect ann.view.take_backs == [(2, 1, 0), (3, 7, 0)]
+    expect ann.view.take_backs == [(2, :occupied, 0), (3, :pack_full, 0)]
   })
 }
 
@@ -1232,13 +1238,13 @@ test "placements that wait for a way around don't crowd out the gathers after th
       :place(at_xy(48, 13), :plank),
     ])
 
-    expect ann.view.through == 12 and ann.view.take_backs == [(5, 1, 0)]
+    expect ann.view.through == 12 and ann.view.take_backs == [(5, :occupied, 0)]
     expect ann.pack() == [97, 0, 0, 1]
   })
 }
 
 // Makes moves with a *seen* of 0, and returns the refusal of each that's taken back.
-fn Friend.play_blind(edit self, actions: [Action]) -> List<u8> {
+fn Friend.play_blind(edit self, actions: [Action]) -> List<Refusal> {
   known = @view.take_backs.size
   @view.tick = 0
   @play_until_verdict(actions)
@@ -1250,25 +1256,25 @@ test "refused placements never make a pack more than twice its size, or help the
     var bob = join("bob")
     expect bob.play_blind([:gather(:plank, 300)]).is_empty()
     expect bob.play_blind(List.filled(400, Action.place(at_xy(32, 5), :plank)))
-      == List.filled(400, u8(1))
-    expect bob.play_blind([:gather(:rope, 301)]) == [7]
+      == List.filled(400, Refusal.occupied)
+    expect bob.play_blind([:gather(:rope, 301)]) == [:pack_full]
     expect bob.play_blind([:gather(:rope, 300)]).is_empty()
-    expect bob.play_blind([:gather(:rope, 1)]) == [7]
+    expect bob.play_blind([:gather(:rope, 1)]) == [:pack_full]
 
     close("bob")
     wait(100ms)
     var cat = join("cat")
-    expect cat.view.seat == bob.view.seat and cat.play_blind([:gather(:plank, 301)]) == [7]
+    expect cat.view.seat == bob.view.seat and cat.play_blind([:gather(:plank, 301)]) == [:pack_full]
   })
 }
 
 test "a placement that was refused before a restart makes no room after it" {
   scenarios.run(main, settings: saving_with_pack(100), () => {
     var ann = ann_with_full_pack()
-    expect ann.play_blind([:place(at_xy(47, 12), :plank)]) == [1]
+    expect ann.play_blind([:place(at_xy(47, 12), :plank)]) == [:occupied]
     start(saving_with_pack(100))
     ann.come_back(2)
-    expect ann.view.status == 1 and ann.play_blind([:gather(:rope, 1)]) == [7]
+    expect ann.view.status == :back and ann.play_blind([:gather(:rope, 1)]) == [:pack_full]
   })
 }
 
@@ -1309,7 +1315,7 @@ test "sixteen players who each gave up on a try all get back in" {
     wait(2s)
     for edit friend in returned {
       friend.catch_up()
-      expect friend.view.status == 1 and friend.planks() == 10 and friend.view.goodbye is none
+      expect friend.view.status == :back and friend.planks() == 10 and friend.view.goodbye is none
     }
   })
 }
@@ -1353,7 +1359,7 @@ test "a hello with a move after it counts, even if its connection has ended" {
     again.send_only(hello_with(ann.view.key, 0) + client.move_frame(1, 0, :gather(:plank, 1)))
     close("ann-again")
     ann.watch(2s)
-    expect ann.view.goodbye == 7
+    expect ann.view.goodbye == :replaced
     expect join("bob").view.packs.get(0) == [1, 0, 0, 0]
   })
 }
@@ -1375,7 +1381,8 @@ test "after a lost race, a block that was knocked down doesn't take its replacem
       :place(at_xy(39, 14), :plank),
     ])
 
-    expect ann.view.through == 12 and ann.view.take_backs == [(4, 1, 0), (6, 3, 0)]
+    expect ann.view.through == 12
+      and ann.view.take_backs == [(4, :occupied, 0), (6, :unsupported, 0)]
     expect ann.pack() == [16, 0, 20, 19]
     expect ann.view.blocks == Map.of_pairs([
       (at_xy(39, 13), :plank),
@@ -1409,7 +1416,7 @@ test "after a lost race, a later move doesn't spend the rope that a waiting plac
       :place(at_xy(42, 14), :plank),
     ])
 
-    expect ann.view.through == 11 and ann.view.take_backs == [(6, 1, 0)]
+    expect ann.view.through == 11 and ann.view.take_backs == [(6, :occupied, 0)]
     expect ann.view.fell.is_empty() and not ann.view.blocks.has(at_xy(40, 13))
     expect ann.view.blocks.size == 6 and ann.pack() == [8, 0, 0, 0]
   })
@@ -1449,7 +1456,8 @@ test "both kinds of jam are undone in one tick" {
     ]
     ann.play(knocking_down + reusing_rope)
 
-    expect ann.view.through == 21 and ann.view.take_backs == [(7, 1, 0), (9, 3, 0), (16, 1, 0)]
+    expect ann.view.through == 21
+      and ann.view.take_backs == [(7, :occupied, 0), (9, :unsupported, 0), (16, :occupied, 0)]
     expect ann.pack() == [14, 0, 1, 0]
   })
 }
@@ -1467,7 +1475,8 @@ test "a hearing that makes no replacement isn't kept" {
       :place(past_tip(1, 1), :plank),
     ])
 
-    expect ann.view.through == 8 and ann.view.take_backs == [(5, 4, 0), (6, 1, 0), (7, 2, 0)]
+    expect ann.view.through == 8
+      and ann.view.take_backs == [(5, :gone, 0), (6, :occupied, 0), (7, :not_carried, 0)]
     expect ann.view.blocks.get(past_tip(2, 1)) == :thatch
   })
 }
@@ -1475,9 +1484,10 @@ test "a hearing that makes no replacement isn't kept" {
 test "a move that's tried again gets the refusal of its last try" {
   with_pack(300, () => {
     var ann = join_with("ann")
-    expect ann.refusal_of(:gather(:rope, 301)) == 7
+    expect ann.refusal_of(:gather(:rope, 301)) == :pack_full
     ann.play([:gather(:rope, 301), :gather(:rope, 300)])
-    expect ann.view.through == 3 and ann.view.take_backs == [(1, 7, 0), (2, 6, 0)]
+    expect ann.view.through == 3
+      and ann.view.take_backs == [(1, :pack_full, 0), (2, :pile_too_small, 0)]
   })
 }
 
@@ -1485,7 +1495,7 @@ test "a drop that's refused isn't tried again" {
   with_pack(none, () => {
     var ann = join_with("ann")
     ann.play([:drop(:plank, 1), :place(at_xy(40, 13), :plank), :gather(:plank, 2)])
-    expect ann.view.through == 3 and ann.view.take_backs == [(1, 2, 0)]
+    expect ann.view.through == 3 and ann.view.take_backs == [(1, :not_carried, 0)]
     expect ann.pack() == [1, 0, 0, 0]
   })
 }
@@ -1494,7 +1504,7 @@ test "a version 1 hello may have more bytes after its version" {
   with_server(() => {
     var bob = Friend { name: "bob" }
     bob.send("\0\x0a\x01TREE\x01more")
-    expect bob.view.seat == 0 and bob.refusal_of(:gather(:plank, 1)) == 0
+    expect bob.view.seat == 0 and bob.refusal_of(:gather(:plank, 1)) is none
     expect bob.pack() == [1, 0, 0, 0]
   })
 }
@@ -1510,7 +1520,7 @@ test "a second server on the same port exits, and the first plays on" {
   with_server(() => {
     var ann = join_with("ann")
     expect run_command("--listen 127.0.0.1:8090").exit_code == 1
-    expect ann.refusal_of(:gather(:plank, 1)) == 0
+    expect ann.refusal_of(:gather(:plank, 1)) is none
   })
 }
 

@@ -1,5 +1,5 @@
 import server/scenarios { main_host, wait, write_bytes }
-import ./client { hello, move_frame }
+import ./client { goodbye_frame, hello, move_frame }
 import ./game { Update }
 
 with scenarios
@@ -37,7 +37,7 @@ test "a client that falls too far behind is told so, and its connection ends" {
     _ = write_bytes("ann", hello, 100ms)
     wait(2s)
     reply = write_bytes("ann", [], 100ms)
-    expect reply.bytes() == [0, 2, 0x87, 5] and reply.is_closed()
+    expect reply.bytes() == goodbye_frame(:too_slow) and reply.is_closed()
   })
 }
 
@@ -89,6 +89,6 @@ fn serve_one_connection() -> u8 {
 test "a client is told that the server is full when there's no room for its connection" {
   scenarios.run(serve_one_connection, () => {
     _ = write_bytes("ann", hello, 100ms)
-    expect write_bytes("bob", hello, 1s).bytes() == [0, 2, 0x87, 3]
+    expect write_bytes("bob", hello, 1s).bytes() == goodbye_frame(:full)
   })
 }

@@ -5,9 +5,9 @@ import ./materials { Material }
 import ./moves { Action, Refusal }
 import ./space { Cell }
 
-pub const hello = "\0\x06\x01TREE\x01"
+pub const hello_v1 = "\0\x06\x01TREE\x01"
 
-pub fn hello_with(key: [u8], heard: u32) -> List<u8> {
+pub fn hello_v2(key: [u8], heard: u32) -> List<u8> {
   concat(["\0\x1a\x01TREE\x02", key, heard.be_bytes()])
 }
 

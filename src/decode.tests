@@ -11,7 +11,7 @@ test "a hello gives its version" {
 }
 
 test "a version 2 hello reads back, but not with a byte missing or to spare" (sent: Greeting) {
-  frame = copy client.hello_with(sent.key, sent.heard)[2..]
+  frame = copy client.hello_v2(sent.key, sent.heard)[2..]
   expect hello(frame) == :version_2(sent)
   expect hello(frame + [0]) is none
   for size in 0..frame.size { expect hello(frame[..size]) is none }

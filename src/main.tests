@@ -6,7 +6,7 @@ import server/scenarios {
   run_command, send_sigterm, set_disk_fault, start, wait, write_bytes, write_bytes_until,
   write_file,
 }
-import ./client { Goodbye, View, goodbye_frame, hello, hello_with }
+import ./client { Goodbye, View, goodbye_frame, hello_v1, hello_v2 }
 import ./materials { Material }
 import ./moves { Action, Refusal }
 import ./plain { at_xy, limb_corners, past_tip }
@@ -14,15 +14,31 @@ import ./space { Cell }
 
 with scenarios
 
-fn with_server(scenario: fn()) {
-  scenarios.run(main, settings: ["--listen", "127.0.0.1:8090"], scenario)
+// The options that a test gives the server. Each that's none is left out.
+pub data Setup { calm: Int? = none, data: Text? = none, pack: Int? = none }
+
+// No gust comes in the first 500 seconds.
+pub const long_calm = 1000
+
+pub const game_folder = "games/ours"
+
+pub fn Setup.options(self) -> List<Text> {
+  var options: List<Text> = ["--listen", "127.0.0.1:8090"]
+  if @calm is some(seconds) { options.extend(["--calm", "{seconds}"]) }
+  if @data is some(folder) { options.extend(["--data", folder]) }
+  if @pack is some(size) { options.extend(["--pack", "{size}"]) }
+  options
+}
+
+pub fn with_server(setup: Setup = Setup {}, scenario: fn()) {
+  scenarios.run(main, settings: setup.options(), scenario)
 }
 
 data Friend { name: Text, view: View = View {}, last_number: u32 = 0 }
 
-fn join(name: Str) -> Friend {
+fn join_v1(name: Str) -> Friend {
   var friend = Friend { name }
-  friend.send(hello)
+  friend.send(hello_v1)
   friend
 }
 
@@ -53,7 +69,7 @@ fn time_until(since: Checkpoint, time: Duration) -> Duration {
 
 test "a hello is answered with the materials and the tree" {
   with_server(() => {
-    welcome = write_bytes("ann", hello, 1s).bytes()
+    welcome = write_bytes("ann", hello_v1, 1s).bytes()
     expect welcome[..5] == [0, 86, 0x81, 0, 4]
     expect welcome[5..12] == [1, 1, 0x07, 0xd0, 10, 9, 7]
     expect welcome[12..19] == [2, 1, 0x02, 0x58, 16, 11, 6]
@@ -80,12 +96,12 @@ test "a client that doesn't begin with a known version's hello is sent away" {
 
 test "a block is seen by its builder, a friend and someone who comes later" {
   with_server(() => {
-    var ann = join("ann"), bob = join("bob")
+    var ann = join_v1("ann"), bob = join_v1("bob")
     ann.play([:gather(:rope, 3), :place(past_tip(1), :rope)])
     expect ann.view.through == 2 and ann.view.take_backs.is_empty()
 
     bob.catch_up()
-    for view in [ann.view, bob.view, join("cat").view] {
+    for view in [ann.view, bob.view, join_v1("cat").view] {
       expect view.blocks == Map.of_pairs([(past_tip(1), :rope)])
       expect view.packs.get(0) == [0, 2, 0, 0]
     }
@@ -94,7 +110,7 @@ test "a block is seen by its builder, a friend and someone who comes later" {
 
 test "of friends who race for one cell, exactly one wins, and all see that block" {
   with_server(() => {
-    var friends = [join("ann"), join("bob"), join("cat")]
+    var friends = [join_v1("ann"), join_v1("bob"), join_v1("cat")]
     simulate(only: [], () => tasks.each(edit friends, (at, friend) => {
       material = Material.all[at]
       friend.play([:gather(material, 1), :place(past_tip(1), material)])
@@ -112,7 +128,7 @@ test "of friends who race for one cell, exactly one wins, and all see that block
 
 test "a lost race takes back just what depended on it, however many ticks that arrives over" {
   with_server(() => {
-    var ann = join("ann"), bob = join("bob")
+    var ann = join_v1("ann"), bob = join_v1("bob")
     ann.play([:gather(:plank, 9), :place(past_tip(1), :plank)])
 
     // Ann makes all of these before she hears of Bob's glass.
@@ -130,7 +146,7 @@ test "a lost race takes back just what depended on it, however many ticks that a
 
 // Each carries 50 of every material. Ann has built planks out from the tip, and Bob has seen them.
 fn friends_with_pier(length: Int) -> (Friend, Friend) {
-  var ann = join("ann"), bob = join("bob")
+  var ann = join_v1("ann"), bob = join_v1("bob")
   supplies = Material.all.map(material => Action.gather(material, 50))
   bob.play(supplies)
   ann.play(supplies + List.filled_by(length, at => Action.place(past_tip(at + 1), :plank)))
@@ -197,7 +213,7 @@ test "an unseen block that keeps a chain is no obstacle to a removal" {
 
 test "a gust comes as forecast, brings down the end of a rope, and passes" {
   with_server(() => {
-    var ann = join("ann")
+    var ann = join_v1("ann")
     rope = List.filled_by(16, at => Action.place(past_tip(at + 1), :rope))
     ann.play([:gather(:rope, 16)])
     ann.play(rope)
@@ -220,11 +236,11 @@ test "a gust comes as forecast, brings down the end of a rope, and passes" {
 
 test "a move that arrives in pieces is made once it's whole, and updates go on meanwhile" {
   with_server(() => {
-    var ann = join("ann")
+    var ann = join_v1("ann")
     frame = ann.predict([:gather(:glass, 1)])
     cut = each(1, 9)
     ann.send(frame[..cut])
-    _ = join("bob")
+    _ = join_v1("bob")
     ann.catch_up()
     expect ann.view.packs.size == 2 and ann.view.through == 0
     ann.send(frame[cut..])
@@ -234,7 +250,7 @@ test "a move that arrives in pieces is made once it's whole, and updates go on m
 
 test "moves beyond a tick's allowance wait their turn, and none is lost" {
   with_server(() => {
-    var ann = join("ann")
+    var ann = join_v1("ann")
     ann.play(List.filled(200, Action.gather(:plank, 1)))
     expect ann.view.through == 200
     expect ann.view.packs.get(0) == [200, 0, 0, 0]
@@ -243,10 +259,10 @@ test "moves beyond a tick's allowance wait their turn, and none is lost" {
 
 test "a bad frame ends the connection, and the player's pack goes back on the pile" {
   with_server(() => {
-    var ann = join("ann"), bob = join("bob")
+    var ann = join_v1("ann"), bob = join_v1("bob")
     ann.play([:gather(:plank, 9), :place(past_tip(1), :plank)])
     repeated_number = client.move_frame(2, 0, :drop(:plank, 1))
-    ann.send(each(repeated_number, copy hello.bytes, [0, 0], [0, 65]))
+    ann.send(each(repeated_number, copy hello_v1.bytes, [0, 0], [0, 65]))
     expect ann.view.goodbye == :bad_frame
 
     bob.catch_up()
@@ -256,7 +272,7 @@ test "a bad frame ends the connection, and the player's pack goes back on the pi
 
 test "numbers may skip ahead, but can't go back or begin at 0" {
   with_server(() => {
-    var ann = join("ann"), bob = join("bob")
+    var ann = join_v1("ann"), bob = join_v1("bob")
     ann.send(client.move_frame(7, 0, :gather(:rope, 1)))
     expect ann.view.through == 7 and ann.view.goodbye is none
     ann.send(client.move_frame(6, 0, :gather(:rope, 1)))
@@ -268,8 +284,8 @@ test "numbers may skip ahead, but can't go back or begin at 0" {
 }
 
 test "there are twenty ticks a second, and --calm says how soon a gust comes" {
-  scenarios.run(main, settings: ["--listen", "127.0.0.1:8090", "--calm", "1000"], () => {
-    var ann = join("ann")
+  with_server(Setup { calm: 1000 }, () => {
+    var ann = join_v1("ann")
     expect 10_000 <= ann.view.tick + ann.view.ticks_to_change <= 30_000
     wait(10s)
     ann.catch_up()
@@ -279,13 +295,13 @@ test "there are twenty ticks a second, and --calm says how soon a gust comes" {
 
 test "a seventeenth player has to wait for a seat, and gets it with an empty pack" {
   with_server(() => {
-    var friends = List.filled_by(16, at => join("friend-{at}"))
+    var friends = List.filled_by(16, at => join_v1("friend-{at}"))
     friends[5].play([:gather(:rope, 600)])
-    expect join("late").view.goodbye == :full
+    expect join_v1("late").view.goodbye == :full
 
     close("friend-5")
     wait(100ms)
-    view = join("later").view
+    view = join_v1("later").view
     expect view.seat == 5 and view.packs.get(5) == [0, 0, 0, 0]
   })
 }
@@ -307,7 +323,7 @@ fn rebuilding(rounds: Int) -> List<Action> {
 
 test "a client that stops reading holds nobody up, and loses its seat" {
   with_server(() => {
-    var stalled = join("stalled"), bob = join("bob")
+    var stalled = join_v1("stalled"), bob = join_v1("bob")
     stalled.play([:gather(:glass, 400)])
 
     // For nearly twenty seconds, Bob changes about four regions in every tick. The test ends
@@ -321,7 +337,7 @@ test "a client that stops reading holds nobody up, and loses its seat" {
 
 test "a client that keeps the server waiting for a few seconds then gets all that it missed" {
   with_server(() => {
-    var paused = join("paused"), bob = join("bob")
+    var paused = join_v1("paused"), bob = join_v1("bob")
 
     // The connection's buffers fill partway through these, so the rope's update has to wait.
     actions = rebuilding(220) + [:place(past_tip(1), :rope)]
@@ -337,14 +353,14 @@ test "a client that keeps the server waiting for a few seconds then gets all tha
 test "a player who sends no whole move for 30 seconds is sent away, and their pack comes free" {
   with_server(() => {
     (reads_updates, sends_part) = (each(false, true), each(false, true))
-    var ann = join("ann")
+    var ann = join_v1("ann")
     since = checkpoint()
     ann.play([:gather(:glass, 400), :place(past_tip(1), :glass)])
     if reads_updates { ann.watch(time_until(since, 20s)) } else { wait(time_until(since, 20s)) }
     if sends_part { ann.send(ann.predict([:gather(:plank, 0)])[..3]) }
     if reads_updates { ann.watch(time_until(since, 29s)) } else { wait(time_until(since, 29s)) }
 
-    var bob = join("bob")
+    var bob = join_v1("bob")
     expect bob.view.packs.get(0) == [0, 0, 0, 399]
     wait(time_until(since, 30.5s))
     bob.play([:gather(:glass, 399)])
@@ -354,13 +370,13 @@ test "a player who sends no whole move for 30 seconds is sent away, and their pa
     reply = write_bytes("ann", [], 100ms)
     expect reply.bytes().ends_with(goodbye_frame(:silent)) and reply.is_closed()
     expect time_until(since, 31s) >= 0s
-    expect join("cat").view.seat == 0
+    expect join_v1("cat").view.seat == 0
   })
 }
 
 test "a watcher who gathers nothing keeps their seat, and one who only says hello doesn't" {
   with_server(() => {
-    var ann = join("ann"), bob = join("bob")
+    var ann = join_v1("ann"), bob = join_v1("bob")
     for round in 1..=30 {
       ann.play([:gather(:plank, 0)])
       expect ann.view.through == round and ann.view.take_backs.is_empty()
@@ -377,7 +393,7 @@ test "a watcher who gathers nothing keeps their seat, and one who only says hell
 // Sends a few moves, less than 30 seconds apart, and then no more. Some are refused, and part of
 // the next may come early. Expects a goodbye 30 seconds after the last whole one, and not before.
 fn play_and_freeze(name: Str, seed: u64) {
-  var rng = random.new(seed), since = checkpoint(), friend = join(name)
+  var rng = random.new(seed), since = checkpoint(), friend = join_v1(name)
   for moves_left in reverse 0..1 + rng.below(4) {
     action: Action = match rng.below(4) {
       0 => :gather(:glass, u16(rng.below(401)))
@@ -412,14 +428,14 @@ test "each player is sent away 30 seconds after their own last whole move, and n
 
     // The next tick frees the last seat. Reading an update checks that the supplies add up.
     wait(100ms)
-    view = join("late").view
+    view = join_v1("late").view
     expect view.seat == 0 and view.packs == Map.of_pairs([(0, [0, 0, 0, 0])])
   })
 }
 
 test "nobody is silent while their moves are waiting for a tick" {
   with_server(() => {
-    var ann = join("ann")
+    var ann = join_v1("ann")
 
     // At four removals a tick, these take 35 seconds.
     ann.play(List.filled(2800, Action.remove(past_tip(1), :plank, 0)))
@@ -432,14 +448,14 @@ test "nobody is silent while their moves are waiting for a tick" {
 
 test "a silent player loses their seat on time, even while the server is waiting to send to them" {
   with_server(() => {
-    var ann = join("ann")
+    var ann = join_v1("ann")
     since = checkpoint()
     ann.play([:gather(:glass, 400)])
     ann.send(ann.predict([:gather(:plank, 0)])[..each(0, 3)])
 
     // These fill Ann's buffers at about 25 seconds, too late for her to be dropped for not reading.
     wait(14s)
-    var bob = join("bob")
+    var bob = join_v1("bob")
     bob.play(rebuilding(200))
     bob.watch(time_until(since, 29.5s))
     expect bob.view.packs.has(0)
@@ -450,7 +466,7 @@ test "a silent player loses their seat on time, even while the server is waiting
 
 test "a move counts even if the server is held up before it reads the move, or before its tick" {
   with_server(() => {
-    var ann = join("ann")
+    var ann = join_v1("ann")
     is_read_first = each(false, true)
     frame = ann.predict([:gather(:glass, 1)])
     if is_read_first {
@@ -467,7 +483,7 @@ test "a move counts even if the server is held up before it reads the move, or b
 
 test "a shutdown says goodbye, and doesn't wait" {
   with_server(() => {
-    var ann = join("ann")
+    var ann = join_v1("ann")
     since = checkpoint()
     send_sigterm()
     expect since.exit_codes() == [0]
@@ -479,16 +495,16 @@ test "a shutdown says goodbye, and doesn't wait" {
 
 const no_key: List<u8> = List.filled(16, u8(0))
 
-fn join_with(name: Str, key: [u8] = no_key, heard: u32 = 0) -> Friend {
+fn join_v2(name: Str, key: [u8] = no_key, heard: u32 = 0) -> Friend {
   var friend = Friend { name }
-  friend.send(hello_with(key, heard))
+  friend.send(hello_v2(key, heard))
   friend.last_number = friend.view.through
   friend
 }
 
 // Says hello on a new connection. The view then has only what came on that.
 fn Friend.come_back(edit self, heard: u32) {
-  again = join_with("{@name}+", @view.key, heard)
+  again = join_v2("{@name}+", @view.key, heard)
   self = again
 }
 
@@ -497,25 +513,23 @@ fn Friend.send_only(edit self, bytes: [u8]) {
   @view.receive(write_bytes_until(@name, bytes, 1ms, _ => false).bytes())
 }
 
-fn Friend.planks(self) -> u16? { @view.packs.get(try @view.seat).map(pack => pack[0]) }
-
 test "a version 2 newcomer gets a key of their own, whatever they asked for" {
   with_server(() => {
     asked = List.filled(16, each(u8(0), 9))
-    (ann, bob) = (join_with("ann", asked, 5), join_with("bob", asked))
+    (ann, bob) = (join_v2("ann", asked, 5), join_v2("bob", asked))
     for view in [ann.view, bob.view] {
       expect view.status == :new and view.through == 0 and view.take_backs.is_empty()
       expect view.key.size == 16 and view.key != asked
     }
 
     expect ann.view.key != bob.view.key and ann.view.seat == 0 and bob.view.seat == 1
-    expect join("cat").view.status is none
+    expect join_v1("cat").view.status is none
   })
 }
 
 // `interrupt` runs once Ann's four moves are judged, and she hasn't read the verdict.
 fn expect_missed_verdict(interrupt: fn()) {
-  var ann = join_with("ann")
+  var ann = join_v2("ann")
   key = copy ann.view.key
   plank = Action.place(past_tip(1), :plank)
   ann.send_only(ann.predict([:gather(:plank, 5), plank, plank, :place(past_tip(14), :plank)]))
@@ -528,16 +542,16 @@ fn expect_missed_verdict(interrupt: fn()) {
     ann.come_back(heard)
     expect ann.view.status == :back and ann.view.key == key and ann.view.seat == 0
     expect ann.view.through == 4 and ann.view.take_backs == refused[known..]
-    expect ann.planks() == 4 and ann.view.blocks == Map.of_pairs([(past_tip(1), :plank)])
+    expect ann.pack() == [4, 0, 0, 0] and ann.view.blocks == Map.of_pairs([(past_tip(1), :plank)])
   }
 
   ann.send(client.move_frame(4, 0, :gather(:plank, 1)))
   expect ann.view.goodbye == :bad_frame
-  expect join("bob").view.packs.get(0) == [4, 0, 0, 0]
+  expect join_v1("bob").view.packs.get(0) == [4, 0, 0, 0]
 
   ann.come_back(4)
   ann.play([:gather(:plank, 1)])
-  expect ann.view.status == :back and ann.view.through == 5 and ann.planks() == 5
+  expect ann.view.status == :back and ann.view.through == 5 and ann.pack() == [5, 0, 0, 0]
 }
 
 test "a player who is cut off before a verdict is told of it when they come back" {
@@ -547,7 +561,7 @@ test "a player who is cut off before a verdict is told of it when they come back
 // Ann sends 1,000 gathers, which take 16 ticks. `interrupt` runs after `pause`, and she then comes
 // back on a second connection.
 fn expect_burst_made_once(pause: Duration, interrupt: fn()) {
-  var ann = join_with("ann")
+  var ann = join_v2("ann")
   gathers = List.filled(1000, Action.gather(:plank, 1))
   ann.send_only(ann.predict(gathers))
   ann.watch(pause)
@@ -556,10 +570,12 @@ fn expect_burst_made_once(pause: Duration, interrupt: fn()) {
   heard = ann.view.through
   ann.come_back(heard)
   through = ann.view.through
-  expect ann.view.status == :back and through >= heard and ann.planks() == u16(through)
+  expect ann.view.status == :back and through >= heard and ann.pack() == [u16(through), 0, 0, 0]
   ann.play(gathers[through..])
   ann.watch(1s)
-  expect ann.view.through == 1000 and ann.planks() == 1000 and ann.view.take_backs.is_empty()
+  expect ann.view.through == 1000
+    and ann.pack() == [1000, 0, 0, 0]
+    and ann.view.take_backs.is_empty()
 }
 
 type Pause = Int where 1 <= it <= 900
@@ -573,11 +589,11 @@ test "a burst that's cut off or replaced at any moment is made exactly once" (
 
 test "a known key gets into a full server and replaces its connection, and no other key does" {
   with_server(() => {
-    var ann = join_with("ann")
+    var ann = join_v2("ann")
     ann.play([:gather(:rope, 7)])
-    others = List.filled_by(15, at => write_bytes("friend-{at}", hello, 400ms).bytes())
+    others = List.filled_by(15, at => write_bytes("friend-{at}", hello_v1, 400ms).bytes())
 
-    again = join_with("ann-again", ann.view.key, 1)
+    again = join_v2("ann-again", ann.view.key, 1)
     expect again.view.status == :back and again.view.seat == 0
     expect again.view.packs.size == 16 and again.view.packs.get(0) == [0, 7, 0, 0]
     reply = write_bytes("ann", [], 100ms)
@@ -587,7 +603,7 @@ test "a known key gets into a full server and replaces its connection, and no ot
     if each(false, true) { close("ann-again") }
     var near_key = copy ann.view.key
     near_key[15] ^= 1
-    expect write_bytes("eve", hello_with(near_key, 0), 1s).bytes() == goodbye_frame(:full)
+    expect write_bytes("eve", hello_v2(near_key, 0), 1s).bytes() == goodbye_frame(:full)
     expect write_bytes("keyless", "\0\x06\x01TREE\x02", 1s).bytes() == goodbye_frame(:bad_frame)
     expect write_bytes("future", "\0\x06\x01TREE\x03", 1s).bytes() == goodbye_frame(:wrong_version)
     for at, first in others {
@@ -598,8 +614,8 @@ test "a known key gets into a full server and replaces its connection, and no ot
 
 test "of connections that race with one key and the same move, one stays, and it's made once" {
   with_server(() => {
-    key = copy join_with("ann").view.key
-    bytes = hello_with(key, 0) + client.move_frame(1, 0, :gather(:plank, 1))
+    key = copy join_v2("ann").view.key
+    bytes = hello_v2(key, 0) + client.move_frame(1, 0, :gather(:plank, 1))
     var rivals = List.filled_by(3, at => Friend { name: "rival-{at}" })
     simulate(only: [], () => tasks.each(edit rivals, (_, rival) => rival.send(bytes)))
 
@@ -608,19 +624,19 @@ test "of connections that race with one key and the same move, one stays, and it
     }
 
     expect rivals.count(rival => rival.view.goodbye == :replaced) == 2
-    expect join("bob").view.packs == Map.of_pairs([(0, [1, 0, 0, 0]), (1, [0, 0, 0, 0])])
+    expect join_v1("bob").view.packs == Map.of_pairs([(0, [1, 0, 0, 0]), (1, [0, 0, 0, 0])])
   })
 }
 
 // Ann leaves with all of the glass. Returns her key, once that has been forgotten.
 fn expect_away_for_30_seconds() -> List<u8> {
-  var ann = join_with("ann")
+  var ann = join_v2("ann")
   since = checkpoint()
   ann.play([:gather(:glass, 400)])
   close("ann")
 
   wait(time_until(since, 29s))
-  var bob = join("bob")
+  var bob = join_v1("bob")
   bob.play([:gather(:glass, 1)])
   expect bob.view.packs.get(0) == [0, 0, 0, 400]
     and bob.view.take_backs == [(1, :pile_too_small, 0)]
@@ -632,7 +648,7 @@ fn expect_away_for_30_seconds() -> List<u8> {
 }
 
 fn expect_forgotten(key: [u8]) {
-  view = join_with("stranger", key, 1).view
+  view = join_v2("stranger", key, 1).view
   expect view.status == :new and view.key != key and view.through == 0
   expect view.seat is some(seat) and view.packs.get(seat) == [0, 0, 0, 0]
 }
@@ -643,7 +659,7 @@ test "a player who is away keeps their pack for 30 seconds, and then their key i
 
 test "the 30 seconds begin again on coming back, and a silent player isn't left away" {
   with_server(() => {
-    var ann = join_with("ann")
+    var ann = join_v2("ann")
     close("ann")
     wait(25s)
     since = checkpoint()
@@ -657,7 +673,7 @@ test "the 30 seconds begin again on coming back, and a silent player isn't left 
 }
 
 fn expect_last_1024_refusals(interrupt: fn()) {
-  var ann = join_with("ann")
+  var ann = join_v2("ann")
   ann.play(List.filled(1025, Action.drop(:plank, 1)))
   ann.watch(1s)
   told = copy ann.view.take_backs
@@ -678,16 +694,12 @@ test "a player who has missed more than 1,024 refusals is back with gaps" {
 
 test "a player who comes back still owns their blocks" {
   with_server(() => {
-    var ann = join_with("ann")
+    var ann = join_v2("ann")
     ann.play([:gather(:plank, 1), :place(past_tip(1), :plank)])
     ann.come_back(2)
     ann.send(client.move_frame(3, 0, :remove(past_tip(1), :plank, 0)))
-    expect ann.view.through == 3 and ann.view.take_backs.is_empty() and ann.planks() == 1
+    expect ann.view.through == 3 and ann.view.take_backs.is_empty() and ann.pack() == [1, 0, 0, 0]
   })
-}
-
-fn with_saving(scenario: fn()) {
-  scenarios.run(main, settings: ["--listen", "127.0.0.1:8090", "--data", "games/ours"], scenario)
 }
 
 type Stop = kill | power_cut | orderly
@@ -709,8 +721,8 @@ fn Friend.play_until_verdict(edit self, actions: [Action]) {
 }
 
 test "a restart has all that the players were told, and a version 1 player has left" {
-  with_saving(() => {
-    var ann = join_with("ann"), bob = join("bob")
+  with_server(Setup { data: game_folder }, () => {
+    var ann = join_v2("ann"), bob = join_v1("bob")
     bob.play_until_verdict([:gather(:rope, 10)])
     ann.play_until_verdict([
       :gather(:plank, 50),
@@ -719,7 +731,7 @@ test "a restart has all that the players were told, and a version 1 player has l
     ])
 
     restart(each(Stop.all))
-    view = join("cat").view
+    view = join_v1("cat").view
     expect view.seat == 1 and view.tick > max(ann.view.tick, bob.view.tick) and view.wind == 0
     expect view.blocks == Map.of_pairs([(past_tip(1), :plank), (past_tip(2), :plank)])
     expect view.packs == Map.of_pairs([(0, [48, 0, 0, 0]), (1, [0, 0, 0, 0])])
@@ -732,19 +744,28 @@ test "a restart has all that the players were told, and a version 1 player has l
 }
 
 test "a missed verdict outlasts a restart" {
-  with_saving(() => expect_missed_verdict(() => restart(each(Stop.all))))
+  with_server(
+    Setup { data: game_folder },
+    () => expect_missed_verdict(() => restart(each(Stop.all))),
+  )
 }
 
 test "the last 1,024 refusals outlast a restart, and so does the gap before them" {
-  with_saving(() => expect_last_1024_refusals(() => restart(:power_cut)))
+  with_server(
+    Setup { data: game_folder },
+    () => expect_last_1024_refusals(() => restart(:power_cut)),
+  )
 }
 
 test "a burst is made exactly once, whenever the server stops" (ms: Pause, stop: Stop) {
-  with_saving(() => expect_burst_made_once(1ms * ms, () => restart(stop)))
+  with_server(
+    Setup { data: game_folder },
+    () => expect_burst_made_once(1ms * ms, () => restart(stop)),
+  )
 }
 
 test "a forgotten key stays forgotten after a restart" {
-  with_saving(() => {
+  with_server(Setup { data: game_folder }, () => {
     key = expect_away_for_30_seconds()
     restart(:power_cut)
     expect_forgotten(key)
@@ -752,8 +773,8 @@ test "a forgotten key stays forgotten after a restart" {
 }
 
 test "a key that runs out with nobody watching stays forgotten too" {
-  with_saving(() => {
-    key = copy join_with("ann").view.key
+  with_server(Setup { data: game_folder }, () => {
+    key = copy join_v2("ann").view.key
     close("ann")
     wait(30.5s)
     restart(:power_cut)
@@ -762,8 +783,8 @@ test "a key that runs out with nobody watching stays forgotten too" {
 }
 
 test "a player isn't told that they were silent until a power cut can't bring them back" {
-  with_saving(() => {
-    var ann = join_with("ann")
+  with_server(Setup { data: game_folder }, () => {
+    var ann = join_v2("ann")
     ann.watch(29s)
     set_disk_fault(:slow(200ms))
     while ann.view.goodbye is none { ann.send_only([]) }
@@ -775,8 +796,8 @@ test "a player isn't told that they were silent until a power cut can't bring th
 }
 
 test "a player who is away has 30 seconds from a restart, however long the server was down" {
-  with_saving(() => {
-    var ann = join_with("ann")
+  with_server(Setup { data: game_folder }, () => {
+    var ann = join_v2("ann")
     ann.play([:gather(:glass, 400)])
     close("ann")
     wait(20s)
@@ -793,8 +814,8 @@ test "a player who is away has 30 seconds from a restart, however long the serve
 }
 
 test "after a restart, a block is still its builder's, and still unseen by their friends" {
-  with_saving(() => {
-    var ann = join_with("ann"), bob = join("bob")
+  with_server(Setup { data: game_folder }, () => {
+    var ann = join_v2("ann"), bob = join_v1("bob")
     ann.play([:gather(:plank, 1), :place(past_tip(1), :plank)])
     bob.play([:gather(:glass, 1), :place(past_tip(1, 1), :glass)])
     restart(:kill)
@@ -805,7 +826,7 @@ test "after a restart, a block is still its builder's, and still unseen by their
     expect ann.view.take_backs == [(3, :would_collapse, 0)]
 
     // Cat gets Bob's seat, but not his glass.
-    var cat = join("cat")
+    var cat = join_v1("cat")
     cat.send(client.move_frame(1, 0, :remove(past_tip(1, 1), :glass, 0)))
     expect cat.view.seat == 1 and cat.view.take_backs == [(1, :gone, 0)]
 
@@ -816,10 +837,10 @@ test "after a restart, a block is still its builder's, and still unseen by their
 }
 
 test "tick numbers go up across restarts, even after a long quiet spell" {
-  with_saving(() => {
+  with_server(Setup { data: game_folder }, () => {
     var last: u64 = 0
     for round, seconds in [0, 60, 0] {
-      var ann = join("ann-{round}")
+      var ann = join_v1("ann-{round}")
       expect ann.view.tick > last
       for _ in 0..seconds / 20 {
         ann.play([:gather(:plank, 0)])
@@ -834,18 +855,18 @@ test "tick numbers go up across restarts, even after a long quiet spell" {
 
 test "without --data nothing is written, and a restart begins with a bare tree and no keys" {
   with_server(() => {
-    var ann = join_with("ann")
+    var ann = join_v2("ann")
     ann.play([:gather(:plank, 9), :place(past_tip(1), :plank)])
     restart(:orderly)
     ann.come_back(2)
-    expect ann.view.status == :new and ann.view.blocks.is_empty() and ann.planks() == 0
+    expect ann.view.status == :new and ann.view.blocks.is_empty() and ann.pack() == [0, 0, 0, 0]
     expect main_host().edit_disk(disk => disk.files.is_empty())
   })
 }
 
 test "a slow disk delays the verdicts, but not the ticks or the moves that each one takes" {
-  with_saving(() => {
-    var ann = join_with("ann")
+  with_server(Setup { data: game_folder }, () => {
+    var ann = join_v2("ann")
     set_disk_fault(:slow(each(30ms, 200ms)))
     (since, first_tick) = (checkpoint(), ann.view.tick)
 
@@ -856,12 +877,12 @@ test "a slow disk delays the verdicts, but not the ticks or the moves that each 
 }
 
 test "nobody is told of a move, or of a version 2 seat, until it has been saved" {
-  with_saving(() => {
-    var ann = join_with("ann"), bob = join("bob")
+  with_server(Setup { data: game_folder }, () => {
+    var ann = join_v2("ann"), bob = join_v1("bob")
     set_disk_fault(:slow(4s))
     ann.send_only(ann.predict([:gather(:plank, 1), :place(past_tip(1), :plank)]))
     var cat = Friend { name: "cat" }
-    cat.send_only(hello_with(no_key, 0))
+    cat.send_only(hello_v2(no_key, 0))
     wait(3s)
     for friend in [ann, bob, cat] { expect write_bytes(friend.name, [], 1ms).bytes().is_empty() }
 
@@ -873,8 +894,8 @@ test "nobody is told of a move, or of a version 2 seat, until it has been saved"
 }
 
 test "a stop in the middle of a save is still an orderly one" {
-  with_saving(() => {
-    var ann = join_with("ann")
+  with_server(Setup { data: game_folder }, () => {
+    var ann = join_v2("ann")
     set_disk_fault(:slow(300ms))
     ann.send_only(ann.predict([:gather(:plank, 1)]))
     since = checkpoint()
@@ -884,11 +905,11 @@ test "a stop in the middle of a save is still an orderly one" {
     set_disk_fault(:ok)
     start([])
     ann.come_back(0)
-    expect ann.view.status == :back and ann.planks() == u16(ann.view.through)
+    expect ann.view.status == :back and ann.pack() == [u16(ann.view.through), 0, 0, 0]
   })
 }
 
-const saved_file = "games/ours/treehouse"
+const saved_file = "{game_folder}/treehouse"
 
 // Starts another server, and expects it to say this and exit with 1.
 fn expect_no_start(folder: Str, reason: Str) {
@@ -897,16 +918,16 @@ fn expect_no_start(folder: Str, reason: Str) {
 }
 
 test "a second server on the same folder exits, and the first plays on" {
-  with_saving(() => {
-    var ann = join_with("ann")
-    expect_no_start("games/ours", "in use by another server")
+  with_server(Setup { data: game_folder }, () => {
+    var ann = join_v2("ann")
+    expect_no_start(game_folder, "in use by another server")
     ann.play([:gather(:plank, 1)])
-    expect ann.view.through == 1 and ann.planks() == 1
+    expect ann.view.through == 1 and ann.pack() == [1, 0, 0, 0]
   })
 }
 
 test "a server whose folder is an ordinary file exits, and leaves the file as it was" {
-  with_saving(() => {
+  with_server(Setup { data: game_folder }, () => {
     write_file("letter", "Dear Ann")
     expect_no_start(each("letter", "letter/below"), "letter")
     expect read_file("letter") == "Dear Ann"
@@ -914,8 +935,8 @@ test "a server whose folder is an ordinary file exits, and leaves the file as it
 }
 
 test "a server whose save is damaged exits, and leaves the save as it was" {
-  with_saving(() => {
-    var ann = join_with("ann")
+  with_server(Setup { data: game_folder }, () => {
+    var ann = join_v2("ann")
     ann.play([:gather(:plank, 1), :place(past_tip(1), :plank)])
     send_sigterm()
 
@@ -924,26 +945,26 @@ test "a server whose save is damaged exits, and leaves the save as it was" {
     flipped[whole.size / 2] ^= 1
     damaged = each(flipped, copy whole[..whole.size - 1], [], List.filled(whole.size, u8(0)))
     write_file(saved_file, damaged)
-    expect_no_start("games/ours", "is damaged")
+    expect_no_start(game_folder, "is damaged")
     expect read_file_bytes(saved_file) == damaged
   })
 }
 
 test "a move that can't be saved gets no verdict, and the server exits and keeps the rest" {
-  with_saving(() => {
-    var ann = join_with("ann")
+  with_server(Setup { data: game_folder }, () => {
+    var ann = join_v2("ann")
     ann.play([:gather(:plank, 5)])
     since = checkpoint()
     set_disk_fault(each(DiskFault.full, :error))
     ann.play([:place(past_tip(1), :plank)])
     expect ann.view.through == 1 and ann.view.blocks.is_empty()
     expect since.exit_codes() == [1] and since.was_logged("can't save the game")
-    expect_no_start("games/ours", "games/ours")
+    expect_no_start(game_folder, game_folder)
 
     set_disk_fault(:ok)
     start([])
     ann.come_back(1)
-    expect ann.view.status == :back and ann.view.through == 1 and ann.planks() == 5
+    expect ann.view.status == :back and ann.view.through == 1 and ann.pack() == [5, 0, 0, 0]
   })
 }
 
@@ -955,8 +976,8 @@ fn pier_moves(length: Int, up: Int) -> List<Action> {
 }
 
 test "whatever fails, each player gets back all that they were told, and each move is made once" {
-  with_saving(() => {
-    var friends = [join_with("ann"), join_with("bob")]
+  with_server(Setup { data: game_folder }, () => {
+    var friends = [join_v2("ann"), join_v2("bob")]
     plans = [pier_moves(2, 2), pier_moves(2, 4)]
     simulate(() => {
       tasks.each(edit friends, (at, friend) => {
@@ -982,7 +1003,7 @@ test "whatever fails, each player gets back all that they were told, and each mo
       expect seen_blocks.all(cell => friend.view.blocks.has(cell))
 
       friend.play(plans[at][friend.view.through..])
-      expect friend.view.through == 6 and friend.planks() == 0
+      expect friend.view.through == 6 and friend.pack() == [0, 0, 0, 0]
       expect before.take_backs + friend.view.take_backs
         == [(2, :not_carried, 0), (5, :not_carried, 0)]
     }
@@ -990,18 +1011,6 @@ test "whatever fails, each player gets back all that they were told, and each mo
     expect friends[1].view.blocks.size == 4
   })
 }
-
-fn with_pack(size: Int?, scenario: fn()) {
-  scenarios.run(main, settings: options_for_pack(size), scenario)
-}
-
-fn options_for_pack(size: Int?) -> List<Text> {
-  var options: List<Text> = ["--listen", "127.0.0.1:8090", "--calm", "1000"]
-  if size is some(given) { options.extend(["--pack", "{given}"]) }
-  options
-}
-
-fn saving_with_pack(size: Int?) -> List<Text> { options_for_pack(size) + ["--data", "games/ours"] }
 
 // Makes one move, and returns its refusal, or none if it was made. It mustn't have a cause.
 fn Friend.refusal_of(edit self, action: Action) -> Refusal? {
@@ -1019,13 +1028,13 @@ test "every welcome is followed at once by the pack size, if there is one" {
     (none, []),
   ]
   (size, frame) = each(choices)
-  with_pack(size, () => {
+  with_server(Setup { calm: long_calm, pack: size }, () => {
     var ann = View {}
-    bobs = write_bytes("bob", hello, 400ms).bytes()
-    anns = write_bytes("ann", hello_with(no_key, 0), 400ms).bytes()
+    bobs = write_bytes("bob", hello_v1, 400ms).bytes()
+    anns = write_bytes("ann", hello_v2(no_key, 0), 400ms).bytes()
     ann.receive(anns)
     close("ann")
-    anns_again = write_bytes("ann-again", hello_with(ann.key, 0), 400ms).bytes()
+    anns_again = write_bytes("ann-again", hello_v2(ann.key, 0), 400ms).bytes()
 
     expect_after_welcome(bobs, frame, [0x84, 0x86])
     expect_after_welcome(anns, frame, [0x88, 0x84, 0x86])
@@ -1040,8 +1049,8 @@ fn expect_after_welcome(reply: [u8], bytes: [u8], kinds: [u8]) {
 }
 
 test "a gather that doesn't fit is refused as pack full, even after its player comes back" {
-  with_pack(100, () => {
-    var ann = join_with("ann"), bob = join("bob")
+  with_server(Setup { calm: long_calm, pack: 100 }, () => {
+    var ann = join_v2("ann"), bob = join_v1("bob")
     expect ann.refusal_of(:gather(:plank, 101)) == :pack_full
     expect ann.refusal_of(:gather(:glass, 400)) == :pack_full
     expect ann.refusal_of(:gather(:glass, 401)) == :pile_too_small
@@ -1060,8 +1069,8 @@ test "a gather that doesn't fit is refused as pack full, even after its player c
 }
 
 test "a gather is made once a later placement in its tick makes room" {
-  with_pack(100, () => {
-    var ann = join_with("ann")
+  with_server(Setup { calm: long_calm, pack: 100 }, () => {
+    var ann = join_v2("ann")
     ann.play([:gather(:plank, 100)])
     ann.play([:gather(:glass, 1), :place(past_tip(1), :plank), :place(past_tip(2), :glass)])
     expect ann.view.through == 4 and ann.view.take_backs.is_empty()
@@ -1070,13 +1079,13 @@ test "a gather is made once a later placement in its tick makes room" {
 }
 
 test "a removal goes into a full pack, which has no room until it's below its size" {
-  with_pack(100, () => {
-    var ann = join_with("ann")
+  with_server(Setup { calm: long_calm, pack: 100 }, () => {
+    var ann = join_v2("ann")
     expect ann.refusal_of(:gather(:plank, 100)) is none
     expect ann.refusal_of(:place(past_tip(1), :plank)) is none
     expect ann.refusal_of(:gather(:plank, 1)) is none
     expect ann.refusal_of(:remove(past_tip(1), :plank, 0)) is none
-    expect ann.planks() == 101
+    expect ann.pack() == [101, 0, 0, 0]
     expect ann.refusal_of(:gather(:plank, 0)) is none
     expect ann.refusal_of(:drop(:plank, 1)) is none
     expect ann.refusal_of(:gather(:rope, 1)) == :pack_full
@@ -1087,17 +1096,18 @@ test "a removal goes into a full pack, which has no room until it's below its si
 }
 
 test "each start sets the size afresh, and keeps the saved packs and refusals whole" {
-  scenarios.run(main, settings: saving_with_pack(none), () => {
-    var ann = join_with("ann")
+  unlimited = Setup { calm: long_calm, data: game_folder }
+  with_server(unlimited, () => {
+    var ann = join_v2("ann")
     ann.play([:gather(:glass, 400)])
 
-    start(saving_with_pack(100))
+    start(Setup { ..unlimited, pack: 100 }.options())
     ann.come_back(1)
     expect ann.view.status == :back and ann.view.packs.get(0) == [0, 0, 0, 400]
     expect ann.view.pack_size == 100
     expect ann.refusal_of(:gather(:plank, 1)) == :pack_full
 
-    start(saving_with_pack(none))
+    start(unlimited.options())
     ann.come_back(1)
     expect ann.view.status == :back and ann.view.take_backs == [(2, :pack_full, 0)]
     expect ann.view.pack_size is none
@@ -1114,16 +1124,16 @@ test "a pack size that isn't from 1 to 4,000 is a bad option" {
 }
 
 test "the smallest pack holds one block" {
-  with_pack(1, () => {
-    var ann = join_with("ann")
+  with_server(Setup { calm: long_calm, pack: 1 }, () => {
+    var ann = join_v2("ann")
     expect ann.refusal_of(:gather(:plank, 2)) == :pack_full
     expect ann.refusal_of(:gather(:plank, 1)) is none
   })
 }
 
 test "the largest pack holds the whole supply, and so does one with no size" {
-  with_pack(each(some(4000), none), () => {
-    var ann = join_with("ann")
+  with_server(Setup { calm: long_calm, pack: each(some(4000), none) }, () => {
+    var ann = join_v2("ann")
     for material in Material.all {
       expect ann.refusal_of(:gather(material, material.supply)) is none
     }
@@ -1135,8 +1145,8 @@ test "the largest pack holds the whole supply, and so does one with no size" {
 test "newcomers who only gather never carry more than the size, however they come back" (
   seed: u32,
 ) {
-  scenarios.run(main, settings: saving_with_pack(100), () => {
-    var friends = [join_with("ann"), join_with("bob")]
+  with_server(Setup { calm: long_calm, data: game_folder, pack: 100 }, () => {
+    var friends = [join_v2("ann"), join_v2("bob")]
     for round, stop in Stop.all {
       tasks.each(edit friends, (at, friend) => {
         var rng = random.new(u64(seed) * 6 + u64(2 * round + at))
@@ -1159,7 +1169,7 @@ test "newcomers who only gather never carry more than the size, however they com
 
 // Bob puts glass in this cell. Nobody else has heard of it until they next read.
 fn bob_takes(cell: Cell) {
-  var bob = join("bob")
+  var bob = join_v1("bob")
   bob.play([:gather(:glass, 1), :place(cell, :glass)])
   expect bob.view.through == 2 and bob.view.take_backs.is_empty()
 }
@@ -1168,7 +1178,7 @@ fn Friend.pack(self) -> List<u16>? { @view.packs.get(try @view.seat) }
 
 // Her pack is full of planks, and Bob has just taken the cell at the tip.
 fn ann_with_full_pack() -> Friend {
-  var ann = join_with("ann")
+  var ann = join_v2("ann")
   ann.play([:gather(:plank, 100)])
   bob_takes(at_xy(47, 12))
   ann
@@ -1177,7 +1187,7 @@ fn ann_with_full_pack() -> Friend {
 type Pace = one_tick | own_ticks | cut_off
 
 test "a lost cell doesn't cancel the gather that needed its room, or what's built with that" {
-  with_pack(100, () => {
+  with_server(Setup { calm: long_calm, pack: 100 }, () => {
     var ann = ann_with_full_pack()
     actions: List<Action> = [
       :place(at_xy(47, 12), :plank),
@@ -1202,7 +1212,7 @@ test "a lost cell doesn't cancel the gather that needed its room, or what's buil
 }
 
 test "a refused placement makes room for one block, and only until its player has seen that" {
-  with_pack(100, () => {
+  with_server(Setup { calm: long_calm, pack: 100 }, () => {
     var ann = ann_with_full_pack()
     lost = Action.place(at_xy(47, 12), :plank)
     if each(false, true) {
@@ -1217,8 +1227,8 @@ test "a refused placement makes room for one block, and only until its player ha
 }
 
 test "placements that wait for a way around don't crowd out the gathers after them" {
-  with_pack(100, () => {
-    var ann = join_with("ann")
+  with_server(Setup { calm: long_calm, pack: 100 }, () => {
+    var ann = join_v2("ann")
     ann.play([
       :gather(:plank, 100),
       :place(at_xy(46, 13), :plank),
@@ -1252,8 +1262,8 @@ fn Friend.play_blind(edit self, actions: [Action]) -> List<Refusal> {
 }
 
 test "refused placements never make a pack more than twice its size, or help the next player" {
-  with_pack(300, () => {
-    var bob = join("bob")
+  with_server(Setup { calm: long_calm, pack: 300 }, () => {
+    var bob = join_v1("bob")
     expect bob.play_blind([:gather(:plank, 300)]).is_empty()
     expect bob.play_blind(List.filled(400, Action.place(at_xy(32, 5), :plank)))
       == List.filled(400, Refusal.occupied)
@@ -1263,16 +1273,16 @@ test "refused placements never make a pack more than twice its size, or help the
 
     close("bob")
     wait(100ms)
-    var cat = join("cat")
+    var cat = join_v1("cat")
     expect cat.view.seat == bob.view.seat and cat.play_blind([:gather(:plank, 301)]) == [:pack_full]
   })
 }
 
 test "a placement that was refused before a restart makes no room after it" {
-  scenarios.run(main, settings: saving_with_pack(100), () => {
+  with_server(Setup { calm: long_calm, data: game_folder, pack: 100 }, () => {
     var ann = ann_with_full_pack()
     expect ann.play_blind([:place(at_xy(47, 12), :plank)]) == [:occupied]
-    start(saving_with_pack(100))
+    start([])
     ann.come_back(2)
     expect ann.view.status == :back and ann.play_blind([:gather(:rope, 1)]) == [:pack_full]
   })
@@ -1280,27 +1290,27 @@ test "a placement that was refused before a restart makes no room after it" {
 
 // Says hello with this key on a new connection, which it then closes without reading.
 fn try_and_give_up(name: Str, key: [u8]) {
-  _ = write_bytes_until(name, hello_with(key, 0), 1ms, _ => false)
+  _ = write_bytes_until(name, hello_v2(key, 0), 1ms, _ => false)
   close(name)
 }
 
 test "tries that were given up on while the server was held up replace nobody, and take no seat" {
   with_server(() => {
-    var ann = join_with("ann")
+    var ann = join_v2("ann")
     main_host().pause(2s)
     try_and_give_up("ann-again", ann.view.key)
     for at in 0..20 { try_and_give_up("stranger-{at}", no_key) }
     wait(2s)
 
     ann.play([:gather(:plank, 1)])
-    expect ann.view.goodbye is none and ann.view.through == 1 and ann.planks() == 1
-    expect join("bob").view.packs.keys() == [0, 1]
+    expect ann.view.goodbye is none and ann.view.through == 1 and ann.pack() == [1, 0, 0, 0]
+    expect join_v1("bob").view.packs.keys() == [0, 1]
   })
 }
 
 test "sixteen players who each gave up on a try all get back in" {
   with_server(() => {
-    var friends = List.filled_by(16, at => join_with("friend-{at}"))
+    var friends = List.filled_by(16, at => join_v2("friend-{at}"))
     for edit friend in friends { friend.play([:gather(:plank, 10)]) }
     main_host().pause(2s)
     var returned = List<Friend>()
@@ -1308,14 +1318,16 @@ test "sixteen players who each gave up on a try all get back in" {
       close(friend.name)
       try_and_give_up("{friend.name}-second", friend.view.key)
       var third = Friend { name: "{friend.name}-third" }
-      third.send_only(hello_with(friend.view.key, 1))
+      third.send_only(hello_v2(friend.view.key, 1))
       returned.push(third)
     }
 
     wait(2s)
     for edit friend in returned {
       friend.catch_up()
-      expect friend.view.status == :back and friend.planks() == 10 and friend.view.goodbye is none
+      expect friend.view.status == :back
+        and friend.pack() == [10, 0, 0, 0]
+        and friend.view.goodbye is none
     }
   })
 }
@@ -1328,9 +1340,9 @@ test "whenever they come and whatever their keys, tries that were given up on ch
   second: Second,
 ) {
   with_server(() => {
-    var ann = join_with("ann")
+    var ann = join_v2("ann")
     since = checkpoint()
-    bob = join_with("bob")
+    bob = join_v2("bob")
     close("bob")
     wait(1s * second)
 
@@ -1353,20 +1365,20 @@ test "whenever they come and whatever their keys, tries that were given up on ch
 
 test "a hello with a move after it counts, even if its connection has ended" {
   with_server(() => {
-    var ann = join_with("ann")
+    var ann = join_v2("ann")
     main_host().pause(1s)
     var again = Friend { name: "ann-again" }
-    again.send_only(hello_with(ann.view.key, 0) + client.move_frame(1, 0, :gather(:plank, 1)))
+    again.send_only(hello_v2(ann.view.key, 0) + client.move_frame(1, 0, :gather(:plank, 1)))
     close("ann-again")
     ann.watch(2s)
     expect ann.view.goodbye == :replaced
-    expect join("bob").view.packs.get(0) == [1, 0, 0, 0]
+    expect join_v1("bob").view.packs.get(0) == [1, 0, 0, 0]
   })
 }
 
 test "after a lost race, a block that was knocked down doesn't take its replacement's cell" {
-  with_pack(none, () => {
-    var ann = join_with("ann")
+  with_server(Setup { calm: long_calm }, () => {
+    var ann = join_v2("ann")
     ann.play([:gather(:plank, 20), :gather(:thatch, 20), :gather(:glass, 20)])
     bob_takes(at_xy(40, 13))
     ann.play([
@@ -1396,8 +1408,8 @@ test "after a lost race, a block that was knocked down doesn't take its replacem
 }
 
 test "after a lost race, a later move doesn't spend the rope that a waiting placement had" {
-  with_pack(none, () => {
-    var ann = join_with("ann")
+  with_server(Setup { calm: long_calm }, () => {
+    var ann = join_v2("ann")
     ann.play([
       :gather(:plank, 10),
       :gather(:rope, 2),
@@ -1423,8 +1435,8 @@ test "after a lost race, a later move doesn't spend the rope that a waiting plac
 }
 
 test "both kinds of jam are undone in one tick" {
-  with_pack(none, () => {
-    var ann = join_with("ann"), bob = join("bob")
+  with_server(Setup { calm: long_calm }, () => {
+    var ann = join_v2("ann"), bob = join_v1("bob")
     ann.play([
       :gather(:plank, 20),
       :gather(:rope, 2),
@@ -1463,8 +1475,8 @@ test "both kinds of jam are undone in one tick" {
 }
 
 test "a hearing that makes no replacement isn't kept" {
-  with_pack(none, () => {
-    var ann = join_with("ann")
+  with_server(Setup { calm: long_calm }, () => {
+    var ann = join_v2("ann")
     ann.play([:gather(:plank, 2), :gather(:thatch, 1)])
     ann.play([
       :place(past_tip(1), :plank),
@@ -1482,8 +1494,8 @@ test "a hearing that makes no replacement isn't kept" {
 }
 
 test "a move that's tried again gets the refusal of its last try" {
-  with_pack(300, () => {
-    var ann = join_with("ann")
+  with_server(Setup { calm: long_calm, pack: 300 }, () => {
+    var ann = join_v2("ann")
     expect ann.refusal_of(:gather(:rope, 301)) == :pack_full
     ann.play([:gather(:rope, 301), :gather(:rope, 300)])
     expect ann.view.through == 3
@@ -1492,8 +1504,8 @@ test "a move that's tried again gets the refusal of its last try" {
 }
 
 test "a drop that's refused isn't tried again" {
-  with_pack(none, () => {
-    var ann = join_with("ann")
+  with_server(Setup { calm: long_calm }, () => {
+    var ann = join_v2("ann")
     ann.play([:drop(:plank, 1), :place(at_xy(40, 13), :plank), :gather(:plank, 2)])
     expect ann.view.through == 3 and ann.view.take_backs == [(1, :not_carried, 0)]
     expect ann.pack() == [1, 0, 0, 0]
@@ -1518,7 +1530,7 @@ test "a calm that isn't from 1 to 86,400 seconds is a bad option" {
 
 test "a second server on the same port exits, and the first plays on" {
   with_server(() => {
-    var ann = join_with("ann")
+    var ann = join_v2("ann")
     expect run_command("--listen 127.0.0.1:8090").exit_code == 1
     expect ann.refusal_of(:gather(:plank, 1)) is none
   })
@@ -1528,7 +1540,7 @@ test "a connection that sends nothing takes no seat, and is closed after 60 seco
   with_server(() => {
     since = checkpoint()
     expect write_bytes("mute", [], 100ms).bytes().is_empty()
-    expect join("bob").view.seat == 0
+    expect join_v1("bob").view.seat == 0
 
     early = write_bytes("mute", [], time_until(since, 59.5s))
     expect early.bytes().is_empty() and not early.is_closed()

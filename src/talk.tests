@@ -1,5 +1,5 @@
 import server/scenarios { main_host, wait, write_bytes }
-import ./client { goodbye_frame, hello, move_frame }
+import ./client { goodbye_frame, hello_v1, move_frame }
 import ./game { Update }
 
 with scenarios
@@ -34,7 +34,7 @@ fn serve_with_a_flood() -> u8 {
 
 test "a client that falls too far behind is told so, and its connection ends" {
   scenarios.run(serve_with_a_flood, () => {
-    _ = write_bytes("ann", hello, 100ms)
+    _ = write_bytes("ann", hello_v1, 100ms)
     wait(2s)
     reply = write_bytes("ann", [], 100ms)
     expect reply.bytes() == goodbye_frame(:too_slow) and reply.is_closed()
@@ -48,7 +48,7 @@ fn serve_a_slow_reader() -> u8 { serve_one_update(lobby.max_outbox_size, 5m) }
 // whole seconds the connection lasted, or none if it's still open after 50.
 fn seconds_connected(early: [u8], late: [u8]) -> Int? {
   socket = net.connect("127.0.0.1", 8090)
-  socket.add(concat([hello, early]))
+  socket.add(concat([hello_v1, early]))
   _ = tasks.sleep(500ms)
   for seconds in 1..=50 {
     _ = tasks.sleep(1s)
@@ -88,7 +88,7 @@ fn serve_one_connection() -> u8 {
 
 test "a client is told that the server is full when there's no room for its connection" {
   scenarios.run(serve_one_connection, () => {
-    _ = write_bytes("ann", hello, 100ms)
-    expect write_bytes("bob", hello, 1s).bytes() == goodbye_frame(:full)
+    _ = write_bytes("ann", hello_v1, 100ms)
+    expect write_bytes("bob", hello_v1, 1s).bytes() == goodbye_frame(:full)
   })
 }

@@ -1,16 +1,18 @@
-// These tests run the real main on a simulated network and clock.
+// Runs the real main on a simulated network and clock. These tests are of its options, and of how
+// it starts and stops. The other scenes are in scenes/, by subject.
 import random
 import tasks
 import server/scenarios {
-  Checkpoint, DiskFault, checkpoint, close, kill, main_host, power_loss, read_file, read_file_bytes,
+  DiskFault, checkpoint, close, kill, main_host, power_loss, read_file, read_file_bytes,
   run_command, send_sigterm, set_disk_fault, start, wait, write_bytes, write_bytes_until,
   write_file,
 }
-import ./client { Goodbye, View, goodbye_frame, hello_v1, hello_v2 }
+import ./client { View, goodbye_frame, hello_v1, hello_v2 }
 import ./materials { Material }
 import ./moves { Action, Refusal }
-import ./plain { at_xy, limb_corners, past_tip }
+import ./plain { at_xy, past_tip }
 import ./space { Cell }
+import ./scenes/friend { Friend, bob_takes, join_v1, join_v2, no_key, rebuilding, time_until }
 
 with scenarios
 
@@ -34,77 +36,60 @@ pub fn with_server(setup: Setup = Setup {}, scenario: fn()) {
   scenarios.run(main, settings: setup.options(), scenario)
 }
 
-data Friend { name: Text, view: View = View {}, last_number: u32 = 0 }
+pub type Stop = kill | power_cut | orderly
 
-fn join_v1(name: Str) -> Friend {
-  var friend = Friend { name }
-  friend.send(hello_v1)
-  friend
+pub fn restart(stop: Stop) {
+  match stop {
+    :kill => kill()
+    :power_cut => power_loss()
+    :orderly => send_sigterm()
+  }
+
+  start([])
 }
 
-// Sends bytes, and applies what arrives in the next moment.
-fn Friend.send(edit self, bytes: [u8]) { @view.receive(write_bytes(@name, bytes, 400ms).bytes()) }
-
-fn Friend.catch_up(edit self) { @send([]) }
-
-// Returns the frames for some moves, made on what this friend has seen so far.
-fn Friend.predict(edit self, actions: [Action]) -> List<u8> {
-  actions.flat_map(action => {
-    @last_number += 1
-    client.move_frame(@last_number, @view.tick, action)
+test "there are twenty ticks a second, and --calm says how soon a gust comes" {
+  with_server(Setup { calm: 1000 }, () => {
+    var ann = join_v1("ann")
+    expect 10_000 <= ann.view.tick + ann.view.ticks_to_change <= 30_000
+    wait(10s)
+    ann.catch_up()
+    expect ann.view.tick == 200
   })
 }
 
-fn Friend.play(edit self, actions: [Action]) { @send(@predict(actions)) }
-
-// Applies all that arrives in this time, unless the connection is closed sooner.
-fn Friend.watch(edit self, time: Duration) {
-  @view.receive(write_bytes_until(@name, [], time, _ => false).bytes())
-}
-
-// How long it is until this much time has passed since the checkpoint.
-fn time_until(since: Checkpoint, time: Duration) -> Duration {
-  time - Duration.from_ms(checkpoint().at - since.at)
-}
-
-test "a hello is answered with the materials and the tree" {
+test "a calm that isn't from 1 to 86,400 seconds is a bad option" {
   with_server(() => {
-    welcome = write_bytes("ann", hello_v1, 1s).bytes()
-    expect welcome[..5] == [0, 86, 0x81, 0, 4]
-    expect welcome[5..12] == [1, 1, 0x07, 0xd0, 10, 9, 7]
-    expect welcome[12..19] == [2, 1, 0x02, 0x58, 16, 11, 6]
-    expect welcome[19..26] == [3, 0, 0x03, 0xe8, 12, 10, 8]
-    expect welcome[26..33] == [4, 0, 0x01, 0x90, 7, 7, 5]
-    expect welcome[33] == 9
-    for at, corners in limb_corners { expect welcome[34 + 6 * at..40 + 6 * at] == corners }
+    result = run_command("--listen 127.0.0.1:8091 --calm {each("0", "86401", "many")}")
+    expect result.exit_code == 2 and result.stderr.contains("--calm") and result.stdout.is_empty()
   })
 }
 
-test "a client that doesn't begin with a known version's hello is sent away" {
+test "a pack size that isn't from 1 to 4,000 is a bad option" {
   with_server(() => {
-    (bytes, reason) = each(
-      ("\0\x06\x01TREE\x03", Goodbye.wrong_version),
-      ("\0\x01?", :bad_frame),
-      ("\0\0", :bad_frame),
-      ("\x01\0", :bad_frame),
-    )
-    reply = write_bytes("ann", bytes, 1s)
-    expect reply.bytes() == goodbye_frame(reason)
-    expect reply.is_closed()
+    size = each("0", "4001", "many", "-1", "1.5", "65636", "''", "")
+    result = run_command("--listen 127.0.0.1:8091 --pack {size}")
+    expect result.exit_code == 2 and result.stderr.contains("--pack") and result.stdout.is_empty()
   })
 }
 
-test "a block is seen by its builder, a friend and someone who comes later" {
+test "a second server on the same port exits, and the first plays on" {
   with_server(() => {
-    var ann = join_v1("ann"), bob = join_v1("bob")
-    ann.play([:gather(:rope, 3), :place(past_tip(1), :rope)])
-    expect ann.view.through == 2 and ann.view.take_backs.is_empty()
+    var ann = join_v2("ann")
+    expect run_command("--listen 127.0.0.1:8090").exit_code == 1
+    expect ann.refusal_of(:gather(:plank, 1)) is none
+  })
+}
 
-    bob.catch_up()
-    for view in [ann.view, bob.view, join_v1("cat").view] {
-      expect view.blocks == Map.of_pairs([(past_tip(1), :rope)])
-      expect view.packs.get(0) == [0, 2, 0, 0]
-    }
+test "a shutdown says goodbye, and doesn't wait" {
+  with_server(() => {
+    var ann = join_v1("ann")
+    since = checkpoint()
+    send_sigterm()
+    expect since.exit_codes() == [0]
+    expect checkpoint().at - since.at < 500
+    ann.catch_up()
+    expect ann.view.goodbye == :shutting_down
   })
 }
 
@@ -141,212 +126,6 @@ test "a lost race takes back just what depended on it, however many ticks that a
     expect ann.view.through == 6
     expect ann.view.take_backs == [(3, :occupied, 0), (4, :unsupported, 3), (6, :unsupported, 3)]
     expect ann.view.blocks.size == 3 and ann.view.packs.get(0) == [7, 0, 0, 0]
-  })
-}
-
-// Each carries 50 of every material. Ann has built planks out from the tip, and Bob has seen them.
-fn friends_with_pier(length: Int) -> (Friend, Friend) {
-  var ann = join_v1("ann"), bob = join_v1("bob")
-  supplies = Material.all.map(material => Action.gather(material, 50))
-  bob.play(supplies)
-  ann.play(supplies + List.filled_by(length, at => Action.place(past_tip(at + 1), :plank)))
-  bob.catch_up()
-  (ann, bob)
-}
-
-// Bob has taken the second of Ann's two planks, and put glass on the first. She hasn't heard yet.
-fn ann_under_unseen_glass() -> Friend {
-  var (ann, bob) = friends_with_pier(2)
-  bob.play([:remove(past_tip(2), :plank, 0), :place(past_tip(1, 1), :glass)])
-  expect bob.view.through == 6 and bob.view.take_backs.is_empty()
-  ann
-}
-
-const top_of_tip = Cell { x: 46, y: 13, z: 32 }
-
-test "a removal can't bring down a friend's block until its player has seen that block" {
-  with_server(() => {
-    var ann = ann_under_unseen_glass()
-    ann.play([:remove(past_tip(1), :plank, each(u16(1), 65535))])
-    expect ann.view.take_backs == [(7, :would_collapse, 0)]
-    expect ann.view.blocks == Map.of_pairs([(past_tip(1), :plank), (past_tip(1, 1), :glass)])
-
-    ann.play([:remove(past_tip(1), :plank, 1)])
-    expect ann.view.through == 8 and ann.view.take_backs.size == 1
-    expect ann.view.blocks.is_empty() and ann.view.fell == [(past_tip(1, 1), :glass)]
-    expect ann.view.pile[3] == 301
-  })
-}
-
-test "a removal is made once a later move in its tick holds up the unseen block" {
-  with_server(() => {
-    var ann = ann_under_unseen_glass()
-    ann.play([:remove(past_tip(1), :plank, 1), :place(top_of_tip, :plank)])
-    expect ann.view.through == 8 and ann.view.take_backs.is_empty() and ann.view.fell.is_empty()
-    expect ann.view.blocks == Map.of_pairs([(top_of_tip, :plank), (past_tip(1, 1), :glass)])
-  })
-}
-
-test "a removal can bring down its player's own block before they've been told of it" {
-  with_server(() => {
-    var (ann, _) = friends_with_pier(0)
-    ann.play([
-      :place(past_tip(1), :plank),
-      :place(past_tip(2), :plank),
-      :remove(past_tip(1), :plank, 1),
-    ])
-
-    expect ann.view.through == 7 and ann.view.take_backs.is_empty()
-    expect ann.view.blocks.is_empty() and ann.view.fell == [(past_tip(2), :plank)]
-  })
-}
-
-test "an unseen block that keeps a chain is no obstacle to a removal" {
-  with_server(() => {
-    var (ann, bob) = friends_with_pier(1)
-    bob.play([:place(top_of_tip, :plank), :place(past_tip(1, 1), :plank)])
-    ann.play([:remove(past_tip(1), :plank, 0)])
-    expect ann.view.through == 6 and ann.view.take_backs.is_empty() and ann.view.fell.is_empty()
-    expect ann.view.blocks == Map.of_pairs([(top_of_tip, :plank), (past_tip(1, 1), :plank)])
-  })
-}
-
-test "a gust comes as forecast, brings down the end of a rope, and passes" {
-  with_server(() => {
-    var ann = join_v1("ann")
-    rope = List.filled_by(16, at => Action.place(past_tip(at + 1), :rope))
-    ann.play([:gather(:rope, 16)])
-    ann.play(rope)
-    told = copy ann.view
-    expect told.blocks.size == 16 and told.wind == 0
-
-    while ann.view.ticks_to_change > 40 { ann.play([:gather(:rope, 0)]) }
-    while ann.view.wind == 0 { ann.catch_up() }
-    expect ann.view.tick == told.tick + told.ticks_to_change and ann.view.wind == told.next_wind
-    reach = if ann.view.wind == 1 { 11 } else { 6 }
-    expect ann.view.blocks.size == reach and ann.view.fell.size == 16 - reach
-
-    ann.play([:gather(:rope, 1), :place(past_tip(reach + 1), :rope)])
-    expect ann.view.take_backs == [(ann.last_number, :unsupported, 0)]
-    while ann.view.wind != 0 { ann.catch_up() }
-    ann.play([:place(past_tip(reach + 1), :rope)])
-    expect ann.view.blocks.size == reach + 1
-  })
-}
-
-test "a move that arrives in pieces is made once it's whole, and updates go on meanwhile" {
-  with_server(() => {
-    var ann = join_v1("ann")
-    frame = ann.predict([:gather(:glass, 1)])
-    cut = each(1, 9)
-    ann.send(frame[..cut])
-    _ = join_v1("bob")
-    ann.catch_up()
-    expect ann.view.packs.size == 2 and ann.view.through == 0
-    ann.send(frame[cut..])
-    expect ann.view.through == 1
-  })
-}
-
-test "moves beyond a tick's allowance wait their turn, and none is lost" {
-  with_server(() => {
-    var ann = join_v1("ann")
-    ann.play(List.filled(200, Action.gather(:plank, 1)))
-    expect ann.view.through == 200
-    expect ann.view.packs.get(0) == [200, 0, 0, 0]
-  })
-}
-
-test "a bad frame ends the connection, and the player's pack goes back on the pile" {
-  with_server(() => {
-    var ann = join_v1("ann"), bob = join_v1("bob")
-    ann.play([:gather(:plank, 9), :place(past_tip(1), :plank)])
-    repeated_number = client.move_frame(2, 0, :drop(:plank, 1))
-    ann.send(each(repeated_number, copy hello_v1.bytes, [0, 0], [0, 65]))
-    expect ann.view.goodbye == :bad_frame
-
-    bob.catch_up()
-    expect bob.view.packs.keys() == [1] and bob.view.pile[0] == 1999
-  })
-}
-
-test "numbers may skip ahead, but can't go back or begin at 0" {
-  with_server(() => {
-    var ann = join_v1("ann"), bob = join_v1("bob")
-    ann.send(client.move_frame(7, 0, :gather(:rope, 1)))
-    expect ann.view.through == 7 and ann.view.goodbye is none
-    ann.send(client.move_frame(6, 0, :gather(:rope, 1)))
-    expect ann.view.through == 7 and ann.view.goodbye == :bad_frame
-
-    bob.send(client.move_frame(0, 0, :gather(:rope, 1)))
-    expect bob.view.goodbye == :bad_frame
-  })
-}
-
-test "there are twenty ticks a second, and --calm says how soon a gust comes" {
-  with_server(Setup { calm: 1000 }, () => {
-    var ann = join_v1("ann")
-    expect 10_000 <= ann.view.tick + ann.view.ticks_to_change <= 30_000
-    wait(10s)
-    ann.catch_up()
-    expect ann.view.tick == 200
-  })
-}
-
-test "a seventeenth player has to wait for a seat, and gets it with an empty pack" {
-  with_server(() => {
-    var friends = List.filled_by(16, at => join_v1("friend-{at}"))
-    friends[5].play([:gather(:rope, 600)])
-    expect join_v1("late").view.goodbye == :full
-
-    close("friend-5")
-    wait(100ms)
-    view = join_v1("later").view
-    expect view.seat == 5 and view.packs.get(5) == [0, 0, 0, 0]
-  })
-}
-
-// Replaces five blocks, in five regions, again and again. A round takes a little over a tick.
-fn rebuilding(rounds: Int) -> List<Action> {
-  var actions: List<Action> = [:gather(:plank, 9), :gather(:rope, 9)]
-  cells = List.filled_by(5, at => Cell { x: 30, y: 4 * at, z: 31 })
-  for cell in cells { actions.push(:place(cell, :plank)) }
-  for round in 0..rounds {
-    (before, after) = (Material.all[round % 2], Material.all[(round + 1) % 2])
-    for cell in cells {
-      actions.extend([:remove(cell, before, 0), :place(cell, after)])
-    }
-  }
-
-  actions
-}
-
-test "a client that stops reading holds nobody up, and loses its seat" {
-  with_server(() => {
-    var stalled = join_v1("stalled"), bob = join_v1("bob")
-    stalled.play([:gather(:glass, 400)])
-
-    // For nearly twenty seconds, Bob changes about four regions in every tick. The test ends
-    // before the stalled client could be sent away as silent.
-    actions = rebuilding(300)
-    bob.view.receive(write_bytes_until("bob", bob.predict(actions), 25s, _ => false).bytes())
-    expect bob.view.through == actions.size and bob.view.take_backs.is_empty()
-    expect bob.view.packs.keys() == [1] and bob.view.pile[3] == 400
-  })
-}
-
-test "a client that keeps the server waiting for a few seconds then gets all that it missed" {
-  with_server(() => {
-    var paused = join_v1("paused"), bob = join_v1("bob")
-
-    // The connection's buffers fill partway through these, so the rope's update has to wait.
-    actions = rebuilding(220) + [:place(past_tip(1), :rope)]
-    bob.view.receive(write_bytes_until("bob", bob.predict(actions), 15s, _ => false).bytes())
-    bob.play([:gather(:glass, 1)])
-
-    paused.view.receive(write_bytes_until("paused", [], 1s, _ => false).bytes())
-    expect paused.view.goodbye is none and paused.view.blocks.size == 6
-    expect paused.view.blocks == bob.view.blocks and paused.view.packs == bob.view.packs
   })
 }
 
@@ -479,38 +258,6 @@ test "a move counts even if the server is held up before it reads the move, or b
     ann.watch(45s)
     expect ann.view.through == 1 and ann.view.goodbye is none
   })
-}
-
-test "a shutdown says goodbye, and doesn't wait" {
-  with_server(() => {
-    var ann = join_v1("ann")
-    since = checkpoint()
-    send_sigterm()
-    expect since.exit_codes() == [0]
-    expect checkpoint().at - since.at < 500
-    ann.catch_up()
-    expect ann.view.goodbye == :shutting_down
-  })
-}
-
-const no_key: List<u8> = List.filled(16, u8(0))
-
-fn join_v2(name: Str, key: [u8] = no_key, heard: u32 = 0) -> Friend {
-  var friend = Friend { name }
-  friend.send(hello_v2(key, heard))
-  friend.last_number = friend.view.through
-  friend
-}
-
-// Says hello on a new connection. The view then has only what came on that.
-fn Friend.come_back(edit self, heard: u32) {
-  again = join_v2("{@name}+", @view.key, heard)
-  self = again
-}
-
-// Sends bytes, and reads nothing that a tick has to say about them.
-fn Friend.send_only(edit self, bytes: [u8]) {
-  @view.receive(write_bytes_until(@name, bytes, 1ms, _ => false).bytes())
 }
 
 test "a version 2 newcomer gets a key of their own, whatever they asked for" {
@@ -700,24 +447,6 @@ test "a player who comes back still owns their blocks" {
     ann.send(client.move_frame(3, 0, :remove(past_tip(1), :plank, 0)))
     expect ann.view.through == 3 and ann.view.take_backs.is_empty() and ann.pack() == [1, 0, 0, 0]
   })
-}
-
-type Stop = kill | power_cut | orderly
-
-fn restart(stop: Stop) {
-  match stop {
-    :kill => kill()
-    :power_cut => power_loss()
-    :orderly => send_sigterm()
-  }
-
-  start([])
-}
-
-// Makes moves, and returns the moment that their verdict has come.
-fn Friend.play_until_verdict(edit self, actions: [Action]) {
-  @send_only(@predict(actions))
-  while @view.through < @last_number { @send_only([]) }
 }
 
 test "a restart has all that the players were told, and a version 1 player has left" {
@@ -1012,15 +741,6 @@ test "whatever fails, each player gets back all that they were told, and each mo
   })
 }
 
-// Makes one move, and returns its refusal, or none if it was made. It mustn't have a cause.
-fn Friend.refusal_of(edit self, action: Action) -> Refusal? {
-  @play([action])
-  expect @view.through == @last_number
-  (_, refusal, cause) = @view.take_backs.last_where(it => it.0 == @last_number) else return none
-  expect cause == 0
-  refusal
-}
-
 test "every welcome is followed at once by the pack size, if there is one" {
   choices: List<(Int?, List<u8>)> = [
     (100, [0, 3, 0x89, 0, 0x64]),
@@ -1115,14 +835,6 @@ test "each start sets the size afresh, and keeps the saved packs and refusals wh
   })
 }
 
-test "a pack size that isn't from 1 to 4,000 is a bad option" {
-  with_server(() => {
-    size = each("0", "4001", "many", "-1", "1.5", "65636", "''", "")
-    result = run_command("--listen 127.0.0.1:8091 --pack {size}")
-    expect result.exit_code == 2 and result.stderr.contains("--pack") and result.stdout.is_empty()
-  })
-}
-
 test "the smallest pack holds one block" {
   with_server(Setup { calm: long_calm, pack: 1 }, () => {
     var ann = join_v2("ann")
@@ -1166,15 +878,6 @@ test "newcomers who only gather never carry more than the size, however they com
     }
   })
 }
-
-// Bob puts glass in this cell. Nobody else has heard of it until they next read.
-fn bob_takes(cell: Cell) {
-  var bob = join_v1("bob")
-  bob.play([:gather(:glass, 1), :place(cell, :glass)])
-  expect bob.view.through == 2 and bob.view.take_backs.is_empty()
-}
-
-fn Friend.pack(self) -> List<u16>? { @view.packs.get(try @view.seat) }
 
 // Her pack is full of planks, and Bob has just taken the cell at the tip.
 fn ann_with_full_pack() -> Friend {
@@ -1253,14 +956,6 @@ test "placements that wait for a way around don't crowd out the gathers after th
   })
 }
 
-// Makes moves with a *seen* of 0, and returns the refusal of each that's taken back.
-fn Friend.play_blind(edit self, actions: [Action]) -> List<Refusal> {
-  known = @view.take_backs.size
-  @view.tick = 0
-  @play_until_verdict(actions)
-  @view.take_backs[known..].map(((_, refusal, _)) => refusal)
-}
-
 test "refused placements never make a pack more than twice its size, or help the next player" {
   with_server(Setup { calm: long_calm, pack: 300 }, () => {
     var bob = join_v1("bob")
@@ -1333,6 +1028,7 @@ test "sixteen players who each gave up on a try all get back in" {
 }
 
 type Whose = playing | away | nobodys
+
 type Second = Int where 1 <= it <= 27
 
 test "whenever they come and whatever their keys, tries that were given up on change nothing" (
@@ -1509,42 +1205,5 @@ test "a drop that's refused isn't tried again" {
     ann.play([:drop(:plank, 1), :place(at_xy(40, 13), :plank), :gather(:plank, 2)])
     expect ann.view.through == 3 and ann.view.take_backs == [(1, :not_carried, 0)]
     expect ann.pack() == [1, 0, 0, 0]
-  })
-}
-
-test "a version 1 hello may have more bytes after its version" {
-  with_server(() => {
-    var bob = Friend { name: "bob" }
-    bob.send("\0\x0a\x01TREE\x01more")
-    expect bob.view.seat == 0 and bob.refusal_of(:gather(:plank, 1)) is none
-    expect bob.pack() == [1, 0, 0, 0]
-  })
-}
-
-test "a calm that isn't from 1 to 86,400 seconds is a bad option" {
-  with_server(() => {
-    result = run_command("--listen 127.0.0.1:8091 --calm {each("0", "86401", "many")}")
-    expect result.exit_code == 2 and result.stderr.contains("--calm") and result.stdout.is_empty()
-  })
-}
-
-test "a second server on the same port exits, and the first plays on" {
-  with_server(() => {
-    var ann = join_v2("ann")
-    expect run_command("--listen 127.0.0.1:8090").exit_code == 1
-    expect ann.refusal_of(:gather(:plank, 1)) is none
-  })
-}
-
-test "a connection that sends nothing takes no seat, and is closed after 60 seconds" {
-  with_server(() => {
-    since = checkpoint()
-    expect write_bytes("mute", [], 100ms).bytes().is_empty()
-    expect join_v1("bob").view.seat == 0
-
-    early = write_bytes("mute", [], time_until(since, 59.5s))
-    expect early.bytes().is_empty() and not early.is_closed()
-    late = write_bytes("mute", [], time_until(since, 60.5s))
-    expect late.bytes().is_empty() and late.is_closed()
   })
 }

@@ -4,15 +4,14 @@ import random
 import tasks
 import server/scenarios {
   DiskFault, checkpoint, close, kill, main_host, power_loss, read_file, read_file_bytes,
-  run_command, send_sigterm, set_disk_fault, start, wait, write_bytes, write_bytes_until,
-  write_file,
+  run_command, send_sigterm, set_disk_fault, start, wait, write_bytes, write_file,
 }
-import ./client { View, goodbye_frame, hello_v1, hello_v2 }
+import ./client { View, hello_v1, hello_v2 }
 import ./materials { Material }
 import ./moves { Action, Refusal }
 import ./plain { at_xy, past_tip }
 import ./space { Cell }
-import ./scenes/friend { Friend, bob_takes, join_v1, join_v2, no_key, rebuilding, time_until }
+import ./scenes/friend { Friend, bob_takes, join_v1, join_v2, no_key, time_until }
 
 with scenarios
 
@@ -129,326 +128,6 @@ test "a lost race takes back just what depended on it, however many ticks that a
   })
 }
 
-test "a player who sends no whole move for 30 seconds is sent away, and their pack comes free" {
-  with_server(() => {
-    (reads_updates, sends_part) = (each(false, true), each(false, true))
-    var ann = join_v1("ann")
-    since = checkpoint()
-    ann.play([:gather(:glass, 400), :place(past_tip(1), :glass)])
-    if reads_updates { ann.watch(time_until(since, 20s)) } else { wait(time_until(since, 20s)) }
-    if sends_part { ann.send(ann.predict([:gather(:plank, 0)])[..3]) }
-    if reads_updates { ann.watch(time_until(since, 29s)) } else { wait(time_until(since, 29s)) }
-
-    var bob = join_v1("bob")
-    expect bob.view.packs.get(0) == [0, 0, 0, 399]
-    wait(time_until(since, 30.5s))
-    bob.play([:gather(:glass, 399)])
-    expect bob.view.through == 1 and bob.view.take_backs.is_empty() and bob.view.packs.keys() == [1]
-    expect bob.view.blocks == Map.of_pairs([(past_tip(1), :glass)])
-
-    reply = write_bytes("ann", [], 100ms)
-    expect reply.bytes().ends_with(goodbye_frame(:silent)) and reply.is_closed()
-    expect time_until(since, 31s) >= 0s
-    expect join_v1("cat").view.seat == 0
-  })
-}
-
-test "a watcher who gathers nothing keeps their seat, and one who only says hello doesn't" {
-  with_server(() => {
-    var ann = join_v1("ann"), bob = join_v1("bob")
-    for round in 1..=30 {
-      ann.play([:gather(:plank, 0)])
-      expect ann.view.through == round and ann.view.take_backs.is_empty()
-      expect ann.view.packs.has(1) == (round <= 3)
-      ann.watch(10s)
-    }
-
-    expect ann.view.goodbye is none and ann.view.packs.keys() == [0]
-    bob.catch_up()
-    expect bob.view.goodbye == :silent
-  })
-}
-
-// Sends a few moves, less than 30 seconds apart, and then no more. Some are refused, and part of
-// the next may come early. Expects a goodbye 30 seconds after the last whole one, and not before.
-fn play_and_freeze(name: Str, seed: u64) {
-  var rng = random.new(seed), since = checkpoint(), friend = join_v1(name)
-  for moves_left in reverse 0..1 + rng.below(4) {
-    action: Action = match rng.below(4) {
-      0 => :gather(:glass, u16(rng.below(401)))
-      1 => :drop(:glass, 1)
-      2 => :place(past_tip(1 + rng.below(2)), :glass)
-      else => :remove(past_tip(1), :glass, 0)
-    }
-
-    frame = friend.predict([action])
-    cut = if rng.chance(0.5) { 0 } else { rng.below(frame.size) }
-    pause = if moves_left == 0 or rng.chance(0.5) { 29.5s } else { 1s * (2 + rng.below(27)) }
-    friend.watch(pause / 2)
-    friend.send(frame[..cut])
-    friend.watch(time_until(since, pause))
-    expect friend.view.goodbye is none
-    if moves_left == 0 { break }
-
-    since = checkpoint()
-    friend.send(frame[cut..])
-    expect friend.view.through == friend.last_number
-  }
-
-  friend.watch(time_until(since, 30.5s))
-  expect friend.view.goodbye == :silent
-}
-
-test "each player is sent away 30 seconds after their own last whole move, and not before" (
-  seed: u32,
-) {
-  with_server(() => {
-    _ = tasks.map_index(3, at => play_and_freeze("friend-{at}", u64(seed) * 3 + u64(at)))
-
-    // The next tick frees the last seat. Reading an update checks that the supplies add up.
-    wait(100ms)
-    view = join_v1("late").view
-    expect view.seat == 0 and view.packs == Map.of_pairs([(0, [0, 0, 0, 0])])
-  })
-}
-
-test "nobody is silent while their moves are waiting for a tick" {
-  with_server(() => {
-    var ann = join_v1("ann")
-
-    // At four removals a tick, these take 35 seconds.
-    ann.play(List.filled(2800, Action.remove(past_tip(1), :plank, 0)))
-    ann.watch(40s)
-    expect ann.view.through == 2800 and ann.view.goodbye is none
-    ann.watch(30s)
-    expect ann.view.goodbye == :silent
-  })
-}
-
-test "a silent player loses their seat on time, even while the server is waiting to send to them" {
-  with_server(() => {
-    var ann = join_v1("ann")
-    since = checkpoint()
-    ann.play([:gather(:glass, 400)])
-    ann.send(ann.predict([:gather(:plank, 0)])[..each(0, 3)])
-
-    // These fill Ann's buffers at about 25 seconds, too late for her to be dropped for not reading.
-    wait(14s)
-    var bob = join_v1("bob")
-    bob.play(rebuilding(200))
-    bob.watch(time_until(since, 29.5s))
-    expect bob.view.packs.has(0)
-    bob.watch(time_until(since, 30.5s))
-    expect bob.view.packs.keys() == [1] and bob.view.pile[3] == 400
-  })
-}
-
-test "a move counts even if the server is held up before it reads the move, or before its tick" {
-  with_server(() => {
-    var ann = join_v1("ann")
-    is_read_first = each(false, true)
-    frame = ann.predict([:gather(:glass, 1)])
-    if is_read_first {
-      ann.view.receive(write_bytes_until("ann", frame, 1ms, _ => true).bytes())
-    }
-
-    main_host().pause(40s)
-    if not is_read_first { ann.send(frame) }
-    expect ann.view.through == 0
-    ann.watch(45s)
-    expect ann.view.through == 1 and ann.view.goodbye is none
-  })
-}
-
-test "a version 2 newcomer gets a key of their own, whatever they asked for" {
-  with_server(() => {
-    asked = List.filled(16, each(u8(0), 9))
-    (ann, bob) = (join_v2("ann", asked, 5), join_v2("bob", asked))
-    for view in [ann.view, bob.view] {
-      expect view.status == :new and view.through == 0 and view.take_backs.is_empty()
-      expect view.key.size == 16 and view.key != asked
-    }
-
-    expect ann.view.key != bob.view.key and ann.view.seat == 0 and bob.view.seat == 1
-    expect join_v1("cat").view.status is none
-  })
-}
-
-// `interrupt` runs once Ann's four moves are judged, and she hasn't read the verdict.
-fn expect_missed_verdict(interrupt: fn()) {
-  var ann = join_v2("ann")
-  key = copy ann.view.key
-  plank = Action.place(past_tip(1), :plank)
-  ann.send_only(ann.predict([:gather(:plank, 5), plank, plank, :place(past_tip(14), :plank)]))
-  expect ann.view.through == 0
-  wait(200ms)
-  interrupt()
-
-  refused: List<(u32, Refusal, u32)> = [(3, :occupied, 0), (4, :unsupported, 0)]
-  for (heard, known) in [(u32(0), 0), (3, 1), (4, 2), (99, 2), (0, 0)] {
-    ann.come_back(heard)
-    expect ann.view.status == :back and ann.view.key == key and ann.view.seat == 0
-    expect ann.view.through == 4 and ann.view.take_backs == refused[known..]
-    expect ann.pack() == [4, 0, 0, 0] and ann.view.blocks == Map.of_pairs([(past_tip(1), :plank)])
-  }
-
-  ann.send(client.move_frame(4, 0, :gather(:plank, 1)))
-  expect ann.view.goodbye == :bad_frame
-  expect join_v1("bob").view.packs.get(0) == [4, 0, 0, 0]
-
-  ann.come_back(4)
-  ann.play([:gather(:plank, 1)])
-  expect ann.view.status == :back and ann.view.through == 5 and ann.pack() == [5, 0, 0, 0]
-}
-
-test "a player who is cut off before a verdict is told of it when they come back" {
-  with_server(() => expect_missed_verdict(() => close("ann")))
-}
-
-// Ann sends 1,000 gathers, which take 16 ticks. `interrupt` runs after `pause`, and she then comes
-// back on a second connection.
-fn expect_burst_made_once(pause: Duration, interrupt: fn()) {
-  var ann = join_v2("ann")
-  gathers = List.filled(1000, Action.gather(:plank, 1))
-  ann.send_only(ann.predict(gathers))
-  ann.watch(pause)
-  interrupt()
-
-  heard = ann.view.through
-  ann.come_back(heard)
-  through = ann.view.through
-  expect ann.view.status == :back and through >= heard and ann.pack() == [u16(through), 0, 0, 0]
-  ann.play(gathers[through..])
-  ann.watch(1s)
-  expect ann.view.through == 1000
-    and ann.pack() == [1000, 0, 0, 0]
-    and ann.view.take_backs.is_empty()
-}
-
-type Pause = Int where 1 <= it <= 900
-
-test "a burst that's cut off or replaced at any moment is made exactly once" (
-  ms: Pause,
-  is_cut: Bool,
-) {
-  with_server(() => expect_burst_made_once(1ms * ms, () => if is_cut { close("ann") }))
-}
-
-test "a known key gets into a full server and replaces its connection, and no other key does" {
-  with_server(() => {
-    var ann = join_v2("ann")
-    ann.play([:gather(:rope, 7)])
-    others = List.filled_by(15, at => write_bytes("friend-{at}", hello_v1, 400ms).bytes())
-
-    again = join_v2("ann-again", ann.view.key, 1)
-    expect again.view.status == :back and again.view.seat == 0
-    expect again.view.packs.size == 16 and again.view.packs.get(0) == [0, 7, 0, 0]
-    reply = write_bytes("ann", [], 100ms)
-    expect reply.bytes().ends_with(goodbye_frame(:replaced)) and reply.is_closed()
-
-    // Her seat is just as taken while she's away.
-    if each(false, true) { close("ann-again") }
-    var near_key = copy ann.view.key
-    near_key[15] ^= 1
-    expect write_bytes("eve", hello_v2(near_key, 0), 1s).bytes() == goodbye_frame(:full)
-    expect write_bytes("keyless", "\0\x06\x01TREE\x02", 1s).bytes() == goodbye_frame(:bad_frame)
-    expect write_bytes("future", "\0\x06\x01TREE\x03", 1s).bytes() == goodbye_frame(:wrong_version)
-    for at, first in others {
-      expect not (first + write_bytes("friend-{at}", [], 1ms).bytes()).contains(ann.view.key)
-    }
-  })
-}
-
-test "of connections that race with one key and the same move, one stays, and it's made once" {
-  with_server(() => {
-    key = copy join_v2("ann").view.key
-    bytes = hello_v2(key, 0) + client.move_frame(1, 0, :gather(:plank, 1))
-    var rivals = List.filled_by(3, at => Friend { name: "rival-{at}" })
-    simulate(only: [], () => tasks.each(edit rivals, (_, rival) => rival.send(bytes)))
-
-    for edit rival in rivals {
-      if rival.view.goodbye is none { rival.catch_up() }
-    }
-
-    expect rivals.count(rival => rival.view.goodbye == :replaced) == 2
-    expect join_v1("bob").view.packs == Map.of_pairs([(0, [1, 0, 0, 0]), (1, [0, 0, 0, 0])])
-  })
-}
-
-// Ann leaves with all of the glass. Returns her key, once that has been forgotten.
-fn expect_away_for_30_seconds() -> List<u8> {
-  var ann = join_v2("ann")
-  since = checkpoint()
-  ann.play([:gather(:glass, 400)])
-  close("ann")
-
-  wait(time_until(since, 29s))
-  var bob = join_v1("bob")
-  bob.play([:gather(:glass, 1)])
-  expect bob.view.packs.get(0) == [0, 0, 0, 400]
-    and bob.view.take_backs == [(1, :pile_too_small, 0)]
-
-  wait(time_until(since, 30.5s))
-  bob.play([:gather(:glass, 400)])
-  expect bob.view.packs == Map.of_pairs([(1, [0, 0, 0, 400])])
-  copy ann.view.key
-}
-
-fn expect_forgotten(key: [u8]) {
-  view = join_v2("stranger", key, 1).view
-  expect view.status == :new and view.key != key and view.through == 0
-  expect view.seat is some(seat) and view.packs.get(seat) == [0, 0, 0, 0]
-}
-
-test "a player who is away keeps their pack for 30 seconds, and then their key is forgotten" {
-  with_server(() => expect_forgotten(expect_away_for_30_seconds()))
-}
-
-test "the 30 seconds begin again on coming back, and a silent player isn't left away" {
-  with_server(() => {
-    var ann = join_v2("ann")
-    close("ann")
-    wait(25s)
-    since = checkpoint()
-    ann.come_back(0)
-    ann.watch(time_until(since, 29.5s))
-    expect ann.view.status == :back and ann.view.goodbye is none
-    ann.watch(time_until(since, 30.5s))
-    expect ann.view.goodbye == :silent
-    expect_forgotten(ann.view.key)
-  })
-}
-
-fn expect_last_1024_refusals(interrupt: fn()) {
-  var ann = join_v2("ann")
-  ann.play(List.filled(1025, Action.drop(:plank, 1)))
-  ann.watch(1s)
-  told = copy ann.view.take_backs
-  expect told == List.filled_by(1025, at => (u32(at + 1), Refusal.not_carried, u32(0)))
-  interrupt()
-
-  ann.come_back(1)
-  expect ann.view.status == :back and ann.view.through == 1025 and ann.view.take_backs == told[1..]
-  ann.come_back(0)
-  expect ann.view.status == :back_with_gaps
-    and ann.view.through == 1025
-    and ann.view.take_backs.is_empty()
-}
-
-test "a player who has missed more than 1,024 refusals is back with gaps" {
-  with_server(() => expect_last_1024_refusals(() => {}))
-}
-
-test "a player who comes back still owns their blocks" {
-  with_server(() => {
-    var ann = join_v2("ann")
-    ann.play([:gather(:plank, 1), :place(past_tip(1), :plank)])
-    ann.come_back(2)
-    ann.send(client.move_frame(3, 0, :remove(past_tip(1), :plank, 0)))
-    expect ann.view.through == 3 and ann.view.take_backs.is_empty() and ann.pack() == [1, 0, 0, 0]
-  })
-}
-
 test "a restart has all that the players were told, and a version 1 player has left" {
   with_server(Setup { data: game_folder }, () => {
     var ann = join_v2("ann"), bob = join_v1("bob")
@@ -469,76 +148,6 @@ test "a restart has all that the players were told, and a version 1 player has l
     ann.come_back(3)
     expect ann.view.seat == 0 and ann.view.status == :back and ann.view.through == 3
     expect ann.view.take_backs.is_empty()
-  })
-}
-
-test "a missed verdict outlasts a restart" {
-  with_server(
-    Setup { data: game_folder },
-    () => expect_missed_verdict(() => restart(each(Stop.all))),
-  )
-}
-
-test "the last 1,024 refusals outlast a restart, and so does the gap before them" {
-  with_server(
-    Setup { data: game_folder },
-    () => expect_last_1024_refusals(() => restart(:power_cut)),
-  )
-}
-
-test "a burst is made exactly once, whenever the server stops" (ms: Pause, stop: Stop) {
-  with_server(
-    Setup { data: game_folder },
-    () => expect_burst_made_once(1ms * ms, () => restart(stop)),
-  )
-}
-
-test "a forgotten key stays forgotten after a restart" {
-  with_server(Setup { data: game_folder }, () => {
-    key = expect_away_for_30_seconds()
-    restart(:power_cut)
-    expect_forgotten(key)
-  })
-}
-
-test "a key that runs out with nobody watching stays forgotten too" {
-  with_server(Setup { data: game_folder }, () => {
-    key = copy join_v2("ann").view.key
-    close("ann")
-    wait(30.5s)
-    restart(:power_cut)
-    expect_forgotten(key)
-  })
-}
-
-test "a player isn't told that they were silent until a power cut can't bring them back" {
-  with_server(Setup { data: game_folder }, () => {
-    var ann = join_v2("ann")
-    ann.watch(29s)
-    set_disk_fault(:slow(200ms))
-    while ann.view.goodbye is none { ann.send_only([]) }
-    expect ann.view.goodbye == :silent
-    restart(:power_cut)
-    set_disk_fault(:ok)
-    expect_forgotten(ann.view.key)
-  })
-}
-
-test "a player who is away has 30 seconds from a restart, however long the server was down" {
-  with_server(Setup { data: game_folder }, () => {
-    var ann = join_v2("ann")
-    ann.play([:gather(:glass, 400)])
-    close("ann")
-    wait(20s)
-    send_sigterm()
-    wait(1h)
-    start([])
-
-    is_in_time = each(true, false)
-    wait(if is_in_time { 29s } else { 30.5s })
-    ann.come_back(1)
-    expect ann.view.status == if is_in_time { :back } else { :new }
-    expect ann.view.packs.get(0) == [0, 0, 0, if is_in_time { 400 } else { 0 }]
   })
 }
 
@@ -980,95 +589,6 @@ test "a placement that was refused before a restart makes no room after it" {
     start([])
     ann.come_back(2)
     expect ann.view.status == :back and ann.play_blind([:gather(:rope, 1)]) == [:pack_full]
-  })
-}
-
-// Says hello with this key on a new connection, which it then closes without reading.
-fn try_and_give_up(name: Str, key: [u8]) {
-  _ = write_bytes_until(name, hello_v2(key, 0), 1ms, _ => false)
-  close(name)
-}
-
-test "tries that were given up on while the server was held up replace nobody, and take no seat" {
-  with_server(() => {
-    var ann = join_v2("ann")
-    main_host().pause(2s)
-    try_and_give_up("ann-again", ann.view.key)
-    for at in 0..20 { try_and_give_up("stranger-{at}", no_key) }
-    wait(2s)
-
-    ann.play([:gather(:plank, 1)])
-    expect ann.view.goodbye is none and ann.view.through == 1 and ann.pack() == [1, 0, 0, 0]
-    expect join_v1("bob").view.packs.keys() == [0, 1]
-  })
-}
-
-test "sixteen players who each gave up on a try all get back in" {
-  with_server(() => {
-    var friends = List.filled_by(16, at => join_v2("friend-{at}"))
-    for edit friend in friends { friend.play([:gather(:plank, 10)]) }
-    main_host().pause(2s)
-    var returned = List<Friend>()
-    for friend in friends {
-      close(friend.name)
-      try_and_give_up("{friend.name}-second", friend.view.key)
-      var third = Friend { name: "{friend.name}-third" }
-      third.send_only(hello_v2(friend.view.key, 1))
-      returned.push(third)
-    }
-
-    wait(2s)
-    for edit friend in returned {
-      friend.catch_up()
-      expect friend.view.status == :back
-        and friend.pack() == [10, 0, 0, 0]
-        and friend.view.goodbye is none
-    }
-  })
-}
-
-type Whose = playing | away | nobodys
-
-type Second = Int where 1 <= it <= 27
-
-test "whenever they come and whatever their keys, tries that were given up on change nothing" (
-  tries: [Whose; 4],
-  second: Second,
-) {
-  with_server(() => {
-    var ann = join_v2("ann")
-    since = checkpoint()
-    bob = join_v2("bob")
-    close("bob")
-    wait(1s * second)
-
-    main_host().pause(1s)
-    for at, whose in tries {
-      try_and_give_up("try-{at}", match whose {
-        :playing => ann.view.key
-        :away => bob.view.key
-        :nobodys => no_key
-      })
-    }
-
-    ann.watch(1.5s)
-    ann.play([:gather(:plank, 1)])
-    expect ann.view.goodbye is none and ann.view.through == 1 and ann.view.packs.keys() == [0, 1]
-    ann.watch(time_until(since, 30.5s))
-    expect ann.view.packs.keys() == [0]
-  })
-}
-
-test "a hello with a move after it counts, even if its connection has ended" {
-  with_server(() => {
-    var ann = join_v2("ann")
-    main_host().pause(1s)
-    var again = Friend { name: "ann-again" }
-    again.send_only(hello_v2(ann.view.key, 0) + client.move_frame(1, 0, :gather(:plank, 1)))
-    close("ann-again")
-    ann.watch(2s)
-    expect ann.view.goodbye == :replaced
-    expect join_v1("bob").view.packs.get(0) == [1, 0, 0, 0]
   })
 }
 

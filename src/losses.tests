@@ -177,8 +177,8 @@ test "only so many blocks that didn't fall are remembered" {
 
 test "a refused removal is no excuse for a cell that its player didn't expect it to empty" {
   var scene = lost_demolition()
-  scene.bob(:place(Cell { x: 40, y: 13, z: 32 }, :glass))
-  expect scene.ann_loses(:place(Cell { x: 40, y: 13, z: 32 }, :rope)) is none
+  scene.bob(:place(past_tip(-6, 1), :glass))
+  expect scene.ann_loses(:place(past_tip(-6, 1), :rope)) is none
 
   var other = Scene()
   other.ann_makes(:place(past_tip(1), :plank))

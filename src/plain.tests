@@ -16,16 +16,17 @@ pub const limb_corners: List<[u8; 6]> = [
   [32, 41, 25, 32, 41, 30],
 ]
 
-// The lowest branch ends at x = 46. This is the cell `out` steps past its tip and `up` steps above
-// it, so `past_tip(1)` touches the tree. Within these ranges, no other cell does.
+// The lowest branch runs from x = 34 to its tip at x = 46. This is the cell `out` steps past that
+// tip and `up` steps above it, which is how tests name any cell along the branch. Of those past the
+// tip, only `past_tip(1)` touches the tree. A negative `out` counts back toward the trunk, so
+// `past_tip(-6, 1)` rests on the middle of the branch.
 pub fn past_tip(out: Int, up: Int = 0) -> Cell {
-  require 1 <= out <= 17, 0 <= up <= 17
+  require -12 <= out <= 17, 0 <= up <= 17
 
   Cell { x: 46 + out, y: 12 + up, z: 32 }
 }
 
-// A cell in the plane of the lowest branch.
-pub fn at_xy(x: Int, y: Int) -> Cell { Cell { x, y, z: 32 } }
+pub const in_trunk = Cell { x: 32, y: 5, z: 32 }
 
 // Returns the blocks that a valid chain ends at.
 pub fn standing(blocks: Map<Cell, Material>, wind: Wind) -> Map<Cell, Material> {

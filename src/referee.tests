@@ -1,7 +1,7 @@
 import random
 import ./model { Model }
 import ./moves { Action }
-import ./plain { at_xy, past_tip }
+import ./plain { in_trunk, past_tip }
 import ./space { Cell }
 import ./world { PackSize }
 
@@ -143,7 +143,7 @@ test "with full packs, a refused move does nothing to the others but stretch its
     // In its place goes a placement that can never be made, or else a move that does nothing.
     var others = copy moves
     others[at].action = match moves[at].action {
-      :place(_, material) => :place(Cell { x: 32, y: 5, z: 32 }, material)
+      :place(_, material) => :place(in_trunk, material)
       else => :gather(:plank, 0)
     }
 
@@ -600,20 +600,20 @@ fn refusals_after_new_prop(ropes: u16, actions: [Action], others: [Move] = []) -
     :gather(:plank, 9),
     :gather(:thatch, 1),
     :gather(:rope, ropes + 1),
-    :place(at_xy(40, 13), :rope),
-    :place(at_xy(40, 14), :thatch),
+    :place(past_tip(-6, 1), :rope),
+    :place(past_tip(-6, 2), :thatch),
   ]
-  bobs: List<Action> = [:gather(:glass, 2), :place(at_xy(41, 13), :glass)]
+  bobs: List<Action> = [:gather(:glass, 2), :place(past_tip(-5, 1), :glass)]
   _ = judge(edit world, setup.map(it => move(ann, it)) + bobs.map(it => move(bob, it)), 1)
-  lost = move(ann, :place(at_xy(41, 13), :plank))
+  lost = move(ann, :place(past_tip(-5, 1), :plank))
   codes(judge(edit world, [lost] + actions.map(it => move(ann, it)) + others, 2).refusals[1..])
 }
 
-const new_prop: List<Action> = [:place(at_xy(41, 14), :rope), :remove(at_xy(40, 13), :rope, 0)]
-const reuse = Action.place(at_xy(45, 13), :rope)
+const new_prop: List<Action> = [:place(past_tip(-5, 2), :rope), :remove(past_tip(-6, 1), :rope, 0)]
+const reuse = Action.place(past_tip(-1, 1), :rope)
 
 fn way_around(material: Material) -> List<Action> {
-  [:place(at_xy(42, 13), material), :place(at_xy(42, 14), material)]
+  [:place(past_tip(-4, 1), material), :place(past_tip(-4, 2), material)]
 }
 
 test "a removed block is reused last, even if the way around is of the same material" {
@@ -622,11 +622,11 @@ test "a removed block is reused last, even if the way around is of the same mate
 }
 
 test "of two ways around that would each do, just one waits for the removed block" {
-  behind = Cell { x: 41, y: 14, z: 33 }
+  behind = List.filled_by(3, up => Cell { ..past_tip(-5, up), z: 33 })
   second_way: List<Action> = [
-    :place(Cell { ..behind, y: 12 }, :plank),
-    :place(Cell { ..behind, y: 13 }, :plank),
-    :place(behind, :rope),
+    :place(behind[0], :plank),
+    :place(behind[1], :plank),
+    :place(behind[2], :rope),
   ]
   expect refusals_after_new_prop(3, new_prop + way_around(:rope) + second_way) == [0; 7]
 }
@@ -636,7 +636,7 @@ test "a placement that has no way around keeps no block from a later one" {
 }
 
 test "a move isn't put off if that would lose it its cell to one that arrived later" {
-  rival = move(bob, :place(at_xy(45, 13), :glass))
+  rival = move(bob, :place(past_tip(-1, 1), :glass))
   expect refusals_after_new_prop(1, new_prop + [reuse] + way_around(:plank), [rival])
     == [2, 5, 0, 0, 0, 1]
 }

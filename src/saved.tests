@@ -1,7 +1,6 @@
 import codec
 import ./game { Game }
 import ./plain { past_tip }
-import ./space { Cell }
 import ./structure { Block }
 import ./verdicts { TakeBack, Verdict }
 import ./weather { Weather }
@@ -42,7 +41,7 @@ test "a save that breaks the game's rules isn't restored" {
   // These float, are inside the tree, and are one more than the supply.
   (cell, block) = each(
     (past_tip(3), Block { material: :plank, builder: 0, placed_at: 1 }),
-    (Cell { x: 46, y: 12, z: 32 }, Block { material: :plank, builder: 0, placed_at: 1 }),
+    (past_tip(0), Block { material: :plank, builder: 0, placed_at: 1 }),
     (past_tip(2), Block { material: :glass, builder: 0, placed_at: 1 }),
   )
   saved.blocks[cell] = block

@@ -27,7 +27,7 @@ test "a block goes from the pile to a pack to the treehouse" {
 test "each move is refused for its own reason" {
   var world = short_pier()
   expect world.act(ann, :place(past_tip(1), :plank)) fails :occupied
-  expect world.act(ann, :place(Cell { x: 46, y: 12, z: 32 }, :plank)) fails :occupied
+  expect world.act(ann, :place(past_tip(0), :plank)) fails :occupied
   expect world.act(bob, :place(past_tip(4), :plank)) fails :not_carried
   expect world.act(ann, :place(past_tip(4), :rope)) fails :not_carried
   expect world.act(ann, :place(past_tip(5), :plank)) fails :unsupported

@@ -4,12 +4,9 @@ import /src/main { with_server }
 import /src/materials { Material }
 import /src/moves { Action }
 import /src/plain { past_tip }
-import /src/space { Cell }
 import ./friend { Friend, join_v1 }
 
 with scenarios
-
-const top_of_tip = Cell { x: 46, y: 13, z: 32 }
 
 // Each carries 50 of every material. Ann has built planks out from the tip, and Bob has seen them.
 fn friends_with_pier(length: Int) -> (Friend, Friend) {
@@ -83,9 +80,9 @@ test "a removal can't bring down a friend's block until its player has seen that
 test "a removal is made once a later move in its tick holds up the unseen block" {
   with_server(() => {
     var ann = ann_under_unseen_glass()
-    ann.play([:remove(past_tip(1), :plank, 1), :place(top_of_tip, :plank)])
+    ann.play([:remove(past_tip(1), :plank, 1), :place(past_tip(0, 1), :plank)])
     expect ann.view.through == 8 and ann.view.take_backs.is_empty() and ann.view.fell.is_empty()
-    expect ann.view.blocks == Map.of_pairs([(top_of_tip, :plank), (past_tip(1, 1), :glass)])
+    expect ann.view.blocks == Map.of_pairs([(past_tip(0, 1), :plank), (past_tip(1, 1), :glass)])
   })
 }
 
@@ -106,9 +103,9 @@ test "a removal can bring down its player's own block before they've been told o
 test "an unseen block that keeps a chain is no obstacle to a removal" {
   with_server(() => {
     var (ann, bob) = friends_with_pier(1)
-    bob.play([:place(top_of_tip, :plank), :place(past_tip(1, 1), :plank)])
+    bob.play([:place(past_tip(0, 1), :plank), :place(past_tip(1, 1), :plank)])
     ann.play([:remove(past_tip(1), :plank, 0)])
     expect ann.view.through == 6 and ann.view.take_backs.is_empty() and ann.view.fell.is_empty()
-    expect ann.view.blocks == Map.of_pairs([(top_of_tip, :plank), (past_tip(1, 1), :plank)])
+    expect ann.view.blocks == Map.of_pairs([(past_tip(0, 1), :plank), (past_tip(1, 1), :plank)])
   })
 }

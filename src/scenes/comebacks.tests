@@ -10,9 +10,7 @@ import ./friend { Friend, join_v1, join_v2, no_key, time_until }
 with scenarios
 
 type Pause = Int where 1 <= it <= 900
-
 type Whose = playing | away | nobodys
-
 type Second = Int where 1 <= it <= 27
 
 // `interrupt` runs once Ann's four moves are judged, and she hasn't read the verdict.

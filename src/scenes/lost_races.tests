@@ -4,7 +4,7 @@ import server/scenarios { close, start }
 import /src/main { Setup, game_folder, long_calm, with_server }
 import /src/materials { Material }
 import /src/moves { Action }
-import /src/plain { at_xy, past_tip }
+import /src/plain { past_tip }
 import ./friend { Friend, bob_takes, join_v1, join_v2 }
 
 with scenarios
@@ -15,7 +15,7 @@ type Pace = one_tick | own_ticks | cut_off
 fn ann_with_full_pack() -> Friend {
   var ann = join_v2("ann")
   ann.play([:gather(:plank, 100)])
-  bob_takes(at_xy(47, 12))
+  bob_takes(past_tip(1))
   ann
 }
 
@@ -68,7 +68,7 @@ test "a move that's tried again gets the refusal of its last try" {
 test "a drop that's refused isn't tried again" {
   with_server(Setup { calm: long_calm }, () => {
     var ann = join_v2("ann")
-    ann.play([:drop(:plank, 1), :place(at_xy(40, 13), :plank), :gather(:plank, 2)])
+    ann.play([:drop(:plank, 1), :place(past_tip(-6, 1), :plank), :gather(:plank, 2)])
     expect ann.view.through == 3 and ann.view.take_backs == [(1, :not_carried, 0)]
     expect ann.pack() == [1, 0, 0, 0]
   })
@@ -78,29 +78,29 @@ test "after a lost race, a block that was knocked down doesn't take its replacem
   with_server(Setup { calm: long_calm }, () => {
     var ann = join_v2("ann")
     ann.play([:gather(:plank, 20), :gather(:thatch, 20), :gather(:glass, 20)])
-    bob_takes(at_xy(40, 13))
+    bob_takes(past_tip(-6, 1))
     ann.play([
-      :place(at_xy(40, 13), :plank),
-      :place(at_xy(40, 14), :plank),
-      :place(at_xy(41, 14), :thatch),
-      :remove(at_xy(40, 14), :plank, 1),
-      :place(at_xy(40, 14), :plank),
-      :place(at_xy(41, 14), :glass),
-      :place(at_xy(41, 13), :plank),
-      :place(at_xy(39, 13), :plank),
-      :place(at_xy(39, 14), :plank),
+      :place(past_tip(-6, 1), :plank),
+      :place(past_tip(-6, 2), :plank),
+      :place(past_tip(-5, 2), :thatch),
+      :remove(past_tip(-6, 2), :plank, 1),
+      :place(past_tip(-6, 2), :plank),
+      :place(past_tip(-5, 2), :glass),
+      :place(past_tip(-5, 1), :plank),
+      :place(past_tip(-7, 1), :plank),
+      :place(past_tip(-7, 2), :plank),
     ])
 
     expect ann.view.through == 12
       and ann.view.take_backs == [(4, :occupied, 0), (6, :unsupported, 0)]
     expect ann.pack() == [16, 0, 20, 19]
     expect ann.view.blocks == Map.of_pairs([
-      (at_xy(39, 13), :plank),
-      (at_xy(39, 14), :plank),
-      (at_xy(40, 13), :glass),
-      (at_xy(40, 14), :plank),
-      (at_xy(41, 13), :plank),
-      (at_xy(41, 14), :glass),
+      (past_tip(-7, 1), :plank),
+      (past_tip(-7, 2), :plank),
+      (past_tip(-6, 1), :glass),
+      (past_tip(-6, 2), :plank),
+      (past_tip(-5, 1), :plank),
+      (past_tip(-5, 2), :glass),
     ])
   })
 }
@@ -131,22 +131,22 @@ test "after a lost race, a later move doesn't spend the rope that a waiting plac
       :gather(:plank, 10),
       :gather(:rope, 2),
       :gather(:thatch, 1),
-      :place(at_xy(40, 13), :rope),
-      :place(at_xy(40, 14), :thatch),
+      :place(past_tip(-6, 1), :rope),
+      :place(past_tip(-6, 2), :thatch),
     ])
 
-    bob_takes(at_xy(41, 13))
+    bob_takes(past_tip(-5, 1))
     ann.play([
-      :place(at_xy(41, 13), :plank),
-      :place(at_xy(41, 14), :rope),
-      :remove(at_xy(40, 13), :rope, 0),
-      :place(at_xy(45, 13), :rope),
-      :place(at_xy(42, 13), :plank),
-      :place(at_xy(42, 14), :plank),
+      :place(past_tip(-5, 1), :plank),
+      :place(past_tip(-5, 2), :rope),
+      :remove(past_tip(-6, 1), :rope, 0),
+      :place(past_tip(-1, 1), :rope),
+      :place(past_tip(-4, 1), :plank),
+      :place(past_tip(-4, 2), :plank),
     ])
 
     expect ann.view.through == 11 and ann.view.take_backs == [(6, :occupied, 0)]
-    expect ann.view.fell.is_empty() and not ann.view.blocks.has(at_xy(40, 13))
+    expect ann.view.fell.is_empty() and not ann.view.blocks.has(past_tip(-6, 1))
     expect ann.view.blocks.size == 6 and ann.pack() == [8, 0, 0, 0]
   })
 }
@@ -159,29 +159,33 @@ test "both kinds of jam are undone in one tick" {
       :gather(:rope, 2),
       :gather(:thatch, 2),
       :gather(:glass, 1),
-      :place(at_xy(35, 13), :rope),
-      :place(at_xy(35, 14), :thatch),
+      :place(past_tip(-11, 1), :rope),
+      :place(past_tip(-11, 2), :thatch),
     ])
 
-    bob.play([:gather(:glass, 2), :place(at_xy(36, 13), :glass), :place(at_xy(44, 13), :glass)])
+    bob.play([
+      :gather(:glass, 2),
+      :place(past_tip(-10, 1), :glass),
+      :place(past_tip(-2, 1), :glass),
+    ])
     knocking_down: List<Action> = [
-      :place(at_xy(44, 13), :plank),
-      :place(at_xy(44, 14), :plank),
-      :place(at_xy(45, 14), :thatch),
-      :remove(at_xy(44, 14), :plank, 1),
-      :place(at_xy(44, 14), :plank),
-      :place(at_xy(45, 14), :glass),
-      :place(at_xy(45, 13), :plank),
-      :place(at_xy(43, 13), :plank),
-      :place(at_xy(43, 14), :plank),
+      :place(past_tip(-2, 1), :plank),
+      :place(past_tip(-2, 2), :plank),
+      :place(past_tip(-1, 2), :thatch),
+      :remove(past_tip(-2, 2), :plank, 1),
+      :place(past_tip(-2, 2), :plank),
+      :place(past_tip(-1, 2), :glass),
+      :place(past_tip(-1, 1), :plank),
+      :place(past_tip(-3, 1), :plank),
+      :place(past_tip(-3, 2), :plank),
     ]
     reusing_rope: List<Action> = [
-      :place(at_xy(36, 13), :plank),
-      :place(at_xy(36, 14), :rope),
-      :remove(at_xy(35, 13), :rope, 0),
-      :place(at_xy(40, 13), :rope),
-      :place(at_xy(37, 13), :plank),
-      :place(at_xy(37, 14), :plank),
+      :place(past_tip(-10, 1), :plank),
+      :place(past_tip(-10, 2), :rope),
+      :remove(past_tip(-11, 1), :rope, 0),
+      :place(past_tip(-6, 1), :rope),
+      :place(past_tip(-9, 1), :plank),
+      :place(past_tip(-9, 2), :plank),
     ]
     ann.play(knocking_down + reusing_rope)
 
@@ -195,9 +199,9 @@ test "a lost cell doesn't cancel the gather that needed its room, or what's buil
   with_server(Setup { calm: long_calm, pack: 100 }, () => {
     var ann = ann_with_full_pack()
     actions: List<Action> = [
-      :place(at_xy(47, 12), :plank),
+      :place(past_tip(1), :plank),
       :gather(:rope, 1),
-      :place(at_xy(41, 13), :rope),
+      :place(past_tip(-5, 1), :rope),
     ]
     frames = actions.map(action => ann.predict([action]))
     match each(Pace.all) {
@@ -212,14 +216,14 @@ test "a lost cell doesn't cancel the gather that needed its room, or what's buil
     }
 
     expect ann.view.through == 4 and ann.view.take_backs == [(2, :occupied, 0)]
-    expect ann.view.blocks.get(at_xy(41, 13)) == :rope and ann.pack() == [100, 0, 0, 0]
+    expect ann.view.blocks.get(past_tip(-5, 1)) == :rope and ann.pack() == [100, 0, 0, 0]
   })
 }
 
 test "a refused placement makes room for one block, and only until its player has seen that" {
   with_server(Setup { calm: long_calm, pack: 100 }, () => {
     var ann = ann_with_full_pack()
-    lost = Action.place(at_xy(47, 12), :plank)
+    lost = Action.place(past_tip(1), :plank)
     if each(false, true) {
       ann.play([lost, :gather(:rope, 2)])
     } else {
@@ -236,21 +240,21 @@ test "placements that wait for a way around don't crowd out the gathers after th
     var ann = join_v2("ann")
     ann.play([
       :gather(:plank, 100),
-      :place(at_xy(46, 13), :plank),
-      :place(at_xy(47, 13), :plank),
+      :place(past_tip(0, 1), :plank),
+      :place(past_tip(1, 1), :plank),
       :gather(:plank, 2),
     ])
 
-    bob_takes(at_xy(47, 12))
+    bob_takes(past_tip(1))
     ann.play([
-      :place(at_xy(47, 12), :plank),
-      :place(at_xy(48, 12), :plank),
-      :place(at_xy(49, 12), :plank),
+      :place(past_tip(1), :plank),
+      :place(past_tip(2), :plank),
+      :place(past_tip(3), :plank),
       :gather(:rope, 2),
       :drop(:rope, 2),
       :gather(:glass, 2),
-      :place(at_xy(40, 13), :glass),
-      :place(at_xy(48, 13), :plank),
+      :place(past_tip(-6, 1), :glass),
+      :place(past_tip(2, 1), :plank),
     ])
 
     expect ann.view.through == 12 and ann.view.take_backs == [(5, :occupied, 0)]
@@ -261,7 +265,7 @@ test "placements that wait for a way around don't crowd out the gathers after th
 test "a placement that was refused before a restart makes no room after it" {
   with_server(Setup { calm: long_calm, data: game_folder, pack: 100 }, () => {
     var ann = ann_with_full_pack()
-    expect ann.play_blind([:place(at_xy(47, 12), :plank)]) == [:occupied]
+    expect ann.play_blind([:place(past_tip(1), :plank)]) == [:occupied]
     start([])
     ann.come_back(2)
     expect ann.view.status == :back and ann.play_blind([:gather(:rope, 1)]) == [:pack_full]

@@ -6,7 +6,7 @@ import /src/client { View, hello_v1, hello_v2 }
 import /src/main { Setup, Stop, game_folder, long_calm, restart, with_server }
 import /src/materials { Material }
 import /src/moves { Action, Refusal }
-import /src/plain { at_xy, past_tip }
+import /src/plain { in_trunk, past_tip }
 import ./friend { join_v1, join_v2, no_key }
 
 with scenarios
@@ -153,7 +153,7 @@ test "refused placements never make a pack more than twice its size, or help the
   with_server(Setup { calm: long_calm, pack: 300 }, () => {
     var bob = join_v1("bob")
     expect bob.play_blind([:gather(:plank, 300)]).is_empty()
-    expect bob.play_blind(List.filled(400, Action.place(at_xy(32, 5), :plank)))
+    expect bob.play_blind(List.filled(400, Action.place(in_trunk, :plank)))
       == List.filled(400, Refusal.occupied)
     expect bob.play_blind([:gather(:rope, 301)]) == [:pack_full]
     expect bob.play_blind([:gather(:rope, 300)]).is_empty()

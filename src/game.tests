@@ -4,21 +4,13 @@ import ./materials { Material }
 import ./model { Model }
 import ./moves { Action }
 import ./plain { past_tip }
+import ./players { draw_cell, moves_by }
 import ./space { Cell }
 
 // Returns the kind of each frame that a player is sent.
 fn kinds(updates: [Update], player: Player) -> List<u8> {
   update = updates.first_where(each_update => each_update.player == player) else return []
   client.frame_kinds(update.frames)
-}
-
-fn moves_by(player: Player, actions: [Action]) -> List<Move> {
-  List.filled_by(actions.size, at => Move {
-    player,
-    number: u32(at + 1),
-    seen: 0,
-    action: actions[at],
-  })
 }
 
 // Players 0 and 1 have joined, and player 0 has built two planks, in two regions.
@@ -357,8 +349,6 @@ fn expect_play_as_modeled(seed: u32, pack_size: PackSize?) {
   }
 }
 
-fn draw_cell(edit rng: random.Rng) -> Cell { past_tip(1 + rng.below(4), rng.below(3)) }
-
 // Player 1 has built a treehouse with gaps. Player 0 has two planks and two ropes, and the pile
 // none.
 fn draw_party(edit rng: random.Rng) -> Party {
@@ -366,7 +356,7 @@ fn draw_party(edit rng: random.Rng) -> Party {
   var building: List<Action> = [:gather(:plank, 1998), :gather(:rope, 598), :gather(:glass, 1)]
   building.push(:place(past_tip(1), :plank))
   for _ in 0..8 {
-    building.push(:place(draw_cell(edit rng), Material.all[rng.below(2)]))
+    building.push(:place(draw_cell(edit rng, width: 4), Material.all[rng.below(2)]))
   }
 
   moves = moves_by(1, building) + moves_by(0, [:gather(:plank, 2), :gather(:rope, 2)])
@@ -394,7 +384,7 @@ fn Prediction.draw_more(edit self, edit rng: random.Rng) {
       } else if rng.chance(0.2) and @moves.last()?.action is some(:place(cell, placed)) {
         :remove(cell, placed, 0)
       } else {
-        :place(draw_cell(edit rng), material)
+        :place(draw_cell(edit rng, width: 4), material)
       }
     )
   }
@@ -402,7 +392,7 @@ fn Prediction.draw_more(edit self, edit rng: random.Rng) {
 
 // A demolition or a placement, and the cell where a friend's glass would upset it.
 fn draw_first_move(edit rng: random.Rng, world: World) -> (Action, Cell) {
-  cell = draw_cell(edit rng)
+  cell = draw_cell(edit rng, width: 4)
   material = world.structure.material_at(cell) else return (:place(cell, :plank), cell)
   max_falls = u16(world.structure.falls_without(cell).size)
   (:remove(cell, material, max_falls), Cell { ..cell, z: cell.z + 1 })
@@ -497,7 +487,7 @@ fn draw_refills(edit rng: random.Rng, world: World) -> List<Move> {
   prediction.add(:place(past_tip(2), :plank))
   is_dropping = rng.chance(0.5)
   while prediction.moves.size < 20 {
-    (cell, material) = (draw_cell(edit rng), Material.all[rng.below(4)])
+    (cell, material) = (draw_cell(edit rng, width: 4), Material.all[rng.below(4)])
     standing = prediction.world.structure.material_at(cell)
     prediction.add(match rng.below(6) {
       0 | 1 => :gather(material, u16(1 + rng.below(3)))

@@ -3,17 +3,13 @@
 import random
 import ./materials { Material }
 import ./model { Model }
-import ./moves { Action, Move, Player }
+import ./moves { Action, Move }
 import ./plain { limb_corners }
+import ./players { ann, bob, codes, materials_of, move }
 import ./referee { judge }
 import ./space { Cell }
 import ./tree
 import ./world { World }
-
-const ann = 0
-const bob = 1
-
-fn move(player: Player, action: Action) -> Move { Move { player, number: 1, seen: 1, action } }
 
 fn draw<T: Copy>(edit rng: random.Rng, choices: [T]) -> T { choices[rng.below(choices.size)] }
 
@@ -50,7 +46,7 @@ fn draw_beside_tree(edit rng: random.Rng) -> Cell {
 
 // Adds a move to the burst, and returns true, if she predicts that it will be made.
 fn Race.add(edit self, action: Action) -> Bool {
-  _ = @picture.apply(move(ann, action), 2, new_setbacks: 0) catch _ { return false }
+  _ = @picture.apply(move(ann, action, seen: 1), 2, new_setbacks: 0) catch _ { return false }
   @burst.push(action)
   true
 }
@@ -102,7 +98,7 @@ fn Race.opening(self, spare: u16) -> List<Move> {
 }
 
 fn Race.moves(self) -> List<Move> {
-  [move(bob, :place(@lost, :glass))] + @burst.map(action => move(ann, action))
+  [move(bob, :place(@lost, :glass))] + @burst.map(action => move(ann, action, seen: 1))
 }
 
 fn Race.expect_right(self, spare: u16) {
@@ -130,10 +126,8 @@ fn Race.expect_as_modeled(self, spare: u16) {
   _ = judge(edit world, @opening(spare), 1)
   _ = model.play_tick(:calm, [ann, bob], @opening(spare), [])
   refusals = judge(edit world, @moves(), 2).refusals
-  expect refusals.map(refusal => refusal.map(it => u8(Int(it) + 1)) else 0)
-    == model.play_tick(:calm, [], @moves(), [])
-  expect model.blocks()
-    == Map.of_pairs(world.structure.blocks.map((cell, it) => (cell, it.material)))
+  expect codes(refusals) == model.play_tick(:calm, [], @moves(), [])
+  expect materials_of(world.structure) == model.blocks()
 }
 
 // She builds a line of blocks on the lost one, and knocks it down by removing its first. Then she

@@ -2,13 +2,9 @@ import random
 import ./model { Model }
 import ./moves { Action }
 import ./plain { in_trunk, past_tip }
+import ./players { ann, bob, codes, draw_cell, materials_of, move, moves_by }
 import ./space { Cell }
 import ./world { PackSize }
-
-const ann = 0
-const bob = 1
-
-fn move(player: Player, action: Action) -> Move { Move { player, number: 1, seen: 0, action } }
 
 fn place(player: Player, material: Material, out: Int, up: Int = 0) -> Move {
   move(player, :place(past_tip(out, up), material))
@@ -17,12 +13,8 @@ fn place(player: Player, material: Material, out: Int, up: Int = 0) -> Move {
 // Ann and Bob each carry this many of every material.
 fn stocked_world(count: u16 = 50, pack_size: PackSize? = none) -> World {
   var world = World(pack_size)
-  for player in [ann, bob] {
-    for material in Material.all {
-      _ = world.apply(move(player, :gather(material, count)), 0, new_setbacks: 0)
-    }
-  }
-
+  gathers = Material.all.map(material => Action.gather(material, count))
+  expect judge(edit world, moves_by(ann, gathers) + moves_by(bob, gathers), 0).refusals == [none; 8]
   world
 }
 
@@ -92,10 +84,6 @@ fn random_placements(seed: u32) -> List<Move> {
   })
 }
 
-fn materials_of(world: World) -> Map<Cell, Material> {
-  Map.of_pairs(world.structure.blocks.map((cell, block) => (cell, block.material)))
-}
-
 test "the confirmed placements are just what stands, and no refused one could join them" (
   seed: u32,
 ) {
@@ -110,7 +98,7 @@ test "the confirmed placements are just what stands, and no refused one could jo
     }
   }
 
-  expect materials_of(world) == confirmed
+  expect materials_of(world.structure) == confirmed
   expect plain.standing(confirmed, :calm) == confirmed
   for each_move in moves {
     if each_move.action is :place(cell, material) and not confirmed.has(cell) {
@@ -199,6 +187,12 @@ fn opening_moves() -> List<Move> {
   moves + [place(ann, :plank, 1)]
 }
 
+fn opened_world() -> World {
+  var world = World()
+  _ = judge(edit world, opening_moves(), 1)
+  world
+}
+
 fn opened_model() -> Model {
   var model = Model()
   _ = model.play_tick(:calm, [ann, bob, 2], opening_moves(), [])
@@ -218,7 +212,7 @@ fn predicted_moves(edit rng: random.Rng, player: Player, count: Int) -> List<Mov
       else => :place(cell, material)
     }
 
-    next = Move { ..move(player, action), seen: 1 }
+    next = move(player, action, seen: 1)
     if picture.play_tick(:calm, [], [next], []) == [0] { moves.push(next) }
   }
 
@@ -235,13 +229,6 @@ fn racing_moves(edit rng: random.Rng) -> List<Move> {
   }
 
   moves
-}
-
-fn judge_after_opening(moves: [Move]) -> (World, List<Refusal?>) {
-  var world = World()
-  _ = judge(edit world, opening_moves(), 1)
-  ruling = judge(edit world, moves, 2)
-  (world, ruling.refusals)
 }
 
 // Whether a block stands from a placement of this tick, although its player was told that it was
@@ -280,10 +267,11 @@ test "among predicted moves of every kind, a placement is refused only if it can
   var rng = random.new(seed)
   for _ in 0..10 {
     moves = racing_moves(edit rng)
-    (world, refused) = judge_after_opening(moves)
+    var world = opened_world()
+    refused = judge(edit world, moves, 2).refusals
 
     // No cell or block is tied up by something that its player went on to remove.
-    standing = materials_of(world)
+    standing = materials_of(world.structure)
     expect not standing.any((cell, _) => is_left_over(world, moves, refused, cell))
 
     for at, each_move in moves {
@@ -299,40 +287,31 @@ test "among predicted moves of every kind, a placement is refused only if it can
   }
 }
 
-// The same, but with no second hearing.
-fn hear_after_opening(moves: [Move]) -> (World, List<Refusal?>) {
-  var world = World()
-  _ = judge(edit world, opening_moves(), 1)
-  hearing = hear(world, moves, 2, Map())
-  (hearing.world, hearing.ruling.refusals)
-}
-
 // A refused move may bear on whether there's a second hearing, and on what that puts off.
 test "among predicted moves of every kind, a refused one has no effect on a hearing" (seed: u32) {
   var rng = random.new(seed)
   moves = racing_moves(edit rng)
-  (world, with_it) = hear_after_opening(moves)
+  heard = hear(opened_world(), moves, 2, Map())
+  with_it = heard.ruling.refusals
   for at in 0..moves.size {
     if with_it[at] is not none {
-      (other_world, without_it) = hear_after_opening(moves[..at] + moves[at + 1..])
-      expect without_it == with_it[..at] + with_it[at + 1..]
-      expect materials_of(other_world) == materials_of(world) and other_world.packs == world.packs
+      without_it = hear(opened_world(), moves[..at] + moves[at + 1..], 2, Map())
+      expect without_it.ruling.refusals == with_it[..at] + with_it[at + 1..]
+      expect materials_of(without_it.world.structure) == materials_of(heard.world.structure)
+      expect without_it.world.packs == heard.world.packs
     }
   }
-}
-
-fn codes(refused: [Refusal?]) -> List<u8> {
-  refused.map(refusal => refusal.map(it => u8(Int(it) + 1)) else 0)
 }
 
 test "predicted moves of every kind fare as the plain model says" (seed: u32) {
   var rng = random.new(seed)
   for _ in 0..10 {
     moves = racing_moves(edit rng)
-    (world, refused) = judge_after_opening(moves)
+    var world = opened_world()
+    refused = judge(edit world, moves, 2).refusals
     var model = opened_model()
     expect codes(refused) == model.play_tick(:calm, [], moves, [])
-    expect materials_of(world) == model.blocks()
+    expect materials_of(world.structure) == model.blocks()
   }
 }
 
@@ -398,9 +377,6 @@ test "a block doesn't come back after its player's next one in that cell has fal
   expect world.structure.material_at(past_tip(3)) is none
 }
 
-// A cell in a small wall past the tip, where there's often more than one way to the tree.
-fn draw_cell(edit rng: random.Rng) -> Cell { past_tip(1 + rng.below(3), rng.below(3)) }
-
 // These leave a treehouse with a few gaps, Ann with a few planks and ropes, and the pile with none.
 fn draw_opening(edit rng: random.Rng) -> List<Move> {
   var moves: List<Move> = [
@@ -431,7 +407,7 @@ fn draw_upset_alterations(edit rng: random.Rng, world: World) -> List<Move> {
       :place(cell, material)
     }
 
-    next = Move { ..move(ann, action), seen: 1 }
+    next = move(ann, action, seen: 1)
     if outcome_of(edit picture, next, 2, new_setbacks: 0).0 is none { moves.push(next) }
   }
 
@@ -545,7 +521,7 @@ test "drawn alterations fare as the plain model says" (seed: u32) {
     var model = Model()
     _ = model.play_tick(:calm, [ann, bob], tick.opening, [])
     expect codes(tick.refused) == model.play_tick(:calm, [], tick.moves, [])
-    expect materials_of(tick.world) == model.blocks()
+    expect materials_of(tick.world.structure) == model.blocks()
   }
 }
 
@@ -574,7 +550,7 @@ fn draw_careless_moves(edit rng: random.Rng, player: Player) -> List<Move> {
       :place(cell, Material.all[rng.below(2)])
     }
 
-    Move { ..move(player, action), seen: 1 }
+    move(player, action, seen: 1)
   })
 }
 
@@ -594,7 +570,7 @@ test "whatever a player does, the blocks that a friend has placed since they las
 
 // Ann has one rope under a thatch, and carries `ropes` more. Bob has taken the cell beside it.
 // Returns the refusals of her moves and any that follow, and leaves out that of the lost one.
-fn refusals_after_new_prop(ropes: u16, actions: [Action], others: [Move] = []) -> List<u8> {
+fn refusals_after_new_prop(ropes: u16, actions: [Action], others: [Move] = []) -> List<Refusal?> {
   var world = World()
   setup: List<Action> = [
     :gather(:plank, 9),
@@ -604,9 +580,9 @@ fn refusals_after_new_prop(ropes: u16, actions: [Action], others: [Move] = []) -
     :place(past_tip(-6, 2), :thatch),
   ]
   bobs: List<Action> = [:gather(:glass, 2), :place(past_tip(-5, 1), :glass)]
-  _ = judge(edit world, setup.map(it => move(ann, it)) + bobs.map(it => move(bob, it)), 1)
+  _ = judge(edit world, moves_by(ann, setup) + moves_by(bob, bobs), 1)
   lost = move(ann, :place(past_tip(-5, 1), :plank))
-  codes(judge(edit world, [lost] + actions.map(it => move(ann, it)) + others, 2).refusals[1..])
+  copy judge(edit world, [lost] + moves_by(ann, actions) + others, 2).refusals[1..]
 }
 
 const new_prop: List<Action> = [:place(past_tip(-5, 2), :rope), :remove(past_tip(-6, 1), :rope, 0)]
@@ -618,7 +594,7 @@ fn way_around(material: Material) -> List<Action> {
 
 test "a removed block is reused last, even if the way around is of the same material" {
   rest = each([reuse] + way_around(:rope), way_around(:rope) + [reuse])
-  expect refusals_after_new_prop(3, new_prop + rest) == [0, 0, 0, 0, 0]
+  expect refusals_after_new_prop(3, new_prop + rest) == [none; 5]
 }
 
 test "of two ways around that would each do, just one waits for the removed block" {
@@ -628,15 +604,15 @@ test "of two ways around that would each do, just one waits for the removed bloc
     :place(behind[1], :plank),
     :place(behind[2], :rope),
   ]
-  expect refusals_after_new_prop(3, new_prop + way_around(:rope) + second_way) == [0; 7]
+  expect refusals_after_new_prop(3, new_prop + way_around(:rope) + second_way) == [none; 7]
 }
 
 test "a placement that has no way around keeps no block from a later one" {
-  expect refusals_after_new_prop(1, new_prop + [reuse]) == [2, 5, 0]
+  expect refusals_after_new_prop(1, new_prop + [reuse]) == [:not_carried, :would_collapse, none]
 }
 
 test "a move isn't put off if that would lose it its cell to one that arrived later" {
   rival = move(bob, :place(past_tip(-1, 1), :glass))
   expect refusals_after_new_prop(1, new_prop + [reuse] + way_around(:plank), [rival])
-    == [2, 5, 0, 0, 0, 1]
+    == [:not_carried, :would_collapse, none, none, none, :occupied]
 }

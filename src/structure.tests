@@ -1,5 +1,6 @@
 import random
 import ./plain { past_tip }
+import ./players { materials_of }
 
 fn Structure.try_add(edit self, cell: Cell, material: Material) -> Bool {
   if @blocks.has(cell) or not @supports(cell, material) { return false }
@@ -80,7 +81,7 @@ test "the structure agrees with the plain model" (seed: u32) {
     }
 
     model = plain.standing(before, wind)
-    expect Map.of_pairs(structure.blocks.map((at, block) => (at, block.material))) == model
+    expect materials_of(structure) == model
     expect falls.size == before.size - model.size
     expect falls.all(fall => before.get(fall.cell) == fall.material and not model.has(fall.cell))
   }

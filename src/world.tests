@@ -1,12 +1,10 @@
 import ./moves { Action }
 import ./plain { past_tip }
-
-const ann = 0
-const bob = 1
+import ./players { ann, bob, move }
 
 // Makes a move in tick 5, by a player who has seen tick `seen`.
 fn World.act(edit self, player: Player, action: Action, seen: Tick = 5) -> List<Fall> {
-  @apply(Move { player, number: 1, seen, action }, 5, new_setbacks: 0)
+  @apply(move(player, action, seen), 5, new_setbacks: 0)
 }
 
 // Ann has built three planks out from the tip, and carries two more.

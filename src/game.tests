@@ -4,7 +4,7 @@ import ./materials { Material }
 import ./model { Model }
 import ./moves { Action }
 import ./plain { past_tip }
-import ./players { draw_cell, moves_by }
+import ./players { Prediction, draw_cell, moves_by }
 import ./space { Cell }
 
 // Returns the kind of each frame that a player is sent.
@@ -364,29 +364,24 @@ fn draw_party(edit rng: random.Rng) -> Party {
   party
 }
 
-// Player 0's moves since that first tick, and the world as they predict it.
-data Prediction { world: World, moves: List<Move> = [] }
-
-// Adds the move only if it looks possible.
-fn Prediction.add(edit self, action: Action) {
-  move = Move { player: 0, number: u32(3 + @moves.size), seen: 1, action }
-  _ = @world.apply(move, 2, new_setbacks: 0) catch _ { return }
-  @moves.push(move)
+// Player 0's next moves, which go on from their last.
+fn Party.begin_prediction(self) -> Prediction {
+  Prediction { player: 0, world: @game.world, last_number: @views[0].through }
 }
 
 // The player gathers, builds, and thinks better of some blocks.
-fn Prediction.draw_more(edit self, edit rng: random.Rng) {
+fn draw_building(edit rng: random.Rng, edit prediction: Prediction) {
   for _ in 0..20 {
     material = Material.all[rng.below(2)]
-    @add(
-      if rng.chance(0.2) {
-        :gather(material, 1)
-      } else if rng.chance(0.2) and @moves.last()?.action is some(:place(cell, placed)) {
-        :remove(cell, placed, 0)
-      } else {
-        :place(draw_cell(edit rng, width: 4), material)
-      }
-    )
+    action: Action = if rng.chance(0.2) {
+      :gather(material, 1)
+    } else if rng.chance(0.2) and prediction.moves.last()?.action is some(:place(cell, placed)) {
+      :remove(cell, placed, 0)
+    } else {
+      :place(draw_cell(edit rng, width: 4), material)
+    }
+
+    _ = prediction.add(action)
   }
 }
 
@@ -401,12 +396,11 @@ fn draw_first_move(edit rng: random.Rng, world: World) -> (Action, Cell) {
 test "a player who predicts well and loses one move is told of one unwinding" (seed: u32) {
   var rng = random.new(seed)
   for _ in 0..30 {
-    var party = draw_party(edit rng), prediction = Prediction { world: party.game.world }
+    var party = draw_party(edit rng), prediction = party.begin_prediction()
     (first, contested) = draw_first_move(edit rng, prediction.world)
-    prediction.add(first)
-    if prediction.moves.is_empty() { continue }
+    if not prediction.add(first) { continue }
 
-    prediction.draw_more(edit rng)
+    draw_building(edit rng, edit prediction)
     upset = Move { player: 1, number: 13, seen: 1, action: :place(contested, :glass) }
     party.tick(Arrivals { moves: [upset] + prediction.moves })
     [(3, _, 0), ..] = party.views[0].take_backs else continue
@@ -470,26 +464,25 @@ test "a game that's saved and restored at any tick goes on as the plain model sa
 }
 
 // Player 0 has a full pack, and a friend's glass is on the plank at the tip. She hasn't seen it.
-// Returns the world as she has seen it too.
-fn party_with_full_pack(pack_size: PackSize?) -> (Party, World) {
+// Also returns a prediction that begins from what she has seen.
+fn party_with_full_pack(pack_size: PackSize?) -> (Party, Prediction) {
   var party = Party { game: Game(Weather(30, 0), pack_size) }
   filling: List<Action> = [:gather(:plank, 16), :place(past_tip(1), :plank), :gather(:rope, 5)]
   party.tick(Arrivals { joined: [0, 1], moves: moves_by(0, filling) })
-  seen = copy party.game.world
+  prediction = party.begin_prediction()
   party.tick(Arrivals { moves: moves_by(1, [:gather(:glass, 1), :place(past_tip(2), :glass)]) })
-  (party, seen)
+  (party, prediction)
 }
 
 // She builds, beginning in the glass's cell, and fills her pack again as she goes. She drops blocks
 // or removes them, but not both, since a drop may count on a removal that's refused.
-fn draw_refills(edit rng: random.Rng, world: World) -> List<Move> {
-  var prediction = Prediction { world }
-  prediction.add(:place(past_tip(2), :plank))
+fn draw_refills(edit rng: random.Rng, take prediction: Prediction) -> List<Move> {
+  _ = prediction.add(:place(past_tip(2), :plank))
   is_dropping = rng.chance(0.5)
   while prediction.moves.size < 20 {
     (cell, material) = (draw_cell(edit rng, width: 4), Material.all[rng.below(4)])
     standing = prediction.world.structure.material_at(cell)
-    prediction.add(match rng.below(6) {
+    _ = prediction.add(match rng.below(6) {
       0 | 1 => :gather(material, u16(1 + rng.below(3)))
       2 if is_dropping => :drop(material, u16(1 + rng.below(2)))
       2 => :remove(cell, standing else material, u16(rng.below(2)))
@@ -497,7 +490,7 @@ fn draw_refills(edit rng: random.Rng, world: World) -> List<Move> {
     })
   }
 
-  prediction.moves.map(move => Move { ..move, number: move.number + 1 })
+  prediction.moves
 }
 
 test "a player who predicts well loses no more to a race with a full pack than with no limit" (
@@ -505,8 +498,9 @@ test "a player who predicts well loses no more to a race with a full pack than w
 ) {
   var rng = random.new(seed)
   for _ in 0..10 {
-    var (limited, seen) = party_with_full_pack(20), (unlimited, _) = party_with_full_pack(none)
-    for moves in draw_refills(edit rng, seen).chunks(1 + rng.below(20)) {
+    var (limited, prediction) = party_with_full_pack(20)
+    var (unlimited, _) = party_with_full_pack(none)
+    for moves in draw_refills(edit rng, prediction).chunks(1 + rng.below(20)) {
       limited.tick(Arrivals { moves })
       unlimited.tick(Arrivals { moves })
     }

@@ -6,6 +6,7 @@ import ./moves { Action, Move, Player, Refusal, Tick }
 import ./plain { past_tip }
 import ./space { Cell }
 import ./structure { Structure }
+import ./world { World }
 
 pub const ann = 0
 pub const bob = 1
@@ -17,6 +18,22 @@ pub fn move(player: Player, action: Action, seen: Tick = 0) -> Move {
 // A player's first moves, numbered from 1.
 pub fn moves_by(player: Player, actions: [Action]) -> List<Move> {
   List.filled_by(actions.size, at => Move { ..move(player, actions[at]), number: u32(at + 1) })
+}
+
+// The moves that a player who has seen tick 1 sends for tick 2, and the world as they predict it.
+pub data Prediction { player: Player, world: World, last_number: u32 = 0, moves: List<Move> = [] }
+
+pub fn Prediction.next_move(self, action: Action) -> Move {
+  Move { player: @player, number: @last_number + 1, seen: 1, action }
+}
+
+// Adds the move, and returns true, only if the player predicts that it will be made.
+pub fn Prediction.add(edit self, action: Action) -> Bool {
+  next = @next_move(action)
+  _ = @world.apply(next, 2, new_setbacks: 0) catch _ { return false }
+  @last_number = next.number
+  @moves.push(next)
+  true
 }
 
 // A cell in a small wall past the tip, where there's often more than one way to the tree.

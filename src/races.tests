@@ -5,7 +5,7 @@ import ./materials { Material }
 import ./model { Model }
 import ./moves { Action, Move }
 import ./plain { limb_corners }
-import ./players { ann, bob, codes, materials_of, move }
+import ./players { Prediction, ann, bob, codes, materials_of, move, moves_by }
 import ./referee { judge }
 import ./space { Cell }
 import ./tree
@@ -16,20 +16,13 @@ fn draw<T: Copy>(edit rng: random.Rng, choices: [T]) -> T { choices[rng.below(ch
 fn draw_bearer(edit rng: random.Rng) -> Material { draw(edit rng, [Material.plank, :rope]) }
 
 // Ann plays `setup` in tick 1. Bob then takes the cell that her `burst` begins in, before tick 2.
-data Race {
-  setup: List<Action> = [],
-  lost: Cell,
-  burst: List<Action> = [],
-  picture: World,  // as she predicts it, with plenty of everything
-}
+data Race { setup: List<Move> = [], lost: Cell, burst: Prediction }
 
+// She predicts with plenty of everything.
 fn Race.new(edit rng: random.Rng) -> Race {
-  var picture = World()
-  for material in Material.all {
-    _ = picture.apply(move(ann, :gather(material, 50)), 1, new_setbacks: 0)
-  }
-
-  Race { lost: draw_beside_tree(edit rng), picture }
+  var world = World()
+  _ = judge(edit world, moves_by(ann, Material.all.map(it => Action.gather(it, 50))), 1)
+  Race { lost: draw_beside_tree(edit rng), burst: Prediction { player: ann, world } }
 }
 
 fn draw_beside_tree(edit rng: random.Rng) -> Cell {
@@ -44,13 +37,6 @@ fn draw_beside_tree(edit rng: random.Rng) -> Cell {
   }
 }
 
-// Adds a move to the burst, and returns true, if she predicts that it will be made.
-fn Race.add(edit self, action: Action) -> Bool {
-  _ = @picture.apply(move(ann, action, seen: 1), 2, new_setbacks: 0) catch _ { return false }
-  @burst.push(action)
-  true
-}
-
 // She lays a shortest line of new blocks from the tree or her other blocks to beside `goal`. It
 // keeps out of `kept_clear`, and doesn't rest on the lost cell.
 fn Race.add_way_to(edit self, edit rng: random.Rng, goal: Cell, kept_clear: [Cell]) {
@@ -59,22 +45,22 @@ fn Race.add_way_to(edit self, edit rng: random.Rng, goal: Cell, kept_clear: [Cel
   ways.push_back([goal])
   while ways.pop_front() is some(way) and way.size < 6 {
     if sound.structure.supports(way[0], :glass) {
-      for cell in way[..way.size - 1] { _ = @add(:place(cell, draw_bearer(edit rng))) }
+      for cell in way[..way.size - 1] { _ = @burst.add(:place(cell, draw_bearer(edit rng))) }
       return
     }
 
     var next = way[0].neighbors()
     rng.shuffle(edit next)
     for cell in next {
-      is_free = not tree.fills(cell) and not @picture.structure.blocks.has(cell)
+      is_free = not tree.fills(cell) and not @burst.world.structure.blocks.has(cell)
       if is_free and reached.add(cell) { ways.push_back([cell] + way) }
     }
   }
 }
 
-// What's left of her picture without the lost block.
+// What's left of her prediction without the lost block.
 fn Race.without_lost(self) -> World {
-  var rest = copy @picture
+  var rest = copy @burst.world
   material = rest.structure.material_at(@lost) else panic("she placed it")
   _ = rest.apply(move(ann, :remove(@lost, material, 65535)), 2, new_setbacks: 0)
   rest
@@ -86,7 +72,9 @@ fn Race.opening(self, spare: u16) -> List<Move> {
   var moves: List<Move> = [move(bob, :gather(:glass, 1))]
   for material in Material.all {
     var spent = 0, needed = 0
-    for action in (@setup + @burst).filter(it => it.material() == material) {
+    for action in (@setup + @burst.moves)
+        .map(it => it.action)
+        .filter(it => it.material() == material) {
       spent += if action is :remove(_, _, _) { -1 } else { 1 }
       needed = max(needed, spent)
     }
@@ -94,19 +82,18 @@ fn Race.opening(self, spare: u16) -> List<Move> {
     moves.push(move(ann, :gather(material, u16(needed) + spare)))
   }
 
-  moves + @setup.map(action => move(ann, action))
+  moves + @setup
 }
 
-fn Race.moves(self) -> List<Move> {
-  [move(bob, :place(@lost, :glass))] + @burst.map(action => move(ann, action, seen: 1))
-}
+fn Race.moves(self) -> List<Move> { [move(bob, :place(@lost, :glass))] + @burst.moves }
 
 fn Race.expect_right(self, spare: u16) {
   @expect_rule_4(spare)
   @expect_as_modeled(spare)
 }
 
-// Each block of her picture that has a chain without the lost one has to be confirmed, and stand.
+// Each block of her prediction that has a chain without the lost one has to be confirmed, and
+// stand.
 fn Race.expect_rule_4(self, spare: u16) {
   var world = World()
   expect judge(edit world, @opening(spare), 1).refusals.all(refusal => refusal is none)
@@ -134,23 +121,23 @@ fn Race.expect_as_modeled(self, spare: u16) {
 // fills some of its cells again, and lays ways around, in any order.
 fn draw_knock_down(edit rng: random.Rng) -> Race? {
   var race = Race(edit rng), line = List<Cell>()
-  _ = race.add(:place(race.lost, draw_bearer(edit rng)))
+  _ = race.burst.add(:place(race.lost, draw_bearer(edit rng)))
   for left in reverse 0..2 + rng.below(3) {
     cell = draw(edit rng, (line.last() else race.lost).neighbors())
     material = if left == 0 { draw(edit rng, Material.all) } else { draw_bearer(edit rng) }
-    if not race.add(:place(cell, material)) { return none }
+    if not race.burst.add(:place(cell, material)) { return none }
     line.push(cell)
   }
 
-  falls = race.picture.structure.falls_without(line[0])
+  falls = race.burst.world.structure.falls_without(line[0])
   if falls.size < line.size - 1 { return none }
-  _ = race.add(:remove(line[0], race.burst[1].material(), u16(falls.size)))
+  _ = race.burst.add(:remove(line[0], race.burst.moves[1].action.material(), u16(falls.size)))
   for _ in 0..8 {
     cell = draw(edit rng, line)
     if rng.chance(0.3) {
       race.add_way_to(edit rng, cell, line)
     } else {
-      _ = race.add(:place(cell, draw(edit rng, Material.all)))
+      _ = race.burst.add(:place(cell, draw(edit rng, Material.all)))
     }
   }
 
@@ -177,19 +164,21 @@ fn draw_new_prop(edit rng: random.Rng) -> Race? {
   propped = draw(edit rng, line[line.size - 1].neighbors())
   old_prop = propped.neighbors().first_where(tree.touches) else return none
   reused = draw_bearer(edit rng)
-  if not race.add(:place(old_prop, reused)) { return none }
-  if not race.add(:place(propped, draw(edit rng, Material.all))) { return none }
-  race.setup = replace(edit race.burst, [])
+  if not race.burst.add(:place(old_prop, reused)) { return none }
+  if not race.burst.add(:place(propped, draw(edit rng, Material.all))) { return none }
+  race.setup = replace(edit race.burst.moves, [])
 
   for cell in [race.lost] + line {
-    if not race.add(:place(cell, draw_bearer(edit rng))) { return none }
+    if not race.burst.add(:place(cell, draw_bearer(edit rng))) { return none }
   }
 
-  if not race.add(:remove(old_prop, reused, 0)) { return none }
+  if not race.burst.add(:remove(old_prop, reused, 0)) { return none }
   is_used_first = rng.chance(0.5)
   if not is_used_first { race.add_way_to(edit rng, draw(edit rng, line), [old_prop]) }
   elsewhere = draw_beside_tree(edit rng)
-  if not race.add(if rng.chance(0.2) { :drop(reused, 1) } else { :place(elsewhere, reused) }) {
+  if not race.burst.add(
+    if rng.chance(0.2) { :drop(reused, 1) } else { :place(elsewhere, reused) }
+  ) {
     return none
   }
 

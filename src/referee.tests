@@ -2,7 +2,7 @@ import random
 import ./model { Model }
 import ./moves { Action }
 import ./plain { in_trunk, past_tip }
-import ./players { ann, bob, codes, draw_cell, materials_of, move, moves_by }
+import ./players { Prediction, ann, bob, codes, draw_cell, materials_of, move, moves_by }
 import ./space { Cell }
 import ./world { PackSize }
 
@@ -200,29 +200,31 @@ fn opened_model() -> Model {
 }
 
 // Moves that would all be made if the player were alone, as a client that predicts would send.
-fn predicted_moves(edit rng: random.Rng, player: Player, count: Int) -> List<Move> {
-  var picture = opened_model(), moves = List<Move>()
-  while moves.size < count {
-    cell = past_tip(1 + rng.below(3), rng.below(3))
+fn draw_mixed_moves(edit rng: random.Rng, player: Player, count: Int) -> List<Move> {
+  var prediction = Prediction { player, world: opened_world() }, model = opened_model()
+  while prediction.moves.size < count {
+    cell = draw_cell(edit rng)
+    standing = prediction.world.structure.material_at(cell)
     material = Material.all[if player == ann { rng.below(2) } else { rng.below(4) }]
     action: Action = match rng.below(20) {
       0 => :gather(Material.all[rng.below(4)], u16(1 + rng.below(2)))
       1 => :drop(material, 1)
-      2..=7 => :remove(cell, picture.blocks().get(cell) else material, u16(rng.below(2)))
+      2..=7 => :remove(cell, standing else material, u16(rng.below(2)))
       else => :place(cell, material)
     }
 
-    next = move(player, action, seen: 1)
-    if picture.play_tick(:calm, [], [next], []) == [0] { moves.push(next) }
+    // The model has to agree, or a move that the world wrongly refuses would never be drawn.
+    is_allowed = model.play_tick(:calm, [], [prediction.next_move(action)], []) == [0]
+    expect prediction.add(action) == is_allowed
   }
 
-  moves
+  prediction.moves
 }
 
 // Bob's moves come in among Ann's, and neither has seen the other's.
-fn racing_moves(edit rng: random.Rng) -> List<Move> {
-  var moves = predicted_moves(edit rng, ann, 16), at = 0
-  for bobs_move in predicted_moves(edit rng, bob, 5) {
+fn draw_racing_moves(edit rng: random.Rng) -> List<Move> {
+  var moves = draw_mixed_moves(edit rng, ann, 16), at = 0
+  for bobs_move in draw_mixed_moves(edit rng, bob, 5) {
     at = min(at + rng.below(3), moves.size)
     moves.insert(at, bobs_move)
     at += 1
@@ -266,7 +268,7 @@ test "among predicted moves of every kind, a placement is refused only if it can
 ) {
   var rng = random.new(seed)
   for _ in 0..10 {
-    moves = racing_moves(edit rng)
+    moves = draw_racing_moves(edit rng)
     var world = opened_world()
     refused = judge(edit world, moves, 2).refusals
 
@@ -290,7 +292,7 @@ test "among predicted moves of every kind, a placement is refused only if it can
 // A refused move may bear on whether there's a second hearing, and on what that puts off.
 test "among predicted moves of every kind, a refused one has no effect on a hearing" (seed: u32) {
   var rng = random.new(seed)
-  moves = racing_moves(edit rng)
+  moves = draw_racing_moves(edit rng)
   heard = hear(opened_world(), moves, 2, Map())
   with_it = heard.ruling.refusals
   for at in 0..moves.size {
@@ -306,7 +308,7 @@ test "among predicted moves of every kind, a refused one has no effect on a hear
 test "predicted moves of every kind fare as the plain model says" (seed: u32) {
   var rng = random.new(seed)
   for _ in 0..10 {
-    moves = racing_moves(edit rng)
+    moves = draw_racing_moves(edit rng)
     var world = opened_world()
     refused = judge(edit world, moves, 2).refusals
     var model = opened_model()
@@ -395,22 +397,22 @@ fn draw_opening(edit rng: random.Rng) -> List<Move> {
 // all be made. One of her placements is then upset: either Bob gets there first, or it's a friend's
 // block that she was counting on, and it arrives last.
 fn draw_upset_alterations(edit rng: random.Rng, world: World) -> List<Move> {
-  var picture = copy world, moves = List<Move>(), cell = draw_cell(edit rng)
+  var prediction = Prediction { player: ann, world }, cell = draw_cell(edit rng)
   for _ in 0..20 {
     if rng.chance(0.5) { cell = draw_cell(edit rng) }
     material = Material.all[rng.below(2)]
     action: Action = if rng.chance(0.2) {
       :gather(material, 1)
-    } else if picture.structure.material_at(cell) is some(standing) {
+    } else if prediction.world.structure.material_at(cell) is some(standing) {
       :remove(cell, standing, u16(rng.below(2)))
     } else {
       :place(cell, material)
     }
 
-    next = move(ann, action, seen: 1)
-    if outcome_of(edit picture, next, 2, new_setbacks: 0).0 is none { moves.push(next) }
+    _ = prediction.add(action)
   }
 
+  var moves = take prediction.moves
   at = moves.find_where(it => it.action is :place(_, _)) else return moves
   :place(upset, material) = moves[at].action else panic("it's a placement")
   if rng.chance(0.5) {

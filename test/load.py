@@ -1,19 +1,14 @@
-#!/usr/bin/env python3
+#!/usr/bin/env -S python3 -B
 """Runs the built server at its largest: every seat taken, the whole supply standing, and then races,
 removals and gusts, all saved as it goes. It checks the rules from the outside, with what the clients
 are told."""
 import os
 import random
-import subprocess
-import sys
 import time
 from collections import Counter
 
-sys.dont_write_bytecode = True
-sys.path.insert(0, os.path.join(os.path.dirname(os.path.abspath(__file__)), "..", "demo"))
-from client import BACK, PLANK, Client, neighbors
+from harness import BACK, HOST, PLANK, PORT, Client, Server, neighbors, past_tip
 
-PORT = int(os.environ["PORT"])
 rng = random.Random(1)
 
 
@@ -62,7 +57,7 @@ def play_round(friend):
     nearby = [cell for cell in friend.blocks if cell[0] > 40 and cell[1] < 20]
     for cell in rng.sample(nearby, min(2, len(nearby))):
         changes[friend.remove(cell, friend.blocks[cell], rng.choice([0, 9999]))] = (friend.blocks[cell], 1)
-    x, y, z = rng.choice(nearby or [(46, 12, 32)])
+    x, y, z = rng.choice(nearby or [past_tip(0)])
     for step in range(1, 15):
         material = rng.choice([1, 1, 1, 2, 2, 2, 3, 4])
         changes[friend.place((min(x + step, 63), y, z), material)] = (material, -1)
@@ -70,7 +65,7 @@ def play_round(friend):
     return changes
 
 
-def restart_at_the_largest(friends):
+def restart_at_the_largest(server, friends):
     """Gives everyone as many refusals as are kept, beside all of the blocks, and kills the server."""
     for friend in friends:
         for _ in range(1024):
@@ -90,9 +85,7 @@ def restart_at_the_largest(friends):
     print(f"{tick_ms:.0f} ms a tick, with a save of {os.path.getsize('game/treehouse')} bytes")
 
     blocks = dict(builder.blocks)
-    server.kill()
-    server.wait()
-    start_server()
+    server.kill_and_start()
     for friend in friends:
         friend.take_backs.clear()
         while friend.status != BACK:
@@ -100,13 +93,13 @@ def restart_at_the_largest(friends):
         assert friend.blocks == blocks and len(friend.packs) == 16, "the restart lost something"
 
 
-def play():
-    friends = [Client("127.0.0.1", PORT) for _ in range(15)]
+def play(server):
+    friends = [Client(HOST, PORT) for _ in range(15)]
     builder, beside_tree = friends[0], beside(friends[0].tree)
     build_everything(builder)
-    watcher = Client("127.0.0.1", PORT)
+    watcher = Client(HOST, PORT)
     assert len(watcher.blocks) == 4000, f"only {len(watcher.blocks)} blocks stand"
-    restart_at_the_largest(friends + [watcher])
+    restart_at_the_largest(server, friends + [watcher])
 
     # Take down the top of the tree's planks, so that there's something to build with.
     for cell in sorted((cell for cell in beside_tree if builder.blocks.get(cell) == PLANK), key=lambda cell: -cell[1])[:250]:
@@ -143,16 +136,5 @@ def play():
     assert watcher.fell and unwound and refusals["occupied"], "the run was too quiet to show much"
 
 
-def start_server():
-    global server
-    command = [os.environ["PROGRAM"], "--listen", f"127.0.0.1:{PORT}", "--calm", "2", "--data", "game"]
-    server = subprocess.Popen(command, stdout=subprocess.PIPE)
-    assert server.stdout.readline(), "the server didn't start"
-
-
-try:
-    start_server()
-    play()
-finally:
-    server.terminate()
-assert server.wait(10) == 0, "the server didn't stop cleanly"
+with Server(calm=2, data="game") as server:
+    play(server)

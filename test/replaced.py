@@ -1,18 +1,11 @@
-#!/usr/bin/env python3
+#!/usr/bin/env -S python3 -B
 """Takes a demo client's key to a second client. The first has to end with goodbye 7, and leave the
 second alone."""
-import os
 import random
-import subprocess
-import sys
 import time
 from concurrent.futures import ThreadPoolExecutor
 
-sys.dont_write_bytecode = True
-sys.path.insert(0, os.path.join(os.path.dirname(os.path.abspath(__file__)), "..", "demo"))
-from client import BACK, KEEP_SEAT_SECONDS, PLANK, ROPE, Client, Goodbye
-
-PORT = int(os.environ["PORT"])
+from harness import BACK, HOST, KEEP_SEAT_SECONDS, PLANK, PORT, ROPE, Client, Goodbye, Server, past_tip
 
 
 class SecondClient(Client):
@@ -28,7 +21,7 @@ class SecondClient(Client):
 
 def replaced_client():
     """Returns a client that hasn't read since a second took its key and made moves 2 and 3."""
-    first = Client("127.0.0.1", PORT)
+    first = Client(HOST, PORT)
     first.gather(PLANK, 10)
     first.settle()
     second = SecondClient(first)
@@ -58,10 +51,10 @@ def place_two_planks():
     time.sleep(3)
 
     def play():
-        first.place((40, 13, 32), PLANK)
+        first.place(past_tip(-6, 1), PLANK)
         first.flush()
         time.sleep(0.2)
-        first.place((41, 13, 32), PLANK)
+        first.place(past_tip(-5, 1), PLANK)
         first.settle()
 
     assert ends_as_replaced(play), "the first client came back by itself"
@@ -75,7 +68,7 @@ def do_anything(seed):
     time.sleep(rng.choice([0.1, 3]))
     has_ended = False
     for step in rng.choices([first.flush, first.flush, first.settle, first.read_update], k=6) + [first.settle]:
-        first.place((40, 13, 32), PLANK)
+        first.place(past_tip(-6, 1), PLANK)
         if rng.random() < 0.3:
             first.sent_at -= KEEP_SEAT_SECONDS  # Its next read has to send first.
         ends = ends_as_replaced(step)
@@ -86,13 +79,7 @@ def do_anything(seed):
     check_outcome(first, second)
 
 
-command = [os.environ["PROGRAM"], "--listen", f"127.0.0.1:{PORT}", "--calm", "1000"]
-with subprocess.Popen(command, stdout=subprocess.PIPE) as server:
-    try:
-        assert server.stdout.readline(), "the server didn't start"
-        place_two_planks()
-        with ThreadPoolExecutor(15) as pool:
-            list(pool.map(do_anything, range(15)))
-    finally:
-        server.terminate()
-    assert server.wait(10) == 0, "the server didn't stop cleanly"
+with Server():
+    place_two_planks()
+    with ThreadPoolExecutor(15) as pool:
+        list(pool.map(do_anything, range(15)))

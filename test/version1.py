@@ -1,15 +1,8 @@
-#!/usr/bin/env python3
+#!/usr/bin/env -S python3 -B
 """Plays version 1 against the built server, beside a friend who plays version 2."""
-import os
-import subprocess
-import sys
 import time
 
-sys.dont_write_bytecode = True
-sys.path.insert(0, os.path.join(os.path.dirname(os.path.abspath(__file__)), "..", "demo"))
-from client import GLASS, PLANK, Client
-
-PORT = int(os.environ["PORT"])
+from harness import GLASS, HOST, PLANK, PORT, Client, Server, past_tip
 
 
 class Version1Client(Client):
@@ -28,10 +21,6 @@ class Version1Client(Client):
         super()._apply(kind, body)
 
 
-def past_tip(out):
-    return (46 + out, 12, 32)
-
-
 def watch_until(friend, is_done):
     deadline = time.monotonic() + 10
     while not is_done():
@@ -40,7 +29,7 @@ def watch_until(friend, is_done):
 
 
 def play(server, pack_size):
-    bob, ann = Version1Client("127.0.0.1", PORT), Client("127.0.0.1", PORT)
+    bob, ann = Version1Client(HOST, PORT), Client(HOST, PORT)
     assert bob.kinds == ([0x81, 0x89, 0x84, 0x86] if pack_size else [0x81, 0x84, 0x86])
     assert bob.seat == 0 and bob.tree == ann.tree and bob.pack_size == pack_size
 
@@ -69,20 +58,15 @@ def play(server, pack_size):
     watch_until(ann, lambda: bob.seat not in ann.packs)
     assert ann.pile == (1999, 600, 1000, 400) and ann.blocks == {past_tip(1): PLANK}
 
-    cat = Version1Client("127.0.0.1", PORT)
+    cat = Version1Client(HOST, PORT)
     assert cat.seat == 0 and cat.packs[0] == [0, 0, 0, 0] and cat.blocks == ann.blocks
-    server.terminate()
+    server.process.terminate()
     assert cat.input.read().endswith(b"\0\x02\x87\x04"), "there was no goodbye"
     for friend in (ann, cat):
         friend.close()
-    assert server.wait(10) == 0, "the server didn't stop cleanly"
+    server.process.wait(10)
 
 
-for options, pack_size in [([], None), (["--data", "game"], None), (["--pack", "10"], 10)]:
-    command = [os.environ["PROGRAM"], "--listen", f"127.0.0.1:{PORT}", "--calm", "1000", *options]
-    with subprocess.Popen(command, stdout=subprocess.PIPE) as server:
-        try:
-            assert server.stdout.readline(), "the server didn't start"
-            play(server, pack_size)
-        finally:
-            server.kill()
+for data, pack_size in [(None, None), ("game", None), (None, 10)]:
+    with Server(data=data, pack=pack_size) as server:
+        play(server, pack_size)

@@ -12,8 +12,15 @@ KEEP_SEAT_SECONDS = 10  # The server sends a player away after 30 seconds withou
 LOST_SECONDS = 5  # It sends an update every second, so a connection that's this quiet is lost.
 RETRY_SECONDS = 60  # How long to keep trying to come back.
 MAX_UNREAD = 1 << 24  # This is more than a system holds for one connection.
-NEW, BACK, BACK_WITH_GAPS = 0, 1, 2
-SHUTTING_DOWN, TOO_SLOW, REPLACED = 4, 5, 7
+VERSION = 2
+
+# The kinds of frame that a client sends, and those that the server sends.
+HELLO, PLACE, REMOVE, GATHER, DROP = 0x01, 0x02, 0x03, 0x04, 0x05
+WELCOME, REGION, FELL, SUPPLIES, VERDICT = 0x81, 0x82, 0x83, 0x84, 0x85
+TICK, GOODBYE, RETURN, PACK_SIZE = 0x86, 0x87, 0x88, 0x89
+
+NEW, BACK, BACK_WITH_GAPS = 0, 1, 2  # a return's statuses
+SHUTTING_DOWN, TOO_SLOW, SILENT, REPLACED = 4, 5, 6, 7  # some of a goodbye's reasons
 
 
 def neighbors(cell):
@@ -47,7 +54,7 @@ class Client:
         self._read_update()
 
     def _hello(self):
-        return b"\0\x1a\x01TREE\x02" + self.key + struct.pack(">I", self.through)
+        return struct.pack(">HB4sB16sI", 26, HELLO, b"TREE", VERSION, self.key, self.through)
 
     def _come_back(self):
         """Connects again, and sends the moves that weren't judged, just as they were."""
@@ -66,16 +73,16 @@ class Client:
     # These return the move's number. Moves are held back until `flush` or `settle`, or until
     # `read_update` has to keep the seat or come back.
     def place(self, cell, material):
-        return self._move(2, bytes([*cell, material]))
+        return self._move(PLACE, bytes([*cell, material]))
 
     def remove(self, cell, material, max_falls=0):
-        return self._move(3, struct.pack(">4BH", *cell, material, max_falls))
+        return self._move(REMOVE, struct.pack(">4BH", *cell, material, max_falls))
 
     def gather(self, material, count):
-        return self._move(4, struct.pack(">BH", material, count))
+        return self._move(GATHER, struct.pack(">BH", material, count))
 
     def drop(self, material, count):
-        return self._move(5, struct.pack(">BH", material, count))
+        return self._move(DROP, struct.pack(">BH", material, count))
 
     def _move(self, kind, fields):
         self.number += 1
@@ -109,7 +116,13 @@ class Client:
             self.sent_at = time.monotonic()
 
     def _end_if_replaced(self):
-        """If goodbye 7 has arrived, reads up to it. Otherwise this neither reads nor waits."""
+        """If goodbye 7 has arrived, applies the updates before it and then raises Goodbye."""
+        if self._is_replacement_unread():
+            while True:
+                self._read_update()  # This ends the loop, by raising when it reaches the goodbye.
+
+    def _is_replacement_unread(self):
+        """Whether goodbye 7 is among the frames that have arrived. This neither reads nor waits."""
         unread = b""
         self.socket.setblocking(False)
         with suppress(OSError):
@@ -119,10 +132,10 @@ class Client:
 
         at = 0
         while at < len(unread):
-            if unread.startswith(bytes([0, 2, 0x87, REPLACED]), at):
-                while True:
-                    self._read_update()
+            if unread.startswith(bytes([0, 2, GOODBYE, REPLACED]), at):
+                return True
             at += 2 + int.from_bytes(unread[at : at + 2], "big")
+        return False
 
     def settle(self):
         """Sends the moves, and waits until each has its verdict."""
@@ -145,10 +158,10 @@ class Client:
     def _read_update(self):
         """Applies all of an update, or none if the connection ends partway through it."""
         frames = []
-        while not frames or frames[-1][0] != 0x86:
+        while not frames or frames[-1][0] != TICK:
             (size,) = struct.unpack(">H", self._read(2))
             frame = self._read(size)
-            if frame[0] == 0x87:
+            if frame[0] == GOODBYE:
                 kind = ConnectionError if frame[1] in (SHUTTING_DOWN, TOO_SLOW) else Goodbye
                 error = kind(f"the server said goodbye, for reason {frame[1]}")
                 if frame[1] == REPLACED:
@@ -166,7 +179,7 @@ class Client:
         return data
 
     def _apply(self, kind, body):
-        if kind == 0x81:
+        if kind == WELCOME:
             self.seat, end = body[0], 2 + 7 * body[1]
             self.pack_size = None  # Packs have no limit, unless the next frame gives one.
             for code, bears_load, supply, *reach in struct.iter_unpack(">BBH3B", body[2:end]):
@@ -174,23 +187,23 @@ class Client:
             for x0, y0, z0, x1, y1, z1 in struct.iter_unpack("6B", body[end + 1 :]):
                 xs, ys, zs = range(x0, x1 + 1), range(y0, y1 + 1), range(z0, z1 + 1)
                 self.tree.update((x, y, z) for x in xs for y in ys for z in zs)
-        elif kind == 0x82:
+        elif kind == REGION:
             for at, material in enumerate(body[3:]):
                 cell = (body[0] + at % 4, body[1] + at // 16, body[2] + at // 4 % 4)
                 if material:
                     self.blocks[cell] = material
                 else:
                     self.blocks.pop(cell, None)
-        elif kind == 0x83:
+        elif kind == FELL:
             self.fell += struct.iter_unpack("4B", body)
-        elif kind == 0x84:
+        elif kind == SUPPLIES:
             self.pile = struct.unpack(">4H", body[:8])
             self.packs = {seat: pack for seat, *pack in struct.iter_unpack(">B4H", body[8:])}
-        elif kind == 0x85:
+        elif kind == VERDICT:
             self._settle_through(*struct.unpack(">I", body[:4]), body[4:])
-        elif kind == 0x86:
+        elif kind == TICK:
             self.tick, self.wind, self.next_wind, self.ticks_to_change = struct.unpack(">QBBI", body)
-        elif kind == 0x88:
+        elif kind == RETURN:
             self.status, self.key = body[0], body[1:17]
             self.blocks.clear()
             if self.status == NEW:
@@ -203,7 +216,7 @@ class Client:
                 if self.status == BACK_WITH_GAPS:
                     self.unknown.update(number for number in self.unsettled if number <= through)
                 self._settle_through(through, body[21:])
-        elif kind == 0x89:
+        elif kind == PACK_SIZE:
             (self.pack_size,) = struct.unpack(">H", body)
 
     def _settle_through(self, through, refusals):

@@ -3,7 +3,7 @@
 demo's client keeps its own seat just by watching."""
 import time
 
-from harness import GLASS, HOST, PORT, Client, Server, past_tip
+from harness import GLASS, GOODBYE, HOST, PORT, SILENT, Client, Server, past_tip
 
 
 def play():
@@ -18,7 +18,7 @@ def play():
         assert time.monotonic() - start < 35, "the frozen client kept its seat"
         watcher.read_update()
     assert time.monotonic() - start >= 30, "the frozen client lost its seat early"
-    assert frozen.input.read().endswith(b"\0\x02\x87\x06"), "there was no goodbye"
+    assert frozen.input.read().endswith(bytes([0, 2, GOODBYE, SILENT])), "there was no goodbye"
 
     watcher.gather(GLASS, 399)
     watcher.settle()

@@ -3,6 +3,7 @@
 import time
 
 from harness import GLASS, HOST, PLANK, PORT, Client, Server, past_tip
+from harness import GOODBYE, PACK_SIZE, RETURN, SHUTTING_DOWN, SUPPLIES, TICK, WELCOME
 
 
 class Version1Client(Client):
@@ -30,7 +31,7 @@ def watch_until(friend, is_done):
 
 def play(server, pack_size):
     bob, ann = Version1Client(HOST, PORT), Client(HOST, PORT)
-    assert bob.kinds == ([0x81, 0x89, 0x84, 0x86] if pack_size else [0x81, 0x84, 0x86])
+    assert bob.kinds == ([WELCOME, PACK_SIZE, SUPPLIES, TICK] if pack_size else [WELCOME, SUPPLIES, TICK])
     assert bob.seat == 0 and bob.tree == ann.tree and bob.pack_size == pack_size
 
     bob.gather(PLANK, 10)
@@ -51,7 +52,7 @@ def play(server, pack_size):
     bob.settle()
     assert bob.take_backs == {lost: ("occupied", 0), built_on_it: ("unsupported", lost)}
     assert bob.fell == [(*past_tip(3), GLASS)] and bob.packs == {0: [7, 0, 0, 0], 1: [0, 0, 0, 0]}
-    assert 0x88 not in bob.kinds, "version 1 was sent a return"
+    assert RETURN not in bob.kinds, "version 1 was sent a return"
 
     # He leaves with his connection, where a version 2 player would only be away.
     bob.close()
@@ -61,7 +62,7 @@ def play(server, pack_size):
     cat = Version1Client(HOST, PORT)
     assert cat.seat == 0 and cat.packs[0] == [0, 0, 0, 0] and cat.blocks == ann.blocks
     server.process.terminate()
-    assert cat.input.read().endswith(b"\0\x02\x87\x04"), "there was no goodbye"
+    assert cat.input.read().endswith(bytes([0, 2, GOODBYE, SHUTTING_DOWN])), "there was no goodbye"
     for friend in (ann, cat):
         friend.close()
     server.process.wait(10)

@@ -2,7 +2,7 @@
 # Runs README.md's demo against the built server.
 set -e
 mkfifo ready
-"$PROGRAM" --listen "127.0.0.1:$PORT" --calm 4 > ready &
+"$PROGRAM" --listen "127.0.0.1:$PORT" --calm 5 > ready &
 server=$!
 trap 'kill "$server"' EXIT
 read -r _ < ready

@@ -187,8 +187,8 @@ that reach it. They stop at what there is to tell the players, before that's tur
 **The server itself**
 - Working out a collapse, and judging a tick's moves, always come to an end.
 - The server's own code can't index out of range. Nor can it overflow, except in a counter that goes
-  up one at a time, like the tick number. Six assumptions, such as that a connected player has a seat,
-  aren't proved, but are checked as it runs.
+  up one at a time, like the tick number. A few assumptions, such as that a connected player has a
+  seat, aren't proved, but are checked as it runs.
 
 ## What's only tested
 `stet test --scripts` runs the tests, and then plays against the built server for about a minute.

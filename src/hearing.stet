@@ -12,7 +12,7 @@ data Hearing {
 // A move that spent a block would spend it again at its first try, so it's held back from that too.
 fn Hearing.holds_back(self, at: Int) -> Bool { @put_off.get(at) == :block_spent }
 
-// Whether the ruling is a true account so far, and no other move was held back.
+// Whether the ruling is a true account so far, and only such moves were held back.
 spec fn Hearing.is_faithful(self, moves: [Move], now: Tick) -> Bool {
   @ruling.explains(@start, moves, now, @world)
     and every attempt in @ruling.attempts { not attempt.is_held or @holds_back(attempt.at) }
@@ -85,6 +85,8 @@ fn Hearing.retry_to_the_end(edit self, moves: [Move], now: Tick, has_put_off: Bo
 
   loop {
     decreases count_refused(@ruling.refusals)
+
+    // Each round leaves the hearing ready for another.
     invariant @is_between_rounds(moves, now)
 
     // A collapse is slow to work out, so those wait until nothing else can be made.

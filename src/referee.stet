@@ -81,9 +81,10 @@ pub fn judge(edit world: World, moves: [Move], now: Tick) -> Ruling {
 
   var kept = hear(world, moves, now, Map())
   for turn, jam in Jam.all {
+    // Whichever hearing is kept, the claims above follow from this.
     invariant kept.is_fit_to_keep(world, moves, now)
 
-    // So no move is held back before the last hearing, which is kept only if it makes them all.
+    // No move is held back before the last hearing, which is kept only if it makes them all.
     invariant every _, earlier in kept.put_off { Int(earlier) < turn }
 
     if hear_again(world, moves, now, kept, jam) is some(better) { kept = better }

@@ -310,8 +310,8 @@ pub fn World.seat(edit self, player: Player, now: Tick) {
   @past_setbacks[player] = []
 }
 
-// Remembers the setbacks that each player had in tick `now`. A pack stretches by its size
-// at most, so no more than that are kept.
+// Remembers the setbacks that each player had in tick `now`. A pack stretches by its size at most,
+// so no more than that are kept.
 pub fn World.note_setbacks(edit self, new_setbacks: [Size; max_players], now: Tick) {
   claim every player: Player {
     @past_setbacks[player].size <= (old @past_setbacks)[player].size + new_setbacks[player]

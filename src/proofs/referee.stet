@@ -221,6 +221,8 @@ proof fn packs_keep_to_their_size(
     )
   } by {
     pack_keeps_to_its_size(start, moves, now, ruling, end, ruling.attempts.size, player)
+
+    // That bound counts the attempts, and the claim counts the refusals.
     refused_means_unmade(player, moves, ruling.attempts, ruling.refusals)
   }
 }

@@ -23,8 +23,9 @@ pub fn Jam.moves_in_the_way(
   standing: Structure,
 ) -> Set<Size> {
   require first_refusals.size == moves.size, refusals.size == moves.size
+  claim every at in result { at < moves.size }
   claim if self is :block_spent {
-    every at in result { at < moves.size and refusals[at] is none }
+    every at in result { refusals[at] is none }
   }
 
   match self {
@@ -42,17 +43,20 @@ pub fn Jam.moves_in_the_way(
 pub fn Jam.is_eased(
   self,
   moves: [Move],
-  first_refusals: [Refusal?],
+  in_the_way: Set<Size>,
   before: [Refusal?],
   after: [Refusal?],
 ) -> Bool {
-  require first_refusals.size == moves.size, before.size == moves.size, after.size == moves.size
+  require before.size == moves.size, after.size == moves.size
+  proved require every at in in_the_way { at < moves.size }
   claim if result and self is :block_spent {
     every at in 0..moves.size { is_refused(before, at) or not is_refused(after, at) }
   }
 
   match self {
-    :cell_taken => replacements(moves, first_refusals).any(it => is_rescued(it.next, before, after))
+    :cell_taken => in_the_way.any(at => {
+      replacement_of(moves, at) is some(next) and is_rescued(next, before, after)
+    })
     :block_spent => (any at in 0..moves.size { is_rescued(at, before, after) })
       and every at in 0..moves.size { before[at] is not none or after[at] is none }
   }

@@ -121,11 +121,7 @@ fn hear_again(start: World, moves: [Move], now: Tick, kept: Hearing, jam: Jam) -
   }
 
   again = hear(start, moves, now, put_off)
-  if jam.is_eased(moves, kept.first_refusals, refusals, again.ruling.refusals) {
-    again
-  } else {
-    none
-  }
+  if jam.is_eased(moves, in_the_way, refusals, again.ruling.refusals) { again } else { none }
 }
 
 spec fn Hearing.is_fit_to_keep(self, start: World, moves: [Move], now: Tick) -> Bool {

@@ -74,7 +74,12 @@ data Round {
   rescued: Set<(Player, Cell)> = Set(),  // the placements that it has made so far
 }
 
-spec fn Round.tries_everything(self) -> Bool { @has_put_off and @has_collapses }
+// Whether this is a refused move that could be made now, and that the round mustn't leave refused.
+spec fn Hearing.is_due(self, moves: [Move], at: Int, round: Round) -> Bool {
+  is_wrongly_refused(@world, moves, @ruling.refusals, at)
+    and round.has_put_off
+    and (round.has_collapses or @ruling.refusals[at] != :would_collapse)
+}
 
 // Goes round the refused moves until no more can be made.
 fn Hearing.retry_to_the_end(edit self, moves: [Move], now: Tick, has_put_off: Bool) {
@@ -91,6 +96,7 @@ fn Hearing.retry_to_the_end(edit self, moves: [Move], now: Tick, has_put_off: Bo
 
     // A collapse is slow to work out, so those wait until nothing else can be made.
     if @retry(moves, now, Round { has_put_off, has_collapses: false }) { continue }
+    if not @ruling.refusals.has(:would_collapse) { return }
     if not @retry(moves, now, Round { has_put_off, has_collapses: true }) { return }
   }
 }
@@ -101,7 +107,7 @@ fn Hearing.retry(edit self, moves: [Move], now: Tick, take round: Round) -> Bool
   proved require @is_between_rounds(moves, now)
   claim @is_between_rounds(moves, now)
   claim count_refused(@ruling.refusals) + Int(result) <= count_refused(old @ruling.refusals)
-  claim if (old round).tries_everything() and not result { @refuses_nothing_wrongly(moves) }
+  claim result or every at in 0..moves.size { not @is_due(moves, at, old round) }
 
   var is_any_made = false
   for at, move in moves {
@@ -119,11 +125,7 @@ fn Hearing.retry(edit self, moves: [Move], now: Tick, take round: Round) -> Bool
     }
 
     // While nothing is made the world stays the same, so the earlier refusals still hold.
-    invariant if round.tries_everything() and not is_any_made {
-      every earlier in 0..at {
-        not is_wrongly_refused(@world, moves, @ruling.refusals, earlier)
-      }
-    }
+    invariant is_any_made or every earlier in 0..at { not @is_due(moves, earlier, round) }
 
     if not @is_worth_retrying(moves, at, round) { continue }
     @attempt(moves, at, now)
@@ -138,10 +140,7 @@ fn Hearing.retry(edit self, moves: [Move], now: Tick, take round: Round) -> Bool
 fn Hearing.is_worth_retrying(self, moves: [Move], at: Size, round: Round) -> Bool {
   require at < moves.size, @ruling.refusals.size == moves.size
   claim if result { @ruling.refusals[at] is not none }
-  claim if round.tries_everything() and is_wrongly_refused(@world, moves, @ruling.refusals, at) {
-    result
-  }
-
+  claim if @is_due(moves, at, round) { result }
   claim if @ruling.refusals[at] is some(:gone) and moves[at].action is :remove(cell, _, _) {
     result == round.rescued.has((moves[at].player, cell))
   }

@@ -111,6 +111,7 @@ fn Hearing.retry(edit self, moves: [Move], now: Tick, take round: Round) -> Bool
 
   var is_any_made = false
   for at, move in moves {
+    // The ruling stays a true account.
     invariant @ruling.refusals.size == moves.size and @is_faithful(moves, now)
 
     // A round that makes a move leaves fewer refused, which is why the rounds come to an end.
